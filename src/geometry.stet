@@ -1,0 +1,100 @@
+// Points and segments on the integer grid. Every yes-or-no answer here is exact. Floats are only
+// used to rank distances and to print them.
+
+// With this limit, a cross product fits in an Int, and its square in an i128.
+pub const max_coordinate = 1_000_000_000
+
+// No two points of the grid are this far apart.
+pub const max_distance = 3_000_000_000
+
+pub type Coordinate = Int where -max_coordinate <= it <= max_coordinate
+pub type Distance = Int where 0 <= it <= max_distance
+type Offset = Int where -2 * max_coordinate <= it <= 2 * max_coordinate
+
+pub data Point { x: Coordinate, y: Coordinate }
+pub data Vector { x: Offset, y: Offset }
+pub data Segment { from: Point, to: Point }
+
+pub Point is Ordered
+
+pub Point is Shown {
+  fn text(self) -> Text { "({@x}, {@y})" }
+}
+
+pub fn Point.toward(self, other: Point) -> Vector { Vector { x: other.x - @x, y: other.y - @y } }
+
+pub fn Vector.dot(self, other: Vector) -> Int { @x * other.x + @y * other.y }
+
+// This is positive if `other` points to the left of this vector.
+pub fn Vector.cross(self, other: Vector) -> Int { @x * other.y - @y * other.x }
+
+// Whether the two vectors are less than 45 degrees apart.
+pub fn Vector.runs_with(self, other: Vector) -> Bool { @dot(other) > @cross(other).abs() }
+
+pub fn Point.squared_distance(self, other: Point) -> Int { @toward(other).dot(@toward(other)) }
+
+pub fn Point.is_within(self, limit: Distance, other: Point) -> Bool {
+  claim result
+    == ((@x - other.x) * (@x - other.x) + (@y - other.y) * (@y - other.y) <= limit * limit)
+
+  @squared_distance(other) <= limit * limit
+}
+
+pub fn Segment.direction(self) -> Vector { @from.toward(@to) }
+pub fn Segment.reversed(self) -> Segment { Segment { from: @to, to: @from } }
+
+// Returns 1 if the point is to the left of the segment's line, -1 to the right, and 0 on it.
+fn Segment.side_of(self, point: Point) -> Int { @direction().cross(@from.toward(point)).sign() }
+
+// Returns the end that's the segment's nearest point to `point`, or none if that's between them.
+pub fn Segment.nearest_end(self, point: Point) -> Point? {
+  if @direction().dot(@from.toward(point)) <= 0 { return @from }
+  if @direction().dot(@to.toward(point)) >= 0 { return @to }
+  none
+}
+
+pub fn Segment.is_within(self, limit: Distance, point: Point) -> Bool {
+  if @nearest_end(point) is some(end) { return end.is_within(limit, point) }
+
+  cross = i128(@direction().cross(@from.toward(point)))
+  cross * cross <= i128(limit * limit) * @from.squared_distance(@to)
+}
+
+pub fn Segment.distance(self, point: Point) -> F64 {
+  if @nearest_end(point) is some(end) { return F64(end.squared_distance(point)).sqrt() }
+
+  F64(@direction().cross(@from.toward(point)).abs()) / F64(@from.squared_distance(@to)).sqrt()
+}
+
+fn Segment.has(self, point: Point) -> Bool {
+  @side_of(point) == 0 and point.toward(@from).dot(point.toward(@to)) <= 0
+}
+
+// Whether each segment passes from one side of the other to its other side.
+pub fn Segment.crosses(self, other: Segment) -> Bool {
+  @side_of(other.from) * @side_of(other.to) < 0 and other.side_of(@from) * other.side_of(@to) < 0
+}
+
+// Whether the segments have any point in common.
+pub fn Segment.meets(self, other: Segment) -> Bool {
+  @crosses(other) or @has(other.from) or @has(other.to) or other.has(@from) or other.has(@to)
+}
+
+// Whether the next edge, which starts at this one's end, goes straight back over it.
+pub fn Segment.doubles_back(self, next: Segment) -> Bool {
+  @direction().cross(next.direction()) == 0 and @direction().dot(next.direction()) < 0
+}
+
+// Summed over a ring's edges, this gives twice its area, which is negative if it runs clockwise.
+pub fn Segment.swept_area(self) -> i128 { @from.x * @to.y - @from.y * @to.x }
+
+// Returns the edge that leaves a ring's point. The last one leads back to the first point.
+pub fn edge_of(ring: [Point], index: Int) -> Segment {
+  Segment { from: ring[index], to: ring[if index + 1 == ring.size { 0 } else { index + 1 }] }
+}
+
+pub fn twice_area(ring: [Point]) -> i128 {
+  var total: i128 = 0
+  for index in 0..ring.size { total += edge_of(ring, index).swept_area() }
+  total
+}
