@@ -14,3 +14,30 @@ pub fn ring(text: Str) -> List<Point> {
     point(numbers[0], numbers[1])
   })
 }
+
+// A slow test that a ring doesn't touch itself: its points differ, none of them is on an edge that
+// it doesn't end, and no two edges cross. It calls nothing of the program's.
+pub fn is_plainly_simple(points: [Point]) -> Bool {
+  count = points.size
+  if count < 3 or Set.of(points).size < count { return false }
+
+  for i, a in points {
+    b = points[(i + 1) % count]
+    for j, c in points {
+      d = points[(j + 1) % count]
+      if is_between(a, c, b) { return false }
+      if turn(a, b, c) * turn(a, b, d) < 0 and turn(c, d, a) * turn(c, d, b) < 0 { return false }
+    }
+  }
+
+  true
+}
+
+fn turn(a: Point, b: Point, c: Point) -> Int {
+  ((b.x - a.x) * (c.y - a.y) - (b.y - a.y) * (c.x - a.x)).sign()
+}
+
+// Whether `middle` is on the line from a to b, and isn't one of its ends.
+pub fn is_between(a: Point, middle: Point, b: Point) -> Bool {
+  turn(a, b, middle) == 0 and (a < middle < b or b < middle < a)
+}
