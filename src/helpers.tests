@@ -1,5 +1,6 @@
 // Short ways to write shapes in tests.
 import ./geometry { Coordinate, Point, Segment }
+import ./outline { Corner, Outline }
 
 pub fn point(x: Coordinate, y: Coordinate) -> Point { Point { x, y } }
 
@@ -13,6 +14,12 @@ pub fn ring(text: Str) -> List<Point> {
     numbers = pair.words().filter_map(word => word.to_int())
     point(numbers[0], numbers[1])
   })
+}
+
+// Reads corners as `ring` does. Those that are followed by " !" are verified.
+pub fn drawn(trust: Int, text: Str) -> Outline {
+  corners = text.split(',').map(pair => Corner { at: ring(pair)[0], is_verified: pair.has('!') })
+  Outline { trust, corners }
 }
 
 // A slow test that a ring doesn't touch itself: its points differ, none of them is on an edge that

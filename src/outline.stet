@@ -1,5 +1,5 @@
 // A district's outline, as a volunteer drew it and as it's stitched.
-import ./geometry { Point }
+import ./geometry { Point, Segment }
 
 pub data Corner { at: Point, is_verified: Bool }
 
@@ -10,5 +10,10 @@ pub data Outline { trust: Int, corners: List<Corner> }
 pub data Side { start: Point, added: List<Point> }
 
 pub fn Outline.points(self) -> List<Point> { @corners.map(corner => corner.at) }
+
+// The drawn edge that leaves a corner.
+pub fn Outline.edge(self, index: Int) -> Segment {
+  Segment { from: @corners[index].at, to: @corners[(index + 1) % @corners.size].at }
+}
 
 pub fn points_of(sides: [Side]) -> List<Point> { sides.flat_map(side => [side.start] + side.added) }
