@@ -43,25 +43,33 @@ pub fn Point.is_within(self, limit: Distance, other: Point) -> Bool {
 pub fn Segment.direction(self) -> Vector { @from.toward(@to) }
 pub fn Segment.reversed(self) -> Segment { Segment { from: @to, to: @from } }
 
+pub fn Segment.other_end(self, end: Point) -> Point {
+  if end == @from { @to } else { @from }
+}
+
+pub fn Segment.nearer_end(self, point: Point) -> Point {
+  if point.squared_distance(@from) <= point.squared_distance(@to) { @from } else { @to }
+}
+
 // Returns 1 if the point is to the left of the segment's line, -1 to the right, and 0 on it.
 fn Segment.side_of(self, point: Point) -> Int { @direction().cross(@from.toward(point)).sign() }
 
 // Returns the end that's the segment's nearest point to `point`, or none if that's between them.
-pub fn Segment.nearest_end(self, point: Point) -> Point? {
+pub fn Segment.end_facing(self, point: Point) -> Point? {
   if @direction().dot(@from.toward(point)) <= 0 { return @from }
   if @direction().dot(@to.toward(point)) >= 0 { return @to }
   none
 }
 
 pub fn Segment.is_within(self, limit: Distance, point: Point) -> Bool {
-  if @nearest_end(point) is some(end) { return end.is_within(limit, point) }
+  if @end_facing(point) is some(end) { return end.is_within(limit, point) }
 
   cross = i128(@direction().cross(@from.toward(point)))
   cross * cross <= i128(limit * limit) * @from.squared_distance(@to)
 }
 
 pub fn Segment.distance(self, point: Point) -> F64 {
-  if @nearest_end(point) is some(end) { return F64(end.squared_distance(point)).sqrt() }
+  if @end_facing(point) is some(end) { return F64(end.squared_distance(point)).sqrt() }
 
   F64(@direction().cross(@from.toward(point)).abs()) / F64(@from.squared_distance(@to)).sqrt()
 }

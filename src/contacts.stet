@@ -1,0 +1,84 @@
+// Finds the places where a corner of one border comes close to another border without being on it.
+import ./atlas { Atlas }
+import ./bounds { Bounds }
+import ./geometry { Distance, Point, Segment }
+
+// `corner` is a point of `border`, and `edge` is the nearest open edge of `neighbor`.
+pub data Contact { border: Size, corner: Point, neighbor: Size, edge: Segment }
+
+pub fn Contact.distance(self) -> F64 { @edge.distance(@corner) }
+
+// Returns, for each border, the others that may come within `reach` of it.
+pub fn find_neighbors(atlas: Atlas, reach: Distance) -> List<List<Size>> {
+  boxes = atlas.borders.map(border => border.bounds())
+  var neighbors = List.filled(boxes.size, List<Size>())
+  for index, box in boxes {
+    area = box.padded(reach)
+    for other in 0..index {
+      if area.overlaps(boxes[other]) {
+        neighbors[index].push(other)
+        neighbors[other].push(index)
+      }
+    }
+  }
+
+  neighbors
+}
+
+// Whether the corner lies beside the edge: it's level with some part of it, or else one of its own
+// open edges goes on to run along it. Otherwise it's only near the edge's end.
+pub fn Contact.is_beside_edge(self, atlas: Atlas) -> Bool {
+  end = @edge.end_facing(@corner) else return true
+  along = end.toward(@edge.other_end(end))
+  atlas.borders[@border].edges_at(@corner).any(own => {
+    next = own.other_end(@corner)
+    atlas.is_open(own) and @corner.toward(next).runs_with(along) and end.toward(next).dot(along) > 0
+  })
+}
+
+// Borders are also close where they lead away from a point at which they've met, or where a third
+// district ends between them. That isn't a gap.
+fn Contact.is_gap(self, atlas: Atlas) -> Bool {
+  if atlas.owners_of_edge(@edge).any(owner => atlas.borders[owner].has(@corner)) { return false }
+
+  @is_beside_edge(atlas) or not atlas.has_common_owner(@corner, @edge.nearer_end(@corner))
+}
+
+pub fn find_contact(
+  atlas: Atlas,
+  border: Size,
+  corner: Point,
+  neighbor: Size,
+  reach: Distance,
+) -> Contact? {
+  if atlas.borders[neighbor].has(corner) { return none }
+
+  nearby = atlas.borders[neighbor].edges_near(Bounds.of_point(corner).padded(reach))
+  open = nearby.filter(edge => edge.is_within(reach, corner) and atlas.is_open(edge))
+  least = try open.map(edge => edge.distance(corner)).min_by(distance => distance)
+  if not atlas.borders[border].edges_at(corner).any(own => atlas.is_open(own)) { return none }
+
+  // Two edges are equally near if the nearest point is the corner between them.
+  nearest = open.filter(edge => edge.distance(corner) == least)
+  gaps = nearest
+    .map(edge => Contact { border, corner, neighbor, edge })
+    .filter(contact => contact.is_gap(atlas))
+  gaps.first_where(contact => contact.is_beside_edge(atlas)) else gaps.first()
+}
+
+pub fn find_contacts(atlas: Atlas, neighbors: [List<Size>], reach: Distance) -> List<Contact> {
+  boxes = atlas.borders.map(border => border.bounds().padded(reach))
+  var contacts = List<Contact>()
+  for index, border in atlas.borders {
+    for corner in border.points() {
+      for neighbor in neighbors[index] {
+        if not boxes[neighbor].overlaps(Bounds.of_point(corner)) { continue }
+        if find_contact(atlas, index, corner, neighbor, reach) is some(contact) {
+          contacts.push(contact)
+        }
+      }
+    }
+  }
+
+  contacts
+}
