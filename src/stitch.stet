@@ -1,0 +1,142 @@
+// Decides how each contact is closed, and in what order. It only proposes joins. The borders
+// themselves refuse any that would break a rule.
+import ./atlas { Atlas, Join }
+import ./contacts { Contact, find_contact, find_contacts, find_neighbors }
+import ./geometry { Distance, Point, Segment }
+import ./landing { landing_points }
+import ./outline { Outline }
+
+// For each edge that was made by landing a corner on a longer one, the edge that it began as.
+type Courses = Map<Segment, Segment>
+
+pub type Stitched { pub readonly atlas: Atlas, courses: Courses }
+
+// Whether a point next to `point` on its border is nearer to `target`, and so has the better claim
+// to it. Joining the farther one would put the two borders' points out of order.
+fn has_nearer_rival(atlas: Atlas, border: Size, point: Point, target: Point) -> Bool {
+  atlas.borders[border].edges_at(point).any(edge => {
+    rival = edge.other_end(point)
+    rival.squared_distance(target) < point.squared_distance(target)
+      and not atlas.has_common_owner(rival, target)
+  })
+}
+
+// Snaps the contact's corner and the nearer end of its edge together, if they're a pair.
+fn corner_join(atlas: Atlas, contact: Contact) -> Join? {
+  (corner, end) = (contact.corner, contact.edge.nearer_end(contact.corner))
+  if not corner.is_within(atlas.tolerance, end) or atlas.has_common_owner(corner, end) {
+    return none
+  }
+
+  if has_nearer_rival(atlas, contact.border, corner, end) { return none }
+  if has_nearer_rival(atlas, contact.neighbor, end, corner) { return none }
+
+  if atlas.standing_of(corner) < atlas.standing_of(end) {
+    Join { point: end, moved: corner, split: none }
+  } else {
+    Join { point: corner, moved: end, split: none }
+  }
+}
+
+fn Stitched.course_of(self, edge: Segment) -> Segment { @courses.get(edge) else edge }
+
+// Brings the edge to the corner, or the corner to the edge, whichever has to give way.
+fn Stitched.edge_joins(self, contact: Contact) -> List<Join> {
+  Contact { corner, edge, .. } = contact
+  if not contact.is_beside_edge(@atlas) { return [] }
+  if @atlas.standing_of(corner) > @atlas.standing_of_edge(edge) {
+    return [Join { point: corner, moved: none, split: edge }]
+  }
+
+  // Corners that have been snapped together need a point that all of them can reach.
+  drawn = @atlas.owners_of(corner).filter_map(owner => @atlas.borders[owner].drawn_at(corner))
+  var joins = List<Join>()
+  for start in [corner] + drawn {
+    for point in landing_points(@course_of(edge), edge, start) {
+      joins.push_unique(Join {
+        point,
+        moved: if point == corner { none } else { corner },
+        split: edge,
+      })
+    }
+  }
+
+  joins
+}
+
+// Returns the ways to close a contact, best first.
+pub fn Stitched.joins_for(self, contact: Contact) -> List<Join> {
+  var joins = @edge_joins(contact)
+  if corner_join(@atlas, contact) is some(join) { joins.insert(0, join) }
+  joins
+}
+
+// Whether the join's point is itself about to move, to somewhere that the joining side can't
+// follow. Such a join would hold a better outline back for the sake of a worse one.
+fn is_premature(join: Join, destinations: Map<Point, Point>, tolerance: Distance) -> Bool {
+  destination = destinations.get(join.point) else return false
+  if join.moved is some(from) { return not from.is_within(tolerance, destination) }
+  join.split is some(edge) and not edge.is_within(tolerance, destination)
+}
+
+// The narrowest gaps go first, so that a border joins its real neighbor and not one beyond that.
+fn Stitched.in_working_order(self, contacts: [Contact]) -> List<Contact> {
+  plans = contacts.filter_map(contact => @joins_for(contact).first().map(join => (contact, join)))
+  var destinations = Map<Point, Point>()
+  for (_, join) in plans.sorted_by(((contact, _)) => -contact.distance()) {
+    if join.moved is some(from) { destinations[from] = join.point }
+  }
+
+  // A corner that could follow a better one onto an edge lets that one choose the place.
+  followers = Set.of(plans.filter_map(((_, join)) => if destinations.has(join.point) {
+    join.moved
+  } else {
+    none
+  }))
+
+  ordered = plans.sorted_by(((contact, join)) => {
+    can_follow = join.split is not none and join.moved is some(from) and followers.has(from)
+    (can_follow or is_premature(join, destinations, @atlas.tolerance), contact.distance())
+  })
+
+  ordered.map(((contact, _)) => contact)
+}
+
+// Earlier joins may have moved the corner or changed what's near it, so this looks again.
+fn Stitched.try_close(edit self, found: Contact) -> Bool {
+  Contact { border, corner, neighbor, .. } = found
+  if not @atlas.borders[border].has(corner) { return false }
+
+  contact = find_contact(@atlas, border, corner, neighbor, @atlas.tolerance) else return false
+  is_landing = @atlas.standing_of(corner) < @atlas.standing_of_edge(contact.edge)
+  for join in @joins_for(contact) {
+    if not @atlas.try_join(join) { continue }
+
+    if is_landing and join.split is some(edge) {
+      course = @course_of(edge)
+      @courses[Segment { from: edge.from, to: join.point }] = course
+      @courses[Segment { from: join.point, to: edge.to }] = course
+    }
+
+    return true
+  }
+
+  false
+}
+
+// Among outlines of equal trust, the later one gives way.
+pub fn stitch(outlines: [Outline], tolerance: Distance) -> Stitched {
+  var stitched = Stitched { atlas: Atlas(outlines, tolerance), courses: Map() }
+  neighbors = find_neighbors(stitched.atlas, tolerance)
+
+  // One join can clear the way for another, so this goes on until a round makes none. That has to
+  // happen, since a join either merges two points or gives a border one more of the points.
+  loop {
+    var has_joined = false
+    for contact in stitched.in_working_order(find_contacts(stitched.atlas, neighbors, tolerance)) {
+      if stitched.try_close(contact) { has_joined = true }
+    }
+
+    if not has_joined { return stitched }
+  }
+}

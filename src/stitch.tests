@@ -1,0 +1,82 @@
+import ./helpers { drawn, point, ring }
+
+const square = "0 0, 100 0, 100 100, 0 100"
+
+// Stitches with a tolerance of 5, and writes each result as `ring` reads it.
+fn stitched(outlines: [Outline]) -> List<Text> {
+  stitch(outlines, 5).atlas.borders
+    .map(border => { border.points().map(at => "{at.x} {at.y}").join(", ") })
+}
+
+test "the less trusted corners snap to the better ones, across a gap or an overlap" {
+  east = drawn(1, "{each(97, 103)} 1, 200 0, 200 100, {each(98, 102)} 98")
+  expect stitched([drawn(2, square), east]) == [square, "100 0, 200 0, 200 100, 100 100"]
+  expect stitched([east, drawn(2, square)]) == ["100 0, 200 0, 200 100, 100 100", square]
+}
+
+test "a corner at the tolerance snaps, and one beyond it doesn't" {
+  expect stitched([drawn(2, square), drawn(1, "103 -4, 200 0, 200 100, 106 100")])
+    == [square, "100 0, 200 0, 200 100, 106 100"]
+}
+
+test "each side of a stretch gets the other's points" {
+  west = drawn(2, "0 0, 100 0, 99 30, 100 60, 100 100, 0 100")
+  east = drawn(1, "103 0, 103 80, 103 100, 200 100, 200 0")
+  expect stitched([west, east]) == [
+    "0 0, 100 0, 99 30, 100 60, 100 80, 100 100, 0 100",
+    "100 0, 99 30, 100 60, 100 80, 100 100, 200 100, 200 0",
+  ]
+}
+
+test "a corner that's already on an edge is inserted there, even if it's verified" {
+  atlas = stitch([drawn(2, square), drawn(1, "100 20 !, 200 50, 100 80")], 0).atlas
+  expect atlas.borders[0].points() == ring("0 0, 100 0, 100 20, 100 80, 100 100, 0 100")
+}
+
+test "a verified corner stays, and the better outline doesn't come to it" {
+  expect stitched([drawn(2, square), drawn(1, "103 0, 200 50, 103 100, 103 50 !")])
+    == [square, "100 0, 200 50, 100 100, 103 50"]
+}
+
+test "at equal trust a verified corner wins, and otherwise the earlier outline does" {
+  expect stitched([drawn(1, square), drawn(1, "103 0 !, 200 50, 103 100")])
+    == ["0 0, 103 0, 100 100, 0 100", "103 0, 200 50, 100 100"]
+}
+
+test "three districts meet at one point" {
+  upper = drawn(2, "103 51, 200 50, 200 100, 102 101")
+  lower = drawn(1, "101 -2, 200 0, 201 48, 102 49")
+  expect stitched([drawn(3, square), upper, lower]) == [
+    "0 0, 100 0, 100 51, 100 100, 0 100",
+    "100 51, 200 50, 200 100, 100 100",
+    "100 0, 200 0, 200 50, 100 51",
+  ]
+}
+
+test "a corner isn't carried along a chain of snaps, and doesn't hold a better one back" {
+  middle = drawn(2, "104 100, 200 0, 200 90")
+  last = drawn(1, "107 101, 200 150, 150 200")
+  expect stitched([drawn(3, square), middle, last])
+    == [square, "100 100, 200 0, 200 90, 107 99", "107 99, 200 150, 150 200"]
+}
+
+test "a district that's narrower than the tolerance isn't stitched over" {
+  strip = drawn(1, "101 0, 103 0, 103 100, 101 100")
+  east = "104 0, 200 0, 200 100, 104 100"
+  expect stitched([drawn(3, square), drawn(2, east), strip])
+    == [square, east, "100 0, 104 0, 104 100, 100 100"]
+}
+
+test "a widening gap is only closed as far as it was within the tolerance" {
+  west = drawn(2, "0 0, 100 0, 98 10, 96 20, 94 30, 92 40, 0 40")
+  expect stitched([west, drawn(1, "100 0, 200 0, 100 900")])[1]
+    == "100 0, 200 0, 100 900, 96 20, 98 10"
+}
+
+test "many corners that land on a slanted edge don't bend it by more than rounding" {
+  edge = Segment { from: point(0, 0), to: point(3000, 30) }
+  trace = List.filled_by(299, index => "{index * 10 + 10} {index / 10 + 3}").join(", ")
+  atlas = stitch([drawn(2, "0 0, 1500 -900, 3000 30"), drawn(1, "{trace}, 1500 900")], 5).atlas
+  added = atlas.borders[0].sides[2].added
+  expect added.size == 299 and added.all(at => edge.distance(at) <= 0.5)
+}
