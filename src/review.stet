@@ -1,0 +1,150 @@
+// Looks over the stitched borders, for the stretches that they share and for what's left to mend.
+import graph { UnionFind }
+import ./atlas { Atlas, Refused }
+import ./bounds { Bounds }
+import ./contacts { Contact, find_contacts, find_neighbors }
+import ./geometry { Distance, Point, Segment }
+import ./stitch { Stitched }
+
+// A run of points that two borders both pass through, one after the other.
+pub data Stretch { border: Size, neighbor: Size, points: List<Point> }
+
+// A gap within the tolerance that wasn't closed. If nothing refused, there was no join to try.
+pub data Unclosed { contact: Contact, refused: Refused? }
+
+// A gap beyond the tolerance. It's measured at its corners, which lie along one piece of border.
+pub data WideGap { widest: Contact, corner_count: Size }
+
+// Two districts cover the same ground along this edge of `border`, and perhaps elsewhere.
+pub data Overlap { border: Size, neighbor: Size, edge: Segment }
+
+pub data Review {
+  stretches: List<Stretch>,
+  unclosed: List<Unclosed>,
+  wide_gaps: List<WideGap>,
+  overlaps: List<Overlap>,
+}
+
+pub fn Review.finding_count(self) -> Int { @unclosed.size + @wide_gaps.size + @overlaps.size }
+
+fn find_stretches(atlas: Atlas) -> List<Stretch> {
+  var stretches = List<Stretch>()
+  for index, border in atlas.borders {
+    for start in border.points() {
+      [arriving, leaving] = border.edges_at(start)
+      for neighbor in atlas.owners_of_edge(leaving.reversed()) {
+        other = atlas.borders[neighbor]
+        if neighbor < index or other.has_edge(arriving.reversed()) { continue }
+
+        var points: List<Point> = [start], edge = leaving
+        while other.has_edge(edge.reversed()) {
+          points.push(edge.to)
+          edge = border.edges_at(edge.to)[1]
+        }
+
+        stretches.push(Stretch { border: index, neighbor, points })
+      }
+    }
+  }
+
+  stretches
+}
+
+fn open_edges_at(atlas: Atlas, border: Size, point: Point) -> List<Segment> {
+  atlas.borders[border].edges_at(point).filter(edge => atlas.is_open(edge))
+}
+
+// Where two borders leave a shared point at a narrow angle, there's a sliver between them, however
+// wide it grows. It's measured at the end of the shorter edge.
+fn forks_at(atlas: Atlas, border: Size, neighbor: Size, point: Point) -> List<Contact> {
+  var forks = List<Contact>()
+  for own in open_edges_at(atlas, border, point) {
+    for edge in open_edges_at(atlas, neighbor, point) {
+      (corner, end) = (own.other_end(point), edge.other_end(point))
+      is_shorter = point.squared_distance(corner) <= point.squared_distance(end)
+      if corner != end and is_shorter and point.toward(corner).runs_with(point.toward(end)) {
+        forks.push(Contact { border, corner, neighbor, edge })
+      }
+    }
+  }
+
+  forks
+}
+
+// Returns every contact within reach and every fork, with at most one for a corner and a neighbor.
+fn find_misses(atlas: Atlas, neighbors: [List<Size>], reach: Distance) -> List<Contact> {
+  var misses = find_contacts(atlas, neighbors, reach)
+  for index, border in atlas.borders {
+    for point in border.points() {
+      for neighbor in atlas.owners_of(point) {
+        if neighbor != index { misses.append(forks_at(atlas, index, neighbor, point)) }
+      }
+    }
+  }
+
+  var seen = Set<(Size, Point, Size)>()
+  misses.filter(miss => seen.add((miss.border, miss.corner, miss.neighbor)))
+}
+
+// Contacts between the same two borders belong to one gap if they have an edge in common.
+fn group_gaps(atlas: Atlas, contacts: [Contact]) -> List<WideGap> {
+  var gaps = UnionFind(), first_by_edge = Map<(Size, Size, Segment), Size>()
+  for index, contact in contacts {
+    (low, high) = (min(contact.border, contact.neighbor), max(contact.border, contact.neighbor))
+    for edge in open_edges_at(atlas, contact.border, contact.corner) + [contact.edge] {
+      _ = gaps.union(index, first_by_edge.get_or_insert((low, high, edge), index))
+    }
+  }
+
+  var members = Map<Size, List<Contact>>()
+  for index, contact in contacts { members.get_or_insert(gaps.find(index), []).push(contact) }
+
+  members.map((_, group) => WideGap {
+    widest: group.max_by(contact => contact.distance()) else panic("a group has a member"),
+    corner_count: group.size,
+  })
+}
+
+// Districts overlap where their borders cross, or where both lie on the same side of an edge.
+fn find_overlaps(atlas: Atlas, neighbors: [List<Size>]) -> List<Overlap> {
+  var overlaps = List<Overlap>()
+  for index, border in atlas.borders {
+    edges = border.points().map(point => border.edges_at(point)[1])
+    for neighbor in neighbors[index] {
+      if neighbor < index { continue }
+
+      found = edges.first_where(edge => {
+        nearby = atlas.borders[neighbor].edges_near(Bounds.of_segment(edge))
+        nearby.any(other => other == edge or other.crosses(edge))
+      })
+
+      if found is some(edge) { overlaps.push(Overlap { border: index, neighbor, edge }) }
+    }
+  }
+
+  overlaps
+}
+
+// `reach` is how far from each corner to look for a gap.
+pub fn review(stitched: Stitched, reach: Distance) -> Review {
+  require reach >= stitched.atlas.tolerance
+
+  atlas = stitched.atlas
+  neighbors = find_neighbors(atlas, reach)
+  var unclosed = List<Unclosed>(), wide = List<Contact>()
+  for contact in find_misses(atlas, neighbors, reach) {
+    if contact.edge.is_within(atlas.tolerance, contact.corner) {
+      refused = stitched.joins_for(contact).filter_map(join => atlas.refusal(join)).first()
+      unclosed.push(Unclosed { contact, refused })
+    } else {
+      wide.push(contact)
+    }
+  }
+
+  Review {
+    stretches: find_stretches(atlas),
+    unclosed,
+    wide_gaps: group_gaps(atlas, wide),
+    overlaps: find_overlaps(atlas, neighbors),
+  }
+}

@@ -1,0 +1,60 @@
+import ./helpers { drawn, point, ring, segment }
+
+const square = "0 0, 100 0, 100 100, 0 100"
+
+// Stitches a shape to a better surveyed one, with a tolerance of 5 and a reach of 25.
+fn reviewed(shape: Str, better: Str = square) -> Review {
+  review(stitch.stitch([drawn(2, better), drawn(1, shape)], 5), 25)
+}
+
+fn Review.refusals(self) -> List<(Point, Refused?)> {
+  @unclosed.map(each => (each.contact.corner, each.refused))
+}
+
+fn Review.widths(self) -> List<F64> { @wide_gaps.map(gap => gap.widest.distance()) }
+
+test "a clean seam is one stretch, with nothing to review" {
+  result = reviewed("103 0, 200 0, 200 100, 102 99, 97 40")
+  expect result.stretches
+    == [Stretch { border: 0, neighbor: 1, points: ring("100 0, 100 40, 100 100") }]
+  expect result.finding_count() == 0
+}
+
+test "a wider gap is listed once, at its widest, if it's within reach" {
+  result = reviewed("108 0, 200 0, 200 100, 108 100, 112 50")
+  expect result.widths() == [12.0] and result.wide_gaps[0].widest.corner == point(112, 50)
+  expect reviewed("125 0, 200 0, 200 100, 125 100").widths() == [25.0]
+  expect reviewed("126 0, 200 0, 200 100, 126 100").finding_count() == 0
+}
+
+test "gaps on either side of a stitched stretch are listed separately" {
+  result = reviewed("100 0, 200 0, 200 100, 100 100, 109 80, 101 60, 101 40, 107 20")
+  expect result.widths() == [9.0, 7.0] and result.stretches.size == 1
+}
+
+test "a sliver that opens from a shared point is listed even beyond the reach" {
+  expect reviewed("100 0, 200 0, 200 100, 100 100, 140 50").widths() == [40.0]
+}
+
+test "a verified corner that leaves a sliver is listed" {
+  expect reviewed("103 0, 200 50, 103 100, 103 50 !").refusals()
+    == [(point(103, 50), Refused { border: 1, why: :verified })]
+}
+
+test "a snap that would flatten an outline is listed" {
+  expect reviewed("102 10, 103 90, 101 50").refusals()
+    == [(point(103, 90), Refused { border: 1, why: :collapses })]
+}
+
+test "a snap that would make an outline cross itself is listed" {
+  // The inner corner of the notch is verified, so it stays in the way of the edge below it.
+  result = reviewed("0 97, 100 97, 100 200, 50 99 !, 0 200")
+  expect result.refusals()
+    .any(((_, refused)) => refused == Refused { border: 1, why: :crosses_itself })
+}
+
+test "a deep overlap is listed, whether the borders cross or run together" {
+  expect reviewed("50 50, 150 50, 150 150, 50 150").overlaps
+    == [Overlap { border: 0, neighbor: 1, edge: segment(100, 0, 100, 100) }]
+  expect reviewed("50 0, 150 0, 150 100, 50 100").overlaps.size == 1
+}
