@@ -1,0 +1,68 @@
+// Words the result of a run. `names` has the name of each border's file.
+import ./border { Border }
+import ./contacts { Contact }
+import ./review { Review, Unclosed, WideGap }
+
+fn describe_changes(name: Str, border: Border) -> List<Text> {
+  var lines = List<Text>()
+  for index, side in border.sides {
+    drawn = border.outline.corners[index].at
+    if side.start != drawn { lines.push("{name}: move {drawn} to {side.start}") }
+    for point in side.added { lines.push("{name}: add {point}") }
+  }
+
+  lines
+}
+
+fn describe_contact(names: [Text], contact: Contact) -> Text {
+  Contact { border, corner, neighbor, .. } = contact
+  distance = contact.distance().to_fixed(2)
+  "{names[border]} {corner} is {distance} from the border of {names[neighbor]}"
+}
+
+fn describe_unclosed(names: [Text], unclosed: Unclosed) -> Text {
+  place = describe_contact(names, unclosed.contact)
+  refused = unclosed.refused else return "refused: {place}, but there's no free point to share"
+  "refused: {place}, but in {names[refused.border]} {refused.why.reason}"
+}
+
+fn describe_gap(names: [Text], gap: WideGap) -> Text {
+  extent = if gap.corner_count > 1 { " (the widest of {gap.corner_count} corners)" } else { "" }
+  "gap: {describe_contact(names, gap.widest)}{extent}"
+}
+
+fn section(title: Str, lines: [Text]) -> Text {
+  if lines.is_empty() { return "" }
+
+  "{title}\n{lines.map(line => "  {line}\n").join("")}\n"
+}
+
+pub fn describe(names: [Text], borders: [Border], review: Review) -> Text {
+  var changes = List<Text>()
+  for index, border in borders { changes.append(describe_changes(names[index], border)) }
+
+  stretches = review.stretches.map(stretch => {
+    (pair, points) = ("{names[stretch.border]} and {names[stretch.neighbor]}", stretch.points)
+    "{pair}: {points.size} points from {points[0]} to {points[points.size - 1]}"
+  })
+
+  overlaps = review.overlaps.map(overlap => {
+    edge = "its edge from {overlap.edge.from} to {overlap.edge.to}"
+    "overlap: {names[overlap.border]} overlaps {names[overlap.neighbor]} at {edge}"
+  })
+
+  findings = review.unclosed.map(unclosed => describe_unclosed(names, unclosed))
+    + review.wide_gaps.map(gap => describe_gap(names, gap))
+    + overlaps
+
+  totals = [
+    changes.size.with_noun("change", "changes"),
+    stretches.size.with_noun("shared stretch", "shared stretches"),
+    findings.size.with_noun("place to review", "places to review"),
+  ]
+
+  section("Changes", changes)
+    + section("Shared stretches", stretches)
+    + section("For review", findings)
+    + "{totals.join(", ")}.\n"
+}
