@@ -1,5 +1,8 @@
 // These tests run the real main on a simulated machine.
-import server/scenarios { CommandResult, run_command, write_file }
+import file_details
+import server/scenarios {
+  CommandResult, main_host, read_file, run_command, start_command, write_file,
+}
 
 const west = """
   name: West Bank
@@ -37,14 +40,30 @@ const seam_report = """
 
   """
 
+const stitched_west = west.replace("bridge\n", "bridge\n100 40\n")
+
+const stitched_east =
+  east.replace("103 0", "100 0").replace("102 99", "100 100").replace("98 40", "100 40")
+
+fn is_untouched() -> Bool { read_file("west") == west and read_file("east") == east }
+
+fn is_stitched() -> Bool {
+  read_file("west") == stitched_west and read_file("east") == stitched_east
+}
+
 fn with_tool(scene: fn()) {
   scenarios.run(main, autostart: false, files: [("west", west), ("east", east)], scene)
 }
 
 test "the report doesn't depend on the order of the files" with scenarios {
   with_tool(() => {
-    expect run_command("-t 5 west east") == CommandResult { stdout: seam_report }
-    expect run_command("east west --tolerance 5") == CommandResult { stdout: seam_report }
+    preview = CommandResult {
+      stdout: seam_report + "Nothing was saved. Add --write to change 2 files.\n",
+    }
+
+    expect run_command("-t 5 west east") == preview
+    expect run_command("east west --tolerance 5") == preview
+    expect is_untouched()
   })
 }
 
@@ -97,5 +116,66 @@ test "a wrong command line exits with 2" with scenarios {
       result = run_command(words)
       expect result.exit_code == 2 and result.stdout == ""
     }
+  })
+}
+
+test "--write saves the stitched files, and a second run has nothing to change" with scenarios {
+  with_tool(() => {
+    expect run_command("-t 5 --write west east")
+      == CommandResult { stdout: seam_report + "Saved 2 files.\n" }
+    expect is_stitched()
+    expect run_command("-t 5 --write west east").stdout
+      .ends_with("0 changes, 1 shared stretch, 0 places to review.\n")
+    expect is_stitched()
+  })
+}
+
+test "one bad file keeps all of them from being saved" with scenarios {
+  with_tool(() => {
+    write_file("bad", "trust: 1\n")
+    expect run_command("-t 5 -w west east bad").exit_code == 2
+    expect is_untouched()
+  })
+}
+
+fn make_read_only(path: Path) {
+  file_details.chmod(path, 0o444) catch e { panic("{e}") }
+}
+
+test "one read-only file keeps all of them from being saved" with scenarios {
+  with_tool(() => {
+    main_host().run_function(() => make_read_only("east"))
+    expect run_command("-t 5 -w west east") == CommandResult {
+      exit_code: 3,
+      stderr: "stitch: east: access is denied; nothing was saved\n",
+    }
+
+    expect is_untouched()
+  })
+}
+
+test "whatever fails, each file is old or new, and another run finishes the work" with scenarios {
+  with_tool(() => {
+    simulate(() => {
+      if run_command("-t 5 -w west east").exit_code == 0 { expect is_stitched() }
+    })
+
+    expect is_untouched()
+      or is_stitched()
+      or (read_file("west") == stitched_west and read_file("east") == east)
+    expect run_command("-t 5 -w west east").exit_code == 0
+    expect is_stitched()
+  })
+}
+
+test "two runs at once leave the files stitched" with scenarios {
+  with_tool(() => {
+    simulate(only: [], () => {
+      runs = [start_command("-t 5 -w west east"), start_command("-t 5 -w east west")]
+      codes = [runs[0].wait_for_exit(1m), runs[1].wait_for_exit(1m)]
+      expect codes.has(0) and codes.all(code => code == 0 or code == 3)
+    })
+
+    expect is_stitched()
   })
 }

@@ -66,3 +66,10 @@ pub fn describe(names: [Text], borders: [Border], review: Review) -> Text {
     + section("For review", findings)
     + "{totals.join(", ")}.\n"
 }
+
+pub fn describe_saving(file_count: Int, is_saved: Bool) -> Text {
+  if file_count == 0 { return "" }
+
+  files = file_count.with_noun("file", "files")
+  if is_saved { "Saved {files}.\n" } else { "Nothing was saved. Add --write to change {files}.\n" }
+}

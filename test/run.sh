@@ -27,6 +27,14 @@ expect_text out 'east: move (103, 0) to (100, 0)'
 expect_exit 1 "$PROGRAM" -t 1 west east
 expect_text out 'gap: '
 
+# Saving follows a link, and keeps the file's permissions.
+ln -s east link
+chmod 640 east
+expect_exit 0 "$PROGRAM" -t 5 --write west link
+printf 'trust: 1\n100 0 # well\n200 50\n100 100\n' | diff - east
+test -L link
+ls -l east | grep -q '^-rw-r-----'
+
 expect_exit 2 "$PROGRAM" -t 5 west missing
 expect_text err 'no such file or folder'
 

@@ -1,0 +1,96 @@
+// Reads the districts' files, and saves them again. No other module uses files.
+import cli
+import file_changes { Snapshot }
+import io
+import printf
+import ./border { Border }
+import ./outline_file { OutlineFile }
+
+// Each failure holds the message for the user.
+pub type Failure = bad_input(Text) | write_failed(Text)
+
+pub type District {
+  pub readonly name: Text,
+  pub readonly file: OutlineFile,
+  path: Path,
+  bytes: List<u8>,
+}
+
+// A district's file as it's going to be.
+pub type Revision { district: read District, bytes: List<u8> }
+
+fn read_one(file: cli.File) -> District {
+  name = printf.replace_control_chars(file.text())
+  bytes = io.read(file.path()) catch e { fail Failure.bad_input("{e.unquoted()}") }
+  parsed = outline_file.parse(bytes) catch e { fail Failure.bad_input("{name}: {e.text()}") }
+  District { name, path: file.path(), bytes, file: parsed }
+}
+
+// Returns the most trusted first. Names break ties, so the order of the arguments doesn't matter.
+pub fn read_all(files: [cli.File]) -> List<District> {
+  var districts = files.map(file => read_one(file))
+  districts.sort_with((a, b) => {
+    (b.file.outline.trust, a.name[..]) < (a.file.outline.trust, b.name[..])
+  })
+
+  for index, district in districts {
+    for earlier in districts[..index] {
+      if earlier.bytes == district.bytes {
+        fail Failure.bad_input("{earlier.name} and {district.name} are the same outline")
+      }
+    }
+  }
+
+  districts
+}
+
+// Reads the new text back, which also tests the whole outline for crossings once more.
+fn checked_text(file: OutlineFile, border: Border) -> List<u8> {
+  bytes = file.rewrite(border.sides)
+  reread = outline_file.parse(bytes) catch e { panic("a stitched outline is invalid: {e}") }
+  if reread.outline.points() != border.points() {
+    panic("a file doesn't hold its stitched outline")
+  }
+
+  bytes
+}
+
+// Returns the files that change, given each district's stitched border.
+pub fn revise(districts: [District], borders: [Border]) -> List<Revision> {
+  var revisions = List<Revision>()
+  for index, district in districts {
+    bytes = checked_text(district.file, borders[index])
+    if bytes != district.bytes { revisions.push(Revision { district, bytes }) }
+  }
+
+  revisions
+}
+
+// Finds the usual reasons that a save would fail while no file has been touched yet. A neighbor
+// that someone has edited counts too, since the others were fitted to it.
+fn prepare_to_save(districts: [District], revisions: [Revision]) {
+  for district in districts {
+    if io.read(district.path) != district.bytes { fail io.error(district.path, :changed) }
+
+    // A run that was cut short may have replaced this file without making that durable.
+    io.sync_parent(district.path)
+  }
+
+  for revision in revisions { _ = io.open_to_write(revision.district.path) }
+}
+
+// Each file is replaced whole. The most trusted go first, so that if this is cut short, another run
+// fits the rest to the points that were already saved.
+pub fn save(districts: [District], revisions: [Revision]) {
+  prepare_to_save(districts, revisions) catch e {
+    fail Failure.write_failed("{e.unquoted()}; nothing was saved")
+  }
+
+  for saved, revision in revisions {
+    District { path, bytes, .. } = revision.district
+    Snapshot { bytes }.replace_if_unchanged(path, revision.bytes) catch e {
+      progress = "saved {saved} of {revisions.size} files, so run it again to finish"
+      fail Failure.write_failed("{e.unquoted()}; {progress}")
+    }
+  }
+}
