@@ -1,0 +1,173 @@
+// Tries the rules of NOTES.md on generated maps. The checks are written plainly from those rules,
+// and call none of the program's geometry.
+import random
+import ./geometry { Point }
+import ./helpers { is_between, is_plainly_simple, point }
+import ./outline { Corner, Outline }
+import ./review { Review }
+import ./stitch { Stitched }
+
+// Each volunteer draws one cell of a warped grid, and misplaces its points by up to `error` each
+// way. They agree on where the border bends, but each adds points of their own between the bends.
+fn patchwork(edit rng: random.Rng, error: Int, extra_points: Int) -> List<Outline> {
+  // Every other node of this 7 by 7 grid is a junction, and those between them are bends.
+  nodes = List.filled_by(
+    49,
+    n => point(n % 7 * 200 + rng.between(-20, 20), n / 7 * 200 + rng.between(-20, 20)),
+  )
+  List.filled_by(9, cell => {
+    first = cell / 3 * 14 + cell % 3 * 2
+    bends = [0, 1, 2, 9, 16, 15, 14, 7].map(offset => nodes[first + offset])
+    var corners = List<Corner>()
+    for index, from in bends {
+      to = bends[(index + 1) % 8]
+      steps = 1 + rng.below(extra_points + 1)
+      for step in 0..steps {
+        x = from.x + (to.x - from.x) * step / steps + rng.between(-error, error)
+        y = from.y + (to.y - from.y) * step / steps + rng.between(-error, error)
+        corners.push(Corner { at: point(x, y), is_verified: false })
+      }
+    }
+
+    if rng.chance(0.5) { corners.reverse() }
+    Outline { trust: rng.below(4), corners }
+  })
+}
+
+// A few small shapes, thrown on top of each other, so that many edits have to be refused.
+fn jumble(edit rng: random.Rng) -> List<Outline> {
+  var outlines = List<Outline>()
+  count = rng.between(2, 4)
+  while outlines.size < count {
+    (left, bottom) = (rng.below(12), rng.below(12))
+    corners = List.filled_by(rng.between(3, 7), _ => Corner {
+      at: point(left + rng.below(12), bottom + rng.below(12)),
+      is_verified: rng.chance(0.15),
+    })
+
+    if is_plainly_simple(corners.map(corner => corner.at)) {
+      outlines.push(Outline { trust: rng.below(3), corners })
+    }
+  }
+
+  outlines
+}
+
+fn edges_of(points: [Point]) -> List<(Point, Point)> {
+  List.filled_by(points.size, index => (points[index], points[(index + 1) % points.size]))
+}
+
+fn signed_area(points: [Point]) -> Int {
+  edges_of(points).sum(((a, b)) => (a.x - b.x) * (a.y + b.y))
+}
+
+fn counterclockwise_edges(points: [Point]) -> List<(Point, Point)> {
+  if signed_area(points) > 0 { edges_of(points) } else { edges_of(points.reversed()) }
+}
+
+fn distance_to_edge(at: Point, a: Point, b: Point) -> F64 {
+  (dx, dy, x, y) = (F64(b.x - a.x), F64(b.y - a.y), F64(at.x - a.x), F64(at.y - a.y))
+  along = ((x * dx + y * dy) / (dx * dx + dy * dy)).clamp(0.0, 1.0)
+  ((x - along * dx).powi(2) + (y - along * dy).powi(2)).sqrt()
+}
+
+fn is_listed(findings: Review, first: Int, second: Int) -> Bool {
+  contacts = findings.unclosed.map(each => each.contact) + findings.wide_gaps.map(gap => gap.widest)
+  pairs = contacts.map(each => (each.border, each.neighbor))
+    + findings.overlaps.map(each => (each.border, each.neighbor))
+  pairs.has((first, second)) or pairs.has((second, first))
+}
+
+fn expect_sound_outlines(outlines: [Outline], tolerance: Int, stitched: Stitched) {
+  for index, outline in outlines {
+    border = stitched.atlas.borders[index]
+    drawn = outline.corners.map(corner => corner.at)
+    is_best = outlines.count(other => other.trust >= outline.trust) == 1
+    expect border.sides.size == drawn.size
+    for at, (from, to) in edges_of(drawn) {
+      side = border.sides[at]
+      expect (side.start.x - from.x).pow(2) + (side.start.y - from.y).pow(2) <= tolerance.pow(2)
+      if is_best or outline.corners[at].is_verified { expect side.start == from }
+
+      leeway = if is_best { 1 } else { tolerance }
+      expect side.added.all(added => distance_to_edge(added, from, to) <= F64(leeway) + 1e-9)
+    }
+
+    expect is_plainly_simple(border.points())
+    expect signed_area(border.points()).sign() == signed_area(drawn).sign()
+  }
+}
+
+fn expect_matching_seams(stitched: Stitched, findings: Review) {
+  rings = stitched.atlas.borders.map(border => border.points())
+  edges = rings.map(points => counterclockwise_edges(points))
+  for first in 0..rings.size {
+    for second in first + 1..rings.size {
+      // The stretches that are reported are just the edges that both have.
+      stretches =
+        findings.stretches.filter(each => each.border == first and each.neighbor == second)
+      reported = stretches.flat_map(each => edges_of(each.points)[..each.points.size - 1])
+      expect reported.sorted()
+        == edges[first].filter(((a, b)) => edges[second].has((b, a))).sorted()
+
+      // Where the borders run together, neither has a point that the other lacks, unless it's
+      // listed.
+      if has_unmatched_point(edges[first], edges[second])
+          or has_unmatched_point(edges[second], edges[first]) {
+        expect is_listed(findings, first, second)
+      }
+    }
+  }
+}
+
+fn has_unmatched_point(edges: [(Point, Point)], others: [(Point, Point)]) -> Bool {
+  edges.any(((a, b)) => others.any(((corner, _)) => is_between(a, corner, b)))
+}
+
+fn stitch_and_check(outlines: [Outline], tolerance: Int) -> (Stitched, Review) {
+  stitched = stitch.stitch(outlines, tolerance)
+  findings = review.review(stitched, 5 * tolerance)
+  expect_sound_outlines(outlines, tolerance, stitched)
+  expect_matching_seams(stitched, findings)
+  (stitched, findings)
+}
+
+test "the rules hold for shapes that are thrown together" {
+  for seed in 0..3000 {
+    var rng = random.new(seed)
+    _ = stitch_and_check(jumble(edit rng), rng.below(7))
+  }
+}
+
+test "the rules hold for a map whose errors are often beyond the tolerance" {
+  for seed in 0..20 {
+    var rng = random.new(seed)
+    _ = stitch_and_check(patchwork(edit rng, error: 4, extra_points: 12), 6)
+  }
+}
+
+test "a map whose errors are within the tolerance closes up, and then stays as it is" {
+  for seed in 0..40 {
+    var rng = random.new(seed)
+    outlines = patchwork(edit rng, error: 2, extra_points: 8)
+    (stitched, findings) = stitch_and_check(outlines, 9)
+    expect findings.finding_count() == 0
+
+    // With no sliver left, each edge that has no twin is on the rim of the map.
+    edges =
+      Set.of(stitched.atlas.borders.flat_map(border => counterclockwise_edges(border.points())))
+    for (a, b) in edges {
+      is_on_rim =
+        [a.x, a.y].any(n => n < 30 or n > 1170) and [b.x, b.y].any(n => n < 30 or n > 1170)
+      expect edges.has((b, a)) or is_on_rim
+    }
+
+    again = stitched.atlas.borders.map(border => Outline {
+      trust: border.outline.trust,
+      corners: border.points().map(at => Corner { at, is_verified: false }),
+    })
+
+    expect stitch.stitch(again, 9).atlas.borders
+      .all(border => border.points() == border.outline.points())
+  }
+}
