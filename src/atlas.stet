@@ -45,6 +45,10 @@ pub fn Atlas.is_open(self, edge: Segment) -> Bool {
   not @owners_of(edge.to).any(owner => @borders[owner].has_edge(edge.reversed()))
 }
 
+pub fn Atlas.open_edges_at(self, border: Size, point: Point) -> List<Segment> {
+  @borders[border].edges_at(point).filter(edge => @is_open(edge))
+}
+
 pub fn Atlas.has_common_owner(self, first: Point, second: Point) -> Bool {
   @owners_of(first).any(owner => @borders[owner].has(second))
 }

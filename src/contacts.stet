@@ -26,13 +26,14 @@ pub fn find_neighbors(atlas: Atlas, reach: Distance) -> List<List<Size>> {
 }
 
 // Whether the corner lies beside the edge: it's level with some part of it, or else one of its own
-// open edges goes on to run along it. Otherwise it's only near the edge's end.
+// open edges goes on to run along it or to rejoin it. Otherwise it's only near the edge's end.
 pub fn Contact.is_beside_edge(self, atlas: Atlas) -> Bool {
   end = @edge.end_facing(@corner) else return true
   along = end.toward(@edge.other_end(end))
-  atlas.borders[@border].edges_at(@corner).any(own => {
+  atlas.open_edges_at(@border, @corner).any(own => {
     next = own.other_end(@corner)
-    atlas.is_open(own) and @corner.toward(next).runs_with(along) and end.toward(next).dot(along) > 0
+    end.toward(next).dot(along) > 0
+      and (@corner.toward(next).runs_with(along) or atlas.borders[@neighbor].has(next))
   })
 }
 
@@ -56,7 +57,7 @@ pub fn find_contact(
   nearby = atlas.borders[neighbor].edges_near(Bounds.of_point(corner).padded(reach))
   open = nearby.filter(edge => edge.is_within(reach, corner) and atlas.is_open(edge))
   least = try open.map(edge => edge.distance(corner)).min_by(distance => distance)
-  if not atlas.borders[border].edges_at(corner).any(own => atlas.is_open(own)) { return none }
+  if atlas.open_edges_at(border, corner).is_empty() { return none }
 
   // Two edges are equally near if the nearest point is the corner between them.
   nearest = open.filter(edge => edge.distance(corner) == least)

@@ -50,16 +50,12 @@ fn find_stretches(atlas: Atlas) -> List<Stretch> {
   stretches
 }
 
-fn open_edges_at(atlas: Atlas, border: Size, point: Point) -> List<Segment> {
-  atlas.borders[border].edges_at(point).filter(edge => atlas.is_open(edge))
-}
-
 // Where two borders leave a shared point at a narrow angle, there's a sliver between them, however
 // wide it grows. It's measured at the end of the shorter edge.
 fn forks_at(atlas: Atlas, border: Size, neighbor: Size, point: Point) -> List<Contact> {
   var forks = List<Contact>()
-  for own in open_edges_at(atlas, border, point) {
-    for edge in open_edges_at(atlas, neighbor, point) {
+  for own in atlas.open_edges_at(border, point) {
+    for edge in atlas.open_edges_at(neighbor, point) {
       (corner, end) = (own.other_end(point), edge.other_end(point))
       is_shorter = point.squared_distance(corner) <= point.squared_distance(end)
       if corner != end and is_shorter and point.toward(corner).runs_with(point.toward(end)) {
@@ -91,7 +87,7 @@ fn group_gaps(atlas: Atlas, contacts: [Contact]) -> List<WideGap> {
   var gaps = UnionFind(), first_by_edge = Map<(Size, Size, Segment), Size>()
   for index, contact in contacts {
     (low, high) = (min(contact.border, contact.neighbor), max(contact.border, contact.neighbor))
-    for edge in open_edges_at(atlas, contact.border, contact.corner) + [contact.edge] {
+    for edge in atlas.open_edges_at(contact.border, contact.corner) + [contact.edge] {
       _ = gaps.union(index, first_by_edge.get_or_insert((low, high, edge), index))
     }
   }

@@ -80,3 +80,10 @@ test "many corners that land on a slanted edge don't bend it by more than roundi
   added = atlas.borders[0].sides[2].added
   expect added.size == 299 and added.all(at => edge.distance(at) <= 0.5)
 }
+
+test "a stubby sliver between two shared points is closed" {
+  west = "0 0, 100 0, 100 50, 100 52, 100 100, 0 100"
+  east = "100 0, 200 0, 100 100, 100 52, 103 50, 100 50"
+  expect stitched([drawn(2, west), drawn(1, east)])[1]
+    == "100 0, 200 0, 100 100, 100 52, 100 51, 100 50"
+}
