@@ -31,6 +31,20 @@ pub fn Vector.cross(self, other: Vector) -> Int { @x * other.y - @y * other.x }
 // Whether the two vectors are less than 45 degrees apart.
 pub fn Vector.runs_with(self, other: Vector) -> Bool { @dot(other) > @cross(other).abs() }
 
+// Whether turning counterclockwise from this direction reaches `first` before `second`.
+pub fn Vector.turns_sooner_to(self, first: Vector, second: Vector) -> Bool {
+  if @needs_half_turn_to(first) != @needs_half_turn_to(second) {
+    return @needs_half_turn_to(second)
+  }
+
+  first.cross(second) > 0
+}
+
+// Whether it takes half a turn or more, counterclockwise, to face as `other` does.
+fn Vector.needs_half_turn_to(self, other: Vector) -> Bool {
+  @cross(other) < 0 or (@cross(other) == 0 and @dot(other) < 0)
+}
+
 pub fn Point.squared_distance(self, other: Point) -> Int { @toward(other).dot(@toward(other)) }
 
 pub fn Point.is_within(self, limit: Distance, other: Point) -> Bool {

@@ -68,3 +68,10 @@ test "the answers are exact across the whole grid" {
 
 expect twice_area(ring("0 0, 4 0, 4 3")) == 12
 expect twice_area(ring("4 3, 4 0, 0 0")) == -12
+
+test "directions are ordered by the counterclockwise turn that reaches them" {
+  compass = ring("1 0, 1 1, 0 1, -1 1, -1 0, -1 -1, 0 -1, 1 -1").map(at => point(0, 0).toward(at))
+  (start, first, second) = (each(0..8), each(0..8), each(0..8))
+  expect compass[start].turns_sooner_to(compass[(start + first) % 8], compass[(start + second) % 8])
+    == (first < second)
+}

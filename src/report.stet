@@ -22,7 +22,7 @@ fn describe_contact(names: [Text], contact: Contact) -> Text {
 
 fn describe_unclosed(names: [Text], unclosed: Unclosed) -> Text {
   place = describe_contact(names, unclosed.contact)
-  refused = unclosed.refused else return "refused: {place}, but there's no free point to share"
+  refused = unclosed.refused else return "refused: {place}, but no safe edit joins them"
   "refused: {place}, but in {names[refused.border]} {refused.why.reason}"
 }
 

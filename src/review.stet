@@ -1,6 +1,7 @@
 // Looks over the stitched borders, for the stretches that they share and for what's left to mend.
 import graph { UnionFind }
 import ./atlas { Atlas, Refused }
+import ./border { Border }
 import ./bounds { Bounds }
 import ./contacts { Contact, find_contacts, find_neighbors }
 import ./geometry { Distance, Point, Segment }
@@ -67,13 +68,26 @@ fn forks_at(atlas: Atlas, border: Size, neighbor: Size, point: Point) -> List<Co
   forks
 }
 
-// Returns every contact within reach and every fork, with at most one for a corner and a neighbor.
+// A corner that's right on an edge should be a point of it. That's so even if the edge isn't open,
+// as where districts lie on top of each other.
+fn touches_at(atlas: Atlas, border: Size, neighbor: Size, corner: Point) -> List<Contact> {
+  edges = atlas.borders[neighbor].edges_near(Bounds.of_point(corner))
+  edges
+    .filter(edge => edge.is_within(0, corner))
+    .map(edge => Contact { border, corner, neighbor, edge })
+}
+
+// Returns every contact within reach, fork and touch, with at most one for a corner and a neighbor.
 fn find_misses(atlas: Atlas, neighbors: [List<Size>], reach: Distance) -> List<Contact> {
   var misses = find_contacts(atlas, neighbors, reach)
   for index, border in atlas.borders {
     for point in border.points() {
-      for neighbor in atlas.owners_of(point) {
-        if neighbor != index { misses.append(forks_at(atlas, index, neighbor, point)) }
+      for neighbor in neighbors[index] {
+        if atlas.owners_of(point).has(neighbor) {
+          misses.append(forks_at(atlas, index, neighbor, point))
+        } else {
+          misses.append(touches_at(atlas, index, neighbor, point))
+        }
       }
     }
   }
@@ -101,7 +115,15 @@ fn group_gaps(atlas: Atlas, contacts: [Contact]) -> List<WideGap> {
   })
 }
 
-// Districts overlap where their borders cross, or where both lie on the same side of an edge.
+// Whether an edge starts at one of the border's points, and heads into its district or along the
+// same side of its edge.
+fn leads_into(edge: Segment, border: Border) -> Bool {
+  if not border.has(edge.from) { return false }
+
+  [arriving, leaving] = border.edges_at(edge.from)
+  leaving.direction().turns_sooner_to(edge.direction(), arriving.reversed().direction())
+}
+
 fn find_overlaps(atlas: Atlas, neighbors: [List<Size>]) -> List<Overlap> {
   var overlaps = List<Overlap>()
   for index, border in atlas.borders {
@@ -109,9 +131,11 @@ fn find_overlaps(atlas: Atlas, neighbors: [List<Size>]) -> List<Overlap> {
     for neighbor in neighbors[index] {
       if neighbor < index { continue }
 
+      other = atlas.borders[neighbor]
       found = edges.first_where(edge => {
-        nearby = atlas.borders[neighbor].edges_near(Bounds.of_segment(edge))
-        nearby.any(other => other == edge or other.crosses(edge))
+        leads_into(edge, other) or other.edges_near(Bounds.of_segment(edge)).any(near => {
+          near.crosses(edge) or (near.from == edge.from and leads_into(near, border))
+        })
       })
 
       if found is some(edge) { overlaps.push(Overlap { border: index, neighbor, edge }) }

@@ -58,3 +58,15 @@ test "a deep overlap is listed, whether the borders cross or run together" {
     == [Overlap { border: 0, neighbor: 1, edge: segment(100, 0, 100, 100) }]
   expect reviewed("50 0, 150 0, 150 100, 50 100").overlaps.size == 1
 }
+
+test "an overlap between two shared points is listed, however deep it is" {
+  result = reviewed("100 0, 200 50, 100 100, 100 60, 50 60, 50 40, 100 40")
+  expect result.overlaps.size == 1 and result.stretches.size == 2
+}
+
+test "a corner on a stitched edge of another district is listed" {
+  outlines = [square, "100 0, 200 0, 200 100, 100 100", "100 50, 150 40, 150 60"]
+  result = review(stitch.stitch(outlines.map(shape => drawn(1, shape)), 5), 25)
+  expect result.unclosed.map(each => (each.contact.corner, each.contact.neighbor))
+    == [(point(100, 50), 0), (point(100, 50), 1)]
+}
