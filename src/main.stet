@@ -37,7 +37,7 @@ fn run(options: Options) -> Bool {
   revisions = districts.revise(inputs, stitched.atlas.borders)
   if options.write { districts.save(inputs, revisions) }
 
-  text = report.describe(inputs.map(district => district.name), stitched.atlas.borders, findings)
+  text = report.describe(inputs.map(district => district.name), stitched.atlas, findings)
     + report.describe_saving(revisions.size, options.write)
 
   io.write_stdout(text) catch e {

@@ -96,6 +96,15 @@ test "what's left to review is listed, and the exit code is 1" with scenarios {
   })
 }
 
+test "an enclosed gap is listed even if it's wider than the reach" with scenarios {
+  with_tool(() => {
+    write_file("bay", "trust: 1\n100 0\n300 -50\n300 150\n100 100\n200 99\n200 0\n")
+    result = run_command("-t 5 west bay")
+    expect result.exit_code == 1
+    expect result.stdout.contains("  gap: west, bay enclose an area of 9950 at (100, 0)\n")
+  })
+}
+
 fn bad_input(message: Str) -> CommandResult {
   CommandResult { exit_code: 2, stderr: "stitch: {message}\n" }
 }

@@ -1,6 +1,8 @@
 // Words the result of a run. `names` has the name of each border's file.
+import ./atlas { Atlas }
 import ./border { Border }
 import ./contacts { Contact }
+import ./holes { Hole }
 import ./review { Review, Unclosed, WideGap }
 
 fn describe_changes(name: Str, border: Border) -> List<Text> {
@@ -31,15 +33,21 @@ fn describe_gap(names: [Text], gap: WideGap) -> Text {
   "gap: {describe_contact(names, gap.widest)}{extent}"
 }
 
+fn describe_hole(names: [Text], atlas: Atlas, hole: Hole) -> Text {
+  around = Set.of(hole.edges.flat_map(edge => atlas.owners_of_edge(edge))).keys().sorted()
+  area = "{hole.twice_area() / 2}{if hole.twice_area() % 2 == 1 { ".5" } else { "" }}"
+  "gap: {around.map(border => names[border]).join(", ")} enclose an area of {area} at {hole.edges[0].from}"
+}
+
 fn section(title: Str, lines: [Text]) -> Text {
   if lines.is_empty() { return "" }
 
   "{title}\n{lines.map(line => "  {line}\n").join("")}\n"
 }
 
-pub fn describe(names: [Text], borders: [Border], review: Review) -> Text {
+pub fn describe(names: [Text], atlas: Atlas, review: Review) -> Text {
   var changes = List<Text>()
-  for index, border in borders { changes.append(describe_changes(names[index], border)) }
+  for index, border in atlas.borders { changes.append(describe_changes(names[index], border)) }
 
   stretches = review.stretches.map(stretch => {
     (pair, points) = ("{names[stretch.border]} and {names[stretch.neighbor]}", stretch.points)
@@ -53,6 +61,7 @@ pub fn describe(names: [Text], borders: [Border], review: Review) -> Text {
 
   findings = review.unclosed.map(unclosed => describe_unclosed(names, unclosed))
     + review.wide_gaps.map(gap => describe_gap(names, gap))
+    + review.holes.map(hole => describe_hole(names, atlas, hole))
     + overlaps
 
   totals = [

@@ -5,6 +5,7 @@ import ./border { Border }
 import ./bounds { Bounds }
 import ./contacts { Contact, find_contacts, find_neighbors }
 import ./geometry { Distance, Point, Segment }
+import ./holes { Hole, find_holes }
 import ./stitch { Stitched }
 
 // A run of points that two borders both pass through, one after the other.
@@ -23,10 +24,13 @@ pub data Review {
   stretches: List<Stretch>,
   unclosed: List<Unclosed>,
   wide_gaps: List<WideGap>,
+  holes: List<Hole>,  // those that have none of the gaps above along them
   overlaps: List<Overlap>,
 }
 
-pub fn Review.finding_count(self) -> Int { @unclosed.size + @wide_gaps.size + @overlaps.size }
+pub fn Review.finding_count(self) -> Int {
+  @unclosed.size + @wide_gaps.size + @holes.size + @overlaps.size
+}
 
 fn find_stretches(atlas: Atlas) -> List<Stretch> {
   var stretches = List<Stretch>()
@@ -152,7 +156,8 @@ pub fn review(stitched: Stitched, reach: Distance) -> Review {
   atlas = stitched.atlas
   neighbors = find_neighbors(atlas, reach)
   var unclosed = List<Unclosed>(), wide = List<Contact>()
-  for contact in find_misses(atlas, neighbors, reach) {
+  misses = find_misses(atlas, neighbors, reach)
+  for contact in misses {
     if contact.edge.is_within(atlas.tolerance, contact.corner) {
       refused = stitched.joins_for(contact).filter_map(join => atlas.refusal(join)).first()
       unclosed.push(Unclosed { contact, refused })
@@ -161,10 +166,12 @@ pub fn review(stitched: Stitched, reach: Distance) -> Review {
     }
   }
 
+  listed = Set.of(misses.map(contact => contact.edge))
   Review {
     stretches: find_stretches(atlas),
     unclosed,
     wide_gaps: group_gaps(atlas, wide),
+    holes: find_holes(atlas).filter(hole => not hole.edges.any(edge => listed.has(edge))),
     overlaps: find_overlaps(atlas, neighbors),
   }
 }

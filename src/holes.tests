@@ -1,0 +1,19 @@
+import ./helpers { drawn }
+
+const square = "0 0, 100 0, 100 100, 0 100"
+
+fn hole_areas(shapes: [Str]) -> List<i128> {
+  find_holes(Atlas(shapes.map(shape => drawn(1, shape)), 0)).map(hole => hole.twice_area() / 2)
+}
+
+test "the ground around the map isn't a hole" {
+  expect hole_areas([square, "100 0, 200 0, 100 100", "300 0, 400 0, 400 50"]).is_empty()
+}
+
+test "a hole is found between districts that only touch at two points" {
+  expect hole_areas([square, "100 0, 200 0, 200 100, 100 100, 150 50"]) == [2500]
+}
+
+test "a hole is found among three districts" {
+  expect hole_areas([square, "100 0, 200 0, 160 50", "160 50, 200 100, 100 100"]) == [3000]
+}
