@@ -21,7 +21,24 @@ pub type Atlas {
   owners: Map<Point, List<Size>>,
 }
 
+// There's a border for each of these outlines, and it's held to this tolerance.
+pub spec fn Atlas.is_of(self, outlines: [Outline], tolerance: Distance) -> Bool {
+  @borders.size == outlines.size and every index, border in @borders {
+    border.outline == outlines[index] and border.tolerance == tolerance
+  }
+}
+
+// The two have the same drawn outlines and tolerances, however they've been edited.
+pub spec fn Atlas.is_like(self, other: Atlas) -> Bool {
+  @borders.size == other.borders.size and every index, border in @borders {
+    border.outline == other.borders[index].outline
+      and border.tolerance == other.borders[index].tolerance
+  }
+}
+
 pub fn Atlas.new(outlines: [Outline], tolerance: Distance) -> Atlas {
+  claim result.is_of(outlines, tolerance)
+
   var owners = Map<Point, List<Size>>()
   for index, outline in outlines {
     for corner in outline.corners { owners.get_or_insert(corner.at, []).push(index) }
@@ -91,6 +108,9 @@ pub fn Atlas.refusal(self, join: Join) -> Refused? {
 // Returns false, and changes nothing, if any border refuses. No border may have both the point
 // that's moved and the edge that's split, since each edit is judged by itself.
 pub fn Atlas.try_join(edit self, join: Join) -> Bool {
+  claim @is_like(old self)
+  claim if not result { identical(self, old self) }
+
   if @refusal(join) is not none { return false }
 
   for (border, change) in @edits_of(join) {

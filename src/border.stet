@@ -2,7 +2,7 @@
 // any edit that would break the outline's own rules.
 import ./bounds { Bounds, EdgeTree }
 import ./geometry { Distance, Point, Segment, twice_area }
-import ./outline { Outline, Side, points_of }
+import ./outline { Outline, Side, follows_edges, keeps_corners, points_of }
 
 // The edges that a Border takes and gives run counterclockwise, whichever way it was drawn. So the
 // district is always on an edge's left.
@@ -28,9 +28,13 @@ pub type Border {
   side_by_point: Map<Point, Size>,
   twice_area: i128,
 }
+  claim keeps_corners(@outline, @sides, @tolerance)
+  claim follows_edges(@outline, @sides, @tolerance)
 
 // The outline mustn't have a fault, as `rings.find_fault` judges it.
 pub fn Border.new(outline: Outline, tolerance: Distance) -> Border {
+  claim result.outline == outline and result.tolerance == tolerance
+
   points = outline.points()
   var side_by_point = Map<Point, Size>()
   for side, point in points { side_by_point[point] = side }
@@ -182,6 +186,11 @@ pub fn Border.refusal(self, change: Edit) -> Refusal? {
 }
 
 pub fn Border.apply(edit self, change: Edit) {
+  claim @outline == old @outline and @tolerance == old @tolerance
+
+  // An edit that's refused changes nothing.
+  claim if fails { identical(self, old self) }
+
   (spot, detour) = @plan(change)
   point = detour.first.to
   if (@placing_refusal(spot, point) else @shape_refusal(detour)) is some(refusal) { fail refusal }

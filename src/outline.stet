@@ -1,5 +1,5 @@
 // A district's outline, as a volunteer drew it and as it's stitched.
-import ./geometry { Point, Segment }
+import ./geometry { Distance, Point, Segment }
 
 pub data Corner { at: Point, is_verified: Bool }
 
@@ -17,3 +17,20 @@ pub fn Outline.edge(self, index: Int) -> Segment {
 }
 
 pub fn points_of(sides: [Side]) -> List<Point> { sides.flat_map(side => [side.start] + side.added) }
+
+// Every corner is still there, in its order. None is farther than the tolerance from where it was
+// drawn, and each verified one is exactly there.
+pub spec fn keeps_corners(outline: Outline, sides: [Side], tolerance: Distance) -> Bool {
+  sides.size == outline.corners.size and every index, corner in outline.corners {
+    now = sides[index].start
+    (dx, dy) = (now.x - corner.at.x, now.y - corner.at.y)
+    dx * dx + dy * dy <= tolerance * tolerance and if corner.is_verified { now == corner.at }
+  }
+}
+
+// No added point is farther than the tolerance from the edge that was drawn there.
+pub spec fn follows_edges(outline: Outline, sides: [Side], tolerance: Distance) -> Bool {
+  sides.size == outline.corners.size and every index, side in sides {
+    every point in side.added { outline.edge(index).is_within(tolerance, point) }
+  }
+}

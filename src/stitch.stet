@@ -4,7 +4,7 @@ import ./atlas { Atlas, Join }
 import ./contacts { Contact, find_contact, find_contacts, find_neighbors }
 import ./geometry { Distance, Point, Segment }
 import ./landing { landing_points }
-import ./outline { Outline }
+import ./outline { Outline, follows_edges, keeps_corners }
 
 // For each edge that was made by landing a corner on a longer one, the edge that it began as.
 type Courses = Map<Segment, Segment>
@@ -104,6 +104,8 @@ fn Stitched.in_working_order(self, contacts: [Contact]) -> List<Contact> {
 
 // Earlier joins may have moved the corner or changed what's near it, so this looks again.
 fn Stitched.try_close(edit self, found: Contact) -> Bool {
+  claim @atlas.is_like(old @atlas)
+
   Contact { border, corner, neighbor, .. } = found
   if not @atlas.borders[border].has(corner) { return false }
 
@@ -126,14 +128,24 @@ fn Stitched.try_close(edit self, found: Contact) -> Bool {
 
 // Among outlines of equal trust, the later one gives way.
 pub fn stitch(outlines: [Outline], tolerance: Distance) -> Stitched {
+  claim result.atlas.borders.size == outlines.size
+  claim every index, border in result.atlas.borders {
+    keeps_corners(outlines[index], border.sides, tolerance)
+      and follows_edges(outlines[index], border.sides, tolerance)
+  }
+
   var stitched = Stitched { atlas: Atlas(outlines, tolerance), courses: Map() }
   neighbors = find_neighbors(stitched.atlas, tolerance)
 
   // One join can clear the way for another, so this goes on until a round makes none. That has to
   // happen, since a join either merges two points or gives a border one more of the points.
   loop {
+    invariant stitched.atlas.is_of(outlines, tolerance)
+
     var has_joined = false
     for contact in stitched.in_working_order(find_contacts(stitched.atlas, neighbors, tolerance)) {
+      invariant stitched.atlas.is_of(outlines, tolerance)
+
       if stitched.try_close(contact) { has_joined = true }
     }
 
