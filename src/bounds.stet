@@ -35,17 +35,69 @@ fn Bounds.joined(self, other: Bounds) -> Bounds {
   }
 }
 
+spec fn Bounds.covers(self, other: Bounds) -> Bool {
+  @left <= other.left and other.right <= @right and @bottom <= other.bottom and other.top <= @top
+}
+
 // A binary tree over a ring's edges. Node 1 is the root, node n has the children 2n and 2n + 1, and
 // the second half of the nodes are the edges. Edges that follow one another lie close together, so
 // they need no sorting.
 pub type EdgeTree { nodes: List<Bounds> }
+  claim @nodes.size >= 2 and @nodes.size % 2 == 0
+  claim every node in 2..@nodes.size { @nodes[node / 2].covers(@nodes[node]) }
+
+pub spec fn EdgeTree.edge_count(self) -> Int { @nodes.size / 2 }
+pub spec fn EdgeTree.box_of(self, edge: Int) -> Bounds { @nodes[@edge_count() + edge] }
+
+// Whether `node` is `top` or one of its descendants.
+spec fn is_under(node: Int, top: Int) -> Bool {
+  claim if result { top <= node }
+
+  node == top or (node > top and node > 1 and is_under(node / 2, top))
+}
+
+proof fn all_are_under_root(node: Int) {
+  require node >= 1
+  claim is_under(node, 1)
+
+  if node > 1 { all_are_under_root(node / 2) }
+}
+
+proof fn is_under_a_child(node: Int, top: Int) {
+  require top >= 1
+  claim if is_under(node, top) {
+    node == top or is_under(node, 2 * top) or is_under(node, 2 * top + 1)
+  }
+
+  if node > top { is_under_a_child(node / 2, top) }
+}
+
+proof fn covers_all_under(tree: EdgeTree, node: Int, top: Int) {
+  require 1 <= top < tree.nodes.size, node < tree.nodes.size
+  claim if is_under(node, top) { tree.nodes[top].covers(tree.nodes[node]) }
+
+  if node > top { covers_all_under(tree, node / 2, top) }
+}
 
 pub fn EdgeTree.new(ring: [Point]) -> EdgeTree {
   require ring.size > 0
+  claim result.edge_count() == ring.size
+  claim every edge in 0..ring.size {
+    result.box_of(edge) == Bounds.of_segment(edge_of(ring, edge))
+  }
 
   leaves = List.filled_by(ring.size, index => Bounds.of_segment(edge_of(ring, index)))
   var nodes = leaves + leaves  // The first half is filled in below.
-  for node in reverse 1..ring.size { nodes[node] = nodes[2 * node].joined(nodes[2 * node + 1]) }
+  for node in reverse 1..ring.size {
+    invariant nodes.size == 2 * ring.size
+    invariant every edge in 0..ring.size {
+      nodes[ring.size + edge] == Bounds.of_segment(edge_of(ring, edge))
+    }
+
+    invariant every child in 2 * node..nodes.size { nodes[child / 2].covers(nodes[child]) }
+
+    nodes[node] = nodes[2 * node].joined(nodes[2 * node + 1])
+  }
 
   EdgeTree { nodes }
 }
@@ -55,12 +107,37 @@ pub fn EdgeTree.bounds(self) -> Bounds { @nodes[1] }
 
 // Returns the position of each edge whose box overlaps the area.
 pub fn EdgeTree.search(self, area: Bounds) -> List<Size> {
+  claim every edge in 0..@edge_count() {
+    if @box_of(edge).overlaps(area) { result.has(edge) }
+  }
+
+  prove every edge in 0..@edge_count() { is_under(@edge_count() + edge, 1) } by {
+    all_are_under_root(@edge_count() + edge)
+  }
+
   var found = List<Size>()
   @search_below(1, area, edit found)
   found
 }
 
 fn EdgeTree.search_below(self, node: Int, area: Bounds, edit found: List<Size>) {
+  proved require 1 <= node < @nodes.size
+  claim every edge in old found { found.has(edge) }
+  claim every edge in 0..@edge_count() {
+    if is_under(@edge_count() + edge, node) and @box_of(edge).overlaps(area) { found.has(edge) }
+  }
+
+  prove every edge in 0..@edge_count() {
+    leaf = @edge_count() + edge
+    if is_under(leaf, node) {
+      @nodes[node].covers(@nodes[leaf])
+        and (leaf == node or is_under(leaf, 2 * node) or is_under(leaf, 2 * node + 1))
+    }
+  } by {
+    covers_all_under(self, @edge_count() + edge, node)
+    is_under_a_child(@edge_count() + edge, node)
+  }
+
   if not @nodes[node].overlaps(area) { return }
 
   edge_count = @nodes.size / 2

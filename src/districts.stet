@@ -5,6 +5,7 @@ import io
 import printf
 import ./border { Border }
 import ./outline_file { OutlineFile }
+import ./rings
 
 // Each failure holds the message for the user.
 pub type Failure = bad_input(Text) | write_failed(Text)
@@ -46,6 +47,8 @@ pub fn read_all(files: [cli.File]) -> List<District> {
 
 // Reads the new text back, which also tests the whole outline for crossings once more.
 fn checked_text(file: OutlineFile, border: Border) -> List<u8> {
+  claim rings.is_simple(border.points())
+
   bytes = file.rewrite(border.sides)
   reread = outline_file.parse(bytes) catch e { panic("a stitched outline is invalid: {e}") }
   if reread.outline.points() != border.points() {

@@ -120,3 +120,51 @@ pub fn twice_area(ring: [Point]) -> i128 {
   for index in 0..ring.size { total += edge_of(ring, index).swept_area() }
   total
 }
+
+// The range from a to b has a number in common with the range from c to d.
+pub spec fn spans_overlap(a: Int, b: Int, c: Int, d: Int) -> Bool {
+  min(a, b) <= max(c, d) and min(c, d) <= max(a, b)
+}
+
+// This is why a search by bounding boxes misses no segment that meets another.
+pub proof fn meeting_spans_overlap(a: Segment, b: Segment) {
+  claim if a.meets(b) {
+    spans_overlap(a.from.x, a.to.x, b.from.x, b.to.x)
+      and spans_overlap(a.from.y, a.to.y, b.from.y, b.to.y)
+  }
+
+  point_is_in_spans(a, b.from)
+  point_is_in_spans(a, b.to)
+  point_is_in_spans(b, a.from)
+  point_is_in_spans(b, a.to)
+
+  // The crossing is a weighted mean of either segment's ends.
+  (a1, a2) = (b.direction().cross(b.from.toward(a.to)), -b.direction().cross(b.from.toward(a.from)))
+  (b1, b2) = (-a.direction().cross(a.from.toward(b.to)), a.direction().cross(a.from.toward(b.from)))
+  if a.crosses(b) {
+    equal_means_overlap(a.from.x, a.to.x, a1, a2, b.from.x, b.to.x, b1, b2)
+    equal_means_overlap(a.from.y, a.to.y, a1, a2, b.from.y, b.to.y, b1, b2)
+  }
+}
+
+proof fn point_is_in_spans(segment: Segment, point: Point) {
+  claim if segment.has(point) {
+    spans_overlap(segment.from.x, segment.to.x, point.x, point.x)
+      and spans_overlap(segment.from.y, segment.to.y, point.y, point.y)
+  }
+
+  (u, v) = (point.toward(segment.from), point.toward(segment.to))
+  if segment.has(point) { opposite_on_each_axis(u.x, u.y, v.x, v.y) }
+}
+
+proof fn opposite_on_each_axis(ux: Int, uy: Int, vx: Int, vy: Int) {
+  require ux * vy == uy * vx, ux * vx + uy * vy <= 0
+  claim spans_overlap(ux, vx, 0, 0) and spans_overlap(uy, vy, 0, 0)
+}
+
+// The ranges overlap if a weighted mean of p and q equals one of r and s.
+proof fn equal_means_overlap(p: Int, q: Int, wp: Int, wq: Int, r: Int, s: Int, wr: Int, ws: Int) {
+  require wp != 0, wp.sign() == wq.sign(), wr.sign() == ws.sign()
+  require wp + wq == wr + ws, wp * p + wq * q == wr * r + ws * s
+  claim spans_overlap(p, q, r, s)
+}

@@ -1,0 +1,27 @@
+#!/bin/sh
+# Stitches a map of 400 districts and about 100,000 corners with the built program, $PROGRAM.
+set -eu
+
+# Each district is a square that's drawn up to 2 units off, with its own spacing of corners.
+awk 'BEGIN {
+  for (cell = 0; cell < 400; cell++) {
+    file = "district" cell
+    left = cell % 20 * 3000 + cell * 7 % 5 - 2
+    bottom = int(cell / 20) * 3000 + cell * 3 % 4 - 2
+    gap = 40 + cell % 17
+    printf "trust: %d\nnote: cell %d\n", cell * 11 % 6, cell > file
+    for (at = 0; at < 2970; at += gap) print left + at, bottom > file
+    for (at = 0; at < 2970; at += gap) print left + 3000, bottom + at > file
+    for (at = 0; at < 2970; at += gap) print left + 3000 - at, bottom + 3000 > file
+    for (at = 0; at < 2970; at += gap) print left, bottom + 3000 - at > file
+    close(file)
+  }
+}'
+
+# A grid of 20 by 20 has 760 seams.
+"$PROGRAM" -t 8 --write district* > first
+grep -q ' 760 shared stretches, 0 places to review' first
+test "$(cat district* | grep -c '^note: cell')" = 400
+
+"$PROGRAM" -t 8 district* > second
+grep -q '^0 changes, 760 shared stretches, 0 places to review' second
