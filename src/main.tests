@@ -83,7 +83,7 @@ test "what's left to review is listed, and the exit code is 1" with scenarios {
     expected = """
       For review
         refused: south (50, -3) is 3.00 from the border of west, but in south the corner is verified
-        gap: west (100, 100) is 15.62 from the border of north (the widest of 4 corners)
+        gap: north (90, 112) is 12.00 from the border of west (the widest of 4 corners)
         overlap: west overlaps wide at its edge from (0, 100) to (0, 0)
 
       0 changes, 0 shared stretches, 3 places to review.

@@ -100,6 +100,18 @@ fn find_misses(atlas: Atlas, neighbors: [List<Size>], reach: Distance) -> List<C
   misses.filter(miss => seen.add((miss.border, miss.corner, miss.neighbor)))
 }
 
+// A point along a gap is often also diagonally near a third district. That says nothing new.
+fn without_echoes(atlas: Atlas, contacts: [Contact]) -> List<Contact> {
+  along_gaps = Set.of(contacts.filter(each => each.is_beside_edge(atlas)).map(each => each.corner))
+  contacts.filter(each => each.is_beside_edge(atlas) or not along_gaps.has(each.corner))
+}
+
+// A gap is measured straight across if it can be, since a diagonal would overstate it.
+fn widest_of(contacts: [Contact]) -> Contact {
+  widest = contacts.max_by(each => (each.edge.end_facing(each.corner) is none, each.distance()))
+  widest else panic("a gap has a contact")
+}
+
 // Contacts between the same two borders belong to one gap if they have an edge in common.
 fn group_gaps(atlas: Atlas, contacts: [Contact]) -> List<WideGap> {
   var gaps = UnionFind(), first_by_edge = Map<(Size, Size, Segment), Size>()
@@ -113,10 +125,7 @@ fn group_gaps(atlas: Atlas, contacts: [Contact]) -> List<WideGap> {
   var members = Map<Size, List<Contact>>()
   for index, contact in contacts { members.get_or_insert(gaps.find(index), []).push(contact) }
 
-  members.map((_, group) => WideGap {
-    widest: group.max_by(contact => contact.distance()) else panic("a group has a member"),
-    corner_count: group.size,
-  })
+  members.map((_, group) => WideGap { widest: widest_of(group), corner_count: group.size })
 }
 
 // Whether an edge starts at one of the border's points, and heads into its district or along the
@@ -170,7 +179,7 @@ pub fn review(stitched: Stitched, reach: Distance) -> Review {
   Review {
     stretches: find_stretches(atlas),
     unclosed,
-    wide_gaps: group_gaps(atlas, wide),
+    wide_gaps: group_gaps(atlas, without_echoes(atlas, wide)),
     holes: find_holes(atlas).filter(hole => not hole.edges.any(edge => listed.has(edge))),
     overlaps: find_overlaps(atlas, neighbors),
   }

@@ -70,3 +70,12 @@ test "a corner on a stitched edge of another district is listed" {
   expect result.unclosed.map(each => (each.contact.corner, each.contact.neighbor))
     == [(point(100, 50), 0), (point(100, 50), 1)]
 }
+
+test "a gap is measured straight across, and isn't listed again for the district beside it" {
+  outlines = [square, "100 0, 200 0, 200 100, 100 100", "20 112, 80 110, 50 200"]
+  expect review(stitch.stitch(outlines.map(shape => drawn(1, shape)), 5), 25).widths() == [12.0]
+}
+
+test "corners that are only diagonally apart are listed" {
+  expect reviewed("106 108, 200 150, 150 200").widths() == [10.0]
+}
