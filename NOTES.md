@@ -16,3 +16,19 @@
 5. Only the coordinates involved change. Names, notes and everything else in a file stay in place.
 6. The less trusted outline gives way, and never the better surveyed one.
 7. A gap that's wider than the tolerance isn't closed, and is listed for review.
+
+## Other rules
+- At equal trust, a verified corner wins, and otherwise the file whose name sorts first, as it's
+  given on the command line. The order of the arguments doesn't matter.
+- A corner snaps to a nearby corner if it can, and otherwise to an edge. A better corner that's near
+  a worse edge is inserted in that edge. No corner is ever removed.
+- A point that several outlines share moves in all of them or in none.
+- An outline collapses if two of its corners become one, it loses all its area, or it turns inside
+  out. Touching itself counts as crossing.
+- A refusal only affects its own point. The rest of the border is stitched, and `--write` saves it.
+- An added point gets its own line, straight after the corner before it and laid out like that one.
+- Nothing is saved if a file is invalid, already crosses itself, is a copy of another, has been
+  edited during the run, or needs a change and is read-only.
+- Borders that leave a shared point at less than 45 degrees are listed as a gap at any width.
+- Each pair of districts that overlap is listed once. A district that's wholly inside another, and
+  far from its border, isn't listed.
