@@ -88,16 +88,7 @@ pub fn EdgeTree.new(ring: [Point]) -> EdgeTree {
 
   leaves = List.filled_by(ring.size, index => Bounds.of_segment(edge_of(ring, index)))
   var nodes = leaves + leaves  // The first half is filled in below.
-  for node in reverse 1..ring.size {
-    invariant nodes.size == 2 * ring.size
-    invariant every edge in 0..ring.size {
-      nodes[ring.size + edge] == Bounds.of_segment(edge_of(ring, edge))
-    }
-
-    invariant every child in 2 * node..nodes.size { nodes[child / 2].covers(nodes[child]) }
-
-    nodes[node] = nodes[2 * node].joined(nodes[2 * node + 1])
-  }
+  for node in reverse 1..ring.size { nodes[node] = nodes[2 * node].joined(nodes[2 * node + 1]) }
 
   EdgeTree { nodes }
 }

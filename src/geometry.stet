@@ -143,6 +143,8 @@ pub proof fn meeting_spans_overlap(a: Segment, b: Segment) {
   (b1, b2) = (-a.direction().cross(a.from.toward(b.to)), a.direction().cross(a.from.toward(b.from)))
   if a.crosses(b) {
     equal_means_overlap(a.from.x, a.to.x, a1, a2, b.from.x, b.to.x, b1, b2)
+
+    // The same weights serve for the other axis.
     equal_means_overlap(a.from.y, a.to.y, a1, a2, b.from.y, b.to.y, b1, b2)
   }
 }

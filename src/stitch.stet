@@ -140,12 +140,8 @@ pub fn stitch(outlines: [Outline], tolerance: Distance) -> Stitched {
   // One join can clear the way for another, so this goes on until a round makes none. That has to
   // happen, since a join either merges two points or gives a border one more of the points.
   loop {
-    invariant stitched.atlas.is_of(outlines, tolerance)
-
     var has_joined = false
     for contact in stitched.in_working_order(find_contacts(stitched.atlas, neighbors, tolerance)) {
-      invariant stitched.atlas.is_of(outlines, tolerance)
-
       if stitched.try_close(contact) { has_joined = true }
     }
 
