@@ -71,13 +71,6 @@ fn distance_to_edge(at: Point, a: Point, b: Point) -> F64 {
   ((x - along * dx).powi(2) + (y - along * dy).powi(2)).sqrt()
 }
 
-fn is_listed(findings: Review, first: Int, second: Int) -> Bool {
-  contacts = findings.unclosed.map(each => each.contact) + findings.wide_gaps.map(gap => gap.widest)
-  pairs = contacts.map(each => (each.border, each.neighbor))
-    + findings.overlaps.map(each => (each.border, each.neighbor))
-  pairs.has((first, second)) or pairs.has((second, first))
-}
-
 fn expect_sound_outlines(outlines: [Outline], tolerance: Int, stitched: Stitched) {
   for index, outline in outlines {
     border = stitched.atlas.borders[index]
@@ -109,19 +102,28 @@ fn expect_matching_seams(stitched: Stitched, findings: Review) {
       reported = stretches.flat_map(each => edges_of(each.points)[..each.points.size - 1])
       expect reported.sorted()
         == edges[first].filter(((a, b)) => edges[second].has((b, a))).sorted()
-
-      // Where the borders run together, neither has a point that the other lacks, unless it's
-      // listed.
-      if has_unmatched_point(edges[first], edges[second])
-          or has_unmatched_point(edges[second], edges[first]) {
-        expect is_listed(findings, first, second)
-      }
     }
   }
 }
 
-fn has_unmatched_point(edges: [(Point, Point)], others: [(Point, Point)]) -> Bool {
-  edges.any(((a, b)) => others.any(((corner, _)) => is_between(a, corner, b)))
+// A point that lies on a neighbor's edge is one of the neighbor's points too, or else that very
+// point is listed against that neighbor, at a distance of zero.
+fn expect_unmatched_points_listed(stitched: Stitched, findings: Review) {
+  rings = stitched.atlas.borders.map(border => border.points())
+  var unmatched = List<(Int, Point, Int)>()
+  for neighbor, others in rings {
+    for (a, b) in edges_of(others) {
+      for border, points in rings {
+        for at in points {
+          if is_between(a, at, b) { unmatched.push((border, at, neighbor)) }
+        }
+      }
+    }
+  }
+
+  touches = findings.unclosed.map(each => each.contact).filter(each => each.distance() == 0.0)
+  expect touches.map(each => (Int(each.border), each.corner, Int(each.neighbor))).sorted()
+    == unmatched.sorted()
 }
 
 fn stitch_and_check(outlines: [Outline], tolerance: Int) -> (Stitched, Review) {
@@ -129,6 +131,7 @@ fn stitch_and_check(outlines: [Outline], tolerance: Int) -> (Stitched, Review) {
   findings = review.review(stitched, 5 * tolerance)
   expect_sound_outlines(outlines, tolerance, stitched)
   expect_matching_seams(stitched, findings)
+  expect_unmatched_points_listed(stitched, findings)
   (stitched, findings)
 }
 
@@ -137,6 +140,12 @@ test "the rules hold for shapes that are thrown together" {
     var rng = random.new(seed)
     _ = stitch_and_check(jumble(edit rng), rng.below(7))
   }
+}
+
+// Unlike the fixed seeds above, these change under `stet test --for`.
+test "the rules hold for shapes that are thrown together from any seed" (seed: u64) {
+  var rng = random.new(seed)
+  for _ in 0..100 { _ = stitch_and_check(jumble(edit rng), rng.below(7)) }
 }
 
 test "the rules hold for a map whose errors are often beyond the tolerance" {

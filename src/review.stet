@@ -81,23 +81,24 @@ fn touches_at(atlas: Atlas, border: Size, neighbor: Size, corner: Point) -> List
     .map(edge => Contact { border, corner, neighbor, edge })
 }
 
-// Returns every contact within reach, fork and touch, with at most one for a corner and a neighbor.
+// Returns every touch, contact within reach and fork, with at most one for a corner and a neighbor.
+// A touch is kept before any other, since the nearest open edge may be a different one, far away.
 fn find_misses(atlas: Atlas, neighbors: [List<Size>], reach: Distance) -> List<Contact> {
-  var misses = find_contacts(atlas, neighbors, reach)
+  var touches = List<Contact>(), others = find_contacts(atlas, neighbors, reach)
   for index, border in atlas.borders {
     for point in border.points() {
       for neighbor in neighbors[index] {
         if atlas.owners_of(point).has(neighbor) {
-          misses.append(forks_at(atlas, index, neighbor, point))
+          others.append(forks_at(atlas, index, neighbor, point))
         } else {
-          misses.append(touches_at(atlas, index, neighbor, point))
+          touches.append(touches_at(atlas, index, neighbor, point))
         }
       }
     }
   }
 
-  var seen = Set<(Size, Point, Size)>()
-  misses.filter(miss => seen.add((miss.border, miss.corner, miss.neighbor)))
+  var seen = Set.of(touches.map(touch => (touch.border, touch.corner, touch.neighbor)))
+  touches + others.filter(miss => seen.add((miss.border, miss.corner, miss.neighbor)))
 }
 
 // A point along a gap is often also diagonally near a third district. That says nothing new.

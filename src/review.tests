@@ -71,6 +71,13 @@ test "a corner on a stitched edge of another district is listed" {
     == [(point(100, 50), 0), (point(100, 50), 1)]
 }
 
+test "a corner on a stitched edge is listed there, and not against an open edge farther off" {
+  outlines = [square, "100 0, 200 0, 200 100, 100 100", "100 10, 150 40, 150 60"]
+  result = review(stitch.stitch(outlines.map(shape => drawn(1, shape)), 5), 25)
+  expect result.unclosed.map(each => (each.contact.corner, each.contact.distance()))
+    == [(point(100, 10), 0.0), (point(100, 10), 0.0)]
+}
+
 test "a gap is measured straight across, and isn't listed again for the district beside it" {
   outlines = [square, "100 0, 200 0, 200 100, 100 100", "20 112, 80 110, 50 200"]
   expect review(stitch.stitch(outlines.map(shape => drawn(1, shape)), 5), 25).widths() == [12.0]
