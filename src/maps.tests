@@ -91,6 +91,37 @@ fn expect_sound_outlines(outlines: [Outline], tolerance: Int, stitched: Stitched
   }
 }
 
+// Whether a point of one stitched outline also belongs to another that it has to give way to.
+fn is_held_by_better(outlines: [Outline], rings: [List<Point>], index: Int, at: Point) -> Bool {
+  trust = outlines[index].trust
+  for other, outline in outlines {
+    if other == index or not rings[other].has(at) { continue }
+
+    wins_tie = other < index or outline.corners.has(Corner { at, is_verified: true })
+    if outline.trust > trust or (outline.trust == trust and wins_tie) { return true }
+  }
+
+  false
+}
+
+// A corner only moves to meet a better outline. An edge that no better outline has pulled on stays
+// less than one unit from where it was drawn, however many worse ones have landed on it.
+fn expect_trust_kept(outlines: [Outline], stitched: Stitched) {
+  rings = stitched.atlas.borders.map(border => border.points())
+  for index, outline in outlines {
+    sides = stitched.atlas.borders[index].sides
+    for at, (from, to) in edges_of(outline.corners.map(corner => corner.at)) {
+      (side, end) = (sides[at], sides[(at + 1) % sides.size].start)
+      expect side.start == from or is_held_by_better(outlines, rings, index, side.start)
+
+      is_pulled = side.added.any(added => is_held_by_better(outlines, rings, index, added))
+      if side.start == from and end == to and not is_pulled {
+        expect side.added.all(added => distance_to_edge(added, from, to) < 1.0)
+      }
+    }
+  }
+}
+
 fn expect_matching_seams(stitched: Stitched, findings: Review) {
   rings = stitched.atlas.borders.map(border => border.points())
   edges = rings.map(points => counterclockwise_edges(points))
@@ -130,6 +161,7 @@ fn stitch_and_check(outlines: [Outline], tolerance: Int) -> (Stitched, Review) {
   stitched = stitch.stitch(outlines, tolerance)
   findings = review.review(stitched, 5 * tolerance)
   expect_sound_outlines(outlines, tolerance, stitched)
+  expect_trust_kept(outlines, stitched)
   expect_matching_seams(stitched, findings)
   expect_unmatched_points_listed(stitched, findings)
   (stitched, findings)
