@@ -97,12 +97,35 @@ fn Atlas.edits_of(self, join: Join) -> List<(Size, Edit)> {
   edits
 }
 
+// Whether a corner that's now at this point was drawn within the tolerance of a border's outline.
+fn Atlas.was_drawn_near(self, point: Point, border: Size) -> Bool {
+  @owners_of(point).any(owner => {
+    @borders[owner].drawn_at(point) is some(drawn) and @borders[border].was_near(drawn)
+  })
+}
+
+// Returns a border that the join would reach across a gap that was drawn wider than the tolerance.
+// Earlier joins may have narrowed such a gap, by moving one of its sides.
+fn Atlas.find_distant_border(self, join: Join) -> Size? {
+  corner = join.moved else join.point
+  if join.split is some(edge) {
+    distant = @owners_of_edge(edge).first_where(owner => not @was_drawn_near(corner, owner))
+    if distant is some(border) { return border }
+  }
+
+  if corner == join.point or not @owners.has(join.point) { return none }
+
+  is_near = @owners_of(join.point).any(owner => @was_drawn_near(corner, owner))
+    or @owners_of(corner).any(owner => @was_drawn_near(join.point, owner))
+  if is_near { none } else { @owners_of(corner)[0] }
+}
+
 pub fn Atlas.refusal(self, join: Join) -> Refused? {
   for (border, change) in @edits_of(join) {
     if @borders[border].refusal(change) is some(why) { return Refused { border, why } }
   }
 
-  none
+  @find_distant_border(join).map(border => Refused { border, why: :drawn_apart })
 }
 
 // Returns false, and changes nothing, if any border refuses. No border may have both the point

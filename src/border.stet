@@ -13,6 +13,7 @@ pub table Refusal | reason: Str {
   too_far         | "a point would end up farther than the tolerance from where it was drawn"
   collapses       | "the outline would collapse"
   crosses_itself  | "the outline would cross or touch itself"
+  drawn_apart     | "the gap was drawn wider than the tolerance"
 }
 
 // Step 0 of a side is its corner, and its added points follow.
@@ -112,6 +113,12 @@ pub fn Border.edges_near(self, area: Bounds) -> List<Segment> {
 pub fn Border.drawn_at(self, point: Point) -> Point? {
   spot = @spot_of(point)
   if spot.step == 0 { @outline.corners[spot.side].at } else { none }
+}
+
+// Whether the outline, as it was drawn, comes within the tolerance of this point.
+pub fn Border.was_near(self, point: Point) -> Bool {
+  nearby = @tree.search(Bounds.of_point(point).padded(@tolerance))
+  nearby.any(side => @outline.edge(side).is_within(@tolerance, point))
 }
 
 pub fn Border.is_verified(self, point: Point) -> Bool {

@@ -1,6 +1,7 @@
 // Tries the rules of NOTES.md on generated maps. The checks are written plainly from those rules,
 // and call none of the program's geometry.
 import random
+import ./border { Border }
 import ./geometry { Point }
 import ./helpers { is_between, is_plainly_simple, point }
 import ./outline { Corner, Outline }
@@ -122,6 +123,40 @@ fn expect_trust_kept(outlines: [Outline], stitched: Stitched) {
   }
 }
 
+// Whether the corner of one outline that's now at this point was drawn within the tolerance of
+// where another outline was drawn.
+fn was_drawn_near(border: Border, at: Point, other: Outline, tolerance: Int) -> Bool {
+  index = border.sides.find_where(side => side.start == at) else return false
+  drawn = border.outline.corners[index].at
+  edges_of(other.corners.map(corner => corner.at))
+    .any(((a, b)) => distance_to_edge(drawn, a, b) <= F64(tolerance) + 1e-9)
+}
+
+// The outlines that meet at a point can't be split in two groups that were drawn farther apart
+// than the tolerance.
+fn expect_wide_gaps_open(tolerance: Int, stitched: Stitched) {
+  borders = stitched.atlas.borders
+  var owners = Map<Point, List<Int>>()
+  for index, border in borders {
+    for at in border.points() { owners.get_or_insert(at, []).push(index) }
+  }
+
+  for at, meeting in owners {
+    var group: List<Int> = [meeting[0]]
+    for _ in 1..meeting.size {
+      group = meeting.filter(
+        a => group.any(
+          b => a == b
+            or was_drawn_near(borders[a], at, borders[b].outline, tolerance)
+            or was_drawn_near(borders[b], at, borders[a].outline, tolerance)
+        )
+      )
+    }
+
+    expect group == meeting
+  }
+}
+
 fn expect_matching_seams(stitched: Stitched, findings: Review) {
   rings = stitched.atlas.borders.map(border => border.points())
   edges = rings.map(points => counterclockwise_edges(points))
@@ -162,6 +197,7 @@ fn stitch_and_check(outlines: [Outline], tolerance: Int) -> (Stitched, Review) {
   findings = review.review(stitched, 5 * tolerance)
   expect_sound_outlines(outlines, tolerance, stitched)
   expect_trust_kept(outlines, stitched)
+  expect_wide_gaps_open(tolerance, stitched)
   expect_matching_seams(stitched, findings)
   expect_unmatched_points_listed(stitched, findings)
   (stitched, findings)

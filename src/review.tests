@@ -53,6 +53,17 @@ test "a snap that would make an outline cross itself is listed" {
     .any(((_, refused)) => refused == Refused { border: 1, why: :crosses_itself })
 }
 
+test "a wide gap stays open and is listed, even if another snap has narrowed it" {
+  // The square's corner snaps from (100, 100) to (105, 100), which takes its edge from 8 to 4 units
+  // from the last outline.
+  last = drawn(1, "108 80, 200 0, 200 80")
+  stitched = stitch.stitch([drawn(3, "105 100, 200 200, 105 200"), drawn(2, square), last], 5)
+  expect stitched.atlas.borders[1].points() == ring("0 0, 100 0, 105 100, 0 100")
+  expect stitched.atlas.borders[2].points() == last.points()
+  expect review(stitched, 25).refusals()
+    == [(point(108, 80), Refused { border: 1, why: :drawn_apart })]
+}
+
 test "a deep overlap is listed, whether the borders cross or run together" {
   expect reviewed("50 50, 150 50, 150 150, 50 150").overlaps
     == [Overlap { border: 0, neighbor: 1, edge: segment(100, 0, 100, 100) }]
