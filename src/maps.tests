@@ -2,8 +2,9 @@
 // and call none of the program's geometry.
 import random
 import ./border { Border }
+import ./contacts { Contact }
 import ./geometry { Point }
-import ./helpers { is_between, is_plainly_simple, point }
+import ./helpers { drawn, is_between, is_plainly_simple, point }
 import ./outline { Corner, Outline }
 import ./review { Review }
 import ./stitch { Stitched }
@@ -192,6 +193,63 @@ fn expect_unmatched_points_listed(stitched: Stitched, findings: Review) {
     == unmatched.sorted()
 }
 
+fn is_level_with(at: Point, a: Point, b: Point) -> Bool {
+  along = (at.x - a.x) * (b.x - a.x) + (at.y - a.y) * (b.y - a.y)
+  0 < along < (b.x - a.x).pow(2) + (b.y - a.y).pow(2)
+}
+
+// Measures the gap from a point to a neighbor's open edges. Returns none unless each of the nearest
+// is straight across, and isn't also an edge of an outline that has the point.
+fn gap_across(edges: [List<(Point, Point)>], at: Point, open: [(Point, Point)]) -> F64? {
+  width = try open.map(((a, b)) => distance_to_edge(at, a, b)).min_by(distance => distance)
+  for (a, b) in open.filter(((a, b)) => distance_to_edge(at, a, b) <= width + 1e-9) {
+    is_own = edges.any(ring => ring.has((a, b)) and ring.any(edge => edge.0 == at))
+    if is_own or not is_level_with(at, a, b) { return none }
+  }
+
+  width
+}
+
+// Every corner that faces a neighbor within the reach is listed: by itself if it's within the
+// tolerance, and otherwise as part of a gap between those two that's at least as wide.
+fn expect_gaps_listed(tolerance: Int, reach: Int, stitched: Stitched, findings: Review) {
+  edges = stitched.atlas.borders.map(border => counterclockwise_edges(border.points()))
+  all_edges = Set.of(edges.flat_map(ring => ring))
+  open = edges.map(ring => ring.filter(((a, b)) => not all_edges.has((b, a))))
+  for first in 0..edges.size {
+    for second in first + 1..edges.size {
+      var widths = List<F64>()
+      for (border, neighbor) in [(first, second), (second, first)] {
+        for at in Set.of(open[border].flat_map(((a, b)) => [a, b])) {
+          width = gap_across(edges, at, open[neighbor]) else continue
+          if width <= F64(tolerance) + 1e-9 {
+            expect findings.unclosed
+              .map(each => each.contact)
+              .any(
+                each => each.border == border and each.corner == at and each.neighbor == neighbor
+              )
+          } else if width <= F64(reach) + 1e-9 {
+            widths.push(width)
+          }
+        }
+      }
+
+      gaps = findings.wide_gaps.filter(
+        gap => [gap.widest.border, gap.widest.neighbor].sorted() == [first, second]
+      )
+      expect gaps.sum(gap => gap.corner_count) >= widths.size
+      expect widths.all(width => gaps.any(gap => gap.widest.distance() >= width - 1e-9))
+    }
+  }
+
+  // What's listed as a wide gap is one.
+  for gap in findings.wide_gaps {
+    Contact { border, corner, neighbor, edge } = gap.widest
+    expect edges[border].any(own => own.0 == corner) and open[neighbor].has((edge.from, edge.to))
+    expect distance_to_edge(corner, edge.from, edge.to) > F64(tolerance)
+  }
+}
+
 fn stitch_and_check(outlines: [Outline], tolerance: Int) -> (Stitched, Review) {
   stitched = stitch.stitch(outlines, tolerance)
   findings = review.review(stitched, 5 * tolerance)
@@ -200,6 +258,7 @@ fn stitch_and_check(outlines: [Outline], tolerance: Int) -> (Stitched, Review) {
   expect_wide_gaps_open(tolerance, stitched)
   expect_matching_seams(stitched, findings)
   expect_unmatched_points_listed(stitched, findings)
+  expect_gaps_listed(tolerance, 5 * tolerance, stitched, findings)
   (stitched, findings)
 }
 
@@ -246,5 +305,46 @@ test "a map whose errors are within the tolerance closes up, and then stays as i
 
     expect stitch.stitch(again, 9).atlas.borders
       .all(border => border.points() == border.outline.points())
+  }
+}
+
+// A straight border, and a less trusted one that has a corner every 100 units, each this far away.
+fn two_along_seam(widths: [Int]) -> List<Outline> {
+  seam = List.filled_by(widths.size, index => "{widths[index]} {100 * index}").join(", ")
+  top = 100 * (widths.size - 1)
+  [drawn(2, "0 -100, 0 {top + 100}, -500 0"), drawn(1, "{seam}, 500 {top}, 500 0")]
+}
+
+type Width = Int where 0 <= it <= 25
+type Widths = List<Width> where 2 <= it.size <= 12
+
+test "a seam closes just where it's within the tolerance, and each wider part is listed" (
+  widths: Widths,
+) {
+  outlines = two_along_seam(widths.map(width => Int(width)))
+  (stitched, findings) = stitch_and_check(outlines, 5)
+
+  seam = List.filled_by(widths.size, index => outlines[1].corners[index].at)
+  closed = seam.filter(at => at.x <= 5).map(at => point(0, at.y))
+  expect stitched.atlas.borders[0].sides[0].added == closed
+  expect stitched.atlas.borders[1].points()[..seam.size]
+    == seam.map(at => if at.x <= 5 { point(0, at.y) } else { at })
+
+  wide_parts = widths.split_where(width => width <= 5).filter(part => not part.is_empty())
+  expect findings.wide_gaps.map(gap => (gap.widest.distance().round(), Int(gap.corner_count)))
+    == wide_parts.map(part => (F64(part.max() else 0), part.size))
+  expect findings.finding_count() == wide_parts.size
+}
+
+test "an enclosed gap is listed at any width" {
+  for seed in 0..300 {
+    // Every third corner closes, and so encloses a gap with the next two.
+    var rng = random.new(seed)
+    widths =
+      List.filled_by(10, index => if index % 3 == 0 { rng.below(6) } else { rng.between(6, 400) })
+    (_, findings) = stitch_and_check(two_along_seam(widths), 5)
+    edges =
+      findings.wide_gaps.map(gap => gap.widest.edge) + findings.holes.map(hole => hole.edges[0])
+    expect Set.of(edges.map(edge => (edge.from.y + edge.to.y) / 600)) == Set.of([0, 1, 2])
   }
 }
