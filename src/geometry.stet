@@ -88,6 +88,11 @@ pub fn Segment.distance(self, point: Point) -> F64 {
   F64(@direction().cross(@from.toward(point)).abs()) / F64(@from.squared_distance(@to)).sqrt()
 }
 
+// Whether the point is on the segment, and isn't one of its ends.
+pub fn Segment.passes_through(self, point: Point) -> Bool {
+  @has(point) and point != @from and point != @to
+}
+
 fn Segment.has(self, point: Point) -> Bool {
   @side_of(point) == 0 and point.toward(@from).dot(point.toward(@to)) <= 0
 }

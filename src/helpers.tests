@@ -33,7 +33,7 @@ pub fn is_plainly_simple(points: [Point]) -> Bool {
     for j, c in points {
       d = points[(j + 1) % count]
       if is_between(a, c, b) { return false }
-      if turn(a, b, c) * turn(a, b, d) < 0 and turn(c, d, a) * turn(c, d, b) < 0 { return false }
+      if plainly_cross(a, b, c, d) { return false }
     }
   }
 
@@ -42,6 +42,11 @@ pub fn is_plainly_simple(points: [Point]) -> Bool {
 
 fn turn(a: Point, b: Point, c: Point) -> Int {
   ((b.x - a.x) * (c.y - a.y) - (b.y - a.y) * (c.x - a.x)).sign()
+}
+
+// Whether the lines from a to b and from c to d each pass from one side of the other to its other.
+pub fn plainly_cross(a: Point, b: Point, c: Point, d: Point) -> Bool {
+  turn(a, b, c) * turn(a, b, d) < 0 and turn(c, d, a) * turn(c, d, b) < 0
 }
 
 // Whether `middle` is on the line from a to b, and isn't one of its ends.

@@ -4,7 +4,7 @@ import random
 import ./border { Border }
 import ./contacts { Contact }
 import ./geometry { Point }
-import ./helpers { drawn, is_between, is_plainly_simple, point }
+import ./helpers { drawn, is_between, is_plainly_simple, plainly_cross, point }
 import ./outline { Corner, Outline }
 import ./review { Review }
 import ./stitch { Stitched }
@@ -44,6 +44,25 @@ fn jumble(edit rng: random.Rng) -> List<Outline> {
     (left, bottom) = (rng.below(12), rng.below(12))
     corners = List.filled_by(rng.between(3, 7), _ => Corner {
       at: point(left + rng.below(12), bottom + rng.below(12)),
+      is_verified: rng.chance(0.15),
+    })
+
+    if is_plainly_simple(corners.map(corner => corner.at)) {
+      outlines.push(Outline { trust: rng.below(3), corners })
+    }
+  }
+
+  outlines
+}
+
+// Shapes on a coarse lattice, so that they often have edges in common and corners on those edges.
+fn crowd(edit rng: random.Rng) -> List<Outline> {
+  var outlines = List<Outline>()
+  count = rng.between(3, 5)
+  while outlines.size < count {
+    (step, steps) = if rng.chance(0.6) { (12, 2) } else { (3, 5) }
+    corners = List.filled_by(rng.between(3, 4), _ => Corner {
+      at: point(step * rng.below(steps), step * rng.below(steps)),
       is_verified: rng.chance(0.15),
     })
 
@@ -221,6 +240,9 @@ fn expect_gaps_listed(tolerance: Int, reach: Int, stitched: Stitched, findings: 
       var widths = List<F64>()
       for (border, neighbor) in [(first, second), (second, first)] {
         for at in Set.of(open[border].flat_map(((a, b)) => [a, b])) {
+          // There's no gap at a point that's on the neighbor's border. That's listed as unmatched.
+          if edges[neighbor].any(((a, b)) => is_between(a, at, b)) { continue }
+
           width = gap_across(edges, at, open[neighbor]) else continue
           if width <= F64(tolerance) + 1e-9 {
             expect findings.unclosed
@@ -250,6 +272,52 @@ fn expect_gaps_listed(tolerance: Int, reach: Int, stitched: Stitched, findings: 
   }
 }
 
+// The ranges of y that a ring covers on an upright line, which passes through none of its points.
+fn covered_at(points: [Point], x: F64) -> List<(F64, F64)> {
+  heights = edges_of(points)
+    .filter(((a, b)) => (F64(a.x) < x) != (F64(b.x) < x))
+    .map(((a, b)) => F64(a.y) + (x - F64(a.x)) * F64(b.y - a.y) / F64(b.x - a.x))
+    .sorted_by(y => y)
+  List.filled_by(heights.size / 2, index => (heights[2 * index], heights[2 * index + 1]))
+}
+
+// If no edges cross, common ground has to reach from one corner's x to the next.
+fn share_ground(first: [Point], second: [Point]) -> Bool {
+  others = edges_of(second)
+  if edges_of(first).any(((a, b)) => others.any(((c, d)) => plainly_cross(a, b, c, d))) {
+    return true
+  }
+
+  (first + second).any(at => {
+    x = F64(at.x) + 0.5
+    covered_at(first, x).any(((low, high)) => {
+      covered_at(second, x).any(((from, to)) => low + 1e-9 < to and from + 1e-9 < high)
+    })
+  })
+}
+
+fn borders_touch(first: [Point], second: [Point]) -> Bool {
+  others = edges_of(second)
+  edges_of(first).any(((a, b)) => others.any(((c, d)) => {
+    a == c or is_between(a, c, b) or is_between(c, a, d) or plainly_cross(a, b, c, d)
+  }))
+}
+
+// Two districts that cover the same ground are listed once, unless one is wholly inside the other.
+fn expect_overlaps_listed(stitched: Stitched, findings: Review) {
+  rings = stitched.atlas.borders.map(border => border.points())
+  var overlapping = List<(Int, Int)>()
+  for first in 0..rings.size {
+    for second in first + 1..rings.size {
+      if borders_touch(rings[first], rings[second]) and share_ground(rings[first], rings[second]) {
+        overlapping.push((first, second))
+      }
+    }
+  }
+
+  expect findings.overlaps.map(each => (Int(each.border), Int(each.neighbor))) == overlapping
+}
+
 fn stitch_and_check(outlines: [Outline], tolerance: Int) -> (Stitched, Review) {
   stitched = stitch.stitch(outlines, tolerance)
   findings = review.review(stitched, 5 * tolerance)
@@ -259,6 +327,7 @@ fn stitch_and_check(outlines: [Outline], tolerance: Int) -> (Stitched, Review) {
   expect_matching_seams(stitched, findings)
   expect_unmatched_points_listed(stitched, findings)
   expect_gaps_listed(tolerance, 5 * tolerance, stitched, findings)
+  expect_overlaps_listed(stitched, findings)
   (stitched, findings)
 }
 
@@ -273,6 +342,11 @@ test "the rules hold for shapes that are thrown together" {
 test "the rules hold for shapes that are thrown together from any seed" (seed: u64) {
   var rng = random.new(seed)
   for _ in 0..100 { _ = stitch_and_check(jumble(edit rng), rng.below(7)) }
+}
+
+test "the rules hold for shapes that lie along each other" (seed: u64) {
+  var rng = random.new(seed)
+  for _ in 0..50 { _ = stitch_and_check(crowd(edit rng), rng.below(5)) }
 }
 
 test "the rules hold for a map whose errors are often beyond the tolerance" {

@@ -4,7 +4,7 @@ import ./atlas { Atlas, Refused }
 import ./border { Border }
 import ./bounds { Bounds }
 import ./contacts { Contact, find_contacts, find_neighbors }
-import ./geometry { Distance, Point, Segment }
+import ./geometry { Distance, Point, Segment, Vector }
 import ./holes { Hole, find_holes }
 import ./stitch { Stitched }
 
@@ -129,13 +129,21 @@ fn group_gaps(atlas: Atlas, contacts: [Contact]) -> List<WideGap> {
   members.map((_, group) => WideGap { widest: widest_of(group), corner_count: group.size })
 }
 
-// Whether an edge starts at one of the border's points, and heads into its district or along the
+// Whether a direction, taken from one of the border's points, heads into its district or along the
 // same side of its edge.
-fn leads_into(edge: Segment, border: Border) -> Bool {
-  if not border.has(edge.from) { return false }
+fn leads_into(border: Border, point: Point, direction: Vector) -> Bool {
+  [arriving, leaving] = border.edges_at(point)
+  leaving.direction().turns_sooner_to(direction, arriving.reversed().direction())
+}
 
-  [arriving, leaving] = border.edges_at(edge.from)
-  leaving.direction().turns_sooner_to(edge.direction(), arriving.reversed().direction())
+// Whether `own`, which is an edge of `border`, starts on another district's edge, at a place where
+// the two districts cover the same ground.
+fn starts_in_overlap(border: Border, own: Segment, edge: Segment) -> Bool {
+  if own.from == edge.from { return leads_into(border, own.from, edge.direction()) }
+
+  edge.passes_through(own.from)
+    and (leads_into(border, own.from, edge.direction())
+      or edge.direction().cross(own.direction()) > 0)
 }
 
 fn find_overlaps(atlas: Atlas, neighbors: [List<Size>]) -> List<Overlap> {
@@ -146,11 +154,11 @@ fn find_overlaps(atlas: Atlas, neighbors: [List<Size>]) -> List<Overlap> {
       if neighbor < index { continue }
 
       other = atlas.borders[neighbor]
-      found = edges.first_where(edge => {
-        leads_into(edge, other) or other.edges_near(Bounds.of_segment(edge)).any(near => {
-          near.crosses(edge) or (near.from == edge.from and leads_into(near, border))
-        })
-      })
+      found = edges.first_where(edge => other.edges_near(Bounds.of_segment(edge)).any(near => {
+        near.crosses(edge)
+          or starts_in_overlap(border, edge, near)
+          or starts_in_overlap(other, near, edge)
+      }))
 
       if found is some(edge) { overlaps.push(Overlap { border: index, neighbor, edge }) }
     }

@@ -82,6 +82,17 @@ test "a corner on a stitched edge of another district is listed" {
     == [(point(100, 50), 0), (point(100, 50), 1)]
 }
 
+test "an overlap is listed if the borders only touch at a point that couldn't be shared" {
+  outlines = [square, "100 0, 200 0, 200 100, 100 100", "100 50, 150 40, 150 60"]
+  result = review(stitch.stitch(outlines.map(shape => drawn(1, shape)), 5), 25)
+  expect result.overlaps.map(each => (each.border, each.neighbor)) == [(1, 2)]
+}
+
+test "a district that's wholly inside another is only listed if it's near the border" {
+  expect reviewed("40 40, 60 40, 50 60").finding_count() == 0
+  expect reviewed("10 40, 60 40, 50 60").widths() == [10.0]
+}
+
 test "a corner on a stitched edge is listed there, and not against an open edge farther off" {
   outlines = [square, "100 0, 200 0, 200 100, 100 100", "100 10, 150 40, 150 60"]
   result = review(stitch.stitch(outlines.map(shape => drawn(1, shape)), 5), 25)
