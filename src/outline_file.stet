@@ -161,6 +161,12 @@ fn spell(now: Int, drawn: Int, drawn_text: [u8]) -> List<u8> {
   if now == drawn { copy drawn_text } else { "{now}".into_bytes() }
 }
 
+// Returns the line's own ending, or the file's usual one if it's the last line and has none.
+fn Entry.newline(self, usual: Str) -> Str {
+  if @following.starts_with("\r\n") { return "\r\n" }
+  if @following.starts_with("\n") { "\n" } else { usual }
+}
+
 // Each added point gets a line of its own, straight after its side's corner and laid out like it.
 pub fn OutlineFile.rewrite(self, sides: [Side]) -> List<u8> {
   require sides.size == @entries.size
@@ -177,7 +183,7 @@ pub fn OutlineFile.rewrite(self, sides: [Side]) -> List<u8> {
       rest,
     ]))
     for point in sides[index].added {
-      bytes.extend(concat([@newline, indent, "{point.x}", separator, "{point.y}"]))
+      bytes.extend(concat([entry.newline(@newline), indent, "{point.x}", separator, "{point.y}"]))
     }
 
     bytes.extend(entry.following)
