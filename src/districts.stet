@@ -4,6 +4,8 @@ import file_changes { Snapshot }
 import io
 import printf
 import ./border { Border }
+import ./geometry { twice_area }
+import ./outline { Outline, Side }
 import ./outline_file { OutlineFile }
 import ./rings
 
@@ -45,24 +47,26 @@ pub fn read_all(files: [cli.File]) -> List<District> {
   districts
 }
 
-// Reads the new text back, which also tests the whole outline for crossings once more.
-fn checked_text(file: OutlineFile, border: Border) -> List<u8> {
-  claim rings.is_simple(border.points())
+// Whether a new text reads back as the drawn outline with these sides, with its trust and marks.
+// That also tests it for crossings once more, and that it hasn't turned inside out.
+fn reads_back(bytes: [u8], drawn: Outline, sides: [Side]) -> Bool {
+  claim if result { rings.is_simple(drawn.with_sides(sides).points()) }
 
-  bytes = file.rewrite(border.sides)
-  reread = outline_file.parse(bytes) catch e { panic("a stitched outline is invalid: {e}") }
-  if reread.outline.points() != border.points() {
-    panic("a file doesn't hold its stitched outline")
-  }
-
-  bytes
+  reread = outline_file.parse(bytes) catch _ { return false }
+  reread.outline == drawn.with_sides(sides)
+    and twice_area(reread.outline.points()).sign() == twice_area(drawn.points()).sign()
 }
 
 // Returns the files that change, given each district's stitched border.
 pub fn revise(districts: [District], borders: [Border]) -> List<Revision> {
   var revisions = List<Revision>()
   for index, district in districts {
-    bytes = checked_text(district.file, borders[index])
+    sides = borders[index].sides
+    bytes = district.file.rewrite(sides)
+    if not reads_back(bytes, district.file.outline, sides) {
+      panic("a file doesn't hold its stitched outline")
+    }
+
     if bytes != district.bytes { revisions.push(Revision { district, bytes }) }
   }
 

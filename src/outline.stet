@@ -18,6 +18,17 @@ pub fn Outline.edge(self, index: Int) -> Segment {
 
 pub fn points_of(sides: [Side]) -> List<Point> { sides.flat_map(side => [side.start] + side.added) }
 
+// The outline that a file should hold once it has these sides. Each mark stays with its corner.
+pub fn Outline.with_sides(self, sides: [Side]) -> Outline {
+  var corners = List<Corner>()
+  for index, side in sides {
+    corners.push(Corner { ..@corners[index], at: side.start })
+    for at in side.added { corners.push(Corner { at, is_verified: false }) }
+  }
+
+  Outline { trust: @trust, corners }
+}
+
 // Every corner is still there, in its order. None is farther than the tolerance from where it was
 // drawn, and each verified one is exactly there.
 pub spec fn keeps_corners(outline: Outline, sides: [Side], tolerance: Distance) -> Bool {
