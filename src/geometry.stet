@@ -1,5 +1,6 @@
 // Points and segments on the integer grid. Every yes-or-no answer here is exact. Floats are only
 // used to rank distances and to print them.
+part proofs/geometry
 
 // With this limit, a cross product fits in an Int, and its square in an i128.
 pub const max_coordinate = 1_000_000_000
@@ -76,6 +77,8 @@ pub fn Segment.end_facing(self, point: Point) -> Point? {
 }
 
 pub fn Segment.is_within(self, limit: Distance, point: Point) -> Bool {
+  claim result == comes_within(self, limit, point) by { nearest_point_decides(self, limit, point) }
+
   if @end_facing(point) is some(end) { return end.is_within(limit, point) }
 
   cross = i128(@direction().cross(@from.toward(point)))
@@ -104,11 +107,17 @@ pub fn Segment.crosses(self, other: Segment) -> Bool {
 
 // Whether the segments have any point in common.
 pub fn Segment.meets(self, other: Segment) -> Bool {
+  claim result == have_common_point(self, other) by { meeting_is_found(self, other) }
+
   @crosses(other) or @has(other.from) or @has(other.to) or other.has(@from) or other.has(@to)
 }
 
 // Whether the next edge, which starts at this one's end, goes straight back over it.
 pub fn Segment.doubles_back(self, next: Segment) -> Bool {
+  claim if @to == next.from { result == meet_again(self, next) } by {
+    doubling_back_is_found(self, next)
+  }
+
   @direction().cross(next.direction()) == 0 and @direction().dot(next.direction()) < 0
 }
 
@@ -126,52 +135,56 @@ pub fn twice_area(ring: [Point]) -> i128 {
   total
 }
 
+// The definitions below say what the tests on segments mean, without their cross products. They
+// cover the points between those of the grid too.
+
+// A place along a segment: 0 is its start, and `part == whole` is its end.
+pub spec data Fraction { part: Int, whole: Int }
+
+spec fn Fraction.is_proper(self) -> Bool { 0 <= @part <= @whole and @whole > 0 }
+
+// A coordinate of that place, multiplied by `along.whole`.
+spec fn scaled(from: Int, to: Int, along: Fraction) -> Int {
+  from * along.whole + (to - from) * along.part
+}
+
+spec fn is_near_at(segment: Segment, along: Fraction, limit: Int, point: Point) -> Bool {
+  dx = scaled(segment.from.x, segment.to.x, along) - point.x * along.whole
+  dy = scaled(segment.from.y, segment.to.y, along) - point.y * along.whole
+  along.is_proper() and dx * dx + dy * dy <= limit * limit * along.whole * along.whole
+}
+
+// Some place on the segment is no farther than the limit from the point.
+pub spec fn comes_within(segment: Segment, limit: Int, point: Point) -> Bool {
+  opaque
+  any along: Fraction { is_near_at(segment, along, limit, point) }
+}
+
+// A place on each of two segments, as fractions of the same whole.
+pub spec data Places { first: Fraction, second: Fraction }
+
+spec fn meet_at(a: Segment, b: Segment, places: Places) -> Bool {
+  Places { first, second } = places
+  first.is_proper()
+    and second.is_proper()
+    and first.whole == second.whole
+    and scaled(a.from.x, a.to.x, first) == scaled(b.from.x, b.to.x, second)
+    and scaled(a.from.y, a.to.y, first) == scaled(b.from.y, b.to.y, second)
+}
+
+pub spec fn have_common_point(a: Segment, b: Segment) -> Bool {
+  opaque
+  any places: Places { meet_at(a, b, places) }
+}
+
+// An edge and the one that follows it have a common point besides the corner between them.
+pub spec fn meet_again(edge: Segment, next: Segment) -> Bool {
+  opaque
+  next.from != next.to
+    and any places: Places { meet_at(edge, next, places) and places.second.part > 0 }
+}
+
 // The range from a to b has a number in common with the range from c to d.
 pub spec fn spans_overlap(a: Int, b: Int, c: Int, d: Int) -> Bool {
   min(a, b) <= max(c, d) and min(c, d) <= max(a, b)
-}
-
-// This is why a search by bounding boxes misses no segment that meets another.
-pub proof fn meeting_spans_overlap(a: Segment, b: Segment) {
-  claim if a.meets(b) {
-    spans_overlap(a.from.x, a.to.x, b.from.x, b.to.x)
-      and spans_overlap(a.from.y, a.to.y, b.from.y, b.to.y)
-  }
-
-  point_is_in_spans(a, b.from)
-  point_is_in_spans(a, b.to)
-  point_is_in_spans(b, a.from)
-  point_is_in_spans(b, a.to)
-
-  // The crossing is a weighted mean of either segment's ends.
-  (a1, a2) = (b.direction().cross(b.from.toward(a.to)), -b.direction().cross(b.from.toward(a.from)))
-  (b1, b2) = (-a.direction().cross(a.from.toward(b.to)), a.direction().cross(a.from.toward(b.from)))
-  if a.crosses(b) {
-    equal_means_overlap(a.from.x, a.to.x, a1, a2, b.from.x, b.to.x, b1, b2)
-
-    // The same weights serve for the other axis.
-    equal_means_overlap(a.from.y, a.to.y, a1, a2, b.from.y, b.to.y, b1, b2)
-  }
-}
-
-proof fn point_is_in_spans(segment: Segment, point: Point) {
-  claim if segment.has(point) {
-    spans_overlap(segment.from.x, segment.to.x, point.x, point.x)
-      and spans_overlap(segment.from.y, segment.to.y, point.y, point.y)
-  }
-
-  (u, v) = (point.toward(segment.from), point.toward(segment.to))
-  if segment.has(point) { opposite_on_each_axis(u.x, u.y, v.x, v.y) }
-}
-
-proof fn opposite_on_each_axis(ux: Int, uy: Int, vx: Int, vy: Int) {
-  require ux * vy == uy * vx, ux * vx + uy * vy <= 0
-  claim spans_overlap(ux, vx, 0, 0) and spans_overlap(uy, vy, 0, 0)
-}
-
-// The ranges overlap if a weighted mean of p and q equals one of r and s.
-proof fn equal_means_overlap(p: Int, q: Int, wp: Int, wq: Int, r: Int, s: Int, wr: Int, ws: Int) {
-  require wp != 0, wp.sign() == wq.sign(), wr.sign() == ws.sign()
-  require wp + wq == wr + ws, wp * p + wq * q == wr * r + ws * s
-  claim spans_overlap(p, q, r, s)
 }

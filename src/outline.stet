@@ -1,5 +1,5 @@
 // A district's outline, as a volunteer drew it and as it's stitched.
-import ./geometry { Distance, Point, Segment }
+import ./geometry { Distance, Point, Segment, comes_within }
 
 pub data Corner { at: Point, is_verified: Bool }
 
@@ -42,6 +42,6 @@ pub spec fn keeps_corners(outline: Outline, sides: [Side], tolerance: Distance) 
 // No added point is farther than the tolerance from the edge that was drawn there.
 pub spec fn follows_edges(outline: Outline, sides: [Side], tolerance: Distance) -> Bool {
   sides.size == outline.corners.size and every index, side in sides {
-    every point in side.added { outline.edge(index).is_within(tolerance, point) }
+    every point in side.added { comes_within(outline.edge(index), tolerance, point) }
   }
 }

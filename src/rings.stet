@@ -1,6 +1,6 @@
 // Checks that a ring of points is a proper outline, which neither crosses nor touches itself.
 import ./bounds { Bounds, EdgeTree }
-import ./geometry { Point, edge_of }
+import ./geometry { Point, edge_of, have_common_point, meet_again }
 
 // The numbers are positions in the ring. An edge has the position of the point that it leaves.
 pub type Fault = too_few_points | repeated_point(Size) | edges_meet(Size, Size)
@@ -17,9 +17,9 @@ pub spec fn is_simple(ring: [Point]) -> Bool {
 spec fn are_apart(ring: [Point], first: Int, second: Int) -> Bool {
   (a, b) = (edge_of(ring, first), edge_of(ring, second))
   match second - first {
-    1 => not a.doubles_back(b)
-    gap if gap == ring.size - 1 => not b.doubles_back(a)
-    else => not a.meets(b)
+    1 => not meet_again(a, b)
+    gap if gap == ring.size - 1 => not meet_again(b, a)
+    else => not have_common_point(a, b)
   }
 }
 

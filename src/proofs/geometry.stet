@@ -1,0 +1,460 @@
+// Shows that the tests on segments agree with their definitions.
+part of geometry
+
+spec fn cross(ux: Int, uy: Int, vx: Int, vy: Int) -> Int { ux * vy - uy * vx }
+
+// Twice the area of a triangle, which is positive if the point is to the segment's left.
+spec fn offset(segment: Segment, point: Point) -> Int {
+  Segment { from, to } = segment
+  cross(to.x - from.x, to.y - from.y, point.x - from.x, point.y - from.y)
+}
+
+// How far along the segment the point is level with, as a part of its squared length.
+spec fn progress(segment: Segment, point: Point) -> Int {
+  Segment { from, to } = segment
+  (to.x - from.x) * (point.x - from.x) + (to.y - from.y) * (point.y - from.y)
+}
+
+spec fn squared_length(segment: Segment) -> Int { progress(segment, segment.to) }
+
+spec fn squared_gap(a: Point, b: Point) -> Int {
+  (a.x - b.x) * (a.x - b.x) + (a.y - b.y) * (a.y - b.y)
+}
+
+spec fn nearest_place(segment: Segment, point: Point) -> Fraction {
+  (part, whole) = (progress(segment, point), squared_length(segment))
+  if part <= 0 { return Fraction { part: 0, whole: 1 } }
+  if part >= whole { Fraction { part: 1, whole: 1 } } else { Fraction { part, whole } }
+}
+
+spec fn formula_within(segment: Segment, limit: Int, point: Point) -> Bool {
+  (part, whole) = (progress(segment, point), squared_length(segment))
+  if part <= 0 { return squared_gap(segment.from, point) <= limit * limit }
+  if part >= whole { return squared_gap(segment.to, point) <= limit * limit }
+  offset(segment, point) * offset(segment, point) <= limit * limit * whole
+}
+
+proof fn cancel(factor: Int, a: Int, b: Int) {
+  require factor > 0
+  claim (factor * a <= factor * b) == (a <= b)
+}
+
+proof fn product_sign(a: Int, b: Int) {
+  claim (a * b > 0) == ((a > 0 and b > 0) or (a < 0 and b < 0))
+  claim (a * b == 0) == (a == 0 or b == 0)
+}
+
+proof fn pythagoras(segment: Segment, point: Point) {
+  (along, across) = (progress(segment, point), offset(segment, point))
+  claim squared_length(segment) * squared_gap(segment.from, point)
+    == along * along + across * across
+  claim squared_gap(segment.to, point)
+    == squared_length(segment) - 2 * along + squared_gap(segment.from, point)
+  claim squared_length(segment) >= 0, (squared_length(segment) == 0) == (segment.from == segment.to)
+
+  product_sign(segment.to.x - segment.from.x, segment.to.x - segment.from.x)
+  product_sign(segment.to.y - segment.from.y, segment.to.y - segment.from.y)
+}
+
+// The squared distance to the place s/w, times w squared. The other numbers are the segment's
+// squared length, the point's progress, and its squared distance from the start.
+spec fn parabola(s: Int, w: Int, length: Int, along: Int, gap: Int) -> Int {
+  s * s * length - 2 * s * w * along + w * w * gap
+}
+
+proof fn distance_is_parabola(segment: Segment, along: Fraction, limit: Int, point: Point) {
+  (s, w) = (along.part, along.whole)
+  claim is_near_at(segment, along, limit, point)
+    == (along.is_proper()
+      and parabola(
+        s,
+        w,
+        squared_length(segment),
+        progress(segment, point),
+        squared_gap(segment.from, point),
+      ) <= w * w * (limit * limit))
+}
+
+proof fn least_of_parabola(
+  s: Int,
+  w: Int,
+  length: Int,
+  along: Int,
+  across: Int,
+  gap: Int,
+  bound: Int,
+) {
+  require 0 <= s <= w, w > 0, length >= 0, length * gap == along * along + across * across
+  require parabola(s, w, length, along, gap) <= w * w * bound
+  claim if along <= 0 { gap <= bound }
+  claim if along >= length { length - 2 * along + gap <= bound }
+  claim if length > 0 { across * across <= bound * length }
+
+  value = parabola(s, w, length, along, gap)
+  product_sign(w, w)
+  if along <= 0 {
+    product_sign(s, s)
+    product_sign(s * s, length)
+    product_sign(s, w)
+    product_sign(s * w, along)
+    cancel(w * w, gap, bound)
+  }
+
+  if along >= length {
+    cancel(w, length, along)
+    product_sign(w - s, length)
+    product_sign(w - s, 2 * w * along - (w + s) * length)
+    cancel(w * w, length - 2 * along + gap, bound)
+  }
+
+  if length > 0 {
+    prove w * w * (length * gap) == w * w * (along * along + across * across)
+    product_sign(s * length - w * along, s * length - w * along)
+    cancel(length, value, w * w * bound)
+    cancel(w * w, across * across, bound * length)
+  }
+}
+
+proof fn foot_of_parabola(length: Int, along: Int, across: Int, gap: Int, bound: Int) {
+  require length > 0, length * gap == along * along + across * across
+  require across * across <= bound * length
+  claim parabola(along, length, length, along, gap) <= length * length * bound
+
+  prove parabola(along, length, length, along, gap) == length * (across * across)
+
+  cancel(length, across * across, bound * length)
+}
+
+proof fn nearest_point_decides(segment: Segment, limit: Int, point: Point) {
+  claim formula_within(segment, limit, point) == comes_within(segment, limit, point)
+
+  if formula_within(segment, limit, point) { nearest_is_near(segment, limit, point) }
+  prove every along: Fraction {
+    if is_near_at(segment, along, limit, point) { formula_within(segment, limit, point) }
+  } by {
+    none_is_nearer(segment, along, limit, point)
+  }
+}
+
+proof fn nearest_is_near(segment: Segment, limit: Int, point: Point) {
+  require formula_within(segment, limit, point)
+  claim is_near_at(segment, nearest_place(segment, point), limit, point)
+
+  (length, along) = (squared_length(segment), progress(segment, point))
+  if 0 < along < length {
+    pythagoras(segment, point)
+    distance_is_parabola(segment, nearest_place(segment, point), limit, point)
+    foot_of_parabola(
+      length,
+      along,
+      offset(segment, point),
+      squared_gap(segment.from, point),
+      limit * limit,
+    )
+  }
+}
+
+proof fn none_is_nearer(segment: Segment, along: Fraction, limit: Int, point: Point) {
+  require is_near_at(segment, along, limit, point)
+  claim formula_within(segment, limit, point)
+
+  pythagoras(segment, point)
+  distance_is_parabola(segment, along, limit, point)
+  least_of_parabola(
+    along.part,
+    along.whole,
+    squared_length(segment),
+    progress(segment, point),
+    offset(segment, point),
+    squared_gap(segment.from, point),
+    limit * limit,
+  )
+}
+
+spec fn is_on(segment: Segment, point: Point) -> Bool {
+  offset(segment, point) == 0 and squared_gap(segment.from, point) <= progress(segment, point)
+}
+
+spec fn straddles(segment: Segment, other: Segment) -> Bool {
+  (from, to) = (offset(segment, other.from), offset(segment, other.to))
+  from < 0 < to or to < 0 < from
+}
+
+spec fn formula_meets(a: Segment, b: Segment) -> Bool {
+  (straddles(a, b) and straddles(b, a))
+    or is_on(a, b.from)
+    or is_on(a, b.to)
+    or is_on(b, a.from)
+    or is_on(b, a.to)
+}
+
+spec fn is_at(segment: Segment, along: Fraction, point: Point) -> Bool {
+  along.is_proper()
+    and scaled(segment.from.x, segment.to.x, along) == point.x * along.whole
+    and scaled(segment.from.y, segment.to.y, along) == point.y * along.whole
+}
+
+spec fn place_of(segment: Segment, point: Point) -> Fraction {
+  Fraction { part: progress(segment, point), whole: max(squared_length(segment), 1) }
+}
+
+// On a segment's line, being between its ends is a matter of progress alone.
+proof fn on_line(segment: Segment, point: Point) {
+  require segment.from != segment.to, offset(segment, point) == 0
+
+  (length, along) = (squared_length(segment), progress(segment, point))
+  claim is_on(segment, point) == (0 <= along <= length)
+
+  pythagoras(segment, point)
+  cancel(length, squared_gap(segment.from, point), along)
+  product_sign(along, length - along)
+}
+
+proof fn has_a_place(segment: Segment, point: Point) {
+  require is_on(segment, point)
+  claim is_at(segment, place_of(segment, point), point)
+
+  Segment { from, to } = segment
+  pythagoras(segment, point)
+  if from == to {
+    pythagoras(Segment { from, to: point }, point)
+  } else {
+    on_line(segment, point)
+    prove (to.x - from.x) * offset(segment, point) == 0
+    prove (to.y - from.y) * offset(segment, point) == 0
+  }
+}
+
+proof fn place_is_on(segment: Segment, along: Fraction, point: Point) {
+  require is_at(segment, along, point)
+  claim is_on(segment, point)
+
+  Segment { from, to } = segment
+  between_ends(
+    along.part,
+    along.whole,
+    to.x - from.x,
+    to.y - from.y,
+    point.x - from.x,
+    point.y - from.y,
+  )
+}
+
+proof fn between_ends(s: Int, w: Int, dx: Int, dy: Int, qx: Int, qy: Int) {
+  require 0 <= s <= w, w > 0, s * dx == w * qx, s * dy == w * qy
+  claim dx * qy == dy * qx, qx * qx <= dx * qx, qy * qy <= dy * qy
+
+  prove w * (dx * qy - dy * qx) == 0
+
+  product_sign(w, dx * qy - dy * qx)
+  prove 0 <= qx <= dx or dx <= qx <= 0
+  prove 0 <= qy <= dy or dy <= qy <= 0
+}
+
+spec fn turn(a: Segment, b: Segment) -> Int { offset(a, b.to) - offset(a, b.from) }
+
+proof fn end_is_common(a: Segment, b: Segment, end: Point) {
+  require end == b.from or end == b.to, is_on(a, end)
+  claim have_common_point(a, b), have_common_point(b, a)
+
+  has_a_place(a, end)
+  along = place_of(a, end)
+  at_end = Fraction { part: if end == b.from { 0 } else { along.whole }, whole: along.whole }
+  prove meet_at(a, b, Places { first: along, second: at_end })
+  prove meet_at(b, a, Places { first: at_end, second: along })
+}
+
+proof fn crossing_is_common(a: Segment, b: Segment) {
+  require straddles(a, b), straddles(b, a)
+  claim have_common_point(a, b)
+
+  (s, t, w) = (offset(b, a.from), -offset(a, b.from), turn(a, b))
+  prove turn(b, a) == -w
+  if w > 0 {
+    prove meet_at(a, b, Places {
+      first: Fraction { part: s, whole: w },
+      second: Fraction { part: t, whole: w },
+    })
+  } else {
+    prove meet_at(a, b, Places {
+      first: Fraction { part: -s, whole: -w },
+      second: Fraction { part: -t, whole: -w },
+    })
+  }
+}
+
+// A place where `b` meets `a` is a weighted mean of b's ends, in offset and in progress.
+proof fn meeting_is_mean(a: Segment, b: Segment, places: Places) {
+  require meet_at(a, b, places)
+
+  (s, t, w) = (places.first.part, places.second.part, places.first.whole)
+  claim (w - t) * offset(a, b.from) + t * offset(a, b.to) == 0
+  claim (w - t) * progress(a, b.from) + t * progress(a, b.to) == s * squared_length(a)
+
+  (dx, dy) = (a.to.x - a.from.x, a.to.y - a.from.y)
+  x = (w - t) * (b.from.x - a.from.x) + t * (b.to.x - a.from.x)
+  y = (w - t) * (b.from.y - a.from.y) + t * (b.to.y - a.from.y)
+  prove x == s * dx, y == s * dy
+  prove dx * y - dy * x == 0
+  prove dx * x + dy * y == s * (dx * dx + dy * dy)
+}
+
+proof fn mean_is_between(t: Int, w: Int, p: Int, q: Int, limit: Int) {
+  require 0 <= t <= w, w > 0
+  claim if p < limit and q < limit { (w - t) * p + t * q < w * limit }
+  claim if p > limit and q > limit { (w - t) * p + t * q > w * limit }
+
+  product_sign(w - t, p - limit)
+  product_sign(t, q - limit)
+}
+
+// Unless `b` passes from one side of `a` to the other, it ends on `a`, or lies along its line.
+proof fn meeting_without_straddling(a: Segment, b: Segment, places: Places) {
+  require meet_at(a, b, places), not straddles(a, b)
+  claim formula_meets(a, b)
+
+  (s, t, w) = (places.first.part, places.second.part, places.first.whole)
+  meeting_is_mean(a, b, places)
+  product_sign(w - t, offset(a, b.from))
+  product_sign(t, offset(a, b.to))
+  if t == 0 {
+    place_is_on(a, places.first, b.from)
+  } else if t == w {
+    place_is_on(a, places.first, b.to)
+  } else if a.from == a.to {
+    place_is_on(b, places.second, a.from)
+  } else {
+    (length, from, to) = (squared_length(a), progress(a, b.from), progress(a, b.to))
+    pythagoras(a, b.from)
+    product_sign(s, length)
+    product_sign(w - s, length)
+    mean_is_between(t, w, from, to, 0)
+    mean_is_between(t, w, from, to, length)
+    on_line(a, b.from)
+    on_line(a, b.to)
+    if from < 0 < to or to < 0 < from { start_is_covered(a, b) }
+  }
+}
+
+proof fn start_is_covered(a: Segment, b: Segment) {
+  (from, to) = (progress(a, b.from), progress(a, b.to))
+
+  require offset(a, b.from) == 0, offset(a, b.to) == 0, a.from != a.to
+  require from < 0 < to or to < 0 < from
+
+  claim is_on(b, a.from)
+
+  excess = squared_gap(b.from, a.from) - progress(b, a.from)
+  pythagoras(a, b.from)
+  prove squared_length(a) * excess == from * to + offset(a, b.from) * offset(a, b.to)
+  prove squared_length(a) * offset(b, a.from) == from * offset(a, b.to) - to * offset(a, b.from)
+  product_sign(from, to)
+  product_sign(squared_length(a), excess)
+  product_sign(squared_length(a), offset(b, a.from))
+}
+
+proof fn meeting_is_found(a: Segment, b: Segment) {
+  claim formula_meets(a, b) == have_common_point(a, b)
+
+  if straddles(a, b) and straddles(b, a) { crossing_is_common(a, b) }
+  if is_on(a, b.from) { end_is_common(a, b, b.from) }
+  if is_on(a, b.to) { end_is_common(a, b, b.to) }
+  if is_on(b, a.from) { end_is_common(b, a, a.from) }
+  if is_on(b, a.to) { end_is_common(b, a, a.to) }
+  prove every places: Places {
+    if meet_at(a, b, places) { formula_meets(a, b) }
+  } by {
+    if not straddles(a, b) { meeting_without_straddling(a, b, places) }
+    if not straddles(b, a) {
+      meeting_without_straddling(b, a, Places { first: places.second, second: places.first })
+    }
+  }
+}
+
+spec fn formula_doubles_back(edge: Segment, next: Segment) -> Bool {
+  offset(edge, next.to) == 0 and progress(edge, next.to) < squared_length(edge)
+}
+
+proof fn doubling_back_meets_again(edge: Segment, next: Segment) {
+  require edge.to == next.from, formula_doubles_back(edge, next)
+  claim meet_again(edge, next)
+
+  pythagoras(edge, next.to)
+  (length, whole) = (squared_length(edge), 2 * squared_length(edge) - progress(edge, next.to))
+  prove edge.from != edge.to
+  prove (edge.to.x - edge.from.x) * offset(edge, next.to) == 0
+  prove (edge.to.y - edge.from.y) * offset(edge, next.to) == 0
+  along = Fraction { part: length, whole }
+  prove meet_at(edge, next, Places { first: along, second: along })
+}
+
+proof fn meeting_again_doubles_back(edge: Segment, next: Segment, places: Places) {
+  require edge.to == next.from, next.from != next.to
+  require meet_at(edge, next, places), places.second.part > 0
+  claim formula_doubles_back(edge, next)
+
+  (s, t, w) = (places.first.part, places.second.part, places.first.whole)
+  meeting_is_mean(edge, next, places)
+  product_sign(t, offset(edge, next.to))
+  product_sign(t, next.to.x - next.from.x)
+  product_sign(t, next.to.y - next.from.y)
+  prove s != w and edge.from != edge.to
+  pythagoras(edge, next.to)
+  product_sign(w - s, squared_length(edge))
+  product_sign(t, squared_length(edge) - progress(edge, next.to))
+}
+
+proof fn doubling_back_is_found(edge: Segment, next: Segment) {
+  claim if edge.to == next.from { meet_again(edge, next) == formula_doubles_back(edge, next) }
+
+  if edge.to == next.from and formula_doubles_back(edge, next) {
+    doubling_back_meets_again(edge, next)
+  }
+
+  prove every places: Places {
+    if edge.to == next.from
+        and next.from != next.to
+        and meet_at(edge, next, places)
+        and places.second.part > 0 {
+      formula_doubles_back(edge, next)
+    }
+  } by {
+    meeting_again_doubles_back(edge, next, places)
+  }
+}
+
+proof fn place_is_in_span(from: Int, to: Int, along: Fraction) {
+  require along.is_proper()
+  claim min(from, to) * along.whole <= scaled(from, to, along) <= max(from, to) * along.whole
+
+  product_sign(to - from, along.part)
+  product_sign(to - from, along.whole - along.part)
+}
+
+proof fn equal_places_overlap(a: Int, b: Int, c: Int, d: Int, places: Places) {
+  (first, second) = (places.first, places.second)
+
+  require first.is_proper(), second.is_proper(), first.whole == second.whole
+  require scaled(a, b, first) == scaled(c, d, second)
+
+  claim spans_overlap(a, b, c, d)
+
+  place_is_in_span(a, b, first)
+  place_is_in_span(c, d, second)
+  cancel(first.whole, min(a, b), max(c, d))
+  cancel(first.whole, min(c, d), max(a, b))
+}
+
+// This is why a search by bounding boxes misses no segment that meets another.
+pub proof fn meeting_spans_overlap(a: Segment, b: Segment) {
+  spec overlap = spans_overlap(a.from.x, a.to.x, b.from.x, b.to.x)
+    and spans_overlap(a.from.y, a.to.y, b.from.y, b.to.y)
+  claim if have_common_point(a, b) { overlap }
+
+  prove every places: Places {
+    if meet_at(a, b, places) { overlap }
+  } by {
+    equal_places_overlap(a.from.x, a.to.x, b.from.x, b.to.x, places)
+    equal_places_overlap(a.from.y, a.to.y, b.from.y, b.to.y, places)
+  }
+}
