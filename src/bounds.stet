@@ -1,5 +1,5 @@
 // Bounding boxes, and a tree of them that finds the edges near a place without visiting the rest.
-import ./geometry { Point, Segment, edge_of }
+import ./geometry { Point, Segment, edge_of, edges_of }
 
 // A box, which includes its sides.
 pub data Bounds { left: Int, bottom: Int, right: Int, top: Int }
@@ -83,7 +83,7 @@ pub fn EdgeTree.new(ring: [Point]) -> EdgeTree {
   require ring.size > 0
   claim result.edge_count() == ring.size
   claim every edge in 0..ring.size {
-    result.box_of(edge) == Bounds.of_segment(edge_of(ring, edge))
+    result.box_of(edge) == Bounds.of_segment(edges_of(ring)[edge])
   }
 
   leaves = List.filled_by(ring.size, index => Bounds.of_segment(edge_of(ring, index)))

@@ -124,14 +124,49 @@ pub fn Segment.doubles_back(self, next: Segment) -> Bool {
 // Summed over a ring's edges, this gives twice its area, which is negative if it runs clockwise.
 pub fn Segment.swept_area(self) -> i128 { @from.x * @to.y - @from.y * @to.x }
 
+// A ring's edges, each of which leaves the point at its own position. The last leads to the first.
+pub spec fn edges_of(ring: [Point]) -> [Segment] {
+  opaque
+
+  claim result.size == ring.size
+  claim every index in 0..ring.size {
+    result[index].from == ring[index] and result[index].to == ring[next_index(index, ring.size)]
+  }
+
+  range_list(0, ring.size)
+    .map(index => Segment { from: ring[index], to: ring[next_index(index, ring.size)] })
+}
+
+pub spec fn next_index(index: Int, size: Int) -> Int {
+  if index + 1 == size { 0 } else { index + 1 }
+}
+
+pub spec fn previous_index(index: Int, size: Int) -> Int {
+  if index == 0 { size - 1 } else { index - 1 }
+}
+
+pub spec fn swept_by(edge: Segment) -> Int { edge.from.x * edge.to.y - edge.from.y * edge.to.x }
+
+// The shoelace formula. It's positive if the ring runs counterclockwise, and negative if clockwise.
+pub spec fn twice_area_of(ring: [Point]) -> Int { edges_of(ring).sum(edge => swept_by(edge)) }
+
 // Returns the edge that leaves a ring's point. The last one leads back to the first point.
 pub fn edge_of(ring: [Point], index: Int) -> Segment {
+  claim result == edges_of(ring)[index]
+
   Segment { from: ring[index], to: ring[if index + 1 == ring.size { 0 } else { index + 1 }] }
 }
 
 pub fn twice_area(ring: [Point]) -> i128 {
+  claim result == twice_area_of(ring)
+
   var total: i128 = 0
-  for index in 0..ring.size { total += edge_of(ring, index).swept_area() }
+  for index in 0..ring.size {
+    invariant total == edges_of(ring)[..index].sum(edge => swept_by(edge))
+
+    total += edge_of(ring, index).swept_area()
+  }
+
   total
 }
 

@@ -458,3 +458,69 @@ pub proof fn meeting_spans_overlap(a: Segment, b: Segment) {
     equal_places_overlap(a.from.y, a.to.y, b.from.y, b.to.y, places)
   }
 }
+
+pub proof fn meeting_is_mutual(a: Segment, b: Segment) {
+  claim have_common_point(a, b) == have_common_point(b, a)
+
+  meeting_is_found(a, b)
+  meeting_is_found(b, a)
+}
+
+pub proof fn meeting_ignores_direction(a: Segment, b: Segment) {
+  claim have_common_point(a.reversed(), b.reversed()) == have_common_point(a, b)
+  claim if a.to == b.from { meet_again(b.reversed(), a.reversed()) == meet_again(a, b) }
+
+  meeting_is_found(a, b)
+  meeting_is_found(a.reversed(), b.reversed())
+  doubling_back_is_found(a, b)
+  doubling_back_is_found(b.reversed(), a.reversed())
+}
+
+pub proof fn shared_end_is_common(a: Segment, b: Segment) {
+  claim if a.from == b.from or a.to == b.from or a.from == b.to { have_common_point(a, b) }
+
+  meeting_is_found(a, b)
+}
+
+proof fn square_bounds(value: Int, limit: Int) {
+  require limit >= 0, value * value <= limit * limit
+  claim -limit <= value <= limit
+
+  product_sign(value - limit, value + limit)
+}
+
+proof fn near_place_is_in_span(from: Int, to: Int, along: Fraction, limit: Int, at: Int) {
+  gap = scaled(from, to, along) - at * along.whole
+
+  require along.is_proper(), limit >= 0, gap * gap <= limit * limit * along.whole * along.whole
+
+  claim spans_overlap(from, to, at - limit, at + limit)
+
+  place_is_in_span(from, to, along)
+  product_sign(limit, along.whole)
+  square_bounds(gap, limit * along.whole)
+  cancel(along.whole, min(from, to), at + limit)
+  cancel(along.whole, at - limit, max(from, to))
+}
+
+// This is why a padded box holds every point that's within that distance of a segment.
+pub proof fn near_spans_overlap(segment: Segment, limit: Int, point: Point) {
+  (from, to) = (segment.from, segment.to)
+  spec overlap = spans_overlap(from.x, to.x, point.x - limit, point.x + limit)
+    and spans_overlap(from.y, to.y, point.y - limit, point.y + limit)
+
+  require limit >= 0
+
+  claim if comes_within(segment, limit, point) { overlap }
+
+  prove every along: Fraction {
+    if is_near_at(segment, along, limit, point) { overlap }
+  } by {
+    dx = scaled(from.x, to.x, along) - point.x * along.whole
+    dy = scaled(from.y, to.y, along) - point.y * along.whole
+    product_sign(dx, dx)
+    product_sign(dy, dy)
+    near_place_is_in_span(from.x, to.x, along, limit, point.x)
+    near_place_is_in_span(from.y, to.y, along, limit, point.y)
+  }
+}
