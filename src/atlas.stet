@@ -3,6 +3,7 @@
 import ./border { Border, Edit, Refusal }
 import ./geometry { Distance, Point, Segment }
 import ./outline { Outline }
+import ./rings { is_simple }
 
 // Edits that make several borders meet at one point. Either all are made, or none is.
 pub data Join { point: Point, moved: Point?, split: Segment? }
@@ -37,6 +38,7 @@ pub spec fn Atlas.is_like(self, other: Atlas) -> Bool {
 }
 
 pub fn Atlas.new(outlines: [Outline], tolerance: Distance) -> Atlas {
+  proved require every outline in outlines { is_simple(outline.ring()) }
   claim result.is_of(outlines, tolerance)
 
   var owners = Map<Point, List<Size>>()

@@ -1,12 +1,26 @@
 // One outline while it's being stitched. Every change goes through `Border.apply`, which refuses
 // any edit that would break the outline's own rules.
+part proofs/border
+
 import ./bounds { Bounds, EdgeTree }
-import ./geometry { Distance, Point, Segment, twice_area }
-import ./outline { Outline, Side, follows_edges, keeps_corners, points_of }
+import ./geometry {
+  Distance, Point, Segment, edges_of, next_index, previous_index, swept_by, twice_area,
+  twice_area_of,
+}
+import ./outline { Outline, Side, follows_edges, keeps_corners, keeps_shape, points_of, ring_of }
+import ./rings { are_apart, is_clear_way, is_simple, with_point_after }
 
 // The edges that a Border takes and gives run counterclockwise, whichever way it was drawn. So the
 // district is always on an edge's left.
 pub type Edit = move(from: Point, to: Point) | insert(edge: Segment, point: Point)
+
+pub spec fn Edit.point(self) -> Point {
+  match self {
+    :move(_, point) | :insert(_, point) => point
+  }
+}
+
+pub spec fn Edit.takes_away(self, point: Point) -> Bool { self is :move(from, _) and from == point }
 
 pub table Refusal | reason: Str {
   verified        | "the corner is verified"
@@ -31,32 +45,60 @@ pub type Border {
 }
   claim keeps_corners(@outline, @sides, @tolerance)
   claim follows_edges(@outline, @sides, @tolerance)
+  claim keeps_shape(@outline, @sides)
+  claim @twice_area == twice_area_of(@ring())
+  claim every point: Point { @side_by_point.has(point) == @ring().has(point) }
+  claim @tree.is_of(@outline.ring())
 
-// The outline mustn't have a fault, as `rings.find_fault` judges it.
+pub spec fn Border.ring(self) -> [Point] { ring_of(@sides) }
+
+// The edge that leaves a position of the ring, turned to run counterclockwise.
+pub spec fn Border.edge_at(self, index: Int) -> Segment {
+  edge = edges_of(@ring())[index]
+  if twice_area_of(@outline.ring()) < 0 { edge.reversed() } else { edge }
+}
+
+pub spec fn Border.runs_along(self, edge: Segment) -> Bool {
+  any index in 0..@ring().size { @edge_at(index) == edge }
+}
+
 pub fn Border.new(outline: Outline, tolerance: Distance) -> Border {
+  proved require is_simple(outline.ring())
   claim result.outline == outline and result.tolerance == tolerance
+  claim result.sides == outline.corners.map(corner => Side { start: corner.at, added: [] })
+  claim result.ring() == outline.ring()
 
   points = outline.points()
-  var side_by_point = Map<Point, Size>()
-  for side, point in points { side_by_point[point] = side }
+  area = twice_area(points)
+  if area == 0 { panic("a simple outline has an area") }
 
-  Border {
-    outline,
-    tolerance,
-    sides: outline.corners.map(corner => Side { start: corner.at, added: [] }),
-    tree: EdgeTree(points),
-    side_by_point,
-    twice_area: twice_area(points),
+  var side_by_point = Map<Point, Size>()
+  for side, point in points {
+    invariant every other: Point { side_by_point.has(other) == points[..side].has(other) }
+
+    side_by_point[point] = side
   }
+
+  sides = outline.corners.map(corner => Side { start: corner.at, added: [] })
+  proof bare_sides(sides, points)
+  Border { outline, tolerance, sides, tree: EdgeTree(points), side_by_point, twice_area: area }
 }
 
 pub fn Border.points(self) -> List<Point> { points_of(@sides) }
-pub fn Border.has(self, point: Point) -> Bool { @side_by_point.has(point) }
+
+pub fn Border.has(self, point: Point) -> Bool {
+  claim result == @ring().has(point)
+
+  @side_by_point.has(point)
+}
 
 // A box that holds the border, however it's edited.
 pub fn Border.bounds(self) -> Bounds { @tree.bounds().padded(@tolerance) }
 
 fn Border.spot_of(self, point: Point) -> Spot {
+  claim is_spot(@sides, result.side, result.step)
+  claim point_at(@sides, result.side, result.step) == point
+
   side = @side_by_point.get(point) else panic("the border has this point")
   if @sides[side].start == point { return Spot { side, step: 0 } }
 
@@ -65,10 +107,18 @@ fn Border.spot_of(self, point: Point) -> Spot {
 }
 
 fn Border.point_after(self, spot: Spot) -> Point {
+  proved require is_spot(@sides, spot.side, spot.step)
+  claim result == edges_of(@ring())[index_of(@sides, spot.side, spot.step)].to
+
+  proof spot_in_ring(@sides, spot.side, spot.step)
   @sides[spot.side].added.get(spot.step) else @sides[(spot.side + 1) % @sides.size].start
 }
 
 fn Border.point_before(self, spot: Spot) -> Point {
+  proved require is_spot(@sides, spot.side, spot.step)
+  claim result == @ring()[previous_index(index_of(@sides, spot.side, spot.step), @ring().size)]
+
+  proof spot_in_ring(@sides, spot.side, spot.step)
   if spot.step > 0 {
     return @sides[spot.side].added.get(spot.step - 2) else @sides[spot.side].start
   }
@@ -84,29 +134,73 @@ fn Border.oriented(self, edge: Segment) -> Segment {
 
 // Returns the edge that arrives at one of the border's points, and the one that leaves it.
 pub fn Border.edges_at(self, point: Point) -> [Segment; 2] {
+  claim result[0].to == point and result[1].from == point
+  claim every index in 0..@ring().size {
+    edge = @edge_at(index)
+    (edge.to == point) == (edge == result[0]) and (edge.from == point) == (edge == result[1])
+  }
+
+  claim @runs_along(result[0]) and @runs_along(result[1])
+
   spot = @spot_of(point)
+  spec index = index_of(@sides, spot.side, spot.step)
+  proof spot_in_ring(@sides, spot.side, spot.step)
+  proof edges_at_index(self, index)
   before = @oriented(Segment { from: @point_before(spot), to: point })
   after = @oriented(Segment { from: point, to: @point_after(spot) })
   if before.to == point { [before, after] } else { [after, before] }
 }
 
 pub fn Border.has_edge(self, edge: Segment) -> Bool {
+  claim result == @runs_along(edge)
+
   @has(edge.from) and @edges_at(edge.from)[1] == edge
 }
 
 // Returns the edges whose boxes overlap the area.
 pub fn Border.edges_near(self, area: Bounds) -> List<Segment> {
+  claim every index in 0..@ring().size {
+    if Bounds.of_segment(@edge_at(index)).overlaps(area) { result.has(@edge_at(index)) }
+  }
+
   var edges = List<Segment>()
-  for side in @tree.search(area.padded(@tolerance)) {
-    var from = @sides[side].start
-    for step in 0..=@sides[side].added.size {
-      edge = Segment { from, to: @point_after(Spot { side, step }) }
-      if Bounds.of_segment(edge).overlaps(area) { edges.push(@oriented(edge)) }
-      from = edge.to
+  nearby = @tree.search(area.padded(@tolerance))
+  for done, side in nearby {
+    invariant every earlier in nearby[..done] {
+      @has_listed(earlier, @sides[earlier].added.size + 1, area, edges)
     }
+
+    @add_edges_near(side, area, edit edges)
+  }
+
+  prove every index in 0..@ring().size {
+    if Bounds.of_segment(@edge_at(index)).overlaps(area) { edges.has(@edge_at(index)) }
+  } by {
+    side = side_at(@sides, index)
+    step = index - index_of(@sides, side, 0)
+    edge_stays_in_box(self, side, step)
+    prove nearby.has(side)
+    prove @has_listed(side, @sides[side].added.size + 1, area, edges)
+    prove index == index_of(@sides, side, step)
   }
 
   edges
+}
+
+fn Border.add_edges_near(self, side: Size, area: Bounds, edit edges: List<Segment>) {
+  claim side < @sides.size and @has_listed(side, @sides[side].added.size + 1, area, edges)
+  claim every edge in old edges { edges.has(edge) }
+
+  var from = @sides[side].start
+  for step in 0..@sides[side].added.size + 1 {
+    invariant @has_listed(side, step, area, edges), every edge in old edges { edges.has(edge) }
+    invariant step > @sides[side].added.size or from == point_at(@sides, side, step)
+
+    proof spot_in_ring(@sides, side, step)
+    edge = Segment { from, to: @point_after(Spot { side, step }) }
+    if Bounds.of_segment(edge).overlaps(area) { edges.push(@oriented(edge)) }
+    from = edge.to
+  }
 }
 
 // Returns where the volunteer drew this point, or none if it was added.
@@ -150,14 +244,23 @@ fn Detour.new(removed: [Segment], through: Point) -> Detour {
 
 // Returns the spot that an edit fills, and the way that the border then runs.
 fn Border.plan(self, change: Edit) -> (Spot, Detour) {
+  claim @is_plan(change, result.0, result.1)
+
   match change {
-    :move(from, to) => (@spot_of(from), Detour(@edges_at(from), to))
+    :move(from, to) => {
+      spot = @spot_of(from)
+      proof spot_in_ring(@sides, spot.side, spot.step)
+      proof edges_at_index(self, index_of(@sides, spot.side, spot.step))
+      (spot, Detour(@edges_at(from), to))
+    }
     :insert(edge, point) => {
       if not @has_edge(edge) {
         panic("a point is only inserted in one of the border's edges")
       }
 
       before = @spot_of(@oriented(edge).from)
+      proof spot_in_ring(@sides, before.side, before.step)
+      proof edges_at_index(self, index_of(@sides, before.side, before.step))
       (Spot { side: before.side, step: before.step + 1 }, Detour([edge], point))
     }
   }
@@ -165,20 +268,40 @@ fn Border.plan(self, change: Edit) -> (Spot, Detour) {
 
 // This is zero or less if the detour flattens the outline, or turns it inside out.
 fn Border.twice_area_with(self, detour: Detour) -> i128 {
+  claim result == @area_with(detour)
+
   added = detour.first.swept_area() + detour.second.swept_area()
   @twice_area.abs() + added - detour.removed.sum(edge => edge.swept_area())
 }
 
+// Whether a new edge has more in common with another than the corner that joins them, if one does.
+fn clashes(edge: Segment, other: Segment) -> Bool {
+  claim if other != edge.reversed() { result == not are_apart(edge, other) }
+
+  if other.to == edge.from { return other.doubles_back(edge) }
+  if edge.to == other.from { return edge.doubles_back(other) }
+  edge.meets(other)
+}
+
 fn Border.is_obstructed(self, edge: Segment, removed: [Segment]) -> Bool {
-  @edges_near(Bounds.of_segment(edge)).any(other => {
-    if removed.has(other) { return false }
-    if other.to == edge.from { return other.doubles_back(edge) }
-    if edge.to == other.from { return edge.doubles_back(other) }
-    edge.meets(other)
-  })
+  proved require not @ring().has(edge.from) or not @ring().has(edge.to)
+  claim if not result { @is_clear(edge, removed) }
+
+  prove every index in 0..@ring().size {
+    other = @edge_at(index)
+    other != edge.reversed()
+      and (are_apart(edge, other) or Bounds.of_segment(other).overlaps(Bounds.of_segment(edge)))
+  } by {
+    rings.distant_edges_are_apart(edge, @edge_at(index))
+  }
+
+  @edges_near(Bounds.of_segment(edge)).any(other => not removed.has(other) and clashes(edge, other))
 }
 
 fn Border.shape_refusal(self, detour: Detour) -> Refusal? {
+  proved require detour.first.to == detour.second.from
+  claim if result is none { @is_safe(detour) }
+
   Detour { removed, first, second } = detour
   if first.from == first.to or second.from == second.to { return :collapses }
   if @twice_area_with(detour) <= 0 { return :collapses }
@@ -197,11 +320,20 @@ pub fn Border.apply(edit self, change: Edit) {
 
   // An edit that's refused changes nothing.
   claim if fails { identical(self, old self) }
+  claim if succeeds { not (old self).ring().has(change.point()) }
+  claim if succeeds {
+    every point: Point {
+      @ring().has(point)
+        == (point == change.point()
+          or ((old self).ring().has(point) and not change.takes_away(point)))
+    }
+  }
 
   (spot, detour) = @plan(change)
   point = detour.first.to
   if (@placing_refusal(spot, point) else @shape_refusal(detour)) is some(refusal) { fail refusal }
 
+  proof edit_keeps_shape(self, change, spot, detour)
   @twice_area = @twice_area.sign() * @twice_area_with(detour)
   @side_by_point[point] = spot.side
   edit side = @sides[spot.side]
@@ -212,4 +344,7 @@ pub fn Border.apply(edit self, change: Edit) {
     }
     :insert(_, _) => side.added.insert(spot.step - 1, point)
   }
+
+  prove is_edited(old @sides, @sides, change, spot)
+  proof edited_ring(old @sides, @sides, change, spot)
 }

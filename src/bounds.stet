@@ -35,7 +35,7 @@ fn Bounds.joined(self, other: Bounds) -> Bounds {
   }
 }
 
-spec fn Bounds.covers(self, other: Bounds) -> Bool {
+pub spec fn Bounds.covers(self, other: Bounds) -> Bool {
   @left <= other.left and other.right <= @right and @bottom <= other.bottom and other.top <= @top
 }
 
@@ -48,6 +48,11 @@ pub type EdgeTree { nodes: List<Bounds> }
 
 pub spec fn EdgeTree.edge_count(self) -> Int { @nodes.size / 2 }
 pub spec fn EdgeTree.box_of(self, edge: Int) -> Bounds { @nodes[@edge_count() + edge] }
+
+pub spec fn EdgeTree.is_of(self, ring: [Point]) -> Bool {
+  @edge_count() == ring.size
+    and every edge in 0..ring.size { @box_of(edge) == Bounds.of_segment(edges_of(ring)[edge]) }
+}
 
 // Whether `node` is `top` or one of its descendants.
 spec fn is_under(node: Int, top: Int) -> Bool {
@@ -81,10 +86,7 @@ proof fn covers_all_under(tree: EdgeTree, node: Int, top: Int) {
 
 pub fn EdgeTree.new(ring: [Point]) -> EdgeTree {
   require ring.size > 0
-  claim result.edge_count() == ring.size
-  claim every edge in 0..ring.size {
-    result.box_of(edge) == Bounds.of_segment(edges_of(ring)[edge])
-  }
+  claim result.is_of(ring)
 
   leaves = List.filled_by(ring.size, index => Bounds.of_segment(edge_of(ring, index)))
   var nodes = leaves + leaves  // The first half is filled in below.

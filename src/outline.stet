@@ -1,5 +1,6 @@
 // A district's outline, as a volunteer drew it and as it's stitched.
-import ./geometry { Distance, Point, Segment, comes_within }
+import ./geometry { Distance, Point, Segment, comes_within, edges_of, twice_area_of }
+import ./rings { is_simple }
 
 pub data Corner { at: Point, is_verified: Bool }
 
@@ -9,14 +10,31 @@ pub data Outline { trust: Int, corners: List<Corner> }
 // What has become of one drawn edge: where its first corner is now, and the points added after it.
 pub data Side { start: Point, added: List<Point> }
 
-pub fn Outline.points(self) -> List<Point> { @corners.map(corner => corner.at) }
+pub spec fn Outline.ring(self) -> [Point] { @corners.map(corner => corner.at) }
+
+pub fn Outline.points(self) -> List<Point> {
+  claim result == @ring()
+
+  @corners.map(corner => corner.at)
+}
 
 // The drawn edge that leaves a corner.
 pub fn Outline.edge(self, index: Int) -> Segment {
+  claim result == edges_of(@ring())[index]
+
   Segment { from: @corners[index].at, to: @corners[(index + 1) % @corners.size].at }
 }
 
-pub fn points_of(sides: [Side]) -> List<Point> { sides.flat_map(side => [side.start] + side.added) }
+pub spec fn ring_of(sides: [Side]) -> [Point] {
+  opaque
+  sides.flat_map(side => [side.start] + side.added)
+}
+
+pub fn points_of(sides: [Side]) -> List<Point> {
+  claim result == ring_of(sides)
+
+  sides.flat_map(side => [side.start] + side.added)
+}
 
 // The outline that a file should hold once it has these sides. Each mark stays with its corner.
 pub fn Outline.with_sides(self, sides: [Side]) -> Outline {
@@ -42,6 +60,14 @@ pub spec fn keeps_corners(outline: Outline, sides: [Side], tolerance: Distance) 
 // No added point is farther than the tolerance from the edge that was drawn there.
 pub spec fn follows_edges(outline: Outline, sides: [Side], tolerance: Distance) -> Bool {
   sides.size == outline.corners.size and every index, side in sides {
-    every point in side.added { comes_within(outline.edge(index), tolerance, point) }
+    every point in side.added {
+      comes_within(edges_of(outline.ring())[index], tolerance, point)
+    }
   }
+}
+
+// The outline doesn't cross or touch itself, still has an area, and hasn't turned inside out.
+pub spec fn keeps_shape(outline: Outline, sides: [Side]) -> Bool {
+  (drawn, now) = (twice_area_of(outline.ring()), twice_area_of(ring_of(sides)))
+  is_simple(ring_of(sides)) and ((drawn > 0 and now > 0) or (drawn < 0 and now < 0))
 }

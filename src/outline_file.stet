@@ -22,6 +22,7 @@ pub type OutlineFile {
   entries: List<Entry>,
   newline: Text,
 }
+  claim rings.is_simple(@outline.ring())
 
 pub table LineProblem | message: Str {
   unknown_line        | "expected a corner such as `120 45`, or `trust:`, `name:`, `note:` or `#`"
@@ -117,8 +118,6 @@ fn describe_fault(fault: Fault, entries: [Entry]) -> Invalid {
 }
 
 pub fn parse(bytes: [u8]) -> OutlineFile {
-  claim if succeeds { rings.is_simple(result.outline.points()) }
-
   var at = if bytes.starts_with(byte_order_mark) { byte_order_mark.size } else { 0 }
   var head = copy bytes[..at], entries = List<Entry>(), corners = List<Corner>()
   var trust: Int? = none

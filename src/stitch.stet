@@ -4,7 +4,8 @@ import ./atlas { Atlas, Join }
 import ./contacts { Contact, find_contact, find_contacts, find_neighbors }
 import ./geometry { Distance, Point, Segment }
 import ./landing { landing_points }
-import ./outline { Outline, follows_edges, keeps_corners }
+import ./outline { Outline, follows_edges, keeps_corners, keeps_shape }
+import ./rings { is_simple }
 
 // For each edge that was made by landing a corner on a longer one, the edge that it began as.
 type Courses = Map<Segment, Segment>
@@ -128,10 +129,12 @@ fn Stitched.try_close(edit self, found: Contact) -> Bool {
 
 // Among outlines of equal trust, the later one gives way.
 pub fn stitch(outlines: [Outline], tolerance: Distance) -> Stitched {
+  proved require every outline in outlines { is_simple(outline.ring()) }
   claim result.atlas.borders.size == outlines.size
   claim every index, border in result.atlas.borders {
     keeps_corners(outlines[index], border.sides, tolerance)
       and follows_edges(outlines[index], border.sides, tolerance)
+      and keeps_shape(outlines[index], border.sides)
   }
 
   var stitched = Stitched { atlas: Atlas(outlines, tolerance), courses: Map() }

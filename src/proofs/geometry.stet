@@ -489,6 +489,16 @@ proof fn square_bounds(value: Int, limit: Int) {
   product_sign(value - limit, value + limit)
 }
 
+pub proof fn near_on_each_axis(dx: Int, dy: Int, limit: Int) {
+  require limit >= 0, dx * dx + dy * dy <= limit * limit
+  claim -limit <= dx <= limit, -limit <= dy <= limit
+
+  product_sign(dx, dx)
+  product_sign(dy, dy)
+  square_bounds(dx, limit)
+  square_bounds(dy, limit)
+}
+
 proof fn near_place_is_in_span(from: Int, to: Int, along: Fraction, limit: Int, at: Int) {
   gap = scaled(from, to, along) - at * along.whole
 
