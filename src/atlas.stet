@@ -1,6 +1,6 @@
 // All the borders together. A point that several of them have is treated as one, so what has been
 // stitched never comes apart. Borders are known by their positions in the list.
-import ./border { Border, Edit, Refusal }
+import ./border { Border, Edit, Refusal, is_applied }
 import ./geometry { Distance, Point, Segment }
 import ./outline { Outline }
 import ./rings { is_simple }
@@ -21,6 +21,23 @@ pub type Atlas {
   pub readonly borders: List<Border>,
   owners: Map<Point, List<Size>>,
 }
+  claim every point: Point {
+    every index: Size {
+      is_filed(@owners, point, index) == has_point(@borders, index, point)
+    }
+  }
+
+spec fn is_filed(owners: Map<Point, List<Size>>, point: Point, border: Int) -> Bool {
+  owners.get(point) is some(listed) and any owner in listed { owner == border }
+}
+
+pub spec fn has_point(borders: [Border], index: Int, point: Point) -> Bool {
+  0 <= index < borders.size and borders[index].ring().has(point)
+}
+
+pub spec fn has_edge(borders: [Border], index: Int, edge: Segment) -> Bool {
+  0 <= index < borders.size and borders[index].runs_along(edge)
+}
 
 // There's a border for each of these outlines, and it's held to this tolerance.
 pub spec fn Atlas.is_of(self, outlines: [Outline], tolerance: Distance) -> Bool {
@@ -37,13 +54,51 @@ pub spec fn Atlas.is_like(self, other: Atlas) -> Bool {
   }
 }
 
+fn file_point(edit owners: Map<Point, List<Size>>, border: Size, at: Point) {
+  claim every point: Point {
+    every owner: Size {
+      is_filed(owners, point, owner)
+        == (is_filed(old owners, point, owner) or (point == at and owner == border))
+    }
+  }
+
+  owners.get_or_insert(at, []).push(border)
+}
+
+fn file_corners(edit owners: Map<Point, List<Size>>, border: Size, outline: Outline) {
+  claim every point: Point {
+    every owner: Size {
+      is_filed(owners, point, owner)
+        == (is_filed(old owners, point, owner) or (owner == border and outline.ring().has(point)))
+    }
+  }
+
+  for done, corner in outline.corners {
+    invariant every point: Point {
+      every owner: Size {
+        is_filed(owners, point, owner)
+          == (is_filed(old owners, point, owner)
+            or (owner == border and outline.ring()[..done].has(point)))
+      }
+    }
+
+    file_point(edit owners, border, corner.at)
+  }
+}
+
 pub fn Atlas.new(outlines: [Outline], tolerance: Distance) -> Atlas {
   proved require every outline in outlines { is_simple(outline.ring()) }
   claim result.is_of(outlines, tolerance)
 
   var owners = Map<Point, List<Size>>()
   for index, outline in outlines {
-    for corner in outline.corners { owners.get_or_insert(corner.at, []).push(index) }
+    invariant every point: Point {
+      every owner: Size {
+        is_filed(owners, point, owner) == (owner < index and outlines[owner].ring().has(point))
+      }
+    }
+
+    file_corners(edit owners, index, outline)
   }
 
   Atlas { tolerance, borders: outlines.map(outline => Border(outline, tolerance)), owners }
@@ -51,11 +106,15 @@ pub fn Atlas.new(outlines: [Outline], tolerance: Distance) -> Atlas {
 
 // The borders that have this point, of which there has to be one.
 pub fn Atlas.owners_of(self, point: Point) -> [Size] {
+  claim every index: Size { result.has(index) == has_point(@borders, index, point) }
+
   @owners.get(point) else panic("some border has this point")
 }
 
 // The borders that have this edge with their district on its left.
 pub fn Atlas.owners_of_edge(self, edge: Segment) -> List<Size> {
+  claim every index: Size { result.has(index) == has_edge(@borders, index, edge) }
+
   @owners_of(edge.from).filter(owner => @borders[owner].has_edge(edge))
 }
 
@@ -87,13 +146,32 @@ pub fn Atlas.standing_of_edge(self, edge: Segment) -> Standing {
 }
 
 fn Atlas.edits_of(self, join: Join) -> List<(Size, Edit)> {
+  claim every (border, change) in result {
+    change.point() == join.point and match change {
+      :move(from, _) => join.moved == from and has_point(@borders, border, from)
+      :insert(edge, _) => join.split == edge and has_edge(@borders, border, edge)
+    }
+  }
+
+  claim every border: Size {
+    if join.moved is some(from) and has_point(@borders, border, from) {
+      result.has((border, :move(from, join.point)))
+    }
+  }
+
+  claim every border: Size {
+    if join.split is some(edge) and has_edge(@borders, border, edge) {
+      result.has((border, :insert(edge, join.point)))
+    }
+  }
+
   var edits = List<(Size, Edit)>()
   if join.moved is some(from) {
-    for owner in @owners_of(from) { edits.push((owner, :move(from, join.point))) }
+    edits.append(@owners_of(from).map(owner => (owner, Edit.move(from, join.point))))
   }
 
   if join.split is some(edge) {
-    for owner in @owners_of_edge(edge) { edits.push((owner, :insert(edge, join.point))) }
+    edits.append(@owners_of_edge(edge).map(owner => (owner, Edit.insert(edge, join.point))))
   }
 
   edits
@@ -130,19 +208,91 @@ pub fn Atlas.refusal(self, join: Join) -> Refused? {
   @find_distant_border(join).map(border => Refused { border, why: :drawn_apart })
 }
 
+// Whether a border has the point that a join moves, or the edge that it splits.
+pub spec fn Join.involves(self, borders: [Border], index: Int) -> Bool {
+  (@moved is some(from) and has_point(borders, index, from))
+    or (@split is some(edge) and has_edge(borders, index, edge))
+}
+
+// A border that's involved gains the join's point and loses only the moved one. The rest are left.
+pub spec fn Join.is_made_in(self, before: [Border], after: [Border], index: Int) -> Bool {
+  if index < 0 or index >= before.size or index >= after.size { return false }
+  if not @involves(before, index) { return identical(after[index], before[index]) }
+
+  not has_point(before, index, @point) and every point: Point {
+    has_point(after, index, point)
+      == (point == @point or (has_point(before, index, point) and @moved != point))
+  }
+}
+
 // Returns false, and changes nothing, if any border refuses. No border may have both the point
 // that's moved and the edge that's split, since each edit is judged by itself.
 pub fn Atlas.try_join(edit self, join: Join) -> Bool {
   claim @is_like(old self)
   claim if not result { identical(self, old self) }
 
-  if @refusal(join) is not none { return false }
-
-  for (border, change) in @edits_of(join) {
-    @borders[border].apply(change) catch _ { panic("each border has agreed to its one edit") }
-    @owners.get_or_insert(join.point, []).push(border)
+  // Every border that's involved gets the very same point, and they all give up the old one.
+  claim if result {
+    every index in 0..@borders.size { join.is_made_in(old @borders, @borders, index) }
   }
 
-  if join.moved is some(from) { _ = @owners.swap_remove(from) }
+  if @refusal(join) is not none { return false }
+
+  @make(join)
   true
+}
+
+fn Atlas.make(edit self, join: Join) {
+  claim @is_like(old self)
+  claim every index in 0..@borders.size { join.is_made_in(old @borders, @borders, index) }
+
+  edits = @edits_of(join)
+  if join.moved is some(from) { _ = @owners.swap_remove(from) }
+
+  for done, (border, change) in edits {
+    invariant @borders.size == (old @borders).size
+    invariant every index, now in @borders {
+      was = (old @borders)[index]
+      now.outline == was.outline and now.tolerance == was.tolerance
+    }
+
+    invariant every index in 0..@borders.size {
+      if every at in 0..done { edits[at].0 != index } {
+        identical(@borders[index], (old @borders)[index])
+      }
+    }
+
+    invariant every at in 0..done {
+      is_applied((old @borders)[edits[at].0], @borders[edits[at].0], edits[at].1)
+    }
+
+    invariant every point: Point {
+      every owner: Size {
+        is_filed(@owners, point, owner)
+          == ((is_filed(old @owners, point, owner) and join.moved != point)
+            or (point == join.point and any at in 0..done { edits[at].0 == owner }))
+      }
+    }
+
+    @borders[border].apply(change) catch _ { panic("each border has agreed to its one edit") }
+    file_point(edit @owners, border, join.point)
+  }
+
+  prove every index: Size {
+    join.involves(old @borders, index) == edits.any(each => each.0 == index)
+  }
+
+  prove every index: Size {
+    if join.moved is some(from) and has_point(old @borders, index, from) {
+      is_applied((old @borders)[index], @borders[index], :move(from, join.point))
+    }
+  }
+
+  prove every index: Size {
+    if join.split is some(edge) and has_edge(old @borders, index, edge) {
+      is_applied((old @borders)[index], @borders[index], :insert(edge, join.point))
+    }
+  }
+
+  prove every index in 0..@borders.size { join.is_made_in(old @borders, @borders, index) }
 }

@@ -315,19 +315,20 @@ pub fn Border.refusal(self, change: Edit) -> Refusal? {
   @placing_refusal(spot, detour.first.to) else @shape_refusal(detour)
 }
 
+// The border has gained the edit's point, and has lost none but the one that was moved.
+pub spec fn is_applied(before: Border, after: Border, change: Edit) -> Bool {
+  not before.ring().has(change.point()) and every point: Point {
+    after.ring().has(point)
+      == (point == change.point() or (before.ring().has(point) and not change.takes_away(point)))
+  }
+}
+
 pub fn Border.apply(edit self, change: Edit) {
   claim @outline == old @outline and @tolerance == old @tolerance
 
   // An edit that's refused changes nothing.
   claim if fails { identical(self, old self) }
-  claim if succeeds { not (old self).ring().has(change.point()) }
-  claim if succeeds {
-    every point: Point {
-      @ring().has(point)
-        == (point == change.point()
-          or ((old self).ring().has(point) and not change.takes_away(point)))
-    }
-  }
+  claim if succeeds { is_applied(old self, self, change) }
 
   (spot, detour) = @plan(change)
   point = detour.first.to
