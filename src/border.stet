@@ -4,8 +4,8 @@ part proofs/border
 
 import ./bounds { Bounds, EdgeTree }
 import ./geometry {
-  Distance, Point, Segment, edges_of, next_index, previous_index, swept_by, twice_area,
-  twice_area_of,
+  Distance, Point, Segment, comes_within, edges_of, next_index, previous_index, swept_by,
+  twice_area, twice_area_of,
 }
 import ./outline { Outline, Side, follows_edges, keeps_corners, keeps_shape, points_of, ring_of }
 import ./rings { are_apart, is_clear_way, is_simple, with_point_after }
@@ -60,6 +60,10 @@ pub spec fn Border.edge_at(self, index: Int) -> Segment {
 
 pub spec fn Border.runs_along(self, edge: Segment) -> Bool {
   any index in 0..@ring().size { @edge_at(index) == edge }
+}
+
+pub spec fn Border.passes(self, point: Point) -> Bool {
+  any index in 0..@ring().size { comes_within(@edge_at(index), 0, point) }
 }
 
 pub fn Border.new(outline: Outline, tolerance: Distance) -> Border {
@@ -201,6 +205,21 @@ fn Border.add_edges_near(self, side: Size, area: Bounds, edit edges: List<Segmen
     if Bounds.of_segment(edge).overlaps(area) { edges.push(@oriented(edge)) }
     from = edge.to
   }
+}
+
+// Returns an edge that the point lies on, if there is one.
+pub fn Border.edge_through(self, point: Point) -> Segment? {
+  claim if result is some(edge) { comes_within(edge, 0, point) } else { not @passes(point) }
+
+  prove every index in 0..@ring().size {
+    if comes_within(@edge_at(index), 0, point) {
+      Bounds.of_segment(@edge_at(index)).overlaps(Bounds.of_point(point))
+    }
+  } by {
+    geometry.near_spans_overlap(@edge_at(index), 0, point)
+  }
+
+  @edges_near(Bounds.of_point(point)).first_where(edge => edge.is_within(0, point))
 }
 
 // Returns where the volunteer drew this point, or none if it was added.

@@ -1,5 +1,5 @@
 // Bounding boxes, and a tree of them that finds the edges near a place without visiting the rest.
-import ./geometry { Point, Segment, edge_of, edges_of }
+import ./geometry { Point, Segment, edge_of, edges_of, max_coordinate }
 
 // A box, which includes its sides.
 pub data Bounds { left: Int, bottom: Int, right: Int, top: Int }
@@ -39,12 +39,17 @@ pub spec fn Bounds.covers(self, other: Bounds) -> Bool {
   @left <= other.left and other.right <= @right and @bottom <= other.bottom and other.top <= @top
 }
 
+spec fn Bounds.is_on_grid(self) -> Bool {
+  every side in [@left, @bottom, @right, @top] { -max_coordinate <= side <= max_coordinate }
+}
+
 // A binary tree over a ring's edges. Node 1 is the root, node n has the children 2n and 2n + 1, and
 // the second half of the nodes are the edges. Edges that follow one another lie close together, so
 // they need no sorting.
 pub type EdgeTree { nodes: List<Bounds> }
   claim @nodes.size >= 2 and @nodes.size % 2 == 0
   claim every node in 2..@nodes.size { @nodes[node / 2].covers(@nodes[node]) }
+  claim every node in @nodes { node.is_on_grid() }
 
 pub spec fn EdgeTree.edge_count(self) -> Int { @nodes.size / 2 }
 pub spec fn EdgeTree.box_of(self, edge: Int) -> Bounds { @nodes[@edge_count() + edge] }
@@ -97,6 +102,14 @@ pub fn EdgeTree.new(ring: [Point]) -> EdgeTree {
 
 // The box around the whole ring.
 pub fn EdgeTree.bounds(self) -> Bounds { @nodes[1] }
+
+pub proof fn bounds_cover_edge(tree: EdgeTree, edge: Int) {
+  require 0 <= edge < tree.edge_count()
+  claim tree.bounds().covers(tree.box_of(edge))
+
+  all_are_under_root(tree.edge_count() + edge)
+  covers_all_under(tree, tree.edge_count() + edge, 1)
+}
 
 // Returns the position of each edge whose box overlaps the area.
 pub fn EdgeTree.search(self, area: Bounds) -> List<Size> {

@@ -8,13 +8,47 @@ pub data Contact { border: Size, corner: Point, neighbor: Size, edge: Segment }
 
 pub fn Contact.distance(self) -> F64 { @edge.distance(@corner) }
 
+pub spec fn Contact.is_between(self, border: Int, corner: Point, neighbor: Int) -> Bool {
+  @border == border and @corner == corner and @neighbor == neighbor
+}
+
+// Each border's list has every other border whose box overlaps its own.
+pub spec fn finds_neighbors(atlas: Atlas, neighbors: [List<Size>]) -> Bool {
+  neighbors.size == atlas.borders.size and every first in 0..neighbors.size {
+    every second in 0..neighbors.size {
+      if first != second
+          and atlas.borders[first].bounds().overlaps(atlas.borders[second].bounds()) {
+        neighbors[first].has(second)
+      }
+    }
+  }
+}
+
+// Boxes that overlap are in each other's lists, for all the pairs before `(index, other)`.
+spec fn are_paired(boxes: [Bounds], neighbors: [List<Size>], index: Int, other: Int) -> Bool {
+  neighbors.size == boxes.size and every later in 0..boxes.size {
+    every earlier in 0..later {
+      if (later < index or (later == index and earlier < other))
+          and boxes[later].overlaps(boxes[earlier]) {
+        neighbors[later].has(earlier) and neighbors[earlier].has(later)
+      }
+    }
+  }
+}
+
 // Returns, for each border, the others that may come within `reach` of it.
 pub fn find_neighbors(atlas: Atlas, reach: Distance) -> List<List<Size>> {
+  claim finds_neighbors(atlas, result)
+
   boxes = atlas.borders.map(border => border.bounds())
   var neighbors = List.filled(boxes.size, List<Size>())
   for index, box in boxes {
+    invariant neighbors.size == boxes.size, are_paired(boxes, neighbors, index, 0)
+
     area = box.padded(reach)
     for other in 0..index {
+      invariant neighbors.size == boxes.size, are_paired(boxes, neighbors, index, other)
+
       if area.overlaps(boxes[other]) {
         neighbors[index].push(other)
         neighbors[other].push(index)

@@ -1,10 +1,10 @@
 // Looks over the stitched borders, for the stretches that they share and for what's left to mend.
 import graph { UnionFind }
-import ./atlas { Atlas, Refused }
-import ./border { Border }
+import ./atlas { Atlas, Refused, has_edge }
+import ./border { Border, points_are_in_bounds }
 import ./bounds { Bounds }
-import ./contacts { Contact, find_contacts, find_neighbors }
-import ./geometry { Distance, Point, Segment, Vector }
+import ./contacts { Contact, find_contacts, find_neighbors, finds_neighbors }
+import ./geometry { Distance, Point, Segment, Vector, comes_within }
 import ./holes { Hole, find_holes }
 import ./stitch { Stitched }
 
@@ -32,22 +32,49 @@ pub fn Review.finding_count(self) -> Int {
   @unclosed.size + @wide_gaps.size + @holes.size + @overlaps.size
 }
 
+// Each step of the stretch is a whole edge of both borders, with one district on either side.
+pub spec fn Stretch.is_shared_in(self, borders: [Border]) -> Bool {
+  @points.size >= 2 and every step in 1..@points.size {
+    edge = Segment { from: @points[step - 1], to: @points[step] }
+    has_edge(borders, @border, edge) and has_edge(borders, @neighbor, edge.reversed())
+  }
+}
+
+// The point lies on the border, but isn't one of its points.
+pub spec fn is_unmatched(border: Border, point: Point) -> Bool {
+  border.passes(point) and not border.ring().has(point)
+}
+
+// Follows an edge that two borders share, for as long as they stay together.
+fn stretch_from(atlas: Atlas, border: Size, neighbor: Size, first: Segment) -> Stretch {
+  proved require has_edge(atlas.borders, border, first)
+  proved require has_edge(atlas.borders, neighbor, first.reversed())
+  claim result.is_shared_in(atlas.borders)
+
+  var points: List<Point> = [first.from, first.to]
+  loop {
+    invariant Stretch { border, neighbor, points }.is_shared_in(atlas.borders)
+
+    edge = atlas.borders[border].edges_at(points[points.size - 1])[1]
+    if not atlas.borders[neighbor].has_edge(edge.reversed()) {
+      return Stretch { border, neighbor, points }
+    }
+
+    points.push(edge.to)
+  }
+}
+
 fn find_stretches(atlas: Atlas) -> List<Stretch> {
+  claim every stretch in result { stretch.is_shared_in(atlas.borders) }
+
   var stretches = List<Stretch>()
   for index, border in atlas.borders {
     for start in border.points() {
       [arriving, leaving] = border.edges_at(start)
       for neighbor in atlas.owners_of_edge(leaving.reversed()) {
-        other = atlas.borders[neighbor]
-        if neighbor < index or other.has_edge(arriving.reversed()) { continue }
+        if neighbor < index or atlas.borders[neighbor].has_edge(arriving.reversed()) { continue }
 
-        var points: List<Point> = [start], edge = leaving
-        while other.has_edge(edge.reversed()) {
-          points.push(edge.to)
-          edge = border.edges_at(edge.to)[1]
-        }
-
-        stretches.push(Stretch { border: index, neighbor, points })
+        stretches.push(stretch_from(atlas, index, neighbor, leaving))
       }
     }
   }
@@ -74,31 +101,125 @@ fn forks_at(atlas: Atlas, border: Size, neighbor: Size, point: Point) -> List<Co
 
 // A corner that's right on an edge should be a point of it. That's so even if the edge isn't open,
 // as where districts lie on top of each other.
-fn touches_at(atlas: Atlas, border: Size, neighbor: Size, corner: Point) -> List<Contact> {
-  edges = atlas.borders[neighbor].edges_near(Bounds.of_point(corner))
-  edges
-    .filter(edge => edge.is_within(0, corner))
-    .map(edge => Contact { border, corner, neighbor, edge })
+fn touches_at(atlas: Atlas, border: Size, neighbors: [Size], corner: Point) -> List<Contact> {
+  claim every neighbor in neighbors {
+    if neighbor < atlas.borders.size and is_unmatched(atlas.borders[neighbor], corner) {
+      lists_touch(result, border, corner, neighbor)
+    }
+  }
+
+  var touches = List<Contact>()
+  for done, neighbor in neighbors {
+    invariant every earlier in neighbors[..done] {
+      if earlier < atlas.borders.size and is_unmatched(atlas.borders[earlier], corner) {
+        lists_touch(touches, border, corner, earlier)
+      }
+    }
+
+    if atlas.owners_of(corner).has(neighbor) { continue }
+    if atlas.borders[neighbor].edge_through(corner) is some(edge) {
+      touches.push(Contact { border, corner, neighbor, edge })
+    }
+  }
+
+  touches
 }
 
-// Returns every touch, contact within reach and fork, with at most one for a corner and a neighbor.
-// A touch is kept before any other, since the nearest open edge may be a different one, far away.
-fn find_misses(atlas: Atlas, neighbors: [List<Size>], reach: Distance) -> List<Contact> {
-  var touches = List<Contact>(), others = find_contacts(atlas, neighbors, reach)
-  for index, border in atlas.borders {
-    for point in border.points() {
-      for neighbor in neighbors[index] {
-        if atlas.owners_of(point).has(neighbor) {
-          others.append(forks_at(atlas, index, neighbor, point))
-        } else {
-          touches.append(touches_at(atlas, index, neighbor, point))
+spec fn lists_touch(contacts: [Contact], border: Int, corner: Point, neighbor: Int) -> Bool {
+  any contact in contacts {
+    contact.is_between(border, corner, neighbor) and comes_within(contact.edge, 0, corner)
+  }
+}
+
+fn find_touches(atlas: Atlas, neighbors: [List<Size>]) -> List<Contact> {
+  proved require finds_neighbors(atlas, neighbors)
+  claim every border in 0..atlas.borders.size {
+    every corner in atlas.borders[border].ring() {
+      every neighbor in 0..atlas.borders.size {
+        if is_unmatched(atlas.borders[neighbor], corner) {
+          lists_touch(result, border, corner, neighbor)
         }
       }
     }
   }
 
+  var touches = List<Contact>()
+  for index, border in atlas.borders {
+    invariant every earlier in 0..index {
+      every corner in atlas.borders[earlier].ring() {
+        every neighbor in 0..atlas.borders.size {
+          if is_unmatched(atlas.borders[neighbor], corner) {
+            lists_touch(touches, earlier, corner, neighbor)
+          }
+        }
+      }
+    }
+
+    prove every corner in border.ring() {
+      every neighbor in 0..atlas.borders.size {
+        if is_unmatched(atlas.borders[neighbor], corner) { neighbors[index].has(neighbor) }
+      }
+    } by {
+      points_are_in_bounds(border, corner)
+      points_are_in_bounds(atlas.borders[neighbor], corner)
+    }
+
+    touches.append(touches_of(atlas, index, neighbors[index]))
+  }
+
+  touches
+}
+
+fn touches_of(atlas: Atlas, border: Size, neighbors: [Size]) -> List<Contact> {
+  claim border < atlas.borders.size and every corner in atlas.borders[border].ring() {
+    every neighbor in neighbors {
+      if neighbor < atlas.borders.size and is_unmatched(atlas.borders[neighbor], corner) {
+        lists_touch(result, border, corner, neighbor)
+      }
+    }
+  }
+
+  var touches = List<Contact>()
+  points = atlas.borders[border].points()
+  for done, point in points {
+    invariant every corner in points[..done] {
+      every neighbor in neighbors {
+        if neighbor < atlas.borders.size and is_unmatched(atlas.borders[neighbor], corner) {
+          lists_touch(touches, border, corner, neighbor)
+        }
+      }
+    }
+
+    touches.append(touches_at(atlas, border, neighbors, point))
+  }
+
+  touches
+}
+
+fn find_forks(atlas: Atlas) -> List<Contact> {
+  var forks = List<Contact>()
+  for index, border in atlas.borders {
+    for point in border.points() {
+      for neighbor in atlas.owners_of(point).sorted() {
+        if neighbor != index { forks.append(forks_at(atlas, index, neighbor, point)) }
+      }
+    }
+  }
+
+  forks
+}
+
+// Returns the contacts within reach and the forks, with at most one for a corner and a neighbor.
+// There's none where they touch, since the nearest open edge may be a different one, far away.
+fn find_misses(
+  atlas: Atlas,
+  neighbors: [List<Size>],
+  reach: Distance,
+  touches: [Contact],
+) -> List<Contact> {
   var seen = Set.of(touches.map(touch => (touch.border, touch.corner, touch.neighbor)))
-  touches + others.filter(miss => seen.add((miss.border, miss.corner, miss.neighbor)))
+  misses = find_contacts(atlas, neighbors, reach) + find_forks(atlas)
+  misses.filter(miss => seen.add((miss.border, miss.corner, miss.neighbor)))
 }
 
 // A point along a gap is often also diagonally near a third district. That says nothing new.
@@ -167,24 +288,39 @@ fn find_overlaps(atlas: Atlas, neighbors: [List<Size>]) -> List<Overlap> {
   overlaps
 }
 
+fn find_refusal(stitched: Stitched, contact: Contact) -> Refused? {
+  stitched.joins_for(contact).filter_map(join => stitched.atlas.refusal(join)).first()
+}
+
 // `reach` is how far from each corner to look for a gap.
 pub fn review(stitched: Stitched, reach: Distance) -> Review {
   require reach >= stitched.atlas.tolerance
+  spec borders = stitched.atlas.borders
 
-  atlas = stitched.atlas
-  neighbors = find_neighbors(atlas, reach)
-  var unclosed = List<Unclosed>(), wide = List<Contact>()
-  misses = find_misses(atlas, neighbors, reach)
-  for contact in misses {
-    if contact.edge.is_within(atlas.tolerance, contact.corner) {
-      refused = stitched.joins_for(contact).filter_map(join => atlas.refusal(join)).first()
-      unclosed.push(Unclosed { contact, refused })
-    } else {
-      wide.push(contact)
+  // A stretch that's reported has exactly the same points on both sides.
+  claim every stretch in result.stretches { stretch.is_shared_in(borders) }
+
+  // Wherever one border has a point on another, that one has it too, or else it's listed.
+  claim every border in 0..borders.size {
+    every corner in borders[border].ring() {
+      every neighbor in 0..borders.size {
+        if is_unmatched(borders[neighbor], corner) {
+          any each in result.unclosed { each.contact.is_between(border, corner, neighbor) }
+        }
+      }
     }
   }
 
-  listed = Set.of(misses.map(contact => contact.edge))
+  atlas = stitched.atlas
+  neighbors = find_neighbors(atlas, reach)
+  touches = find_touches(atlas, neighbors)
+  misses = find_misses(atlas, neighbors, reach, touches)
+  narrow = touches + misses.filter(miss => miss.edge.is_within(atlas.tolerance, miss.corner))
+  wide = misses.filter(miss => not miss.edge.is_within(atlas.tolerance, miss.corner))
+  unclosed = narrow.map(contact => Unclosed { contact, refused: find_refusal(stitched, contact) })
+  prove every index, touch in touches { unclosed[index].contact == touch }
+
+  listed = Set.of((touches + misses).map(contact => contact.edge))
   Review {
     stretches: find_stretches(atlas),
     unclosed,

@@ -155,6 +155,27 @@ proof fn edge_stays_in_box(border: Border, side: Int, step: Int) {
   }
 }
 
+proof fn edge_is_in_bounds(border: Border, index: Int) {
+  require 0 <= index < border.ring().size
+  claim border.bounds().covers(Bounds.of_segment(border.edge_at(index)))
+
+  side = side_at(border.sides, index)
+  edge_stays_in_box(border, side, index - index_of(border.sides, side, 0))
+  bounds.bounds_cover_edge(border.tree, side)
+}
+
+pub proof fn points_are_in_bounds(border: Border, point: Point) {
+  spec is_inside = border.bounds().covers(Bounds.of_point(point))
+  claim if border.ring().has(point) or border.passes(point) { is_inside }
+
+  prove every index in 0..border.ring().size {
+    if border.ring()[index] == point or comes_within(border.edge_at(index), 0, point) { is_inside }
+  } by {
+    edge_is_in_bounds(border, index)
+    geometry.near_spans_overlap(border.edge_at(index), 0, point)
+  }
+}
+
 // A point is an end of just two edges.
 proof fn edges_at_index(border: Border, index: Int) {
   require 0 <= index < border.ring().size
