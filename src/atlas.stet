@@ -1,6 +1,6 @@
 // All the borders together. A point that several of them have is treated as one, so what has been
 // stitched never comes apart. Borders are known by their positions in the list.
-import ./border { Border, Edit, Refusal, is_applied }
+import ./border { Border, Edit, Refusal, corner_is_in_ring, is_applied, moves_only }
 import ./geometry { Distance, Point, Segment }
 import ./outline { Outline }
 import ./rings { is_simple }
@@ -12,7 +12,7 @@ pub data Refused { border: Size, why: Refusal }
 
 // Whatever has the lower standing gives way. Trust comes first, then being a verified corner, and
 // then coming earlier in the list.
-pub type Standing { trust: Int, is_verified: Bool, earliness: Int }
+pub type Standing { pub readonly trust: Int, is_verified: Bool, earliness: Int }
 
 pub Standing is Ordered
 
@@ -26,6 +26,25 @@ pub type Atlas {
       is_filed(@owners, point, index) == has_point(@borders, index, point)
     }
   }
+  claim respects_trust(@borders)
+
+// A corner that has moved is now a point of another outline, which is trusted at least as much.
+pub spec fn respects_trust(borders: [Border]) -> Bool {
+  every index in 0..borders.size {
+    every corner in 0..borders[index].sides.size { has_reason_to_be(borders, index, corner) }
+  }
+}
+
+spec fn has_reason_to_be(borders: [Border], index: Int, corner: Int) -> Bool {
+  require 0 <= index < borders.size, 0 <= corner < borders[index].sides.size
+
+  (outline, now) = (borders[index].outline, borders[index].sides[corner].start)
+  now == outline.corners[corner].at or any other in 0..borders.size {
+    other != index
+      and has_point(borders, other, now)
+      and borders[other].outline.trust >= outline.trust
+  }
+}
 
 spec fn is_filed(owners: Map<Point, List<Size>>, point: Point, border: Int) -> Bool {
   owners.get(point) is some(listed) and any owner in listed { owner == border }
@@ -136,11 +155,23 @@ fn Atlas.standing(self, border: Size, is_verified: Bool) -> Standing {
 }
 
 pub fn Atlas.standing_of(self, point: Point) -> Standing {
+  claim any index, border in @borders {
+    has_point(@borders, index, point) and border.outline.trust == result.trust
+  }
+
+  claim every index, border in @borders {
+    if has_point(@borders, index, point) { border.outline.trust <= result.trust }
+  }
+
   standings = @owners_of(point).map(owner => @standing(owner, @borders[owner].is_verified(point)))
   standings.max() else panic("a point has an owner")
 }
 
 pub fn Atlas.standing_of_edge(self, edge: Segment) -> Standing {
+  claim any index, border in @borders {
+    has_edge(@borders, index, edge) and border.outline.trust == result.trust
+  }
+
   standings = @owners_of_edge(edge).map(owner => @standing(owner, false))
   standings.max() else panic("an edge has an owner")
 }
@@ -214,20 +245,41 @@ pub spec fn Join.involves(self, borders: [Border], index: Int) -> Bool {
     or (@split is some(edge) and has_edge(borders, index, edge))
 }
 
+// The point that's moved goes to a border that's trusted at least as much as all that have it.
+pub spec fn Join.is_fair(self, borders: [Border]) -> Bool {
+  from = @moved else return true
+  any better in 0..borders.size {
+    @leads_to(borders, better) and outranks_owners(borders, better, from)
+  }
+}
+
+spec fn Join.leads_to(self, borders: [Border], index: Int) -> Bool {
+  has_point(borders, index, @point) or (@split is some(edge) and has_edge(borders, index, edge))
+}
+
+spec fn outranks_owners(borders: [Border], better: Int, point: Point) -> Bool {
+  0 <= better < borders.size and every index, border in borders {
+    if has_point(borders, index, point) { border.outline.trust <= borders[better].outline.trust }
+  }
+}
+
 // A border that's involved gains the join's point and loses only the moved one. The rest are left.
 pub spec fn Join.is_made_in(self, before: [Border], after: [Border], index: Int) -> Bool {
   if index < 0 or index >= before.size or index >= after.size { return false }
   if not @involves(before, index) { return identical(after[index], before[index]) }
 
-  not has_point(before, index, @point) and every point: Point {
-    has_point(after, index, point)
-      == (point == @point or (has_point(before, index, point) and @moved != point))
-  }
+  moves_only(before[index], after[index], @moved, @point)
+    and not has_point(before, index, @point)
+    and every point: Point {
+      has_point(after, index, point)
+        == (point == @point or (has_point(before, index, point) and @moved != point))
+    }
 }
 
 // Returns false, and changes nothing, if any border refuses. No border may have both the point
 // that's moved and the edge that's split, since each edit is judged by itself.
 pub fn Atlas.try_join(edit self, join: Join) -> Bool {
+  proved require join.is_fair(@borders)
   claim @is_like(old self)
   claim if not result { identical(self, old self) }
 
@@ -243,6 +295,7 @@ pub fn Atlas.try_join(edit self, join: Join) -> Bool {
 }
 
 fn Atlas.make(edit self, join: Join) {
+  proved require join.is_fair(@borders)
   claim @is_like(old self)
   claim every index in 0..@borders.size { join.is_made_in(old @borders, @borders, index) }
 
@@ -295,4 +348,31 @@ fn Atlas.make(edit self, join: Join) {
   }
 
   prove every index in 0..@borders.size { join.is_made_in(old @borders, @borders, index) }
+  prove every index in 0..@borders.size {
+    every corner in 0..@borders[index].sides.size { has_reason_to_be(@borders, index, corner) }
+  } by {
+    fair_join_respects_trust(old @borders, @borders, join, index, corner)
+  }
+}
+
+proof fn fair_join_respects_trust(
+  before: [Border],
+  after: [Border],
+  join: Join,
+  index: Int,
+  corner: Int,
+) {
+  require after.size == before.size,
+    every at, border in after { border.outline == before[at].outline }
+  require every at in 0..after.size { join.is_made_in(before, after, at) }
+  require 0 <= index < after.size, 0 <= corner < after[index].sides.size
+  require join.is_fair(before), has_reason_to_be(before, index, corner)
+  require not (join.moved is some(from)
+    and has_point(before, index, from)
+    and join.split is some(edge)
+    and has_edge(before, index, edge))
+  claim has_reason_to_be(after, index, corner)
+
+  corner_is_in_ring(before[index], corner)
+  corner_is_in_ring(after[index], corner)
 }

@@ -20,7 +20,9 @@ pub spec fn Edit.point(self) -> Point {
   }
 }
 
-pub spec fn Edit.takes_away(self, point: Point) -> Bool { self is :move(from, _) and from == point }
+pub spec fn Edit.moved(self) -> Point? {
+  if self is :move(from, _) { from } else { none }
+}
 
 pub table Refusal | reason: Str {
   verified        | "the corner is verified"
@@ -336,9 +338,19 @@ pub fn Border.refusal(self, change: Edit) -> Refusal? {
 
 // The border has gained the edit's point, and has lost none but the one that was moved.
 pub spec fn is_applied(before: Border, after: Border, change: Edit) -> Bool {
-  not before.ring().has(change.point()) and every point: Point {
-    after.ring().has(point)
-      == (point == change.point() or (before.ring().has(point) and not change.takes_away(point)))
+  moves_only(before, after, change.moved(), change.point())
+    and not before.ring().has(change.point())
+    and every point: Point {
+      after.ring().has(point)
+        == (point == change.point() or (before.ring().has(point) and change.moved() != point))
+    }
+}
+
+// No corner has moved, except one that was at `from`, which is now at `to`.
+pub spec fn moves_only(before: Border, after: Border, from: Point?, to: Point) -> Bool {
+  after.sides.size == before.sides.size and every index, side in before.sides {
+    now = after.sides[index].start
+    now == side.start or (from == side.start and now == to)
   }
 }
 
@@ -353,6 +365,7 @@ pub fn Border.apply(edit self, change: Edit) {
   point = detour.first.to
   if (@placing_refusal(spot, point) else @shape_refusal(detour)) is some(refusal) { fail refusal }
 
+  proof if change is :move(_, _) { point_in_ring(@sides, spot.side, spot.step) }
   proof edit_keeps_shape(self, change, spot, detour)
   @twice_area = @twice_area.sign() * @twice_area_with(detour)
   @side_by_point[point] = spot.side

@@ -1,6 +1,6 @@
 // Decides how each contact is closed, and in what order. It only proposes joins. The borders
 // themselves refuse any that would break a rule.
-import ./atlas { Atlas, Join }
+import ./atlas { Atlas, Join, respects_trust }
 import ./contacts { Contact, find_contact, find_contacts, find_neighbors }
 import ./geometry { Distance, Point, Segment }
 import ./landing { landing_points }
@@ -24,6 +24,8 @@ fn has_nearer_rival(atlas: Atlas, border: Size, point: Point, target: Point) -> 
 
 // Snaps the contact's corner and the nearer end of its edge together, if they're a pair.
 fn corner_join(atlas: Atlas, contact: Contact) -> Join? {
+  claim if result is some(join) { join.is_fair(atlas.borders) }
+
   (corner, end) = (contact.corner, contact.edge.nearer_end(contact.corner))
   if not corner.is_within(atlas.tolerance, end) or atlas.has_common_owner(corner, end) {
     return none
@@ -43,6 +45,8 @@ fn Stitched.course_of(self, edge: Segment) -> Segment { @courses.get(edge) else 
 
 // Brings the edge to the corner, or the corner to the edge, whichever has to give way.
 fn Stitched.edge_joins(self, contact: Contact) -> List<Join> {
+  claim every join in result { join.is_fair(@atlas.borders) }
+
   Contact { corner, edge, .. } = contact
   if not contact.is_beside_edge(@atlas) { return [] }
   if @atlas.standing_of(corner) > @atlas.standing_of_edge(edge) {
@@ -67,6 +71,8 @@ fn Stitched.edge_joins(self, contact: Contact) -> List<Join> {
 
 // Returns the ways to close a contact, best first.
 pub fn Stitched.joins_for(self, contact: Contact) -> List<Join> {
+  claim every join in result { join.is_fair(@atlas.borders) }
+
   var joins = @edge_joins(contact)
   if corner_join(@atlas, contact) is some(join) { joins.insert(0, join) }
   joins
@@ -113,6 +119,8 @@ fn Stitched.try_close(edit self, found: Contact) -> Bool {
   contact = find_contact(@atlas, border, corner, neighbor, @atlas.tolerance) else return false
   is_landing = @atlas.standing_of(corner) < @atlas.standing_of_edge(contact.edge)
   for join in @joins_for(contact) {
+    invariant identical(@atlas, old @atlas)
+
     if not @atlas.try_join(join) { continue }
 
     if is_landing and join.split is some(edge) {
@@ -136,6 +144,8 @@ pub fn stitch(outlines: [Outline], tolerance: Distance) -> Stitched {
       and follows_edges(outlines[index], border.sides, tolerance)
       and keeps_shape(outlines[index], border.sides)
   }
+
+  claim result.atlas.is_of(outlines, tolerance) and respects_trust(result.atlas.borders)
 
   var stitched = Stitched { atlas: Atlas(outlines, tolerance), courses: Map() }
   neighbors = find_neighbors(stitched.atlas, tolerance)

@@ -51,6 +51,13 @@ proof fn point_in_ring(sides: [Side], side: Int, step: Int) {
   ring_around(sides, side)
 }
 
+pub proof fn corner_is_in_ring(border: Border, side: Int) {
+  require 0 <= side < border.sides.size
+  claim border.ring().has(border.sides[side].start)
+
+  point_in_ring(border.sides, side, 0)
+}
+
 proof fn sides_connect(sides: [Side], side: Int) {
   require 0 <= side < sides.size
   claim next_index(index_of(sides, side, sides[side].added.size), ring_of(sides).size)
@@ -276,7 +283,7 @@ proof fn edit_keeps_shape(border: Border, change: Edit, spot: Spot, detour: Deto
     == if border.twice_area < 0 { -border.area_with(detour) } else { border.area_with(detour) }
   claim every point: Point {
     after.has(point)
-      == (point == change.point() or (border.ring().has(point) and not change.takes_away(point)))
+      == (point == change.point() or (border.ring().has(point) and change.moved() != point))
   }
 
   (ring, index) = (border.ring(), index_of(border.sides, spot.side, spot.step))
