@@ -38,10 +38,14 @@ pub fn points_of(sides: [Side]) -> List<Point> {
 
 // The outline that a file should hold once it has these sides. Each mark stays with its corner.
 pub fn Outline.with_sides(self, sides: [Side]) -> Outline {
+  claim result.trust == @trust and result.ring() == ring_of(sides)
+
   var corners = List<Corner>()
   for index, side in sides {
+    invariant corners.map(corner => corner.at) == ring_of(sides[..index])
+
     corners.push(Corner { ..@corners[index], at: side.start })
-    for at in side.added { corners.push(Corner { at, is_verified: false }) }
+    corners.append(side.added.map(at => Corner { at, is_verified: false }))
   }
 
   Outline { trust: @trust, corners }

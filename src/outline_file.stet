@@ -23,6 +23,55 @@ pub type OutlineFile {
   newline: Text,
 }
   claim rings.is_simple(@outline.ring())
+  claim @entries.size == @outline.corners.size
+  claim every index, entry in @entries { entry.text.spells(@outline.corners[index].at) }
+  claim @newline == "\n" or @newline == "\r\n"
+
+// `x` and `y` are the point's two numbers, and there are only blanks and commas before each.
+spec fn CornerText.spells(self, point: Point) -> Bool {
+  parsed_int(@x) == point.x
+    and parsed_int(@y) == point.y
+    and @indent.all(byte => byte is ' ' | '\t')
+    and @separator.all(byte => byte is ' ' | '\t' | ',')
+}
+
+spec fn CornerText.with_numbers(self, x: [u8], y: [u8]) -> [u8] {
+  @indent + x + @separator + y + @rest
+}
+
+spec fn source_of(entries: [Entry]) -> [u8] {
+  entries.flat_map(entry => entry.text.with_numbers(entry.text.x, entry.text.y) + entry.following)
+}
+
+// The bytes that the file was read from.
+pub spec fn OutlineFile.source(self) -> [u8] { @head + source_of(@entries) }
+
+// Those same bytes, with a new number for each coordinate that changed and a line for each new
+// point.
+pub spec fn OutlineFile.source_with(self, sides: [Side]) -> [u8] {
+  require sides.size == @entries.size
+
+  @head + range_list(0, sides.size).flat_map(index => @entry_with(sides, index))
+}
+
+spec fn OutlineFile.entry_with(self, sides: [Side], index: Int) -> [u8] {
+  if index < 0 or index >= sides.size or index >= @entries.size { return [] }
+
+  (entry, drawn, side) = (@entries[index], @outline.corners[index].at, sides[index])
+  x = if side.start.x == drawn.x { entry.text.x } else { signed_decimal(side.start.x) }
+  y = if side.start.y == drawn.y { entry.text.y } else { signed_decimal(side.start.y) }
+  entry.text.with_numbers(x, y) + entry.lines_for(side.added, @newline) + entry.following
+}
+
+spec fn Entry.lines_for(self, points: [Point], usual: Str) -> [u8] {
+  points.flat_map(
+    point => @newline(usual).bytes
+      + @text.indent
+      + signed_decimal(point.x)
+      + @text.separator
+      + signed_decimal(point.y)
+  )
+}
 
 pub table LineProblem | message: Str {
   unknown_line        | "expected a corner such as `120 45`, or `trust:`, `name:`, `note:` or `#`"
@@ -62,6 +111,8 @@ type Line = corner(Corner, CornerText) | trust(Int) | remark
 fn without_note(text: [u8]) -> [u8] { text.cut('#').0.trim() }
 
 fn parse_coordinate(text: [u8]) -> Coordinate {
+  claim if succeeds { parsed_int(text) == result }
+
   digits = text[if text.starts_with("-") or text.starts_with("+") { 1 } else { 0 }..]
   if digits.is_empty() or not digits.all(byte => byte.is_digit()) { fail LineProblem.bad_corner }
 
@@ -92,6 +143,10 @@ fn parse_corner(line: [u8]) -> Line {
 
 // Any other line is refused, so that a slip of the hand can't hide a corner or its mark.
 fn parse_line(line: [u8]) -> Line {
+  claim if succeeds and result is :corner(corner, text) {
+    text.spells(corner.at) and text.with_numbers(text.x, text.y) == line
+  }
+
   if line.trim_end().has('\r') { fail LineProblem.stray_return }
 
   content = without_note(line)
@@ -118,11 +173,17 @@ fn describe_fault(fault: Fault, entries: [Entry]) -> Invalid {
 }
 
 pub fn parse(bytes: [u8]) -> OutlineFile {
+  claim if succeeds { result.source() == bytes }
+
   var at = if bytes.starts_with(byte_order_mark) { byte_order_mark.size } else { 0 }
   var head = copy bytes[..at], entries = List<Entry>(), corners = List<Corner>()
   var trust: Int? = none
   var line_number = 0
   while at < bytes.size {
+    invariant at <= bytes.size and head + source_of(entries) == bytes[..at]
+    invariant entries.size == corners.size
+    invariant every index, entry in entries { entry.text.spells(corners[index].at) }
+
     line_number += 1
     (before_newline, after) = bytes[at..].cut('\n')
     line = before_newline.strip_suffix("\r") else before_newline
@@ -162,6 +223,8 @@ fn spell(now: Int, drawn: Int, drawn_text: [u8]) -> List<u8> {
 
 // Returns the line's own ending, or the file's usual one if it's the last line and has none.
 fn Entry.newline(self, usual: Str) -> Str {
+  claim result == usual or result == "\n" or result == "\r\n"
+
   if @following.starts_with("\r\n") { return "\r\n" }
   if @following.starts_with("\n") { "\n" } else { usual }
 }
@@ -169,9 +232,12 @@ fn Entry.newline(self, usual: Str) -> Str {
 // Each added point gets a line of its own, straight after its side's corner and laid out like it.
 pub fn OutlineFile.rewrite(self, sides: [Side]) -> List<u8> {
   require sides.size == @entries.size
+  claim result == @source_with(sides)
 
   var bytes = copy @head
   for index, entry in @entries {
+    invariant bytes == @head + range_list(0, index).flat_map(done => @entry_with(sides, done))
+
     CornerText { indent, x, separator, y, rest } = entry.text
     (drawn, now) = (@outline.corners[index].at, sides[index].start)
     bytes.extend(concat([
@@ -181,7 +247,10 @@ pub fn OutlineFile.rewrite(self, sides: [Side]) -> List<u8> {
       spell(now.y, drawn.y, y),
       rest,
     ]))
-    for point in sides[index].added {
+    spec corner_written = bytes
+    for done, point in sides[index].added {
+      invariant bytes == corner_written + entry.lines_for(sides[index].added[..done], @newline)
+
       bytes.extend(concat([entry.newline(@newline), indent, "{point.x}", separator, "{point.y}"]))
     }
 
@@ -189,4 +258,21 @@ pub fn OutlineFile.rewrite(self, sides: [Side]) -> List<u8> {
   }
 
   bytes
+}
+
+// A file whose outline hasn't changed is written back byte for byte.
+pub proof fn unchanged_file_is_kept(file: OutlineFile, sides: [Side]) {
+  require sides.size == file.outline.corners.size
+  require every index, side in sides {
+    side.start == file.outline.corners[index].at and side.added.size == 0
+  }
+
+  claim file.source_with(sides) == file.source()
+
+  flat_map_same(
+    range_list(0, sides.size),
+    index => file.entry_with(sides, index),
+    file.entries,
+    entry => entry.text.with_numbers(entry.text.x, entry.text.y) + entry.following,
+  )
 }
