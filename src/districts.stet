@@ -118,6 +118,17 @@ fn prepare_to_save(districts: [District], revisions: [Revision]) {
 // Each file is replaced whole. The most trusted go first, so that if this is cut short, another run
 // fits the rest to the points that were already saved.
 pub fn save(districts: [District], revisions: [Revision]) {
+  // A file only gets its own revision, and only while it still holds what was read from it.
+  claim before file_changes.Snapshot.replace_if_unchanged(seen, target, written) {
+    any revision in revisions {
+      identical(target, revision.district.path)
+        and seen.bytes == revision.district.bytes
+        and written == revision.bytes
+    }
+  }
+
+  claim never uses files except [prepare_to_save, file_changes.Snapshot.replace_if_unchanged]
+
   prepare_to_save(districts, revisions) catch e {
     fail Failure.write_failed("{e.unquoted()}; nothing was saved")
   }

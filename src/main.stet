@@ -2,8 +2,10 @@
 import cli
 import io
 import system
+import ./atlas { respects_trust }
 import ./districts { Failure }
 import ./geometry { Distance, max_distance }
+import ./outline { follows_edges, keeps_corners, keeps_shape }
 import ./report
 import ./review
 import ./stitch
@@ -30,6 +32,16 @@ fn run(options: Options) -> Bool {
   // No file changes without --write.
   claim if not options.write { districts.save never called }
   claim never uses files except [files.read, districts.save]
+
+  // The files are revised from outlines that keep the rules, at the tolerance that was asked for.
+  claim before districts.revise(originals, borders) {
+    borders.size == originals.size and respects_trust(borders) and every index, border in borders {
+      drawn = originals[index].file.outline
+      keeps_corners(drawn, border.sides, options.tolerance)
+        and follows_edges(drawn, border.sides, options.tolerance)
+        and keeps_shape(drawn, border.sides)
+    }
+  }
 
   inputs = districts.read_all(options.files)
   stitched = stitch.stitch(inputs.map(district => district.file.outline), options.tolerance)
