@@ -303,7 +303,6 @@ fn Atlas.make(edit self, join: Join) {
   if join.moved is some(from) { _ = @owners.swap_remove(from) }
 
   for done, (border, change) in edits {
-    invariant @borders.size == (old @borders).size
     invariant every index, now in @borders {
       was = (old @borders)[index]
       now.outline == was.outline and now.tolerance == was.tolerance

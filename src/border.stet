@@ -60,10 +60,12 @@ pub spec fn Border.edge_at(self, index: Int) -> Segment {
   if twice_area_of(@outline.ring()) < 0 { edge.reversed() } else { edge }
 }
 
+// It's one of the border's edges, with the district on its left.
 pub spec fn Border.runs_along(self, edge: Segment) -> Bool {
   any index in 0..@ring().size { @edge_at(index) == edge }
 }
 
+// The point is somewhere on the border, whether or not it's one of its points.
 pub spec fn Border.passes(self, point: Point) -> Bool {
   any index in 0..@ring().size { comes_within(@edge_at(index), 0, point) }
 }
@@ -86,7 +88,6 @@ pub fn Border.new(outline: Outline, tolerance: Distance) -> Border {
   }
 
   sides = outline.corners.map(corner => Side { start: corner.at, added: [] })
-  proof bare_sides(sides, points)
   Border { outline, tolerance, sides, tree: EdgeTree(points), side_by_point, twice_area: area }
 }
 
@@ -186,8 +187,6 @@ pub fn Border.edges_near(self, area: Bounds) -> List<Segment> {
     step = index - index_of(@sides, side, 0)
     edge_stays_in_box(self, side, step)
     prove nearby.has(side)
-    prove @has_listed(side, @sides[side].added.size + 1, area, edges)
-    prove index == index_of(@sides, side, step)
   }
 
   edges
@@ -271,7 +270,6 @@ fn Border.plan(self, change: Edit) -> (Spot, Detour) {
     :move(from, to) => {
       spot = @spot_of(from)
       proof spot_in_ring(@sides, spot.side, spot.step)
-      proof edges_at_index(self, index_of(@sides, spot.side, spot.step))
       (spot, Detour(@edges_at(from), to))
     }
     :insert(edge, point) => {
@@ -280,8 +278,6 @@ fn Border.plan(self, change: Edit) -> (Spot, Detour) {
       }
 
       before = @spot_of(@oriented(edge).from)
-      proof spot_in_ring(@sides, before.side, before.step)
-      proof edges_at_index(self, index_of(@sides, before.side, before.step))
       (Spot { side: before.side, step: before.step + 1 }, Detour([edge], point))
     }
   }

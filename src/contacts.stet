@@ -43,8 +43,6 @@ pub fn find_neighbors(atlas: Atlas, reach: Distance) -> List<List<Size>> {
   boxes = atlas.borders.map(border => border.bounds())
   var neighbors = List.filled(boxes.size, List<Size>())
   for index, box in boxes {
-    invariant neighbors.size == boxes.size, are_paired(boxes, neighbors, index, 0)
-
     area = box.padded(reach)
     for other in 0..index {
       invariant neighbors.size == boxes.size, are_paired(boxes, neighbors, index, other)

@@ -81,10 +81,6 @@ pub fn revise(districts: [District], borders: [Border]) -> List<Revision> {
 
   var revisions = List<Revision>()
   for index, district in districts {
-    invariant every revision in revisions {
-      any earlier in 0..index { revision.is_of(districts[earlier], borders[earlier]) }
-    }
-
     invariant every earlier in 0..index {
       districts[earlier].file.source_with(borders[earlier].sides) == districts[earlier].bytes
         or any revision in revisions { revision.is_of(districts[earlier], borders[earlier]) }

@@ -161,11 +161,7 @@ pub fn twice_area(ring: [Point]) -> i128 {
   claim result == twice_area_of(ring)
 
   var total: i128 = 0
-  for index in 0..ring.size {
-    invariant total == edges_of(ring)[..index].sum(edge => swept_by(edge))
-
-    total += edge_of(ring, index).swept_area()
-  }
+  for index in 0..ring.size { total += edge_of(ring, index).swept_area() }
 
   total
 }

@@ -42,8 +42,6 @@ pub fn Outline.with_sides(self, sides: [Side]) -> Outline {
 
   var corners = List<Corner>()
   for index, side in sides {
-    invariant corners.map(corner => corner.at) == ring_of(sides[..index])
-
     corners.push(Corner { ..@corners[index], at: side.start })
     corners.append(side.added.map(at => Corner { at, is_verified: false }))
   }

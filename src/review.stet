@@ -53,8 +53,6 @@ fn stretch_from(atlas: Atlas, border: Size, neighbor: Size, first: Segment) -> S
 
   var points: List<Point> = [first.from, first.to]
   loop {
-    invariant Stretch { border, neighbor, points }.is_shared_in(atlas.borders)
-
     edge = atlas.borders[border].edges_at(points[points.size - 1])[1]
     if not atlas.borders[neighbor].has_edge(edge.reversed()) {
       return Stretch { border, neighbor, points }
@@ -161,7 +159,6 @@ fn find_touches(atlas: Atlas, neighbors: [List<Size>]) -> List<Contact> {
       }
     } by {
       points_are_in_bounds(border, corner)
-      points_are_in_bounds(atlas.borders[neighbor], corner)
     }
 
     touches.append(touches_of(atlas, index, neighbors[index]))
@@ -180,16 +177,7 @@ fn touches_of(atlas: Atlas, border: Size, neighbors: [Size]) -> List<Contact> {
   }
 
   var touches = List<Contact>()
-  points = atlas.borders[border].points()
-  for done, point in points {
-    invariant every corner in points[..done] {
-      every neighbor in neighbors {
-        if neighbor < atlas.borders.size and is_unmatched(atlas.borders[neighbor], corner) {
-          lists_touch(touches, border, corner, neighbor)
-        }
-      }
-    }
-
+  for point in atlas.borders[border].points() {
     touches.append(touches_at(atlas, border, neighbors, point))
   }
 

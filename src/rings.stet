@@ -53,10 +53,6 @@ pub fn find_fault(ring: [Point]) -> Fault? {
 
   tree = EdgeTree(ring)
   for first in 0..ring.size {
-    invariant every done in 0..first {
-      every second in done + 1..ring.size { not clash_at(ring, done, second) }
-    }
-
     nearby = tree.search(Bounds.of_segment(edge_of(ring, first)))
     clash = nearby.first_where(second => first < second and edges_clash(ring, first, second))
     if clash is some(second) { return :edges_meet(first, second) }

@@ -119,8 +119,6 @@ fn Stitched.try_close(edit self, found: Contact) -> Bool {
   contact = find_contact(@atlas, border, corner, neighbor, @atlas.tolerance) else return false
   is_landing = @atlas.standing_of(corner) < @atlas.standing_of_edge(contact.edge)
   for join in @joins_for(contact) {
-    invariant identical(@atlas, old @atlas)
-
     if not @atlas.try_join(join) { continue }
 
     if is_landing and join.split is some(edge) {

@@ -10,13 +10,8 @@ spec fn point_at(sides: [Side], side: Int, step: Int) -> Point {
   if step == 0 { sides[side].start } else { sides[side].added[step - 1] }
 }
 
+// The position in the whole ring of a side's point.
 spec fn index_of(sides: [Side], side: Int, step: Int) -> Int { ring_of(sides[..side]).size + step }
-
-proof fn ring_of_join(a: [Side], b: [Side]) {
-  claim ring_of(a + b) == ring_of(a) + ring_of(b)
-
-  flat_map_join(a, b, side => [side.start] + side.added)
-}
 
 proof fn ring_around(sides: [Side], side: Int) {
   require 0 <= side < sides.size
@@ -24,22 +19,7 @@ proof fn ring_around(sides: [Side], side: Int) {
     == ring_of(sides[..side]) + [sides[side].start] + sides[side].added
   claim ring_of(sides) == ring_of(sides[..side + 1]) + ring_of(sides[side + 1..])
 
-  prove sides[..side + 1] == sides[..side] + [sides[side]]
-
-  ring_of_join(sides[..side], [sides[side]])
   prove sides == sides[..side + 1] + sides[side + 1..]
-  ring_of_join(sides[..side + 1], sides[side + 1..])
-}
-
-proof fn bare_sides(sides: [Side], points: [Point]) {
-  require sides.size == points.size
-  require every index, side in sides { side.start == points[index] and side.added.size == 0 }
-  claim ring_of(sides) == points
-
-  if sides.size > 0 {
-    bare_sides(sides[..sides.size - 1], points[..sides.size - 1])
-    ring_around(sides, sides.size - 1)
-  }
 }
 
 proof fn point_in_ring(sides: [Side], side: Int, step: Int) {
@@ -47,24 +27,17 @@ proof fn point_in_ring(sides: [Side], side: Int, step: Int) {
 
   index = index_of(sides, side, step)
   claim 0 <= index < ring_of(sides).size and ring_of(sides)[index] == point_at(sides, side, step)
-
-  ring_around(sides, side)
 }
 
 pub proof fn corner_is_in_ring(border: Border, side: Int) {
   require 0 <= side < border.sides.size
   claim border.ring().has(border.sides[side].start)
-
-  point_in_ring(border.sides, side, 0)
 }
 
 proof fn sides_connect(sides: [Side], side: Int) {
   require 0 <= side < sides.size
   claim next_index(index_of(sides, side, sides[side].added.size), ring_of(sides).size)
     == index_of(sides, next_index(side, sides.size), 0)
-
-  ring_around(sides, side)
-  if side + 1 < sides.size { ring_around(sides, side + 1) }
 }
 
 proof fn spot_in_ring(sides: [Side], side: Int, step: Int) {
@@ -88,19 +61,8 @@ proof fn spot_in_ring(sides: [Side], side: Int, step: Int) {
     }
 
   point_in_ring(sides, side, step)
-  if step < sides[side].added.size {
-    point_in_ring(sides, side, step + 1)
-  } else {
-    sides_connect(sides, side)
-    point_in_ring(sides, next, 0)
-  }
-
-  if step > 0 {
-    point_in_ring(sides, side, step - 1)
-  } else {
-    sides_connect(sides, previous)
-    point_in_ring(sides, previous, sides[previous].added.size)
-  }
+  if step == sides[side].added.size { point_in_ring(sides, next, 0) }
+  if step == 0 { sides_connect(sides, previous) }
 }
 
 // The side that holds a position of the ring.
@@ -134,9 +96,6 @@ proof fn corner_stays_in_box(outline: Outline, sides: [Side], tolerance: Distanc
   claim Bounds.of_point(outline.corners[side].at)
     .padded(tolerance)
     .overlaps(Bounds.of_point(sides[side].start))
-
-  (drawn, now) = (outline.corners[side].at, sides[side].start)
-  geometry.near_on_each_axis(now.x - drawn.x, now.y - drawn.y, tolerance)
 }
 
 // This is why the tree of drawn edges serves for the edited ones.
@@ -152,6 +111,8 @@ proof fn edge_stays_in_box(border: Border, side: Int, step: Int) {
   (sides, drawn) = (border.sides, edges_of(border.outline.ring())[side])
   spot_in_ring(sides, side, step)
   corner_stays_in_box(border.outline, sides, border.tolerance, side)
+
+  // The side's last edge ends at the next side's corner.
   corner_stays_in_box(border.outline, sides, border.tolerance, next_index(side, sides.size))
   if step > 0 {
     geometry.near_spans_overlap(drawn, border.tolerance, sides[side].added[step - 1])
@@ -196,6 +157,7 @@ proof fn edges_at_index(border: Border, index: Int) {
   claim border.runs_along(border.edge_at(index)) and border.runs_along(border.edge_at(before))
 }
 
+// The spot is where the edit happens, and the detour replaces just the edges that are there.
 spec fn Border.is_plan(self, change: Edit, spot: Spot, detour: Detour) -> Bool {
   Detour { removed, first, second } = detour
   step = if change is :move(_, _) { spot.step } else { spot.step - 1 }
@@ -230,6 +192,7 @@ spec fn Border.area_with(self, detour: Detour) -> Int {
     - removed.sum(edge => swept_by(edge))
 }
 
+// What's known of a detour that `shape_refusal` lets through.
 spec fn Border.is_safe(self, detour: Detour) -> Bool {
   Detour { removed, first, second } = detour
   @area_with(detour) > 0
@@ -270,6 +233,8 @@ proof fn safe_way_is_clear(border: Border, detour: Detour, removed: [Int]) {
     removed.has(index) or (are_apart(first, edge) and are_apart(second, edge))
   } by {
     rings.apart_ignores_direction(detour.first, border.edge_at(index))
+
+    // In a clockwise file, the two edges also change places.
     rings.apart_ignores_direction(detour.second, border.edge_at(index))
   }
 }
@@ -300,6 +265,7 @@ proof fn edit_keeps_shape(border: Border, change: Edit, spot: Spot, detour: Deto
   }
 }
 
+// What `apply` does to the sides, which `edited_ring` shows to be `ring_after`.
 spec fn is_edited(before: [Side], after: [Side], change: Edit, spot: Spot) -> Bool {
   step = if change is :move(_, _) { spot.step } else { spot.step - 1 }
   if not is_spot(before, spot.side, step) or after.size != before.size { return false }

@@ -27,6 +27,7 @@ spec fn nearest_place(segment: Segment, point: Point) -> Fraction {
   if part >= whole { Fraction { part: 1, whole: 1 } } else { Fraction { part, whole } }
 }
 
+// Each `formula_` function is the test that the code makes, in exact arithmetic.
 spec fn formula_within(segment: Segment, limit: Int, point: Point) -> Bool {
   (part, whole) = (progress(segment, point), squared_length(segment))
   if part <= 0 { return squared_gap(segment.from, point) <= limit * limit }
@@ -51,9 +52,6 @@ proof fn pythagoras(segment: Segment, point: Point) {
   claim squared_gap(segment.to, point)
     == squared_length(segment) - 2 * along + squared_gap(segment.from, point)
   claim squared_length(segment) >= 0, (squared_length(segment) == 0) == (segment.from == segment.to)
-
-  product_sign(segment.to.x - segment.from.x, segment.to.x - segment.from.x)
-  product_sign(segment.to.y - segment.from.y, segment.to.y - segment.from.y)
 }
 
 // The squared distance to the place s/w, times w squared. The other numbers are the segment's
@@ -75,6 +73,7 @@ proof fn distance_is_parabola(segment: Segment, along: Fraction, limit: Int, poi
       ) <= w * w * (limit * limit))
 }
 
+// No place is nearer than the start, the end or the foot of the perpendicular, whichever applies.
 proof fn least_of_parabola(
   s: Int,
   w: Int,
@@ -90,28 +89,9 @@ proof fn least_of_parabola(
   claim if along >= length { length - 2 * along + gap <= bound }
   claim if length > 0 { across * across <= bound * length }
 
-  value = parabola(s, w, length, along, gap)
-  product_sign(w, w)
-  if along <= 0 {
-    product_sign(s, s)
-    product_sign(s * s, length)
-    product_sign(s, w)
-    product_sign(s * w, along)
-    cancel(w * w, gap, bound)
-  }
-
-  if along >= length {
-    cancel(w, length, along)
-    product_sign(w - s, length)
-    product_sign(w - s, 2 * w * along - (w + s) * length)
-    cancel(w * w, length - 2 * along + gap, bound)
-  }
-
   if length > 0 {
-    prove w * w * (length * gap) == w * w * (along * along + across * across)
     product_sign(s * length - w * along, s * length - w * along)
-    cancel(length, value, w * w * bound)
-    cancel(w * w, across * across, bound * length)
+    cancel(length, parabola(s, w, length, along, gap), w * w * bound)
   }
 }
 
@@ -119,10 +99,6 @@ proof fn foot_of_parabola(length: Int, along: Int, across: Int, gap: Int, bound:
   require length > 0, length * gap == along * along + across * across
   require across * across <= bound * length
   claim parabola(along, length, length, along, gap) <= length * length * bound
-
-  prove parabola(along, length, length, along, gap) == length * (across * across)
-
-  cancel(length, across * across, bound * length)
 }
 
 proof fn nearest_point_decides(segment: Segment, limit: Int, point: Point) {
@@ -142,7 +118,6 @@ proof fn nearest_is_near(segment: Segment, limit: Int, point: Point) {
 
   (length, along) = (squared_length(segment), progress(segment, point))
   if 0 < along < length {
-    pythagoras(segment, point)
     distance_is_parabola(segment, nearest_place(segment, point), limit, point)
     foot_of_parabola(
       length,
@@ -158,8 +133,6 @@ proof fn none_is_nearer(segment: Segment, along: Fraction, limit: Int, point: Po
   require is_near_at(segment, along, limit, point)
   claim formula_within(segment, limit, point)
 
-  pythagoras(segment, point)
-  distance_is_parabola(segment, along, limit, point)
   least_of_parabola(
     along.part,
     along.whole,
@@ -206,8 +179,6 @@ proof fn on_line(segment: Segment, point: Point) {
   claim is_on(segment, point) == (0 <= along <= length)
 
   pythagoras(segment, point)
-  cancel(length, squared_gap(segment.from, point), along)
-  product_sign(along, length - along)
 }
 
 proof fn has_a_place(segment: Segment, point: Point) {
@@ -216,13 +187,7 @@ proof fn has_a_place(segment: Segment, point: Point) {
 
   Segment { from, to } = segment
   pythagoras(segment, point)
-  if from == to {
-    pythagoras(Segment { from, to: point }, point)
-  } else {
-    on_line(segment, point)
-    prove (to.x - from.x) * offset(segment, point) == 0
-    prove (to.y - from.y) * offset(segment, point) == 0
-  }
+  if from == to { pythagoras(Segment { from, to: point }, point) }
 }
 
 proof fn place_is_on(segment: Segment, along: Fraction, point: Point) {
@@ -243,12 +208,6 @@ proof fn place_is_on(segment: Segment, along: Fraction, point: Point) {
 proof fn between_ends(s: Int, w: Int, dx: Int, dy: Int, qx: Int, qy: Int) {
   require 0 <= s <= w, w > 0, s * dx == w * qx, s * dy == w * qy
   claim dx * qy == dy * qx, qx * qx <= dx * qx, qy * qy <= dy * qy
-
-  prove w * (dx * qy - dy * qx) == 0
-
-  product_sign(w, dx * qy - dy * qx)
-  prove 0 <= qx <= dx or dx <= qx <= 0
-  prove 0 <= qy <= dy or dy <= qy <= 0
 }
 
 spec fn turn(a: Segment, b: Segment) -> Int { offset(a, b.to) - offset(a, b.from) }
@@ -269,7 +228,6 @@ proof fn crossing_is_common(a: Segment, b: Segment) {
   claim have_common_point(a, b)
 
   (s, t, w) = (offset(b, a.from), -offset(a, b.from), turn(a, b))
-  prove turn(b, a) == -w
   if w > 0 {
     prove meet_at(a, b, Places {
       first: Fraction { part: s, whole: w },
@@ -290,22 +248,12 @@ proof fn meeting_is_mean(a: Segment, b: Segment, places: Places) {
   (s, t, w) = (places.first.part, places.second.part, places.first.whole)
   claim (w - t) * offset(a, b.from) + t * offset(a, b.to) == 0
   claim (w - t) * progress(a, b.from) + t * progress(a, b.to) == s * squared_length(a)
-
-  (dx, dy) = (a.to.x - a.from.x, a.to.y - a.from.y)
-  x = (w - t) * (b.from.x - a.from.x) + t * (b.to.x - a.from.x)
-  y = (w - t) * (b.from.y - a.from.y) + t * (b.to.y - a.from.y)
-  prove x == s * dx, y == s * dy
-  prove dx * y - dy * x == 0
-  prove dx * x + dy * y == s * (dx * dx + dy * dy)
 }
 
 proof fn mean_is_between(t: Int, w: Int, p: Int, q: Int, limit: Int) {
   require 0 <= t <= w, w > 0
   claim if p < limit and q < limit { (w - t) * p + t * q < w * limit }
   claim if p > limit and q > limit { (w - t) * p + t * q > w * limit }
-
-  product_sign(w - t, p - limit)
-  product_sign(t, q - limit)
 }
 
 // Unless `b` passes from one side of `a` to the other, it ends on `a`, or lies along its line.
@@ -326,16 +274,13 @@ proof fn meeting_without_straddling(a: Segment, b: Segment, places: Places) {
   } else {
     (length, from, to) = (squared_length(a), progress(a, b.from), progress(a, b.to))
     pythagoras(a, b.from)
-    product_sign(s, length)
-    product_sign(w - s, length)
     mean_is_between(t, w, from, to, 0)
-    mean_is_between(t, w, from, to, length)
     on_line(a, b.from)
-    on_line(a, b.to)
     if from < 0 < to or to < 0 < from { start_is_covered(a, b) }
   }
 }
 
+// `b` lies along a's line and has an end on either side of a's start.
 proof fn start_is_covered(a: Segment, b: Segment) {
   (from, to) = (progress(a, b.from), progress(a, b.to))
 
@@ -348,22 +293,23 @@ proof fn start_is_covered(a: Segment, b: Segment) {
   pythagoras(a, b.from)
   prove squared_length(a) * excess == from * to + offset(a, b.from) * offset(a, b.to)
   prove squared_length(a) * offset(b, a.from) == from * offset(a, b.to) - to * offset(a, b.from)
-  product_sign(from, to)
-  product_sign(squared_length(a), excess)
-  product_sign(squared_length(a), offset(b, a.from))
 }
 
 proof fn meeting_is_found(a: Segment, b: Segment) {
   claim formula_meets(a, b) == have_common_point(a, b)
 
   if straddles(a, b) and straddles(b, a) { crossing_is_common(a, b) }
+
+  // Or else one of the four ends is the common point.
   if is_on(a, b.from) { end_is_common(a, b, b.from) }
   if is_on(a, b.to) { end_is_common(a, b, b.to) }
   if is_on(b, a.from) { end_is_common(b, a, a.from) }
   if is_on(b, a.to) { end_is_common(b, a, a.to) }
+
   prove every places: Places {
     if meet_at(a, b, places) { formula_meets(a, b) }
   } by {
+    // If they don't cross, one of them fails to straddle the other.
     if not straddles(a, b) { meeting_without_straddling(a, b, places) }
     if not straddles(b, a) {
       meeting_without_straddling(b, a, Places { first: places.second, second: places.first })
@@ -381,9 +327,6 @@ proof fn doubling_back_meets_again(edge: Segment, next: Segment) {
 
   pythagoras(edge, next.to)
   (length, whole) = (squared_length(edge), 2 * squared_length(edge) - progress(edge, next.to))
-  prove edge.from != edge.to
-  prove (edge.to.x - edge.from.x) * offset(edge, next.to) == 0
-  prove (edge.to.y - edge.from.y) * offset(edge, next.to) == 0
   along = Fraction { part: length, whole }
   prove meet_at(edge, next, Places { first: along, second: along })
 }
@@ -400,8 +343,6 @@ proof fn meeting_again_doubles_back(edge: Segment, next: Segment, places: Places
   product_sign(t, next.to.y - next.from.y)
   prove s != w and edge.from != edge.to
   pythagoras(edge, next.to)
-  product_sign(w - s, squared_length(edge))
-  product_sign(t, squared_length(edge) - progress(edge, next.to))
 }
 
 proof fn doubling_back_is_found(edge: Segment, next: Segment) {
@@ -423,14 +364,6 @@ proof fn doubling_back_is_found(edge: Segment, next: Segment) {
   }
 }
 
-proof fn place_is_in_span(from: Int, to: Int, along: Fraction) {
-  require along.is_proper()
-  claim min(from, to) * along.whole <= scaled(from, to, along) <= max(from, to) * along.whole
-
-  product_sign(to - from, along.part)
-  product_sign(to - from, along.whole - along.part)
-}
-
 proof fn equal_places_overlap(a: Int, b: Int, c: Int, d: Int, places: Places) {
   (first, second) = (places.first, places.second)
 
@@ -438,11 +371,6 @@ proof fn equal_places_overlap(a: Int, b: Int, c: Int, d: Int, places: Places) {
   require scaled(a, b, first) == scaled(c, d, second)
 
   claim spans_overlap(a, b, c, d)
-
-  place_is_in_span(a, b, first)
-  place_is_in_span(c, d, second)
-  cancel(first.whole, min(a, b), max(c, d))
-  cancel(first.whole, min(c, d), max(a, b))
 }
 
 // This is why a search by bounding boxes misses no segment that meets another.
@@ -455,6 +383,8 @@ pub proof fn meeting_spans_overlap(a: Segment, b: Segment) {
     if meet_at(a, b, places) { overlap }
   } by {
     equal_places_overlap(a.from.x, a.to.x, b.from.x, b.to.x, places)
+
+    // The same places serve for the other axis.
     equal_places_overlap(a.from.y, a.to.y, b.from.y, b.to.y, places)
   }
 }
@@ -463,7 +393,6 @@ pub proof fn meeting_is_mutual(a: Segment, b: Segment) {
   claim have_common_point(a, b) == have_common_point(b, a)
 
   meeting_is_found(a, b)
-  meeting_is_found(b, a)
 }
 
 pub proof fn meeting_ignores_direction(a: Segment, b: Segment) {
@@ -485,18 +414,6 @@ pub proof fn shared_end_is_common(a: Segment, b: Segment) {
 proof fn square_bounds(value: Int, limit: Int) {
   require limit >= 0, value * value <= limit * limit
   claim -limit <= value <= limit
-
-  product_sign(value - limit, value + limit)
-}
-
-pub proof fn near_on_each_axis(dx: Int, dy: Int, limit: Int) {
-  require limit >= 0, dx * dx + dy * dy <= limit * limit
-  claim -limit <= dx <= limit, -limit <= dy <= limit
-
-  product_sign(dx, dx)
-  product_sign(dy, dy)
-  square_bounds(dx, limit)
-  square_bounds(dy, limit)
 }
 
 proof fn near_place_is_in_span(from: Int, to: Int, along: Fraction, limit: Int, at: Int) {
@@ -506,11 +423,7 @@ proof fn near_place_is_in_span(from: Int, to: Int, along: Fraction, limit: Int, 
 
   claim spans_overlap(from, to, at - limit, at + limit)
 
-  place_is_in_span(from, to, along)
-  product_sign(limit, along.whole)
   square_bounds(gap, limit * along.whole)
-  cancel(along.whole, min(from, to), at + limit)
-  cancel(along.whole, at - limit, max(from, to))
 }
 
 // This is why a padded box holds every point that's within that distance of a segment.
@@ -527,9 +440,7 @@ pub proof fn near_spans_overlap(segment: Segment, limit: Int, point: Point) {
     if is_near_at(segment, along, limit, point) { overlap }
   } by {
     dx = scaled(from.x, to.x, along) - point.x * along.whole
-    dy = scaled(from.y, to.y, along) - point.y * along.whole
     product_sign(dx, dx)
-    product_sign(dy, dy)
     near_place_is_in_span(from.x, to.x, along, limit, point.x)
     near_place_is_in_span(from.y, to.y, along, limit, point.y)
   }

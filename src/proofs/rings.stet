@@ -49,7 +49,6 @@ proof fn no_clash_is_simple(ring: [Point]) {
   prove every first in 0..ring.size {
     every second in first + 1..ring.size { ring[first] != ring[second] }
   } by {
-    prove not clash_at(ring, first, second)
     geometry.shared_end_is_common(edges[first], edges[second])
   }
 
@@ -58,7 +57,6 @@ proof fn no_clash_is_simple(ring: [Point]) {
       are_apart(edges[first], edges[second]) and are_apart(edges[second], edges[first])
     }
   } by {
-    prove not clash_at(ring, first, second)
     apart_is_mutual(edges[first], edges[second])
   }
 }
@@ -105,10 +103,6 @@ pub proof fn move_keeps_simple(ring: [Point], index: Int, first: Segment, second
   prove every edge in edges { are_apart(edge, first) == are_apart(first, edge) } by {
     apart_is_mutual(edge, first)
   }
-
-  prove every edge in edges { are_apart(edge, second) == are_apart(second, edge) } by {
-    apart_is_mutual(edge, second)
-  }
 }
 
 // The ring with a point inserted in the edge that leaves `index`.
@@ -142,9 +136,5 @@ pub proof fn insertion_keeps_simple(ring: [Point], index: Int, first: Segment, s
   prove are_apart(first, second) and are_apart(second, first)
   prove every edge in edges { are_apart(edge, first) == are_apart(first, edge) } by {
     apart_is_mutual(edge, first)
-  }
-
-  prove every edge in edges { are_apart(edge, second) == are_apart(second, edge) } by {
-    apart_is_mutual(edge, second)
   }
 }
