@@ -105,6 +105,21 @@ test "an enclosed gap is listed even if it's wider than the reach" with scenario
   })
 }
 
+test "a wide gap that another snap has narrowed is listed, and its file isn't changed"
+    with scenarios {
+  with_tool(() => {
+    write_file("best", "trust: 3\n105 100\n200 200\n105 200\n")
+    write_file("middle", "trust: 2\n0 0\n100 0\n100 100\n0 100\n")
+    write_file("worst", "trust: 1\n108 80\n200 0\n200 80\n")
+    result = run_command("-t 5 -w best middle worst")
+    expect result.exit_code == 1
+    expect result.stdout.contains(
+      "refused: worst (108, 80) is 4.00 from the border of middle, but in middle the gap was drawn wider than the tolerance\n"
+    )
+    expect read_file("worst") == "trust: 1\n108 80\n200 0\n200 80\n"
+  })
+}
+
 fn bad_input(message: Str) -> CommandResult {
   CommandResult { exit_code: 2, stderr: "stitch: {message}\n" }
 }

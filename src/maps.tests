@@ -382,6 +382,15 @@ test "a map whose errors are within the tolerance closes up, and then stays as i
   }
 }
 
+// Two volunteers' copies of a corner are up to 4 apart each way, which is 5.7 in all.
+test "a map whose errors are only just within the tolerance closes up too" {
+  for seed in 0..40 {
+    var rng = random.new(seed)
+    (_, findings) = stitch_and_check(patchwork(edit rng, error: 2, extra_points: 12), 6)
+    expect findings.finding_count() == 0
+  }
+}
+
 // A straight border, and a less trusted one that has a corner every 100 units, each this far away.
 fn two_along_seam(widths: [Int]) -> List<Outline> {
   seam = List.filled_by(widths.size, index => "{widths[index]} {100 * index}").join(", ")
