@@ -7,6 +7,10 @@
   history. A gap that one run narrowed and listed may be within the tolerance on the next.
 - **A slanted edge seldom passes through grid points.** The point that's shared there is next to the
   edge, so the better outline bends by less than one grid unit. Its own corners stay where they are.
+- **Two outlines that both snap to a third.** Each may be within the tolerance of the third, and up
+  to twice that from the other. They then meet at its point, as at any junction.
+- **A district that's wholly inside another** may be an enclave or a mistake. It isn't listed as an
+  overlap unless the two borders touch.
 
 ## Rules that must always hold
 1. No corner moves farther than the tolerance, and none is lost.
@@ -22,13 +26,16 @@
   given on the command line. The order of the arguments doesn't matter.
 - A corner snaps to a nearby corner if it can, and otherwise to an edge. A better corner that's near
   a worse edge is inserted in that edge. No corner is ever removed.
+- A gap is judged as it was drawn. If other snaps narrow a wide one to within the tolerance, it's
+  still left open, and is listed as refused.
 - A point that several outlines share moves in all of them or in none.
 - An outline collapses if two of its corners become one, it loses all its area, or it turns inside
   out. Touching itself counts as crossing.
 - A refusal only affects its own point. The rest of the border is stitched, and `--write` saves it.
-- An added point gets its own line, straight after the corner before it and laid out like that one.
+- An added point gets its own line, straight after the corner before it and laid out like that one,
+  down to its line ending.
 - Nothing is saved if a file is invalid, already crosses itself, is a copy of another, has been
   edited during the run, or needs a change and is read-only.
 - Borders that leave a shared point at less than 45 degrees are listed as a gap at any width.
-- Each pair of districts that overlap is listed once. A district that's wholly inside another, and
-  far from its border, isn't listed.
+- Each pair of districts that overlap is listed once, if their borders cross or touch. A district
+  that's wholly inside another is only listed where it's near that one's border, like a gap.

@@ -48,23 +48,34 @@ printing failed. Each file is replaced whole. If a save is cut short, run the co
 
 ## What's proved, checked and tested
 
-**Proved** of the stitched outlines, for every input:
-- No corner is lost or moves farther than the tolerance, and no verified corner moves.
-- Every added point is within the tolerance of the edge that was drawn there. The formula for the
-  distance to an edge is only tested.
+**Proved,** for every input on which a run gets as far as its report:
+- No corner is lost or moves farther than the tolerance, and no verified corner moves. Every added
+  point is within the tolerance of the edge that was drawn there.
+- No outline crosses or touches itself, loses its area or turns inside out. The tests for distance
+  and for edges that meet are proved exact, against definitions that don't use their formulas.
+- Each shared stretch that's reported has exactly the same points on both sides. If a point of one
+  outline lies exactly on another, then that one has the point too, or it's listed for review.
+- When a shared point moves, it moves in every outline that has it.
+- A corner only moves to a point of another outline that's trusted at least as much.
+- A saved file is the bytes that were read from it, with new numbers for the coordinates that
+  changed and a line for each added point. Nothing else in it changes.
+- No file is written without `--write`.
 
-It's also proved that no file is written without `--write`.
+The proofs start at the corners, marks and trust as they were read, and stop at the list of findings
+and the call that replaces a file. They don't say that any sliver gets closed, or that a run ends
+without a panic.
 
-**Checked on every run,** before anything is saved: each new text is read back, and has to hold
-exactly the stitched points, in an outline that doesn't cross, touch or double back on itself. That
-check is proved to miss no pair of edges. The test of whether two edges meet is only tested.
+**Checked on every run,** before anything is saved: each drawn outline has an area, and each new
+text reads back as exactly the stitched outline, with its trust, marks and direction.
 
-**Only tested:**
-- Slivers do get closed, with the same points on both sides, and the less trusted outline gives way.
-- An edit that would cross or collapse an outline is refused in all the outlines that it touches,
-  and the rest are still made.
-- Wider gaps, refusals and overlaps are listed.
-- Files are read correctly, and all but their coordinates is kept byte for byte.
+**Only tested,** mostly on generated maps and files:
+- Slivers within the tolerance do get closed, and every shared stretch is reported.
+- An edit is refused only if it breaks a rule, and the rest are still made.
+- Ties in trust are broken as NOTES.md says, and a worse outline bends a better one's edge by less
+  than one unit.
+- A gap that was drawn wider than the tolerance stays open.
+- Gaps within the reach, enclosed gaps and overlaps are listed.
+- Corners, marks and trust are read correctly, and the report prints what was found.
 - Saving survives crashes, disk errors and two runs at once.
 
 A map of 900 districts and 900,000 corners took under 10 seconds and 900 MB.
