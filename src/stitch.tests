@@ -87,3 +87,21 @@ test "a stubby sliver between two shared points is closed" {
   expect stitched([drawn(2, west), drawn(1, east)])[1]
     == "100 0, 200 0, 100 100, 100 52, 100 51, 100 50"
 }
+
+test "corners that are close together all reach the seam, and leave no spike" {
+  west = drawn(2, "0 0, 100 0, 100 4, 100 100, 0 100")
+  east = drawn(1, "104 0, 104 2, 104 4, 104 100, 200 50")
+  expect stitched([west, east])[1] == "100 0, 100 2, 100 4, 100 100, 200 50"
+}
+
+test "a corner near a seam's end joins the seam, and not the edge that leads away from it" {
+  east = drawn(1, "97 0, 97 2, 97 100, 200 100, 200 0")
+  expect stitched([drawn(2, square), east])
+    == ["0 0, 100 0, 100 2, 100 100, 0 100", "100 0, 100 2, 100 100, 200 100, 200 0"]
+}
+
+test "a corner isn't snapped past a shared point, which would leave the districts overlapping" {
+  west = drawn(2, "0 0, 100 0, 100 100, 96 99, 0 100")
+  east = drawn(1, "103 0, 200 0, 200 100, 101 100, 97 101")
+  expect stitched([west, east])[1] == "100 0, 200 0, 200 100, 100 100, 100 99"
+}
