@@ -431,3 +431,23 @@ test "an enclosed gap is listed at any width" {
     expect Set.of(edges.map(edge => (edge.from.y + edge.to.y) / 600)) == Set.of([0, 1, 2])
   }
 }
+
+// From 0 up to `top`, with anything from none to all of the numbers in between.
+fn some_heights(edit rng: random.Rng, top: Int) -> List<Int> {
+  density = rng.float()
+  List.filled_by(top + 1, y => y).filter(y => y == 0 or y == top or rng.chance(density))
+}
+
+test "a straight seam closes completely, however close together its corners are" (seed: u64) {
+  var rng = random.new(seed)
+  for offset in -4..=4 {
+    top = rng.between(6, 30)
+    west = some_heights(edit rng, top).map(y => "0 {y}").join(", ")
+    east = some_heights(edit rng, top).map(y => "{offset} {y}").join(", ")
+    outlines = [drawn(2, "{west}, -100 {top}, -100 0"), drawn(1, "{east}, 100 {top}, 100 0")]
+    (_, findings) = stitch_and_check(outlines, 5)
+    expect findings.finding_count() == 0
+    expect findings.stretches.map(each => (each.points[0], each.points[each.points.size - 1]))
+      == [(point(0, 0), point(0, top))]
+  }
+}
