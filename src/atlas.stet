@@ -231,6 +231,26 @@ fn Atlas.find_distant_border(self, join: Join) -> Size? {
   if is_near { none } else { @owners_of(corner)[0] }
 }
 
+// For each border that has this point, a line from its point before to its point after.
+fn Atlas.ways_through(self, point: Point) -> List<Segment> {
+  owners = @owners.get(point) else return []
+  owners.map(owner => {
+    [arriving, leaving] = @borders[owner].edges_at(point)
+    Segment { from: arriving.from, to: leaving.to }
+  })
+}
+
+// Whether two districts would be on the same side of an edge at the join's point. They then overlap
+// for good, since shared points never come apart.
+pub fn Atlas.would_stack(self, join: Join) -> Bool {
+  var ways = @ways_through(join.point)
+  if join.moved is some(from) { ways.append(@ways_through(from)) }
+  if join.split is some(edge) { ways.push(edge) }
+
+  (starts, ends) = (Set.of(ways.map(way => way.from)), Set.of(ways.map(way => way.to)))
+  starts.size < ways.size or ends.size < ways.size
+}
+
 pub fn Atlas.refusal(self, join: Join) -> Refused? {
   for (border, change) in @edits_of(join) {
     if @borders[border].refusal(change) is some(why) { return Refused { border, why } }

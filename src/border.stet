@@ -229,6 +229,11 @@ pub fn Border.drawn_at(self, point: Point) -> Point? {
   if spot.step == 0 { @outline.corners[spot.side].at } else { none }
 }
 
+// Returns the edge that the volunteer drew, of which this one is now a piece.
+pub fn Border.drawn_edge(self, edge: Segment) -> Segment {
+  @oriented(@outline.edge(@spot_of(@oriented(edge).from).side))
+}
+
 // Whether the outline, as it was drawn, comes within the tolerance of this point.
 pub fn Border.was_near(self, point: Point) -> Bool {
   nearby = @tree.search(Bounds.of_point(point).padded(@tolerance))

@@ -77,6 +77,31 @@ fn Contact.is_gap(self, atlas: Atlas) -> Bool {
   @is_beside_edge(atlas) or not atlas.has_common_owner(@corner, @edge.nearer_end(@corner))
 }
 
+fn open_edges_within(atlas: Atlas, border: Size, reach: Distance, point: Point) -> List<Segment> {
+  nearby = atlas.borders[border].edges_near(Bounds.of_point(point).padded(reach))
+  nearby.filter(edge => edge.is_within(reach, point) and atlas.is_open(edge))
+}
+
+// Whether one of the corner's own open edges runs against the edge, as the two sides of a seam do.
+// They're compared as they were drawn, since a snap can turn a short edge any way.
+fn Contact.is_across_seam(self, atlas: Atlas) -> Bool {
+  back = atlas.borders[@neighbor].drawn_edge(@edge).reversed().direction()
+  atlas.open_edges_at(@border, @corner).any(own => {
+    atlas.borders[@border].drawn_edge(own).direction().runs_with(back)
+  })
+}
+
+// Near a seam's end, the nearest edge may be the one that leads away from the seam. This takes the
+// nearest on the seam itself, if there's one within the tolerance.
+pub fn Contact.preferring_seam(self, atlas: Atlas) -> Contact {
+  if @is_across_seam(atlas) { return self }
+
+  across = open_edges_within(atlas, @neighbor, atlas.tolerance, @corner)
+    .map(edge => Contact { ..self, edge })
+    .filter(contact => contact.is_across_seam(atlas) and contact.is_gap(atlas))
+  across.min_by(contact => contact.distance()) else self
+}
+
 pub fn find_contact(
   atlas: Atlas,
   border: Size,
@@ -86,8 +111,7 @@ pub fn find_contact(
 ) -> Contact? {
   if atlas.borders[neighbor].has(corner) { return none }
 
-  nearby = atlas.borders[neighbor].edges_near(Bounds.of_point(corner).padded(reach))
-  open = nearby.filter(edge => edge.is_within(reach, corner) and atlas.is_open(edge))
+  open = open_edges_within(atlas, neighbor, reach, corner)
   least = try open.map(edge => edge.distance(corner)).min_by(distance => distance)
   if atlas.open_edges_at(border, corner).is_empty() { return none }
 

@@ -22,11 +22,13 @@ fn has_nearer_rival(atlas: Atlas, border: Size, point: Point, target: Point) -> 
   })
 }
 
-// Snaps the contact's corner and the nearer end of its edge together, if they're a pair.
+// Snaps the contact's corner and the nearer free end of its edge together, if they're a pair.
 fn corner_join(atlas: Atlas, contact: Contact) -> Join? {
   claim if result is some(join) { join.is_fair(atlas.borders) }
 
-  (corner, end) = (contact.corner, contact.edge.nearer_end(contact.corner))
+  Contact { corner, edge, .. } = contact
+  nearer = edge.nearer_end(corner)
+  end = if atlas.has_common_owner(corner, nearer) { edge.other_end(nearer) } else { nearer }
   if not corner.is_within(atlas.tolerance, end) or atlas.has_common_owner(corner, end) {
     return none
   }
@@ -88,7 +90,11 @@ fn is_premature(join: Join, destinations: Map<Point, Point>, tolerance: Distance
 
 // The narrowest gaps go first, so that a border joins its real neighbor and not one beyond that.
 fn Stitched.in_working_order(self, contacts: [Contact]) -> List<Contact> {
-  plans = contacts.filter_map(contact => @joins_for(contact).first().map(join => (contact, join)))
+  plans = contacts.filter_map(nearest => {
+    contact = nearest.preferring_seam(@atlas)
+    @joins_for(contact).first().map(join => (contact, join))
+  })
+
   var destinations = Map<Point, Point>()
   for (_, join) in plans.sorted_by(((contact, _)) => -contact.distance()) {
     if join.moved is some(from) { destinations[from] = join.point }
@@ -109,16 +115,24 @@ fn Stitched.in_working_order(self, contacts: [Contact]) -> List<Contact> {
   ordered.map(((contact, _)) => contact)
 }
 
+// A join can't be undone, so the kinds that could block a better one wait for a later pass. Corners
+// move before better ones are inserted, since an edge with only one end moved slants across the
+// place where its other end belongs. Stacking districts is the last resort.
+type Pass = moves | insertions | last_resort
+
 // Earlier joins may have moved the corner or changed what's near it, so this looks again.
-fn Stitched.try_close(edit self, found: Contact) -> Bool {
+fn Stitched.try_close(edit self, found: Contact, pass: Pass) -> Bool {
   claim @atlas.is_like(old @atlas)
 
   Contact { border, corner, neighbor, .. } = found
   if not @atlas.borders[border].has(corner) { return false }
 
-  contact = find_contact(@atlas, border, corner, neighbor, @atlas.tolerance) else return false
+  nearest = find_contact(@atlas, border, corner, neighbor, @atlas.tolerance) else return false
+  contact = if pass is :last_resort { nearest } else { nearest.preferring_seam(@atlas) }
   is_landing = @atlas.standing_of(corner) < @atlas.standing_of_edge(contact.edge)
   for join in @joins_for(contact) {
+    if pass is :moves and join.moved is none and not is_landing { return false }
+    if pass is not :last_resort and @atlas.would_stack(join) { return false }
     if not @atlas.try_join(join) { continue }
 
     if is_landing and join.split is some(edge) {
@@ -131,6 +145,18 @@ fn Stitched.try_close(edit self, found: Contact) -> Bool {
   }
 
   false
+}
+
+// Returns true if it made a join.
+fn Stitched.try_close_all(edit self, contacts: [Contact], pass: Pass) -> Bool {
+  claim @atlas.is_like(old @atlas)
+
+  var has_joined = false
+  for contact in contacts {
+    if @try_close(contact, pass) { has_joined = true }
+  }
+
+  has_joined
 }
 
 // Among outlines of equal trust, the later one gives way.
@@ -151,11 +177,10 @@ pub fn stitch(outlines: [Outline], tolerance: Distance) -> Stitched {
   // One join can clear the way for another, so this goes on until a round makes none. That has to
   // happen, since a join either merges two points or gives a border one more of the points.
   loop {
-    var has_joined = false
-    for contact in stitched.in_working_order(find_contacts(stitched.atlas, neighbors, tolerance)) {
-      if stitched.try_close(contact) { has_joined = true }
-    }
-
-    if not has_joined { return stitched }
+    contacts = stitched.in_working_order(find_contacts(stitched.atlas, neighbors, tolerance))
+    has_moved = stitched.try_close_all(contacts, :moves)
+    has_inserted = stitched.try_close_all(contacts, :insertions)
+    if has_moved or has_inserted { continue }
+    if not stitched.try_close_all(contacts, :last_resort) { return stitched }
   }
 }
