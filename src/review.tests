@@ -108,3 +108,9 @@ test "a gap is measured straight across, and isn't listed again for the district
 test "corners that are only diagonally apart are listed" {
   expect reviewed("106 108, 200 150, 150 200").widths() == [10.0]
 }
+
+test "a large enclosed gap isn't hidden by one corner that's near its side" {
+  result = reviewed("100 0, 300 -50, 300 150, 100 100, 108 99, 200 99, 200 0")
+  expect result.widths() == [8.0]
+  expect result.holes.map(hole => hole.twice_area() / 2) == [9904]
+}
