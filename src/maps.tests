@@ -451,3 +451,12 @@ test "a straight seam closes completely, however close together its corners are"
       == [(point(0, 0), point(0, top))]
   }
 }
+
+test "an enclosed gap is listed with its area, or else at its full width" (seed: u64) {
+  var rng = random.new(seed)
+  inner =
+    List.filled_by(rng.between(1, 5), _ => 6 + rng.below(if rng.chance(0.7) { 20 } else { 400 }))
+  (_, findings) = stitch_and_check(two_along_seam([0] + inner + [0]), 5)
+  expect findings.holes.map(hole => hole.twice_area()) == [i128(200 * inner.sum())]
+    or findings.wide_gaps.any(gap => inner.max() == Int(gap.widest.corner.x))
+}
