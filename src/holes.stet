@@ -8,6 +8,10 @@ pub data Hole { edges: List<Segment> }
 // It's negative for a loop that runs around districts, and not around a hole.
 pub fn Hole.twice_area(self) -> i128 { -@edges.sum(edge => edge.swept_area()) }
 
+pub fn Hole.borders(self, atlas: Atlas) -> List<Size> {
+  Set.of(@edges.flat_map(edge => atlas.owners_of_edge(edge))).keys().sorted()
+}
+
 // Keeps the same uncovered ground on the right, by taking the sharpest turn that way.
 fn next_open_edge(atlas: Atlas, edge: Segment) -> Segment? {
   back = edge.reversed().direction()

@@ -34,7 +34,7 @@ fn describe_gap(names: [Text], gap: WideGap) -> Text {
 }
 
 fn describe_hole(names: [Text], atlas: Atlas, hole: Hole) -> Text {
-  around = Set.of(hole.edges.flat_map(edge => atlas.owners_of_edge(edge))).keys().sorted()
+  around = hole.borders(atlas)
   area = "{hole.twice_area() / 2}{if hole.twice_area() % 2 == 1 { ".5" } else { "" }}"
   "gap: {around.map(border => names[border]).join(", ")} enclose an area of {area} at {hole.edges[0].from}"
 }

@@ -24,7 +24,7 @@ pub data Review {
   stretches: List<Stretch>,
   unclosed: List<Unclosed>,
   wide_gaps: List<WideGap>,
-  holes: List<Hole>,  // those that have none of the gaps above along them
+  holes: List<Hole>,  // those that the gaps above don't measure in full
   overlaps: List<Overlap>,
 }
 
@@ -238,6 +238,25 @@ fn group_gaps(atlas: Atlas, contacts: [Contact]) -> List<WideGap> {
   members.map((_, group) => WideGap { widest: widest_of(group), corner_count: group.size })
 }
 
+// A hole says nothing new if the listed contacts measure across it from each of its points, apart
+// from the ends where its sides meet.
+fn find_unmeasured_holes(atlas: Atlas, listed: [Contact]) -> List<Hole> {
+  var facing = Map<Segment, List<Point>>()
+  for contact in listed { facing.get_or_insert(contact.edge, []).push(contact.corner) }
+
+  find_holes(atlas).filter(hole => {
+    var measured = Set<Point>()
+    for edge in hole.edges {
+      if facing.get(edge) is some(corners) { measured.extend(corners) }
+    }
+
+    around = hole.borders(atlas)
+    not hole.edges.all(edge => {
+      measured.has(edge.from) or around.all(border => atlas.borders[border].has(edge.from))
+    })
+  })
+}
+
 // Whether a direction, taken from one of the border's points, heads into its district or along the
 // same side of its edge.
 fn leads_into(border: Border, point: Point, direction: Vector) -> Bool {
@@ -306,14 +325,14 @@ pub fn review(stitched: Stitched, reach: Distance) -> Review {
   narrow = touches + misses.filter(miss => miss.edge.is_within(atlas.tolerance, miss.corner))
   wide = misses.filter(miss => not miss.edge.is_within(atlas.tolerance, miss.corner))
   unclosed = narrow.map(contact => Unclosed { contact, refused: find_refusal(stitched, contact) })
-  prove every index, touch in touches { unclosed[index].contact == touch }
+  prove every index, contact in narrow { unclosed[index].contact == contact }
 
-  listed = Set.of((touches + misses).map(contact => contact.edge))
+  along_gaps = without_echoes(atlas, wide)
   Review {
     stretches: find_stretches(atlas),
     unclosed,
-    wide_gaps: group_gaps(atlas, without_echoes(atlas, wide)),
-    holes: find_holes(atlas).filter(hole => not hole.edges.any(edge => listed.has(edge))),
+    wide_gaps: group_gaps(atlas, along_gaps),
+    holes: find_unmeasured_holes(atlas, narrow + along_gaps),
     overlaps: find_overlaps(atlas, neighbors),
   }
 }
