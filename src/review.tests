@@ -114,3 +114,9 @@ test "a large enclosed gap isn't hidden by one corner that's near its side" {
   expect result.widths() == [8.0]
   expect result.holes.map(hole => hole.twice_area() / 2) == [9904]
 }
+
+test "a district inside another is listed even if the border near it is already stitched" {
+  outlines = [square, "100 0, 200 0, 200 100, 100 100", "97 50, 50 40, 50 60"]
+  result = review(stitch.stitch(outlines.map(shape => drawn(1, shape)), 5), 25)
+  expect result.overlaps.map(each => (each.border, each.neighbor)) == [(2, 0)]
+}
