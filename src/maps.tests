@@ -296,26 +296,18 @@ fn share_ground(first: [Point], second: [Point]) -> Bool {
   })
 }
 
-fn borders_touch(first: [Point], second: [Point]) -> Bool {
-  others = edges_of(second)
-  edges_of(first).any(((a, b)) => others.any(((c, d)) => {
-    a == c or is_between(a, c, b) or is_between(c, a, d) or plainly_cross(a, b, c, d)
-  }))
-}
-
-// Two districts that cover the same ground are listed once, unless one is wholly inside the other.
+// Two districts that cover the same ground are listed once.
 fn expect_overlaps_listed(stitched: Stitched, findings: Review) {
   rings = stitched.atlas.borders.map(border => border.points())
   var overlapping = List<(Int, Int)>()
   for first in 0..rings.size {
     for second in first + 1..rings.size {
-      if borders_touch(rings[first], rings[second]) and share_ground(rings[first], rings[second]) {
-        overlapping.push((first, second))
-      }
+      if share_ground(rings[first], rings[second]) { overlapping.push((first, second)) }
     }
   }
 
-  expect findings.overlaps.map(each => (Int(each.border), Int(each.neighbor))) == overlapping
+  listed = findings.overlaps.map(each => (Int(each.border), Int(each.neighbor)))
+  expect listed.map(((a, b)) => (min(a, b), max(a, b))) == overlapping
 }
 
 fn stitch_and_check(outlines: [Outline], tolerance: Int) -> (Stitched, Review) {
