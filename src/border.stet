@@ -223,6 +223,20 @@ pub fn Border.edge_through(self, point: Point) -> Segment? {
   @edges_near(Bounds.of_point(point)).first_where(edge => edge.is_within(0, point))
 }
 
+// Whether the point is inside the district, and not on its border.
+pub fn Border.surrounds(self, point: Point) -> Bool {
+  if @edge_through(point) is not none { return false }
+
+  ray = Bounds { ..Bounds.of_point(point), right: @bounds().right }
+  crossings = @edges_near(ray).count(edge => {
+    rising = if edge.from.y < edge.to.y { edge } else { edge.reversed() }
+    rising.from.y <= point.y < rising.to.y
+      and rising.direction().cross(rising.from.toward(point)) > 0
+  })
+
+  crossings % 2 == 1
+}
+
 // Returns where the volunteer drew this point, or none if it was added.
 pub fn Border.drawn_at(self, point: Point) -> Point? {
   spot = @spot_of(point)

@@ -274,6 +274,14 @@ fn starts_in_overlap(border: Border, own: Segment, edge: Segment) -> Bool {
       or edge.direction().cross(own.direction()) > 0)
 }
 
+// Finds a district that's inside another. If their borders never touch, any one point will tell.
+fn find_nested(atlas: Atlas, inner: Size, outer: Size) -> Overlap? {
+  point = atlas.borders[inner].sides[0].start
+  if not atlas.borders[outer].surrounds(point) { return none }
+
+  Overlap { border: inner, neighbor: outer, edge: atlas.borders[inner].edges_at(point)[1] }
+}
+
 fn find_overlaps(atlas: Atlas, neighbors: [List<Size>]) -> List<Overlap> {
   var overlaps = List<Overlap>()
   for index, border in atlas.borders {
@@ -288,7 +296,11 @@ fn find_overlaps(atlas: Atlas, neighbors: [List<Size>]) -> List<Overlap> {
           or starts_in_overlap(other, near, edge)
       }))
 
-      if found is some(edge) { overlaps.push(Overlap { border: index, neighbor, edge }) }
+      overlap = found.map(edge => Overlap { border: index, neighbor, edge })
+        else find_nested(atlas, index, neighbor)
+        else find_nested(atlas, neighbor, index)
+        else continue
+      overlaps.push(overlap)
     }
   }
 

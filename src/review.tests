@@ -88,8 +88,10 @@ test "an overlap is listed if the borders only touch at a point that couldn't be
   expect result.overlaps.map(each => (each.border, each.neighbor)) == [(1, 2)]
 }
 
-test "a district that's wholly inside another is only listed if it's near the border" {
-  expect reviewed("40 40, 60 40, 50 60").finding_count() == 0
+test "a district that's wholly inside another is an overlap, and a gap too near the border" {
+  expect reviewed("40 40, 60 40, 50 60").overlaps
+    == [Overlap { border: 1, neighbor: 0, edge: segment(40, 40, 60, 40) }]
+  expect reviewed("40 40, 60 40, 50 60").finding_count() == 1
   expect reviewed("10 40, 60 40, 50 60").widths() == [10.0]
 }
 
