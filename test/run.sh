@@ -35,6 +35,13 @@ printf 'trust: 1\n100 0 # well\n200 50\n100 100\n' | diff - east
 test -L link
 ls -l east | grep -q '^-rw-r-----'
 
+# A pipe can't be read a second time, to see that it hasn't changed, so --write refuses one.
+mkfifo pipe
+timeout 10 cp west pipe &
+expect_exit 3 timeout 10 "$PROGRAM" -t 5 --write pipe east
+expect_text err 'nothing was saved'
+wait
+
 expect_exit 2 "$PROGRAM" -t 5 west missing
 expect_text err 'no such file or folder'
 
