@@ -102,6 +102,10 @@ pub fn revise(districts: [District], borders: [Border]) -> List<Revision> {
 // that someone has edited counts too, since the others were fitted to it.
 fn prepare_to_save(districts: [District], revisions: [Revision]) {
   for district in districts {
+    if io.stat(district.path) is some(stat) and stat.kind != :file {
+      fail io.error(district.path, :not_file)
+    }
+
     if io.read(district.path) != district.bytes { fail io.error(district.path, :changed) }
 
     // A run that was cut short may have replaced this file without making that durable.
