@@ -127,7 +127,14 @@ pub fn save(districts: [District], revisions: [Revision]) {
     }
   }
 
-  claim never uses files except [prepare_to_save, file_changes.Snapshot.replace_if_unchanged]
+  // Nothing else writes a file, or creates one.
+  claim before io.open_to_write(_, may_create, _) { not may_create }
+  claim never uses files except [
+    files.read,
+    io.open_to_write,
+    io.sync_parent,
+    file_changes.Snapshot.replace_if_unchanged,
+  ]
 
   prepare_to_save(districts, revisions) catch e {
     fail Failure.write_failed("{e.unquoted()}; nothing was saved")
