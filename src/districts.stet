@@ -112,7 +112,7 @@ fn prepare_to_save(districts: [District], revisions: [Revision]) {
     io.sync_parent(district.path)
   }
 
-  for revision in revisions { _ = io.open_to_write(revision.district.path) }
+  for revision in revisions { _ = io.open_to_write(revision.district.path, create: false) }
 }
 
 // Each file is replaced whole. The most trusted go first, so that if this is cut short, another run
