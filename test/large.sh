@@ -25,3 +25,7 @@ test "$(cat district* | grep -c '^note: cell')" = 400
 
 "$PROGRAM" -t 8 district* > second
 grep -q '^0 changes, 760 shared stretches, 0 places to review' second
+
+# The time that a wide review takes depends on the open borders, and not on the stitched ones.
+timeout 60 "$PROGRAM" -t 8 --review 10000 district* > wide || test $? = 1
+grep -q '^0 changes, 760 shared stretches' wide
