@@ -110,10 +110,10 @@ pub fn find_contact(
   reach: Distance,
 ) -> Contact? {
   if atlas.borders[neighbor].has(corner) { return none }
+  if atlas.open_edges_at(border, corner).is_empty() { return none }
 
   open = open_edges_within(atlas, neighbor, reach, corner)
   least = try open.map(edge => edge.distance(corner)).min_by(distance => distance)
-  if atlas.open_edges_at(border, corner).is_empty() { return none }
 
   // Two edges are equally near if the nearest point is the corner between them.
   nearest = open.filter(edge => edge.distance(corner) == least)
