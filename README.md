@@ -29,6 +29,8 @@ Build it with `stet release -o out/stitch`, and try it:
 
 It exits with 0 if there's nothing to review, 1 if there is, 2 for bad input, and 3 if saving or
 printing failed. Each file is replaced whole. If a save is cut short, run the command again.
+Each run measures the tolerance from the files as they are then, so a second run, even one after a
+cut-short save, can move a corner again. Keep a copy of the drawn files if that matters.
 
 ## An outline's file
 
@@ -48,7 +50,7 @@ printing failed. Each file is replaced whole. If a save is cut short, run the co
 
 ## What's proved, checked and tested
 
-**Proved,** for every input on which a run gets as far as its report:
+**Proved,** of a single run, for every input on which it gets as far as its report:
 - No corner is lost or moves farther than the tolerance, and no verified corner moves. Every added
   point is within the tolerance of the edge that was drawn there.
 - No outline crosses or touches itself, loses its area or turns inside out. The tests for distance
@@ -69,13 +71,17 @@ without a panic.
 text reads back as exactly the stitched outline, with its trust, marks and direction.
 
 **Only tested,** mostly on generated maps and files:
-- Slivers within the tolerance do get closed, and every shared stretch is reported.
+- Slivers within the tolerance do get closed, and every shared stretch is reported. Where corners
+  are closer together than the tolerance, a slanted or ragged seam may be left partly open or
+  overlapping, and is then listed.
 - An edit is refused only if it breaks a rule, and the rest are still made.
 - Ties in trust are broken as NOTES.md says, and a worse outline bends a better one's edge by less
   than one unit.
 - A gap that was drawn wider than the tolerance stays open.
 - Gaps within the reach, enclosed gaps and overlaps are listed.
 - Corners, marks and trust are read correctly, and the report prints what was found.
-- Saving survives crashes, disk errors and two runs at once.
+- A crash, a disk error or two runs at once leave each file either old or new.
 
-A map of 900 districts and 900,000 corners took under 10 seconds and 900 MB.
+A map of 900 districts and 900,000 corners took under 10 seconds and about 900 MB. Time grows with
+the square of the number of points that join one drawn edge: 10,000 took half a second, and 80,000
+half a minute. It grows likewise with the number of unstitched corners within one `--review` reach.
