@@ -127,6 +127,11 @@ pub fn save(districts: [District], revisions: [Revision]) {
     }
   }
 
+  // A save that succeeds has skipped no revision.
+  claim if succeeds {
+    file_changes.Snapshot.replace_if_unchanged.calls.size == revisions.size
+  }
+
   // Nothing else writes a file, or creates one.
   claim before io.open_to_write(_, may_create, _) { not may_create }
   claim never uses files except [

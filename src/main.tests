@@ -203,3 +203,20 @@ test "two runs at once leave the files stitched" with scenarios {
     expect is_stitched()
   })
 }
+
+test "--write saves every file that changes" with scenarios {
+  with_tool(() => {
+    write_file("south", "trust: 0\n0 -3\n-90 -50\n-50 -90\n")
+    expect run_command("-t 5 -w west east south").stdout.ends_with("Saved 3 files.\n")
+    expect is_stitched() and read_file("south") == "trust: 0\n0 0\n-90 -50\n-50 -90\n"
+  })
+}
+
+test "a refusal, a gap or an overlap alone makes the exit code 1" with scenarios {
+  corners = each("50 -3 verified\n0 -90\n90 -90", "50 -9\n0 -90\n90 -90", "40 40\n60 40\n50 60")
+  with_tool(() => {
+    write_file("other", "trust: 1\n{corners}\n")
+    result = run_command("-t 5 west other")
+    expect result.exit_code == 1 and result.stdout.ends_with(" 1 place to review.\n")
+  })
+}
