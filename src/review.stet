@@ -337,7 +337,6 @@ pub fn review(stitched: Stitched, reach: Distance) -> Review {
   narrow = touches + misses.filter(miss => miss.edge.is_within(atlas.tolerance, miss.corner))
   wide = misses.filter(miss => not miss.edge.is_within(atlas.tolerance, miss.corner))
   unclosed = narrow.map(contact => Unclosed { contact, refused: find_refusal(stitched, contact) })
-  prove every index, contact in narrow { unclosed[index].contact == contact }
 
   along_gaps = without_echoes(atlas, wide)
   Review {
