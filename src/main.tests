@@ -220,3 +220,82 @@ test "a refusal, a gap or an overlap alone makes the exit code 1" with scenarios
     expect result.exit_code == 1 and result.stdout.ends_with(" 1 place to review.\n")
   })
 }
+
+// Writes a file from corners that are given as "0 0, 10 0, 10 10 verified".
+fn write_outline(path: Str, trust: Int, corners: Str) {
+  write_file(path, "trust: {trust}\n{corners.replace(", ", "\n")}\n")
+}
+
+const square = "0 0, 100 0, 100 100, 0 100"
+
+test "a gap isn't measured from a district's far side" with scenarios {
+  with_tool(() => {
+    write_outline("west.txt", 3, square)
+    write_outline("camp.txt", 2, "108 40, 120 40, 120 60, 107 60")
+    expected = """
+      For review
+        gap: camp.txt (108, 40) is 8.00 from the border of west.txt (the widest of 2 corners)
+
+      0 changes, 0 shared stretches, 1 place to review.
+
+      """
+
+    expect run_command("-t 5 west.txt camp.txt") == CommandResult { exit_code: 1, stdout: expected }
+  })
+}
+
+test "there's no gap along the end of a road that's stitched on both sides" with scenarios {
+  with_tool(() => {
+    write_outline("west.txt", 3, "0 0, 94 0, 100 0, 100 100, 0 100")
+    write_outline("road.txt", 2, "100 0, 115 0, 115 100, 100 100")
+    write_outline("east.txt", 1, "115 0, 220 0, 220 100, 115 100")
+    expected = """
+      Shared stretches
+        west.txt and road.txt: 2 points from (100, 0) to (100, 100)
+        road.txt and east.txt: 2 points from (115, 0) to (115, 100)
+
+      0 changes, 2 shared stretches, 0 places to review.
+
+      """
+
+    expect run_command("-t 5 west.txt road.txt east.txt") == CommandResult { stdout: expected }
+  })
+}
+
+test "a reach that spans a whole district finds no gap in a sound map" with scenarios {
+  with_tool(() => {
+    write_outline("west.txt", 3, square)
+    write_outline("middle.txt", 2, "100 0, 200 0, 200 100, 100 100")
+    write_outline("east.txt", 1, "200 0, 300 0, 300 100, 200 100")
+    expected = """
+      Shared stretches
+        west.txt and middle.txt: 2 points from (100, 0) to (100, 100)
+        middle.txt and east.txt: 2 points from (200, 0) to (200, 100)
+
+      0 changes, 2 shared stretches, 0 places to review.
+
+      """
+
+    expect run_command("-t 5 -r 1000 west.txt middle.txt east.txt")
+      == CommandResult { stdout: expected }
+  })
+}
+
+test "the gaps on either side of a road are listed, and none across it" with scenarios {
+  with_tool(() => {
+    write_outline("west.txt", 3, "0 -100, 100 -100, 100 200, 0 200")
+    write_outline("road.txt", 2, "107 10, 113 10, 113 90, 106 90")
+    write_outline("east.txt", 1, "120 40, 200 40, 200 60, 121 60")
+    expected = """
+      For review
+        gap: road.txt (107, 10) is 7.00 from the border of west.txt (the widest of 2 corners)
+        gap: east.txt (121, 60) is 8.00 from the border of road.txt (the widest of 2 corners)
+
+      0 changes, 0 shared stretches, 2 places to review.
+
+      """
+
+    expect run_command("-t 5 west.txt road.txt east.txt")
+      == CommandResult { exit_code: 1, stdout: expected }
+  })
+}
