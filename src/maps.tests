@@ -86,11 +86,26 @@ fn counterclockwise_edges(points: [Point]) -> List<(Point, Point)> {
   if signed_area(points) > 0 { edges_of(points) } else { edges_of(points.reversed()) }
 }
 
-fn distance_to_edge(at: Point, a: Point, b: Point) -> F64 {
-  (dx, dy, x, y) = (F64(b.x - a.x), F64(b.y - a.y), F64(at.x - a.x), F64(at.y - a.y))
-  along = ((x * dx + y * dy) / (dx * dx + dy * dy)).clamp(0.0, 1.0)
-  ((x - along * dx).powi(2) + (y - along * dy).powi(2)).sqrt()
+// Anywhere on the ground, and not just on the grid.
+type Place { x: F64, y: F64 }
+
+fn place_of(at: Point) -> Place { Place { x: F64(at.x), y: F64(at.y) } }
+
+fn Place.part_way_to(self, end: Place, along: F64) -> Place {
+  Place { x: @x + along * (end.x - @x), y: @y + along * (end.y - @y) }
 }
+
+fn Place.nearest_on(self, a: Point, b: Point) -> Place {
+  (dx, dy, x, y) = (F64(b.x - a.x), F64(b.y - a.y), @x - F64(a.x), @y - F64(a.y))
+  place_of(a).part_way_to(place_of(b), ((x * dx + y * dy) / (dx * dx + dy * dy)).clamp(0.0, 1.0))
+}
+
+fn Place.distance_to_edge(self, a: Point, b: Point) -> F64 {
+  nearest = @nearest_on(a, b)
+  ((@x - nearest.x).powi(2) + (@y - nearest.y).powi(2)).sqrt()
+}
+
+fn distance_to_edge(at: Point, a: Point, b: Point) -> F64 { place_of(at).distance_to_edge(a, b) }
 
 fn expect_sound_outlines(outlines: [Outline], tolerance: Int, stitched: Stitched) {
   for index, outline in outlines {
@@ -217,40 +232,103 @@ fn is_level_with(at: Point, a: Point, b: Point) -> Bool {
   0 < along < (b.x - a.x).pow(2) + (b.y - a.y).pow(2)
 }
 
-// Measures the gap from a point to a neighbor's open edges. Returns none unless each of the nearest
-// is straight across, and isn't also an edge of an outline that has the point.
-fn gap_across(edges: [List<(Point, Point)>], at: Point, open: [(Point, Point)]) -> F64? {
-  width = try open.map(((a, b)) => distance_to_edge(at, a, b)).min_by(distance => distance)
-  for (a, b) in open.filter(((a, b)) => distance_to_edge(at, a, b) <= width + 1e-9) {
+fn Place.is_on(self, ring: [Point]) -> Bool {
+  edges_of(ring).any(((a, b)) => @distance_to_edge(a, b) < 1e-9)
+}
+
+fn Place.is_inside(self, ring: [Point]) -> Bool {
+  covered_at(ring, @x).any(((low, high)) => low < @y < high) and not @is_on(ring)
+}
+
+// Cuts the line from a point to an edge wherever another edge, drawn on for ever, would cross it.
+// Each piece is then open or covered throughout, so its middle tells which.
+fn is_open_ground(rings: [List<Point>], at: Point, edge: (Point, Point)) -> Bool {
+  (start, end) = (place_of(at), place_of(at).nearest_on(edge.0, edge.1))
+  var cuts: List<F64> = [0.0, 1.0]
+  for (a, b) in rings.flat_map(ring => edges_of(ring)) {
+    (dx, dy) = (F64(b.x - a.x), F64(b.y - a.y))
+    along = (F64(a.x - at.x) * dy - F64(a.y - at.y) * dx)
+      / ((end.x - start.x) * dy - (end.y - start.y) * dx)
+    if 0.0 < along < 1.0 { cuts.push(along) }
+  }
+
+  cuts.sort_by(along => along)
+  for piece in 1..cuts.size {
+    if cuts[piece] - cuts[piece - 1] < 1e-9 { continue }
+
+    middle = start.part_way_to(end, (cuts[piece - 1] + cuts[piece]) / 2.0)
+    if rings.any(ring => middle.is_on(ring) or middle.is_inside(ring)) { return false }
+  }
+
+  true
+}
+
+// Whether a point's gap to one of a neighbor's edges is a real one, or else is an overlap's depth.
+fn is_measurable(rings: [List<Point>], at: Point, neighbor: Int, edge: (Point, Point)) -> Bool {
+  place_of(at).is_inside(rings[neighbor]) or is_open_ground(rings, at, edge)
+}
+
+// Whether one of the `own` edges leads to this point from an end of `edge`, which is no shorter,
+// and the two are less than 45 degrees apart.
+fn is_fork(own: [(Point, Point)], at: Point, edge: (Point, Point)) -> Bool {
+  [edge, (edge.1, edge.0)].any(((from, to)) => {
+    (x, y, dx, dy) = (at.x - from.x, at.y - from.y, to.x - from.x, to.y - from.y)
+    (own.has((from, at)) or own.has((at, from)))
+      and x * x + y * y <= dx * dx + dy * dy
+      and x * dx + y * dy > (x * dy - y * dx).abs()
+  })
+}
+
+fn nearest_edges(at: Point, edges: [(Point, Point)]) -> List<(Point, Point)> {
+  least = edges.map(((a, b)) => distance_to_edge(at, a, b)).min_by(width => width) else return []
+  edges.filter(((a, b)) => distance_to_edge(at, a, b) <= least + 1e-9)
+}
+
+// Measures the gap from a point to a neighbor's nearest open edges. Returns none unless each of
+// them is straight across, and isn't also an edge of an outline that has the point.
+fn gap_across(edges: [List<(Point, Point)>], at: Point, nearest: [(Point, Point)]) -> F64? {
+  for (a, b) in nearest {
     is_own = edges.any(ring => ring.has((a, b)) and ring.any(edge => edge.0 == at))
     if is_own or not is_level_with(at, a, b) { return none }
   }
 
-  width
+  nearest.first().map(((a, b)) => distance_to_edge(at, a, b))
 }
 
 // Every corner that faces a neighbor within the reach is listed: by itself if it's within the
-// tolerance, and otherwise as part of a gap between those two that's at least as wide.
+// tolerance, and otherwise, if the ground between them is open, as part of a gap between those two
+// that's at least as wide. No gap is measured or counted across a district.
 fn expect_gaps_listed(tolerance: Int, reach: Int, stitched: Stitched, findings: Review) {
-  edges = stitched.atlas.borders.map(border => counterclockwise_edges(border.points()))
+  rings = stitched.atlas.borders.map(border => border.points())
+  edges = rings.map(points => counterclockwise_edges(points))
   all_edges = Set.of(edges.flat_map(ring => ring))
   open = edges.map(ring => ring.filter(((a, b)) => not all_edges.has((b, a))))
   for first in 0..edges.size {
     for second in first + 1..edges.size {
-      var widths = List<F64>()
+      var widths = List<F64>(), most_corners = 0
       for (border, neighbor) in [(first, second), (second, first)] {
         for at in Set.of(open[border].flat_map(((a, b)) => [a, b])) {
           // There's no gap at a point that's on the neighbor's border. That's listed as unmatched.
           if edges[neighbor].any(((a, b)) => is_between(a, at, b)) { continue }
 
-          width = gap_across(edges, at, open[neighbor]) else continue
+          nearest = nearest_edges(at, open[neighbor])
+          is_real = nearest.any(((a, b)) => {
+            F64(tolerance) + 1e-9 < distance_to_edge(at, a, b) <= F64(reach) + 1e-9
+              and is_measurable(rings, at, neighbor, (a, b))
+          })
+
+          if is_real or open[neighbor].any(edge => is_fork(open[border], at, edge)) {
+            most_corners += 1
+          }
+
+          width = gap_across(edges, at, nearest) else continue
           if width <= F64(tolerance) + 1e-9 {
             expect findings.unclosed
               .map(each => each.contact)
               .any(
                 each => each.border == border and each.corner == at and each.neighbor == neighbor
               )
-          } else if width <= F64(reach) + 1e-9 {
+          } else if is_real {
             widths.push(width)
           }
         }
@@ -259,7 +337,7 @@ fn expect_gaps_listed(tolerance: Int, reach: Int, stitched: Stitched, findings: 
       gaps = findings.wide_gaps.filter(
         gap => [gap.widest.border, gap.widest.neighbor].sorted() == [first, second]
       )
-      expect gaps.sum(gap => gap.corner_count) >= widths.size
+      expect widths.size <= gaps.sum(gap => gap.corner_count) <= most_corners
       expect widths.all(width => gaps.any(gap => gap.widest.distance() >= width - 1e-9))
     }
   }
@@ -269,6 +347,8 @@ fn expect_gaps_listed(tolerance: Int, reach: Int, stitched: Stitched, findings: 
     Contact { border, corner, neighbor, edge } = gap.widest
     expect edges[border].any(own => own.0 == corner) and open[neighbor].has((edge.from, edge.to))
     expect distance_to_edge(corner, edge.from, edge.to) > F64(tolerance)
+    expect is_measurable(rings, corner, neighbor, (edge.from, edge.to))
+      or is_fork(open[border], corner, (edge.from, edge.to))
   }
 }
 
@@ -451,4 +531,27 @@ test "an enclosed gap is listed with its area, or else at its full width" (seed:
   (_, findings) = stitch_and_check(two_along_seam([0] + inner + [0]), 5)
   expect findings.holes.map(hole => hole.twice_area()) == [i128(200 * inner.sum())]
     or findings.wide_gaps.any(gap => inner.max() == Int(gap.widest.corner.x))
+}
+
+// Cuts a box in two, and each part again, to make districts that meet exactly.
+fn tiles(edit rng: random.Rng, low: Point, high: Point, cuts: Int) -> List<Outline> {
+  if cuts == 0 or high.x - low.x < 20 or high.y - low.y < 20 {
+    corners = "{low.x} {low.y}, {high.x} {low.y}, {high.x} {high.y}, {low.x} {high.y}"
+    return [drawn(rng.below(3), corners)]
+  }
+
+  (x, y) = (rng.between(low.x + 10, high.x - 10), rng.between(low.y + 10, high.y - 10))
+  (end, start) = if rng.chance(0.5) {
+    (point(x, high.y), point(x, low.y))
+  } else {
+    (point(high.x, y), point(low.x, y))
+  }
+
+  tiles(edit rng, low, end, cuts - 1) + tiles(edit rng, start, high, cuts - 1)
+}
+
+test "a sound map with no bay in its rim has nothing to review at any reach" (seed: u64) {
+  var rng = random.new(seed)
+  stitched = stitch.stitch(tiles(edit rng, point(0, 0), point(200, 200), 4), 0)
+  expect review.review(stitched, rng.below(400)).finding_count() == 0
 }
