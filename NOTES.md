@@ -1,8 +1,7 @@
 # Notes
 
 ## Open questions
-- **Is it a gap if other districts lie between?** Two open borders within the reach are listed even
-  then, so a reach that spans whole districts lists places along the rim of a sound map.
+None.
 
 ## Rules that must always hold
 1. No corner moves farther than the tolerance, and none is lost.
@@ -12,7 +11,8 @@
 5. Only the coordinates involved change. Names, notes and everything else in a file stay in place.
 6. The less trusted outline gives way. It never moves a better one's corner, and bends its edge by a
    unit or more only to take in a verified corner within the tolerance.
-7. A gap that's wider than the tolerance isn't closed, and is listed for review.
+7. A gap that's wider than the tolerance isn't closed, and is listed for review if it's within
+   the reach. It's never measured across a district.
 
 ## Other rules
 - At equal trust, a verified corner wins, and otherwise the file whose name sorts first, as it's
@@ -45,6 +45,12 @@
 - Nothing is saved if a file is invalid, already crosses itself, is a copy of another, has been
   edited during the run, is a pipe or a device, or needs a change and is read-only.
 - Saving follows a symbolic link. Another hard link to a saved file keeps the old text.
+- A wider gap is measured along the straight line from a corner to the nearest unstitched part of the
+  other border. The corner counts only if no length of that line lies inside a district, its own
+  included, or along a border, as they are after stitching. Touching one at a point is fine. If two
+  lines are equally short, either will do.
+- That doesn't apply to a refusal, an overlap, a corner that lies inside the other district, or the
+  next two kinds of gap.
 - Borders that leave a shared point at less than 45 degrees are listed as a gap at any width.
 - An enclosed gap is listed with its area, unless other lines measure it at each of its corners.
 - An edit that leaves two districts overlapping is made, and the overlap is listed.

@@ -27,6 +27,10 @@ Build it with `stet release -o out/stitch`, and try it:
 | `-r`, `--review N` | How far from each corner to look for a wider gap. The default is 5 times the tolerance. A gap that districts enclose is listed at any width. |
 | `-w`, `--write` | Save the changes in the files. Without it, they're only listed. |
 
+A wider gap is measured along the straight line from a corner to the other border, and only over
+open ground: a corner doesn't count if its line runs through a district or along a border. A bay in
+the map's outer rim is open ground, so it's listed if it's within the reach.
+
 It exits with 0 if there's nothing to review, 1 if there is, 2 for bad input, and 3 if saving or
 printing failed. Each file is replaced whole. If a save is cut short, run the command again.
 Each run measures the tolerance from the files as they are then, so a second run, even one after a
@@ -78,7 +82,8 @@ text reads back as exactly the stitched outline, with its trust, marks and direc
 - Ties in trust are broken as NOTES.md says, and a worse outline bends a better one's edge by less
   than one unit.
 - A gap that was drawn wider than the tolerance stays open.
-- Gaps within the reach, enclosed gaps and overlaps are listed.
+- Gaps within the reach, enclosed gaps and overlaps are listed, and a wider gap is only measured over
+  open ground.
 - Corners, marks and trust are read correctly, and the report prints what was found.
 - A crash, a disk error or two runs at once leave each file either old or new.
 

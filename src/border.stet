@@ -4,7 +4,7 @@ part proofs/border
 
 import ./bounds { Bounds, EdgeTree }
 import ./geometry {
-  Distance, Point, Segment, comes_within, edges_of, next_index, previous_index, swept_by,
+  Distance, Point, Segment, Vector, comes_within, edges_of, next_index, previous_index, swept_by,
   twice_area, twice_area_of,
 }
 import ./outline { Outline, Side, follows_edges, keeps_corners, keeps_shape, points_of, ring_of }
@@ -225,16 +225,34 @@ pub fn Border.edge_through(self, point: Point) -> Segment? {
 
 // Whether the point is inside the district, and not on its border.
 pub fn Border.surrounds(self, point: Point) -> Bool {
-  if @edge_through(point) is not none { return false }
+  (box, here) = (@bounds(), Bounds.of_point(point))
+  if not box.overlaps(here) or @edge_through(point) is not none { return false }
 
-  ray = Bounds { ..Bounds.of_point(point), right: @bounds().right }
+  // Any ray would do, but a long one may run down a whole seam, and meet each of its edges.
+  rays = [
+    (Vector { x: 1, y: 0 }, Bounds { ..here, right: box.right }),
+    (Vector { x: -1, y: 0 }, Bounds { ..here, left: box.left }),
+    (Vector { x: 0, y: 1 }, Bounds { ..here, top: box.top }),
+    (Vector { x: 0, y: -1 }, Bounds { ..here, bottom: box.bottom }),
+  ]
+
+  (direction, ray) = rays.min_by(((_, each)) => each.right - each.left + each.top - each.bottom)
+    else panic("there are four")
   crossings = @edges_near(ray).count(edge => {
-    rising = if edge.from.y < edge.to.y { edge } else { edge.reversed() }
-    rising.from.y <= point.y < rising.to.y
-      and rising.direction().cross(rising.from.toward(point)) > 0
+    starts_left = direction.cross(point.toward(edge.from)) > 0
+    ends_left = direction.cross(point.toward(edge.to)) > 0
+    leftward = if ends_left { edge } else { edge.reversed() }
+    starts_left != ends_left and leftward.direction().cross(leftward.from.toward(point)) > 0
   })
 
   crossings % 2 == 1
+}
+
+// Whether a direction, taken from one of the border's points, heads into its district or along the
+// same side of its edge.
+pub fn Border.leads_into(self, point: Point, direction: Vector) -> Bool {
+  [arriving, leaving] = @edges_at(point)
+  leaving.direction().turns_sooner_to(direction, arriving.reversed().direction())
 }
 
 // Returns where the volunteer drew this point, or none if it was added.

@@ -2,6 +2,7 @@
 import ./atlas { Atlas }
 import ./bounds { Bounds }
 import ./geometry { Distance, Point, Segment }
+import ./ground { Line }
 
 // `corner` is a point of `border`, and `edge` is the nearest open edge of `neighbor`.
 pub data Contact { border: Size, corner: Point, neighbor: Size, edge: Segment }
@@ -102,35 +103,59 @@ pub fn Contact.preferring_seam(self, atlas: Atlas) -> Contact {
   across.min_by(contact => contact.distance()) else self
 }
 
-pub fn find_contact(
+// A gap beyond the tolerance only counts if the line across it runs over open ground. A corner
+// that's inside the neighbor counts too, since it shows how deep they overlap. `others` has every
+// other border that may be in the way.
+fn Contact.counts(self, atlas: Atlas, others: [Size]) -> Bool {
+  if @edge.is_within(atlas.tolerance, @corner) { return true }
+  if atlas.borders[@neighbor].surrounds(@corner) { return true }
+
+  line = Line(@corner, @edge)
+  not line.runs_over(atlas.borders[@border])
+    and not others.any(other => line.runs_over(atlas.borders[other]))
+}
+
+// Returns a corner's contacts with the nearest open edges of a neighbor, best first.
+fn nearest_contacts(
   atlas: Atlas,
   border: Size,
   corner: Point,
   neighbor: Size,
   reach: Distance,
-) -> Contact? {
-  if atlas.borders[neighbor].has(corner) { return none }
-  if atlas.open_edges_at(border, corner).is_empty() { return none }
+) -> List<Contact> {
+  if atlas.borders[neighbor].has(corner) { return [] }
+  if atlas.open_edges_at(border, corner).is_empty() { return [] }
 
   open = open_edges_within(atlas, neighbor, reach, corner)
-  least = try open.map(edge => edge.distance(corner)).min_by(distance => distance)
+  least = open.map(edge => edge.distance(corner)).min_by(distance => distance) else return []
 
   // Two edges are equally near if the nearest point is the corner between them.
-  nearest = open.filter(edge => edge.distance(corner) == least)
-  gaps = nearest
+  open
+    .filter(edge => edge.distance(corner) == least)
     .map(edge => Contact { border, corner, neighbor, edge })
     .filter(contact => contact.is_gap(atlas))
-  gaps.first_where(contact => contact.is_beside_edge(atlas)) else gaps.first()
+    .sorted_by(contact => not contact.is_beside_edge(atlas))
+}
+
+// Returns a corner's contact with a neighbor, if it has one within the tolerance.
+pub fn find_contact(atlas: Atlas, border: Size, corner: Point, neighbor: Size) -> Contact? {
+  nearest_contacts(atlas, border, corner, neighbor, atlas.tolerance).first()
 }
 
 pub fn find_contacts(atlas: Atlas, neighbors: [List<Size>], reach: Distance) -> List<Contact> {
   boxes = atlas.borders.map(border => border.bounds().padded(reach))
   var contacts = List<Contact>()
   for index, border in atlas.borders {
+    // If any district is in the way of a long line, it's likely that a nearby one is.
+    others = neighbors[index].sorted_by(
+      other => border.sides[0].start.squared_distance(atlas.borders[other].sides[0].start)
+    )
     for corner in border.points() {
       for neighbor in neighbors[index] {
         if not boxes[neighbor].overlaps(Bounds.of_point(corner)) { continue }
-        if find_contact(atlas, index, corner, neighbor, reach) is some(contact) {
+
+        nearest = nearest_contacts(atlas, index, corner, neighbor, reach)
+        if nearest.first_where(each => each.counts(atlas, others)) is some(contact) {
           contacts.push(contact)
         }
       }

@@ -4,7 +4,7 @@ import ./atlas { Atlas, Refused, has_edge }
 import ./border { Border, points_are_in_bounds }
 import ./bounds { Bounds }
 import ./contacts { Contact, find_contacts, find_neighbors, finds_neighbors }
-import ./geometry { Distance, Point, Segment, Vector, comes_within }
+import ./geometry { Distance, Point, Segment, comes_within }
 import ./holes { Hole, find_holes }
 import ./stitch { Stitched }
 
@@ -257,20 +257,13 @@ fn find_unmeasured_holes(atlas: Atlas, listed: [Contact]) -> List<Hole> {
   })
 }
 
-// Whether a direction, taken from one of the border's points, heads into its district or along the
-// same side of its edge.
-fn leads_into(border: Border, point: Point, direction: Vector) -> Bool {
-  [arriving, leaving] = border.edges_at(point)
-  leaving.direction().turns_sooner_to(direction, arriving.reversed().direction())
-}
-
 // Whether `own`, which is an edge of `border`, starts on another district's edge, at a place where
 // the two districts cover the same ground.
 fn starts_in_overlap(border: Border, own: Segment, edge: Segment) -> Bool {
-  if own.from == edge.from { return leads_into(border, own.from, edge.direction()) }
+  if own.from == edge.from { return border.leads_into(own.from, edge.direction()) }
 
   edge.passes_through(own.from)
-    and (leads_into(border, own.from, edge.direction())
+    and (border.leads_into(own.from, edge.direction())
       or edge.direction().cross(own.direction()) > 0)
 }
 

@@ -122,3 +122,22 @@ test "a district inside another is listed even if the border near it is already 
   result = review(stitch.stitch(outlines.map(shape => drawn(1, shape)), 5), 25)
   expect result.overlaps.map(each => (each.border, each.neighbor)) == [(2, 0)]
 }
+
+test "a bay in the map's rim is listed" {
+  outlines = [square, "100 0, 115 0, 115 50, 100 50", "115 0, 200 0, 200 100, 115 100"]
+  expect review(stitch.stitch(outlines.map(shape => drawn(1, shape)), 5), 25).widths() == [15.0]
+}
+
+test "a corner counts if either of its two shortest lines is over open ground" {
+  // The tip at (110, 110) is 10 from both arms of the L, and an island hides one of them.
+  (arms, tip) = ("0 0, 300 0, 300 100, 100 100, 100 300, 0 300", "110 110, 200 150, 150 200")
+  island = each("103 108, 107 108, 105 112", "108 103, 108 107, 112 105")
+  gaps = review(stitch.stitch([arms, tip, island].map(shape => drawn(1, shape)), 1), 25).wide_gaps
+  expect gaps.any(gap => gap.widest.corner == point(110, 110) and gap.widest.neighbor == 0)
+}
+
+test "borders that part at a narrow angle are listed even if a district lies between them" {
+  outlines = [square, "100 0, 200 0, 120 80", "107 75, 113 75, 110 85"]
+  gaps = review(stitch.stitch(outlines.map(shape => drawn(1, shape)), 1), 25).wide_gaps
+  expect gaps.any(gap => gap.widest.corner == point(120, 80) and gap.widest.neighbor == 0)
+}

@@ -127,7 +127,7 @@ fn Stitched.try_close(edit self, found: Contact, pass: Pass) -> Bool {
   Contact { border, corner, neighbor, .. } = found
   if not @atlas.borders[border].has(corner) { return false }
 
-  nearest = find_contact(@atlas, border, corner, neighbor, @atlas.tolerance) else return false
+  nearest = find_contact(@atlas, border, corner, neighbor) else return false
   contact = if pass is :last_resort { nearest } else { nearest.preferring_seam(@atlas) }
   is_landing = @atlas.standing_of(corner) < @atlas.standing_of_edge(contact.edge)
   for join in @joins_for(contact) {
