@@ -115,6 +115,9 @@ fn Contact.counts(self, atlas: Atlas, others: [Size]) -> Bool {
     and not others.any(other => line.runs_over(atlas.borders[other]))
 }
 
+// Two distances that are equal may be worked out as floats that differ by this part of their size.
+const rounding_error = 1e-15
+
 // Returns a corner's contacts with the nearest open edges of a neighbor, best first.
 fn nearest_contacts(
   atlas: Atlas,
@@ -129,12 +132,12 @@ fn nearest_contacts(
   open = open_edges_within(atlas, neighbor, reach, corner)
   least = open.map(edge => edge.distance(corner)).min_by(distance => distance) else return []
 
-  // Two edges are equally near if the nearest point is the corner between them.
+  // Two edges may be equally near, as when the nearest point is the corner between them.
   open
-    .filter(edge => edge.distance(corner) == least)
+    .filter(edge => edge.distance(corner) <= least * (1.0 + rounding_error))
     .map(edge => Contact { border, corner, neighbor, edge })
     .filter(contact => contact.is_gap(atlas))
-    .sorted_by(contact => not contact.is_beside_edge(atlas))
+    .sorted_by(contact => (contact.distance(), not contact.is_beside_edge(atlas)))
 }
 
 // Returns a corner's contact with a neighbor, if it has one within the tolerance.

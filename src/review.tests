@@ -136,6 +136,13 @@ test "a corner counts if either of its two shortest lines is over open ground" {
   expect gaps.any(gap => gap.widest.corner == point(110, 110) and gap.widest.neighbor == 0)
 }
 
+test "two lines are equally short even if their lengths round differently" {
+  (notch, tip) = ("0 0, 30 30, 0 -100, -31 31", "0 20, 5 100, -5 100")
+  island = each("3 14, 7 14, 5 17", "-3 14, -7 14, -5 17")
+  gaps = review(stitch.stitch([notch, tip, island].map(shape => drawn(1, shape)), 1), 25).wide_gaps
+  expect gaps.any(gap => gap.widest.corner == point(0, 20) and gap.widest.neighbor == 0)
+}
+
 test "borders that part at a narrow angle are listed even if a district lies between them" {
   outlines = [square, "100 0, 200 0, 120 80", "107 75, 113 75, 110 85"]
   gaps = review(stitch.stitch(outlines.map(shape => drawn(1, shape)), 1), 25).wide_gaps
