@@ -85,11 +85,19 @@ fn open_edges_within(atlas: Atlas, border: Size, reach: Distance, point: Point) 
 
 // Whether one of the corner's own open edges runs against the edge, as the two sides of a seam do.
 // They're compared as they were drawn, since a snap can turn a short edge any way.
-fn Contact.is_across_seam(self, atlas: Atlas) -> Bool {
+pub fn Contact.is_across_seam(self, atlas: Atlas) -> Bool {
   back = atlas.borders[@neighbor].drawn_edge(@edge).reversed().direction()
   atlas.open_edges_at(@border, @corner).any(own => {
     atlas.borders[@border].drawn_edge(own).direction().runs_with(back)
   })
+}
+
+// Returns the corner's gap to each of the neighbor's open edges within reach, and not just the
+// nearest.
+pub fn Contact.alternatives(self, atlas: Atlas, reach: Distance) -> List<Contact> {
+  open_edges_within(atlas, @neighbor, reach, @corner)
+    .map(edge => Contact { ..self, edge })
+    .filter(contact => contact.is_gap(atlas))
 }
 
 // Near a seam's end, the nearest edge may be the one that leads away from the seam. This takes the
@@ -97,15 +105,12 @@ fn Contact.is_across_seam(self, atlas: Atlas) -> Bool {
 pub fn Contact.preferring_seam(self, atlas: Atlas) -> Contact {
   if @is_across_seam(atlas) { return self }
 
-  across = open_edges_within(atlas, @neighbor, atlas.tolerance, @corner)
-    .map(edge => Contact { ..self, edge })
-    .filter(contact => contact.is_across_seam(atlas) and contact.is_gap(atlas))
+  across = @alternatives(atlas, atlas.tolerance).filter(contact => contact.is_across_seam(atlas))
   across.min_by(contact => contact.distance()) else self
 }
 
 // A gap beyond the tolerance only counts if the line across it runs over open ground. A corner
-// that's inside the neighbor counts too, since it shows how deep they overlap. `others` has every
-// other border that may be in the way.
+// that's inside the neighbor counts too, since it shows how deep they overlap.
 fn Contact.counts(self, atlas: Atlas, others: [Size]) -> Bool {
   if @edge.is_within(atlas.tolerance, @corner) { return true }
   if atlas.borders[@neighbor].surrounds(@corner) { return true }
@@ -118,31 +123,27 @@ fn Contact.counts(self, atlas: Atlas, others: [Size]) -> Bool {
 // Two distances that are equal may be worked out as floats that differ by this part of their size.
 const rounding_error = 1e-15
 
-// Returns a corner's contacts with the nearest open edges of a neighbor, best first.
-fn nearest_contacts(
+// `others` has every other border that may be in the way of a gap beyond the tolerance.
+pub fn find_contact(
   atlas: Atlas,
   border: Size,
   corner: Point,
   neighbor: Size,
   reach: Distance,
-) -> List<Contact> {
-  if atlas.borders[neighbor].has(corner) { return [] }
-  if atlas.open_edges_at(border, corner).is_empty() { return [] }
+  others: [Size],
+) -> Contact? {
+  if atlas.borders[neighbor].has(corner) { return none }
+  if atlas.open_edges_at(border, corner).is_empty() { return none }
 
   open = open_edges_within(atlas, neighbor, reach, corner)
-  least = open.map(edge => edge.distance(corner)).min_by(distance => distance) else return []
+  least = try open.map(edge => edge.distance(corner)).min_by(distance => distance)
 
   // Two edges may be equally near, as when the nearest point is the corner between them.
   open
     .filter(edge => edge.distance(corner) <= least * (1.0 + rounding_error))
     .map(edge => Contact { border, corner, neighbor, edge })
-    .filter(contact => contact.is_gap(atlas))
-    .sorted_by(contact => (contact.distance(), not contact.is_beside_edge(atlas)))
-}
-
-// Returns a corner's contact with a neighbor, if it has one within the tolerance.
-pub fn find_contact(atlas: Atlas, border: Size, corner: Point, neighbor: Size) -> Contact? {
-  nearest_contacts(atlas, border, corner, neighbor, atlas.tolerance).first()
+    .filter(contact => contact.is_gap(atlas) and contact.counts(atlas, others))
+    .min_by(contact => (contact.distance(), not contact.is_beside_edge(atlas)))
 }
 
 pub fn find_contacts(atlas: Atlas, neighbors: [List<Size>], reach: Distance) -> List<Contact> {
@@ -156,9 +157,7 @@ pub fn find_contacts(atlas: Atlas, neighbors: [List<Size>], reach: Distance) -> 
     for corner in border.points() {
       for neighbor in neighbors[index] {
         if not boxes[neighbor].overlaps(Bounds.of_point(corner)) { continue }
-
-        nearest = nearest_contacts(atlas, index, corner, neighbor, reach)
-        if nearest.first_where(each => each.counts(atlas, others)) is some(contact) {
+        if find_contact(atlas, index, corner, neighbor, reach, others) is some(contact) {
           contacts.push(contact)
         }
       }

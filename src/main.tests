@@ -78,15 +78,25 @@ test "at equal trust, the file whose name sorts later gives way" with scenarios 
 test "what's left to review is listed, and the exit code is 1" with scenarios {
   with_tool(() => {
     write_file("north", "trust: 1\n0 110\n90 112\n50 200\n")
-    write_file("south", "trust: 1\n50 -3 verified\n0 -90\n90 -90\n")
+    write_file("south", "trust: 1\n40 -2\n50 -1\n60 -3\n")
     write_file("wide", "trust: 1\n-50 30\n40 50\n-50 70\n")
     expected = """
+      Changes
+        west: add (40, 0)
+        west: add (50, 0)
+        south: move (40, -2) to (40, 0)
+        south: move (50, -1) to (50, 0)
+
+      Shared stretches
+        west and south: 2 points from (40, 0) to (50, 0)
+
       For review
-        refused: south (50, -3) is 3.00 from the border of west, but in south the corner is verified
+        refused: south (60, -3) is 3.00 from the border of west, but in south the outline would collapse
         gap: north (90, 112) is 12.00 from the border of west (the widest of 4 corners)
         overlap: west overlaps wide at its edge from (0, 100) to (0, 0)
 
-      0 changes, 0 shared stretches, 3 places to review.
+      4 changes, 1 shared stretch, 3 places to review.
+      Nothing was saved. Add --write to change 2 files.
 
       """
 
@@ -213,11 +223,11 @@ test "--write saves every file that changes" with scenarios {
 }
 
 test "a refusal, a gap or an overlap alone makes the exit code 1" with scenarios {
-  corners = each("50 -3 verified\n0 -90\n90 -90", "50 -9\n0 -90\n90 -90", "40 40\n60 40\n50 60")
+  corners = each("40 -2\n50 -1\n60 -3", "50 -9\n0 -90\n90 -90", "40 40\n60 40\n50 60")
   with_tool(() => {
     write_file("other", "trust: 1\n{corners}\n")
     result = run_command("-t 5 west other")
-    expect result.exit_code == 1 and result.stdout.ends_with(" 1 place to review.\n")
+    expect result.exit_code == 1 and result.stdout.contains(", 1 place to review.\n")
   })
 }
 
@@ -296,6 +306,107 @@ test "the gaps on either side of a road are listed, and none across it" with sce
       """
 
     expect run_command("-t 5 west.txt road.txt east.txt")
+      == CommandResult { exit_code: 1, stdout: expected }
+  })
+}
+
+// Runs the command on a better west.txt and a worse east.txt.
+fn run_pair(better: Str, worse: Str) -> CommandResult {
+  write_outline("west.txt", 3, better)
+  write_outline("east.txt", 1, worse)
+  run_command("-t 5 west.txt east.txt")
+}
+
+test "the better outline takes in a verified corner, and the others snap to it as it was drawn"
+    with scenarios {
+  with_tool(() => {
+    expected = """
+      Changes
+        west.txt: add (100, 20)
+        west.txt: add (103, 50)
+        east.txt: move (103, 0) to (100, 0)
+        east.txt: move (102, 100) to (100, 100)
+        east.txt: move (102, 20) to (100, 20)
+
+      Shared stretches
+        west.txt and east.txt: 4 points from (100, 0) to (100, 100)
+
+      5 changes, 1 shared stretch, 0 places to review.
+      Nothing was saved. Add --write to change 2 files.
+
+      """
+
+    expect run_pair(square, "103 0, 200 0, 200 100, 102 100, 103 50 verified, 102 20")
+      == CommandResult { stdout: expected }
+
+    // The mark stays in the file of the volunteer who surveyed the corner.
+    expect run_command("-t 5 -w west.txt east.txt").exit_code == 0
+    expect read_file("west.txt") == "trust: 3\n0 0\n100 0\n100 20\n103 50\n100 100\n0 100\n"
+    expect run_command("-t 5 west.txt east.txt").stdout
+      .ends_with("0 changes, 1 shared stretch, 0 places to review.\n")
+  })
+}
+
+test "a better corner that's close to a verified one stays, and both are shared" with scenarios {
+  with_tool(() => {
+    expected = """
+      Changes
+        west.txt: add (97, 50)
+        east.txt: move (103, 0) to (100, 0)
+        east.txt: move (102, 100) to (100, 100)
+        east.txt: add (100, 47)
+
+      Shared stretches
+        west.txt and east.txt: 4 points from (100, 0) to (100, 100)
+
+      4 changes, 1 shared stretch, 0 places to review.
+      Nothing was saved. Add --write to change 2 files.
+
+      """
+
+    expect run_pair(
+      "0 0, 100 0, 100 47, 100 100, 0 100",
+      "103 0, 200 0, 200 100, 102 100, 97 50 verified",
+    ) == CommandResult { stdout: expected }
+  })
+}
+
+test "the better edge isn't bent if the seam closes without the verified corner" with scenarios {
+  with_tool(() => {
+    expected = """
+      Changes
+        east.txt: move (102, 100) to (100, 100)
+        east.txt: add (100, 0)
+
+      Shared stretches
+        west.txt and east.txt: 2 points from (100, 0) to (100, 100)
+
+      2 changes, 1 shared stretch, 0 places to review.
+      Nothing was saved. Add --write to change 1 file.
+
+      """
+
+    expect run_pair(square, "103 0 verified, 200 0, 200 100, 102 100")
+      == CommandResult { stdout: expected }
+  })
+}
+
+test "a verified corner beyond the tolerance is listed as a gap" with scenarios {
+  with_tool(() => {
+    expected = """
+      Changes
+        east.txt: move (103, 0) to (100, 0)
+        east.txt: move (102, 100) to (100, 100)
+
+      For review
+        gap: east.txt (106, 50) is 6.00 from the border of west.txt
+
+      2 changes, 0 shared stretches, 1 place to review.
+      Nothing was saved. Add --write to change 1 file.
+
+      """
+
+    expect run_pair(square, "103 0, 200 0, 200 100, 102 100, 106 50 verified")
       == CommandResult { exit_code: 1, stdout: expected }
   })
 }

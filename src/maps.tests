@@ -107,6 +107,10 @@ fn Place.distance_to_edge(self, a: Point, b: Point) -> F64 {
 
 fn distance_to_edge(at: Point, a: Point, b: Point) -> F64 { place_of(at).distance_to_edge(a, b) }
 
+fn is_verified_in(outlines: [Outline], at: Point) -> Bool {
+  outlines.any(outline => outline.corners.has(Corner { at, is_verified: true }))
+}
+
 fn expect_sound_outlines(outlines: [Outline], tolerance: Int, stitched: Stitched) {
   for index, outline in outlines {
     border = stitched.atlas.borders[index]
@@ -118,8 +122,10 @@ fn expect_sound_outlines(outlines: [Outline], tolerance: Int, stitched: Stitched
       expect (side.start.x - from.x).pow(2) + (side.start.y - from.y).pow(2) <= tolerance.pow(2)
       if is_best or outline.corners[at].is_verified { expect side.start == from }
 
-      leeway = if is_best { 1 } else { tolerance }
-      expect side.added.all(added => distance_to_edge(added, from, to) <= F64(leeway) + 1e-9)
+      for added in side.added {
+        leeway = if is_best and not is_verified_in(outlines, added) { 1 } else { tolerance }
+        expect distance_to_edge(added, from, to) <= F64(leeway) + 1e-9
+      }
     }
 
     expect is_plainly_simple(border.points())
@@ -141,7 +147,8 @@ fn is_held_by_better(outlines: [Outline], rings: [List<Point>], index: Int, at: 
 }
 
 // A corner only moves to meet a better outline. An edge that no better outline has pulled on stays
-// less than one unit from where it was drawn, however many worse ones have landed on it.
+// less than one unit from where it was drawn, however many worse ones have landed on it, except at
+// a verified corner.
 fn expect_trust_kept(outlines: [Outline], stitched: Stitched) {
   rings = stitched.atlas.borders.map(border => border.points())
   for index, outline in outlines {
@@ -152,7 +159,9 @@ fn expect_trust_kept(outlines: [Outline], stitched: Stitched) {
 
       is_pulled = side.added.any(added => is_held_by_better(outlines, rings, index, added))
       if side.start == from and end == to and not is_pulled {
-        expect side.added.all(added => distance_to_edge(added, from, to) < 1.0)
+        expect side.added.all(
+          added => distance_to_edge(added, from, to) < 1.0 or is_verified_in(outlines, added)
+        )
       }
     }
   }

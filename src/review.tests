@@ -36,9 +36,10 @@ test "a sliver that opens from a shared point is listed even beyond the reach" {
   expect reviewed("100 0, 200 0, 200 100, 100 100, 140 50").widths() == [40.0]
 }
 
-test "a verified corner that leaves a sliver is listed" {
-  expect reviewed("103 0, 200 50, 103 100, 103 50 !").refusals()
-    == [(point(103, 50), Refused { border: 1, why: :verified })]
+test "a verified corner that's only near an edge because a snap has moved that is listed" {
+  (best, last) = (drawn(3, "104 100, 200 200, 104 200"), drawn(1, "106 80 !, 200 0, 200 80"))
+  expect review(stitch.stitch([best, drawn(2, square), last], 5), 25).refusals()
+    == [(point(106, 80), Refused { border: 2, why: :verified })]
 }
 
 test "a snap that would flatten an outline is listed" {

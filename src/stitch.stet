@@ -6,6 +6,7 @@ import ./geometry { Distance, Point, Segment }
 import ./landing { landing_points }
 import ./outline { Outline, follows_edges, keeps_corners, keeps_shape }
 import ./rings { is_simple }
+import ./verified
 
 // For each edge that was made by landing a corner on a longer one, the edge that it began as.
 type Courses = Map<Segment, Segment>
@@ -127,7 +128,7 @@ fn Stitched.try_close(edit self, found: Contact, pass: Pass) -> Bool {
   Contact { border, corner, neighbor, .. } = found
   if not @atlas.borders[border].has(corner) { return false }
 
-  nearest = find_contact(@atlas, border, corner, neighbor) else return false
+  nearest = find_contact(@atlas, border, corner, neighbor, @atlas.tolerance, []) else return false
   contact = if pass is :last_resort { nearest } else { nearest.preferring_seam(@atlas) }
   is_landing = @atlas.standing_of(corner) < @atlas.standing_of_edge(contact.edge)
   for join in @joins_for(contact) {
@@ -181,6 +182,9 @@ pub fn stitch(outlines: [Outline], tolerance: Distance) -> Stitched {
     has_moved = stitched.try_close_all(contacts, :moves)
     has_inserted = stitched.try_close_all(contacts, :insertions)
     if has_moved or has_inserted { continue }
-    if not stitched.try_close_all(contacts, :last_resort) { return stitched }
+    if not stitched.try_close_all(contacts, :last_resort) { break }
   }
+
+  verified.take_in(edit stitched.atlas, neighbors)
+  stitched
 }

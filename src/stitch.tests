@@ -33,9 +33,37 @@ test "a corner that's already on an edge is inserted there, even if it's verifie
   expect atlas.borders[0].points() == ring("0 0, 100 0, 100 20, 100 80, 100 100, 0 100")
 }
 
-test "a verified corner stays, and the better outline doesn't come to it" {
-  expect stitched([drawn(2, square), drawn(1, "103 0, 200 50, 103 100, 103 50 !")])
-    == [square, "100 0, 200 50, 100 100, 103 50"]
+test "a verified corner stays, and the better outline takes it in from either side" {
+  x = each(95, 97, 103, 105)
+  expect stitched([drawn(2, square), drawn(1, "103 0, 200 50, 103 100, {x} 50 !")])
+    == ["0 0, 100 0, {x} 50, 100 100, 0 100", "100 0, 200 50, 100 100, {x} 50"]
+}
+
+test "verified corners are measured from the edge as it was drawn, however it's been bent" {
+  seam = "105 20, 95 22, 105 24, 95 60, 105 62"
+  east = drawn(1, "100 0, {seam.replace(",", " !,")} !, 100 100, 200 50")
+  expect stitched([drawn(2, square), east])[0] == "0 0, 100 0, {seam}, 100 100, 0 100"
+}
+
+test "a verified corner is taken in even if a snap has moved the edge away, but not toward it" {
+  (away, toward) = (drawn(3, "96 100, 50 200, 0 200"), drawn(3, "104 100, 200 200, 104 200"))
+  expect stitched([away, drawn(2, "0 0, 100 0, 100 100"), drawn(1, "104 80 !, 200 0, 200 80")])[1]
+    == "0 0, 100 0, 104 80, 96 100"
+  expect stitched([toward, drawn(2, "0 0, 100 0, 100 100"), drawn(1, "106 80 !, 200 0, 200 80")])[1]
+    == "0 0, 100 0, 104 100"
+}
+
+test "a verified corner isn't taken in if taking in another closes the seam without it" {
+  east = drawn(1, "103 2 !, 200 0, 200 100, 102 100, 103 50 !")
+  expect stitched([drawn(2, square), east])
+    == ["0 0, 100 0, 103 50, 100 100, 0 100", "103 2, 200 0, 200 100, 100 100, 103 50, 100 0"]
+}
+
+test "a corner doesn't move to a worse outline's verified one after the best has taken that in" {
+  (middle, worst) = ("107 53, 200 100, 150 100", "104 50 !, 150 0, 200 0")
+  result = stitched([drawn(3, square), drawn(2, middle), drawn(1, worst)])
+  expect result[0] == "0 0, 100 0, 104 50, 100 100, 0 100"
+  expect result[1].starts_with("107 53, ")
 }
 
 test "at equal trust a verified corner wins, and otherwise the earlier outline does" {

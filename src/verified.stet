@@ -1,0 +1,101 @@
+// The one exception to "the less trusted outline gives way". A verified corner can't move, so if
+// snapping leaves it short of a better outline, that one takes it in as an added point.
+import ./atlas { Atlas, Join }
+import ./contacts { Contact, find_contact }
+import ./geometry { Distance, Point, Segment, max_distance }
+
+// The tolerance counts from an edge as it was drawn, and edits may have taken it as far again.
+fn reach_of(atlas: Atlas) -> Distance { min(2 * atlas.tolerance, max_distance) }
+
+fn is_verified_by_worse(atlas: Atlas, corner: Point, better: Size) -> Bool {
+  atlas.owners_of(corner).any(owner => {
+    atlas.borders[owner].outline.trust < atlas.borders[better].outline.trust
+      and atlas.borders[owner].is_verified(corner)
+  })
+}
+
+// Returns the neighbor's edges that could take in the contact's corner, best first. The best leaves
+// no piece open, since its ends are the points that the corner's own edges lead to.
+fn edges_to_bend(atlas: Atlas, contact: Contact) -> List<Segment> {
+  Contact { corner, neighbor, .. } = contact
+  if not is_verified_by_worse(atlas, corner, neighbor) { return [] }
+
+  better = atlas.borders[neighbor]
+  contact.alternatives(atlas, reach_of(atlas))
+    .filter(each => better.drawn_edge(each.edge).is_within(atlas.tolerance, corner))
+    .sorted_by(each => {
+      pieces = [Segment { ..each.edge, to: corner }, Segment { ..each.edge, from: corner }]
+      (pieces.count(piece => atlas.is_open(piece)), not each.is_across_seam(atlas), each.distance())
+    })
+    .map(each => each.edge)
+}
+
+fn find_gap(
+  atlas: Atlas,
+  neighbors: [List<Size>],
+  border: Size,
+  corner: Point,
+  neighbor: Size,
+) -> Contact? {
+  if not is_verified_by_worse(atlas, corner, neighbor) { return none }
+
+  find_contact(atlas, border, corner, neighbor, reach_of(atlas), neighbors[border])
+}
+
+// Returns the gaps that are left between verified corners and better outlines near them.
+fn find_gaps(atlas: Atlas, neighbors: [List<Size>]) -> List<Contact> {
+  corners =
+    atlas.borders.flat_map(border => border.outline.corners.filter(each => each.is_verified))
+  var gaps = List<Contact>()
+  for corner in Set.of(corners.map(each => each.at)) {
+    for border in atlas.owners_of(corner) {
+      for neighbor in neighbors[border] {
+        if find_gap(atlas, neighbors, border, corner, neighbor) is some(gap) { gaps.push(gap) }
+      }
+    }
+  }
+
+  gaps
+}
+
+// The two have the same drawn outlines, and each corner is in the same place in both.
+pub spec fn has_same_corners(after: Atlas, before: Atlas) -> Bool {
+  after.is_like(before) and every index, border in after.borders {
+    every corner, side in border.sides { side.start == before.borders[index].sides[corner].start }
+  }
+}
+
+fn try_insert(edit atlas: Atlas, point: Point, edge: Segment, may_stack: Bool) -> Bool {
+  claim has_same_corners(atlas, old atlas)
+
+  join = Join { point, moved: none, split: edge }
+  (may_stack or not atlas.would_stack(join)) and atlas.try_join(join)
+}
+
+// Returns true if it made a join.
+fn try_take_in_all(edit atlas: Atlas, neighbors: [List<Size>], may_stack: Bool) -> Bool {
+  claim has_same_corners(atlas, old atlas)
+
+  var has_joined = false
+  for found in find_gaps(atlas, neighbors) {
+    // Taking in another corner may have closed the seam without this one, so this looks again.
+    gap = find_gap(atlas, neighbors, found.border, found.corner, found.neighbor) else continue
+    for edge in edges_to_bend(atlas, gap) {
+      if try_insert(edit atlas, gap.corner, edge, may_stack) {
+        has_joined = true
+        break
+      }
+    }
+  }
+
+  has_joined
+}
+
+// This comes after all snapping, and only adds points. So no corner snaps to a bent edge, or to a
+// worse outline's corner that a better one has taken in. Stacking districts is the last resort.
+pub fn take_in(edit atlas: Atlas, neighbors: [List<Size>]) {
+  claim has_same_corners(atlas, old atlas)
+
+  while try_take_in_all(edit atlas, neighbors, may_stack: false)
+    or try_take_in_all(edit atlas, neighbors, may_stack: true) {}
+}
