@@ -59,6 +59,18 @@ test "a verified corner isn't taken in if taking in another closes the seam with
     == ["0 0, 100 0, 103 50, 100 100, 0 100", "103 2, 200 0, 200 100, 100 100, 103 50, 100 0"]
 }
 
+test "a verified corner and a better one diagonally across from it each get the other's point" {
+  expect stitched([drawn(2, square), drawn(1, "103 102 !, 200 150, 150 200")])
+    == ["0 0, 100 0, 103 102, 100 100, 0 100", "103 102, 200 150, 150 200, 100 100"]
+}
+
+test "a better corner between two verified ones is shared too" {
+  west = drawn(2, "0 0, 100 0, 100 4, 99 8, 100 11, 100 100, 0 100")
+  east = drawn(1, "100 0, 103 7 !, 102 11 !, 100 100, 200 50")
+  seam = "100 0, 100 4, 103 7, 99 8, 102 11, 100 11, 100 100"
+  expect stitched([west, east]) == ["0 0, {seam}, 0 100", "{seam}, 200 50"]
+}
+
 test "a corner doesn't move to a worse outline's verified one after the best has taken that in" {
   (middle, worst) = ("107 53, 200 100, 150 100", "104 50 !, 150 0, 200 0")
   result = stitched([drawn(3, square), drawn(2, middle), drawn(1, worst)])

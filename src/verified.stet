@@ -72,8 +72,13 @@ fn try_insert(edit atlas: Atlas, point: Point, edge: Segment, may_stack: Bool) -
   (may_stack or not atlas.would_stack(join)) and atlas.try_join(join)
 }
 
-// Returns true if it made a join.
-fn try_take_in_all(edit atlas: Atlas, neighbors: [List<Size>], may_stack: Bool) -> Bool {
+// Returns true if it made a join. Each gap that it closes is added to `closed`.
+fn try_take_in_all(
+  edit atlas: Atlas,
+  neighbors: [List<Size>],
+  edit closed: List<Contact>,
+  may_stack: Bool,
+) -> Bool {
   claim has_same_corners(atlas, old atlas)
 
   var has_joined = false
@@ -82,8 +87,31 @@ fn try_take_in_all(edit atlas: Atlas, neighbors: [List<Size>], may_stack: Bool) 
     gap = find_gap(atlas, neighbors, found.border, found.corner, found.neighbor) else continue
     for edge in edges_to_bend(atlas, gap) {
       if try_insert(edit atlas, gap.corner, edge, may_stack) {
+        closed.push(gap)
         has_joined = true
         break
+      }
+    }
+  }
+
+  has_joined
+}
+
+// A better corner next to one that was taken in can't move to it, so the worse outline gets it too
+// if it's close by. Returns true if it made a join.
+fn try_give_back_all(edit atlas: Atlas, closed: [Contact]) -> Bool {
+  claim has_same_corners(atlas, old atlas)
+
+  var has_joined = false
+  for Contact { border, corner, neighbor, .. } in closed {
+    [arriving, leaving] = atlas.borders[border].edges_at(corner)
+    for bent in atlas.open_edges_at(neighbor, corner) {
+      (point, edge) = (bent.other_end(corner), if bent.to == corner { leaving } else { arriving })
+      if atlas.is_open(edge)
+          and edge.is_within(atlas.tolerance, point)
+          and atlas.standing_of(point) > atlas.standing_of_edge(edge)
+          and try_insert(edit atlas, point, edge, may_stack: false) {
+        has_joined = true
       }
     }
   }
@@ -96,6 +124,11 @@ fn try_take_in_all(edit atlas: Atlas, neighbors: [List<Size>], may_stack: Bool) 
 pub fn take_in(edit atlas: Atlas, neighbors: [List<Size>]) {
   claim has_same_corners(atlas, old atlas)
 
-  while try_take_in_all(edit atlas, neighbors, may_stack: false)
-    or try_take_in_all(edit atlas, neighbors, may_stack: true) {}
+  var closed = List<Contact>()
+  loop {
+    has_joined = try_take_in_all(edit atlas, neighbors, edit closed, may_stack: false)
+      or try_give_back_all(edit atlas, closed)
+      or try_take_in_all(edit atlas, neighbors, edit closed, may_stack: true)
+    if not has_joined { return }
+  }
 }
