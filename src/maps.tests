@@ -564,3 +564,11 @@ test "a sound map with no bay in its rim has nothing to review at any reach" (se
   stitched = stitch.stitch(tiles(edit rng, point(0, 0), point(200, 200), 4), 0)
   expect review.review(stitched, rng.below(400)).finding_count() == 0
 }
+
+test "three districts close up at a junction, wherever a verified corner is near it" {
+  west = drawn(4, "0 -50, 100 -50, 100 150, 0 150")
+  upper = drawn(2, "101 50, 200 50, 200 100, 100 100")
+  lower = drawn(each(1..=3), "{each(97..=103)} {each(47..=53)} !, 100 0, 200 0, 200 50")
+  (_, findings) = stitch_and_check([west, upper, lower], 5)
+  expect findings.finding_count() == 0
+}

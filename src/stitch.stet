@@ -132,7 +132,12 @@ fn Stitched.try_close(edit self, found: Contact, pass: Pass) -> Bool {
   contact = if pass is :last_resort { nearest } else { nearest.preferring_seam(@atlas) }
   is_landing = @atlas.standing_of(corner) < @atlas.standing_of_edge(contact.edge)
   for join in @joins_for(contact) {
-    if pass is :moves and join.moved is none and not is_landing { return false }
+    is_insertion = join.moved is none and not is_landing
+    if pass is :moves and is_insertion { return false }
+    if pass is :insertions and is_insertion and verified.would_shut_in(@atlas, contact) {
+      return false
+    }
+
     if pass is not :last_resort and @atlas.would_stack(join) { return false }
     if not @atlas.try_join(join) { continue }
 

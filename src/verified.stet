@@ -14,6 +14,17 @@ fn is_verified_by_worse(atlas: Atlas, corner: Point, better: Size) -> Bool {
   })
 }
 
+// Whether inserting the contact's corner would stitch up the edge that has to take in a verified
+// corner beside it, which is inside the contact's own district. At a junction, another district can
+// insert the point on that corner's other side instead.
+pub fn would_shut_in(atlas: Atlas, contact: Contact) -> Bool {
+  end = contact.edge.nearer_end(contact.corner)
+  end.is_within(atlas.tolerance, contact.corner)
+    and atlas.owners_of(contact.corner).size > 1
+    and is_verified_by_worse(atlas, end, contact.border)
+    and atlas.borders[contact.border].surrounds(end)
+}
+
 // Returns the neighbor's edges that could take in the contact's corner, best first. The best leaves
 // no piece open, since its ends are the points that the corner's own edges lead to.
 fn edges_to_bend(atlas: Atlas, contact: Contact) -> List<Segment> {
