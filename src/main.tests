@@ -410,3 +410,15 @@ test "a verified corner beyond the tolerance is listed as a gap" with scenarios 
       == CommandResult { exit_code: 1, stdout: expected }
   })
 }
+
+test "a verified corner is refused if the better outline would cross itself" with scenarios {
+  with_tool(() => {
+    // A notch in the far side comes almost to the edge that would bend.
+    notched = "0 0, 100 0, 100 100, 0 100, 0 30, 99 20, 0 10"
+    result = run_pair(notched, "97 50 verified, 200 0, 200 100")
+    expect result.exit_code == 1
+      and result.stdout.starts_with(
+        "For review\n  refused: east.txt (97, 50) is 3.00 from the border of west.txt, but in west.txt the outline would cross or touch itself\n"
+      )
+  })
+}

@@ -304,8 +304,17 @@ fn gap_across(edges: [List<(Point, Point)>], at: Point, nearest: [(Point, Point)
   nearest.first().map(((a, b)) => distance_to_edge(at, a, b))
 }
 
-// Every corner that faces a neighbor within the reach is listed: by itself if it's within the
-// tolerance, and otherwise, if the ground between them is open, as part of a gap between those two
+// Whether a point is a verified corner of an outline that's worse than the neighbor, and is within
+// the tolerance of the neighbor as that was drawn.
+fn is_due_to(stitched: Stitched, at: Point, neighbor: Int, tolerance: Int) -> Bool {
+  outlines = stitched.atlas.borders.map(border => border.outline)
+  is_verified_in(outlines.filter(each => each.trust < outlines[neighbor].trust), at)
+    and edges_of(outlines[neighbor].corners.map(corner => corner.at))
+      .any(((a, b)) => distance_to_edge(at, a, b) <= F64(tolerance) + 1e-9)
+}
+
+// Every corner that faces a neighbor within the reach is listed: by itself if it should have been
+// joined, and otherwise, if the ground between them is open, as part of a gap between those two
 // that's at least as wide. No gap is measured or counted across a district.
 fn expect_gaps_listed(tolerance: Int, reach: Int, stitched: Stitched, findings: Review) {
   rings = stitched.atlas.borders.map(border => border.points())
@@ -331,12 +340,13 @@ fn expect_gaps_listed(tolerance: Int, reach: Int, stitched: Stitched, findings: 
           }
 
           width = gap_across(edges, at, nearest) else continue
+          is_refused = findings.unclosed
+            .map(each => each.contact)
+            .any(each => each.border == border and each.corner == at and each.neighbor == neighbor)
           if width <= F64(tolerance) + 1e-9 {
-            expect findings.unclosed
-              .map(each => each.contact)
-              .any(
-                each => each.border == border and each.corner == at and each.neighbor == neighbor
-              )
+            expect is_refused
+          } else if is_refused {
+            expect is_due_to(stitched, at, neighbor, tolerance)
           } else if is_real {
             widths.push(width)
           }

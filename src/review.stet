@@ -7,6 +7,7 @@ import ./contacts { Contact, find_contacts, find_neighbors, finds_neighbors }
 import ./geometry { Distance, Point, Segment, comes_within }
 import ./holes { Hole, find_holes }
 import ./stitch { Stitched }
+import ./verified
 
 // A run of points that two borders both pass through, one after the other.
 pub data Stretch { border: Size, neighbor: Size, points: List<Point> }
@@ -197,8 +198,16 @@ fn find_forks(atlas: Atlas) -> List<Contact> {
   forks
 }
 
-// Returns the contacts within reach and the forks, with at most one for a corner and a neighbor.
-// There's none where they touch, since the nearest open edge may be a different one, far away.
+// A verified corner that was drawn within the tolerance should be taken in, wherever the edge is
+// now.
+fn should_close(atlas: Atlas, contact: Contact) -> Bool {
+  contact.edge.is_within(atlas.tolerance, contact.corner)
+    or not verified.joins_for(atlas, contact).is_empty()
+}
+
+// Returns the contacts within reach, the verified corners that weren't taken in, and the forks,
+// with at most one for a corner and a neighbor. There's none where they touch, since the nearest
+// open edge may be a different one, far away.
 fn find_misses(
   atlas: Atlas,
   neighbors: [List<Size>],
@@ -206,7 +215,9 @@ fn find_misses(
   touches: [Contact],
 ) -> List<Contact> {
   var seen = Set.of(touches.map(touch => (touch.border, touch.corner, touch.neighbor)))
-  misses = find_contacts(atlas, neighbors, reach) + find_forks(atlas)
+  misses = find_contacts(atlas, neighbors, reach)
+    + verified.find_gaps(atlas, neighbors).filter(gap => should_close(atlas, gap))
+    + find_forks(atlas)
   misses.filter(miss => seen.add((miss.border, miss.corner, miss.neighbor)))
 }
 
@@ -301,7 +312,8 @@ fn find_overlaps(atlas: Atlas, neighbors: [List<Size>]) -> List<Overlap> {
 }
 
 fn find_refusal(stitched: Stitched, contact: Contact) -> Refused? {
-  stitched.joins_for(contact).filter_map(join => stitched.atlas.refusal(join)).first()
+  joins = verified.joins_for(stitched.atlas, contact) + stitched.joins_for(contact)
+  joins.filter_map(join => stitched.atlas.refusal(join)).first()
 }
 
 // `reach` is how far from each corner to look for a gap.
@@ -327,8 +339,8 @@ pub fn review(stitched: Stitched, reach: Distance) -> Review {
   neighbors = find_neighbors(atlas, reach)
   touches = find_touches(atlas, neighbors)
   misses = find_misses(atlas, neighbors, reach, touches)
-  narrow = touches + misses.filter(miss => miss.edge.is_within(atlas.tolerance, miss.corner))
-  wide = misses.filter(miss => not miss.edge.is_within(atlas.tolerance, miss.corner))
+  narrow = touches + misses.filter(miss => should_close(atlas, miss))
+  wide = misses.filter(miss => not should_close(atlas, miss))
   unclosed = narrow.map(contact => Unclosed { contact, refused: find_refusal(stitched, contact) })
 
   along_gaps = without_echoes(atlas, wide)

@@ -42,6 +42,14 @@ test "a verified corner that's only near an edge because a snap has moved that i
     == [(point(106, 80), Refused { border: 2, why: :verified })]
 }
 
+test "a verified corner that's refused is listed at any reach, even if the edge has moved away" {
+  // The best outline pulls the edge 7 from the corner, and a spur is in the way of bending it back.
+  (best, last) = (drawn(3, "96 100, 50 200, 0 200"), drawn(1, "104 80 !, 200 60, 200 80"))
+  spurred = drawn(2, "0 -50, 150 -50, 101 40, 110 0, 100 0, 100 100")
+  expect review(stitch.stitch([best, spurred, last], 5), each(5, 25)).refusals()
+    == [(point(104, 80), Refused { border: 1, why: :crosses_itself })]
+}
+
 test "a snap that would flatten an outline is listed" {
   expect reviewed("102 10, 103 90, 101 50").refusals()
     == [(point(103, 90), Refused { border: 1, why: :collapses })]

@@ -25,9 +25,11 @@ pub fn would_shut_in(atlas: Atlas, contact: Contact) -> Bool {
     and atlas.borders[contact.border].surrounds(end)
 }
 
-// Returns the neighbor's edges that could take in the contact's corner, best first. The best leaves
-// no piece open, since its ends are the points that the corner's own edges lead to.
-fn edges_to_bend(atlas: Atlas, contact: Contact) -> List<Segment> {
+// Returns the ways for the neighbor to take in the contact's corner, best first. The best leaves no
+// piece of its edge open, since it's between the points that the corner's own edges lead to.
+pub fn joins_for(atlas: Atlas, contact: Contact) -> List<Join> {
+  claim every join in result { join.moved is none }
+
   Contact { corner, neighbor, .. } = contact
   if not is_verified_by_worse(atlas, corner, neighbor) { return [] }
 
@@ -38,7 +40,7 @@ fn edges_to_bend(atlas: Atlas, contact: Contact) -> List<Segment> {
       pieces = [Segment { ..each.edge, to: corner }, Segment { ..each.edge, from: corner }]
       (pieces.count(piece => atlas.is_open(piece)), not each.is_across_seam(atlas), each.distance())
     })
-    .map(each => each.edge)
+    .map(each => Join { point: corner, moved: none, split: each.edge })
 }
 
 fn find_gap(
@@ -54,7 +56,7 @@ fn find_gap(
 }
 
 // Returns the gaps that are left between verified corners and better outlines near them.
-fn find_gaps(atlas: Atlas, neighbors: [List<Size>]) -> List<Contact> {
+pub fn find_gaps(atlas: Atlas, neighbors: [List<Size>]) -> List<Contact> {
   corners =
     atlas.borders.flat_map(border => border.outline.corners.filter(each => each.is_verified))
   var gaps = List<Contact>()
@@ -76,10 +78,10 @@ pub spec fn has_same_corners(after: Atlas, before: Atlas) -> Bool {
   }
 }
 
-fn try_insert(edit atlas: Atlas, point: Point, edge: Segment, may_stack: Bool) -> Bool {
+fn try_insert(edit atlas: Atlas, join: Join, may_stack: Bool) -> Bool {
+  proved require join.moved is none
   claim has_same_corners(atlas, old atlas)
 
-  join = Join { point, moved: none, split: edge }
   (may_stack or not atlas.would_stack(join)) and atlas.try_join(join)
 }
 
@@ -96,8 +98,8 @@ fn try_take_in_all(
   for found in find_gaps(atlas, neighbors) {
     // Taking in another corner may have closed the seam without this one, so this looks again.
     gap = find_gap(atlas, neighbors, found.border, found.corner, found.neighbor) else continue
-    for edge in edges_to_bend(atlas, gap) {
-      if try_insert(edit atlas, gap.corner, edge, may_stack) {
+    for join in joins_for(atlas, gap) {
+      if try_insert(edit atlas, join, may_stack) {
         closed.push(gap)
         has_joined = true
         break
@@ -121,7 +123,7 @@ fn try_give_back_all(edit atlas: Atlas, closed: [Contact]) -> Bool {
       if atlas.is_open(edge)
           and edge.is_within(atlas.tolerance, point)
           and atlas.standing_of(point) > atlas.standing_of_edge(edge)
-          and try_insert(edit atlas, point, edge, may_stack: false) {
+          and try_insert(edit atlas, Join { point, moved: none, split: edge }, may_stack: false) {
         has_joined = true
       }
     }
