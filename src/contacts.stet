@@ -166,3 +166,20 @@ pub fn find_contacts(atlas: Atlas, neighbors: [List<Size>], reach: Distance) -> 
 
   contacts
 }
+
+// Where two borders leave a shared point at a narrow angle, there's a sliver between them, however
+// wide it grows. It's measured at the end of the shorter edge.
+pub fn forks_at(atlas: Atlas, border: Size, neighbor: Size, point: Point) -> List<Contact> {
+  var forks = List<Contact>()
+  for own in atlas.open_edges_at(border, point) {
+    for edge in atlas.open_edges_at(neighbor, point) {
+      (corner, end) = (own.other_end(point), edge.other_end(point))
+      is_shorter = point.squared_distance(corner) <= point.squared_distance(end)
+      if corner != end and is_shorter and point.toward(corner).runs_with(point.toward(end)) {
+        forks.push(Contact { border, corner, neighbor, edge })
+      }
+    }
+  }
+
+  forks
+}

@@ -371,6 +371,36 @@ fn expect_gaps_listed(tolerance: Int, reach: Int, stitched: Stitched, findings: 
   }
 }
 
+// A verified corner is only left for review beside a better outline's own open edge if that was
+// drawn too far away, or if the outline wouldn't stay sound with the corner in it.
+fn expect_verified_corners_taken_in(
+  outlines: [Outline],
+  tolerance: Int,
+  stitched: Stitched,
+  findings: Review,
+) {
+  borders = stitched.atlas.borders
+  edges = borders.flat_map(border => counterclockwise_edges(border.points()))
+  listed = findings.unclosed.map(each => each.contact) + findings.wide_gaps.map(gap => gap.widest)
+  for Contact { corner, neighbor, edge, .. } in listed {
+    worse = outlines.filter(each => each.trust < outlines[neighbor].trust)
+    owners = edges.count(((a, b)) => [a, b].sorted() == [edge.from, edge.to].sorted())
+    if not is_verified_in(worse, corner) or owners > 1 { continue }
+
+    ring = borders[neighbor].points()
+    at = edges_of(ring).find_where(((a, b)) => [a, b].sorted() == [edge.from, edge.to].sorted())
+      else panic("it's the neighbor's edge")
+    drawn = edges_of(outlines[neighbor].corners.map(each => each.at))
+    side = borders[neighbor].sides.find_where(
+      each => each.start == ring[at] or each.added.has(ring[at])
+    ) else panic("each point is on a side")
+    bent = ring[..at + 1] + [corner] + ring[at + 1..]
+    expect distance_to_edge(corner, drawn[side].0, drawn[side].1) > F64(tolerance)
+      or not is_plainly_simple(bent)
+      or signed_area(bent).sign() != signed_area(ring).sign()
+  }
+}
+
 // The ranges of y that a ring covers on an upright line, which passes through none of its points.
 fn covered_at(points: [Point], x: F64) -> List<(F64, F64)> {
   heights = edges_of(points)
@@ -418,6 +448,7 @@ fn stitch_and_check(outlines: [Outline], tolerance: Int) -> (Stitched, Review) {
   expect_matching_seams(stitched, findings)
   expect_unmatched_points_listed(stitched, findings)
   expect_gaps_listed(tolerance, 5 * tolerance, stitched, findings)
+  expect_verified_corners_taken_in(outlines, tolerance, stitched, findings)
   expect_overlaps_listed(stitched, findings)
   (stitched, findings)
 }
@@ -480,6 +511,50 @@ test "a map whose errors are only just within the tolerance closes up too" {
     (_, findings) = stitch_and_check(patchwork(edit rng, error: 2, extra_points: 12), 6)
     expect findings.finding_count() == 0
   }
+}
+
+// Marks each corner as verified by chance.
+fn verify_some(edit outlines: [Outline], edit rng: random.Rng, chance: F64) {
+  for edit outline in outlines {
+    for edit corner in outline.corners { corner.is_verified = rng.chance(chance) }
+  }
+}
+
+test "the rules hold for a map with many verified corners" {
+  for seed in 0..20 {
+    var rng = random.new(seed), outlines = patchwork(edit rng, error: 2, extra_points: 12)
+    verify_some(edit outlines, edit rng, 0.3)
+    _ = stitch_and_check(outlines, 6)
+  }
+}
+
+test "a map closes up if its verified corners are clear of the junctions" {
+  for seed in 0..40 {
+    var rng = random.new(seed), outlines = patchwork(edit rng, error: 2, extra_points: 8)
+    verify_some(edit outlines, edit rng, 0.2)
+    for edit outline in outlines {
+      for edit corner in outline.corners {
+        if [corner.at.x, corner.at.y].all(n => (n + 25) % 400 <= 50) { corner.is_verified = false }
+      }
+    }
+
+    (_, findings) = stitch_and_check(outlines, 9)
+    expect findings.finding_count() == 0
+  }
+}
+
+test "a seam takes in each verified corner, and its other corners lie on the better edge as drawn" (
+  seed: u64,
+) {
+  var rng = random.new(seed)
+  corners = some_heights(edit rng, 40)
+    .map(y => Corner { at: point(rng.between(-5, 5), 10 * y), is_verified: rng.chance(0.5) })
+
+  east = Outline { trust: 1, corners: corners + drawn(1, "500 500, 500 -100").corners }
+  (stitched, findings) = stitch_and_check([drawn(2, "0 -100, 0 500, -500 0"), east], 5)
+  seam = corners.map(corner => if corner.is_verified { corner.at } else { point(0, corner.at.y) })
+  expect findings.stretches.map(each => each.points) == [seam]
+  expect findings.finding_count() == 0
 }
 
 // A straight border, and a less trusted one that has a corner every 100 units, each this far away.

@@ -3,7 +3,7 @@ import graph { UnionFind }
 import ./atlas { Atlas, Refused, has_edge }
 import ./border { Border, points_are_in_bounds }
 import ./bounds { Bounds }
-import ./contacts { Contact, find_contacts, find_neighbors, finds_neighbors }
+import ./contacts { Contact, find_contacts, find_neighbors, finds_neighbors, forks_at }
 import ./geometry { Distance, Point, Segment, comes_within }
 import ./holes { Hole, find_holes }
 import ./stitch { Stitched }
@@ -79,23 +79,6 @@ fn find_stretches(atlas: Atlas) -> List<Stretch> {
   }
 
   stretches
-}
-
-// Where two borders leave a shared point at a narrow angle, there's a sliver between them, however
-// wide it grows. It's measured at the end of the shorter edge.
-fn forks_at(atlas: Atlas, border: Size, neighbor: Size, point: Point) -> List<Contact> {
-  var forks = List<Contact>()
-  for own in atlas.open_edges_at(border, point) {
-    for edge in atlas.open_edges_at(neighbor, point) {
-      (corner, end) = (own.other_end(point), edge.other_end(point))
-      is_shorter = point.squared_distance(corner) <= point.squared_distance(end)
-      if corner != end and is_shorter and point.toward(corner).runs_with(point.toward(end)) {
-        forks.push(Contact { border, corner, neighbor, edge })
-      }
-    }
-  }
-
-  forks
 }
 
 // A corner that's right on an edge should be a point of it. That's so even if the edge isn't open,

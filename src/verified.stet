@@ -1,7 +1,7 @@
 // The one exception to "the less trusted outline gives way". A verified corner can't move, so if
 // snapping leaves it short of a better outline, that one takes it in as an added point.
 import ./atlas { Atlas, Join }
-import ./contacts { Contact, find_contact }
+import ./contacts { Contact, find_contact, forks_at }
 import ./geometry { Distance, Point, Segment, max_distance }
 
 // The tolerance counts from an edge as it was drawn, and edits may have taken it as far again.
@@ -43,6 +43,7 @@ pub fn joins_for(atlas: Atlas, contact: Contact) -> List<Join> {
     .map(each => Join { point: corner, moved: none, split: each.edge })
 }
 
+// Returns the gap that a verified corner would be listed for, if the neighbor is a better outline.
 fn find_gap(
   atlas: Atlas,
   neighbors: [List<Size>],
@@ -50,9 +51,16 @@ fn find_gap(
   corner: Point,
   neighbor: Size,
 ) -> Contact? {
-  if not is_verified_by_worse(atlas, corner, neighbor) { return none }
+  better = atlas.borders[neighbor]
+  if better.has(corner) or not is_verified_by_worse(atlas, corner, neighbor) { return none }
 
-  find_contact(atlas, border, corner, neighbor, reach_of(atlas), neighbors[border])
+  forks = atlas.borders[border].edges_at(corner)
+    .map(own => own.other_end(corner))
+    .filter(point => better.has(point))
+    .flat_map(point => forks_at(atlas, border, neighbor, point))
+  better.edge_through(corner).map(edge => Contact { border, corner, neighbor, edge })
+    else find_contact(atlas, border, corner, neighbor, reach_of(atlas), neighbors[border])
+    else forks.filter(fork => fork.corner == corner).first()
 }
 
 // Returns the gaps that are left between verified corners and better outlines near them.
