@@ -387,6 +387,9 @@ fn expect_verified_corners_taken_in(
     owners = edges.count(((a, b)) => [a, b].sorted() == [edge.from, edge.to].sorted())
     if not is_verified_in(worse, corner) or owners > 1 { continue }
 
+    // A piece this far off isn't the part of its edge that the corner was drawn beside.
+    if distance_to_edge(corner, edge.from, edge.to) > F64(2 * tolerance) { continue }
+
     ring = borders[neighbor].points()
     at = edges_of(ring).find_where(((a, b)) => [a, b].sorted() == [edge.from, edge.to].sorted())
       else panic("it's the neighbor's edge")
