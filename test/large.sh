@@ -18,7 +18,17 @@ awk 'BEGIN {
   }
 }'
 
+# A copy has one corner in twenty verified, apart from those that are near a junction.
+mkdir marked
+awk 'function is_mid_seam(n) { return (n + 20) % 3000 > 40 }
+  FNR == 1 { close(file); file = "marked/" FILENAME }
+  { print $0 (FNR % 20 == 0 && (is_mid_seam($1) || is_mid_seam($2)) ? " verified" : "") > file }
+' district*
+
 # A grid of 20 by 20 has 760 seams.
+"$PROGRAM" -t 8 marked/* > taken_in
+grep -q ' 760 shared stretches, 0 places to review' taken_in
+
 "$PROGRAM" -t 8 --write district* > first
 grep -q ' 760 shared stretches, 0 places to review' first
 test "$(cat district* | grep -c '^note: cell')" = 400
@@ -29,3 +39,16 @@ grep -q '^0 changes, 760 shared stretches, 0 places to review' second
 # The time that a wide review takes depends on the open borders, and not on the stitched ones.
 timeout 60 "$PROGRAM" -t 8 --review 10000 district* > wide || test $? = 1
 grep -q '^0 changes, 760 shared stretches' wide
+
+# Each corner along a long, wavy gap asks whether it's inside the other district.
+awk 'BEGIN {
+  print "trust: 2\n4000000 -9000\n0 -9000" > "south"
+  print "trust: 1\n4000000 9000\n0 9000" > "north"
+  for (at = 0; at < 200000; at++) {
+    print 20 * at, int(30 * sin(at / 20)) > "south"
+    print 20 * at + 7, int(30 * sin(at / 20)) + 14 > "north"
+  }
+}'
+
+timeout 60 "$PROGRAM" -t 5 south north > wavy || test $? = 1
+grep -q '^0 changes, 0 shared stretches, 1 place to review' wavy
