@@ -1,7 +1,11 @@
 # Notes
 
 ## Open questions
-None.
+- **May a better corner give way at a junction?** None moves to a worse outline's verified corner,
+  so a junction can have two fixed points. Where four districts meet, or two corners there are
+  verified, that often leaves an overlap of a few units, which is listed.
+- **Should a stitched edge take in a verified corner?** Only an open edge does. One that two other
+  districts share would have to bend in both, so the corner is left, and listed as an overlap.
 
 ## Rules that must always hold
 1. No corner moves farther than the tolerance, and none is lost.
@@ -12,7 +16,7 @@ None.
 6. The less trusted outline gives way. It never moves a better one's corner, and bends its edge by a
    unit or more only to take in a verified corner within the tolerance.
 7. A gap that's wider than the tolerance isn't closed, and is listed for review if it's within
-   the reach. It's never measured across a district.
+   the reach. Apart from the kinds named below, it's never measured across a district.
 
 ## Other rules
 - At equal trust, a verified corner wins, and otherwise the file whose name sorts first, as it's
@@ -21,13 +25,14 @@ None.
   a worse edge is inserted in that edge.
 - No corner is ever dropped. If a slanted seam runs out of grid points for its corners, those that
   are left over stay where they are, and are listed.
-- A slanted edge seldom passes through grid points, so it may bend by less than one unit to share one.
-- A verified corner that would be left for review is added to a better outline's edge, if it's within
-  the tolerance of that edge as it was drawn, on either side. If that would break another rule, it's
-  refused and listed. Where the seam closes without it, the edge isn't bent.
-- The better outline's corners never move to such a corner. If one is within the tolerance of it, both
-  stay, and each outline gets the other's point. The worse outline's other corners snap to the better
-  border as it was drawn.
+- A slanted edge seldom passes through grid points, so it may bend by less than one unit to share
+  one.
+- A verified corner that would be left for review is added to a better outline's edge, if it's
+  within the tolerance of that edge as it was drawn, on either side. If that would break another
+  rule, it's refused and listed. Where the seam closes without it, the edge isn't bent.
+- The better outline's corners never move to such a corner. If one is within the tolerance of it,
+  both stay, and each outline gets the other's point, even if they're only diagonally apart. The
+  worse outline's other corners snap to the better border as it was drawn.
 - Two outlines that both snap to a third meet there, even if they were drawn up to twice the
   tolerance from each other.
 - The tolerance holds for each run, from the files as they're read. No history is kept in or beside
@@ -45,8 +50,8 @@ None.
 - Nothing is saved if a file is invalid, already crosses itself, is a copy of another, has been
   edited during the run, is a pipe or a device, or needs a change and is read-only.
 - Saving follows a symbolic link. Another hard link to a saved file keeps the old text.
-- A wider gap is measured along the straight line from a corner to the nearest unstitched part of the
-  other border. The corner counts only if no length of that line lies inside a district, its own
+- A wider gap is measured along the straight line from a corner to the nearest unstitched part of
+  the other border. The corner counts only if no length of that line lies inside a district, its own
   included, or along a border, as they are after stitching. Touching one at a point is fine. If two
   lines are equally short, either will do.
 - That doesn't apply to a refusal, an overlap, a corner that lies inside the other district, or the

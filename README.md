@@ -27,6 +27,10 @@ Build it with `stet release -o out/stitch`, and try it:
 | `-r`, `--review N` | How far from each corner to look for a wider gap. The default is 5 times the tolerance. A gap that districts enclose is listed at any width. |
 | `-w`, `--write` | Save the changes in the files. Without it, they're only listed. |
 
+There's one exception to "the less trusted outline gives way". If a verified corner would be left
+for review, and is within the tolerance of a better outline's edge as it was drawn, that edge gets it
+as an added point.
+
 A wider gap is measured along the straight line from a corner to the other border, and only over
 open ground: a corner doesn't count if its line runs through a district or along a border. A bay in
 the map's outer rim is open ground, so it's listed if it's within the reach.
@@ -62,7 +66,8 @@ cut-short save, can move a corner again. Keep a copy of the drawn files if that 
 - Each shared stretch that's reported has exactly the same points on both sides. If a point of one
   outline lies exactly on another, then that one has the point too, or it's listed for review.
 - When a shared point moves, it moves in every outline that has it.
-- A corner only moves to a point of another outline that's trusted at least as much.
+- A corner only moves to a point of another outline that's trusted at least as much. Taking in
+  verified corners moves no corner at all.
 - A saved file is the bytes that were read from it, with new numbers for the coordinates that
   changed and a line for each added point. Nothing else in it changes.
 - No file is written without `--write`.
@@ -79,11 +84,14 @@ text reads back as exactly the stitched outline, with its trust, marks and direc
   are closer together than the tolerance, a slanted or ragged seam may be left partly open or
   overlapping, and is then listed.
 - An edit is refused only if it breaks a rule, and the rest are still made.
-- Ties in trust are broken as NOTES.md says, and a worse outline bends a better one's edge by less
-  than one unit.
+- A verified corner that would be left for review is taken in, and no better corner then moves to
+  it. If it's close to a better corner at a seam's end or a junction, the two may not both fit.
+  What's left is then listed.
+- Ties in trust are broken as NOTES.md says. A worse outline bends a better one's edge by a unit or
+  more only at a verified corner.
 - A gap that was drawn wider than the tolerance stays open.
-- Gaps within the reach, enclosed gaps and overlaps are listed, and a wider gap is only measured over
-  open ground.
+- Gaps within the reach, enclosed gaps and overlaps are listed, and a wider gap is only measured
+  over open ground.
 - Corners, marks and trust are read correctly, and the report prints what was found.
 - A crash, a disk error or two runs at once leave each file either old or new.
 
