@@ -1,11 +1,11 @@
 # Notes
 
 ## Open questions
-- **May a better corner give way at a junction?** None moves to a worse outline's verified corner,
-  so a junction can have two fixed points. Where four districts meet, or two corners there are
-  verified, that often leaves an overlap of a few units, which is listed.
-- **Should a stitched edge take in a verified corner?** Only an open edge does. One that two other
-  districts share would have to bend in both, so the corner is left, and listed as an overlap.
+- **May a place where a kept pair was drawn touching move?** A point or a stretch that they share
+  moves in both, to meet a third outline. But it doesn't grow: a corner that was drawn on the other's
+  edge is added there, and doesn't slide on to a corner that was drawn apart.
+- **May a place where a kept pair was drawn crossing move?** Only back along the same edge, so that
+  the overlap shrinks. A snap that would take it over open ground in the box is refused.
 
 ## Rules that must always hold
 1. No corner moves farther than the tolerance, and none is lost.
@@ -17,6 +17,9 @@
    unit or more only to take in a verified corner within the tolerance.
 7. A gap that's wider than the tolerance isn't closed, and is listed for review if it's within
    the reach. Apart from the kinds named below, it's never measured across a district.
+8. A kept gap never closes, at any tolerance: where two outlines were drawn apart in its box, they
+   neither touch nor cross there.
+9. Keeping hides nothing else. Every gap or overlap that no line covers is still listed for review.
 
 ## Other rules
 - At equal trust, a verified corner wins, and otherwise the file whose name sorts first, as it's
@@ -33,8 +36,12 @@
 - The better outline's corners never move to such a corner. If one is within the tolerance of it,
   both stay, and each outline gets the other's point, even if they're only diagonally apart. The
   worse outline's other corners snap to the better border as it was drawn.
+- A better corner doesn't give way at a junction either, so a junction can have two fixed points.
+  Where four districts meet, or two corners there are verified, that often leaves an overlap of a
+  few units, which is listed.
+- A stitched edge doesn't take in a verified corner. The corner is left, and listed as an overlap.
 - Two outlines that both snap to a third meet there, even if they were drawn up to twice the
-  tolerance from each other.
+  tolerance from each other, unless a kept gap would close.
 - The tolerance holds for each run, from the files as they're read. No history is kept in or beside
   them.
 - A corner prefers an edge that runs along its own, with the districts on opposite sides, to a
@@ -59,5 +66,20 @@
 - Borders that leave a shared point at less than 45 degrees are listed as a gap at any width.
 - An enclosed gap is listed with its area, unless other lines measure it at each of its corners.
 - An edit that leaves two districts overlapping is made, and the overlap is listed.
-- A district inside another is an overlap, so a map with an enclave always exits with 1.
+- A district inside another is an overlap, so a map with an enclave exits with 1 unless an `inside`
+  line keeps it.
 - Each pair of districts that overlap is listed once.
+
+## Other rules for `--keep`
+- Names are matched by where they lead, through any symbolic links. The keep file's folder is the
+  one that the command line gives, even if the file itself is a link.
+- A box may reach beyond the grid. A line that ends with CR alone is bad, as in an outline's file.
+- An edit is also refused if it would drag one district right over the other's border in the box.
+  So a box has to hold a bank: one that lies wholly in the water keeps nothing.
+- A corner isn't joined to the pair's other outline if it was drawn in the box or has been moved into
+  it. The report goes by where it is after stitching.
+- A refusal for a kept gap names the outline of the pair that the edit would have changed.
+- Like any corner along a wider gap, a kept one isn't listed again for a third district that's only
+  diagonally near it.
+- A line that only repeats what earlier lines keep shows as `keeps nothing`.
+- An enclave may touch the border around it, or run along it. A refusal between the two isn't kept.
