@@ -2,6 +2,7 @@
 // stitched never comes apart. Borders are known by their positions in the list.
 import ./border { Border, Edit, Refusal, corner_is_in_ring, is_applied, moves_only }
 import ./geometry { Distance, Point, Segment }
+import ./keep { Keeps }
 import ./outline { Outline }
 import ./rings { is_simple }
 
@@ -19,6 +20,7 @@ pub Standing is Ordered
 pub type Atlas {
   pub readonly tolerance: Distance,
   pub readonly borders: List<Border>,
+  pub readonly keeps: Keeps,
   owners: Map<Point, List<Size>>,
 }
   claim every point: Point {
@@ -105,7 +107,7 @@ fn file_corners(edit owners: Map<Point, List<Size>>, border: Size, outline: Outl
   }
 }
 
-pub fn Atlas.new(outlines: [Outline], tolerance: Distance) -> Atlas {
+pub fn Atlas.new(outlines: [Outline], tolerance: Distance, keeps: Keeps = Keeps([])) -> Atlas {
   proved require every outline in outlines { is_simple(outline.ring()) }
   claim result.is_of(outlines, tolerance)
 
@@ -120,7 +122,7 @@ pub fn Atlas.new(outlines: [Outline], tolerance: Distance) -> Atlas {
     file_corners(edit owners, index, outline)
   }
 
-  Atlas { tolerance, borders: outlines.map(outline => Border(outline, tolerance)), owners }
+  Atlas { tolerance, borders: outlines.map(outline => Border(outline, tolerance)), keeps, owners }
 }
 
 // The borders that have this point, of which there has to be one.

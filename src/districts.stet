@@ -1,12 +1,16 @@
-// Reads the districts' files, and saves them again. No other module uses files.
+// Reads the districts' files and the keep file, and saves the districts again. No other module uses
+// files.
 import cli
 import file_changes { Snapshot }
 import io
 import printf
+import system
 import ./border { Border }
 import ./geometry { twice_area }
+import ./keep { Keep, Keeps }
+import ./keep_file
 import ./outline { Outline, Side, ring_of }
-import ./outline_file { OutlineFile }
+import ./outline_file { OutlineFile, byte_order_mark }
 import ./rings
 
 // Each failure holds the message for the user.
@@ -46,6 +50,48 @@ pub fn read_all(files: [cli.File]) -> List<District> {
   }
 
   districts
+}
+
+// Returns none if the path leads nowhere, as a pipe's may, or to a file that isn't in the run.
+fn real_path(path: Path) -> Text? {
+  io.real_path(path) catch _ { return none }
+}
+
+// Returns the position of each district that a line of the keep file names. `place` is that line's.
+fn find_named(names: [Text], folder: Str, by_path: Map<Text, Size>, place: Str) -> Set<Size> {
+  var found = Set<Size>()
+  for name in names {
+    // This path is never opened, and the limits deny it unless it leads to one of the arguments.
+    // Check can't trace it and warns, but that's no reason to let the program read more.
+    path = system.any_path(if name.starts_with("/") { name } else { "{folder}/{name}" })
+    district = (if real_path(path) is some(real) { by_path.get(real) } else { none })
+      else fail Failure.bad_input("{place}: \"{name}\" isn't one of the outlines in this run")
+    if not found.add(district) { fail Failure.bad_input("{place}: \"{name}\" is named twice") }
+  }
+
+  found
+}
+
+pub fn read_keeps(file: cli.File, districts: [District]) -> Keeps {
+  bytes = io.read(file.path()) catch e { fail Failure.bad_input("{e.unquoted()}") }
+  var by_path = Map<Text, Size>()
+  for index, district in districts {
+    if real_path(district.path) is some(real) { by_path[real] = index }
+  }
+
+  var keeps = List<Keep>()
+  for index, line in (bytes.strip_prefix(byte_order_mark) else bytes).split('\n').list() {
+    place = "{file.text()}: line {index + 1}"
+    parsed = keep_file.parse_line(line) catch problem {
+      fail Failure.bad_input("{place}: {problem.message}")
+    }
+
+    entry = parsed else continue
+    borders = find_named(entry.names, file.setting().parent_folder(), by_path, place)
+    keeps.push(Keep { line_number: index + 1, kind: entry.kind, borders, box: entry.box })
+  }
+
+  Keeps(keeps)
 }
 
 // Whether a new text reads back as the drawn outline with these sides, with its trust and marks.

@@ -5,6 +5,7 @@ import system
 import ./atlas { respects_trust }
 import ./districts { Failure }
 import ./geometry { Distance, max_distance }
+import ./keep { Keeps }
 import ./outline { follows_edges, keeps_corners, keeps_shape }
 import ./report
 import ./review
@@ -15,13 +16,18 @@ data Options {
   files: Files,
   tolerance: Distance,  // how far a corner may move, in grid units
   review: Distance?,    // list gaps up to this wide (default: 5 times the tolerance)
+  keep: cli.File?,      // a list of the rivers, lakes and enclaves to leave as they are
   write: Bool,          // save the changes in the files, and don't only list them
 } where (review else tolerance) >= tolerance, "--review is less than --tolerance"
 
 type Files = List<cli.File> where it.size >= 2, "needs at least two outlines"
 
 Options is cli.Cli {
-  files as "FILE", tolerance as "-t --tolerance N", review as "-r --review N", write as "-w --write"
+  files as "FILE",
+  tolerance as "-t --tolerance N",
+  review as "-r --review N",
+  keep as "-k --keep FILE",
+  write as "-w --write"
 }
 
 // No gap is wider than max_distance, so a greater reach would find nothing more.
@@ -44,12 +50,14 @@ fn run(options: Options) -> Bool {
   }
 
   inputs = districts.read_all(options.files)
-  stitched = stitch.stitch(inputs.map(district => district.file.outline), options.tolerance)
+  keeps = if options.keep is some(file) { districts.read_keeps(file, inputs) } else { Keeps([]) }
+  stitched = stitch.stitch(inputs.map(district => district.file.outline), options.tolerance, keeps)
   findings = review.review(stitched, options.reach())
   revisions = districts.revise(inputs, stitched.atlas.borders)
   if options.write { districts.save(inputs, revisions) }
 
-  text = report.describe(inputs.map(district => district.name), stitched.atlas, findings)
+  names = inputs.map(district => district.name)
+  text = report.describe(names, stitched.atlas, findings, counts_kept: options.keep is not none)
     + report.describe_saving(revisions.size, options.write)
 
   io.write_stdout(text) catch e {

@@ -422,3 +422,47 @@ test "a verified corner is refused if the better outline would cross itself" wit
       )
   })
 }
+
+fn run_keeping(lines: Str, arguments: Str = "west.txt east.txt") -> CommandResult {
+  write_file("places.keep", lines)
+  run_command("-t 5 -k places.keep {arguments}")
+}
+
+test "a bad line is named with its number, and nothing is saved" with scenarios {
+  with_tool(() => {
+    write_file("north", "trust: 1\n0 110\n90 112\n50 200\n")
+    for (line, problem) in [
+      ("gap west eats", `"eats" isn't one of the outlines in this run`),
+      ("inside north west", `"north" isn't one of the outlines in this run`),
+      (`gap west ""`, `"" isn't one of the outlines in this run`),
+      ("gap west east ./west", `"./west" is named twice`),
+      ("inside east east", `"east" is named twice`),
+      ("gap west east in 1 2 3", "`in` takes four whole numbers, X1 Y1 X2 Y2"),
+    ] {
+      expect run_keeping("# Rivers\n\n{line}\n", "-w west east")
+        == bad_input("places.keep: line 3: {problem}")
+    }
+
+    expect run_command("-t 5 -w -k x west east") == bad_input("x: no such file or folder")
+    expect is_untouched()
+  })
+}
+
+test "an empty keep file only adds to the totals" with scenarios {
+  with_tool(() => {
+    expect run_keeping("", "-w west east") == CommandResult {
+      stdout: seam_report.replace("review.", "review, 0 kept.") + "Saved 2 files.\n",
+    }
+  })
+}
+
+test "a line that keeps nothing is shown, and the keep file isn't written" with scenarios {
+  with_tool(() => {
+    lines = "\u{feff}gap west east in 500 500 600 600\r\n\r\ninside east west"
+    result = run_keeping(lines, "-w west east")
+    expect result.exit_code == 0 and is_stitched() and read_file("places.keep") == lines
+    expect result.stdout.contains(
+      "\n\nKept\n  line 1: keeps nothing\n  line 3: keeps nothing\n\n4 "
+    )
+  })
+}

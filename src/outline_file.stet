@@ -4,7 +4,7 @@ import ./geometry { Coordinate, Point, max_coordinate }
 import ./outline { Corner, Outline, Side }
 import ./rings { Fault }
 
-const byte_order_mark: [u8] = [0xef, 0xbb, 0xbf]
+pub const byte_order_mark: [u8] = [0xef, 0xbb, 0xbf]
 const blanks = ascii_set(" \t")
 const separators = ascii_set(" \t,")
 const number_bytes = ascii_set("+-0123456789")

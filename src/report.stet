@@ -3,7 +3,7 @@ import ./atlas { Atlas }
 import ./border { Border }
 import ./contacts { Contact }
 import ./holes { Hole }
-import ./review { Review, Unclosed, WideGap }
+import ./review { Kept, Overlap, Review, Unclosed, WideGap }
 
 fn describe_changes(name: Str, border: Border) -> List<Text> {
   var lines = List<Text>()
@@ -39,13 +39,37 @@ fn describe_hole(names: [Text], atlas: Atlas, hole: Hole) -> Text {
   "gap: {around.map(border => names[border]).join(", ")} enclose an area of {area} at {hole.edges[0].from}"
 }
 
+fn describe_overlap(names: [Text], overlap: Overlap) -> Text {
+  edge = "its edge from {overlap.edge.from} to {overlap.edge.to}"
+  "overlap: {names[overlap.border]} overlaps {names[overlap.neighbor]} at {edge}"
+}
+
+fn describe_places(
+  names: [Text],
+  atlas: Atlas,
+  gaps: [WideGap],
+  holes: [Hole],
+  overlaps: [Overlap],
+) -> List<Text> {
+  gaps.map(gap => describe_gap(names, gap))
+    + holes.map(hole => describe_hole(names, atlas, hole))
+    + overlaps.map(overlap => describe_overlap(names, overlap))
+}
+
+fn describe_kept(names: [Text], atlas: Atlas, kept: Kept) -> List<Text> {
+  places = describe_places(names, atlas, kept.wide_gaps, kept.holes, kept.overlaps)
+  if places.is_empty() { return ["line {kept.line_number}: keeps nothing"] }
+
+  places.map(place => "line {kept.line_number}: {place}")
+}
+
 fn section(title: Str, lines: [Text]) -> Text {
   if lines.is_empty() { return "" }
 
   "{title}\n{lines.map(line => "  {line}\n").join("")}\n"
 }
 
-pub fn describe(names: [Text], atlas: Atlas, review: Review) -> Text {
+pub fn describe(names: [Text], atlas: Atlas, review: Review, counts_kept: Bool) -> Text {
   var changes = List<Text>()
   for index, border in atlas.borders { changes.append(describe_changes(names[index], border)) }
 
@@ -54,24 +78,23 @@ pub fn describe(names: [Text], atlas: Atlas, review: Review) -> Text {
     "{pair}: {points.size} points from {points[0]} to {points[points.size - 1]}"
   })
 
-  overlaps = review.overlaps.map(overlap => {
-    edge = "its edge from {overlap.edge.from} to {overlap.edge.to}"
-    "overlap: {names[overlap.border]} overlaps {names[overlap.neighbor]} at {edge}"
-  })
-
   findings = review.unclosed.map(unclosed => describe_unclosed(names, unclosed))
-    + review.wide_gaps.map(gap => describe_gap(names, gap))
-    + review.holes.map(hole => describe_hole(names, atlas, hole))
-    + overlaps
+    + describe_places(names, atlas, review.wide_gaps, review.holes, review.overlaps)
 
-  totals = [
+  var totals: List<Text> = [
     changes.size.with_noun("change", "changes"),
     stretches.size.with_noun("shared stretch", "shared stretches"),
     findings.size.with_noun("place to review", "places to review"),
   ]
 
+  if counts_kept {
+    count = review.kept.sum(each => each.wide_gaps.size + each.holes.size + each.overlaps.size)
+    totals.push("{count} kept")
+  }
+
   section("Changes", changes)
     + section("Shared stretches", stretches)
+    + section("Kept", review.kept.flat_map(kept => describe_kept(names, atlas, kept)))
     + section("For review", findings)
     + "{totals.join(", ")}.\n"
 }

@@ -21,12 +21,21 @@ pub data WideGap { widest: Contact, corner_count: Size }
 // Two districts cover the same ground along this edge of `border`, and perhaps elsewhere.
 pub data Overlap { border: Size, neighbor: Size, edge: Segment }
 
+// The places that one line of the keep file takes out of the review.
+pub data Kept {
+  line_number: Int,
+  wide_gaps: List<WideGap> = [],
+  holes: List<Hole> = [],
+  overlaps: List<Overlap> = [],
+}
+
 pub data Review {
   stretches: List<Stretch>,
   unclosed: List<Unclosed>,
   wide_gaps: List<WideGap>,
   holes: List<Hole>,  // those that the gaps above don't measure in full
   overlaps: List<Overlap>,
+  kept: List<Kept>,  // one for each line
 }
 
 pub fn Review.finding_count(self) -> Int {
@@ -333,5 +342,6 @@ pub fn review(stitched: Stitched, reach: Distance) -> Review {
     wide_gaps: group_gaps(atlas, along_gaps),
     holes: find_unmeasured_holes(atlas, narrow + along_gaps),
     overlaps: find_overlaps(atlas, neighbors),
+    kept: atlas.keeps.lines.map(line => Kept { line_number: line.line_number }),
   }
 }

@@ -3,6 +3,7 @@
 import ./atlas { Atlas, Join, respects_trust }
 import ./contacts { Contact, find_contact, find_contacts, find_neighbors }
 import ./geometry { Distance, Point, Segment }
+import ./keep { Keeps }
 import ./landing { landing_points }
 import ./outline { Outline, follows_edges, keeps_corners, keeps_shape }
 import ./rings { is_simple }
@@ -166,7 +167,7 @@ fn Stitched.try_close_all(edit self, contacts: [Contact], pass: Pass) -> Bool {
 }
 
 // Among outlines of equal trust, the later one gives way.
-pub fn stitch(outlines: [Outline], tolerance: Distance) -> Stitched {
+pub fn stitch(outlines: [Outline], tolerance: Distance, keeps: Keeps = Keeps([])) -> Stitched {
   proved require every outline in outlines { is_simple(outline.ring()) }
   claim result.atlas.borders.size == outlines.size
   claim every index, border in result.atlas.borders {
@@ -177,7 +178,7 @@ pub fn stitch(outlines: [Outline], tolerance: Distance) -> Stitched {
 
   claim result.atlas.is_of(outlines, tolerance) and respects_trust(result.atlas.borders)
 
-  var stitched = Stitched { atlas: Atlas(outlines, tolerance), courses: Map() }
+  var stitched = Stitched { atlas: Atlas(outlines, tolerance, keeps), courses: Map() }
   neighbors = find_neighbors(stitched.atlas, tolerance)
 
   // One join can clear the way for another, so this goes on until a round makes none. That has to

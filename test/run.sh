@@ -42,6 +42,25 @@ expect_exit 3 timeout 10 "$PROGRAM" -t 5 --write pipe east
 expect_text err 'nothing was saved'
 wait
 
+# A keep file's names are paths from its folder, and match however the command line spells them.
+mkdir -p lists/old
+ln -s .. lists/map
+for name in ../east ./old/../../east ../link map/east "$PWD/east"; do
+  echo "gap ../west \"$name\"" > lists/keep
+  for spelling in east ./link lists/../east lists/map/east "$PWD/east"; do
+    expect_exit 0 "$PROGRAM" -t 5 --keep lists/keep west "$spelling"
+    test ! -s err
+  done
+done
+
+echo 'gap map/west ../east' > lists/keep
+(cd lists && expect_exit 0 "$PROGRAM" -t 5 --keep keep ../west ../east)
+
+cp east lists/east
+echo 'gap ../west east' > lists/keep
+expect_exit 2 "$PROGRAM" -t 5 --keep lists/keep west east
+expect_text err "stitch: lists/keep: line 1: \"east\" isn't one of the outlines in this run"
+
 expect_exit 2 "$PROGRAM" -t 5 west missing
 expect_text err 'no such file or folder'
 
