@@ -109,10 +109,16 @@ pub fn Contact.preferring_seam(self, atlas: Atlas) -> Contact {
   across.min_by(contact => contact.distance()) else self
 }
 
+// Whether a kept gap holds the corner off the neighbor. It's then like a wider gap, however narrow.
+pub fn Contact.is_held_apart(self, atlas: Atlas) -> Bool {
+  atlas.keeps.has_gap_at(@border, @corner, @neighbor)
+    and atlas.borders[@neighbor].edge_through(@corner) is none
+}
+
 // A gap beyond the tolerance only counts if the line across it runs over open ground. A corner
 // that's inside the neighbor counts too, since it shows how deep they overlap.
 fn Contact.counts(self, atlas: Atlas, others: [Size]) -> Bool {
-  if @edge.is_within(atlas.tolerance, @corner) { return true }
+  if @edge.is_within(atlas.tolerance, @corner) and not @is_held_apart(atlas) { return true }
   if atlas.borders[@neighbor].surrounds(@corner) { return true }
 
   line = Line(@corner, @edge)

@@ -1,5 +1,8 @@
 // Short ways to write shapes in tests.
+import ./bounds { Bounds }
 import ./geometry { Coordinate, Point, Segment }
+import ./keep { Keep }
+import ./keep_file { whole_map }
 import ./outline { Corner, Outline }
 
 pub fn point(x: Coordinate, y: Coordinate) -> Point { Point { x, y } }
@@ -20,6 +23,18 @@ pub fn ring(text: Str) -> List<Point> {
 pub fn drawn(trust: Int, text: Str) -> Outline {
   corners = text.split(',').map(pair => Corner { at: ring(pair)[0], is_verified: pair.has('!') })
   Outline { trust, corners }
+}
+
+// A line that keeps a gap, in a box that's written as "0 0, 10 10", or else in the whole map.
+pub fn gap_line(borders: [Size], box: Str = "") -> Keep {
+  corners = if box == "" { [] } else { ring(box) }
+  bounds = if corners[..] is [from, to] {
+    Bounds.of_segment(Segment { from, to })
+  } else {
+    whole_map
+  }
+
+  Keep { line_number: 1, kind: :gap, borders: Set.of(borders), box: bounds }
 }
 
 // A slow test that a ring doesn't touch itself: its points differ, none of them is on an edge that

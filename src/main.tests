@@ -466,3 +466,104 @@ test "a line that keeps nothing is shown, and the keep file isn't written" with 
     )
   })
 }
+
+test "a narrow canal isn't stitched shut, even at a verified corner" with scenarios {
+  with_tool(() => {
+    write_outline("west.txt", 3, square)
+    write_outline("east.txt", 1, "103 30, 200 30, 200 70, 104 70 verified")
+    expected = """
+      Kept
+        line 1: gap: east.txt (104, 70) is 4.00 from the border of west.txt (the widest of 2 corners)
+
+      0 changes, 0 shared stretches, 0 places to review, 1 kept.
+
+      """
+
+    write_file("places.keep", "gap west.txt east.txt  # canal\n")
+    expect run_command("-t 5 -w --keep places.keep west.txt east.txt")
+      == CommandResult { stdout: expected }
+  })
+}
+
+test "a wider tolerance closes a mistake, and leaves the river" with scenarios {
+  with_tool(() => {
+    write_outline("map/west.txt", 3, square)
+    write_outline("map/north.txt", 2, "20 112, 60 111, 60 200, 20 200")
+    write_outline("map/east.txt", 1, "112 30, 200 30, 200 70, 111 70")
+    write_file("map/places.keep", "# The river is real.\n\ngap east.txt west.txt\n")
+    expected = """
+      Changes
+        map/west.txt: add (60, 100)
+        map/west.txt: add (20, 100)
+        map/north.txt: move (20, 112) to (20, 100)
+        map/north.txt: move (60, 111) to (60, 100)
+
+      Shared stretches
+        map/west.txt and map/north.txt: 2 points from (60, 100) to (20, 100)
+
+      Kept
+        line 3: gap: map/east.txt (112, 30) is 12.00 from the border of map/west.txt (the widest of 2 corners)
+
+      4 changes, 1 shared stretch, 0 places to review, 1 kept.
+      Saved 2 files.
+
+      """
+
+    expect run_command("-t 15 -r 20 -w -k map/places.keep map/west.txt map/north.txt map/east.txt")
+      == CommandResult { stdout: expected }
+    expect read_file("map/west.txt") == "trust: 3\n0 0\n100 0\n100 100\n60 100\n20 100\n0 100\n"
+    expect read_file("map/north.txt") == "trust: 2\n20 100\n60 100\n60 200\n20 200\n"
+    expect read_file("map/east.txt") == "trust: 1\n112 30\n200 30\n200 70\n111 70\n"
+  })
+}
+
+test "a seam is stitched on both sides of a pond" with scenarios {
+  with_tool(() => {
+    write_outline("west.txt", 3, square)
+    write_outline("east.txt", 1, "103 0, 200 0, 200 100, 102 100, 102 70, 104 55, 103 45, 102 30")
+    expected = """
+      Changes
+        west.txt: add (100, 30)
+        west.txt: add (100, 70)
+        east.txt: move (103, 0) to (100, 0)
+        east.txt: move (102, 100) to (100, 100)
+        east.txt: move (102, 70) to (100, 70)
+        east.txt: move (102, 30) to (100, 30)
+
+      Shared stretches
+        west.txt and east.txt: 2 points from (100, 0) to (100, 30)
+        west.txt and east.txt: 2 points from (100, 70) to (100, 100)
+
+      Kept
+        line 1: gap: east.txt (104, 55) is 4.00 from the border of west.txt (the widest of 2 corners)
+
+      6 changes, 2 shared stretches, 0 places to review, 1 kept.
+      Nothing was saved. Add --write to change 2 files.
+
+      """
+
+    expect run_keeping("gap west.txt east.txt in 110 60 95 40  # pond\n")
+      == CommandResult { stdout: expected }
+  })
+}
+
+test "corners outside the box or inside the other district are still for review" with scenarios {
+  with_tool(() => {
+    write_outline("west.txt", 3, "0 0, 100 0, 100 300, 0 300")
+    write_outline("east.txt", 1, "112 40, 200 40, 200 260, 90 260, 109 160, 108 120, 111 80")
+    expected = """
+      Kept
+        line 1: gap: east.txt (109, 160) is 9.00 from the border of west.txt (the widest of 2 corners)
+
+      For review
+        gap: east.txt (112, 40) is 12.00 from the border of west.txt (the widest of 3 corners)
+        overlap: west.txt overlaps east.txt at its edge from (100, 0) to (100, 300)
+
+      0 changes, 0 shared stretches, 2 places to review, 1 kept.
+
+      """
+
+    expect run_keeping("gap west.txt east.txt in 80 120 120 300\n")
+      == CommandResult { exit_code: 1, stdout: expected }
+  })
+}

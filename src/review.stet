@@ -6,6 +6,7 @@ import ./bounds { Bounds }
 import ./contacts { Contact, find_contacts, find_neighbors, finds_neighbors, forks_at }
 import ./geometry { Distance, Point, Segment, comes_within }
 import ./holes { Hole, find_holes }
+import ./keeping { Places }
 import ./stitch { Stitched }
 import ./verified
 
@@ -24,9 +25,9 @@ pub data Overlap { border: Size, neighbor: Size, edge: Segment }
 // The places that one line of the keep file takes out of the review.
 pub data Kept {
   line_number: Int,
-  wide_gaps: List<WideGap> = [],
-  holes: List<Hole> = [],
-  overlaps: List<Overlap> = [],
+  wide_gaps: List<WideGap>,
+  holes: List<Hole>,
+  overlaps: List<Overlap>,
 }
 
 pub data Review {
@@ -193,7 +194,7 @@ fn find_forks(atlas: Atlas) -> List<Contact> {
 // A verified corner that was drawn within the tolerance should be taken in, wherever the edge is
 // now.
 fn should_close(atlas: Atlas, contact: Contact) -> Bool {
-  contact.edge.is_within(atlas.tolerance, contact.corner)
+  (contact.edge.is_within(atlas.tolerance, contact.corner) and not contact.is_held_apart(atlas))
     or not verified.joins_for(atlas, contact).is_empty()
 }
 
@@ -336,12 +337,25 @@ pub fn review(stitched: Stitched, reach: Distance) -> Review {
   unclosed = narrow.map(contact => Unclosed { contact, refused: find_refusal(stitched, contact) })
 
   along_gaps = without_echoes(atlas, wide)
+  (left, by_line) = keeping.set_aside(atlas, Places {
+    corners: along_gaps,
+    holes: find_unmeasured_holes(atlas, narrow + along_gaps),
+    overlaps: find_overlaps(atlas, neighbors),
+  })
+
+  kept = List.filled_by(by_line.size, index => Kept {
+    line_number: atlas.keeps.lines[index].line_number,
+    wide_gaps: group_gaps(atlas, by_line[index].corners),
+    holes: by_line[index].holes,
+    overlaps: by_line[index].overlaps,
+  })
+
   Review {
     stretches: find_stretches(atlas),
     unclosed,
-    wide_gaps: group_gaps(atlas, along_gaps),
-    holes: find_unmeasured_holes(atlas, narrow + along_gaps),
-    overlaps: find_overlaps(atlas, neighbors),
-    kept: atlas.keeps.lines.map(line => Kept { line_number: line.line_number }),
+    wide_gaps: group_gaps(atlas, left.corners),
+    holes: left.holes,
+    overlaps: left.overlaps,
+    kept,
   }
 }

@@ -77,6 +77,8 @@ fn Stitched.edge_joins(self, contact: Contact) -> List<Join> {
 pub fn Stitched.joins_for(self, contact: Contact) -> List<Join> {
   claim every join in result { join.is_fair(@atlas.borders) }
 
+  if contact.is_held_apart(@atlas) { return [] }
+
   var joins = @edge_joins(contact)
   if corner_join(@atlas, contact) is some(join) { joins.insert(0, join) }
   joins

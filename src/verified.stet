@@ -31,7 +31,7 @@ pub fn joins_for(atlas: Atlas, contact: Contact) -> List<Join> {
   claim every join in result { join.moved is none }
 
   Contact { corner, neighbor, .. } = contact
-  if not is_verified_by_worse(atlas, corner, neighbor) { return [] }
+  if not is_verified_by_worse(atlas, corner, neighbor) or contact.is_held_apart(atlas) { return [] }
 
   better = atlas.borders[neighbor]
   contact.alternatives(atlas, reach_of(atlas))

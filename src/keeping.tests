@@ -1,0 +1,57 @@
+import ./helpers { drawn, gap_line }
+import ./keep { Keeps }
+import ./review { Review, WideGap }
+import ./stitch
+
+const square = "0 0, 100 0, 100 100, 0 100"
+
+// The shapes are in order of trust. The tolerance is 5, and the reach is 25.
+fn reviewed(shapes: [Str], lines: [Keep]) -> Review {
+  outlines = List.filled_by(shapes.size, index => drawn(-index, shapes[index]))
+  review.review(stitch.stitch(outlines, 5, Keeps(lines)), 25)
+}
+
+// Writes each gap as its width and its count of corners.
+fn summary(gaps: [WideGap]) -> Text {
+  gaps.map(gap => "{gap.widest.distance()} of {gap.corner_count}").join(", ")
+}
+
+test "a corner is kept by the first line that has it, and each line's corners are their own gap" {
+  east = "102 10, 200 50, 109 90, 108 70, 104 50, 103 30"
+  (low, all_but_top) = (gap_line([0, 1], "0 0, 200 30"), gap_line([1, 0], "0 0, 200 70"))
+  result = reviewed(["0 0, 100 -100, 100 200", east], [low, all_but_top, low])
+  expect result.kept.map(each => summary(each.wide_gaps)) == ["3 of 2", "8 of 2", ""]
+  expect summary(result.wide_gaps) == "9 of 1"
+}
+
+test "a corner in the box isn't measured across its own district, however narrow that is" {
+  result = reviewed([square, "102 40, 104 40, 104 60, 102 60"], [gap_line([0, 1])])
+  expect summary(result.kept[0].wide_gaps) == "2 of 2" and result.finding_count() == 0
+}
+
+test "a corner that's just inside the other district is neither joined nor kept" {
+  result = reviewed([square, "98 50{each("", " !")}, 200 0, 200 100"], [gap_line([0, 1])])
+  expect summary(result.wide_gaps) == "2 of 1" and result.overlaps.size == 1
+  expect result.unclosed.is_empty() and result.kept[0].wide_gaps.is_empty()
+}
+
+test "a line keeps the gap between each pair that it names, and no other" {
+  shapes = [square, "110 50, 200 40, 200 60", "50 112, 60 200, 40 200", "-14 50, -99 40, -99 60"]
+  result = reviewed(shapes, [gap_line([2, 1, 0])])
+  expect summary(result.kept[0].wide_gaps) == "10 of 1, 12 of 1"
+  expect summary(result.wide_gaps) == "14 of 1"
+}
+
+const lake_shores: [Str] = [square, "100 0, 300 0, 200 50", "200 50, 300 100, 100 100"]
+
+test "an enclosed gap is kept by a line that names all its districts and holds all its corners" {
+  result = reviewed(lake_shores, [gap_line([0, 1, 2], "100 0, 200 100")])
+  expect result.holes.is_empty() and result.kept[0].holes.size == 1
+}
+
+test "an enclosed gap isn't kept by lines that each cover a part of it" {
+  by_pair = [gap_line([0, 1]), gap_line([1, 2]), gap_line([0, 2])]
+  by_half = [gap_line([0, 1, 2], "0 0, 199 100"), gap_line([0, 1, 2], "101 0, 200 100")]
+  result = reviewed(lake_shores, by_pair[..] + by_half)
+  expect result.holes.size == 1 and result.kept.all(each => each.holes.is_empty())
+}
