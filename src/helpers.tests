@@ -37,6 +37,10 @@ pub fn gap_line(borders: [Size], box: Str = "") -> Keep {
   Keep { line_number: 1, kind: :gap, borders: Set.of(borders), box: bounds }
 }
 
+pub fn inside_line(inner: Size, outer: Size) -> Keep {
+  Keep { ..gap_line([inner, outer]), kind: :inside }
+}
+
 // A slow test that a ring doesn't touch itself: its points differ, none of them is on an edge that
 // it doesn't end, and no two edges cross. It calls nothing of the program's.
 pub fn is_plainly_simple(points: [Point]) -> Bool {

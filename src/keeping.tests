@@ -1,4 +1,4 @@
-import ./helpers { drawn, gap_line }
+import ./helpers { drawn, gap_line, inside_line }
 import ./keep { Keeps }
 import ./review { Review, WideGap }
 import ./stitch
@@ -54,4 +54,27 @@ test "an enclosed gap isn't kept by lines that each cover a part of it" {
   by_half = [gap_line([0, 1, 2], "0 0, 199 100"), gap_line([0, 1, 2], "101 0, 200 100")]
   result = reviewed(lake_shores, by_pair[..] + by_half)
   expect result.holes.size == 1 and result.kept.all(each => each.holes.is_empty())
+}
+
+test "an enclave is stitched as before, and is judged as it is then" {
+  result = reviewed([square, "-2 40, 50 40, 50 60, -2 60"], [inside_line(1, 0)])
+  expect result.kept[0].overlaps.size == 1 and result.overlaps.is_empty()
+}
+
+test "an inside line keeps nothing if it has the two the wrong way round" {
+  result = reviewed([square, "10 40, 60 40, 50 60"], [inside_line(0, 1)])
+  expect summary(result.wide_gaps) == "10 of 1" and result.overlaps.size == 1
+}
+
+test "an inside line keeps neither a refusal nor an overlap with a third district" {
+  shapes = [square, "98 10, 97 90, 99 50", "40 40, 60 40, 50 60"]
+  result = reviewed(shapes, [inside_line(1, 0)])
+  expect result.kept[0].overlaps.size == 1 and result.unclosed.size == 2
+  expect result.overlaps.map(each => (each.border, each.neighbor)) == [(2, 0)]
+}
+
+test "an enclave that's also a kept gap isn't joined to the border around it" {
+  result = reviewed([square, "3 40, 60 40, 50 60"], [gap_line([0, 1]), inside_line(1, 0)])
+  expect result.kept.map(each => summary(each.wide_gaps)) == ["", "3 of 1"]
+  expect result.finding_count() == 0
 }

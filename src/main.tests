@@ -567,3 +567,56 @@ test "corners outside the box or inside the other district are still for review"
       == CommandResult { exit_code: 1, stdout: expected }
   })
 }
+
+test "an enclave and a lake are kept, in the order of their lines" with scenarios {
+  with_tool(() => {
+    write_outline("a.txt", 3, "0 0, 200 0, 200 100, 100 300, 0 300")
+    write_outline("b.txt", 2, "200 0, 400 0, 400 300, 300 300, 200 100")
+    write_outline("c.txt", 1, "0 300, 100 300, 300 300, 400 300, 400 500, 0 500")
+    write_outline("camp.txt", 1, "10 400, 60 400, 60 440, 12 440")
+    lines = """
+      gap a.txt camp.txt
+      inside camp.txt c.txt
+      gap a.txt b.txt c.txt in 100 100 300 300  # lake
+
+      """
+
+    expected = """
+      Shared stretches
+        a.txt and b.txt: 2 points from (200, 0) to (200, 100)
+        a.txt and c.txt: 2 points from (100, 300) to (0, 300)
+        b.txt and c.txt: 2 points from (400, 300) to (300, 300)
+
+      Kept
+        line 1: keeps nothing
+        line 2: gap: camp.txt (12, 440) is 12.00 from the border of c.txt (the widest of 2 corners)
+        line 2: overlap: camp.txt overlaps c.txt at its edge from (10, 400) to (60, 400)
+        line 3: gap: a.txt, b.txt, c.txt enclose an area of 20000 at (200, 100)
+
+      0 changes, 3 shared stretches, 0 places to review, 3 kept.
+
+      """
+
+    expect run_keeping(lines, "a.txt b.txt c.txt camp.txt") == CommandResult { stdout: expected }
+  })
+}
+
+test "a district that sticks out isn't kept as an enclave" with scenarios {
+  with_tool(() => {
+    write_outline("west.txt", 3, square)
+    write_outline("camp 2.txt", 1, "50 40, 150 40, 150 60, 50 60")
+    expected = """
+      Kept
+        line 1: keeps nothing
+
+      For review
+        overlap: west.txt overlaps camp 2.txt at its edge from (100, 0) to (100, 100)
+
+      0 changes, 0 shared stretches, 1 place to review, 0 kept.
+
+      """
+
+    expect run_keeping("inside \"camp 2.txt\" ./west.txt\n", `west.txt "camp 2.txt"`)
+      == CommandResult { exit_code: 1, stdout: expected }
+  })
+}
