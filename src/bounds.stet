@@ -26,7 +26,17 @@ pub fn Bounds.overlaps(self, other: Bounds) -> Bool {
   @left <= other.right and other.left <= @right and @bottom <= other.top and other.bottom <= @top
 }
 
-fn Bounds.joined(self, other: Bounds) -> Bounds {
+// The part that two overlapping boxes have in common.
+pub fn Bounds.common(self, other: Bounds) -> Bounds {
+  Bounds {
+    left: max(@left, other.left),
+    bottom: max(@bottom, other.bottom),
+    right: min(@right, other.right),
+    top: min(@top, other.top),
+  }
+}
+
+pub fn Bounds.joined(self, other: Bounds) -> Bounds {
   Bounds {
     left: min(@left, other.left),
     bottom: min(@bottom, other.bottom),
