@@ -1,5 +1,6 @@
 // All the borders together. A point that several of them have is treated as one, so what has been
 // stitched never comes apart. Borders are known by their positions in the list.
+import ./banks
 import ./border { Border, Edit, Refusal, corner_is_in_ring, is_applied, moves_only }
 import ./geometry { Distance, Point, Segment }
 import ./keep { Keeps }
@@ -213,7 +214,8 @@ fn Atlas.edits_of(self, join: Join) -> List<(Size, Edit)> {
 // Whether a corner that's now at this point was drawn within the tolerance of a border's outline.
 fn Atlas.was_drawn_near(self, point: Point, border: Size) -> Bool {
   @owners_of(point).any(owner => {
-    @borders[owner].drawn_at(point) is some(drawn) and @borders[border].was_near(drawn)
+    @borders[owner].drawn_at(point) is some(drawn)
+      and @borders[border].was_within(@tolerance, drawn)
   })
 }
 
@@ -254,11 +256,14 @@ pub fn Atlas.would_stack(self, join: Join) -> Bool {
 }
 
 pub fn Atlas.refusal(self, join: Join) -> Refused? {
-  for (border, change) in @edits_of(join) {
+  edits = @edits_of(join)
+  for (border, change) in edits {
     if @borders[border].refusal(change) is some(why) { return Refused { border, why } }
   }
 
   @find_distant_border(join).map(border => Refused { border, why: :drawn_apart })
+    else banks.find_closing(@borders, @keeps, edits)
+      .map(border => Refused { border, why: :kept_gap })
 }
 
 // Whether a border has the point that a join moves, or the edge that it splits.

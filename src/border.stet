@@ -30,6 +30,7 @@ pub table Refusal | reason: Str {
   collapses       | "the outline would collapse"
   crosses_itself  | "the outline would cross or touch itself"
   drawn_apart     | "the gap was drawn wider than the tolerance"
+  kept_gap        | "a kept gap would close"
 }
 
 // Step 0 of a side is its corner, and its added points follow.
@@ -266,10 +267,10 @@ pub fn Border.drawn_edge(self, edge: Segment) -> Segment {
   @oriented(@outline.edge(@spot_of(@oriented(edge).from).side))
 }
 
-// Whether the outline, as it was drawn, comes within the tolerance of this point.
-pub fn Border.was_near(self, point: Point) -> Bool {
-  nearby = @tree.search(Bounds.of_point(point).padded(@tolerance))
-  nearby.any(side => @outline.edge(side).is_within(@tolerance, point))
+// Whether the outline, as it was drawn, comes within the limit of this point.
+pub fn Border.was_within(self, limit: Distance, point: Point) -> Bool {
+  nearby = @tree.search(Bounds.of_point(point).padded(limit))
+  nearby.any(side => @outline.edge(side).is_within(limit, point))
 }
 
 pub fn Border.is_verified(self, point: Point) -> Bool {
@@ -289,7 +290,7 @@ fn Border.placing_refusal(self, spot: Spot, point: Point) -> Refusal? {
 }
 
 // An edit takes out one or two edges, and joins the loose ends through a new point.
-type Detour { removed: List<Segment>, first: Segment, second: Segment }
+pub data Detour { removed: List<Segment>, first: Segment, second: Segment }
 
 fn Detour.new(removed: [Segment], through: Point) -> Detour {
   Detour {
@@ -297,6 +298,13 @@ fn Detour.new(removed: [Segment], through: Point) -> Detour {
     first: Segment { from: removed[0].from, to: through },
     second: Segment { from: through, to: removed[removed.size - 1].to },
   }
+}
+
+// A box that holds both the old way and the new.
+pub fn Detour.bounds(self) -> Bounds {
+  Bounds.of_segment(@first)
+    .joined(Bounds.of_segment(@second))
+    .joined(Bounds.of_segment(@removed[0]))
 }
 
 // Returns the spot that an edit fills, and the way that the border then runs.
@@ -319,6 +327,8 @@ fn Border.plan(self, change: Edit) -> (Spot, Detour) {
     }
   }
 }
+
+pub fn Border.detour(self, change: Edit) -> Detour { @plan(change).1 }
 
 // This is zero or less if the detour flattens the outline, or turns it inside out.
 fn Border.twice_area_with(self, detour: Detour) -> i128 {

@@ -620,3 +620,43 @@ test "a district that sticks out isn't kept as an enclave" with scenarios {
       == CommandResult { exit_code: 1, stdout: expected }
   })
 }
+
+test "two banks don't meet on a third outline, and the corner takes its next choice"
+    with scenarios {
+  with_tool(() => {
+    write_outline("north.txt", 5, "0 100, 100 100, 200 100, 200 200, 0 200")
+    write_outline("west.txt", 3, square)
+    write_outline("east.txt", 1, "104 40, 200 40, 200 100, 103 98")
+    expected = """
+      Changes
+        north.txt: add (103, 100)
+        east.txt: move (103, 98) to (103, 100)
+
+      Shared stretches
+        north.txt and west.txt: 2 points from (0, 100) to (100, 100)
+        north.txt and east.txt: 2 points from (103, 100) to (200, 100)
+
+      Kept
+        line 1: gap: east.txt (104, 40) is 4.00 from the border of west.txt
+
+      2 changes, 2 shared stretches, 0 places to review, 1 kept.
+      Nothing was saved. Add --write to change 2 files.
+
+      """
+
+    expect run_keeping("gap west.txt east.txt\n", "north.txt west.txt east.txt")
+      == CommandResult { stdout: expected }
+  })
+}
+
+test "a corner whose every choice would close a kept gap is refused" with scenarios {
+  with_tool(() => {
+    write_outline("west.txt", 3, square)
+    write_outline("east.txt", 1, "102 20, 200 50, 103 80")
+    result = run_keeping("gap west.txt east.txt in 90 40 110 60\n")
+    expect result.exit_code == 1
+      and result.stdout.contains(
+        "For review\n  refused: east.txt (103, 80) is 3.00 from the border of west.txt, but in east.txt a kept gap would close\n"
+      )
+  })
+}
