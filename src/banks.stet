@@ -78,7 +78,10 @@ fn swept_part(piece: Piece, edge: Segment, point: Point) -> Piece? {
 // Whether the near bank's detour meets the far bank in the box, or passes over it, anywhere new.
 fn reaches_far_bank(near: Bank, far: Bank, detour: Detour, line: Keep) -> Bool {
   Detour { removed, first, second } = detour
-  if removed[..] is [only] and only.passes_through(first.to) { return false }
+
+  // A border that runs straight both before and after stays where it is.
+  chord = Segment { from: first.from, to: second.to }
+  if chord.passes_through(first.to) and chord.is_within(0, removed[0].to) { return false }
 
   allowed = removed + carried_along(near, far, detour, line)
   far.edges_after(detour.bounds().common(line.box)).any(edge => {

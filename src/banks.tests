@@ -74,3 +74,23 @@ test "a wedge that opens from a shared corner isn't closed from outside the box"
   expect result.shapes() == [square, "100 0, 200 50, 103 100"]
   expect result.held_back().has(point(103, 100))
 }
+
+test "where the two were drawn touching, they're stitched as before" {
+  (west, east) = ("0 0, 100 0, 100 50, 100 100, 0 100", "100 20, 200 50, 103 90, 100 80, 100 52")
+  expect stitched([west, east]).shapes() == [
+    "0 0, 100 0, 100 20, 100 50, 100 80, 100 100, 0 100",
+    "100 20, 200 50, 103 90, 100 80, 100 50",
+  ]
+}
+
+test "a corner that was drawn on the other's edge doesn't slide on to a corner that was apart" {
+  expect stitched([square, "100 98, 200 0, 200 90"]).shapes()
+    == ["0 0, 100 0, 100 98, 100 100, 0 100", "100 98, 200 0, 200 90"]
+}
+
+test "a stretch that was drawn touching is stitched, even if a third outline pulls an edge off it" {
+  box = each("", "90 40, 110 60")
+  shapes = ["{each(97, 103)} 202, 0 300, 200 300", "100 20, 200 50, 100 80", "0 0, 100 0, 100 200"]
+  outlines = List.filled_by(3, index => drawn(-index, shapes[index]))
+  expect stitched(shapes, box).shapes() == stitch.stitch(outlines, 5).shapes()
+}

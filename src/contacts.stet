@@ -111,7 +111,7 @@ pub fn Contact.preferring_seam(self, atlas: Atlas) -> Contact {
 
 // Whether a kept gap holds the corner off the neighbor. It's then like a wider gap, however narrow.
 pub fn Contact.is_held_apart(self, atlas: Atlas) -> Bool {
-  atlas.keeps.has_gap_at(@border, @corner, @neighbor)
+  atlas.keeps.has_gap_in(@border, Bounds.of_point(@corner), @neighbor)
     and atlas.borders[@neighbor].edge_through(@corner) is none
 }
 

@@ -12,8 +12,8 @@ pub fn Keep.is_for(self, first: Size, second: Size) -> Bool {
 
 pub fn Keep.has_in_box(self, point: Point) -> Bool { @box.overlaps(Bounds.of_point(point)) }
 
-pub fn Keep.has_gap_at(self, border: Size, corner: Point, neighbor: Size) -> Bool {
-  @kind is :gap and @has_in_box(corner) and @is_for(border, neighbor)
+pub fn Keep.has_gap_in(self, border: Size, area: Bounds, neighbor: Size) -> Bool {
+  @kind is :gap and @box.overlaps(area) and @is_for(border, neighbor)
 }
 
 pub type Keeps { pub readonly lines: List<Keep>, lines_by_border: Map<Size, List<Size>> }
@@ -30,7 +30,7 @@ pub fn Keeps.new(lines: [Keep]) -> Keeps {
 // Returns the positions of the lines that name a border, in order.
 pub fn Keeps.naming(self, border: Size) -> [Size] { @lines_by_border.get(border) else return [] }
 
-// Whether a corner of one border is in the box of a gap that's kept with the other.
-pub fn Keeps.has_gap_at(self, border: Size, corner: Point, neighbor: Size) -> Bool {
-  @naming(border).any(index => @lines[index].has_gap_at(border, corner, neighbor))
+// Whether a gap is kept between two borders, in a box that overlaps the area.
+pub fn Keeps.has_gap_in(self, border: Size, area: Bounds, neighbor: Size) -> Bool {
+  @naming(border).any(index => @lines[index].has_gap_in(border, area, neighbor))
 }

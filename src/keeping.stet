@@ -1,5 +1,6 @@
 // Sets aside the places that a line of the keep file covers. Each goes to the first such line.
 import ./atlas { Atlas }
+import ./bounds { Bounds }
 import ./contacts { Contact }
 import ./enclave { lies_within }
 import ./holes { Hole }
@@ -21,7 +22,7 @@ fn is_enclave(atlas: Atlas, line: Keep) -> Bool {
 }
 
 fn covers_corner(atlas: Atlas, line: Keep, contact: Contact) -> Bool {
-  line.has_gap_at(contact.border, contact.corner, contact.neighbor)
+  line.has_gap_in(contact.border, Bounds.of_point(contact.corner), contact.neighbor)
     and not atlas.borders[contact.neighbor].surrounds(contact.corner)
 }
 

@@ -1,6 +1,7 @@
 // Decides how each contact is closed, and in what order. It only proposes joins. The borders
 // themselves refuse any that would break a rule.
 import ./atlas { Atlas, Join, respects_trust }
+import ./bounds { Bounds }
 import ./contacts { Contact, find_contact, find_contacts, find_neighbors }
 import ./geometry { Distance, Point, Segment }
 import ./keep { Keeps }
@@ -168,6 +169,21 @@ fn Stitched.try_close_all(edit self, contacts: [Contact], pass: Pass) -> Bool {
   has_joined
 }
 
+// Nothing may bring a kept gap's banks together in its box. So where they were drawn touching,
+// they're joined before a snap can pull one off the other.
+fn Stitched.join_touching_banks(edit self, neighbors: [List<Size>]) {
+  claim @atlas.is_like(old @atlas)
+
+  if @atlas.keeps.lines.is_empty() { return }
+
+  touches = find_contacts(@atlas, neighbors, 0).filter(touch => {
+    @atlas.keeps.has_gap_in(touch.border, Bounds.of_segment(touch.edge), touch.neighbor)
+  })
+
+  _ = @try_close_all(touches, :moves)
+  _ = @try_close_all(touches, :insertions)
+}
+
 // Among outlines of equal trust, the later one gives way.
 pub fn stitch(outlines: [Outline], tolerance: Distance, keeps: Keeps = Keeps([])) -> Stitched {
   proved require every outline in outlines { is_simple(outline.ring()) }
@@ -182,6 +198,7 @@ pub fn stitch(outlines: [Outline], tolerance: Distance, keeps: Keeps = Keeps([])
 
   var stitched = Stitched { atlas: Atlas(outlines, tolerance, keeps), courses: Map() }
   neighbors = find_neighbors(stitched.atlas, tolerance)
+  stitched.join_touching_banks(neighbors)
 
   // One join can clear the way for another, so this goes on until a round makes none. That has to
   // happen, since a join either merges two points or gives a border one more of the points.
