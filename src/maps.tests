@@ -2,9 +2,13 @@
 // and call none of the program's geometry.
 import random
 import ./border { Border }
+import ./bounds { Bounds }
 import ./contacts { Contact }
 import ./geometry { Point }
-import ./helpers { drawn, is_between, is_plainly_simple, plainly_cross, point }
+import ./helpers {
+  drawn, gap_line, inside_line, is_between, is_plainly_simple, plainly_cross, point,
+}
+import ./keep { Keep, Keeps }
 import ./outline { Corner, Outline }
 import ./review { Review }
 import ./stitch { Stitched }
@@ -249,19 +253,24 @@ fn Place.is_inside(self, ring: [Point]) -> Bool {
   covered_at(ring, @x).any(((low, high)) => low < @y < high) and not @is_on(ring)
 }
 
-// Cuts the line from a point to an edge wherever another edge, drawn on for ever, would cross it.
-// Each piece is then open or covered throughout, so its middle tells which.
-fn is_open_ground(rings: [List<Point>], at: Point, edge: (Point, Point)) -> Bool {
-  (start, end) = (place_of(at), place_of(at).nearest_on(edge.0, edge.1))
+// Cuts a line at its ends, and wherever an edge, drawn on for ever, would cross it.
+fn cuts_along(start: Place, end: Place, edges: [(Point, Point)]) -> List<F64> {
   var cuts: List<F64> = [0.0, 1.0]
-  for (a, b) in rings.flat_map(ring => edges_of(ring)) {
+  for (a, b) in edges {
     (dx, dy) = (F64(b.x - a.x), F64(b.y - a.y))
-    along = (F64(a.x - at.x) * dy - F64(a.y - at.y) * dx)
+    along = ((F64(a.x) - start.x) * dy - (F64(a.y) - start.y) * dx)
       / ((end.x - start.x) * dy - (end.y - start.y) * dx)
     if 0.0 < along < 1.0 { cuts.push(along) }
   }
 
-  cuts.sort_by(along => along)
+  cuts.sorted_by(along => along)
+}
+
+// Each piece of the line from a point to an edge is open or covered throughout, so its middle tells
+// which.
+fn is_open_ground(rings: [List<Point>], at: Point, edge: (Point, Point)) -> Bool {
+  (start, end) = (place_of(at), place_of(at).nearest_on(edge.0, edge.1))
+  cuts = cuts_along(start, end, rings.flat_map(ring => edges_of(ring)))
   for piece in 1..cuts.size {
     if cuts[piece] - cuts[piece - 1] < 1e-9 { continue }
 
@@ -313,10 +322,40 @@ fn is_due_to(stitched: Stitched, at: Point, neighbor: Int, tolerance: Int) -> Bo
       .any(((a, b)) => distance_to_edge(at, a, b) <= F64(tolerance) + 1e-9)
 }
 
+fn Place.is_in(self, box: Bounds) -> Bool {
+  F64(box.left) - 1e-9 <= @x <= F64(box.right) + 1e-9
+    and F64(box.bottom) - 1e-9 <= @y <= F64(box.top) + 1e-9
+}
+
+// Whether a gap line names both outlines, and has the point in its box.
+fn is_in_kept_gap(stitched: Stitched, first: Size, second: Size, at: Point) -> Bool {
+  stitched.atlas.keeps.lines.any(line => {
+    line.kind is :gap
+      and line.borders.has_all(Set.of([first, second]))
+      and place_of(at).is_in(line.box)
+  })
+}
+
+// Whether an inside line names both outlines, and no ground of its first is outside its second.
+fn is_kept_enclave(stitched: Stitched, first: Size, second: Size) -> Bool {
+  stitched.atlas.keeps.lines.any(line => {
+    rings = line.borders.keys().map(index => stitched.atlas.borders[index].points())
+    line.kind is :inside and line.borders == Set.of([first, second]) and covers(rings[1], rings[0])
+  })
+}
+
 // Every corner that faces a neighbor within the reach is listed: by itself if it should have been
 // joined, and otherwise, if the ground between them is open, as part of a gap between those two
-// that's at least as wide. No gap is measured or counted across a district.
-fn expect_gaps_listed(tolerance: Int, reach: Int, stitched: Stitched, findings: Review) {
+// that's at least as wide. No gap is measured or counted across a district. This checks either the
+// gaps that are kept, or those that are for review.
+fn expect_gaps_listed(
+  tolerance: Int,
+  reach: Int,
+  stitched: Stitched,
+  findings: Review,
+  kept: Bool,
+) {
+  listed = if kept { findings.kept.flat_map(each => each.wide_gaps) } else { findings.wide_gaps }
   rings = stitched.atlas.borders.map(border => border.points())
   edges = rings.map(points => counterclockwise_edges(points))
   all_edges = Set.of(edges.flat_map(ring => ring))
@@ -324,14 +363,21 @@ fn expect_gaps_listed(tolerance: Int, reach: Int, stitched: Stitched, findings: 
   for first in 0..edges.size {
     for second in first + 1..edges.size {
       var widths = List<F64>(), most_corners = 0
+      is_enclave = is_kept_enclave(stitched, first, second)
       for (border, neighbor) in [(first, second), (second, first)] {
         for at in Set.of(open[border].flat_map(((a, b)) => [a, b])) {
           // There's no gap at a point that's on the neighbor's border. That's listed as unmatched.
           if edges[neighbor].any(((a, b)) => is_between(a, at, b)) { continue }
 
+          is_held = is_in_kept_gap(stitched, first, second, at)
+          if kept != (is_enclave or (is_held and not place_of(at).is_inside(rings[neighbor]))) {
+            continue
+          }
+
+          narrow = if is_held { 0.0 } else { F64(tolerance) }
           nearest = nearest_edges(at, open[neighbor])
           is_real = nearest.any(((a, b)) => {
-            F64(tolerance) + 1e-9 < distance_to_edge(at, a, b) <= F64(reach) + 1e-9
+            narrow + 1e-9 < distance_to_edge(at, a, b) <= F64(reach) + 1e-9
               and is_measurable(rings, at, neighbor, (a, b))
           })
 
@@ -343,29 +389,29 @@ fn expect_gaps_listed(tolerance: Int, reach: Int, stitched: Stitched, findings: 
           is_refused = findings.unclosed
             .map(each => each.contact)
             .any(each => each.border == border and each.corner == at and each.neighbor == neighbor)
-          if width <= F64(tolerance) + 1e-9 {
+          if width <= narrow + 1e-9 {
             expect is_refused
           } else if is_refused {
-            expect is_due_to(stitched, at, neighbor, tolerance)
+            expect not is_held and is_due_to(stitched, at, neighbor, tolerance)
           } else if is_real {
             widths.push(width)
           }
         }
       }
 
-      gaps = findings.wide_gaps.filter(
-        gap => [gap.widest.border, gap.widest.neighbor].sorted() == [first, second]
-      )
+      gaps =
+        listed.filter(gap => [gap.widest.border, gap.widest.neighbor].sorted() == [first, second])
       expect widths.size <= gaps.sum(gap => gap.corner_count) <= most_corners
       expect widths.all(width => gaps.any(gap => gap.widest.distance() >= width - 1e-9))
     }
   }
 
   // What's listed as a wide gap is one.
-  for gap in findings.wide_gaps {
+  for gap in listed {
     Contact { border, corner, neighbor, edge } = gap.widest
     expect edges[border].any(own => own.0 == corner) and open[neighbor].has((edge.from, edge.to))
     expect distance_to_edge(corner, edge.from, edge.to) > F64(tolerance)
+      or is_in_kept_gap(stitched, border, neighbor, corner)
     expect is_measurable(rings, corner, neighbor, (edge.from, edge.to))
       or is_fork(open[border], corner, (edge.from, edge.to))
   }
@@ -428,7 +474,20 @@ fn share_ground(first: [Point], second: [Point]) -> Bool {
   })
 }
 
-// Two districts that cover the same ground are listed once.
+// If no edges cross, ground that isn't covered has to reach from one corner's x to the next too.
+fn covers(outer: [Point], inner: [Point]) -> Bool {
+  others = edges_of(outer)
+  not edges_of(inner).any(((a, b)) => others.any(((c, d)) => plainly_cross(a, b, c, d)))
+    and (inner + outer).all(at => {
+      x = F64(at.x) + 0.5
+      covered_at(inner, x).all(((low, high)) => {
+        covered_at(outer, x).any(((from, to)) => from - 1e-9 <= low and high <= to + 1e-9)
+      })
+    })
+}
+
+// Two districts that cover the same ground are listed once, and for review unless one is an
+// enclave.
 fn expect_overlaps_listed(stitched: Stitched, findings: Review) {
   rings = stitched.atlas.borders.map(border => border.points())
   var overlapping = List<(Int, Int)>()
@@ -439,19 +498,93 @@ fn expect_overlaps_listed(stitched: Stitched, findings: Review) {
   }
 
   listed = findings.overlaps.map(each => (Int(each.border), Int(each.neighbor)))
-  expect listed.map(((a, b)) => (min(a, b), max(a, b))) == overlapping
+  expect listed.map(((a, b)) => (min(a, b), max(a, b)))
+    == overlapping.filter(((a, b)) => not is_kept_enclave(stitched, a, b))
+  expect findings.kept.sum(each => each.overlaps.size) == overlapping.size - listed.size
 }
 
-fn stitch_and_check(outlines: [Outline], tolerance: Int) -> (Stitched, Review) {
-  stitched = stitch.stitch(outlines, tolerance)
+// Steps along one ring, through every place where it meets the other or enters the box, and the
+// middles between those. Returns the places that are on both rings and in the box.
+fn common_places(ring: [Point], other: [Point], box: Bounds) -> List<Place> {
+  frame = [(box.left, box.bottom), (box.right, box.top)].flat_map(((x, y)) => {
+    [(point(x, 0), point(x, 1)), (point(0, y), point(1, y))]
+  })
+
+  edges_of(ring).flat_map(((from, to)) => {
+    (start, end) = (place_of(from), place_of(to))
+    cuts = cuts_along(start, end, edges_of(other) + frame)
+    middles = List.filled_by(cuts.size - 1, index => (cuts[index] + cuts[index + 1]) / 2.0)
+    (cuts + middles)
+      .map(along => start.part_way_to(end, along))
+      .filter(place => place.is_in(box) and place.is_on(other))
+  })
+}
+
+// Whether a place is on an edge of each ring, and those two edges cross.
+fn Place.is_crossing(self, ring: [Point], other: [Point]) -> Bool {
+  edges_of(ring).any(
+    ((a, b)) => @distance_to_edge(a, b) < 1e-9 and edges_of(other)
+      .any(((c, d)) => { @distance_to_edge(c, d) < 1e-9 and plainly_cross(a, b, c, d) })
+  )
+}
+
+// In a kept gap's box, one bank neither meets the other nor covers it, except where it was drawn
+// to.
+fn expect_banks_apart(near: Border, far: Border, box: Bounds, leeway: Int) {
+  (near_drawn, far_drawn) = (near.outline.points(), far.outline.points())
+  were_together = not common_places(near_drawn, far_drawn, box).is_empty()
+  for place in common_places(near.points(), far.points(), box) {
+    expect were_together
+    expect [near_drawn, far_drawn].all(ring => {
+      edges_of(ring).any(((a, b)) => place.distance_to_edge(a, b) <= F64(leeway) + 1e-9)
+        or (place.is_inside(ring) and place.is_crossing(near.points(), far.points()))
+    })
+  }
+
+  for index, at in near_drawn {
+    now = near.sides[index].start
+    if not place_of(at).is_in(box) or place_of(at).is_on(far_drawn) { continue }
+
+    expect not far.points().has(now)
+    if now == at and not place_of(at).is_inside(far_drawn) {
+      expect not place_of(at).is_inside(far.points())
+    }
+  }
+}
+
+// What two banks were drawn sharing may follow a third outline, or a snap outside the box. If
+// there's neither, they have just the places in common that they were drawn with.
+fn expect_kept_gaps_open(stitched: Stitched) {
+  borders = stitched.atlas.borders
+  for line in stitched.atlas.keeps.lines.filter(each => each.kind is :gap) {
+    is_alone = borders.size == 2 and line.box == gap_line([]).box
+    for near in line.borders {
+      for far in line.borders {
+        leeway = if is_alone { 0 } else { stitched.atlas.tolerance }
+        if near != far {
+          expect_banks_apart(borders[near], borders[far], line.box, leeway)
+        }
+      }
+    }
+  }
+}
+
+fn stitch_and_check(outlines: [Outline], tolerance: Int, lines: [Keep] = []) -> (Stitched, Review) {
+  stitched = stitch.stitch(outlines, tolerance, Keeps(lines))
   findings = review.review(stitched, 5 * tolerance)
   expect_sound_outlines(outlines, tolerance, stitched)
   expect_trust_kept(outlines, stitched)
   expect_wide_gaps_open(tolerance, stitched)
   expect_matching_seams(stitched, findings)
   expect_unmatched_points_listed(stitched, findings)
-  expect_gaps_listed(tolerance, 5 * tolerance, stitched, findings)
-  expect_verified_corners_taken_in(outlines, tolerance, stitched, findings)
+  expect_gaps_listed(tolerance, 5 * tolerance, stitched, findings, kept: false)
+  if lines.is_empty() {
+    expect_verified_corners_taken_in(outlines, tolerance, stitched, findings)
+  } else {
+    expect_gaps_listed(tolerance, 5 * tolerance, stitched, findings, kept: true)
+    expect_kept_gaps_open(stitched)
+  }
+
   expect_overlaps_listed(stitched, findings)
   (stitched, findings)
 }
@@ -659,4 +792,59 @@ test "three districts close up at a junction, wherever a verified corner is near
   lower = drawn(each(1..=3), "{each(97..=103)} {each(47..=53)} !, 100 0, 200 0, 200 50")
   (_, findings) = stitch_and_check([west, upper, lower], 5)
   expect findings.finding_count() == 0
+}
+
+// A few lines for a map that has `count` outlines, and is about `size` across.
+fn some_lines(edit rng: random.Rng, count: Size, size: Int) -> List<Keep> {
+  List.filled_by(rng.between(1, 3), _ => {
+    var named = List.filled_by(count, index => Size.of(index) else panic("it's a position"))
+    rng.shuffle(edit named)
+    if rng.chance(0.2) { return inside_line(named[0], named[1]) }
+
+    box = "{rng.below(size)} {rng.below(size)}, {rng.below(size)} {rng.below(size)}"
+    gap_line(named[..rng.between(2, count)], if rng.chance(0.7) { box } else { "" })
+  })
+}
+
+test "kept gaps stay open and hide nothing else, among shapes that are thrown together" (
+  seed: u64,
+) {
+  var rng = random.new(seed)
+  for _ in 0..50 {
+    outlines = if rng.chance(0.6) { jumble(edit rng) } else { crowd(edit rng) }
+    tolerance = rng.below(if rng.chance(0.8) { 7 } else { 30 })
+    _ = stitch_and_check(outlines, tolerance, some_lines(edit rng, outlines.size, 20))
+  }
+}
+
+test "kept gaps stay open and hide nothing else, in a map of nine districts" {
+  for seed in 0..20 {
+    var rng = random.new(seed), outlines = patchwork(edit rng, error: 3, extra_points: 4)
+    verify_some(edit outlines, edit rng, 0.1)
+    _ = stitch_and_check(outlines, 9, some_lines(edit rng, outlines.size, 1200))
+  }
+}
+
+test "an inside line changes no edit, and nor does a gap line whose box is far off" (seed: u64) {
+  var rng = random.new(seed)
+  for _ in 0..20 {
+    outlines = if rng.chance(0.6) { jumble(edit rng) } else { crowd(edit rng) }
+    keeps = Keeps([inside_line(0, 1), inside_line(1, 0), gap_line([0, 1], "50 50, 60 60")])
+    expect stitch.stitch(outlines, 4, keeps).atlas.borders.map(border => border.sides)
+      == stitch.stitch(outlines, 4).atlas.borders.map(border => border.sides)
+  }
+}
+
+test "a map whose districts were drawn to meet exactly is stitched as before, with every gap kept" (
+  seed: u64,
+) {
+  var rng = random.new(seed)
+  outlines = tiles(edit rng, point(0, 0), point(200, 200), 4)
+  line =
+    gap_line(List.filled_by(outlines.size, index => Size.of(index) else panic("it's a position")))
+  (stitched, findings) = stitch_and_check(outlines, 0, [line])
+  expect findings.finding_count() == 0
+  expect findings.stretches == review.review(stitch.stitch(outlines, 0), 0).stretches
+  expect review.review(stitch.stitch(outlines, rng.below(10), Keeps([line])), 10).finding_count()
+    == 0
 }
