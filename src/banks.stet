@@ -64,8 +64,8 @@ fn carried_along(near: Bank, far: Bank, detour: Detour, line: Keep) -> List<Segm
   carried
 }
 
-// Returns the part of a piece that's on the ground which a district gains by pulling an edge out to
-// the point. That's a triangle, and includes its sides.
+// Returns the part of a piece that an edge sweeps over as it's pulled out to a point on its right.
+// That ground is a triangle, and includes its sides.
 fn swept_part(piece: Piece, edge: Segment, point: Point) -> Piece? {
   if edge.direction().cross(edge.from.toward(point)) >= 0 { return none }
 
@@ -73,6 +73,15 @@ fn swept_part(piece: Piece, edge: Segment, point: Point) -> Piece? {
     .left_of(edge.reversed())
     ?.left_of(Segment { ..edge, to: point })
     ?.left_of(Segment { ..edge, from: point })
+}
+
+// Returns the parts of a piece that are on ground which a district gains by a detour. When a corner
+// moves, one of its edges may give back what the other sweeps over.
+fn gained_parts(piece: Piece, detour: Detour) -> List<Piece> {
+  (removed, point) = (detour.removed, detour.first.to)
+  removed
+    .filter_map(edge => swept_part(piece, edge, point))
+    .filter(part => not removed.any(edge => swept_part(part, edge.reversed(), point) == part))
 }
 
 // Whether the near bank's detour meets the far bank in the box, or passes over it, anywhere new.
@@ -92,8 +101,7 @@ fn reaches_far_bank(near: Bank, far: Bank, detour: Detour, line: Keep) -> Bool {
     was_crossed = far.border.has_edge(edge)
       and removed.any(own => own.crosses(edge) and piece.on(own) is not none)
     met = [first, second].filter(own => not (was_crossed and own.crosses(edge)))
-    parts = met.filter_map(own => piece.on(own))
-      + removed.filter_map(own => swept_part(piece, own, first.to))
+    parts = met.filter_map(own => piece.on(own)) + gained_parts(piece, detour)
     parts.any(part => not allowed.any(place => part.lies_on(place)))
   })
 }

@@ -94,3 +94,13 @@ test "a stretch that was drawn touching is stitched, even if a third outline pul
   outlines = List.filled_by(3, index => drawn(-index, shapes[index]))
   expect stitched(shapes, box).shapes() == stitch.stitch(outlines, 5).shapes()
 }
+
+test "a shared corner moves sideways, though one bank's edge then runs where the other's has swept" {
+  shapes = ["102 0, 200 -90, 150 -90", "0 10, 100 0, 100 100", "100 0, 200 20, 100 100"]
+  expect stitched(shapes).shapes()[1..] == ["0 10, 102 0, 100 100", "102 0, 200 20, 100 100"]
+}
+
+test "a stretch that's shared outside the box isn't dragged into it by its end" {
+  shapes = ["103 47, 110 0, 200 0", square, "100 50, 200 50, 100 100"]
+  expect stitched(shapes, "100 0, 110 50").atlas.owners_of(point(100, 50)).sorted() == [1, 2]
+}
