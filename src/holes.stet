@@ -1,5 +1,5 @@
 // Finds the ground that districts enclose and none of them covers.
-import ./atlas { Atlas }
+import ./atlas { Atlas, has_edge }
 import ./geometry { Segment }
 
 // The edges around a hole. Each has a district on its left and the hole on its right.
@@ -9,6 +9,12 @@ pub data Hole { edges: List<Segment> }
 pub fn Hole.twice_area(self) -> i128 { -@edges.sum(edge => edge.swept_area()) }
 
 pub fn Hole.borders(self, atlas: Atlas) -> List<Size> {
+  claim every edge in @edges {
+    every border: Size {
+      if has_edge(atlas.borders, border, edge) { result.has(border) }
+    }
+  }
+
   Set.of(@edges.flat_map(edge => atlas.owners_of_edge(edge))).keys().sorted()
 }
 

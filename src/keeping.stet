@@ -1,8 +1,9 @@
 // Sets aside the places that a line of the keep file covers. Each goes to the first such line.
-import ./atlas { Atlas }
+import ./atlas { Atlas, has_edge }
 import ./bounds { Bounds }
 import ./contacts { Contact }
 import ./enclave { lies_within }
+import ./geometry { Point }
 import ./holes { Hole }
 import ./keep { Keep }
 import ./review { Overlap }
@@ -16,6 +17,8 @@ pub data Places {
 
 // Whether it's an `inside` line whose first district does lie within its second.
 fn is_enclave(atlas: Atlas, line: Keep) -> Bool {
+  claim if result { line.kind is :inside }
+
   line.kind is :inside
     and line.borders.keys()[..] is [inner, outer]
     and lies_within(atlas.borders[inner], atlas.borders[outer])
@@ -26,15 +29,60 @@ fn covers_corner(atlas: Atlas, line: Keep, contact: Contact) -> Bool {
     and not atlas.borders[contact.neighbor].surrounds(contact.corner)
 }
 
-// `around` has the hole's borders.
-fn covers_hole(line: Keep, hole: Hole, around: [Size]) -> Bool {
-  line.kind is :gap
-    and around.all(border => line.borders.has(border))
-    and hole.edges.all(edge => line.has_in_box(edge.from))
+// A place only leaves the review for a line that names its districts, and has it in its box.
+spec fn is_boxed_by(line: Keep, point: Point) -> Bool {
+  line.box.left <= point.x <= line.box.right and line.box.bottom <= point.y <= line.box.top
+}
+
+spec fn may_keep_corner(line: Keep, contact: Contact) -> Bool {
+  line.borders.has(contact.border)
+    and line.borders.has(contact.neighbor)
+    and (line.kind is :inside or is_boxed_by(line, contact.corner))
+}
+
+spec fn may_keep_hole(line: Keep, hole: Hole, atlas: Atlas) -> Bool {
+  line.kind is :gap and every edge in hole.edges {
+    is_boxed_by(line, edge.from) and every border: Size {
+      if has_edge(atlas.borders, border, edge) { line.borders.has(border) }
+    }
+  }
+}
+
+spec fn may_keep_overlap(line: Keep, overlap: Overlap) -> Bool {
+  line.kind is :inside and line.borders.has(overlap.border) and line.borders.has(overlap.neighbor)
+}
+
+// Returns the position of the first line that keeps a hole.
+fn keeper_of_hole(atlas: Atlas, hole: Hole) -> Size? {
+  claim if result is some(at) {
+    at < atlas.keeps.lines.size and may_keep_hole(atlas.keeps.lines[at], hole, atlas)
+  }
+
+  around = hole.borders(atlas)
+  atlas.keeps.lines.find_where(line => {
+    line.kind is :gap
+      and around.all(border => line.borders.has(border))
+      and hole.edges.all(edge => line.has_in_box(edge.from))
+  })
 }
 
 // Returns the places that are left for review, and those that each line keeps.
 pub fn set_aside(atlas: Atlas, found: Places) -> (Places, List<Places>) {
+  spec keep_lines = atlas.keeps.lines
+
+  // Keeping hides nothing else.
+  claim every contact in found.corners {
+    result.0.corners.has(contact) or any line in keep_lines { may_keep_corner(line, contact) }
+  }
+
+  claim every hole in found.holes {
+    result.0.holes.has(hole) or any line in keep_lines { may_keep_hole(line, hole, atlas) }
+  }
+
+  claim every overlap in found.overlaps {
+    result.0.overlaps.has(overlap) or any line in keep_lines { may_keep_overlap(line, overlap) }
+  }
+
   (keeps, lines) = (atlas.keeps, atlas.keeps.lines)
   are_enclaves = lines.map(line => is_enclave(atlas, line))
   var left = Places {}, kept = List.filled(lines.size, Places {})
@@ -47,13 +95,20 @@ pub fn set_aside(atlas: Atlas, found: Places) -> (Places, List<Places>) {
     if keeper is some(at) { kept[at].corners.push(contact) } else { left.corners.push(contact) }
   }
 
-  for hole in found.holes {
-    around = hole.borders(atlas)
-    keeper = keeps.naming(around[0]).first_where(at => covers_hole(lines[at], hole, around))
+  for done, hole in found.holes {
+    invariant every earlier in found.holes[..done] {
+      left.holes.has(earlier) or any line in lines { may_keep_hole(line, earlier, atlas) }
+    }
+
+    keeper = keeper_of_hole(atlas, hole)
     if keeper is some(at) { kept[at].holes.push(hole) } else { left.holes.push(hole) }
   }
 
-  for overlap in found.overlaps {
+  for done, overlap in found.overlaps {
+    invariant every earlier in found.overlaps[..done] {
+      left.overlaps.has(earlier) or any line in lines { may_keep_overlap(line, earlier) }
+    }
+
     keeper = keeps.naming(overlap.border)
       .first_where(at => are_enclaves[at] and lines[at].is_for(overlap.border, overlap.neighbor))
     if keeper is some(at) { kept[at].overlaps.push(overlap) } else { left.overlaps.push(overlap) }
