@@ -52,3 +52,16 @@ awk 'BEGIN {
 
 timeout 60 "$PROGRAM" -t 5 south north > wavy || test $? = 1
 grep -q '^0 changes, 0 shared stretches, 1 place to review' wavy
+
+# The same gap is a river that stays open, at a tolerance that would close it.
+echo 'gap south north' > river
+timeout 60 "$PROGRAM" -t 20 --review 20 --keep river south north > kept
+grep -q '^0 changes, 0 shared stretches, 0 places to review, 1 kept' kept
+
+# With a hundred ponds along it, the rest is stitched, and each pond is still there.
+awk 'BEGIN {
+  for (at = 20000; at < 4000000; at += 40000) print "gap south north in", at, -99, at + 999, 99
+}' > ponds
+
+timeout 60 "$PROGRAM" -t 20 --review 20 --keep ponds south north > kept
+grep -q ' 101 shared stretches, 0 places to review, 100 kept' kept
