@@ -1,6 +1,10 @@
 # Notes
 
 ## Open questions
+- **Should a third outline's point at a kept river's mouth be kept with the river?** It isn't, since
+  no line names that outline. It shares the point with one bank, so if it faces the other it's
+  listed, as a gap or a refusal. Once the map is saved, a line that names all three in a small box
+  around the mouth keeps it.
 - **May a place where a kept pair was drawn touching move?** A point or a stretch that they share
   moves in both, to meet a third outline. But it doesn't grow: a corner that was drawn on the other's
   edge is added there, and doesn't slide on to a corner that was drawn apart.
@@ -65,7 +69,8 @@
   next two kinds of gap.
 - Borders that leave a shared point at less than 45 degrees are listed as a gap at any width.
 - An enclosed gap is listed with its area, unless other lines measure it at each of its corners.
-- An edit that leaves two districts overlapping is made, and the overlap is listed.
+- An edit that leaves two districts overlapping is made, unless a kept gap would close, and the
+  overlap is listed.
 - A district inside another is an overlap, so a map with an enclave exits with 1 unless an `inside`
   line keeps it.
 - Each pair of districts that overlap is listed once.

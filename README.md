@@ -25,6 +25,7 @@ Build it with `stet release -o out/stitch`, and try it:
 |-|-|
 | `-t`, `--tolerance N` | How far a corner may move, in grid units. It's required. |
 | `-r`, `--review N` | How far from each corner to look for a wider gap. The default is 5 times the tolerance. A gap that districts enclose is listed at any width. |
+| `-k`, `--keep FILE` | Leave the rivers, lakes and enclaves that this file lists, and don't list them for review. |
 | `-w`, `--write` | Save the changes in the files. Without it, they're only listed. |
 
 There's one exception to "the less trusted outline gives way". If a verified corner would be left
@@ -54,6 +55,32 @@ cut-short save, can move a corner again. Keep a copy of the drawn files if that 
 - Corners go around the district in either direction. Don't repeat the first at the end.
 - `name:` lines, `note:` lines, blank lines and anything after a `#` are kept as they are.
 
+## A keep file
+
+It records the places that a reviewer has checked, and is never written.
+
+    gap west.txt east.txt
+    gap a.txt b.txt c.txt in 100 100 300 300  # lake
+    inside "camp 2.txt" c.txt
+
+- Names are paths from the keep file's folder. Double quotes go around one that has a blank or `#`,
+  or is `in`. Blank lines and `#` notes are skipped.
+- `gap` names two or more outlines, and holds each pair apart in the box, at any tolerance. `in`
+  gives two opposite corners of the box, which includes its edges. Without it, the box is the whole
+  map. The outlines are still stitched outside the box, where they were drawn touching, and to
+  others.
+- An edit that would bring a pair together in the box isn't made. If the corner has no other choice,
+  it's listed as refused, because `a kept gap would close`.
+- A corner in the box is measured like a wider gap, and is kept unless it's inside the other
+  district. An enclosed gap is kept if one line names every district around it and has all its
+  corners in the box. Overlaps and refusals are still for review.
+- `inside` says that the first district is an enclave of the second, and changes no edit. If no part
+  of it lies outside after stitching, the overlap and the gaps between the two are kept.
+- Kept places are listed under `Kept`, by line, and don't make the exit code 1.
+- A bad line exits with 2, and nothing is saved. So does one that names an outline twice, or one that
+  isn't in the run. For that last kind, a line that starts with `Limits: denied` comes before the
+  message, since the program may only look at the files on its command line.
+
 [NOTES.md](NOTES.md) has the finer rules, such as how ties are broken.
 
 ## What's proved, checked and tested
@@ -71,6 +98,9 @@ cut-short save, can move a corner again. Keep a copy of the drawn files if that 
 - A saved file is the bytes that were read from it, with new numbers for the coordinates that
   changed and a line for each added point. Nothing else in it changes.
 - No file is written without `--write`.
+- Of the gaps and overlaps that were found, one is only set aside as kept if a line names its
+  districts. For an overlap that's an `inside` line, and a `gap` line has to have the corners in its
+  box. Finding them, and whether a corner or an enclave is really inside a district, is only tested.
 
 The proofs start at the corners, marks and trust as they were read, and stop at the list of findings
 and the call that replaces a file. They don't say that any sliver gets closed, or that a run ends
@@ -80,9 +110,9 @@ without a panic.
 text reads back as exactly the stitched outline, with its trust, marks and direction.
 
 **Only tested,** mostly on generated maps and files:
-- Slivers within the tolerance do get closed, and every shared stretch is reported. Where corners
-  are closer together than the tolerance, a slanted or ragged seam may be left partly open or
-  overlapping, and is then listed.
+- Slivers within the tolerance do get closed unless they're kept, and every shared stretch is
+  reported. Where corners are closer together than the tolerance, a slanted or ragged seam may be
+  left partly open or overlapping, and is then listed.
 - An edit is refused only if it breaks a rule, and the rest are still made.
 - A verified corner that would be left for review is taken in, and no better corner then moves to
   it. If it's close to a better corner at a seam's end or a junction, the two may not both fit.
@@ -90,9 +120,11 @@ text reads back as exactly the stitched outline, with its trust, marks and direc
 - Ties in trust are broken as NOTES.md says. A worse outline bends a better one's edge by a unit or
   more only at a verified corner.
 - A gap that was drawn wider than the tolerance stays open.
+- A kept gap stays open: in its box, the two don't come to touch or cross where they were drawn
+  apart, and no corner there is joined to the other outline.
 - Gaps within the reach, enclosed gaps and overlaps are listed, and a wider gap is only measured
   over open ground.
-- Corners, marks and trust are read correctly, and the report prints what was found.
+- Corners, marks, trust and the keep file are read correctly, and the report prints what was found.
 - A crash, a disk error or two runs at once leave each file either old or new.
 
 A map of 900 districts and 900,000 corners took under 10 seconds and about 900 MB. Time grows with
