@@ -1,6 +1,5 @@
-// Refuses the edits that would close a kept gap. No edit that passes gives the gap's two banks a
-// new place in common in its box, so any that they have there is one where they were drawn
-// together.
+// Refuses the edits that would close a kept gap. None that passes gives the gap's two banks a new
+// place in common in its box, so any that they have there is one that they were drawn with.
 import ./border { Border, Detour, Edit }
 import ./bounds { Bounds }
 import ./geometry { Point, Segment }
@@ -96,8 +95,7 @@ fn reaches_far_bank(near: Bank, far: Bank, detour: Detour, line: Keep) -> Bool {
   far.edges_after(detour.bounds().common(line.box)).any(edge => {
     piece = Piece.of(edge, line.box) else return false
 
-    // A crossing that was drawn may slide, so long as the district gains none of the far bank by
-    // it.
+    // A crossing that was drawn may slide, so long as that covers no more of the far bank.
     was_crossed = far.border.has_edge(edge)
       and removed.any(own => own.crosses(edge) and piece.on(own) is not none)
     met = [first, second].filter(own => not (was_crossed and own.crosses(edge)))
