@@ -1,15 +1,11 @@
 # Notes
 
 ## Open questions
-- **Should a third outline's point at a kept river's mouth be kept with the river?** It isn't, since
-  no line names that outline. It shares the point with one bank, so if it faces the other it's
-  listed, as a gap or a refusal. Once the map is saved, a line that names all three in a small box
-  around the mouth keeps it.
-- **May a place where a kept pair was drawn touching move?** A point or a stretch that they share
-  moves in both, to meet a third outline. But it doesn't grow: a corner that was drawn on the other's
-  edge is added there, and doesn't slide on to a corner that was drawn apart.
-- **May a place where a kept pair was drawn crossing move?** Only back along the same edge, so that
-  the overlap shrinks. A snap that would take it over open ground in the box is refused.
+- **Should a less trusted corner snap to the middle of a locked edge?** It doesn't. The ticket says
+  that neighbors still snap to a locked outline, but that one can't get the matching point, so rule 3
+  would break. The corner stays, and is listed as refused because `the outline is locked`. So is one
+  that was drawn right on that edge. To clear it, a volunteer deletes the corner, or moves it to one
+  of the locked outline's.
 
 ## Rules that must always hold
 1. No corner moves farther than the tolerance, and none is lost.
@@ -23,11 +19,14 @@
    the reach. Apart from the kinds named below, it's never measured across a district.
 8. A kept gap never closes, at any tolerance: where two outlines were drawn apart in its box, they
    neither touch nor cross there.
-9. Keeping hides nothing else. Every gap or overlap that no line covers is still listed for review.
+9. Keeping hides nothing else. Every gap or overlap that no line covers is still listed for review,
+   apart from a third outline's corner at a kept river's mouth.
+10. A locked outline's file stays byte for byte as it was, whatever the tolerance, the trusts and
+    the keep file.
 
 ## Other rules
-- At equal trust, a verified corner wins, and otherwise the file whose name sorts first, as it's
-  given on the command line. The order of the arguments doesn't matter.
+- At equal trust, a verified corner wins, then a locked outline, and otherwise the file whose name
+  sorts first, as it's given on the command line. The order of the arguments doesn't matter.
 - A corner snaps to a nearby corner if it can, and otherwise to an edge. A better corner that's near
   a worse edge is inserted in that edge.
 - No corner is ever dropped. If a slanted seam runs out of grid points for its corners, those that
@@ -88,3 +87,18 @@
   diagonally near it.
 - A line that only repeats what earlier lines keep shows as `keeps nothing`.
 - An enclave may touch the border around it, or run along it. A refusal between the two isn't kept.
+- Where a `gap` line keeps a corner, a third outline's corner at that very point isn't listed against
+  the same far bank, as a gap or a refusal. It's only under `Kept` if a line covers it too.
+- A point or a stretch where a kept pair was drawn touching may move, in both, to meet a third
+  outline. But it doesn't grow: a corner that was drawn on the other's edge is added there, and
+  doesn't slide on to a corner that was drawn apart.
+- A place where a kept pair was drawn crossing only draws back along the same edge, so that the
+  overlap shrinks. A snap that would take it over open ground in the box is refused.
+
+## Other rules for `--lock`
+- Names are paths from the working folder, and are matched by where they lead, through any symbolic
+  links. Another hard link to an outline doesn't name it.
+- A locked outline gets no added point, so it doesn't take in a verified corner either. That corner
+  is listed as refused.
+- A point that a locked outline shares doesn't move in the others that have it.
+- A locked file that's edited during the run still stops the save, since others were fitted to it.
