@@ -100,5 +100,7 @@
   links. Another hard link to an outline doesn't name it.
 - A locked outline gets no added point, so it doesn't take in a verified corner either. That corner
   is listed as refused.
+- Where a locked corner would have moved, a neighbor that's trusted as much or more isn't brought to
+  it instead, even if the corner is right on its edge.
 - A point that a locked outline shares doesn't move in the others that have it.
 - A locked file that's edited during the run still stops the save, since others were fitted to it.

@@ -255,8 +255,7 @@ pub fn Atlas.would_stack(self, join: Join) -> Bool {
   starts.size < ways.size or ends.size < ways.size
 }
 
-pub fn Atlas.refusal(self, join: Join) -> Refused? {
-  edits = @edits_of(join)
+fn Atlas.refusal_if_unlocked(self, join: Join, edits: [(Size, Edit)]) -> Refused? {
   for (border, change) in edits {
     if @borders[border].refusal(change) is some(why) { return Refused { border, why } }
   }
@@ -264,6 +263,22 @@ pub fn Atlas.refusal(self, join: Join) -> Refused? {
   @find_distant_border(join).map(border => Refused { border, why: :drawn_apart })
     else banks.find_closing(@borders, @keeps, edits)
       .map(border => Refused { border, why: :kept_gap })
+}
+
+pub fn Atlas.refusal(self, join: Join) -> Refused? {
+  edits = @edits_of(join)
+  for (border, _) in edits {
+    if @borders[border].outline.is_locked { return Refused { border, why: :locked } }
+  }
+
+  @refusal_if_unlocked(join, edits)
+}
+
+// Whether the join moves a locked corner, and would be made if there were no locks.
+pub fn Atlas.would_move_locked(self, join: Join) -> Bool {
+  join.moved is some(from)
+    and @owners_of(from).any(owner => @borders[owner].outline.is_locked)
+    and @refusal_if_unlocked(join, @edits_of(join)) is none
 }
 
 // Whether a border has the point that a join moves, or the edge that it splits.

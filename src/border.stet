@@ -31,6 +31,7 @@ pub table Refusal | reason: Str {
   crosses_itself  | "the outline would cross or touch itself"
   drawn_apart     | "the gap was drawn wider than the tolerance"
   kept_gap        | "a kept gap would close"
+  locked          | "the outline is locked"
 }
 
 // Step 0 of a side is its corner, and its added points follow.
@@ -374,6 +375,7 @@ fn Border.shape_refusal(self, detour: Detour) -> Refusal? {
   none
 }
 
+// This judges the edit itself. A locked border also refuses those that pass.
 pub fn Border.refusal(self, change: Edit) -> Refusal? {
   (spot, detour) = @plan(change)
   @placing_refusal(spot, detour.first.to) else @shape_refusal(detour)
@@ -403,6 +405,8 @@ pub fn Border.apply(edit self, change: Edit) {
   // An edit that's refused changes nothing.
   claim if fails { identical(self, old self) }
   claim if succeeds { is_applied(old self, self, change) }
+
+  if @outline.is_locked { fail Refusal.locked }
 
   (spot, detour) = @plan(change)
   point = detour.first.to

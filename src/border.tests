@@ -1,4 +1,4 @@
-import ./helpers { drawn, is_plainly_simple, point, ring, segment }
+import ./helpers { drawn, is_plainly_simple, locked, point, ring, segment }
 
 fn square() -> Border { Border(drawn(1, "0 0 !, 20 0, 20 20, 0 20"), 5) }
 
@@ -12,6 +12,12 @@ test "a corner may move as far as the tolerance, and no farther in two steps" {
 
 test "a verified corner doesn't move" {
   expect square().refusal(:move(point(0, 0), point(1, 0))) == :verified
+}
+
+test "a locked border takes no edit" {
+  var border = Border(locked(1, "0 0, 20 0, 20 20, 0 20"), 5)
+  expect border.apply(:move(point(20, 0), point(21, 0))) fails :locked
+  expect border.apply(:insert(segment(20, 0, 20, 20), point(20, 10))) fails :locked
 }
 
 test "added points keep the order of the file, and stay near the drawn edge" {

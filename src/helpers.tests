@@ -25,6 +25,10 @@ pub fn drawn(trust: Int, text: Str) -> Outline {
   Outline { trust, corners }
 }
 
+pub fn locked(trust: Int, text: Str) -> Outline {
+  Outline { ..drawn(trust, text), is_locked: true }
+}
+
 // A line that keeps a gap, in a box that's written as "0 0, 10 10", or else in the whole map.
 pub fn gap_line(borders: [Size], box: Str = "") -> Keep {
   corners = if box == "" { [] } else { ring(box) }

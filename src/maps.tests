@@ -121,6 +121,8 @@ fn expect_sound_outlines(outlines: [Outline], tolerance: Int, stitched: Stitched
     drawn = outline.corners.map(corner => corner.at)
     is_best = outlines.count(other => other.trust >= outline.trust) == 1
     expect border.sides.size == drawn.size
+    if outline.is_locked { expect border.points() == drawn }
+
     for at, (from, to) in edges_of(drawn) {
       side = border.sides[at]
       expect (side.start.x - from.x).pow(2) + (side.start.y - from.y).pow(2) <= tolerance.pow(2)
@@ -418,7 +420,7 @@ fn expect_gaps_listed(
 }
 
 // A verified corner is only left for review beside a better outline's own open edge if that was
-// drawn too far away, or if the outline wouldn't stay sound with the corner in it.
+// drawn too far away, or if the outline is locked or wouldn't stay sound with the corner in it.
 fn expect_verified_corners_taken_in(
   outlines: [Outline],
   tolerance: Int,
@@ -445,6 +447,7 @@ fn expect_verified_corners_taken_in(
     ) else panic("each point is on a side")
     bent = ring[..at + 1] + [corner] + ring[at + 1..]
     expect distance_to_edge(corner, drawn[side].0, drawn[side].1) > F64(tolerance)
+      or outlines[neighbor].is_locked
       or not is_plainly_simple(bent)
       or signed_area(bent).sign() != signed_area(ring).sign()
   }
@@ -847,4 +850,41 @@ test "a map whose districts were drawn to meet exactly is stitched as before, wi
   expect findings.stretches == review.review(stitch.stitch(outlines, 0), 0).stretches
   expect review.review(stitch.stitch(outlines, rng.below(10), Keeps([line])), 10).finding_count()
     == 0
+}
+
+fn lock_some(edit outlines: [Outline], edit rng: random.Rng) {
+  for edit outline in outlines { outline.is_locked = rng.chance(0.4) }
+}
+
+test "the rules hold with locks, among shapes that are thrown together" (seed: u64) {
+  var rng = random.new(seed)
+  for _ in 0..50 {
+    var outlines = if rng.chance(0.6) { jumble(edit rng) } else { crowd(edit rng) }
+    lock_some(edit outlines, edit rng)
+    lines = if rng.chance(0.5) { some_lines(edit rng, outlines.size, 20) } else { [] }
+    _ = stitch_and_check(outlines, rng.below(if rng.chance(0.8) { 7 } else { 30 }), lines)
+  }
+}
+
+test "the rules hold with locks, in a map of nine districts" {
+  for seed in 0..20 {
+    var rng = random.new(seed), outlines = patchwork(edit rng, error: 2, extra_points: 4)
+    verify_some(edit outlines, edit rng, 0.1)
+    lock_some(edit outlines, edit rng)
+    _ = stitch_and_check(outlines, 6)
+  }
+}
+
+test "locking the outlines that need no change makes no difference to the others" (seed: u64) {
+  var rng = random.new(seed)
+  for _ in 0..50 {
+    var outlines = if rng.chance(0.6) { jumble(edit rng) } else { crowd(edit rng) }
+    keeps = Keeps(if rng.chance(0.5) { some_lines(edit rng, outlines.size, 20) } else { [] })
+    tolerance = rng.below(7)
+    rings = stitch.stitch(outlines, tolerance, keeps).atlas.borders.map(border => border.points())
+    for index, ring in rings { outlines[index].is_locked = ring == outlines[index].points() }
+
+    borders = stitch.stitch(outlines, tolerance, keeps).atlas.borders
+    expect borders.map(border => border.points()) == rings
+  }
 }

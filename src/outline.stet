@@ -4,8 +4,8 @@ import ./rings { is_simple }
 
 pub data Corner { at: Point, is_verified: Bool }
 
-// A higher trust means a better survey.
-pub data Outline { trust: Int, corners: List<Corner> }
+// A higher trust means a better survey. A lock comes from the command line, and isn't in the file.
+pub data Outline { trust: Int, corners: List<Corner>, is_locked: Bool = false }
 
 // What has become of one drawn edge: where its first corner is now, and the points added after it.
 pub data Side { start: Point, added: List<Point> }

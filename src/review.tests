@@ -1,4 +1,4 @@
-import ./helpers { drawn, point, ring, segment }
+import ./helpers { drawn, locked, point, ring, segment }
 
 const square = "0 0, 100 0, 100 100, 0 100"
 
@@ -156,4 +156,29 @@ test "borders that part at a narrow angle are listed even if a district lies bet
   outlines = [square, "100 0, 200 0, 120 80", "107 75, 113 75, 110 85"]
   gaps = review(stitch.stitch(outlines.map(shape => drawn(1, shape)), 1), 25).wide_gaps
   expect gaps.any(gap => gap.widest.corner == point(120, 80) and gap.widest.neighbor == 0)
+}
+
+test "a corner that's near a locked edge or on it is listed" {
+  x = each(97, 100, 103)
+  east = drawn(1, "{x} 50{each("", " !")}, 200 0, 200 100")
+  expect review(stitch.stitch([locked(2, square), east], 5), 25).refusals()
+    == [(point(x, 50), Refused { border: 0, why: :locked })]
+}
+
+test "a locked corner that would have moved is listed, and its neighbor doesn't come to it" {
+  // It would move to a better corner, to a slanted edge, or to a verified corner at equal trust.
+  west = each(
+    drawn(2, "0 0, 100 0, 100 53, 100 100"),
+    drawn(2, "0 0, 99 0, 100 200"),
+    drawn(1, "0 0, 100 0, 99 53 !, 100 100"),
+  )
+
+  stitched = stitch.stitch([locked(1, "100 50, 200 0, 200 100"), west], 5)
+  expect stitched.atlas.borders[1].points() == west.points()
+  expect review(stitched, 25).refusals().has((point(100, 50), Refused { border: 0, why: :locked }))
+}
+
+test "a locked corner that needn't move is added to the better edge that it's on" {
+  result = review(stitch.stitch([drawn(2, square), locked(1, "100 20, 200 50, 100 80")], 5), 25)
+  expect result.stretches.size == 1 and result.finding_count() == 0
 }

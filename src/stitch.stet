@@ -125,6 +125,14 @@ fn Stitched.in_working_order(self, contacts: [Contact]) -> List<Contact> {
 // place where its other end belongs. Stacking districts is the last resort.
 type Pass = moves | insertions | last_resort
 
+// A locked corner that should have moved is left for review. Its next choice would bring the
+// neighbor to it, and only a less trusted one has to come.
+fn is_left_for_review(atlas: Atlas, contact: Contact, refused: Join) -> Bool {
+  refused.moved == contact.corner
+    and atlas.would_move_locked(refused)
+    and atlas.standing_of_edge(contact.edge).trust >= atlas.standing_of(contact.corner).trust
+}
+
 // Earlier joins may have moved the corner or changed what's near it, so this looks again.
 fn Stitched.try_close(edit self, found: Contact, pass: Pass) -> Bool {
   claim @atlas.is_like(old @atlas)
@@ -143,7 +151,10 @@ fn Stitched.try_close(edit self, found: Contact, pass: Pass) -> Bool {
     }
 
     if pass is not :last_resort and @atlas.would_stack(join) { return false }
-    if not @atlas.try_join(join) { continue }
+    if not @atlas.try_join(join) {
+      if is_left_for_review(@atlas, contact, join) { return false }
+      continue
+    }
 
     if is_landing and join.split is some(edge) {
       course = @course_of(edge)

@@ -1,4 +1,4 @@
-import ./helpers { drawn, point, ring }
+import ./helpers { drawn, locked, point, ring }
 
 const square = "0 0, 100 0, 100 100, 0 100"
 
@@ -144,4 +144,31 @@ test "a corner isn't snapped past a shared point, which would leave the district
   west = drawn(2, "0 0, 100 0, 100 100, 96 99, 0 100")
   east = drawn(1, "103 0, 200 0, 200 100, 101 100, 97 101")
   expect stitched([west, east])[1] == "100 0, 200 0, 200 100, 100 100, 100 99"
+}
+
+test "a less trusted outline snaps to a locked one's corners, and gets its points" {
+  west = "0 0, 100 0, 101 40, 100 100, 0 100"
+  expect stitched([locked(2, west), drawn(1, "103 0, 200 50, 102 99")])
+    == [west, "100 0, 200 50, 100 100, 101 40"]
+}
+
+test "a corner doesn't land on a locked edge, which couldn't get the same point" {
+  expect stitched([locked(2, square), drawn(1, "103 0, 200 50, 102 99, 103 40{each("", " !")}")])
+    == [square, "100 0, 200 50, 100 100, 103 40"]
+}
+
+test "a point that a locked outline shares doesn't move in the others" {
+  (lower, upper) = ("103 50, 200 0, 200 50", "103 50, 200 50, 200 100")
+  expect stitched([drawn(3, square), drawn(2, lower), locked(1, upper)]) == [square, lower, upper]
+}
+
+test "a less trusted outline gets a locked corner that can't follow it to a better one" {
+  (middle, worst) = ("104 100, 200 100, 200 200", "100 100, 200 0, 200 100")
+  expect stitched([drawn(3, square), locked(2, middle), drawn(1, worst)])
+    == [square, middle, "{worst}, 104 100"]
+}
+
+test "a better outline takes in a locked one's verified corner" {
+  expect stitched([drawn(2, square), locked(1, "103 50 !, 200 0, 200 100")])[0]
+    == "0 0, 100 0, 103 50, 100 100, 0 100"
 }
