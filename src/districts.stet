@@ -34,11 +34,29 @@ fn read_one(file: cli.File) -> District {
   District { name, path: file.path(), bytes, file: parsed }
 }
 
-// Returns the most trusted first. Names break ties, so the order of the arguments doesn't matter.
-pub fn read_all(files: [cli.File]) -> List<District> {
+// A pipe may have no real path, and is then known only by its spelling.
+fn identity_of(file: cli.File) -> Text { real_path(file.path()) else file.text() }
+
+// Returns the position among the files of each one that a lock names.
+fn find_locked(files: [cli.File], locks: [cli.File]) -> List<Size> {
+  if locks.is_empty() { return [] }
+
+  identities = files.map(file => identity_of(file))
+  locks.map(lock => {
+    identities.find(identity_of(lock))
+      else fail Failure.bad_input("--lock: \"{lock.text()}\" isn't one of the outlines in this run")
+  })
+}
+
+// Returns the most trusted first. Locks and then names break ties, so the order of the arguments
+// doesn't matter.
+pub fn read_all(files: [cli.File], locks: [cli.File]) -> List<District> {
   var districts = files.map(file => read_one(file))
+  for index in find_locked(files, locks) { districts[index].file.lock() }
+
   districts.sort_with((a, b) => {
-    (b.file.outline.trust, a.name[..]) < (a.file.outline.trust, b.name[..])
+    (first, second) = (a.file.outline, b.file.outline)
+    (second.trust, second.is_locked, a.name[..]) < (first.trust, first.is_locked, b.name[..])
   })
 
   for index, district in districts {

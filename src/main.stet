@@ -14,10 +14,11 @@ import ./stitch
 // Closes the slivers between neighboring outlines, and lists the wider gaps.
 data Options {
   files: Files,
-  tolerance: Distance,  // how far a corner may move, in grid units
-  review: Distance?,    // list gaps up to this wide (default: 5 times the tolerance)
-  keep: cli.File?,      // a list of the rivers, lakes and enclaves to leave as they are
-  write: Bool,          // save the changes in the files, and don't only list them
+  tolerance: Distance,    // how far a corner may move, in grid units
+  review: Distance?,      // list gaps up to this wide (default: 5 times the tolerance)
+  keep: cli.File?,        // a list of the rivers, lakes and enclaves to leave as they are
+  locks: List<cli.File>,  // an outline in the run that mustn't change
+  write: Bool,            // save the changes in the files, and don't only list them
 } where (review else tolerance) >= tolerance, "--review is less than --tolerance"
 
 type Files = List<cli.File> where it.size >= 2, "needs at least two outlines"
@@ -27,6 +28,7 @@ Options is cli.Cli {
   tolerance as "-t --tolerance N",
   review as "-r --review N",
   keep as "-k --keep FILE",
+  locks as "-l --lock FILE",
   write as "-w --write"
 }
 
@@ -49,7 +51,7 @@ fn run(options: Options) -> Bool {
     }
   }
 
-  inputs = districts.read_all(options.files)
+  inputs = districts.read_all(options.files, options.locks)
   keeps = if options.keep is some(file) { districts.read_keeps(file, inputs) } else { Keeps([]) }
   stitched = stitch.stitch(inputs.map(district => district.file.outline), options.tolerance, keeps)
   findings = review.review(stitched, options.reach())

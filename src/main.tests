@@ -660,3 +660,121 @@ test "a corner whose every choice would close a kept gap is refused" with scenar
       )
   })
 }
+
+test "a locked file may be read-only, and its neighbor is fitted to it and saved" with scenarios {
+  with_tool(() => {
+    write_outline("west.txt", 3, "0 0, 100 0, 101 40, 100 100, 0 100")
+    write_outline("east.txt", 1, "103 0, 200 0, 200 100, 102 99")
+    main_host().run_function(() => make_read_only("west.txt"))
+    expected = """
+      Changes
+        east.txt: move (103, 0) to (100, 0)
+        east.txt: move (102, 99) to (100, 100)
+        east.txt: add (101, 40)
+
+      Shared stretches
+        west.txt and east.txt: 3 points from (100, 0) to (100, 100)
+
+      3 changes, 1 shared stretch, 0 places to review.
+      Saved 1 file.
+
+      """
+
+    expect run_command("-t 5 -w --lock west.txt west.txt east.txt")
+      == CommandResult { stdout: expected }
+    expect read_file("west.txt") == "trust: 3\n0 0\n100 0\n101 40\n100 100\n0 100\n"
+    expect read_file("east.txt") == "trust: 1\n100 0\n200 0\n200 100\n100 100\n101 40\n"
+  })
+}
+
+test "whatever fails, a locked file doesn't get the point that it would have" with scenarios {
+  with_tool(() => {
+    simulate(() => { _ = run_command("-t 5 -w -l ./west west east") })
+
+    result = run_command("-t 5 -w -l west west east")
+    expect result.exit_code == 1
+    expect result.stdout.contains(
+      "refused: east (98, 40) is 2.00 from the border of west, but in west the outline is locked\n"
+    )
+    expect read_file("west") == west
+    expect read_file("east") == stitched_east.replace("100 40", "98 40")
+  })
+}
+
+test "at equal trust, a locked outline counts as if its name sorted first" with scenarios {
+  with_tool(() => {
+    write_outline("west.txt", 3, square)
+    write_outline("east.txt", 3, "103 0, 200 0, 200 100, 102 99")
+    expected = """
+      Changes
+        east.txt: move (103, 0) to (100, 0)
+        east.txt: move (102, 99) to (100, 100)
+
+      Shared stretches
+        west.txt and east.txt: 2 points from (100, 0) to (100, 100)
+
+      2 changes, 1 shared stretch, 0 places to review.
+      Nothing was saved. Add --write to change 1 file.
+
+      """
+
+    expect run_command("-t 5 -l west.txt east.txt west.txt") == CommandResult { stdout: expected }
+  })
+}
+
+test "a lock doesn't raise trust, and a corner that would have moved is refused" with scenarios {
+  with_tool(() => {
+    write_outline("west.txt", 3, square)
+    write_outline("east.txt", 1, "103 50, 200 0, 200 100")
+    expected = """
+      For review
+        refused: east.txt (103, 50) is 3.00 from the border of west.txt, but in east.txt the outline is locked
+
+      0 changes, 0 shared stretches, 1 place to review.
+
+      """
+
+    expect run_command("-t 5 -w -l east.txt west.txt east.txt")
+      == CommandResult { exit_code: 1, stdout: expected }
+  })
+}
+
+test "several outlines may be locked, in any spelling and more than once" with scenarios {
+  with_tool(() => {
+    write_outline("map/west.txt", 3, square)
+    write_outline("map/east.txt", 3, "200 0, 300 0, 300 100, 200 100")
+    write_outline("map/camp.txt", 3, "103 0, 198 1, 197 100, 102 99")
+    expected = """
+      Changes
+        map/camp.txt: move (103, 0) to (100, 0)
+        map/camp.txt: move (198, 1) to (200, 0)
+        map/camp.txt: move (197, 100) to (200, 100)
+        map/camp.txt: move (102, 99) to (100, 100)
+
+      Shared stretches
+        map/east.txt and map/camp.txt: 2 points from (200, 100) to (200, 0)
+        map/west.txt and map/camp.txt: 2 points from (100, 0) to (100, 100)
+
+      4 changes, 2 shared stretches, 0 places to review.
+      Nothing was saved. Add --write to change 1 file.
+
+      """
+
+    locks = "-l ./map/west.txt -l map/east.txt -l map/west.txt"
+    expect run_command("-t 5 {locks} map/camp.txt map/west.txt map/east.txt")
+      == CommandResult { stdout: expected }
+  })
+}
+
+test "a lock that names no outline in the run is bad input, and nothing is saved" with scenarios {
+  with_tool(() => {
+    write_outline("north.txt", 5, "0 100, 200 100, 200 200, 0 200")
+    write_file("copy/west", west)
+    for name in ["north.txt", "missing", "copy/west", "copy"] {
+      expect run_command("-t 5 -w -l west -l {name} west east")
+        == bad_input("--lock: \"{name}\" isn't one of the outlines in this run")
+    }
+
+    expect is_untouched()
+  })
+}

@@ -216,6 +216,8 @@ pub fn parse(bytes: [u8]) -> OutlineFile {
   OutlineFile { outline, head, entries, newline }
 }
 
+pub fn OutlineFile.lock(edit self) { @outline.is_locked = true }
+
 // A number that hasn't changed keeps its spelling.
 fn spell(now: Int, drawn: Int, drawn_text: [u8]) -> List<u8> {
   if now == drawn { copy drawn_text } else { "{now}".into_bytes() }

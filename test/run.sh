@@ -61,6 +61,22 @@ echo 'gap ../west east' > lists/keep
 expect_exit 2 "$PROGRAM" -t 5 --keep lists/keep west east
 expect_text err "stitch: lists/keep: line 1: \"east\" isn't one of the outlines in this run"
 
+# A lock matches however either name is spelled. Without it, this tip would be added to east.
+printf 'trust: 0\n97 50\n0 0\n0 100\n' > tip
+for name in east ./link lists/map/east "$PWD/east"; do
+  for spelling in east link lists/../east "$PWD/east"; do
+    expect_exit 1 "$PROGRAM" -t 5 --write --lock "$name" tip "$spelling"
+    expect_text out 'the outline is locked'
+    test ! -s err
+  done
+done
+
+# Nor can a locked file be written through a second name.
+expect_exit 2 "$PROGRAM" -t 5 --write --lock east tip east link
+cmp east lists/east
+
+cat east | expect_exit 1 "$PROGRAM" -t 5 --lock /dev/stdin tip /dev/stdin
+
 expect_exit 2 "$PROGRAM" -t 5 west missing
 expect_text err 'no such file or folder'
 
