@@ -6,6 +6,9 @@
   would break. The corner stays, and is listed as refused because `the outline is locked`. So is one
   that was drawn right on that edge. To clear it, a volunteer deletes the corner, or moves it to one
   of the locked outline's.
+- **Should a kept river be listed if third outlines close it at both ends?** It's then an enclosed
+  gap, and the rule for mouths only speaks of corners. So it's listed like any other, unless one line
+  names every district around it.
 
 ## Rules that must always hold
 1. No corner moves farther than the tolerance, and none is lost.

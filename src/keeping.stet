@@ -116,3 +116,16 @@ pub fn set_aside(atlas: Atlas, found: Places) -> (Places, List<Places>) {
 
   (left, kept)
 }
+
+fn is_in_kept_gap(atlas: Atlas, contact: Contact) -> Bool {
+  atlas.keeps.naming(contact.border).any(at => covers_corner(atlas, atlas.keeps.lines[at], contact))
+}
+
+// At a river's mouth, a third outline has the very corner that a `gap` line keeps. This leaves out
+// its contact with the same far bank. `measured` has the corners of all wider gaps, kept or not.
+pub fn without_mouths(atlas: Atlas, contacts: [Contact], measured: [Contact]) -> List<Contact> {
+  shared = measured.filter(each => atlas.owners_of(each.corner).size > 1)
+  banks = shared.filter(each => is_in_kept_gap(atlas, each))
+  mouths = Set.of(banks.map(each => (each.corner, each.neighbor)))
+  contacts.filter(each => not mouths.has((each.corner, each.neighbor)))
+}

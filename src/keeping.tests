@@ -1,4 +1,4 @@
-import ./helpers { drawn, gap_line, inside_line }
+import ./helpers { drawn, gap_line, inside_line, point }
 import ./keep { Keeps }
 import ./review { Review, WideGap }
 import ./stitch
@@ -77,4 +77,55 @@ test "an enclave that's also a kept gap isn't joined to the border around it" {
   result = reviewed([square, "3 40, 60 40, 50 60"], [gap_line([0, 1]), inside_line(1, 0)])
   expect result.kept.map(each => summary(each.wide_gaps)) == ["", "3 of 1"]
   expect result.finding_count() == 0
+}
+
+// The square, and two districts that meet at a tip which faces its east side.
+fn shared_tip(x: Int, lines: [Keep]) -> Review {
+  reviewed([square, "{x} 50, 200 0, 200 50", "{x} 50, 200 50, 200 100"], lines)
+}
+
+test "a third outline at a kept corner is only listed if a line keeps it too" {
+  x = each(103, 110)
+  result = shared_tip(x, [gap_line([0, 1])])
+  expect result.finding_count() == 0 and summary(result.kept[0].wide_gaps) == "{x - 100} of 1"
+  expect shared_tip(x, [gap_line([0, 1]), gap_line([0, 1, 2])]).kept
+    .all(each => summary(each.wide_gaps) == "{x - 100} of 1")
+}
+
+test "a third outline is still listed at a corner that's outside the box or inside the far bank" {
+  expect summary(shared_tip(110, [gap_line([0, 1], "0 0, 200 49")]).wide_gaps) == "10 of 1, 10 of 1"
+  expect summary(shared_tip(90, [gap_line([0, 1])]).wide_gaps) == "10 of 1, 10 of 1"
+}
+
+test "a third outline at a kept corner is still listed against another district" {
+  shapes = [square, "110 50, 200 0, 200 50", "110 50, 200 50, 200 100", "105 30, 115 30, 140 -90"]
+  gaps = reviewed(shapes, [gap_line([0, 1]), gap_line([0, 3])]).wide_gaps
+  expect gaps.map(gap => [gap.widest.border, gap.widest.neighbor].sorted()) == [[1, 3], [2, 3]]
+}
+
+test "a third outline is still listed at a corner that only an inside line keeps" {
+  shapes = [square, "10 50, 40 30, 40 50", "10 50, 40 50, 40 70"]
+  result = reviewed(shapes, [inside_line(1, 0)])
+  expect summary(result.kept[0].wide_gaps) == "10 of 1" and summary(result.wide_gaps) == "10 of 1"
+}
+
+test "a gap line keeps a mouth even if an earlier inside line has the corner" {
+  outlines = [
+    drawn(2, "0 0 !, 0 12, 12 0 !"),
+    drawn(0, "0 9 !, 0 6, 6 0 !"),
+    drawn(1, "3 6, 9 3, 12 0, 0 3"),
+    drawn(0, "0 12, 0 0, 12 12"),
+  ]
+
+  keeps = Keeps([inside_line(2, 0), gap_line([3, 0, 2])])
+  result = review.review(stitch.stitch(outlines, 22, keeps), 110)
+  expect result.kept[0].wide_gaps.any(gap => gap.widest.corner == point(6, 0))
+  refused = result.unclosed.map(each => (each.contact.corner, each.contact.neighbor))
+  expect not refused.has((point(6, 0), 2))
+}
+
+test "a river that third outlines close at both ends is still an enclosed gap" {
+  (north, south) = ("0 100, 200 100, 100 200", "0 0, 100 -100, 200 0")
+  shapes = [square, "110 0, 200 0, 200 100, 110 100, 105 50", north, south]
+  expect reviewed(shapes, [gap_line([0, 1])]).holes.size == 1
 }

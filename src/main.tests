@@ -778,3 +778,35 @@ test "a lock that names no outline in the run is bad input, and nothing is saved
     expect is_untouched()
   })
 }
+
+test "a river's mouth needs no line of its own, however narrow it is" with scenarios {
+  (source, mouth, width) = each((110, 114, "13.99"), (102, 104, "4.00"))
+  with_tool(() => {
+    write_outline("north.txt", 5, "0 100, 200 100, 200 200, 0 200")
+    write_outline("west.txt", 3, "0 0, 100 0, 100 98, 0 99")
+    write_outline("east.txt", 1, "{source} 0, 200 0, 200 101, {mouth} 99")
+    expected = """
+      Changes
+        north.txt: add (100, 100)
+        north.txt: add ({mouth}, 100)
+        west.txt: move (100, 98) to (100, 100)
+        west.txt: move (0, 99) to (0, 100)
+        east.txt: move (200, 101) to (200, 100)
+        east.txt: move ({mouth}, 99) to ({mouth}, 100)
+
+      Shared stretches
+        north.txt and west.txt: 2 points from (0, 100) to (100, 100)
+        north.txt and east.txt: 2 points from ({mouth}, 100) to (200, 100)
+
+      Kept
+        line 1: gap: west.txt (100, 100) is {width} from the border of east.txt (the widest of 3 corners)
+
+      6 changes, 2 shared stretches, 0 places to review, 1 kept.
+      Nothing was saved. Add --write to change 3 files.
+
+      """
+
+    expect run_keeping("gap west.txt east.txt\n", "north.txt west.txt east.txt")
+      == CommandResult { stdout: expected }
+  })
+}

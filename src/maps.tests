@@ -346,10 +346,34 @@ fn is_kept_enclave(stitched: Stitched, first: Size, second: Size) -> Bool {
   })
 }
 
+// Whether a gap line keeps some outline's corner at this point, against the far bank. `open` has
+// each outline's open edges.
+fn is_kept_corner(
+  stitched: Stitched,
+  open: [List<(Point, Point)>],
+  at: Point,
+  far: Size,
+  reach: Int,
+) -> Bool {
+  for bank, own in open {
+    if not is_in_kept_gap(stitched, bank, far, at) { continue }
+    if bank == far or not own.any(((a, b)) => a == at or b == at) { continue }
+
+    rings = stitched.atlas.borders.map(border => border.points())
+    nearest = nearest_edges(at, open[far])
+      .filter(((a, b)) => distance_to_edge(at, a, b) <= F64(reach) + 1e-9)
+    is_measured = nearest.any(edge => is_open_ground(rings, at, edge))
+      or open[far].any(edge => is_fork(own, at, edge))
+    if is_measured and not place_of(at).is_inside(rings[far]) { return true }
+  }
+
+  false
+}
+
 // Every corner that faces a neighbor within the reach is listed: by itself if it should have been
 // joined, and otherwise, if the ground between them is open, as part of a gap between those two
-// that's at least as wide. No gap is measured or counted across a district. This checks either the
-// gaps that are kept, or those that are for review.
+// that's at least as wide. A kept corner isn't listed again for a third outline. No gap is measured
+// or counted across a district. This checks either the kept gaps, or those that are for review.
 fn expect_gaps_listed(
   tolerance: Int,
   reach: Int,
@@ -378,6 +402,16 @@ fn expect_gaps_listed(
 
           narrow = if is_held { 0.0 } else { F64(tolerance) }
           nearest = nearest_edges(at, open[neighbor])
+          across = gap_across(edges, at, nearest)
+          is_refused = findings.unclosed
+            .map(each => each.contact)
+            .any(each => each.border == border and each.corner == at and each.neighbor == neighbor)
+          is_mouth = across is not none and is_kept_corner(stitched, open, at, neighbor, reach)
+          if is_mouth and not kept {
+            expect not is_refused
+            continue
+          }
+
           is_real = nearest.any(((a, b)) => {
             narrow + 1e-9 < distance_to_edge(at, a, b) <= F64(reach) + 1e-9
               and is_measurable(rings, at, neighbor, (a, b))
@@ -387,10 +421,7 @@ fn expect_gaps_listed(
             most_corners += 1
           }
 
-          width = gap_across(edges, at, nearest) else continue
-          is_refused = findings.unclosed
-            .map(each => each.contact)
-            .any(each => each.border == border and each.corner == at and each.neighbor == neighbor)
+          width = across else continue
           if width <= narrow + 1e-9 {
             expect is_refused
           } else if is_refused {

@@ -6,7 +6,7 @@ import ./bounds { Bounds }
 import ./contacts { Contact, find_contacts, find_neighbors, finds_neighbors, forks_at }
 import ./geometry { Distance, Point, Segment, comes_within }
 import ./holes { Hole, find_holes }
-import ./keeping { Places }
+import ./keeping { Places, without_mouths }
 import ./stitch { Stitched }
 import ./verified
 
@@ -332,15 +332,19 @@ pub fn review(stitched: Stitched, reach: Distance) -> Review {
   neighbors = find_neighbors(atlas, reach)
   touches = find_touches(atlas, neighbors)
   misses = find_misses(atlas, neighbors, reach, touches)
-  narrow = touches + misses.filter(miss => should_close(atlas, miss))
+  narrow = misses.filter(miss => should_close(atlas, miss))
   wide = misses.filter(miss => not should_close(atlas, miss))
-  unclosed = narrow.map(contact => Unclosed { contact, refused: find_refusal(stitched, contact) })
 
   along_gaps = without_echoes(atlas, wide)
   (left, by_line) = keeping.set_aside(atlas, Places {
     corners: along_gaps,
-    holes: find_unmeasured_holes(atlas, narrow + along_gaps),
+    holes: find_unmeasured_holes(atlas, touches + narrow + along_gaps),
     overlaps: find_overlaps(atlas, neighbors),
+  })
+
+  unclosed = (touches + without_mouths(atlas, narrow, along_gaps)).map(contact => Unclosed {
+    contact,
+    refused: find_refusal(stitched, contact),
   })
 
   kept = List.filled_by(by_line.size, index => Kept {
@@ -353,7 +357,7 @@ pub fn review(stitched: Stitched, reach: Distance) -> Review {
   Review {
     stretches: find_stretches(atlas),
     unclosed,
-    wide_gaps: group_gaps(atlas, left.corners),
+    wide_gaps: group_gaps(atlas, without_mouths(atlas, left.corners, along_gaps)),
     holes: left.holes,
     overlaps: left.overlaps,
     kept,
