@@ -913,7 +913,13 @@ test "locking the outlines that need no change makes no difference to the others
     keeps = Keeps(if rng.chance(0.5) { some_lines(edit rng, outlines.size, 20) } else { [] })
     tolerance = rng.below(7)
     rings = stitch.stitch(outlines, tolerance, keeps).atlas.borders.map(border => border.points())
-    for index, ring in rings { outlines[index].is_locked = ring == outlines[index].points() }
+    for index, ring in rings {
+      // A corner that two others share may have moved to the first, and back to meet the second.
+      outlines[index].is_locked = ring == outlines[index].points()
+        and outlines[index].corners.all(
+          corner => corner.is_verified or rings.count(each => each.has(corner.at)) < 3
+        )
+    }
 
     borders = stitch.stitch(outlines, tolerance, keeps).atlas.borders
     expect borders.map(border => border.points()) == rings
