@@ -7,7 +7,9 @@ import ./geometry {
   Distance, Point, Segment, Vector, comes_within, edges_of, next_index, previous_index, swept_by,
   twice_area, twice_area_of,
 }
-import ./outline { Outline, Side, follows_edges, keeps_corners, keeps_shape, points_of, ring_of }
+import ./outline {
+  Outline, Side, follows_edges, keeps_corners, keeps_lock, keeps_shape, points_of, ring_of,
+}
 import ./rings { are_apart, is_clear_way, is_simple, with_point_after }
 
 // The edges that a Border takes and gives run counterclockwise, whichever way it was drawn. So the
@@ -50,6 +52,7 @@ pub type Border {
   claim keeps_corners(@outline, @sides, @tolerance)
   claim follows_edges(@outline, @sides, @tolerance)
   claim keeps_shape(@outline, @sides)
+  claim keeps_lock(@outline, @sides)
   claim @twice_area == twice_area_of(@ring())
   claim every point: Point { @side_by_point.has(point) == @ring().has(point) }
   claim @tree.is_of(@outline.ring())

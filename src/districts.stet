@@ -26,6 +26,7 @@ pub type District {
 
 // A district's file as it's going to be.
 pub type Revision { district: read District, bytes: List<u8> }
+  claim not @district.file.outline.is_locked
 
 fn read_one(file: cli.File) -> District {
   name = printf.replace_control_chars(file.text())
@@ -156,6 +157,10 @@ pub fn revise(districts: [District], borders: [Border]) -> List<Revision> {
       panic("a file doesn't hold its stitched outline")
     }
 
+    proof if district.file.outline.is_locked {
+      outline_file.unchanged_file_is_kept(district.file, sides)
+    }
+
     if bytes != district.bytes { revisions.push(Revision { district, bytes }) }
   }
 
@@ -179,6 +184,12 @@ fn prepare_to_save(districts: [District], revisions: [Revision]) {
   for revision in revisions { _ = io.open_to_write(revision.district.path, create: false) }
 }
 
+spec fn is_unlocked(path: Path, revisions: [Revision]) -> Bool {
+  any revision in revisions {
+    identical(path, revision.district.path) and not revision.district.file.outline.is_locked
+  }
+}
+
 // Each file is replaced whole. The most trusted go first, so that if this is cut short, another run
 // fits the rest to the points that were already saved.
 pub fn save(districts: [District], revisions: [Revision]) {
@@ -190,6 +201,13 @@ pub fn save(districts: [District], revisions: [Revision]) {
         and written == revision.bytes
     }
   }
+
+  // Only the path of an outline that isn't locked is replaced, or even opened to write.
+  claim before file_changes.Snapshot.replace_if_unchanged(_, target, _) {
+    is_unlocked(target, revisions)
+  }
+
+  claim before io.open_to_write(target, _, _) { is_unlocked(target, revisions) }
 
   // A save that succeeds has skipped no revision.
   claim if succeeds {

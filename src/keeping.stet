@@ -117,15 +117,37 @@ pub fn set_aside(atlas: Atlas, found: Places) -> (Places, List<Places>) {
   (left, kept)
 }
 
-fn is_in_kept_gap(atlas: Atlas, contact: Contact) -> Bool {
-  atlas.keeps.naming(contact.border).any(at => covers_corner(atlas, atlas.keeps.lines[at], contact))
+spec fn may_be_mouth(atlas: Atlas, measured: [Contact], corner: Point, far_bank: Size) -> Bool {
+  any bank in measured {
+    bank.corner == corner
+      and bank.neighbor == far_bank
+      and any line in atlas.keeps.lines { line.kind is :gap and may_keep_corner(line, bank) }
+  }
+}
+
+// Returns each shared corner that a `gap` line keeps, with its far bank.
+fn find_mouths(atlas: Atlas, measured: [Contact]) -> Set<(Point, Size)> {
+  claim every mouth in result { may_be_mouth(atlas, measured, mouth.0, mouth.1) }
+
+  keeps = atlas.keeps
+  var mouths = Set<(Point, Size)>()
+  for bank in measured {
+    if atlas.owners_of(bank.corner).size > 1
+        and keeps.naming(bank.border).any(at => covers_corner(atlas, keeps.lines[at], bank)) {
+      mouths.add((bank.corner, bank.neighbor))
+    }
+  }
+
+  mouths
 }
 
 // At a river's mouth, a third outline has the very corner that a `gap` line keeps. This leaves out
 // its contact with the same far bank. `measured` has the corners of all wider gaps, kept or not.
 pub fn without_mouths(atlas: Atlas, contacts: [Contact], measured: [Contact]) -> List<Contact> {
-  shared = measured.filter(each => atlas.owners_of(each.corner).size > 1)
-  banks = shared.filter(each => is_in_kept_gap(atlas, each))
-  mouths = Set.of(banks.map(each => (each.corner, each.neighbor)))
+  claim every contact in contacts {
+    result.has(contact) or may_be_mouth(atlas, measured, contact.corner, contact.neighbor)
+  }
+
+  mouths = find_mouths(atlas, measured)
   contacts.filter(each => not mouths.has((each.corner, each.neighbor)))
 }

@@ -73,3 +73,12 @@ pub spec fn keeps_shape(outline: Outline, sides: [Side]) -> Bool {
   (drawn, now) = (twice_area_of(outline.ring()), twice_area_of(ring_of(sides)))
   is_simple(ring_of(sides)) and ((drawn > 0 and now > 0) or (drawn < 0 and now < 0))
 }
+
+// A locked outline has each corner where it was drawn, and no added point.
+pub spec fn keeps_lock(outline: Outline, sides: [Side]) -> Bool {
+  sides.size == outline.corners.size and every index, side in sides {
+    if outline.is_locked {
+      side.start == outline.corners[index].at and side.added.size == 0
+    }
+  }
+}
