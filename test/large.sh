@@ -29,6 +29,13 @@ awk 'function is_mid_seam(n) { return (n + 20) % 3000 > 40 }
 "$PROGRAM" -t 8 marked/* > taken_in
 grep -q ' 760 shared stretches, 0 places to review' taken_in
 
+# In another copy, one district in ten is locked. Only the rest are saved.
+mkdir official
+cp district* official
+"$PROGRAM" -t 8 --write $(printf -- '--lock %s ' official/*0) official/* > locked || test $? = 1
+grep -q '^Saved 360 files' locked
+for file in district*0; do cmp "$file" "official/$file"; done
+
 "$PROGRAM" -t 8 --write district* > first
 grep -q ' 760 shared stretches, 0 places to review' first
 test "$(cat district* | grep -c '^note: cell')" = 400
