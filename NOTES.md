@@ -103,6 +103,9 @@
   links. Another hard link to an outline doesn't name it.
 - A locked outline gets no added point, so it doesn't take in a verified corner either. That corner
   is listed as refused.
+- Whether a locked corner would have moved is judged on the map as it's stitched with the locks, and
+  not by a second run without them.
+- An edit of a locked outline gives the lock as its reason, even if it would break another rule too.
 - Where a locked corner would have moved, a neighbor that's trusted as much or more isn't brought to
   it instead, even if the corner is right on its edge.
 - A point that a locked outline shares doesn't move in the others that have it.

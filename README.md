@@ -26,11 +26,12 @@ Build it with `stet release -o out/stitch`, and try it:
 | `-t`, `--tolerance N` | How far a corner may move, in grid units. It's required. |
 | `-r`, `--review N` | How far from each corner to look for a wider gap. The default is 5 times the tolerance. A gap that districts enclose is listed at any width. |
 | `-k`, `--keep FILE` | Leave the rivers, lakes and enclaves that this file lists, and don't list them for review. |
+| `-l`, `--lock FILE` | Fit the others to this outline, and never change it. It may be given several times. |
 | `-w`, `--write` | Save the changes in the files. Without it, they're only listed. |
 
 There's one exception to "the less trusted outline gives way". If a verified corner would be left
 for review, and is within the tolerance of a better outline's edge as it was drawn, that edge gets it
-as an added point.
+as an added point, unless it's locked.
 
 A wider gap is measured along the straight line from a corner to the other border, and only over
 open ground: a corner doesn't count if its line runs through a district or along a border. A bay in
@@ -74,12 +75,26 @@ It records the places that a reviewer has checked, and is never written.
 - A corner in the box is measured like a wider gap, and is kept unless it's inside the other
   district. An enclosed gap is kept if one line names every district around it and has all its
   corners in the box. Overlaps and refusals are still for review.
+- A river's mouth needs no line of its own. A third outline that has the very point of a kept corner
+  isn't listed again against the same far bank, as a gap or a refusal.
 - `inside` says that the first district is an enclave of the second, and changes no edit. If no part
   of it lies outside after stitching, the overlap and the gaps between the two are kept.
 - Kept places are listed under `Kept`, by line, and don't make the exit code 1.
 - A bad line exits with 2, and nothing is saved. So does one that names an outline twice, or one that
   isn't in the run. For that last kind, a line that starts with `Limits: denied` comes before the
   message, since the program may only look at the files on its command line.
+
+## A locked outline
+
+`--lock` is for an official boundary, which volunteers have to fit but may not change. It names one
+of the run's outlines, in any spelling. Any other name exits with 2, and nothing is saved.
+
+- Its file is never written, so it may be read-only.
+- Less trusted neighbors snap to its corners and get its points. It can't get theirs, so a
+  neighbor's corner that's beside the middle of its edge, or on it, stays and is listed as refused.
+- A lock doesn't raise its trust. A locked corner that would have moved stays, and is listed as
+  refused, because `the outline is locked`.
+- At equal trust, locked outlines count as if their names sorted first, in the report too.
 
 [NOTES.md](NOTES.md) has the finer rules, such as how ties are broken.
 
@@ -98,9 +113,14 @@ It records the places that a reviewer has checked, and is never written.
 - A saved file is the bytes that were read from it, with new numbers for the coordinates that
   changed and a line for each added point. Nothing else in it changes.
 - No file is written without `--write`.
+- Once an outline is marked as locked, none of its corners moves, it gets no point, and it isn't
+  among the files that are saved or opened to write. Marking the ones that `--lock` names is only
+  tested, and so is refusing a run that has the same file under a second name.
 - Of the gaps and overlaps that were found, one is only set aside as kept if a line names its
   districts. For an overlap that's an `inside` line, and a `gap` line has to have the corners in its
   box. Finding them, and whether a corner or an enclave is really inside a district, is only tested.
+- A corner is only left out as a river's mouth if a gap was found from that very point to the same
+  far bank, and a `gap` line names that gap's two districts and has the point in its box.
 
 The proofs start at the corners, marks and trust as they were read, and stop at the list of findings
 and the call that replaces a file. They don't say that any sliver gets closed, or that a run ends
@@ -110,9 +130,10 @@ without a panic.
 text reads back as exactly the stitched outline, with its trust, marks and direction.
 
 **Only tested,** mostly on generated maps and files:
-- Slivers within the tolerance do get closed unless they're kept, and every shared stretch is
-  reported. Where corners are closer together than the tolerance, a slanted or ragged seam may be
-  left partly open or overlapping, and is then listed.
+- Slivers within the tolerance do get closed unless they're kept or a lock is in the way, and every
+  shared stretch is reported. Where corners are closer together than the tolerance, a slanted or
+  ragged seam may be left partly open or overlapping, and is then listed.
+- A locked corner that would have moved is listed as refused.
 - An edit is refused only if it breaks a rule, and the rest are still made.
 - A verified corner that would be left for review is taken in, and no better corner then moves to
   it. If it's close to a better corner at a seam's end or a junction, the two may not both fit.
