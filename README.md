@@ -103,28 +103,31 @@ of the run's outlines, in any spelling. Any other name exits with 2, and nothing
 **Proved,** of a single run, for every input on which it gets as far as its report:
 - No corner is lost or moves farther than the tolerance, and no verified corner moves. Every added
   point is within the tolerance of the edge that was drawn there.
-- No outline crosses or touches itself, loses its area or turns inside out. The tests for distance
-  and for edges that meet are proved exact, against definitions that don't use their formulas.
+- No outline crosses or touches itself, loses its area or turns inside out.
+- Whether a point is within the tolerance, and whether two edges meet, is decided with no rounding.
 - Each shared stretch that's reported has exactly the same points on both sides. If a point of one
-  outline lies exactly on another, then that one has the point too, or it's listed for review.
+  outline lies exactly on another's border, then both have the point, or it's listed for review.
 - When a shared point moves, it moves in every outline that has it.
-- A corner only moves to a point of another outline that's trusted at least as much. Taking in
-  verified corners moves no corner at all.
+- A corner that moves ends up shared with another outline that's trusted at least as much. That a
+  worse outline never pulls a better one's corner to itself is only tested.
+- Adding a verified corner to a better outline's edge moves no corner.
 - A saved file is the bytes that were read from it, with new numbers for the coordinates that
   changed and a line for each added point. Nothing else in it changes.
 - No file is written without `--write`.
 - Once an outline is marked as locked, none of its corners moves, it gets no point, and it isn't
   among the files that are saved or opened to write. Marking the ones that `--lock` names is only
   tested, and so is refusing a run that has the same file under a second name.
-- Of the gaps and overlaps that were found, one is only set aside as kept if a line names its
-  districts. For an overlap that's an `inside` line, and a `gap` line has to have the corners in its
-  box. Finding them, and whether a corner or an enclave is really inside a district, is only tested.
-- A corner is only left out as a river's mouth if a gap was found from that very point to the same
-  far bank, and a `gap` line names that gap's two districts and has the point in its box.
+- The keep file only takes a gap or an overlap out of the review if a line names its districts. An
+  overlap needs an `inside` line, and a `gap` line only keeps corners that are in its box. Whether a
+  corner or an enclave really lies inside a district is only tested.
+- The one exception is a river's mouth. There, a corner is only left out if a gap was found from that
+  very point to the same far bank, and a `gap` line names both banks and has the point in its box.
 
-The proofs start at the corners, marks and trust as they were read, and stop at the list of findings
-and the call that replaces a file. They don't say that any sliver gets closed, or that a run ends
-without a panic.
+The proofs start at the corners, marks, trust and keep lines as they were read, and stop before the
+report is printed and at the call that replaces a file. They don't say that any sliver gets closed,
+or that a run ends without a panic. Nor do they say that every gap or overlap is found, or that one
+which isn't kept reaches the report. Some enclosed gaps are missed today, even in a run that exits
+with 0: see [REVIEWS.md](REVIEWS.md).
 
 **Checked on every run,** before anything is saved: each drawn outline has an area, and each new
 text reads back as exactly the stitched outline, with its trust, marks and direction.
