@@ -1,14 +1,7 @@
 # Notes
 
 ## Open questions
-- **Should a less trusted corner snap to the middle of a locked edge?** It doesn't. The ticket says
-  that neighbors still snap to a locked outline, but that one can't get the matching point, so rule 3
-  would break. The corner stays, and is listed as refused because `the outline is locked`. So is one
-  that was drawn right on that edge. To clear it, a volunteer deletes the corner, or moves it to one
-  of the locked outline's.
-- **Should a kept river be listed if third outlines close it at both ends?** It's then an enclosed
-  gap, and the rule for mouths only speaks of corners. So it's listed like any other, unless one line
-  names every district around it.
+None.
 
 ## Rules that must always hold
 1. No corner moves farther than the tolerance, and none is lost.
@@ -61,7 +54,8 @@
 - An added point gets its own line, straight after the corner before it and laid out like that one,
   down to its line ending.
 - Nothing is saved if a file is invalid, already crosses itself, is a copy of another, has been
-  edited during the run, is a pipe or a device, or needs a change and is read-only.
+  edited during the run, is a pipe or a device, or needs a change and is read-only. Root may replace
+  a read-only file.
 - Saving follows a symbolic link. Another hard link to a saved file keeps the old text.
 - A wider gap is measured along the straight line from a corner to the nearest unstitched part of
   the other border. The corner counts only if no length of that line lies inside a district, its own
@@ -71,6 +65,7 @@
   next two kinds of gap.
 - Borders that leave a shared point at less than 45 degrees are listed as a gap at any width.
 - An enclosed gap is listed with its area, unless other lines measure it at each of its corners.
+  The area includes any island.
 - An edit that leaves two districts overlapping is made, unless a kept gap would close, and the
   overlap is listed.
 - A district inside another is an overlap, so a map with an enclave exits with 1 unless an `inside`
@@ -92,6 +87,8 @@
 - An enclave may touch the border around it, or run along it. A refusal between the two isn't kept.
 - Where a `gap` line keeps a corner, a third outline's corner at that very point isn't listed against
   the same far bank, as a gap or a refusal. It's only under `Kept` if a line covers it too.
+- A kept river that's closed at both ends is an enclosed gap, so it needs a line that names every
+  district around it.
 - A point or a stretch where a kept pair was drawn touching may move, in both, to meet a third
   outline. But it doesn't grow: a corner that was drawn on the other's edge is added there, and
   doesn't slide on to a corner that was drawn apart.
@@ -101,10 +98,12 @@
 ## Other rules for `--lock`
 - Names are paths from the working folder, and are matched by where they lead, through any symbolic
   links. Another hard link to an outline doesn't name it.
+- A corner that's beside the middle of a locked edge, or on it, stays and is refused. To clear it, a
+  volunteer deletes the corner, or moves it to one of the locked outline's.
 - A locked outline gets no added point, so it doesn't take in a verified corner either. That corner
   is listed as refused.
 - Whether a locked corner would have moved is judged on the map as it's stitched with the locks, and
-  not by a second run without them.
+  not by a second run without them. So it isn't listed if the map closes without moving it.
 - An edit of a locked outline gives the lock as its reason, even if it would break another rule too.
 - Where a locked corner would have moved, a neighbor that's trusted as much or more isn't brought to
   it instead, even if the corner is right on its edge.

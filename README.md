@@ -93,7 +93,7 @@ of the run's outlines, in any spelling. Any other name exits with 2, and nothing
 - Less trusted neighbors snap to its corners and get its points. It can't get theirs, so a
   neighbor's corner that's beside the middle of its edge, or on it, stays and is listed as refused.
 - A lock doesn't raise its trust. A locked corner that would have moved stays, and is listed as
-  refused, because `the outline is locked`.
+  refused, because `the outline is locked`, unless the map closes without moving it.
 - At equal trust, locked outlines count as if their names sorted first, in the report too.
 
 [NOTES.md](NOTES.md) has the finer rules, such as how ties are broken.
@@ -136,7 +136,7 @@ text reads back as exactly the stitched outline, with its trust, marks and direc
 - Slivers within the tolerance do get closed unless they're kept or a lock is in the way, and every
   shared stretch is reported. Where corners are closer together than the tolerance, a slanted or
   ragged seam may be left partly open or overlapping, and is then listed.
-- A locked corner that would have moved is listed as refused.
+- A locked corner that would have moved is listed as refused, unless the map closes without that.
 - An edit is refused only if it breaks a rule, and the rest are still made.
 - A verified corner that would be left for review is taken in, and no better corner then moves to
   it. If it's close to a better corner at a seam's end or a junction, the two may not both fit.
