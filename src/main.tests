@@ -810,3 +810,37 @@ test "a river's mouth needs no line of its own, however narrow it is" with scena
       == CommandResult { stdout: expected }
   })
 }
+
+fn write_canal_and_camp() {
+  write_outline("west.txt", 2, square)
+  write_outline("east.txt", 1, "104 0, 200 0, 200 100, 104 100")
+  write_outline("camp.txt", 1, "40 40, 60 40, 50 60")
+  write_file("canal.keep", "gap west.txt east.txt\n")
+  write_file("camps.keep", "inside camp.txt west.txt\n")
+  write_file("both.keep", "gap west.txt east.txt\ninside camp.txt west.txt\n")
+}
+
+fn is_canal_open() -> Bool {
+  read_file("east.txt") == "trust: 1\n104 0\n200 0\n200 100\n104 100\n"
+}
+
+test "a second keep file is refused, and one file with both lines keeps both" with scenarios {
+  with_tool(() => {
+    write_canal_and_camp()
+    refused = run_command("-t 5 -w -k canal.keep -k camps.keep west.txt east.txt camp.txt")
+    expect refused.exit_code == 2 and refused.stdout == "" and refused.stderr.contains("--keep")
+
+    expected = """
+      Kept
+        line 1: gap: west.txt (100, 0) is 4.00 from the border of east.txt (the widest of 4 corners)
+        line 2: overlap: camp.txt overlaps west.txt at its edge from (40, 40) to (60, 40)
+
+      0 changes, 0 shared stretches, 0 places to review, 2 kept.
+
+      """
+
+    expect run_command("-t 5 -w -k both.keep west.txt east.txt camp.txt")
+      == CommandResult { stdout: expected }
+    expect is_canal_open()
+  })
+}
