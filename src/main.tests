@@ -844,3 +844,28 @@ test "a second keep file is refused, and one file with both lines keeps both" wi
     expect is_canal_open()
   })
 }
+
+test "however keep files are given, a run obeys the only one or saves nothing" with scenarios {
+  (option, other) = (each("-k ", "-k", "--keep ", "--keep="), each("-k ", "-wk", "--keep="))
+  others = each("", "canal.keep", "camps.keep", "camps.keep both.keep")
+  with_tool(() => {
+    write_canal_and_camp()
+    more = others.words().map(name => "{other}{name}").join(" ")
+    for words in ["{option}canal.keep west.txt {more}", "{more} west.txt {option}canal.keep"] {
+      result = run_command("-t 5 -w {words} east.txt")
+      expect is_canal_open()
+      if others == "" {
+        expect result.exit_code == 0
+      } else {
+        expect result.exit_code == 2 and result.stdout == "" and result.stderr.contains("--keep")
+      }
+    }
+  })
+}
+
+test "any other option may still be repeated, and its last value counts" with scenarios {
+  with_tool(() => {
+    expect run_command("-t 1 -r 1 -w -t 5 -r 9 -w west east")
+      == CommandResult { stdout: seam_report + "Saved 2 files.\n" }
+  })
+}
