@@ -25,7 +25,7 @@ Build it with `stet release -o out/stitch`, and try it:
 |-|-|
 | `-t`, `--tolerance N` | How far a corner may move, in grid units. It's required. |
 | `-r`, `--review N` | How far from each corner to look for a wider gap. The default is 5 times the tolerance. A gap that districts enclose is listed at any width. |
-| `-k`, `--keep FILE` | Leave the rivers, lakes and enclaves that this file lists, and don't list them for review. |
+| `-k`, `--keep FILE` | Leave the rivers, lakes and enclaves that this file lists, and don't list them for review. Giving it twice exits with 2. |
 | `-l`, `--lock FILE` | Fit the others to this outline, and never change it. It may be given several times. |
 | `-w`, `--write` | Save the changes in the files. Without it, they're only listed. |
 

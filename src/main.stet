@@ -16,12 +16,15 @@ data Options {
   files: Files,
   tolerance: Distance,    // how far a corner may move, in grid units
   review: Distance?,      // list gaps up to this wide (default: 5 times the tolerance)
-  keep: cli.File?,        // a list of the rivers, lakes and enclaves to leave as they are
+  keep: KeepFiles,        // a list of the rivers, lakes and enclaves to leave as they are
   locks: List<cli.File>,  // an outline in the run that mustn't change
   write: Bool,            // save the changes in the files, and don't only list them
 } where (review else tolerance) >= tolerance, "--review is less than --tolerance"
 
 type Files = List<cli.File> where it.size >= 2, "needs at least two outlines"
+
+// For an option that isn't a list, the parser would drop all but the last.
+type KeepFiles = List<cli.File> where it.size <= 1, "may only be given once"
 
 Options is cli.Cli {
   files as "FILE",
@@ -52,14 +55,14 @@ fn run(options: Options) -> Bool {
   }
 
   inputs = districts.read_all(options.files, options.locks)
-  keeps = if options.keep is some(file) { districts.read_keeps(file, inputs) } else { Keeps([]) }
+  keeps = if options.keep[..] is [file] { districts.read_keeps(file, inputs) } else { Keeps([]) }
   stitched = stitch.stitch(inputs.map(district => district.file.outline), options.tolerance, keeps)
   findings = review.review(stitched, options.reach())
   revisions = districts.revise(inputs, stitched.atlas.borders)
   if options.write { districts.save(inputs, revisions) }
 
   names = inputs.map(district => district.name)
-  text = report.describe(names, stitched.atlas, findings, counts_kept: options.keep is not none)
+  text = report.describe(names, stitched.atlas, findings, counts_kept: not options.keep.is_empty())
     + report.describe_saving(revisions.size, options.write)
 
   io.write_stdout(text) catch e {
@@ -73,8 +76,22 @@ fn report_error(exit_code: u8, message: Str) -> u8 {
   io.report(exit_code, "stitch: {system.unquoted_line(message)}")
 }
 
+// The parser says of every list that it can be repeated, which isn't so of --keep.
+fn print_help(lines: [LogLine]) {
+  for line in lines.map(each => "{each}") {
+    is_keep = line.contains("--keep FILE")
+    Console.print(if is_keep { line.trim_suffix(" (can be repeated)") } else { line })
+  }
+}
+
 fn main() -> u8 {
-  options = cli.read<Options>("stitch") catch e { return cli.report(e) }
+  options = cli.read<Options>("stitch", prints_help: false) catch e {
+    if e.reason is not :help { return cli.report(e) }
+
+    print_help(e.help)
+    return 0
+  }
+
   needs_review = run(options) catch failure {
     return match failure {
       :bad_input(message) => report_error(2, message)

@@ -869,3 +869,12 @@ test "any other option may still be repeated, and its last value counts" with sc
       == CommandResult { stdout: seam_report + "Saved 2 files.\n" }
   })
 }
+
+test "the help offers a repeat of --lock alone" with scenarios {
+  with_tool(() => {
+    help = run_command("--help")
+    expect help.exit_code == 0 and help.stdout.contains("--keep FILE")
+    expect help.stdout.lines().filter(line => line.contains("repeated"))
+      == ["  -l, --lock FILE    an outline in the run that mustn't change (can be repeated)"]
+  })
+}
