@@ -878,3 +878,31 @@ test "the help offers a repeat of --lock alone" with scenarios {
       == ["  -l, --lock FILE    an outline in the run that mustn't change (can be repeated)"]
   })
 }
+
+fn files_on_disk() -> Map<Text, List<u8>> { main_host().edit_disk(disk => copy disk.files) }
+
+// As `ulimit -f` does.
+fn limit_file_size(bytes: Int) {
+  main_host().edit_disk(disk => { disk.max_file_size = bytes })
+}
+
+test "a save that fails partway is undone, so another run leaves a kept gap open" with scenarios {
+  with_tool(() => {
+    note = "note: {"0".repeat(3000)}\n"
+    write_outline("north.txt", 3, "0 100, 104 100, 106 102, 200 100, 200 200, 0 200")
+    write_outline("west.txt", 2, "0 0, 100 0, 100 99, 0 100")
+    write_file("east.txt", "trust: 1\n104 0\n200 0\n200 100\n104 102\n{note}")
+    write_file("canal.keep", "gap west.txt east.txt\n")
+    (command, drawn) = ("-t 5 -w -k canal.keep north.txt west.txt east.txt", files_on_disk())
+
+    limit_file_size(1024)
+    failed = run_command(command)
+    expect failed.exit_code == 3 and failed.stderr.ends_with("; nothing was saved\n")
+    expect files_on_disk() == drawn
+
+    limit_file_size(4096)
+    expect run_command(command).exit_code == 0
+    expect read_file("west.txt") == "trust: 2\n0 0\n100 0\n104 100\n0 100\n"
+    expect read_file("east.txt") == "trust: 1\n104 0\n200 0\n200 100\n106 102\n{note}"
+  })
+}
