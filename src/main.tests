@@ -1,5 +1,6 @@
 // These tests run the real main on a simulated machine.
 import file_details
+import sim
 import server/scenarios {
   CommandResult, main_host, read_file, run_command, start_command, write_file,
 }
@@ -904,5 +905,111 @@ test "a save that fails partway is undone, so another run leaves a kept gap open
     expect run_command(command).exit_code == 0
     expect read_file("west.txt") == "trust: 2\n0 0\n100 0\n104 100\n0 100\n"
     expect read_file("east.txt") == "trust: 1\n104 0\n200 0\n200 100\n106 102\n{note}"
+  })
+}
+
+const save_three = "-t 5 -w west east south"
+const south = "trust: 0\n0 -3\n-90 -50\n-50 -90\n"
+
+// Returns the files of `save_three` that aren't as they were drawn.
+fn changed_files() -> List<Str> {
+  [("west", west), ("east", east), ("south", south)]
+    .filter(((name, drawn)) => read_file(name) != drawn)
+    .map(((name, _)) => name)
+}
+
+// A run either saves the whole map, or leaves it all as it was, or names the files that it changed.
+fn expect_true_account(result: CommandResult) {
+  expect not result.stderr.contains("again")
+  if result.exit_code == 0 {
+    expect is_stitched() and read_file("south") == south.replace("0 -3", "0 0")
+  } else if result.exit_code == 2 or result.stderr.ends_with("; nothing was saved\n") {
+    expect changed_files().is_empty()
+  } else {
+    (_, some(names)) =
+      result.stderr.trim().cut_text(" that changed: ") else panic("{result.stderr}")
+    expect result.exit_code == 3 and changed_files().all(name => names.split_text(", ").has(name))
+  }
+}
+
+test "whichever call to the disk fails, the map is saved whole or not at all" with scenarios {
+  call = each(0..=150)
+  with_tool(() => {
+    write_file("south", south)
+    drawn = files_on_disk()
+    main_host().edit_disk(disk => { disk.failing_calls = [call] })
+    result = run_command(save_three)
+    expect_true_account(result)
+    expect result.exit_code == 0 or files_on_disk() == drawn
+    expect not result.stderr.contains("that changed")
+
+    // So no call was left out.
+    if call == 150 {
+      expect main_host().edit_disk(disk => disk.failing_calls.size) == 1
+    }
+  })
+}
+
+test "if the disk fails twice, the message still gives a true account" with scenarios {
+  (first, second) = (each(0..25), each(0..12))
+  with_tool(() => {
+    write_file("south", south)
+    main_host().edit_disk(disk => { disk.failing_changes = [first, second] })
+    result = run_command(save_three)
+    expect_true_account(result)
+    if first == 24 { expect result.exit_code == 0 }
+  })
+}
+
+test "a file that can't be put back is named, and the others still are put back" with scenarios {
+  with_tool(() => {
+    // East's new text is a byte shorter than its old one, and only the new one fits.
+    note = "#".repeat(99)
+    write_file("east", "trust: 1\n103 -1\n200 0\n200 100\n100 100\n100 40\n{note}")
+    write_file("south", south + note + note)
+    saved = "trust: 1\n100 0\n200 0\n200 100\n100 100\n100 40\n{note}"
+    limit_file_size(saved.size)
+    expect run_command(save_three) == CommandResult {
+      exit_code: 3,
+      stderr: "stitch: south: it's too large; couldn't put back the files that changed: east\n",
+    }
+
+    expect read_file("west") == west and read_file("east") == saved
+  })
+}
+
+test "an edit during a save stays, and the files that were saved are put back" with scenarios {
+  operation = each(1..=150)
+  with_tool(() => {
+    write_file("south", south)
+    (result, paused) = sim.pause_at_file_operation(
+      operation,
+      1m,
+      () => run_command(save_three),
+      _ => write_file("south", south + "note: new\n"),
+    )
+
+    if operation == 150 { expect paused is none }  // So no operation was left out.
+    if result.exit_code != 0 {
+      expect result.stderr.ends_with("; nothing was saved\n")
+      expect is_untouched() and read_file("south") == south + "note: new\n"
+    }
+  })
+}
+
+test "a run that starts during another's save doesn't make that one undo its part" with scenarios {
+  operation = each(1..=150)
+  with_tool(() => {
+    write_file("south", south)
+    (first, second) = sim.pause_at_file_operation(
+      operation,
+      1m,
+      () => run_command(save_three),
+      _ => run_command(save_three),
+    )
+
+    if operation == 150 { expect second is none }
+    expect first.exit_code == 0 or second?.exit_code == 0
+    expect changed_files().size == 3 and is_stitched()
   })
 }
