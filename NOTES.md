@@ -19,6 +19,7 @@ None.
    apart from a third outline's corner at a kept river's mouth.
 10. A locked outline's file stays byte for byte as it was, whatever the tolerance, the trusts and
     the keep file.
+11. A save that says `nothing was saved` leaves every file byte for byte as it was.
 
 ## Other rules
 - At equal trust, a verified corner wins, then a locked outline, and otherwise the file whose name
@@ -57,6 +58,9 @@ None.
   edited during the run, is a pipe or a device, or needs a change and is read-only. Root may replace
   a read-only file.
 - Saving follows a symbolic link. Another hard link to a saved file keeps the old text.
+- A failed save puts a file back by saving its old bytes, so its time of change is new. One that
+  someone has edited since it was saved is left, and is named as changed.
+- A save waits for another run that's saving any of its outlines, or for any exclusive `flock` on one.
 - A wider gap is measured along the straight line from a corner to the nearest unstitched part of
   the other border. The corner counts only if no length of that line lies inside a district, its own
   included, or along a border, as they are after stitching. Touching one at a point is fine. If two

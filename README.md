@@ -38,9 +38,8 @@ open ground: a corner doesn't count if its line runs through a district or along
 the map's outer rim is open ground, so it's listed if it's within the reach.
 
 It exits with 0 if there's nothing to review, 1 if there is, 2 for bad input, and 3 if saving or
-printing failed. Each file is replaced whole. If a save is cut short, run the command again.
-Each run measures the tolerance from the files as they are then, so a second run, even one after a
-cut-short save, can move a corner again. Keep a copy of the drawn files if that matters.
+printing failed. A save that fails puts back the files that it had replaced, and says `nothing was
+saved`. If it can't, it names the files that changed, which then have to be restored.
 
 ## An outline's file
 
@@ -98,6 +97,14 @@ of the run's outlines, in any spelling. Any other name exits with 2, and nothing
 
 [NOTES.md](NOTES.md) has the finer rules, such as how ties are broken.
 
+## Limits
+
+- Each file is replaced whole, but a kill or a power cut during a save can leave some files new and
+  the rest old. Restore the drawn files before running again, so keep a copy of them. A second run
+  can't know what was drawn, and may close a kept gap or spoil a junction.
+- Each run measures the tolerance from the files as they are then, so a second run can move a corner
+  again.
+
 ## What's proved, checked and tested
 
 **Proved,** of a single run, for every input on which it gets as far as its report:
@@ -112,7 +119,8 @@ of the run's outlines, in any spelling. Any other name exits with 2, and nothing
   worse outline never pulls a better one's corner to itself is only tested.
 - Adding a verified corner to a better outline's edge moves no corner.
 - A saved file is the bytes that were read from it, with new numbers for the coordinates that
-  changed and a line for each added point. Nothing else in it changes.
+  changed and a line for each added point. Nothing else in it changes. The only other thing that's
+  ever written to it is the bytes that were read, to put it back.
 - No file is written without `--write`.
 - Once an outline is marked as locked, none of its corners moves, it gets no point, and it isn't
   among the files that are saved or opened to write. Marking the ones that `--lock` names is only
@@ -149,7 +157,8 @@ text reads back as exactly the stitched outline, with its trust, marks and direc
 - Gaps within the reach, enclosed gaps and overlaps are listed, and a wider gap is only measured
   over open ground.
 - Corners, marks, trust and the keep file are read correctly, and the report prints what was found.
-- A crash, a disk error or two runs at once leave each file either old or new.
+- A crash, a disk error or two runs at once leave each file either old or new. A save that says
+  `nothing was saved` leaves every file as it was, and any other that fails names those that changed.
 
 A map of 900 districts and 900,000 corners took under 10 seconds and about 900 MB. Time grows with
 the square of the number of points that join one drawn edge: 10,000 took half a second, and 80,000

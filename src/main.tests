@@ -192,12 +192,13 @@ test "one read-only file keeps all of them from being saved" with scenarios {
 test "whatever fails, each file is old or new, and another run finishes the work" with scenarios {
   with_tool(() => {
     simulate(() => {
-      if run_command("-t 5 -w west east").exit_code == 0 { expect is_stitched() }
+      result = run_command("-t 5 -w west east")
+      if result.exit_code == 0 { expect is_stitched() }
+      if result.stderr.contains("nothing was saved") { expect is_untouched() }
     })
 
-    expect is_untouched()
-      or is_stitched()
-      or (read_file("west") == stitched_west and read_file("east") == east)
+    expect read_file("west") == west or read_file("west") == stitched_west
+    expect read_file("east") == east or read_file("east") == stitched_east
     expect run_command("-t 5 -w west east").exit_code == 0
     expect is_stitched()
   })
@@ -880,7 +881,12 @@ test "the help offers a repeat of --lock alone" with scenarios {
   })
 }
 
-fn files_on_disk() -> Map<Text, List<u8>> { main_host().edit_disk(disk => copy disk.files) }
+// The fake disk also holds files that no longer have a name, under keys that start with a NUL.
+fn files_on_disk() -> Map<Text, List<u8>> {
+  var files = main_host().edit_disk(disk => copy disk.files)
+  files.retain((name, _) => not name.starts_with("\0"))
+  files
+}
 
 // As `ulimit -f` does.
 fn limit_file_size(bytes: Int) {
@@ -1003,7 +1009,7 @@ test "a run that starts during another's save doesn't make that one undo its par
     write_file("south", south)
     (first, second) = sim.pause_at_file_operation(
       operation,
-      1m,
+      1s,  // The second run waits out the pause, and a long one would time the first one out.
       () => run_command(save_three),
       _ => run_command(save_three),
     )
@@ -1011,5 +1017,12 @@ test "a run that starts during another's save doesn't make that one undo its par
     if operation == 150 { expect second is none }
     expect first.exit_code == 0 or second?.exit_code == 0
     expect changed_files().size == 3 and is_stitched()
+  })
+}
+
+test "a disk that has no locks is still saved to" with scenarios {
+  with_tool(() => {
+    main_host().edit_disk(disk => { disk.has_flock = false })
+    expect run_command("-t 5 -w west east").exit_code == 0 and is_stitched()
   })
 }

@@ -42,6 +42,15 @@ expect_exit 3 timeout 10 "$PROGRAM" -t 5 --write pipe east
 expect_text err 'nothing was saved'
 wait
 
+# A save that fails at its second file puts the first one back, and leaves nothing else behind.
+mkdir full
+cp west full
+printf 'trust: 1\n103 50\n200 0\n200 100\nnote: %03000d\n' 0 > full/east
+cp -R full drawn
+(ulimit -f 1 && expect_exit 3 "$PROGRAM" -t 5 --write full/west full/east)
+expect_text err 'nothing was saved'
+diff -r drawn full
+
 # A keep file's names are paths from its folder, and match however the command line spells them.
 mkdir -p lists/old
 ln -s .. lists/map
