@@ -1026,3 +1026,35 @@ test "a disk that has no locks is still saved to" with scenarios {
     expect run_command("-t 5 -w west east").exit_code == 0 and is_stitched()
   })
 }
+
+test "an enclave that touches an enclosed gap doesn't hide it" with scenarios {
+  with_tool(() => {
+    write_outline("west.txt", 2, "0 0, 300 0, 300 100, 200 200, 300 300, 300 400, 0 400")
+    write_outline("east.txt", 2, "300 0, 600 0, 600 400, 300 400, 300 300, 400 200, 300 100")
+    write_outline("camp.txt", 2, "200 200, 150 230, 100 200, 150 170")
+    start = """
+      Shared stretches
+        east.txt and west.txt: 2 points from (300, 400) to (300, 300)
+        east.txt and west.txt: 2 points from (300, 100) to (300, 0)
+
+      Kept
+        line 1: overlap: camp.txt overlaps west.txt at its edge from (200, 200) to (150, 230)
+
+      """
+
+    gap = "gap: east.txt, west.txt enclose an area of 20000 at (300, 300)\n"
+    (files, totals) = ("west.txt east.txt camp.txt", "0 changes, 2 shared stretches")
+    expect run_keeping("inside camp.txt west.txt\n", files) == CommandResult {
+      exit_code: 1,
+      stdout: "{start}\nFor review\n  {gap}\n{totals}, 1 place to review, 1 kept.\n",
+    }
+
+    expect run_keeping("inside camp.txt west.txt\ngap west.txt east.txt\n", files)
+      == CommandResult { stdout: "{start}  line 2: {gap}\n{totals}, 0 places to review, 2 kept.\n" }
+    expect run_command("-t 5 {files}").stdout.contains(gap)
+
+    // At the same trust its name comes first, so the rim comes to it.
+    write_outline("camp.txt", 2, "197 200, 150 230, 100 200, 150 170")
+    expect run_command("-t 5 {files}").stdout.contains(gap.replace("20000", "20300"))
+  })
+}
