@@ -925,3 +925,86 @@ test "locking the outlines that need no change makes no difference to the others
     expect borders.map(border => border.points()) == rings
   }
 }
+
+// Squares and triangles that meet exactly, with open ground where some are missing.
+fn mosaic(edit rng: random.Rng) -> List<Outline> {
+  var outlines = List<Outline>()
+  for cell in 0..16 {
+    (x, y) = (cell % 4 * 60, cell / 4 * 60)
+    var corners = [point(x, y), point(x + 60, y), point(x + 60, y + 60), point(x, y + 60)][..].map(
+      at => Corner { at, is_verified: false }
+    )
+    if rng.chance(0.3) { _ = corners.remove(rng.below(4)) }
+    if rng.chance(0.5) { corners.reverse() }
+    if rng.chance(0.75) { outlines.push(Outline { trust: rng.below(3), corners }) }
+  }
+
+  outlines
+}
+
+// A smaller triangle in one of a mosaic's districts. It often touches the border, or runs along it.
+fn enclave_of(edit rng: random.Rng, host: [Point]) -> Outline {
+  origin =
+    point(min(host[0].x, min(host[1].x, host[2].x)), min(host[0].y, min(host[1].y, host[2].y)))
+  loop {
+    step = if rng.chance(0.5) { 30 } else { 10 }
+    ring = List.filled_by(3, _ => {
+      point(
+        origin.x + step * rng.between(0, 60 / step),
+        origin.y + step * rng.between(0, 60 / step),
+      )
+    })
+
+    if is_plainly_simple(ring) and covers(host, ring) and not covers(ring, host) {
+      return Outline {
+        trust: rng.below(3),
+        corners: ring.map(at => Corner { at, is_verified: false }),
+      }
+    }
+  }
+}
+
+// Words each gap that's listed between the named outlines alone. `names` has one for each border.
+fn gaps_among(outlines: [Outline], reach: Int, names: [Int?]) -> List<Text> {
+  stitched = stitch.stitch(outlines, 0)
+  findings = review.review(stitched, reach)
+  holes = findings.holes.filter_map(hole => {
+    around = hole.borders(stitched.atlas).filter_map(border => names[border])
+    if around.size < hole.borders(stitched.atlas).size { return none }
+    "{around} enclose {hole.twice_area()} at {hole.edges[0].from}"
+  })
+
+  holes + findings.wide_gaps.filter_map(gap => {
+    Contact { border, corner, neighbor, .. } = gap.widest
+    "{try names[border]} {corner} is apart from {try names[neighbor]}, of {gap.corner_count}"
+  })
+}
+
+test "enclaves change nothing in the gaps that are listed between other districts" (seed: u64) {
+  var rng = random.new(seed)
+  for _ in 0..20 {
+    districts = mosaic(edit rng)
+    var outlines = copy districts, names = List.filled_by(districts.size, index => some(index))
+    for host in districts.filter(_ => rng.chance(0.5)) {
+      for _ in 0..rng.between(1, 2) {
+        at = rng.between(0, outlines.size)
+        outlines.insert(at, enclave_of(edit rng, host.points()))
+        names.insert(at, none)
+      }
+    }
+
+    if rng.chance(0.3) { lock_some(edit outlines, edit rng) }
+
+    // Both maps have the points that the enclaves added, and nothing more is stitched in either.
+    whole = stitch.stitch(outlines, 0).atlas.borders
+      .map(border => Outline { ..border.outline.with_sides(border.sides), is_locked: true })
+    var rest = List<Outline>()
+    for index, outline in whole {
+      if names[index] is not none { rest.push(outline) }
+    }
+
+    reach = 25 * rng.below(5)
+    expect gaps_among(whole, reach, names)
+      == gaps_among(rest, reach, names.filter(name => name is not none))
+  }
+}
