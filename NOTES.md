@@ -20,6 +20,7 @@ None.
 10. A locked outline's file stays byte for byte as it was, whatever the tolerance, the trusts and
     the keep file.
 11. A save that says `nothing was saved` leaves every file byte for byte as it was.
+12. An enclave never hides a gap that it doesn't cover.
 
 ## Other rules
 - At equal trust, a verified corner wins, then a locked outline, and otherwise the file whose name
@@ -70,6 +71,8 @@ None.
 - Borders that leave a shared point at less than 45 degrees are listed as a gap at any width.
 - An enclosed gap is listed with its area, unless other lines measure it at each of its corners.
   The area includes any island.
+- An enclave that touches an enclosed gap, or runs along it, isn't one of the districts around it.
+  That's so with or without an `inside` line. A gap that enclaves enclose is listed like any other.
 - An edit that leaves two districts overlapping is made, unless a kept gap would close, and the
   overlap is listed.
 - A district inside another is an overlap, so a map with an enclave exits with 1 unless an `inside`

@@ -126,8 +126,9 @@ of the run's outlines, in any spelling. Any other name exits with 2, and nothing
   among the files that are saved or opened to write. Marking the ones that `--lock` names is only
   tested, and so is refusing a run that has the same file under a second name.
 - The keep file only takes a gap or an overlap out of the review if a line names its districts. An
-  overlap needs an `inside` line, and a `gap` line only keeps corners that are in its box. Whether a
-  corner or an enclave really lies inside a district is only tested.
+  overlap needs an `inside` line, and a `gap` line only keeps corners that are in its box. An enclave
+  that runs along an enclosed gap needn't be named beside its host. Whether a corner or an enclave
+  really lies inside a district is only tested.
 - The one exception is a river's mouth. There, a corner is only left out if a gap was found from that
   very point to the same far bank, and a `gap` line names both banks and has the point in its box.
 
@@ -155,7 +156,8 @@ text reads back as exactly the stitched outline, with its trust, marks and direc
 - A kept gap stays open: in its box, the two don't come to touch or cross where they were drawn
   apart, and no corner there is joined to the other outline.
 - Gaps within the reach, enclosed gaps and overlaps are listed, and a wider gap is only measured
-  over open ground.
+  over open ground. Enclaves change nothing in the gaps that are listed between other districts,
+  apart from the points that stitching them moves or adds.
 - Corners, marks, trust and the keep file are read correctly, and the report prints what was found.
 - A crash, a disk error or two runs at once leave each file either old or new. A save that says
   `nothing was saved` leaves every file as it was, and any other that fails names those that changed.

@@ -24,3 +24,23 @@ pub fn lies_within(inner: Border, outer: Border) -> Bool {
       not outer.edges_near(Bounds.of_segment(edge)).any(rim => leaves_at(outer, rim, edge))
     })
 }
+
+// For each border, the larger ones that it lies within.
+pub type Nesting { hosts: List<List<Size>> }
+
+// `pairs` has every two borders that overlap.
+pub fn Nesting.new(borders: [Border], pairs: [(Size, Size)]) -> Nesting {
+  var hosts = List.filled(borders.size, List<Size>())
+  for (a, b) in pairs {
+    (is_a_in_b, is_b_in_a) =
+      (lies_within(borders[a], borders[b]), lies_within(borders[b], borders[a]))
+    if is_a_in_b and not is_b_in_a { hosts[a].push(b) }
+    if is_b_in_a and not is_a_in_b { hosts[b].push(a) }
+  }
+
+  Nesting { hosts }
+}
+
+pub fn Nesting.hosts_of(self, border: Size) -> [Size] { @hosts[border] }
+
+pub fn Nesting.is_enclave_of(self, border: Size, host: Size) -> Bool { @hosts[border].has(host) }

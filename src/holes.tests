@@ -3,7 +3,8 @@ import ./helpers { drawn }
 const square = "0 0, 100 0, 100 100, 0 100"
 
 fn hole_areas(shapes: [Str]) -> List<i128> {
-  find_holes(Atlas(shapes.map(shape => drawn(1, shape)), 0)).map(hole => hole.twice_area() / 2)
+  atlas = Atlas(shapes.map(shape => drawn(1, shape)), 0)
+  find_holes(atlas, Nesting(atlas.borders, [])).map(hole => hole.twice_area() / 2)
 }
 
 test "the ground around the map isn't a hole" {

@@ -1,5 +1,5 @@
 // Sets aside the places that a line of the keep file covers. Each goes to the first such line.
-import ./atlas { Atlas, has_edge }
+import ./atlas { Atlas }
 import ./bounds { Bounds }
 import ./contacts { Contact }
 import ./enclave { lies_within }
@@ -40,12 +40,10 @@ spec fn may_keep_corner(line: Keep, contact: Contact) -> Bool {
     and (line.kind is :inside or is_boxed_by(line, contact.corner))
 }
 
-spec fn may_keep_hole(line: Keep, hole: Hole, atlas: Atlas) -> Bool {
-  line.kind is :gap and every edge in hole.edges {
-    is_boxed_by(line, edge.from) and every border: Size {
-      if has_edge(atlas.borders, border, edge) { line.borders.has(border) }
-    }
-  }
+spec fn may_keep_hole(line: Keep, hole: Hole) -> Bool {
+  line.kind is :gap
+    and (every edge in hole.edges { is_boxed_by(line, edge.from) })
+    and every border in hole.borders { line.borders.has(border) }
 }
 
 spec fn may_keep_overlap(line: Keep, overlap: Overlap) -> Bool {
@@ -55,13 +53,12 @@ spec fn may_keep_overlap(line: Keep, overlap: Overlap) -> Bool {
 // Returns the position of the first line that keeps a hole.
 fn keeper_of_hole(atlas: Atlas, hole: Hole) -> Size? {
   claim if result is some(at) {
-    at < atlas.keeps.lines.size and may_keep_hole(atlas.keeps.lines[at], hole, atlas)
+    at < atlas.keeps.lines.size and may_keep_hole(atlas.keeps.lines[at], hole)
   }
 
-  around = hole.borders(atlas)
   atlas.keeps.lines.find_where(line => {
     line.kind is :gap
-      and around.all(border => line.borders.has(border))
+      and hole.borders.all(border => line.borders.has(border))
       and hole.edges.all(edge => line.has_in_box(edge.from))
   })
 }
@@ -76,7 +73,7 @@ pub fn set_aside(atlas: Atlas, found: Places) -> (Places, List<Places>) {
   }
 
   claim every hole in found.holes {
-    result.0.holes.has(hole) or any line in keep_lines { may_keep_hole(line, hole, atlas) }
+    result.0.holes.has(hole) or any line in keep_lines { may_keep_hole(line, hole) }
   }
 
   claim every overlap in found.overlaps {
@@ -97,7 +94,7 @@ pub fn set_aside(atlas: Atlas, found: Places) -> (Places, List<Places>) {
 
   for done, hole in found.holes {
     invariant every earlier in found.holes[..done] {
-      left.holes.has(earlier) or any line in lines { may_keep_hole(line, earlier, atlas) }
+      left.holes.has(earlier) or any line in lines { may_keep_hole(line, earlier) }
     }
 
     keeper = keeper_of_hole(atlas, hole)

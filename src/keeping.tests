@@ -129,3 +129,20 @@ test "a river that third outlines close at both ends is still an enclosed gap" {
   shapes = [square, "110 0, 200 0, 200 100, 110 100, 105 50", north, south]
   expect reviewed(shapes, [gap_line([0, 1])]).holes.size == 1
 }
+
+test "an enclave that runs along a lake isn't named with it, and its line needn't name it" {
+  shapes = ["100 0, 100 100, 50 50"] + lake_shores
+  expect reviewed(shapes, []).holes.map(hole => hole.borders) == [[1, 2, 3]]
+  expect reviewed(shapes, [inside_line(0, 1), gap_line([1, 2, 3])]).finding_count() == 0
+}
+
+test "a lake is listed if a district that touches it overlaps two of its shores" {
+  (lower, upper) = ("100 0, 300 0, 300 50, 200 50", "200 50, 300 50, 300 100, 100 100")
+  shapes = ["200 50, 260 30, 260 70", square, lower, upper]
+  expect reviewed(shapes, []).holes.map(hole => hole.twice_area()) == [10000]
+}
+
+test "a lake among enclaves is still listed" {
+  shapes = ["-99 -99, 400 -99, 400 200, -99 200"] + lake_shores
+  expect reviewed(shapes, []).holes.map(hole => hole.borders) == [[1, 2, 3]]
+}

@@ -969,8 +969,8 @@ fn gaps_among(outlines: [Outline], reach: Int, names: [Int?]) -> List<Text> {
   stitched = stitch.stitch(outlines, 0)
   findings = review.review(stitched, reach)
   holes = findings.holes.filter_map(hole => {
-    around = hole.borders(stitched.atlas).filter_map(border => names[border])
-    if around.size < hole.borders(stitched.atlas).size { return none }
+    around = hole.borders.filter_map(border => names[border])
+    if around.size < hole.borders.size { return none }
     "{around} enclose {hole.twice_area()} at {hole.edges[0].from}"
   })
 

@@ -33,10 +33,10 @@ fn describe_gap(names: [Text], gap: WideGap) -> Text {
   "gap: {describe_contact(names, gap.widest)}{extent}"
 }
 
-fn describe_hole(names: [Text], atlas: Atlas, hole: Hole) -> Text {
-  around = hole.borders(atlas)
+fn describe_hole(names: [Text], hole: Hole) -> Text {
+  around = hole.borders.map(border => names[border]).join(", ")
   area = "{hole.twice_area() / 2}{if hole.twice_area() % 2 == 1 { ".5" } else { "" }}"
-  "gap: {around.map(border => names[border]).join(", ")} enclose an area of {area} at {hole.edges[0].from}"
+  "gap: {around} enclose an area of {area} at {hole.edges[0].from}"
 }
 
 fn describe_overlap(names: [Text], overlap: Overlap) -> Text {
@@ -46,18 +46,17 @@ fn describe_overlap(names: [Text], overlap: Overlap) -> Text {
 
 fn describe_places(
   names: [Text],
-  atlas: Atlas,
   gaps: [WideGap],
   holes: [Hole],
   overlaps: [Overlap],
 ) -> List<Text> {
   gaps.map(gap => describe_gap(names, gap))
-    + holes.map(hole => describe_hole(names, atlas, hole))
+    + holes.map(hole => describe_hole(names, hole))
     + overlaps.map(overlap => describe_overlap(names, overlap))
 }
 
-fn describe_kept(names: [Text], atlas: Atlas, kept: Kept) -> List<Text> {
-  places = describe_places(names, atlas, kept.wide_gaps, kept.holes, kept.overlaps)
+fn describe_kept(names: [Text], kept: Kept) -> List<Text> {
+  places = describe_places(names, kept.wide_gaps, kept.holes, kept.overlaps)
   if places.is_empty() { return ["line {kept.line_number}: keeps nothing"] }
 
   places.map(place => "line {kept.line_number}: {place}")
@@ -79,7 +78,7 @@ pub fn describe(names: [Text], atlas: Atlas, review: Review, counts_kept: Bool) 
   })
 
   findings = review.unclosed.map(unclosed => describe_unclosed(names, unclosed))
-    + describe_places(names, atlas, review.wide_gaps, review.holes, review.overlaps)
+    + describe_places(names, review.wide_gaps, review.holes, review.overlaps)
 
   var totals: List<Text> = [
     changes.size.with_noun("change", "changes"),
@@ -94,7 +93,7 @@ pub fn describe(names: [Text], atlas: Atlas, review: Review, counts_kept: Bool) 
 
   section("Changes", changes)
     + section("Shared stretches", stretches)
-    + section("Kept", review.kept.flat_map(kept => describe_kept(names, atlas, kept)))
+    + section("Kept", review.kept.flat_map(kept => describe_kept(names, kept)))
     + section("For review", findings)
     + "{totals.join(", ")}.\n"
 }

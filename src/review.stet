@@ -4,6 +4,7 @@ import ./atlas { Atlas, Refused, has_edge }
 import ./border { Border, points_are_in_bounds }
 import ./bounds { Bounds }
 import ./contacts { Contact, find_contacts, find_neighbors, finds_neighbors, forks_at }
+import ./enclave { Nesting }
 import ./geometry { Distance, Point, Segment, comes_within }
 import ./holes { Hole, find_holes }
 import ./keeping { Places, without_mouths }
@@ -214,10 +215,25 @@ fn find_misses(
   misses.filter(miss => seen.add((miss.border, miss.corner, miss.neighbor)))
 }
 
-// A point along a gap is often also diagonally near a third district. That says nothing new.
-fn without_echoes(atlas: Atlas, contacts: [Contact]) -> List<Contact> {
-  along_gaps = Set.of(contacts.filter(each => each.is_beside_edge(atlas)).map(each => each.corner))
-  contacts.filter(each => each.is_beside_edge(atlas) or not along_gaps.has(each.corner))
+// Returns the districts that either side of a contact is an enclave of.
+fn hosts_in(nesting: Nesting, contact: Contact) -> List<Size> {
+  nesting.hosts_of(contact.border) + nesting.hosts_of(contact.neighbor)
+}
+
+// A point along a gap is often also diagonally near a third district. That says nothing new. But an
+// enclave's gap doesn't stand in for one that's outside its host.
+fn without_echoes(atlas: Atlas, nesting: Nesting, contacts: [Contact]) -> List<Contact> {
+  var along_gaps = Map<Point, List<Contact>>()
+  for contact in contacts {
+    if contact.is_beside_edge(atlas) { along_gaps.get_or_insert(contact.corner, []).push(contact) }
+  }
+
+  contacts.filter(contact => {
+    along = along_gaps.get(contact.corner) else return true
+    hosts = hosts_in(nesting, contact)
+    along.has(contact)
+      or not along.any(each => hosts_in(nesting, each).all(host => hosts.has(host)))
+  })
 }
 
 // A gap is measured straight across if it can be, since a diagonal would overstate it.
@@ -243,20 +259,24 @@ fn group_gaps(atlas: Atlas, contacts: [Contact]) -> List<WideGap> {
 }
 
 // A hole says nothing new if the listed contacts measure across it from each of its points, apart
-// from the ends where its sides meet.
-fn find_unmeasured_holes(atlas: Atlas, listed: [Contact]) -> List<Hole> {
-  var facing = Map<Segment, List<Point>>()
-  for contact in listed { facing.get_or_insert(contact.edge, []).push(contact.corner) }
+// from the ends where its sides meet. Those of an enclave behind its rim don't count.
+fn find_unmeasured_holes(atlas: Atlas, nesting: Nesting, listed: [Contact]) -> List<Hole> {
+  var facing = Map<Segment, List<Contact>>()
+  for contact in listed { facing.get_or_insert(contact.edge, []).push(contact) }
 
-  find_holes(atlas).filter(hole => {
+  find_holes(atlas, nesting).filter(hole => {
     var measured = Set<Point>()
     for edge in hole.edges {
-      if facing.get(edge) is some(corners) { measured.extend(corners) }
+      contacts = facing.get(edge) else continue
+      for contact in contacts {
+        if not hosts_in(nesting, contact).any(host => hole.borders.has(host)) {
+          measured.add(contact.corner)
+        }
+      }
     }
 
-    around = hole.borders(atlas)
     not hole.edges.all(edge => {
-      measured.has(edge.from) or around.all(border => atlas.borders[border].has(edge.from))
+      measured.has(edge.from) or hole.borders.all(border => atlas.borders[border].has(edge.from))
     })
   })
 }
@@ -335,11 +355,13 @@ pub fn review(stitched: Stitched, reach: Distance) -> Review {
   narrow = misses.filter(miss => should_close(atlas, miss))
   wide = misses.filter(miss => not should_close(atlas, miss))
 
-  along_gaps = without_echoes(atlas, wide)
+  overlaps = find_overlaps(atlas, neighbors)
+  nesting = Nesting(atlas.borders, overlaps.map(each => (each.border, each.neighbor)))
+  along_gaps = without_echoes(atlas, nesting, wide)
   (left, by_line) = keeping.set_aside(atlas, Places {
     corners: along_gaps,
-    holes: find_unmeasured_holes(atlas, touches + narrow + along_gaps),
-    overlaps: find_overlaps(atlas, neighbors),
+    holes: find_unmeasured_holes(atlas, nesting, touches + narrow + along_gaps),
+    overlaps,
   })
 
   unclosed = (touches + without_mouths(atlas, narrow, along_gaps)).map(contact => Unclosed {
