@@ -1058,3 +1058,42 @@ test "an enclave that touches an enclosed gap doesn't hide it" with scenarios {
     expect run_command("-t 5 {files}").stdout.contains(gap.replace("20000", "20300"))
   })
 }
+
+test "better corners on both sides of a worse edge are all added to it" with scenarios {
+  with_tool(() => {
+    straight = "100 0, 200 0, 200 1000, 100 1000"
+    expected = """
+      Changes
+        east.txt: add (96, 600)
+        east.txt: add (104, 400)
+
+      Shared stretches
+        west.txt and east.txt: 4 points from (100, 0) to (100, 1000)
+
+      2 changes, 1 shared stretch, 0 places to review.
+      Nothing was saved. Add --write to change 1 file.
+
+      """
+
+    expect run_pair("0 0, 100 0, 104 400, 96 600, 100 1000, 0 1000", straight)
+      == CommandResult { stdout: expected }
+
+    saved = """
+      Changes
+        east.txt: add (96, 800)
+        east.txt: add (104, 600)
+        east.txt: add (95, 400)
+        east.txt: add (105, 200)
+
+      Shared stretches
+        west.txt and east.txt: 6 points from (100, 0) to (100, 1000)
+
+      4 changes, 1 shared stretch, 0 places to review.
+      Saved 1 file.
+
+      """
+
+    write_outline("west.txt", 3, "0 0, 100 0, 105 200, 95 400, 104 600, 96 800, 100 1000, 0 1000")
+    expect run_command("-t 5 -w west.txt east.txt") == CommandResult { stdout: saved }
+  })
+}
