@@ -315,11 +315,13 @@ fn gap_across(edges: [List<(Point, Point)>], at: Point, nearest: [(Point, Point)
   nearest.first().map(((a, b)) => distance_to_edge(at, a, b))
 }
 
-// Whether a point is a verified corner of an outline that's worse than the neighbor, and is within
-// the tolerance of the neighbor as that was drawn.
+// Whether a point belongs to a better outline than the neighbor, or is a verified corner of a worse
+// one, and is within the tolerance of the neighbor as that was drawn.
 fn is_due_to(stitched: Stitched, at: Point, neighbor: Int, tolerance: Int) -> Bool {
   outlines = stitched.atlas.borders.map(border => border.outline)
-  is_verified_in(outlines.filter(each => each.trust < outlines[neighbor].trust), at)
+  rings = stitched.atlas.borders.map(border => border.points())
+  (is_held_by_better(outlines, rings, neighbor, at)
+      or is_verified_in(outlines.filter(each => each.trust < outlines[neighbor].trust), at))
     and edges_of(outlines[neighbor].corners.map(corner => corner.at))
       .any(((a, b)) => distance_to_edge(at, a, b) <= F64(tolerance) + 1e-9)
 }
@@ -451,8 +453,9 @@ fn expect_gaps_listed(
 }
 
 // A verified corner is only left for review beside a better outline's own open edge if that was
-// drawn too far away, or if the outline is locked or wouldn't stay sound with the corner in it.
-fn expect_verified_corners_taken_in(
+// drawn too far away, or if the outline is locked or wouldn't stay sound with the corner in it. The
+// same goes for a better corner on an open edge, that's straight across from a worse outline's.
+fn expect_corners_taken_in(
   outlines: [Outline],
   tolerance: Int,
   stitched: Stitched,
@@ -461,10 +464,15 @@ fn expect_verified_corners_taken_in(
   borders = stitched.atlas.borders
   edges = borders.flat_map(border => counterclockwise_edges(border.points()))
   listed = findings.unclosed.map(each => each.contact) + findings.wide_gaps.map(gap => gap.widest)
-  for Contact { corner, neighbor, edge, .. } in listed {
+  for Contact { border, corner, neighbor, edge } in listed {
     worse = outlines.filter(each => each.trust < outlines[neighbor].trust)
     owners = edges.count(((a, b)) => [a, b].sorted() == [edge.from, edge.to].sorted())
-    if not is_verified_in(worse, corner) or owners > 1 { continue }
+    is_better = outlines[border].trust > outlines[neighbor].trust
+      and is_level_with(corner, edge.from, edge.to)
+      and counterclockwise_edges(borders[border].points())
+        .any(((a, b)) => (a == corner or b == corner) and not edges.has((b, a)))
+      and was_drawn_near(borders[border], corner, outlines[neighbor], tolerance)
+    if not (is_better or is_verified_in(worse, corner)) or owners > 1 { continue }
 
     // A piece this far off isn't the part of its edge that the corner was drawn beside.
     if distance_to_edge(corner, edge.from, edge.to) > F64(2 * tolerance) { continue }
@@ -613,7 +621,7 @@ fn stitch_and_check(outlines: [Outline], tolerance: Int, lines: [Keep] = []) -> 
   expect_unmatched_points_listed(stitched, findings)
   expect_gaps_listed(tolerance, 5 * tolerance, stitched, findings, kept: false)
   if lines.is_empty() {
-    expect_verified_corners_taken_in(outlines, tolerance, stitched, findings)
+    expect_corners_taken_in(outlines, tolerance, stitched, findings)
   } else {
     expect_gaps_listed(tolerance, 5 * tolerance, stitched, findings, kept: true)
     expect_kept_gaps_open(stitched)
@@ -1006,5 +1014,34 @@ test "enclaves change nothing in the gaps that are listed between other district
     reach = 25 * rng.below(5)
     expect gaps_among(whole, reach, names)
       == gaps_among(rest, reach, names.filter(name => name is not none))
+  }
+}
+
+test "a worse edge gets each better corner that was within the tolerance of it, in order" (
+  seed: u64,
+) {
+  var rng = random.new(seed)
+  for spacing in [1, 3, 6, 20, 200] {
+    seam = some_heights(edit rng, 30).map(y => point(rng.between(-5, 5), spacing * y + 20))
+    top = 30 * spacing + 40
+
+    // The worse edge's ends may snap too, which also takes it away from where it was drawn.
+    ends = [point(rng.between(-5, 5), 0), point(rng.between(-5, 5), top)]
+    west = [ends[0]] + seam + [ends[1], point(-500, top), point(-500, 0)]
+    var outlines = [
+      Outline {
+        trust: rng.between(1, 2),
+        corners: west.map(at => Corner { at, is_verified: false }),
+      },
+      drawn(1, "0 0, 500 0, 500 {top}, 0 {top}"),
+    ]
+
+    for edit outline in outlines {
+      if rng.chance(0.5) { outline.corners.reverse() }
+    }
+
+    (_, findings) = stitch_and_check(outlines, 5)
+    expect findings.stretches.map(each => each.points) == [west[..seam.size + 2]]
+    expect findings.finding_count() == 0
   }
 }
