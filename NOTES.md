@@ -27,6 +27,9 @@ None.
   sorts first, as it's given on the command line. The order of the arguments doesn't matter.
 - A corner snaps to a nearby corner if it can, and otherwise to an edge. A better corner that's near
   a worse edge is inserted in that edge.
+- A better corner that's within the tolerance of a worse edge as it was drawn is added to it, even if
+  other edits have since taken the edge farther away. If that would break another rule, it's refused
+  and listed. Beyond the tolerance, it isn't added across a district, or to a stitched edge.
 - No corner is ever dropped. If a slanted seam runs out of grid points for its corners, those that
   are left over stay where they are, and are listed.
 - A slanted edge seldom passes through grid points, so it may bend by less than one unit to share

@@ -145,6 +145,8 @@ text reads back as exactly the stitched outline, with its trust, marks and direc
 - Slivers within the tolerance do get closed unless they're kept or a lock is in the way, and every
   shared stretch is reported. Where corners are closer together than the tolerance, a slanted or
   ragged seam may be left partly open or overlapping, and is then listed.
+- A better corner within the tolerance of a worse edge, as that was drawn, is added to it unless that
+  would break another rule.
 - A locked corner that would have moved is listed as refused, unless the map closes without that.
 - An edit is refused only if it breaks a rule, and the rest are still made.
 - A verified corner that would be left for review is taken in, and no better corner then moves to

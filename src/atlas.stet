@@ -336,6 +336,20 @@ pub fn Atlas.try_join(edit self, join: Join) -> Bool {
   true
 }
 
+// The two have the same drawn outlines, and each corner is in the same place in both.
+pub spec fn has_same_corners(after: Atlas, before: Atlas) -> Bool {
+  after.is_like(before) and every index, border in after.borders {
+    every corner, side in border.sides { side.start == before.borders[index].sides[corner].start }
+  }
+}
+
+pub fn Atlas.try_insert(edit self, join: Join, may_stack: Bool) -> Bool {
+  proved require join.moved is none
+  claim has_same_corners(self, old self)
+
+  (may_stack or not @would_stack(join)) and @try_join(join)
+}
+
 fn Atlas.make(edit self, join: Join) {
   proved require join.is_fair(@borders)
   claim @is_like(old self)

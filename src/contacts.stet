@@ -1,7 +1,7 @@
 // Finds the places where a corner of one border comes close to another border without being on it.
-import ./atlas { Atlas }
+import ./atlas { Atlas, Join }
 import ./bounds { Bounds }
-import ./geometry { Distance, Point, Segment }
+import ./geometry { Distance, Point, Segment, max_distance }
 import ./ground { Line }
 
 // `corner` is a point of `border`, and `edge` is the nearest open edge of `neighbor`.
@@ -72,13 +72,18 @@ pub fn Contact.is_beside_edge(self, atlas: Atlas) -> Bool {
 
 // Borders are also close where they lead away from a point at which they've met, or where a third
 // district ends between them. That isn't a gap.
-fn Contact.is_gap(self, atlas: Atlas) -> Bool {
+pub fn Contact.is_gap(self, atlas: Atlas) -> Bool {
   if atlas.owners_of_edge(@edge).any(owner => atlas.borders[owner].has(@corner)) { return false }
 
   @is_beside_edge(atlas) or not atlas.has_common_owner(@corner, @edge.nearer_end(@corner))
 }
 
-fn open_edges_within(atlas: Atlas, border: Size, reach: Distance, point: Point) -> List<Segment> {
+pub fn open_edges_within(
+  atlas: Atlas,
+  border: Size,
+  reach: Distance,
+  point: Point,
+) -> List<Segment> {
   nearby = atlas.borders[border].edges_near(Bounds.of_point(point).padded(reach))
   nearby.filter(edge => edge.is_within(reach, point) and atlas.is_open(edge))
 }
@@ -86,7 +91,7 @@ fn open_edges_within(atlas: Atlas, border: Size, reach: Distance, point: Point) 
 // Whether one of the corner's own open edges runs against the edge, as the two sides of a seam do.
 // They're compared as they were drawn, since a snap can turn a short edge any way.
 pub fn Contact.is_across_seam(self, atlas: Atlas) -> Bool {
-  back = atlas.borders[@neighbor].drawn_edge(@edge).reversed().direction()
+  back = @drawn_edge(atlas).reversed().direction()
   atlas.open_edges_at(@border, @corner).any(own => {
     atlas.borders[@border].drawn_edge(own).direction().runs_with(back)
   })
@@ -109,6 +114,32 @@ pub fn Contact.preferring_seam(self, atlas: Atlas) -> Contact {
   across.min_by(contact => contact.distance()) else self
 }
 
+// The tolerance counts from an edge as it was drawn, and edits may have taken it as far again.
+pub fn reach_of(atlas: Atlas) -> Distance { min(2 * atlas.tolerance, max_distance) }
+
+pub fn Contact.drawn_edge(self, atlas: Atlas) -> Segment {
+  atlas.borders[@neighbor].drawn_edge(@edge)
+}
+
+pub fn Contact.is_near_drawn_edge(self, atlas: Atlas) -> Bool {
+  @drawn_edge(atlas).is_within(atlas.tolerance, @corner)
+}
+
+// How many of the edge's two pieces would still be open if it got the corner.
+pub fn Contact.pieces_left_open(self, atlas: Atlas) -> Size {
+  [Segment { ..@edge, to: @corner }, Segment { ..@edge, from: @corner }].count(
+    piece => atlas.is_open(piece)
+  )
+}
+
+// A locked corner that should have moved is left for review. Its next choice would bring the
+// neighbor to it, and only a less trusted one has to come.
+pub fn Contact.is_left_for_review(self, atlas: Atlas, refused: Join) -> Bool {
+  refused.moved == @corner
+    and atlas.would_move_locked(refused)
+    and atlas.standing_of_edge(@edge).trust >= atlas.standing_of(@corner).trust
+}
+
 // Whether a kept gap holds the corner off the neighbor. It's then like a wider gap, however narrow.
 pub fn Contact.is_held_apart(self, atlas: Atlas) -> Bool {
   atlas.keeps.has_gap_in(@border, Bounds.of_point(@corner), @neighbor)
@@ -117,7 +148,7 @@ pub fn Contact.is_held_apart(self, atlas: Atlas) -> Bool {
 
 // A gap beyond the tolerance only counts if the line across it runs over open ground. A corner
 // that's inside the neighbor counts too, since it shows how deep they overlap.
-fn Contact.counts(self, atlas: Atlas, others: [Size]) -> Bool {
+pub fn Contact.counts(self, atlas: Atlas, others: [Size]) -> Bool {
   if @edge.is_within(atlas.tolerance, @corner) and not @is_held_apart(atlas) { return true }
   if atlas.borders[@neighbor].surrounds(@corner) { return true }
 

@@ -3,11 +3,12 @@ import graph { UnionFind }
 import ./atlas { Atlas, Refused, has_edge }
 import ./border { Border, points_are_in_bounds }
 import ./bounds { Bounds }
-import ./contacts { Contact, find_contacts, find_neighbors, finds_neighbors, forks_at }
+import ./contacts { Contact, find_contacts, find_neighbors, finds_neighbors, forks_at, reach_of }
 import ./enclave { Nesting }
 import ./geometry { Distance, Point, Segment, comes_within }
 import ./holes { Hole, find_holes }
 import ./keeping { Places, without_mouths }
+import ./owed
 import ./stitch { Stitched }
 import ./verified
 
@@ -192,14 +193,15 @@ fn find_forks(atlas: Atlas) -> List<Contact> {
   forks
 }
 
-// A verified corner that was drawn within the tolerance should be taken in, wherever the edge is
-// now.
+// A better or a verified corner that was drawn within the tolerance should be taken in, wherever
+// the edge is now.
 fn should_close(atlas: Atlas, contact: Contact) -> Bool {
   (contact.edge.is_within(atlas.tolerance, contact.corner) and not contact.is_held_apart(atlas))
+    or owed.is_owed(atlas, contact)
     or not verified.joins_for(atlas, contact).is_empty()
 }
 
-// Returns the contacts within reach, the verified corners that weren't taken in, and the forks,
+// Returns the contacts within reach, the corners that weren't taken in, and the forks,
 // with at most one for a corner and a neighbor. There's none where they touch, since the nearest
 // open edge may be a different one, far away.
 fn find_misses(
@@ -209,8 +211,10 @@ fn find_misses(
   touches: [Contact],
 ) -> List<Contact> {
   var seen = Set.of(touches.map(touch => (touch.border, touch.corner, touch.neighbor)))
+  stranded = if reach < reach_of(atlas) { owed.find_stranded(atlas, neighbors) } else { [] }
   misses = find_contacts(atlas, neighbors, reach)
     + verified.find_gaps(atlas, neighbors).filter(gap => should_close(atlas, gap))
+    + stranded
     + find_forks(atlas)
   misses.filter(miss => seen.add((miss.border, miss.corner, miss.neighbor)))
 }

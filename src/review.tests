@@ -182,3 +182,12 @@ test "a locked corner that needn't move is added to the better edge that it's on
   result = review(stitch.stitch([drawn(2, square), locked(1, "100 20, 200 50, 100 80")], 5), 25)
   expect result.stretches.size == 1 and result.finding_count() == 0
 }
+
+test "a better corner that's refused is listed at any reach, even if the edge has moved away" {
+  // The edge's ends snap to the west, and a spur is in the way of bending it back.
+  (west, east) = ("0 0, 96 0, 104 20, 96 300, 0 300", "100 0, 200 -50, 101 100 !, 200 300, 100 300")
+  stitched = stitch.stitch([drawn(2, west), drawn(1, east)], 5)
+  expect review(stitched, each(5, 25))
+    .refusals()
+    .has((point(104, 20), Refused { border: 1, why: :crosses_itself }))
+}

@@ -7,6 +7,7 @@ import ./geometry { Distance, Point, Segment }
 import ./keep { Keeps }
 import ./landing { landing_points }
 import ./outline { Outline, follows_edges, keeps_corners, keeps_shape }
+import ./owed
 import ./rings { is_simple }
 import ./verified
 
@@ -55,7 +56,8 @@ fn Stitched.edge_joins(self, contact: Contact) -> List<Join> {
   Contact { corner, edge, .. } = contact
   if not contact.is_beside_edge(@atlas) { return [] }
   if @atlas.standing_of(corner) > @atlas.standing_of_edge(edge) {
-    return [Join { point: corner, moved: none, split: edge }]
+    return owed.pieces_for(@atlas, contact)
+      .map(piece => Join { point: corner, moved: none, split: piece })
   }
 
   // Corners that have been snapped together need a point that all of them can reach.
@@ -125,14 +127,6 @@ fn Stitched.in_working_order(self, contacts: [Contact]) -> List<Contact> {
 // place where its other end belongs. Stacking districts is the last resort.
 type Pass = moves | insertions | last_resort
 
-// A locked corner that should have moved is left for review. Its next choice would bring the
-// neighbor to it, and only a less trusted one has to come.
-fn is_left_for_review(atlas: Atlas, contact: Contact, refused: Join) -> Bool {
-  refused.moved == contact.corner
-    and atlas.would_move_locked(refused)
-    and atlas.standing_of_edge(contact.edge).trust >= atlas.standing_of(contact.corner).trust
-}
-
 // Earlier joins may have moved the corner or changed what's near it, so this looks again.
 fn Stitched.try_close(edit self, found: Contact, pass: Pass) -> Bool {
   claim @atlas.is_like(old @atlas)
@@ -152,7 +146,7 @@ fn Stitched.try_close(edit self, found: Contact, pass: Pass) -> Bool {
 
     if pass is not :last_resort and @atlas.would_stack(join) { return false }
     if not @atlas.try_join(join) {
-      if is_left_for_review(@atlas, contact, join) { return false }
+      if contact.is_left_for_review(@atlas, join) { return false }
       continue
     }
 
@@ -218,7 +212,12 @@ pub fn stitch(outlines: [Outline], tolerance: Distance, keeps: Keeps = Keeps([])
     has_moved = stitched.try_close_all(contacts, :moves)
     has_inserted = stitched.try_close_all(contacts, :insertions)
     if has_moved or has_inserted { continue }
-    if not stitched.try_close_all(contacts, :last_resort) { break }
+
+    stranded = owed.find_stranded(stitched.atlas, neighbors)
+    has_joined = owed.try_add_all(edit stitched.atlas, neighbors, stranded, may_stack: false)
+      or stitched.try_close_all(contacts, :last_resort)
+      or owed.try_add_all(edit stitched.atlas, neighbors, stranded, may_stack: true)
+    if not has_joined { break }
   }
 
   verified.take_in(edit stitched.atlas, neighbors)

@@ -172,3 +172,17 @@ test "a better outline takes in a locked one's verified corner" {
   expect stitched([drawn(2, square), locked(1, "103 50 !, 200 0, 200 100")])[0]
     == "0 0, 100 0, 103 50, 100 100, 0 100"
 }
+
+test "a better corner is added to a worse edge that a snap has moved away" {
+  west = "0 0, 96 0, 104 50, 96 100, 0 100"
+  expect stitched([drawn(2, west), drawn(1, "100 0, 200 50, 100 100")])
+    == [west, "96 0, 200 50, 96 100, 104 50"]
+}
+
+test "the steps of a better border are added in order" {
+  steps = "105 30, 95 30, 96 60, 104 60"
+  expect stitched([
+    drawn(2, "100 0, {steps}, 100 100, 0 50"),
+    drawn(1, "100 100, 200 50, 100 0"),
+  ])[1] == "100 100, 200 50, 100 0, {steps}"
+}

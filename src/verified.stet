@@ -1,11 +1,9 @@
 // The one exception to "the less trusted outline gives way". A verified corner can't move, so if
 // snapping leaves it short of a better outline, that one takes it in as an added point.
-import ./atlas { Atlas, Join }
-import ./contacts { Contact, find_contact, forks_at }
-import ./geometry { Distance, Point, Segment, max_distance }
-
-// The tolerance counts from an edge as it was drawn, and edits may have taken it as far again.
-fn reach_of(atlas: Atlas) -> Distance { min(2 * atlas.tolerance, max_distance) }
+import ./atlas { Atlas, Join, has_same_corners }
+import ./contacts { Contact, find_contact, forks_at, reach_of }
+import ./geometry { Point, Segment }
+import ./owed
 
 fn is_verified_by_worse(atlas: Atlas, corner: Point, better: Size) -> Bool {
   atlas.owners_of(corner).any(owner => {
@@ -33,13 +31,11 @@ pub fn joins_for(atlas: Atlas, contact: Contact) -> List<Join> {
   Contact { corner, neighbor, .. } = contact
   if not is_verified_by_worse(atlas, corner, neighbor) or contact.is_held_apart(atlas) { return [] }
 
-  better = atlas.borders[neighbor]
   contact.alternatives(atlas, reach_of(atlas))
-    .filter(each => better.drawn_edge(each.edge).is_within(atlas.tolerance, corner))
-    .sorted_by(each => {
-      pieces = [Segment { ..each.edge, to: corner }, Segment { ..each.edge, from: corner }]
-      (pieces.count(piece => atlas.is_open(piece)), not each.is_across_seam(atlas), each.distance())
-    })
+    .filter(each => each.is_near_drawn_edge(atlas))
+    .sorted_by(
+      each => (each.pieces_left_open(atlas), not each.is_across_seam(atlas), each.distance())
+    )
     .map(each => Join { point: corner, moved: none, split: each.edge })
 }
 
@@ -79,20 +75,6 @@ pub fn find_gaps(atlas: Atlas, neighbors: [List<Size>]) -> List<Contact> {
   gaps
 }
 
-// The two have the same drawn outlines, and each corner is in the same place in both.
-pub spec fn has_same_corners(after: Atlas, before: Atlas) -> Bool {
-  after.is_like(before) and every index, border in after.borders {
-    every corner, side in border.sides { side.start == before.borders[index].sides[corner].start }
-  }
-}
-
-fn try_insert(edit atlas: Atlas, join: Join, may_stack: Bool) -> Bool {
-  proved require join.moved is none
-  claim has_same_corners(atlas, old atlas)
-
-  (may_stack or not atlas.would_stack(join)) and atlas.try_join(join)
-}
-
 // Returns true if it made a join. Each gap that it closes is added to `closed`.
 fn try_take_in_all(
   edit atlas: Atlas,
@@ -107,7 +89,7 @@ fn try_take_in_all(
     // Taking in another corner may have closed the seam without this one, so this looks again.
     gap = find_gap(atlas, neighbors, found.border, found.corner, found.neighbor) else continue
     for join in joins_for(atlas, gap) {
-      if try_insert(edit atlas, join, may_stack) {
+      if atlas.try_insert(join, may_stack) {
         closed.push(gap)
         has_joined = true
         break
@@ -131,7 +113,7 @@ fn try_give_back_all(edit atlas: Atlas, closed: [Contact]) -> Bool {
       if atlas.is_open(edge)
           and edge.is_within(atlas.tolerance, point)
           and atlas.standing_of(point) > atlas.standing_of_edge(edge)
-          and try_insert(edit atlas, Join { point, moved: none, split: edge }, may_stack: false) {
+          and atlas.try_insert(Join { point, moved: none, split: edge }, may_stack: false) {
         has_joined = true
       }
     }
@@ -141,15 +123,19 @@ fn try_give_back_all(edit atlas: Atlas, closed: [Contact]) -> Bool {
 }
 
 // This comes after all snapping, and only adds points. So no corner snaps to a bent edge, or to a
-// worse outline's corner that a better one has taken in. Stacking districts is the last resort.
+// worse outline's corner that a better one has taken in. Taking one in may strand a better corner,
+// which is then added too. Stacking districts is the last resort.
 pub fn take_in(edit atlas: Atlas, neighbors: [List<Size>]) {
   claim has_same_corners(atlas, old atlas)
 
   var closed = List<Contact>()
   loop {
-    has_joined = try_take_in_all(edit atlas, neighbors, edit closed, may_stack: false)
+    stranded = if closed.is_empty() { [] } else { owed.find_stranded(atlas, neighbors) }
+    has_joined = owed.try_add_all(edit atlas, neighbors, stranded, may_stack: false)
+      or try_take_in_all(edit atlas, neighbors, edit closed, may_stack: false)
       or try_give_back_all(edit atlas, closed)
       or try_take_in_all(edit atlas, neighbors, edit closed, may_stack: true)
+      or owed.try_add_all(edit atlas, neighbors, stranded, may_stack: true)
     if not has_joined { return }
   }
 }
