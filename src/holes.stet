@@ -9,7 +9,9 @@ import ./geometry { Point, Segment }
 pub data Hole { edges: List<Segment>, borders: List<Size> }
 
 // It's negative for a loop that runs around districts, and not around a hole.
-pub fn Hole.twice_area(self) -> i128 { -@edges.sum(edge => edge.swept_area()) }
+fn twice_area_within(edges: [Segment]) -> i128 { -edges.sum(edge => edge.swept_area()) }
+
+pub fn Hole.twice_area(self) -> i128 { twice_area_within(@edges) }
 
 // Whether a border that has the edge is an enclave of another that has it too.
 fn is_covered(atlas: Atlas, nesting: Nesting, border: Size, edge: Segment) -> Bool {
@@ -56,12 +58,13 @@ fn is_rim(atlas: Atlas, nesting: Nesting, border: Size, edge: Segment) -> Bool {
 
 // Keeps the same uncovered ground on the right, by taking the sharpest turn that way.
 fn next_rim_edge(atlas: Atlas, nesting: Nesting, edge: Segment) -> Segment? {
-  (back, viewer) = (edge.reversed().direction(), outer_owners(atlas, nesting, edge)[0])
+  back = edge.reversed().direction()
   var best: Segment? = none
   for owner in atlas.owners_of(edge.to) {
     leaving = atlas.borders[owner].edges_at(edge.to)[1]
-    if is_behind_host(atlas, nesting, owner, edge.to, viewer) { continue }
-    if not is_rim(atlas, nesting, owner, leaving) { continue }
+    is_hidden = not nesting.hosts_of(owner).is_empty()
+      and is_behind_host(atlas, nesting, owner, edge.to, outer_owners(atlas, nesting, edge)[0])
+    if is_hidden or not is_rim(atlas, nesting, owner, leaving) { continue }
     if best is some(rival) and back.turns_sooner_to(rival.direction(), leaving.direction()) {
       continue
     }
@@ -104,9 +107,10 @@ pub fn find_holes(atlas: Atlas, nesting: Nesting) -> List<Hole> {
   var holes = List<Hole>(), visited = Set<Segment>()
   for start, _ in order {
     edges = find_loop(atlas, nesting, start, edit visited) else continue
+    if twice_area_within(edges) <= 0 { continue }
+
     first = edges.find_min_by(edge => order[edge]) else panic("a loop has edges")
-    hole = Hole(atlas, nesting, edges[first..] + edges[..first])
-    if hole.twice_area() > 0 { holes.push(hole) }
+    holes.push(Hole(atlas, nesting, edges[first..] + edges[..first]))
   }
 
   holes.sorted_by(hole => order[hole.edges[0]])
