@@ -1097,3 +1097,52 @@ test "better corners on both sides of a worse edge are all added to it" with sce
     expect run_command("-t 5 -w west.txt east.txt") == CommandResult { stdout: saved }
   })
 }
+
+// The least trusted outline has a corner on the best one's edge, near the middle one's corner.
+fn run_junction(tolerance: Int, worst_corner: Str) -> CommandResult {
+  write_outline("north.txt", 3, "0 100, 200 100, 200 200, 0 200")
+  write_outline("west.txt", 2, "0 0, 100 0, 100 99, 0 100")
+  write_outline("east.txt", 1, "100 0, 200 0, 200 100, {worst_corner}")
+  run_command("-t {tolerance} north.txt west.txt east.txt")
+}
+
+test "a worse corner on the best edge comes to a better one, and doesn't pull it" with scenarios {
+  (tolerance, x) = each((5, 104), (5, 96), (20, 119))
+  with_tool(() => {
+    expected = """
+      Changes
+        north.txt: add (100, 100)
+        west.txt: move (100, 99) to (100, 100)
+        east.txt: move ({x}, 100) to (100, 100)
+
+      Shared stretches
+        north.txt and west.txt: 2 points from (0, 100) to (100, 100)
+        north.txt and east.txt: 2 points from (100, 100) to (200, 100)
+        west.txt and east.txt: 2 points from (100, 0) to (100, 100)
+
+      3 changes, 3 shared stretches, 0 places to review.
+      Nothing was saved. Add --write to change 3 files.
+
+      """
+
+    expect run_junction(tolerance, "{x} 100") == CommandResult { stdout: expected }
+  })
+}
+
+test "a worse corner that's verified stays, and doesn't pull a better one either" with scenarios {
+  with_tool(() => {
+    changes = """
+      Changes
+        north.txt: add (100, 100)
+        north.txt: add (104, 100)
+        west.txt: move (100, 99) to (100, 100)
+        east.txt: add (100, 100)
+
+      Shared
+
+      """
+
+    result = run_junction(5, "104 100 verified")
+    expect result.exit_code == 0 and result.stdout.starts_with(changes.trim_end())
+  })
+}
