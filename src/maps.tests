@@ -1045,3 +1045,44 @@ test "a worse edge gets each better corner that was within the tolerance of it, 
     expect findings.finding_count() == 0
   }
 }
+
+// The best outline has one long edge, which may slant. Below it, the others meet side by side, and
+// each has its own idea of where their borders reach that edge. The worst one comes last.
+fn junction(edit rng: random.Rng, tolerance: Int) -> List<Outline> {
+  rise = if rng.chance(0.5) { 0 } else { rng.between(-150, 150) }
+  tips = List.filled_by(3, _ => {
+    off = if rng.chance(0.4) { 0 } else { rng.between(-tolerance, tolerance) }
+    "{rng.between(-tolerance, tolerance)} {off}{if rng.chance(0.1) { " !" } else { "" }}"
+  })
+
+  var sides: List<Text> = ["-300 {-rise}, -300 -400, -100 -400", "100 -400, 300 -400, 300 {rise}"]
+  if rng.chance(0.3) { sides.push("-100 -400, 100 -400") }
+  rng.shuffle(edit sides)
+
+  [drawn(4, "-300 {-rise}, 300 {rise}, 0 400")]
+    + List.filled_by(sides.size, index => drawn(3 - index, "{tips[index]}, {sides[index]}"))
+}
+
+test "at a junction, a corner that moves goes where it would without the worse outlines" (
+  seed: u64,
+) {
+  var rng = random.new(seed)
+  for _ in 0..100 {
+    tolerance = rng.between(1, 20)
+    outlines = junction(edit rng, tolerance)
+
+    // A kept pair is joined first where it touches. On a slant, keeping it would refuse some
+    // points.
+    worst = Size.of(outlines.size - 1) else panic("there are three or four")
+    is_kept = outlines[0].corners[0].at.y == 0 and rng.chance(0.3)
+    lines: List<Keep> = if is_kept { [gap_line([0, worst])] } else { [] }
+    (stitched, _) = stitch_and_check(outlines, tolerance, lines)
+    tip = stitched.atlas.borders[1].sides[0].start
+    alone = stitch.stitch(outlines[..2], tolerance).atlas.borders[1].sides[0].start
+
+    // In a crowd, an outline that shares the tip may refuse its point, and leave it the next one.
+    leeway = if outlines.size == 4 { 1 } else { 0 }
+    expect tip == outlines[1].corners[0].at
+      or [tip.x - alone.x, tip.y - alone.y].all(off => off.abs() <= leeway)
+  }
+}
