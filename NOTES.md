@@ -9,8 +9,8 @@ None.
 3. A stitched stretch has exactly the same points on both sides.
 4. No outline ever crosses itself or collapses. An edit that would do that is refused.
 5. Only the coordinates involved change. Names, notes and everything else in a file stay in place.
-6. The less trusted outline gives way. It never moves a better one's corner, and bends its edge by a
-   unit or more only to take in a verified corner within the tolerance.
+6. The less trusted outline gives way. It never draws a better one's corner to itself, and bends its
+   edge by a unit or more only to take in a verified corner within the tolerance.
 7. A gap that's wider than the tolerance isn't closed, and is listed for review if it's within
    the reach. Apart from the kinds named below, it's never measured across a district.
 8. A kept gap never closes, at any tolerance: where two outlines were drawn apart in its box, they
@@ -30,6 +30,9 @@ None.
 - A better corner that's within the tolerance of a worse edge as it was drawn is added to it, even if
   other edits have since taken the edge farther away. If that would break another rule, it's refused
   and listed. Beyond the tolerance, it isn't added across a district, or to a stitched edge.
+- A corner that lands on a better edge, or was drawn on it, keeps its own trust against other
+  corners. The best of them lands first, and the rest come to it if they can. If one can't, both
+  stay on that edge, and any overlap between them is listed.
 - No corner is ever dropped. If a slanted seam runs out of grid points for its corners, those that
   are left over stay where they are, and are listed.
 - A slanted edge seldom passes through grid points, so it may bend by less than one unit to share

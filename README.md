@@ -152,6 +152,8 @@ text reads back as exactly the stitched outline, with its trust, marks and direc
 - A verified corner that would be left for review is taken in, and no better corner then moves to
   it. If it's close to a better corner at a seam's end or a junction, the two may not both fit.
   What's left is then listed.
+- Where several corners meet a better edge, the best of them lands where it would without the rest,
+  unless a rule refuses that point.
 - Ties in trust are broken as NOTES.md says. A worse outline bends a better one's edge by a unit or
   more only at a verified corner.
 - A gap that was drawn wider than the tolerance stays open.

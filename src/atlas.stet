@@ -170,6 +170,22 @@ pub fn Atlas.standing_of(self, point: Point) -> Standing {
   standings.max() else panic("a point has an owner")
 }
 
+// The standing of the best corner that's at this point, which is the one that chose its place. An
+// outline that only got the point added to an edge doesn't count.
+pub fn Atlas.standing_of_corner(self, point: Point) -> Standing {
+  standings = @owners_of(point)
+    .filter(owner => @borders[owner].drawn_at(point) is not none)
+    .map(owner => @standing(owner, @borders[owner].is_verified(point)))
+  standings.max() else panic("every point began as a corner")
+}
+
+// The owners that have a say in where a point moves. One that's less trusted than the best corner
+// there only follows.
+pub fn Atlas.leaders_of(self, point: Point) -> List<Size> {
+  trust = @standing_of_corner(point).trust
+  @owners_of(point).filter(owner => @borders[owner].outline.trust >= trust)
+}
+
 pub fn Atlas.standing_of_edge(self, edge: Segment) -> Standing {
   claim any index, border in @borders {
     has_edge(@borders, index, edge) and border.outline.trust == result.trust
@@ -211,9 +227,10 @@ fn Atlas.edits_of(self, join: Join) -> List<(Size, Edit)> {
   edits
 }
 
-// Whether a corner that's now at this point was drawn within the tolerance of a border's outline.
-fn Atlas.was_drawn_near(self, point: Point, border: Size) -> Bool {
-  @owners_of(point).any(owner => {
+// Whether one of these owners has a corner at the point, that was drawn within the tolerance of a
+// border's outline.
+fn Atlas.was_drawn_near(self, owners: [Size], point: Point, border: Size) -> Bool {
+  owners.any(owner => {
     @borders[owner].drawn_at(point) is some(drawn)
       and @borders[border].was_within(@tolerance, drawn)
   })
@@ -223,16 +240,18 @@ fn Atlas.was_drawn_near(self, point: Point, border: Size) -> Bool {
 // Earlier joins may have narrowed such a gap, by moving one of its sides.
 fn Atlas.find_distant_border(self, join: Join) -> Size? {
   corner = join.moved else join.point
+  owners = if join.moved is none { copy @owners_of(corner) } else { @leaders_of(corner) }
   if join.split is some(edge) {
-    distant = @owners_of_edge(edge).first_where(owner => not @was_drawn_near(corner, owner))
+    distant = @owners_of_edge(edge).first_where(other => not @was_drawn_near(owners, corner, other))
     if distant is some(border) { return border }
   }
 
   if corner == join.point or not @owners.has(join.point) { return none }
 
-  is_near = @owners_of(join.point).any(owner => @was_drawn_near(corner, owner))
-    or @owners_of(corner).any(owner => @was_drawn_near(join.point, owner))
-  if is_near { none } else { @owners_of(corner)[0] }
+  others = @owners_of(join.point)
+  is_near = others.any(other => @was_drawn_near(owners, corner, other))
+    or owners.any(owner => @was_drawn_near(others, join.point, owner))
+  if is_near { none } else { owners[0] }
 }
 
 // For each border that has this point, a line from its point before to its point after.

@@ -828,12 +828,20 @@ test "a sound map with no bay in its rim has nothing to review at any reach" (se
   expect review.review(stitched, rng.below(400)).finding_count() == 0
 }
 
-test "three districts close up at a junction, wherever a verified corner is near it" {
+test "three districts close up at a junction, wherever a verified corner leaves room" {
   west = drawn(4, "0 -50, 100 -50, 100 150, 0 150")
   upper = drawn(2, "101 50, 200 50, 200 100, 100 100")
   lower = drawn(each(1..=3), "{each(97..=103)} {each(47..=53)} !, 100 0, 200 0, 200 50")
-  (_, findings) = stitch_and_check([west, upper, lower], 5)
-  expect findings.finding_count() == 0
+  (stitched, findings) = stitch_and_check([west, upper, lower], 5)
+
+  // The two only fit if a worse corner on the best edge pulls the better one along it.
+  marked = lower.corners[0].at
+  if lower.trust < upper.trust and marked.x == 100 and marked.y > 50 {
+    expect stitched.atlas.borders[1].sides[0].start == point(100, 50)
+    expect findings.overlaps.map(each => (each.border, each.neighbor)) == [(1, 2)]
+  } else {
+    expect findings.finding_count() == 0
+  }
 }
 
 // A few lines for a map that has `count` outlines, and is about `size` across.

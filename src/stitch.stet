@@ -9,6 +9,7 @@ import ./landing { landing_points }
 import ./outline { Outline, follows_edges, keeps_corners, keeps_shape }
 import ./owed
 import ./rings { is_simple }
+import ./turns { Headings, best_landings_first, find_headings, is_landing, would_divert }
 import ./verified
 
 // For each edge that was made by landing a corner on a longer one, the edge that it began as.
@@ -49,6 +50,22 @@ fn corner_join(atlas: Atlas, contact: Contact) -> Join? {
 
 fn Stitched.course_of(self, edge: Segment) -> Segment { @courses.get(edge) else edge }
 
+// Whether moving to this point would bring a corner to a worse one, which only outranks it by
+// having landed on a better edge. It's no pull if the corner would have landed at that very point
+// itself.
+fn Stitched.is_pulled(self, corner: Point, point: Point) -> Bool {
+  if @atlas.standing_of_corner(point) > @atlas.standing_of_corner(corner) { return false }
+
+  not @atlas.owners_of(point).any(owner => {
+    @atlas.borders[owner].drawn_at(point) is none
+      and @atlas.borders[owner].edges_at(point).any(edge => {
+        course = @course_of(edge)
+        course.is_within(@atlas.tolerance, corner)
+          and landing_points(course, course, corner).first() == point
+      })
+  })
+}
+
 // Brings the edge to the corner, or the corner to the edge, whichever has to give way.
 fn Stitched.edge_joins(self, contact: Contact) -> List<Join> {
   claim every join in result { join.is_fair(@atlas.borders) }
@@ -60,11 +77,18 @@ fn Stitched.edge_joins(self, contact: Contact) -> List<Join> {
       .map(piece => Join { point: corner, moved: none, split: piece })
   }
 
+  // If a worse corner has cut the edge short, this one doesn't go out of its way to reach it.
+  course = @course_of(edge)
+  is_cut_short = edge.end_facing(corner) is some(end)
+    and @atlas.standing_of_corner(end) < @atlas.standing_of_corner(corner)
+
   // Corners that have been snapped together need a point that all of them can reach.
-  drawn = @atlas.owners_of(corner).filter_map(owner => @atlas.borders[owner].drawn_at(corner))
+  drawn = @atlas.leaders_of(corner).filter_map(owner => @atlas.borders[owner].drawn_at(corner))
   var joins = List<Join>()
   for start in [corner] + drawn {
-    for point in landing_points(@course_of(edge), edge, start) {
+    for point in landing_points(course, edge, start) {
+      if is_cut_short and not landing_points(course, course, start).has(point) { continue }
+
       joins.push_unique(Join {
         point,
         moved: if point == corner { none } else { corner },
@@ -83,7 +107,11 @@ pub fn Stitched.joins_for(self, contact: Contact) -> List<Join> {
   if contact.is_held_apart(@atlas) { return [] }
 
   var joins = @edge_joins(contact)
-  if corner_join(@atlas, contact) is some(join) { joins.insert(0, join) }
+  if corner_join(@atlas, contact) is some(join)
+      and not (join.moved is some(from) and @is_pulled(from, join.point)) {
+    joins.insert(0, join)
+  }
+
   joins
 }
 
@@ -96,7 +124,11 @@ fn is_premature(join: Join, destinations: Map<Point, Point>, tolerance: Distance
 }
 
 // The narrowest gaps go first, so that a border joins its real neighbor and not one beyond that.
-fn Stitched.in_working_order(self, contacts: [Contact]) -> List<Contact> {
+fn Stitched.in_working_order(
+  self,
+  contacts: [Contact],
+  neighbors: [List<Size>],
+) -> (List<Contact>, Headings) {
   plans = contacts.filter_map(nearest => {
     contact = nearest.preferring_seam(@atlas)
     @joins_for(contact).first().map(join => (contact, join))
@@ -119,7 +151,8 @@ fn Stitched.in_working_order(self, contacts: [Contact]) -> List<Contact> {
     (can_follow or is_premature(join, destinations, @atlas.tolerance), contact.distance())
   })
 
-  ordered.map(((contact, _)) => contact)
+  headings = find_headings(@atlas, ordered)
+  (best_landings_first(@atlas, neighbors, ordered, headings), headings)
 }
 
 // A join can't be undone, so the kinds that could block a better one wait for a later pass. Corners
@@ -127,8 +160,17 @@ fn Stitched.in_working_order(self, contacts: [Contact]) -> List<Contact> {
 // place where its other end belongs. Stacking districts is the last resort.
 type Pass = moves | insertions | last_resort
 
+// A worse corner that has landed on the best edge only bends a better one if nothing else closes
+// the seam. Nor should an insertion shut in a verified corner.
+fn is_last_choice(atlas: Atlas, contact: Contact) -> Bool {
+  Contact { corner, edge, .. } = contact
+  (atlas.standing_of_corner(corner) < atlas.standing_of_edge(edge)
+      and not edge.is_within(0, corner))
+    or verified.would_shut_in(atlas, contact)
+}
+
 // Earlier joins may have moved the corner or changed what's near it, so this looks again.
-fn Stitched.try_close(edit self, found: Contact, pass: Pass) -> Bool {
+fn Stitched.try_close(edit self, found: Contact, pass: Pass, headings: Headings) -> Bool {
   claim @atlas.is_like(old @atlas)
 
   Contact { border, corner, neighbor, .. } = found
@@ -136,13 +178,11 @@ fn Stitched.try_close(edit self, found: Contact, pass: Pass) -> Bool {
 
   nearest = find_contact(@atlas, border, corner, neighbor, @atlas.tolerance, []) else return false
   contact = if pass is :last_resort { nearest } else { nearest.preferring_seam(@atlas) }
-  is_landing = @atlas.standing_of(corner) < @atlas.standing_of_edge(contact.edge)
   for join in @joins_for(contact) {
-    is_insertion = join.moved is none and not is_landing
-    if pass is :moves and is_insertion { return false }
-    if pass is :insertions and is_insertion and verified.would_shut_in(@atlas, contact) {
-      return false
-    }
+    lands = is_landing(@atlas, contact, join)
+    is_insertion = join.moved is none and not lands
+    if pass is :moves and (is_insertion or would_divert(@atlas, join, headings)) { return false }
+    if pass is :insertions and is_insertion and is_last_choice(@atlas, contact) { return false }
 
     if pass is not :last_resort and @atlas.would_stack(join) { return false }
     if not @atlas.try_join(join) {
@@ -150,7 +190,7 @@ fn Stitched.try_close(edit self, found: Contact, pass: Pass) -> Bool {
       continue
     }
 
-    if is_landing and join.split is some(edge) {
+    if lands and join.split is some(edge) {
       course = @course_of(edge)
       @courses[Segment { from: edge.from, to: join.point }] = course
       @courses[Segment { from: join.point, to: edge.to }] = course
@@ -163,12 +203,17 @@ fn Stitched.try_close(edit self, found: Contact, pass: Pass) -> Bool {
 }
 
 // Returns true if it made a join.
-fn Stitched.try_close_all(edit self, contacts: [Contact], pass: Pass) -> Bool {
+fn Stitched.try_close_all(
+  edit self,
+  contacts: [Contact],
+  pass: Pass,
+  headings: Headings = Map(),
+) -> Bool {
   claim @atlas.is_like(old @atlas)
 
   var has_joined = false
   for contact in contacts {
-    if @try_close(contact, pass) { has_joined = true }
+    if @try_close(contact, pass, headings) { has_joined = true }
   }
 
   has_joined
@@ -208,8 +253,9 @@ pub fn stitch(outlines: [Outline], tolerance: Distance, keeps: Keeps = Keeps([])
   // One join can clear the way for another, so this goes on until a round makes none. That has to
   // happen, since a join either merges two points or gives a border one more of the points.
   loop {
-    contacts = stitched.in_working_order(find_contacts(stitched.atlas, neighbors, tolerance))
-    has_moved = stitched.try_close_all(contacts, :moves)
+    (contacts, headings) =
+      stitched.in_working_order(find_contacts(stitched.atlas, neighbors, tolerance), neighbors)
+    has_moved = stitched.try_close_all(contacts, :moves, headings)
     has_inserted = stitched.try_close_all(contacts, :insertions)
     if has_moved or has_inserted { continue }
 

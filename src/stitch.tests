@@ -186,3 +186,25 @@ test "the steps of a better border are added in order" {
     drawn(1, "100 100, 200 50, 100 0"),
   ])[1] == "100 100, 200 50, 100 0, {steps}"
 }
+
+const north = "0 100, 200 100, 200 200, 0 200"
+
+test "a worse corner doesn't pull a better one by landing first" {
+  // It's nearer to the edge, and too far from the better corner to snap to that as it was drawn.
+  (middle, worst) = ("0 0, 100 0, 100 97, 0 100", "100 0, 200 0, 200 100, 104 101")
+  expect stitched([drawn(3, north), drawn(each(1, 2), middle), drawn(1, worst)])[1..]
+    == ["0 0, 100 0, 100 100, 0 100", "100 0, 200 0, 200 100, 100 100"]
+}
+
+test "a better corner may land at the very point where a worse one is" {
+  (middle, worst) = ("0 0, 100 0, 100 99, 0 100", "100 0, 200 0, 200 100, 100 100")
+  expect stitched([drawn(3, north), drawn(2, middle), drawn(1, worst + each("", " !"))])[1..]
+    == ["0 0, 100 0, 100 100, 0 100", worst]
+}
+
+test "a worse corner doesn't take a better one across a gap that was drawn too wide" {
+  // The middle corner is 6 from the edge, until the edge's end snaps to the best outline.
+  best = drawn(4, "200 96, 300 50, 300 150")
+  (middle, worst) = ("0 0, 150 0, 150 94", "151 95, 200 0, 250 0")
+  expect stitched([best, drawn(3, north), drawn(2, middle), drawn(1, worst)])[2] == middle
+}
