@@ -293,11 +293,15 @@ pub fn Atlas.refusal(self, join: Join) -> Refused? {
   @refusal_if_unlocked(join, edits)
 }
 
+pub fn Atlas.is_refused_without_locks(self, join: Join) -> Bool {
+  @refusal_if_unlocked(join, @edits_of(join)) is not none
+}
+
 // Whether the join moves a locked corner, and would be made if there were no locks.
 pub fn Atlas.would_move_locked(self, join: Join) -> Bool {
   join.moved is some(from)
     and @owners_of(from).any(owner => @borders[owner].outline.is_locked)
-    and @refusal_if_unlocked(join, @edits_of(join)) is none
+    and not @is_refused_without_locks(join)
 }
 
 // Whether a border has the point that a join moves, or the edge that it splits.

@@ -1,5 +1,5 @@
 // Finds the places where a corner of one border comes close to another border without being on it.
-import ./atlas { Atlas, Join }
+import ./atlas { Atlas }
 import ./bounds { Bounds }
 import ./geometry { Distance, Point, Segment, max_distance }
 import ./ground { Line }
@@ -130,14 +130,6 @@ pub fn Contact.pieces_left_open(self, atlas: Atlas) -> Size {
   [Segment { ..@edge, to: @corner }, Segment { ..@edge, from: @corner }].count(
     piece => atlas.is_open(piece)
   )
-}
-
-// A locked corner that should have moved is left for review. Its next choice would bring the
-// neighbor to it, and only a less trusted one has to come.
-pub fn Contact.is_left_for_review(self, atlas: Atlas, refused: Join) -> Bool {
-  refused.moved == @corner
-    and atlas.would_move_locked(refused)
-    and atlas.standing_of_edge(@edge).trust >= atlas.standing_of(@corner).trust
 }
 
 // Whether a kept gap holds the corner off the neighbor. It's then like a wider gap, however narrow.

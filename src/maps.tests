@@ -922,7 +922,7 @@ test "the rules hold with locks, in a map of nine districts" {
   }
 }
 
-test "locking the outlines that need no change makes no difference to the others" (seed: u64) {
+fn expect_idle_locks_harmless(seed: u64) {
   var rng = random.new(seed)
   for _ in 0..50 {
     var outlines = if rng.chance(0.6) { jumble(edit rng) } else { crowd(edit rng) }
@@ -940,6 +940,14 @@ test "locking the outlines that need no change makes no difference to the others
     borders = stitch.stitch(outlines, tolerance, keeps).atlas.borders
     expect borders.map(border => border.points()) == rings
   }
+}
+
+test "locking the outlines that need no change makes no difference to the others" (seed: u64) {
+  expect_idle_locks_harmless(seed)
+}
+
+test "a corner that's owed to an edge is added whether or not it's locked" {
+  expect_idle_locks_harmless(3)
 }
 
 // Squares and triangles that meet exactly, with open ground where some are missing.

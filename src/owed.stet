@@ -29,11 +29,16 @@ fn is_fork(atlas: Atlas, contact: Contact) -> Bool {
   })
 }
 
-fn is_held_by_lock(atlas: Atlas, contact: Contact) -> Bool {
-  Contact { corner, edge, .. } = contact
-  [edge.from, edge.to].any(end => {
-    atlas.standing_of(end) > atlas.standing_of(corner)
-      and contact.is_left_for_review(atlas, Join { point: end, moved: corner, split: none })
+// Whether the corner should come to an end of the edge instead, as to a verified one at equal
+// trust. If it's locked, it's then left for review.
+fn should_give_way(atlas: Atlas, contact: Contact) -> Bool {
+  (edge, standing) = (contact.edge, atlas.standing_of(contact.corner))
+  atlas.standing_of_edge(edge).trust >= standing.trust and [edge.from, edge.to].any(end => {
+    atlas.standing_of(end) > standing and not atlas.is_refused_without_locks(Join {
+      point: end,
+      moved: contact.corner,
+      split: none,
+    })
   })
 }
 
@@ -41,7 +46,7 @@ pub fn is_owed(atlas: Atlas, contact: Contact) -> Bool {
   not contact.is_held_apart(atlas)
     and contact.is_near_drawn_edge(atlas)
     and atlas.standing_of(contact.corner) > atlas.standing_of_edge(contact.edge)
-    and not is_held_by_lock(atlas, contact)
+    and not should_give_way(atlas, contact)
     and (is_bypassed(atlas, contact) or (contact.is_beside_edge(atlas) and contact.is_gap(atlas)))
 }
 

@@ -169,6 +169,14 @@ fn is_last_choice(atlas: Atlas, contact: Contact) -> Bool {
     or verified.would_shut_in(atlas, contact)
 }
 
+// A locked corner that should have moved is left for review. Its next choice would bring the
+// neighbor to it, and only a less trusted one has to come.
+fn is_left_for_review(atlas: Atlas, contact: Contact, refused: Join) -> Bool {
+  refused.moved == contact.corner
+    and atlas.would_move_locked(refused)
+    and atlas.standing_of_edge(contact.edge).trust >= atlas.standing_of(contact.corner).trust
+}
+
 // Earlier joins may have moved the corner or changed what's near it, so this looks again.
 fn Stitched.try_close(edit self, found: Contact, pass: Pass, headings: Headings) -> Bool {
   claim @atlas.is_like(old @atlas)
@@ -186,7 +194,7 @@ fn Stitched.try_close(edit self, found: Contact, pass: Pass, headings: Headings)
 
     if pass is not :last_resort and @atlas.would_stack(join) { return false }
     if not @atlas.try_join(join) {
-      if contact.is_left_for_review(@atlas, join) { return false }
+      if is_left_for_review(@atlas, contact, join) { return false }
       continue
     }
 

@@ -62,7 +62,7 @@ pub fn best_landings_first(
   var first = List<Contact>(), waiting = List<Contact>()
   for (contact, join) in plans {
     waits = waiting_corners.has(contact.corner)
-      and (is_landing(atlas, contact, join) or atlas.refusal(join) is not none)
+      and (is_landing(atlas, contact, join) or atlas.is_refused_without_locks(join))
     if waits { waiting.push(contact) } else { first.push(contact) }
   }
 
