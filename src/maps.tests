@@ -425,7 +425,7 @@ fn expect_gaps_listed(
 
           width = across else continue
           if width <= narrow + 1e-9 {
-            expect is_refused
+            expect is_refused == not is_mouth
           } else if is_refused {
             expect not is_held and is_due_to(stitched, at, neighbor, tolerance)
           } else if is_real {
