@@ -104,6 +104,12 @@ of the run's outlines, in any spelling. Any other name exits with 2, and nothing
   can't know what was drawn, and may close a kept gap or spoil a junction.
 - Each run measures the tolerance from the files as they are then, so a second run can move a corner
   again.
+- An enclosed gap beside a locked edge may be left out, or run together with another, if a neighbor's
+  corners are on that edge. Those corners are listed as refused, so clear them and run again.
+- An enclosed gap beside an overlap may be left out, or get the wrong area. The overlap is listed, so
+  mend it and run again.
+- If a road is narrower than the tolerance, a corner near its end may be listed as refused against
+  the district on its other side, even in a map that fits exactly. A smaller tolerance clears that.
 
 ## What's proved, checked and tested
 
@@ -135,8 +141,7 @@ of the run's outlines, in any spelling. Any other name exits with 2, and nothing
 The proofs start at the corners, marks, trust and keep lines as they were read, and stop before the
 report is printed and at the call that replaces a file. They don't say that any sliver gets closed,
 or that a run ends without a panic. Nor do they say that every gap or overlap is found, or that one
-which isn't kept reaches the report. Some enclosed gaps are missed today, even in a run that exits
-with 0: see [REVIEWS.md](REVIEWS.md).
+which isn't kept reaches the report.
 
 **Checked on every run,** before anything is saved: each drawn outline has an area, and each new
 text reads back as exactly the stitched outline, with its trust, marks and direction.
@@ -159,9 +164,9 @@ text reads back as exactly the stitched outline, with its trust, marks and direc
 - A gap that was drawn wider than the tolerance stays open.
 - A kept gap stays open: in its box, the two don't come to touch or cross where they were drawn
   apart, and no corner there is joined to the other outline.
-- Gaps within the reach, enclosed gaps and overlaps are listed, and a wider gap is only measured
-  over open ground. Enclaves change nothing in the gaps that are listed between other districts,
-  apart from the points that stitching them moves or adds.
+- Gaps within the reach, enclosed gaps and overlaps are listed, within the limits above, and a wider
+  gap is only measured over open ground. Enclaves change nothing in the gaps that are listed between
+  other districts, apart from the points that stitching them moves or adds.
 - Corners, marks, trust and the keep file are read correctly, and the report prints what was found.
 - A crash, a disk error or two runs at once leave each file either old or new. A save that says
   `nothing was saved` leaves every file as it was, and any other that fails names those that changed.

@@ -1,5 +1,8 @@
 # Reviews
 
+Bugs 1 and 4 to 7 have since been fixed, and the questions are settled in NOTES.md or given as limits
+in README.md. So is what remains of bugs 2, 3 and 4.
+
 ## 2027-01-08, at 5039d88
 
 I found three bugs, all in the listing of enclosed gaps. None damages a file.
