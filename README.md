@@ -171,6 +171,6 @@ text reads back as exactly the stitched outline, with its trust, marks and direc
 - A crash, a disk error or two runs at once leave each file either old or new. A save that says
   `nothing was saved` leaves every file as it was, and any other that fails names those that changed.
 
-A map of 900 districts and 900,000 corners took under 10 seconds and about 900 MB. Time grows with
+A map of 900 districts and 900,000 corners took 10 to 15 seconds and about 900 MB. Time grows with
 the square of the number of points that join one drawn edge: 10,000 took half a second, and 80,000
 half a minute. It grows likewise with the number of unstitched corners within one `--review` reach.

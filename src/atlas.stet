@@ -182,8 +182,11 @@ pub fn Atlas.standing_of_corner(self, point: Point) -> Standing {
 // The owners that have a say in where a point moves. One that's less trusted than the best corner
 // there only follows.
 pub fn Atlas.leaders_of(self, point: Point) -> List<Size> {
+  owners = @owners_of(point)
+  if owners.size == 1 { return owners }
+
   trust = @standing_of_corner(point).trust
-  @owners_of(point).filter(owner => @borders[owner].outline.trust >= trust)
+  owners.filter(owner => @borders[owner].outline.trust >= trust)
 }
 
 pub fn Atlas.standing_of_edge(self, edge: Segment) -> Standing {

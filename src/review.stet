@@ -211,6 +211,8 @@ fn find_misses(
   touches: [Contact],
 ) -> List<Contact> {
   var seen = Set.of(touches.map(touch => (touch.border, touch.corner, touch.neighbor)))
+
+  // A longer reach finds these anyway.
   stranded = if reach < reach_of(atlas) { owed.find_stranded(atlas, neighbors) } else { [] }
   misses = find_contacts(atlas, neighbors, reach)
     + verified.find_gaps(atlas, neighbors).filter(gap => should_close(atlas, gap))

@@ -54,6 +54,7 @@ fn Stitched.course_of(self, edge: Segment) -> Segment { @courses.get(edge) else 
 // having landed on a better edge. It's no pull if the corner would have landed at that very point
 // itself.
 fn Stitched.is_pulled(self, corner: Point, point: Point) -> Bool {
+  if @atlas.owners_of(point).size == 1 { return false }
   if @atlas.standing_of_corner(point) > @atlas.standing_of_corner(corner) { return false }
 
   not @atlas.owners_of(point).any(owner => {
