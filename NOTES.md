@@ -27,9 +27,9 @@ None.
   sorts first, as it's given on the command line. The order of the arguments doesn't matter.
 - A corner snaps to a nearby corner if it can, and otherwise to an edge. A better corner that's near
   a worse edge is inserted in that edge.
-- A better corner that's within the tolerance of a worse edge as it was drawn is added to it, even if
-  other edits have since taken the edge farther away. If that would break another rule, it's refused
-  and listed. Beyond the tolerance, it isn't added across a district, or to a stitched edge.
+- A better corner that's within the tolerance of a worse edge as it was drawn is added to it, even
+  if other edits have since taken the edge farther away. If that would break another rule, it's
+  refused and listed. Beyond the tolerance, it isn't added across a district, or to a stitched edge.
 - A corner that lands on a better edge, or was drawn on it, keeps its own trust against other
   corners. The best of them lands first, and the rest come to it if they can. If one can't, both
   stay on that edge, and any overlap between them is listed.
@@ -67,7 +67,8 @@ None.
 - Saving follows a symbolic link. Another hard link to a saved file keeps the old text.
 - A failed save puts a file back by saving its old bytes, so its time of change is new. One that
   someone has edited since it was saved is left, and is named as changed.
-- A save waits for another run that's saving any of its outlines, or for any exclusive `flock` on one.
+- A save waits for another run that's saving any of its outlines, or for any exclusive `flock` on
+  one.
 - A wider gap is measured along the straight line from a corner to the nearest unstitched part of
   the other border. The corner counts only if no length of that line lies inside a district, its own
   included, or along a border, as they are after stitching. Touching one at a point is fine. If two
@@ -91,15 +92,15 @@ None.
 - A box may reach beyond the grid. A line that ends with CR alone is bad, as in an outline's file.
 - An edit is also refused if it would drag one district right over the other's border in the box.
   So a box has to hold a bank: one that lies wholly in the water keeps nothing.
-- A corner isn't joined to the pair's other outline if it was drawn in the box or has been moved into
-  it. The report goes by where it is after stitching.
+- A corner isn't joined to the pair's other outline if it was drawn in the box or has been moved
+  into it. The report goes by where it is after stitching.
 - A refusal for a kept gap names the outline of the pair that the edit would have changed.
 - Like any corner along a wider gap, a kept one isn't listed again for a third district that's only
   diagonally near it.
 - A line that only repeats what earlier lines keep shows as `keeps nothing`.
 - An enclave may touch the border around it, or run along it. A refusal between the two isn't kept.
-- Where a `gap` line keeps a corner, a third outline's corner at that very point isn't listed against
-  the same far bank, as a gap or a refusal. It's only under `Kept` if a line covers it too.
+- Where a `gap` line keeps a corner, a third outline's corner at that very point isn't listed
+  against the same far bank, as a gap or a refusal. It's only under `Kept` if a line covers it too.
 - A kept river that's closed at both ends is an enclosed gap, so it needs a line that names every
   district around it.
 - A point or a stretch where a kept pair was drawn touching may move, in both, to meet a third

@@ -79,9 +79,9 @@ It records the places that a reviewer has checked, and is never written.
 - `inside` says that the first district is an enclave of the second, and changes no edit. If no part
   of it lies outside after stitching, the overlap and the gaps between the two are kept.
 - Kept places are listed under `Kept`, by line, and don't make the exit code 1.
-- A bad line exits with 2, and nothing is saved. So does one that names an outline twice, or one that
-  isn't in the run. For that last kind, a line that starts with `Limits: denied` comes before the
-  message, since the program may only look at the files on its command line.
+- A bad line exits with 2, and nothing is saved. So does one that names an outline twice, or one
+  that isn't in the run. For that last kind, a line that starts with `Limits: denied` comes before
+  the message, since the program may only look at the files on its command line.
 
 ## A locked outline
 
@@ -104,10 +104,11 @@ of the run's outlines, in any spelling. Any other name exits with 2, and nothing
   can't know what was drawn, and may close a kept gap or spoil a junction.
 - Each run measures the tolerance from the files as they are then, so a second run can move a corner
   again.
-- An enclosed gap beside a locked edge may be left out, or run together with another, if a neighbor's
-  corners are on that edge. Those corners are listed as refused, so clear them and run again.
-- An enclosed gap beside an overlap may be left out, or get the wrong area. The overlap is listed, so
-  mend it and run again.
+- An enclosed gap beside a locked edge may be left out, or run together with another, if a
+  neighbor's corners are on that edge. Those corners are listed as refused, so clear them and run
+  again.
+- An enclosed gap beside an overlap may be left out, or get the wrong area. The overlap is listed,
+  so mend it and run again.
 - If a road is narrower than the tolerance, a corner near its end may be listed as refused against
   the district on its other side, even in a map that fits exactly. A smaller tolerance clears that.
 
@@ -132,11 +133,12 @@ of the run's outlines, in any spelling. Any other name exits with 2, and nothing
   among the files that are saved or opened to write. Marking the ones that `--lock` names is only
   tested, and so is refusing a run that has the same file under a second name.
 - The keep file only takes a gap or an overlap out of the review if a line names its districts. An
-  overlap needs an `inside` line, and a `gap` line only keeps corners that are in its box. An enclave
-  that runs along an enclosed gap needn't be named beside its host. Whether a corner or an enclave
-  really lies inside a district is only tested.
-- The one exception is a river's mouth. There, a corner is only left out if a gap was found from that
-  very point to the same far bank, and a `gap` line names both banks and has the point in its box.
+  overlap needs an `inside` line, and a `gap` line only keeps corners that are in its box. An
+  enclave that runs along an enclosed gap needn't be named beside its host. Whether a corner or an
+  enclave really lies inside a district is only tested.
+- The one exception is a river's mouth. There, a corner is only left out if a gap was found from
+  that very point to the same far bank, and a `gap` line names both banks and has the point in its
+  box.
 
 The proofs start at the corners, marks, trust and keep lines as they were read, and stop before the
 report is printed and at the call that replaces a file. They don't say that any sliver gets closed,
@@ -150,8 +152,8 @@ text reads back as exactly the stitched outline, with its trust, marks and direc
 - Slivers within the tolerance do get closed unless they're kept or a lock is in the way, and every
   shared stretch is reported. Where corners are closer together than the tolerance, a slanted or
   ragged seam may be left partly open or overlapping, and is then listed.
-- A better corner within the tolerance of a worse edge, as that was drawn, is added to it unless that
-  would break another rule.
+- A better corner within the tolerance of a worse edge, as that was drawn, is added to it unless
+  that would break another rule.
 - A locked corner that would have moved is listed as refused, unless the map closes without that.
 - An edit is refused only if it breaks a rule, and the rest are still made.
 - A verified corner that would be left for review is taken in, and no better corner then moves to
@@ -169,7 +171,8 @@ text reads back as exactly the stitched outline, with its trust, marks and direc
   other districts, apart from the points that stitching them moves or adds.
 - Corners, marks, trust and the keep file are read correctly, and the report prints what was found.
 - A crash, a disk error or two runs at once leave each file either old or new. A save that says
-  `nothing was saved` leaves every file as it was, and any other that fails names those that changed.
+  `nothing was saved` leaves every file as it was, and any other that fails names those that
+  changed.
 
 A map of 900 districts and 900,000 corners took 10 to 15 seconds and about 900 MB. Time grows with
 the square of the number of points that join one drawn edge: 10,000 took half a second, and 80,000
