@@ -1146,3 +1146,98 @@ test "a worse corner that's verified stays, and doesn't pull a better one either
     expect result.exit_code == 0 and result.stdout.starts_with(changes.trim_end())
   })
 }
+
+// West has a corner on its seam with east, which is also within the tolerance of north's edge.
+fn write_seam_corner(y: Int) {
+  write_outline("north.txt", 3, "0 100, 200 100, 200 200, 0 200")
+  write_outline("west.txt", 2, "0 0, 100 0, 101 {y}, 100 101, 0 100")
+  write_outline("east.txt", 1, "100 0, 200 0, 200 100, 100 100")
+}
+
+test "a corner stays on its seam, though a better edge is within the tolerance" with scenarios {
+  (tolerance, y) = each((5, 96), (20, 82))
+  with_tool(() => {
+    stretches = """
+      Shared stretches
+        north.txt and west.txt: 2 points from (0, 100) to (100, 100)
+        north.txt and east.txt: 2 points from (100, 100) to (200, 100)
+        west.txt and east.txt: 3 points from (100, 0) to (100, 100)
+
+      """
+
+    report = """
+      Changes
+        north.txt: add (100, 100)
+        west.txt: move (100, 101) to (100, 100)
+        east.txt: add (101, {y})
+
+      {stretches}
+      3 changes, 3 shared stretches, 0 places to review.
+
+      """
+
+    write_seam_corner(y)
+    command = "-t {tolerance} north.txt west.txt east.txt"
+    expect run_command(command)
+      == CommandResult { stdout: report + "Nothing was saved. Add --write to change 3 files.\n" }
+    expect run_command("-w {command}") == CommandResult { stdout: report + "Saved 3 files.\n" }
+    expect run_command("-w {command}") == CommandResult {
+      stdout: "{stretches}\n0 changes, 3 shared stretches, 0 places to review.\n",
+    }
+  })
+}
+
+test "a corner on a seam isn't taken to the edge that's diagonally across" with scenarios {
+  with_tool(() => {
+    write_outline("nw.txt", 4, "0 100, 100 100, 100 200, 0 200")
+    write_outline("sw.txt", 3, square)
+    write_outline("se.txt", 2, "100 0, 200 0, 200 100, 104 101, 100 100")
+    write_outline("ne.txt", 1, "100 100, 200 100, 200 200, 100 200, 100 104")
+    expected = """
+      Changes
+        nw.txt: add (100, 104)
+        ne.txt: add (104, 101)
+
+      Shared stretches
+        nw.txt and sw.txt: 2 points from (0, 100) to (100, 100)
+        nw.txt and ne.txt: 3 points from (100, 100) to (100, 200)
+        sw.txt and se.txt: 2 points from (100, 0) to (100, 100)
+        se.txt and ne.txt: 3 points from (200, 100) to (100, 100)
+
+      2 changes, 4 shared stretches, 0 places to review.
+      Nothing was saved. Add --write to change 2 files.
+
+      """
+
+    expect run_command("-t 5 nw.txt ne.txt sw.txt se.txt") == CommandResult { stdout: expected }
+  })
+}
+
+test "a corner on a seam isn't taken to the corner that's diagonally across" with scenarios {
+  with_tool(() => {
+    write_outline("nw.txt", 2, "0 100, 101 100, 100 200, 0 200")
+    write_outline("ne.txt", 1, "99 99, 200 100, 200 200, 100 200, 100 103")
+    write_outline("se.txt", 3, "100 0, 200 0, 200 100, 99 99")
+    write_outline("sw.txt", 4, "0 0, 100 0, 101 100, 97 100, 0 100")
+    expected = """
+      Changes
+        se.txt: move (99, 99) to (101, 100)
+        nw.txt: add (97, 100)
+        nw.txt: add (101, 103)
+        ne.txt: move (99, 99) to (101, 100)
+        ne.txt: move (100, 103) to (101, 103)
+
+      Shared stretches
+        sw.txt and se.txt: 2 points from (100, 0) to (101, 100)
+        sw.txt and nw.txt: 3 points from (101, 100) to (0, 100)
+        se.txt and ne.txt: 2 points from (200, 100) to (101, 100)
+        nw.txt and ne.txt: 3 points from (101, 100) to (100, 200)
+
+      5 changes, 4 shared stretches, 0 places to review.
+      Nothing was saved. Add --write to change 3 files.
+
+      """
+
+    expect run_command("-t 5 nw.txt ne.txt sw.txt se.txt") == CommandResult { stdout: expected }
+  })
+}
