@@ -1102,3 +1102,104 @@ test "at a junction, a corner that moves goes where it would without the worse o
       or [tip.x - alone.x, tip.y - alone.y].all(off => off.abs() <= leeway)
   }
 }
+
+// A point that's this far out from (0, 0) on a bearing, misplaced by up to `error` each way.
+fn out_at(edit rng: random.Rng, degrees: Int, distance: Int, error: Int) -> Point {
+  angle = F64(degrees).to_radians()
+  x = (angle.cos() * F64(distance)).round().to_int() else panic("it's on the map")
+  y = (angle.sin() * F64(distance)).round().to_int() else panic("it's on the map")
+  point(x + rng.between(-error, error), y + rng.between(-error, error))
+}
+
+fn plain_outline(trust: Int, points: [Point]) -> Outline {
+  Outline { trust, corners: points.map(at => Corner { at, is_verified: false }) }
+}
+
+// Three or four districts meet near (0, 0), at any trusts, and one of three may have a straight
+// edge there. Also returns the positions of two of them. The first has its first corner on their
+// seam, within the tolerance of the junction.
+fn junction_with_seam_corner(edit rng: random.Rng, tolerance: Int) -> (List<Outline>, Int, Int) {
+  layouts: List<List<Int>> = [[0, 180, 270, 360], [0, 120, 240, 360], [0, 90, 180, 270, 360]]
+  turn = if rng.chance(0.5) { 0 } else { rng.below(90) }
+  seams = layouts[rng.below(3)].map(degrees => degrees + turn)
+  count = seams.size - 1
+  (own, is_on_first_seam) = (rng.between(1, count - 1), rng.chance(0.5))
+
+  outlines = List.filled_by(count, index => {
+    var sides = [seams[index], seams[index + 1]]
+    if index == own and not is_on_first_seam { sides.reverse() }
+
+    var points = List<Point>()
+    if index == own {
+      points.push(out_at(edit rng, sides[0], rng.between(7, tolerance), 1))
+    }
+
+    for degrees in [sides[0], (sides[0] + sides[1]) / 2, sides[1]] {
+      points.push(out_at(edit rng, degrees, 300, 0))
+    }
+
+    if sides[1] - sides[0] != 180 { points.push(out_at(edit rng, 0, 0, 1)) }
+    plain_outline(rng.below(4), points)
+  })
+
+  (outlines, own, if is_on_first_seam { own - 1 } else { (own + 1) % count })
+}
+
+test "a corner on a seam is stitched there first, however near a junction it is" (seed: u64) {
+  var rng = random.new(seed)
+  for _ in 0..100 {
+    tolerance = rng.between(7, 30)
+    (drawn_outlines, own, neighbor) = junction_with_seam_corner(edit rng, tolerance)
+    var outlines = drawn_outlines
+    outlines[own].corners[0].is_verified = rng.chance(0.3)
+    is_locked = rng.chance(0.2)
+    outlines[neighbor].is_locked = is_locked
+
+    (stitched, findings) = stitch_and_check(outlines, tolerance)
+    borders = stitched.atlas.borders
+    corner = borders[own].sides[0].start
+
+    // A locked neighbor can't get the point, but its own corner at the junction may be free.
+    is_left = is_locked and corner == outlines[own].corners[0].at
+    expect borders[neighbor].points().has(corner) != is_left
+    if is_left or not is_locked {
+      expect borders.count(border => border.points().has(corner)) == if is_left { 1 } else { 2 }
+    }
+
+    expect is_locked or findings.finding_count() == 0
+  }
+}
+
+// Nine districts, each about 300 across, are traced with corners 25 to 70 apart and errors of up to
+// 2 each way. A side's last corner may be much nearer than that to the junction.
+fn traced_map(edit rng: random.Rng) -> List<Outline> {
+  nodes = List.filled_by(
+    16,
+    n => point(n % 4 * 300 + rng.between(-20, 20), n / 4 * 300 + rng.between(-20, 20)),
+  )
+  List.filled_by(9, cell => {
+    junctions = [0, 1, 5, 4][..].map(offset => nodes[cell / 3 * 4 + cell % 3 + offset])
+    var points = List<Point>()
+    for (from, to) in edges_of(junctions) {
+      length = from.squared_distance(to).isqrt()
+      var along = 0
+      while along < length - 8 {
+        x = from.x + (to.x - from.x) * along / length + rng.between(-2, 2)
+        y = from.y + (to.y - from.y) * along / length + rng.between(-2, 2)
+        points.push(point(x, y))
+        along += rng.between(25, 70)
+      }
+    }
+
+    plain_outline(rng.below(5), points)
+  })
+}
+
+test "a traced map still closes up when the tolerance is raised" {
+  tolerance = each(8, 20, 25, 30)
+  for seed in 0..40 {
+    var rng = random.new(seed)
+    stitched = stitch.stitch(traced_map(edit rng), tolerance)
+    expect review.review(stitched, 5 * tolerance).finding_count() == 0
+  }
+}
