@@ -21,6 +21,8 @@ None.
     the keep file.
 11. A save that says `nothing was saved` leaves every file byte for byte as it was.
 12. An enclave never hides a gap that it doesn't cover.
+13. A corner that lies along one seam is stitched there before any district that it doesn't run
+    along, even one that's nearer or more trusted.
 
 ## Other rules
 - At equal trust, a verified corner wins, then a locked outline, and otherwise the file whose name
@@ -30,6 +32,14 @@ None.
 - A better corner that's within the tolerance of a worse edge as it was drawn is added to it, even
   if other edits have since taken the edge farther away. If that would break another rule, it's
   refused and listed. Beyond the tolerance, it isn't added across a district, or to a stitched edge.
+- A corner lies along a seam if both of its edges, as they were drawn, run against the neighbor's
+  border at less than 45 degrees and within the tolerance. Each has to do so for half its length, or
+  for more than twice the tolerance. A kept gap is no seam, except where it was drawn touching.
+- Staying on its seam isn't being pulled by a worse outline. If the seam can't take the corner, as
+  when it's locked, the corner is listed, and isn't joined to a third district instead.
+- A district isn't a third one to a corner if one edge runs along it and is longer than twice the
+  tolerance, or if the other edge runs along a district that ends there too. So a road that's
+  narrower than the tolerance isn't passed over for the district beyond it.
 - A corner that lands on a better edge, or was drawn on it, keeps its own trust against other
   corners. The best of them lands first, and the rest come to it if they can. If one can't, both
   stay on that edge, and any overlap between them is listed.

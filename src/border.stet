@@ -277,6 +277,12 @@ pub fn Border.was_within(self, limit: Distance, point: Point) -> Bool {
   nearby.any(side => @outline.edge(side).is_within(limit, point))
 }
 
+// Returns the edges that the volunteer drew within the limit of this point.
+pub fn Border.drawn_edges_within(self, limit: Distance, point: Point) -> List<Segment> {
+  nearby = @tree.search(Bounds.of_point(point).padded(limit))
+  nearby.map(side => @oriented(@outline.edge(side))).filter(edge => edge.is_within(limit, point))
+}
+
 pub fn Border.is_verified(self, point: Point) -> Bool {
   spot = @spot_of(point)
   spot.step == 0 and @outline.corners[spot.side].is_verified

@@ -452,9 +452,35 @@ fn expect_gaps_listed(
   }
 }
 
+// Whether a corner that's now at this point was drawn within the tolerance of an outline that
+// hasn't got it, and each of its edges is less than 45 degrees from facing one of that outline's.
+fn waits_for_seam(borders: [Border], at: Point, third: Int, tolerance: Int) -> Bool {
+  for border in borders {
+    index = border.sides.find_where(side => side.start == at) else continue
+    drawn = border.outline.corners[index].at
+    own = counterclockwise_edges(border.outline.points())
+      .filter(((a, b)) => a == drawn or b == drawn)
+    for position, other in borders {
+      if position == third or other.points().has(at) { continue }
+
+      near = counterclockwise_edges(other.outline.points())
+        .filter(((c, d)) => distance_to_edge(drawn, c, d) <= F64(2 * tolerance) + 1e-9)
+      runs_along = own.all(((a, b)) => near.any(((c, d)) => {
+        (x, y, dx, dy) = (b.x - a.x, b.y - a.y, c.x - d.x, c.y - d.y)
+        x * dx + y * dy > (x * dy - y * dx).abs()
+      }))
+
+      if runs_along and was_drawn_near(border, at, other.outline, tolerance) { return true }
+    }
+  }
+
+  false
+}
+
 // A verified corner is only left for review beside a better outline's own open edge if that was
-// drawn too far away, or if the outline is locked or wouldn't stay sound with the corner in it. The
-// same goes for a better corner on an open edge, that's straight across from a worse outline's.
+// drawn too far away, if the outline is locked or wouldn't stay sound with the corner in it, or if
+// the corner's own seam hasn't got it. The same goes for a better corner on an open edge, that's
+// straight across from a worse outline's.
 fn expect_corners_taken_in(
   outlines: [Outline],
   tolerance: Int,
@@ -489,6 +515,7 @@ fn expect_corners_taken_in(
       or outlines[neighbor].is_locked
       or not is_plainly_simple(bent)
       or signed_area(bent).sign() != signed_area(ring).sign()
+      or waits_for_seam(borders, corner, neighbor, tolerance)
   }
 }
 

@@ -4,6 +4,7 @@ import ./atlas { Atlas, Join, has_same_corners }
 import ./bounds { Bounds }
 import ./contacts { Contact, find_contact, forks_at, open_edges_within, reach_of }
 import ./geometry { Point, Segment }
+import ./seams
 
 // Measured along the drawn edge, this is 1 if the corner is between the ends of the contact's
 // piece, 0 if it's level with one of them, and -1 if it's beyond them.
@@ -130,6 +131,10 @@ pub fn try_add_all(
 
   var has_joined = false
   for Contact { border, corner, neighbor, .. } in stranded {
+    if not seams.may_join(atlas, neighbors, corner, neighbor, is_last_resort: may_stack) {
+      continue
+    }
+
     for contact in stranded_at(atlas, border, corner, neighbor, neighbors[border]) {
       if atlas.try_insert(Join { point: corner, moved: none, split: contact.edge }, may_stack) {
         has_joined = true

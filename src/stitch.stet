@@ -9,13 +9,15 @@ import ./landing { landing_points }
 import ./outline { Outline, follows_edges, keeps_corners, keeps_shape }
 import ./owed
 import ./rings { is_simple }
+import ./seams
 import ./turns { Headings, best_landings_first, find_headings, is_landing, would_divert }
 import ./verified
 
 // For each edge that was made by landing a corner on a longer one, the edge that it began as.
 type Courses = Map<Segment, Segment>
 
-pub type Stitched { pub readonly atlas: Atlas, courses: Courses }
+// `neighbors` has, for each border, the others that may come within the tolerance of it.
+pub type Stitched { pub readonly atlas: Atlas, neighbors: List<List<Size>>, courses: Courses }
 
 // Whether a point next to `point` on its border is nearer to `target`, and so has the better claim
 // to it. Joining the farther one would put the two borders' points out of order.
@@ -124,16 +126,30 @@ fn is_premature(join: Join, destinations: Map<Point, Point>, tolerance: Distance
   join.split is some(edge) and not edge.is_within(tolerance, destination)
 }
 
+// Whether the contact's corner, and any that the join pairs it with, are free of other seams.
+fn Stitched.respects_seams(self, contact: Contact, join: Join, is_last_resort: Bool) -> Bool {
+  Contact { border, corner, neighbor, .. } = contact
+  if not seams.may_join(@atlas, @neighbors, corner, neighbor, is_last_resort) { return false }
+  if join.split is not none { return true }
+
+  from = join.moved else panic("a join that splits no edge moves a corner")
+  end = if from == corner { join.point } else { from }
+  seams.may_join(@atlas, @neighbors, end, border, is_last_resort)
+}
+
 // The narrowest gaps go first, so that a border joins its real neighbor and not one beyond that.
-fn Stitched.in_working_order(
-  self,
-  contacts: [Contact],
-  neighbors: [List<Size>],
-) -> (List<Contact>, Headings) {
-  plans = contacts.filter_map(nearest => {
+// Those that would take a corner off its seam go last, and nothing waits for them.
+fn Stitched.in_working_order(self, contacts: [Contact]) -> (List<Contact>, Headings) {
+  var plans = List<(Contact, Join)>(), off_seam = List<Contact>()
+  for nearest in contacts {
     contact = nearest.preferring_seam(@atlas)
-    @joins_for(contact).first().map(join => (contact, join))
-  })
+    join = @joins_for(contact).first() else continue
+    if @respects_seams(contact, join, is_last_resort: false) {
+      plans.push((contact, join))
+    } else {
+      off_seam.push(contact)
+    }
+  }
 
   var destinations = Map<Point, Point>()
   for (_, join) in plans.sorted_by(((contact, _)) => -contact.distance()) {
@@ -153,7 +169,7 @@ fn Stitched.in_working_order(
   })
 
   headings = find_headings(@atlas, ordered)
-  (best_landings_first(@atlas, neighbors, ordered, headings), headings)
+  (best_landings_first(@atlas, @neighbors, ordered, headings) + off_seam, headings)
 }
 
 // A join can't be undone, so the kinds that could block a better one wait for a later pass. Corners
@@ -188,6 +204,8 @@ fn Stitched.try_close(edit self, found: Contact, pass: Pass, headings: Headings)
   nearest = find_contact(@atlas, border, corner, neighbor, @atlas.tolerance, []) else return false
   contact = if pass is :last_resort { nearest } else { nearest.preferring_seam(@atlas) }
   for join in @joins_for(contact) {
+    if not @respects_seams(contact, join, is_last_resort: pass is :last_resort) { return false }
+
     lands = is_landing(@atlas, contact, join)
     is_insertion = join.moved is none and not lands
     if pass is :moves and (is_insertion or would_divert(@atlas, join, headings)) { return false }
@@ -230,12 +248,12 @@ fn Stitched.try_close_all(
 
 // Nothing may bring a kept gap's banks together in its box. So where they were drawn touching,
 // they're joined before a snap can pull one off the other.
-fn Stitched.join_touching_banks(edit self, neighbors: [List<Size>]) {
+fn Stitched.join_touching_banks(edit self) {
   claim @atlas.is_like(old @atlas)
 
   if @atlas.keeps.lines.is_empty() { return }
 
-  touches = find_contacts(@atlas, neighbors, 0).filter(touch => {
+  touches = find_contacts(@atlas, @neighbors, 0).filter(touch => {
     @atlas.keeps.has_gap_in(touch.border, Bounds.of_segment(touch.edge), touch.neighbor)
   })
 
@@ -255,15 +273,16 @@ pub fn stitch(outlines: [Outline], tolerance: Distance, keeps: Keeps = Keeps([])
 
   claim result.atlas.is_of(outlines, tolerance) and respects_trust(result.atlas.borders)
 
-  var stitched = Stitched { atlas: Atlas(outlines, tolerance, keeps), courses: Map() }
-  neighbors = find_neighbors(stitched.atlas, tolerance)
-  stitched.join_touching_banks(neighbors)
+  unstitched = Atlas(outlines, tolerance, keeps)
+  neighbors = find_neighbors(unstitched, tolerance)
+  var stitched = Stitched { atlas: unstitched, neighbors, courses: Map() }
+  stitched.join_touching_banks()
 
   // One join can clear the way for another, so this goes on until a round makes none. That has to
   // happen, since a join either merges two points or gives a border one more of the points.
   loop {
     (contacts, headings) =
-      stitched.in_working_order(find_contacts(stitched.atlas, neighbors, tolerance), neighbors)
+      stitched.in_working_order(find_contacts(stitched.atlas, neighbors, tolerance))
     has_moved = stitched.try_close_all(contacts, :moves, headings)
     has_inserted = stitched.try_close_all(contacts, :insertions)
     if has_moved or has_inserted { continue }

@@ -208,3 +208,23 @@ test "a worse corner doesn't take a better one across a gap that was drawn too w
   (middle, worst) = ("0 0, 150 0, 150 94", "151 95, 200 0, 250 0")
   expect stitched([best, drawn(3, north), drawn(2, middle), drawn(1, worst)])[2] == middle
 }
+
+test "a corner stays on a seam that only takes up a part of its long edge" {
+  (west, east) = ("0 -300, 100 -300, 101 96, 100 101, 0 100", "100 60, 200 60, 200 100, 100 100")
+  expect stitched([drawn(3, north), drawn(2, west), drawn(1, east)])[2].ends_with("100 100, 101 96")
+}
+
+test "a corner that a locked seam can't take isn't taken to a third district instead" {
+  (west, east) = ("0 0, 100 0, 101 96, 100 101, 0 100", "100 0, 200 0, 200 90, 100 100")
+  expect stitched([drawn(3, north), drawn(2, west), locked(1, east)])[1]
+    == "0 0, 100 0, 101 96, 100 100, 0 100"
+}
+
+test "a corner where two narrow districts meet isn't on a seam with the one beyond them" {
+  top = each(56, 200)
+  (lower, upper) = ("101 0, 104 0, 104 50, 101 50", "101 50, 104 50, 104 {top}, 101 {top}")
+  west = drawn(1, "0 0, 101 0, 101 44, 100 50, 101 {top}, 0 {top}")
+  east = "104 0, 200 0, 200 {top}, 104 {top}"
+  result = stitched([drawn(3, east), drawn(2, lower), drawn(2, upper), west])
+  expect result[3] == "0 0, 101 0, 101 44, 101 50, 101 {top}, 0 {top}"
+}

@@ -4,6 +4,7 @@ import ./atlas { Atlas, Join, has_same_corners }
 import ./contacts { Contact, find_contact, forks_at, reach_of }
 import ./geometry { Point, Segment }
 import ./owed
+import ./seams
 
 fn is_verified_by_worse(atlas: Atlas, corner: Point, better: Size) -> Bool {
   atlas.owners_of(corner).any(owner => {
@@ -88,6 +89,10 @@ fn try_take_in_all(
   for found in find_gaps(atlas, neighbors) {
     // Taking in another corner may have closed the seam without this one, so this looks again.
     gap = find_gap(atlas, neighbors, found.border, found.corner, found.neighbor) else continue
+    if not seams.may_join(atlas, neighbors, gap.corner, gap.neighbor, is_last_resort: may_stack) {
+      continue
+    }
+
     for join in joins_for(atlas, gap) {
       if atlas.try_insert(join, may_stack) {
         closed.push(gap)

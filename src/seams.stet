@@ -1,0 +1,87 @@
+// A corner that lies along a seam belongs to it, even if a junction is within the tolerance too.
+// Seams are judged as they were drawn, since a snap can turn a short edge any way.
+import ./atlas { Atlas }
+import ./bounds { Bounds }
+import ./contacts { reach_of }
+import ./geometry { Point, Segment }
+
+// Whether `other` goes the same way as `own`, within the tolerance of it. It has to keep that up
+// for most of a short edge. Along a longer one, it only has to get clear of the junction.
+fn keeps_pace(atlas: Atlas, own: Segment, other: Segment) -> Bool {
+  along = own.direction()
+  if not along.runs_with(other.direction()) { return false }
+
+  passes_middle = along.dot(own.from.toward(other.to)) >= along.dot(other.to.toward(own.to))
+  gets_clear = not own.from.is_within(reach_of(atlas), other.to)
+  (passes_middle and other.is_within(atlas.tolerance, own.to))
+    or (gets_clear and own.is_within(atlas.tolerance, other.to))
+}
+
+// Returns the drawn edges of the border's corner at this point that run along the neighbor. Each
+// leads away from the corner.
+fn edges_along(atlas: Atlas, border: Size, point: Point, neighbor: Size) -> List<Segment> {
+  (own, other) = (atlas.borders[border], atlas.borders[neighbor])
+  corner = own.drawn_at(point) else return []
+  if not other.was_within(atlas.tolerance, corner) { return [] }
+
+  [arriving, leaving] = own.edges_at(point)
+  (back, onward) = (own.drawn_edge(arriving).reversed(), own.drawn_edge(leaving))
+  nearby = other.drawn_edges_within(reach_of(atlas), corner)
+  var edges = List<Segment>()
+  if nearby.any(edge => keeps_pace(atlas, back, edge)) { edges.push(back) }
+  if nearby.any(edge => keeps_pace(atlas, onward, edge.reversed())) { edges.push(onward) }
+  edges
+}
+
+// Whether the border's corner at this point lies along a seam with the neighbor. A kept gap is no
+// seam, except where its banks were drawn touching.
+fn is_on_seam(atlas: Atlas, border: Size, point: Point, neighbor: Size) -> Bool {
+  other = atlas.borders[neighbor]
+  corner = atlas.borders[border].drawn_at(point) else return false
+  edges_along(atlas, border, point, neighbor).size == 2
+    and (other.was_within(0, corner)
+      or not atlas.keeps.has_gap_in(border, Bounds.of_point(corner), neighbor))
+}
+
+// Whether the corner lies along a seam with one of the `others`, and doesn't run along `third`.
+fn has_other_seam(atlas: Atlas, border: Size, point: Point, others: [Size], third: Size) -> Bool {
+  area = Bounds.of_point(point).padded(atlas.tolerance)
+  near = others.filter(other => other != third and atlas.borders[other].bounds().overlaps(area))
+  if not near.any(other => is_on_seam(atlas, border, point, other)) { return false }
+
+  shared = edges_along(atlas, border, point, third)
+  [edge] = shared[..] else return shared.is_empty()
+
+  // One edge along `third` is enough if it's long, or if a district that ends here has the other.
+  // Then `third` is a narrow neighbor, and the seam only seems to be with the one beyond it.
+  is_long = not edge.from.is_within(reach_of(atlas), edge.to)
+  not is_long and not near.any(other => {
+    edges_along(atlas, border, point, other)[..] is [only] and only != edge
+  })
+}
+
+// Whether joining this point to `third` would take it off its seam. A point that has met a
+// junction's corner is part of that junction.
+fn would_stray(atlas: Atlas, neighbors: [List<Size>], point: Point, third: Size) -> Bool {
+  atlas.owners_of(point).all(owner => {
+    atlas.borders[owner].drawn_at(point) is none
+      or has_other_seam(atlas, owner, point, neighbors[owner], third)
+  })
+}
+
+// A corner on a seam is only joined to a third district as a last resort, and only once it has been
+// stitched to that seam.
+pub fn may_join(
+  atlas: Atlas,
+  neighbors: [List<Size>],
+  point: Point,
+  other: Size,
+  is_last_resort: Bool,
+) -> Bool {
+  if not would_stray(atlas, neighbors, point, other) { return true }
+
+  owners = atlas.owners_of(point)
+  is_last_resort and owners.any(owner => {
+    owners.any(neighbor => neighbor != owner and is_on_seam(atlas, owner, point, neighbor))
+  })
+}
