@@ -1241,3 +1241,28 @@ test "a corner on a seam isn't taken to the corner that's diagonally across" wit
     expect run_command("-t 5 nw.txt ne.txt sw.txt se.txt") == CommandResult { stdout: expected }
   })
 }
+
+test "a better corner lands, though a worse one there is near a best corner" with scenarios {
+  with_tool(() => {
+    write_outline("north.txt", 3, "0 100, 95 99, 200 100, 200 200, 0 200")
+    write_outline("west.txt", 2, "0 0, 100 0, 100 101, 0 100")
+    write_outline("east.txt", 1, "100 0, 200 0, 200 100, 100 99")
+    expected = """
+      Changes
+        north.txt: add (100, 99)
+        west.txt: move (100, 101) to (100, 99)
+        west.txt: add (95, 99)
+
+      Shared stretches
+        north.txt and west.txt: 3 points from (0, 100) to (100, 99)
+        north.txt and east.txt: 2 points from (100, 99) to (200, 100)
+        west.txt and east.txt: 2 points from (100, 0) to (100, 99)
+
+      3 changes, 3 shared stretches, 0 places to review.
+      Nothing was saved. Add --write to change 2 files.
+
+      """
+
+    expect run_command("-t 5 north.txt west.txt east.txt") == CommandResult { stdout: expected }
+  })
+}
