@@ -1130,6 +1130,29 @@ test "at a junction, a corner that moves goes where it would without the worse o
   }
 }
 
+test "the best corner at a junction isn't kept off the edge, wherever that edge has a corner" (
+  seed: u64,
+) {
+  var rng = random.new(seed)
+  for _ in 0..100 {
+    tolerance = rng.between(4, 20)
+    var outlines = junction(edit rng, tolerance / 2)
+    if outlines.size > 3 { continue }
+
+    x = rng.between(-2 * tolerance, 2 * tolerance)
+    at = point(x, x * outlines[0].corners[1].at.y / 300 + rng.between(-1, 1))
+    outlines[0].corners.insert(1, Corner { at, is_verified: false })
+    (stitched, _) = stitch_and_check(outlines, tolerance)
+    alone = stitch.stitch(outlines[..2], tolerance).atlas.borders[1].sides[0].start
+
+    // A point that was drawn shared with a verified corner can't move. Nor can a corner land on an
+    // edge that two others were drawn sharing.
+    (tip, now) = (outlines[1].corners[0].at, stitched.atlas.borders[1].sides[0].start)
+    is_shut_out = outlines[2].corners[0].at == at and not stitched.atlas.borders[0].has(now)
+    expect now == if is_verified_in(outlines, tip) or is_shut_out { tip } else { alone }
+  }
+}
+
 // A point that's this far out from (0, 0) on a bearing, misplaced by up to `error` each way.
 fn out_at(edit rng: random.Rng, degrees: Int, distance: Int, error: Int) -> Point {
   angle = F64(degrees).to_radians()
