@@ -43,6 +43,9 @@ None.
 - A corner that lands on a better edge, or was drawn on it, keeps its own trust against other
   corners. The best of them lands first, and the rest come to it if they can. If one can't, both
   stay on that edge, and any overlap between them is listed.
+- That's about the corners that make the junction, and not those farther down a seam. A worse one
+  also waits before it snaps to a corner of that edge, if it would stitch up the part where the
+  better one lands.
 - No corner is ever dropped. If a slanted seam runs out of grid points for its corners, those that
   are left over stay where they are, and are listed.
 - A slanted edge seldom passes through grid points, so it may bend by less than one unit to share

@@ -35,7 +35,7 @@ fn edges_along(atlas: Atlas, border: Size, point: Point, neighbor: Size) -> List
 
 // Whether the border's corner at this point lies along a seam with the neighbor. A kept gap is no
 // seam, except where its banks were drawn touching.
-fn is_on_seam(atlas: Atlas, border: Size, point: Point, neighbor: Size) -> Bool {
+pub fn is_on_seam(atlas: Atlas, border: Size, point: Point, neighbor: Size) -> Bool {
   other = atlas.borders[neighbor]
   corner = atlas.borders[border].drawn_at(point) else return false
   edges_along(atlas, border, point, neighbor).size == 2

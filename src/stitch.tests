@@ -228,3 +228,10 @@ test "a corner where two narrow districts meet isn't on a seam with the one beyo
   result = stitched([drawn(3, east), drawn(2, lower), drawn(2, upper), west])
   expect result[3] == "0 0, 101 0, 101 44, 101 50, 101 {top}, 0 {top}"
 }
+
+test "a worse corner doesn't land on the edge whose end a better one is about to snap to" {
+  best = drawn(3, "-300 -143, 3 0, 300 143, 0 400")
+  (middle, worst) = ("0 2, -300 -143, -100 -400", "-1 -2, 100 -400, 300 143")
+  atlas = stitch([best, drawn(2, middle), drawn(1, worst)], 4).atlas
+  expect atlas.borders[1].sides[0].start == point(3, 0)
+}

@@ -3,7 +3,8 @@
 import ./atlas { Atlas, Join }
 import ./bounds { Bounds }
 import ./contacts { Contact, reach_of }
-import ./geometry { Point }
+import ./geometry { Point, Segment }
+import ./seams { is_on_seam }
 
 // For each corner that's due to move or to land in this round, the join that's planned for it.
 pub type Headings = Map<Point, Join>
@@ -24,29 +25,58 @@ pub fn find_headings(atlas: Atlas, plans: [(Contact, Join)]) -> Headings {
   headings
 }
 
-// Whether a better corner is about to settle near where this one would land.
+// Whether the join could stitch up the edge that another corner is heading for. It could by landing
+// on it, or by snapping to its end and bringing one of its own edges along it.
+fn could_take_edge(atlas: Atlas, join: Join, heading: Join) -> Bool {
+  if join.split is some(landed) {
+    return heading.split == landed or [landed.from, landed.to].has(heading.point)
+  }
+
+  edge = heading.split else return false
+  if join.point != edge.from and join.point != edge.to { return false }
+
+  corner = join.moved else return false
+  atlas.owners_of(corner).any(owner => {
+    [arriving, leaving] = atlas.borders[owner].edges_at(corner)
+    own = if join.point == edge.to { leaving } else { arriving }
+    atlas.is_open(own) and own.direction().runs_with(edge.reversed().direction())
+  })
+}
+
+// Whether a better corner is about to settle near where this one would land, or on an edge
+// that this join could take from it. A join that's refused counts as a landing, since that's its
+// corner's next choice. A better corner that's only on a seam with this one isn't waited for.
 fn should_wait(
   atlas: Atlas,
   others: [Size],
   contact: Contact,
-  point: Point,
+  join: Join,
   headings: Headings,
 ) -> Bool {
-  Contact { corner, neighbor, .. } = contact
+  lands = is_landing(atlas, contact, join)
+  if join.moved is none and not lands { return false }
+
+  (corner, point) = (join.moved else contact.corner, join.point)
   area = Bounds.of_point(point).padded(reach_of(atlas))
   others.any(other => {
-    if other == neighbor or not atlas.borders[other].bounds().overlaps(area) { return false }
+    if other == contact.neighbor or not atlas.borders[other].bounds().overlaps(area) {
+      return false
+    }
 
     atlas.borders[other].edges_near(area).any(edge => {
-      (rival, place) = (edge.from, headings.get(edge.from)?.point else return false)
-      (rival.is_within(atlas.tolerance, point) or corner.is_within(atlas.tolerance, place))
+      (rival, heading) = (edge.from, headings.get(edge.from) else return false)
+      is_in_way = could_take_edge(atlas, join, heading)
+      reach = if is_in_way { reach_of(atlas) } else { atlas.tolerance }
+      (rival.is_within(reach, point) or corner.is_within(reach, heading.point))
         and atlas.standing_of(rival) > atlas.standing_of(corner)
+        and (lands or is_in_way or atlas.is_refused_without_locks(join))
+        and not atlas.owners_of(corner).any(owner => is_on_seam(atlas, other, rival, owner))
     })
   })
 }
 
-// Returns the plans' contacts, with the landings that have to wait put last. A join that's refused
-// counts as one, since a landing is its corner's next choice.
+// Returns the plans' contacts, with those of the corners that have to wait put last. Such a corner
+// may still join one that's due to move, and go with it, unless that's refused.
 pub fn best_landings_first(
   atlas: Atlas,
   neighbors: [List<Size>],
@@ -54,20 +84,22 @@ pub fn best_landings_first(
   headings: Headings,
 ) -> List<Contact> {
   waiting_corners = Set.of(plans.filter_map(((contact, join)) => {
-    waits = is_landing(atlas, contact, join)
-      and should_wait(atlas, neighbors[contact.border], contact, join.point, headings)
-    if waits { contact.corner } else { none }
+    waits = should_wait(atlas, neighbors[contact.border], contact, join, headings)
+    if waits { join.moved else contact.corner } else { none }
   }))
 
-  var first = List<Contact>(), waiting = List<Contact>()
+  var first = List<Contact>(), waiting = List<(Contact, Point)>()
   for (contact, join) in plans {
-    waits = waiting_corners.has(contact.corner)
-      and (is_landing(atlas, contact, join) or atlas.is_refused_without_locks(join))
-    if waits { waiting.push(contact) } else { first.push(contact) }
+    corner = join.moved else contact.corner
+    waits = waiting_corners.has(corner)
+      and (is_landing(atlas, contact, join)
+        or (join.moved is not none and not headings.has(join.point))
+        or atlas.is_refused_without_locks(join))
+    if waits { waiting.push((contact, corner)) } else { first.push(contact) }
   }
 
-  waiting.sort_with((a, b) => atlas.standing_of(a.corner) > atlas.standing_of(b.corner))
-  first + waiting
+  waiting.sort_with((a, b) => atlas.standing_of(a.1) > atlas.standing_of(b.1))
+  first + waiting.map(((contact, _)) => contact)
 }
 
 fn landing_place(headings: Headings, corner: Point) -> Point? {
@@ -75,7 +107,7 @@ fn landing_place(headings: Headings, corner: Point) -> Point? {
   if join.split is none { none } else { join.point }
 }
 
-// Whether the join would make a better corner that's due to land go somewhere else. The working
+// Whether the join would make a better corner that's due to settle go somewhere else. The working
 // order can't tell, since it only has each contact's first choice.
 pub fn would_divert(atlas: Atlas, join: Join, headings: Headings) -> Bool {
   tolerance = atlas.tolerance
@@ -83,7 +115,7 @@ pub fn would_divert(atlas: Atlas, join: Join, headings: Headings) -> Bool {
   // A point that's added close to that corner may be in its way.
   if join.split is some(edge) {
     return [edge.from, edge.to].any(end => {
-      place = landing_place(headings, end) else return false
+      place = headings.get(end)?.point else return false
       join.point.is_within(tolerance, end) or join.point.is_within(tolerance, place)
     })
   }
