@@ -37,9 +37,9 @@ None.
   for more than twice the tolerance. A kept gap is no seam, except where it was drawn touching.
 - Staying on its seam isn't being pulled by a worse outline. If the seam can't take the corner, as
   when it's locked, the corner is listed, and isn't joined to a third district instead.
-- A district isn't a third one to a corner if one edge runs along it and is longer than twice the
-  tolerance, or if the other edge runs along a district that ends there too. So a road that's
-  narrower than the tolerance isn't passed over for the district beyond it.
+- A district isn't a third one to a corner if one of the corner's edges runs along it and is longer
+  than twice the tolerance. Nor is one that faces the corner, straight across and nearer than the
+  seam. So a road that's narrower than the tolerance isn't passed over for the district beyond it.
 - A corner that lands on a better edge, or was drawn on it, keeps its own trust against other
   corners. The best of them lands first, and the rest come to it if they can. If one can't, both
   stay on that edge, and any overlap between them is listed.

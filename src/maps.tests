@@ -1253,3 +1253,25 @@ test "a traced map still closes up when the tolerance is raised" {
     expect review.review(stitched, 5 * tolerance).finding_count() == 0
   }
 }
+
+test "a narrow road is stitched on both sides, though its neighbors run along each other too" (
+  seed: u64,
+) {
+  var rng = random.new(seed)
+  for spacing in [3, 5, 10, 25] {
+    top = 11 * spacing
+    sides = [(0, 0), (1, 1), (3, 2), (4, 0)][..].map(
+      ((x, y)) => List.filled_by(12, index => point(x, y + index * spacing))
+    )
+    var trusts = [1, 2, 3]
+    rng.shuffle(edit trusts)
+    outlines = [
+      plain_outline(trusts[0], sides[0] + [point(-900, top), point(-900, 0)]),
+      plain_outline(trusts[1], sides[1] + sides[2].reversed()),
+      plain_outline(trusts[2], sides[3] + [point(900, top), point(900, 0)]),
+    ]
+
+    (_, findings) = stitch_and_check(outlines, 5)
+    expect findings.finding_count() == 0
+  }
+}

@@ -43,21 +43,37 @@ pub fn is_on_seam(atlas: Atlas, border: Size, point: Point, neighbor: Size) -> B
       or not atlas.keeps.has_gap_in(border, Bounds.of_point(corner), neighbor))
 }
 
-// Whether the corner lies along a seam with one of the `others`, and doesn't run along `third`.
+// Whether the corner was drawn straight across from an edge of `third` that faces it, and is nearer
+// than the neighbor. `third` is then a narrow district that lies between the two.
+fn is_screened(atlas: Atlas, border: Size, point: Point, neighbor: Size, third: Size) -> Bool {
+  own = atlas.borders[border]
+  corner = own.drawn_at(point) else return false
+  beyond = atlas.borders[neighbor].drawn_edges_within(atlas.tolerance, corner)
+  atlas.borders[third].drawn_edges_within(atlas.tolerance, corner).any(edge => {
+    back = edge.reversed().direction()
+    back.dot(corner.toward(edge.from)) >= 0
+      and back.dot(edge.to.toward(corner)) >= 0
+      and own.edges_at(point).any(each => own.drawn_edge(each).direction().runs_with(back))
+      and beyond.all(far => edge.distance(corner) < far.distance(corner))
+  })
+}
+
+// Whether the corner lies along a seam with one of the `others`, and doesn't run along `third`. A
+// single edge along `third` is enough, if that leads clear of the junction.
 fn has_other_seam(atlas: Atlas, border: Size, point: Point, others: [Size], third: Size) -> Bool {
   area = Bounds.of_point(point).padded(atlas.tolerance)
-  near = others.filter(other => other != third and atlas.borders[other].bounds().overlaps(area))
-  if not near.any(other => is_on_seam(atlas, border, point, other)) { return false }
+  along = others.filter(other => {
+    other != third
+      and atlas.borders[other].bounds().overlaps(area)
+      and is_on_seam(atlas, border, point, other)
+  })
+
+  if along.is_empty() { return false }
 
   shared = edges_along(atlas, border, point, third)
-  [edge] = shared[..] else return shared.is_empty()
-
-  // One edge along `third` is enough if it's long, or if a district that ends here has the other.
-  // Then `third` is a narrow neighbor, and the seam only seems to be with the one beyond it.
-  is_long = not edge.from.is_within(reach_of(atlas), edge.to)
-  not is_long and not near.any(other => {
-    edges_along(atlas, border, point, other)[..] is [only] and only != edge
-  })
+  shared.size < 2
+    and shared.all(edge => edge.from.is_within(reach_of(atlas), edge.to))
+    and along.any(other => not is_screened(atlas, border, point, other, third))
 }
 
 // Whether joining this point to `third` would take it off its seam. A point that has met a
