@@ -33,6 +33,9 @@ There's one exception to "the less trusted outline gives way". If a verified cor
 for review, and is within the tolerance of a better outline's edge as it was drawn, that edge gets it
 as an added point, unless it's locked.
 
+If both of a corner's edges run along one neighbor's border, within the tolerance, it's stitched to
+that neighbor before any third district, even one that's nearer or more trusted.
+
 A wider gap is measured along the straight line from a corner to the other border, and only over
 open ground: a corner doesn't count if its line runs through a district or along a border. A bay in
 the map's outer rim is open ground, so it's listed if it's within the reach.
@@ -109,6 +112,11 @@ of the run's outlines, in any spelling. Any other name exits with 2, and nothing
   again.
 - An enclosed gap beside an overlap may be left out, or get the wrong area. The overlap is listed,
   so mend it and run again.
+- A crowded junction may not close, and what's left there is listed. That can happen if the
+  outlines' corners for it were drawn farther apart than the tolerance, if one is verified or
+  locked, or if several corners of one outline are within the tolerance of it. It can also happen if
+  the best of them snaps to a nearby corner that the rest can't reach. `--write` saves the overlap
+  too, so try a smaller tolerance first, or move the corners together by hand.
 - If a road is narrower than the tolerance, a corner near its end may be listed as refused against
   the district on its other side, even in a map that fits exactly. A smaller tolerance clears that.
 
@@ -159,8 +167,10 @@ text reads back as exactly the stitched outline, with its trust, marks and direc
 - A verified corner that would be left for review is taken in, and no better corner then moves to
   it. If it's close to a better corner at a seam's end or a junction, the two may not both fit.
   What's left is then listed.
-- Where several corners meet a better edge, the best of them lands where it would without the rest,
-  unless a rule refuses that point.
+- A corner that lies along one seam is stitched there before any district that it doesn't run along.
+- Where several corners make a junction on a better edge, the best of them lands where it would
+  without the rest. It may not if a rule refuses that point, if they were drawn more than twice the
+  tolerance apart, or if a worse outline was drawn sharing that edge.
 - Ties in trust are broken as NOTES.md says. A worse outline bends a better one's edge by a unit or
   more only at a verified corner.
 - A gap that was drawn wider than the tolerance stays open.
