@@ -116,6 +116,21 @@ test "an enclosed gap is listed even if it's wider than the reach" with scenario
   })
 }
 
+test "an enclosed gap's area may end in a half" with scenarios {
+  with_tool(() => {
+    expected = """
+      For review
+        gap: west.txt, east.txt enclose an area of 5100.5 at (100, 0)
+
+      0 changes, 0 shared stretches, 1 place to review.
+
+      """
+
+    expect run_pair("0 0, 100 0, 100 101, 0 101", "100 0, 300 0, 300 101, 100 101, 201 50")
+      == CommandResult { exit_code: 1, stdout: expected }
+  })
+}
+
 test "a wide gap that another snap has narrowed is listed, and its file isn't changed"
     with scenarios {
   with_tool(() => {
@@ -128,6 +143,51 @@ test "a wide gap that another snap has narrowed is listed, and its file isn't ch
       "refused: worst (108, 80) is 4.00 from the border of middle, but in middle the gap was drawn wider than the tolerance\n"
     )
     expect read_file("worst") == "trust: 1\n108 80\n200 0\n200 80\n"
+  })
+}
+
+test "a wide gap that a snap has narrowed is listed at the shortest reach too" with scenarios {
+  with_tool(() => {
+    write_outline("north.txt", 4, "105 100, 200 200, 105 200")
+    write_outline("west.txt", 3, square)
+    write_outline("east.txt", 1, "108 80, 200 0, 200 80")
+    expected = """
+      Changes
+        west.txt: move (100, 100) to (105, 100)
+
+      For review
+        refused: east.txt (108, 80) is 4.00 from the border of west.txt, but in west.txt the gap was drawn wider than the tolerance
+
+      1 change, 0 shared stretches, 1 place to review.
+      Nothing was saved. Add --write to change 1 file.
+
+      """
+
+    expect run_command("-t 5 -r 5 north.txt west.txt east.txt")
+      == CommandResult { exit_code: 1, stdout: expected }
+  })
+}
+
+test "outlines that reach the ends of the grid are stitched" with scenarios {
+  with_tool(() => {
+    far = 1_000_000_000
+    expected = """
+      Changes
+        east.txt: move (3, -999999996) to (0, -1000000000)
+        east.txt: move (5, 1000000000) to (0, 1000000000)
+
+      Shared stretches
+        west.txt and east.txt: 2 points from (0, -1000000000) to (0, 1000000000)
+
+      2 changes, 1 shared stretch, 0 places to review.
+      Nothing was saved. Add --write to change 1 file.
+
+      """
+
+    expect run_pair(
+      "-{far} -{far}, 0 -{far}, 0 {far}, -{far} {far}",
+      "3 -999999996, {far} -{far}, {far} {far}, 5 {far}",
+    ) == CommandResult { stdout: expected }
   })
 }
 
@@ -162,6 +222,71 @@ test "--write saves the stitched files, and a second run has nothing to change" 
     expect run_command("-t 5 --write west east").stdout
       .ends_with("0 changes, 1 shared stretch, 0 places to review.\n")
     expect is_stitched()
+  })
+}
+
+test "a saved file keeps its layout and line endings, and then fits exactly" with scenarios {
+  with_tool(() => {
+    start = "name: West Bank\r\ntrust: 3\r\n  0, 0\r\n  100, 0 verified # bridge\r\n"
+    rest = "note: the ford floods\r\n  100, 100\r\n  0, 100\r\n"
+    write_file("west.txt", start + rest)
+    write_file("east.txt", "trust: 1\n103 +0 # well\n98 40\n102 99\n200 100\n200 0")
+    saved = """
+      Changes
+        west.txt: add (100, 40)
+        east.txt: move (103, 0) to (100, 0)
+        east.txt: move (98, 40) to (100, 40)
+        east.txt: move (102, 99) to (100, 100)
+
+      Shared stretches
+        west.txt and east.txt: 3 points from (100, 0) to (100, 100)
+
+      4 changes, 1 shared stretch, 0 places to review.
+      Saved 2 files.
+
+      """
+
+    expect run_command("-t 5 -w west.txt east.txt") == CommandResult { stdout: saved }
+    expect read_file("west.txt") == "{start}  100, 40\r\n{rest}"
+    expect read_file("east.txt") == "trust: 1\n100 +0 # well\n100 40\n100 100\n200 100\n200 0"
+
+    fitted = """
+      Shared stretches
+        west.txt and east.txt: 3 points from (100, 0) to (100, 100)
+
+      0 changes, 1 shared stretch, 0 places to review.
+
+      """
+
+    expect run_command("-t 0 east.txt west.txt") == CommandResult { stdout: fitted }
+  })
+}
+
+test "a refusal only affects its own point, and the rest is saved" with scenarios {
+  with_tool(() => {
+    write_outline("west.txt", 3, square)
+    write_outline("south.txt", 1, "40 -2, 50 -1, 60 -3")
+    expected = """
+      Changes
+        west.txt: add (40, 0)
+        west.txt: add (50, 0)
+        south.txt: move (40, -2) to (40, 0)
+        south.txt: move (50, -1) to (50, 0)
+
+      Shared stretches
+        west.txt and south.txt: 2 points from (40, 0) to (50, 0)
+
+      For review
+        refused: south.txt (60, -3) is 3.00 from the border of west.txt, but in south.txt the outline would collapse
+
+      4 changes, 1 shared stretch, 1 place to review.
+      Saved 2 files.
+
+      """
+
+    expect run_command("-t 5 -w west.txt south.txt")
+      == CommandResult { exit_code: 1, stdout: expected }
+    expect read_file("south.txt") == "trust: 1\n40 0\n50 0\n60 -3\n"
   })
 }
 
@@ -655,6 +780,25 @@ test "a corner whose every choice would close a kept gap is refused" with scenar
   with_tool(() => {
     write_outline("west.txt", 3, square)
     write_outline("east.txt", 1, "102 20, 200 50, 103 80")
+    expected = """
+      Changes
+        west.txt: add (100, 20)
+        east.txt: move (102, 20) to (100, 20)
+
+      Kept
+        line 1: keeps nothing
+
+      For review
+        refused: east.txt (103, 80) is 3.00 from the border of west.txt, but in east.txt a kept gap would close
+
+      2 changes, 0 shared stretches, 1 place to review, 0 kept.
+      Nothing was saved. Add --write to change 2 files.
+
+      """
+
+    expect run_keeping("gap west.txt east.txt in 90 40 110 60\n", "-r 5 west.txt east.txt")
+      == CommandResult { exit_code: 1, stdout: expected }
+
     result = run_keeping("gap west.txt east.txt in 90 40 110 60\n")
     expect result.exit_code == 1
       and result.stdout.contains(
@@ -686,6 +830,30 @@ test "a locked file may be read-only, and its neighbor is fitted to it and saved
       == CommandResult { stdout: expected }
     expect read_file("west.txt") == "trust: 3\n0 0\n100 0\n101 40\n100 100\n0 100\n"
     expect read_file("east.txt") == "trust: 1\n100 0\n200 0\n200 100\n100 100\n101 40\n"
+  })
+}
+
+test "a corner beside the middle of a locked edge stays, and the rest is saved" with scenarios {
+  with_tool(() => {
+    write_outline("west.txt", 3, square)
+    write_outline("east.txt", 1, "103 0, 200 0, 200 100, 102 99, 102 40")
+    expected = """
+      Changes
+        east.txt: move (103, 0) to (100, 0)
+        east.txt: move (102, 99) to (100, 100)
+
+      For review
+        refused: east.txt (102, 40) is 2.00 from the border of west.txt, but in west.txt the outline is locked
+
+      2 changes, 0 shared stretches, 1 place to review.
+      Saved 1 file.
+
+      """
+
+    expect run_command("-t 5 -w -l west.txt west.txt east.txt")
+      == CommandResult { exit_code: 1, stdout: expected }
+    expect read_file("west.txt") == "trust: 3\n0 0\n100 0\n100 100\n0 100\n"
+    expect read_file("east.txt") == "trust: 1\n100 0\n200 0\n200 100\n100 100\n102 40\n"
   })
 }
 
