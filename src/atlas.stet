@@ -7,8 +7,46 @@ import ./keep { Keeps }
 import ./outline { Outline }
 import ./rings { is_simple }
 
-// Edits that make several borders meet at one point. Either all are made, or none is.
-pub data Join { point: Point, moved: Point?, split: Segment? }
+// The ways to make several borders meet at one point. A join edits every border that has its corner
+// or its edge, and either all of those edits are made, or none is.
+pub type Join =
+  // A corner moves to a better one.
+  | snap(corner: Point, to: Point)
+  // A corner goes to a point of a better edge, which gets that point. It may be there already.
+  | land(corner: Point, to: Point, edge: Segment)
+  // A corner stays where it is, and an edge bends to get it.
+  | insert(corner: Point, edge: Segment)
+
+// Where the corner is before the join.
+pub fn Join.corner(self) -> Point {
+  match self {
+    :snap(corner, _) | :land(corner, _, _) | :insert(corner, _) => corner
+  }
+}
+
+// Where the borders meet after it.
+pub fn Join.point(self) -> Point {
+  match self {
+    :snap(_, point) | :land(_, point, _) | :insert(point, _) => point
+  }
+}
+
+// The point that its borders give up, if the corner moves.
+pub fn Join.moved(self) -> Point? {
+  match self {
+    :snap(corner, _) => corner
+    :land(corner, to, _) => if corner == to { none } else { corner }
+    :insert(_, _) => none
+  }
+}
+
+// The edge that gets a new point, if one does.
+pub fn Join.split(self) -> Segment? {
+  match self {
+    :snap(_, _) => none
+    :land(_, _, edge) | :insert(_, edge) => edge
+  }
+}
 
 pub data Refused { border: Size, why: Refusal }
 
@@ -200,31 +238,31 @@ pub fn Atlas.standing_of_edge(self, edge: Segment) -> Standing {
 
 fn Atlas.edits_of(self, join: Join) -> List<(Size, Edit)> {
   claim every (border, change) in result {
-    change.point() == join.point and match change {
-      :move(from, _) => join.moved == from and has_point(@borders, border, from)
-      :insert(edge, _) => join.split == edge and has_edge(@borders, border, edge)
+    change.point() == join.point() and match change {
+      :move(from, _) => join.moved() == from and has_point(@borders, border, from)
+      :insert(edge, _) => join.split() == edge and has_edge(@borders, border, edge)
     }
   }
 
   claim every border: Size {
-    if join.moved is some(from) and has_point(@borders, border, from) {
-      result.has((border, :move(from, join.point)))
+    if join.moved() is some(from) and has_point(@borders, border, from) {
+      result.has((border, :move(from, join.point())))
     }
   }
 
   claim every border: Size {
-    if join.split is some(edge) and has_edge(@borders, border, edge) {
-      result.has((border, :insert(edge, join.point)))
+    if join.split() is some(edge) and has_edge(@borders, border, edge) {
+      result.has((border, :insert(edge, join.point())))
     }
   }
 
   var edits = List<(Size, Edit)>()
-  if join.moved is some(from) {
-    edits.append(@owners_of(from).map(owner => (owner, Edit.move(from, join.point))))
+  if join.moved() is some(from) {
+    edits.append(@owners_of(from).map(owner => (owner, Edit.move(from, join.point()))))
   }
 
-  if join.split is some(edge) {
-    edits.append(@owners_of_edge(edge).map(owner => (owner, Edit.insert(edge, join.point))))
+  if join.split() is some(edge) {
+    edits.append(@owners_of_edge(edge).map(owner => (owner, Edit.insert(edge, join.point()))))
   }
 
   edits
@@ -242,18 +280,18 @@ fn Atlas.was_drawn_near(self, owners: [Size], point: Point, border: Size) -> Boo
 // Returns a border that the join would reach across a gap that was drawn wider than the tolerance.
 // Earlier joins may have narrowed such a gap, by moving one of its sides.
 fn Atlas.find_distant_border(self, join: Join) -> Size? {
-  corner = join.moved else join.point
-  owners = if join.moved is none { copy @owners_of(corner) } else { @leaders_of(corner) }
-  if join.split is some(edge) {
+  corner = join.moved() else join.point()
+  owners = if join.moved() is none { copy @owners_of(corner) } else { @leaders_of(corner) }
+  if join.split() is some(edge) {
     distant = @owners_of_edge(edge).first_where(other => not @was_drawn_near(owners, corner, other))
     if distant is some(border) { return border }
   }
 
-  if corner == join.point or not @owners.has(join.point) { return none }
+  if corner == join.point() or not @owners.has(join.point()) { return none }
 
-  others = @owners_of(join.point)
+  others = @owners_of(join.point())
   is_near = others.any(other => @was_drawn_near(owners, corner, other))
-    or owners.any(owner => @was_drawn_near(others, join.point, owner))
+    or owners.any(owner => @was_drawn_near(others, join.point(), owner))
   if is_near { none } else { owners[0] }
 }
 
@@ -269,9 +307,9 @@ fn Atlas.ways_through(self, point: Point) -> List<Segment> {
 // Whether two districts would be on the same side of an edge at the join's point. They then overlap
 // for good, since shared points never come apart.
 pub fn Atlas.would_stack(self, join: Join) -> Bool {
-  var ways = @ways_through(join.point)
-  if join.moved is some(from) { ways.append(@ways_through(from)) }
-  if join.split is some(edge) { ways.push(edge) }
+  var ways = @ways_through(join.point())
+  if join.moved() is some(from) { ways.append(@ways_through(from)) }
+  if join.split() is some(edge) { ways.push(edge) }
 
   (starts, ends) = (Set.of(ways.map(way => way.from)), Set.of(ways.map(way => way.to)))
   starts.size < ways.size or ends.size < ways.size
@@ -302,27 +340,27 @@ pub fn Atlas.is_refused_without_locks(self, join: Join) -> Bool {
 
 // Whether the join moves a locked corner, and would be made if there were no locks.
 pub fn Atlas.would_move_locked(self, join: Join) -> Bool {
-  join.moved is some(from)
+  join.moved() is some(from)
     and @owners_of(from).any(owner => @borders[owner].outline.is_locked)
     and not @is_refused_without_locks(join)
 }
 
 // Whether a border has the point that a join moves, or the edge that it splits.
 pub spec fn Join.involves(self, borders: [Border], index: Int) -> Bool {
-  (@moved is some(from) and has_point(borders, index, from))
-    or (@split is some(edge) and has_edge(borders, index, edge))
+  (@moved() is some(from) and has_point(borders, index, from))
+    or (@split() is some(edge) and has_edge(borders, index, edge))
 }
 
 // The point that's moved goes to a border that's trusted at least as much as all that have it.
 pub spec fn Join.is_fair(self, borders: [Border]) -> Bool {
-  from = @moved else return true
+  from = @moved() else return true
   any better in 0..borders.size {
     @leads_to(borders, better) and outranks_owners(borders, better, from)
   }
 }
 
 spec fn Join.leads_to(self, borders: [Border], index: Int) -> Bool {
-  has_point(borders, index, @point) or (@split is some(edge) and has_edge(borders, index, edge))
+  has_point(borders, index, @point()) or (@split() is some(edge) and has_edge(borders, index, edge))
 }
 
 spec fn outranks_owners(borders: [Border], better: Int, point: Point) -> Bool {
@@ -336,11 +374,11 @@ pub spec fn Join.is_made_in(self, before: [Border], after: [Border], index: Int)
   if index < 0 or index >= before.size or index >= after.size { return false }
   if not @involves(before, index) { return identical(after[index], before[index]) }
 
-  moves_only(before[index], after[index], @moved, @point)
-    and not has_point(before, index, @point)
+  moves_only(before[index], after[index], @moved(), @point())
+    and not has_point(before, index, @point())
     and every point: Point {
       has_point(after, index, point)
-        == (point == @point or (has_point(before, index, point) and @moved != point))
+        == (point == @point() or (has_point(before, index, point) and @moved() != point))
     }
 }
 
@@ -370,7 +408,7 @@ pub spec fn has_same_corners(after: Atlas, before: Atlas) -> Bool {
 }
 
 pub fn Atlas.try_insert(edit self, join: Join, may_stack: Bool) -> Bool {
-  proved require join.moved is none
+  proved require join is :insert(_, _)
   claim has_same_corners(self, old self)
 
   (may_stack or not @would_stack(join)) and @try_join(join)
@@ -382,7 +420,7 @@ fn Atlas.make(edit self, join: Join) {
   claim every index in 0..@borders.size { join.is_made_in(old @borders, @borders, index) }
 
   edits = @edits_of(join)
-  if join.moved is some(from) { _ = @owners.swap_remove(from) }
+  if join.moved() is some(from) { _ = @owners.swap_remove(from) }
 
   for done, (border, change) in edits {
     invariant every index, now in @borders {
@@ -403,13 +441,13 @@ fn Atlas.make(edit self, join: Join) {
     invariant every point: Point {
       every owner: Size {
         is_filed(@owners, point, owner)
-          == ((is_filed(old @owners, point, owner) and join.moved != point)
-            or (point == join.point and any at in 0..done { edits[at].0 == owner }))
+          == ((is_filed(old @owners, point, owner) and join.moved() != point)
+            or (point == join.point() and any at in 0..done { edits[at].0 == owner }))
       }
     }
 
     @borders[border].apply(change) catch _ { panic("each border has agreed to its one edit") }
-    file_point(edit @owners, border, join.point)
+    file_point(edit @owners, border, join.point())
   }
 
   prove every index: Size {
@@ -417,14 +455,14 @@ fn Atlas.make(edit self, join: Join) {
   }
 
   prove every index: Size {
-    if join.moved is some(from) and has_point(old @borders, index, from) {
-      is_applied((old @borders)[index], @borders[index], :move(from, join.point))
+    if join.moved() is some(from) and has_point(old @borders, index, from) {
+      is_applied((old @borders)[index], @borders[index], :move(from, join.point()))
     }
   }
 
   prove every index: Size {
-    if join.split is some(edge) and has_edge(old @borders, index, edge) {
-      is_applied((old @borders)[index], @borders[index], :insert(edge, join.point))
+    if join.split() is some(edge) and has_edge(old @borders, index, edge) {
+      is_applied((old @borders)[index], @borders[index], :insert(edge, join.point()))
     }
   }
 
@@ -448,9 +486,9 @@ proof fn fair_join_respects_trust(
   require every at in 0..after.size { join.is_made_in(before, after, at) }
   require 0 <= index < after.size, 0 <= corner < after[index].sides.size
   require join.is_fair(before), has_reason_to_be(before, index, corner)
-  require not (join.moved is some(from)
+  require not (join.moved() is some(from)
     and has_point(before, index, from)
-    and join.split is some(edge)
+    and join.split() is some(edge)
     and has_edge(before, index, edge))
   claim has_reason_to_be(after, index, corner)
 

@@ -7,7 +7,7 @@ fn three(east_corner: Str) -> Atlas {
   Atlas([west, east, drawn(3, "0 12, 20 12, 10 30")], 3)
 }
 
-const junction = Join { point: point(10, 12), moved: point(10, 10), split: segment(0, 12, 20, 12) }
+const junction = Join.land(point(10, 10), point(10, 12), segment(0, 12, 20, 12))
 
 test "a shared point moves in every border that has it" {
   var atlas = three("10 10")

@@ -1,6 +1,6 @@
 // A worse edge is owed each better corner that's within the tolerance of it as it was drawn. Adding
 // one bends the edge, so the next may be beyond the tolerance, or nearest to the wrong piece.
-import ./atlas { Atlas, Join, has_same_corners }
+import ./atlas { Atlas, has_same_corners }
 import ./bounds { Bounds }
 import ./contacts { Contact, find_contact, forks_at, open_edges_within, reach_of }
 import ./geometry { Point, Segment }
@@ -35,11 +35,8 @@ fn is_fork(atlas: Atlas, contact: Contact) -> Bool {
 fn should_give_way(atlas: Atlas, contact: Contact) -> Bool {
   (edge, standing) = (contact.edge, atlas.standing_of(contact.corner))
   atlas.standing_of_edge(edge).trust >= standing.trust and [edge.from, edge.to].any(end => {
-    atlas.standing_of(end) > standing and not atlas.is_refused_without_locks(Join {
-      point: end,
-      moved: contact.corner,
-      split: none,
-    })
+    atlas.standing_of(end) > standing
+      and not atlas.is_refused_without_locks(:snap(contact.corner, end))
   })
 }
 
@@ -136,7 +133,7 @@ pub fn try_add_all(
     }
 
     for contact in stranded_at(atlas, border, corner, neighbor, neighbors[border]) {
-      if atlas.try_insert(Join { point: corner, moved: none, split: contact.edge }, may_stack) {
+      if atlas.try_insert(:insert(corner, contact.edge), may_stack) {
         has_joined = true
         break
       }

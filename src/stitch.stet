@@ -10,7 +10,7 @@ import ./outline { Outline, follows_edges, keeps_corners, keeps_shape }
 import ./owed
 import ./rings { is_simple }
 import ./seams
-import ./turns { Headings, best_landings_first, find_headings, is_landing, would_divert }
+import ./turns { Headings, best_landings_first, find_headings, would_divert }
 import ./verified
 
 // For each edge that was made by landing a corner on a longer one, the edge that it began as.
@@ -44,9 +44,9 @@ fn corner_join(atlas: Atlas, contact: Contact) -> Join? {
   if has_nearer_rival(atlas, contact.neighbor, end, corner) { return none }
 
   if atlas.standing_of(corner) < atlas.standing_of(end) {
-    Join { point: end, moved: corner, split: none }
+    Join.snap(corner, end)
   } else {
-    Join { point: corner, moved: end, split: none }
+    Join.snap(end, corner)
   }
 }
 
@@ -76,8 +76,7 @@ fn Stitched.edge_joins(self, contact: Contact) -> List<Join> {
   Contact { corner, edge, .. } = contact
   if not contact.is_beside_edge(@atlas) { return [] }
   if @atlas.standing_of(corner) > @atlas.standing_of_edge(edge) {
-    return owed.pieces_for(@atlas, contact)
-      .map(piece => Join { point: corner, moved: none, split: piece })
+    return owed.pieces_for(@atlas, contact).map(piece => Join.insert(corner, piece))
   }
 
   // If a worse corner has cut the edge short, this one doesn't go out of its way to reach it.
@@ -92,11 +91,7 @@ fn Stitched.edge_joins(self, contact: Contact) -> List<Join> {
     for point in landing_points(course, edge, start) {
       if is_cut_short and not landing_points(course, course, start).has(point) { continue }
 
-      joins.push_unique(Join {
-        point,
-        moved: if point == corner { none } else { corner },
-        split: edge,
-      })
+      joins.push_unique(Join.land(corner, point, edge))
     }
   }
 
@@ -111,7 +106,7 @@ pub fn Stitched.joins_for(self, contact: Contact) -> List<Join> {
 
   var joins = @edge_joins(contact)
   if corner_join(@atlas, contact) is some(join)
-      and not (join.moved is some(from) and @is_pulled(from, join.point)) {
+      and not (join.moved() is some(from) and @is_pulled(from, join.point())) {
     joins.insert(0, join)
   }
 
@@ -121,19 +116,18 @@ pub fn Stitched.joins_for(self, contact: Contact) -> List<Join> {
 // Whether the join's point is itself about to move, to somewhere that the joining side can't
 // follow. Such a join would hold a better outline back for the sake of a worse one.
 fn is_premature(join: Join, destinations: Map<Point, Point>, tolerance: Distance) -> Bool {
-  destination = destinations.get(join.point) else return false
-  if join.moved is some(from) { return not from.is_within(tolerance, destination) }
-  join.split is some(edge) and not edge.is_within(tolerance, destination)
+  destination = destinations.get(join.point()) else return false
+  if join.moved() is some(from) { return not from.is_within(tolerance, destination) }
+  join.split() is some(edge) and not edge.is_within(tolerance, destination)
 }
 
 // Whether the contact's corner, and any that the join pairs it with, are free of other seams.
 fn Stitched.respects_seams(self, contact: Contact, join: Join, is_last_resort: Bool) -> Bool {
   Contact { border, corner, neighbor, .. } = contact
   if not seams.may_join(@atlas, @neighbors, corner, neighbor, is_last_resort) { return false }
-  if join.split is not none { return true }
 
-  from = join.moved else panic("a join that splits no edge moves a corner")
-  end = if from == corner { join.point } else { from }
+  :snap(from, to) = join else return true
+  end = if from == corner { to } else { from }
   seams.may_join(@atlas, @neighbors, end, border, is_last_resort)
 }
 
@@ -153,22 +147,22 @@ fn Stitched.in_working_order(self, contacts: [Contact]) -> (List<Contact>, Headi
 
   var destinations = Map<Point, Point>()
   for (_, join) in plans.sorted_by(((contact, _)) => -contact.distance()) {
-    if join.moved is some(from) { destinations[from] = join.point }
+    if join.moved() is some(from) { destinations[from] = join.point() }
   }
 
   // A corner that could follow a better one onto an edge lets that one choose the place.
-  followers = Set.of(plans.filter_map(((_, join)) => if destinations.has(join.point) {
-    join.moved
+  followers = Set.of(plans.filter_map(((_, join)) => if destinations.has(join.point()) {
+    join.moved()
   } else {
     none
   }))
 
   ordered = plans.sorted_by(((contact, join)) => {
-    can_follow = join.split is not none and join.moved is some(from) and followers.has(from)
+    can_follow = join.split() is not none and join.moved() is some(from) and followers.has(from)
     (can_follow or is_premature(join, destinations, @atlas.tolerance), contact.distance())
   })
 
-  headings = find_headings(@atlas, ordered)
+  headings = find_headings(ordered)
   (best_landings_first(@atlas, @neighbors, ordered, headings) + off_seam, headings)
 }
 
@@ -189,7 +183,7 @@ fn is_last_choice(atlas: Atlas, contact: Contact) -> Bool {
 // A locked corner that should have moved is left for review. Its next choice would bring the
 // neighbor to it, and only a less trusted one has to come.
 fn is_left_for_review(atlas: Atlas, contact: Contact, refused: Join) -> Bool {
-  refused.moved == contact.corner
+  refused.moved() == contact.corner
     and atlas.would_move_locked(refused)
     and atlas.standing_of_edge(contact.edge).trust >= atlas.standing_of(contact.corner).trust
 }
@@ -206,8 +200,7 @@ fn Stitched.try_close(edit self, found: Contact, pass: Pass, headings: Headings)
   for join in @joins_for(contact) {
     if not @respects_seams(contact, join, is_last_resort: pass is :last_resort) { return false }
 
-    lands = is_landing(@atlas, contact, join)
-    is_insertion = join.moved is none and not lands
+    is_insertion = join is :insert(_, _)
     if pass is :moves and (is_insertion or would_divert(@atlas, join, headings)) { return false }
     if pass is :insertions and is_insertion and is_last_choice(@atlas, contact) { return false }
 
@@ -217,10 +210,10 @@ fn Stitched.try_close(edit self, found: Contact, pass: Pass, headings: Headings)
       continue
     }
 
-    if lands and join.split is some(edge) {
+    if join is :land(_, point, edge) {
       course = @course_of(edge)
-      @courses[Segment { from: edge.from, to: join.point }] = course
-      @courses[Segment { from: join.point, to: edge.to }] = course
+      @courses[Segment { from: edge.from, to: point }] = course
+      @courses[Segment { from: point, to: edge.to }] = course
     }
 
     return true

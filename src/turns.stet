@@ -9,17 +9,11 @@ import ./seams { is_on_seam }
 // For each corner that's due to move or to land in this round, the join that's planned for it.
 pub type Headings = Map<Point, Join>
 
-pub fn is_landing(atlas: Atlas, contact: Contact, join: Join) -> Bool {
-  join.split is some(edge) and atlas.standing_of(contact.corner) < atlas.standing_of_edge(edge)
-}
-
 // `plans` are in the order that they'll be tried.
-pub fn find_headings(atlas: Atlas, plans: [(Contact, Join)]) -> Headings {
+pub fn find_headings(plans: [(Contact, Join)]) -> Headings {
   var headings = Headings()
-  for (contact, join) in reverse plans {
-    if join.moved is not none or is_landing(atlas, contact, join) {
-      headings[join.moved else join.point] = join
-    }
+  for (_, join) in reverse plans {
+    if join is not :insert(_, _) { headings[join.corner()] = join }
   }
 
   headings
@@ -28,17 +22,17 @@ pub fn find_headings(atlas: Atlas, plans: [(Contact, Join)]) -> Headings {
 // Whether the join could stitch up the edge that another corner is heading for. It could by landing
 // on it, or by snapping to its end and bringing one of its own edges along it.
 fn could_take_edge(atlas: Atlas, join: Join, heading: Join) -> Bool {
-  if join.split is some(landed) {
-    return heading.split == landed or [landed.from, landed.to].has(heading.point)
+  if join.split() is some(landed) {
+    return heading.split() == landed or [landed.from, landed.to].has(heading.point())
   }
 
-  edge = heading.split else return false
-  if join.point != edge.from and join.point != edge.to { return false }
+  edge = heading.split() else return false
+  if join.point() != edge.from and join.point() != edge.to { return false }
 
-  corner = join.moved else return false
+  corner = join.moved() else return false
   atlas.owners_of(corner).any(owner => {
     [arriving, leaving] = atlas.borders[owner].edges_at(corner)
-    own = if join.point == edge.to { leaving } else { arriving }
+    own = if join.point() == edge.to { leaving } else { arriving }
     atlas.is_open(own) and own.direction().runs_with(edge.reversed().direction())
   })
 }
@@ -53,10 +47,9 @@ fn should_wait(
   join: Join,
   headings: Headings,
 ) -> Bool {
-  lands = is_landing(atlas, contact, join)
-  if join.moved is none and not lands { return false }
+  if join is :insert(_, _) { return false }
 
-  (corner, point) = (join.moved else contact.corner, join.point)
+  (corner, point) = (join.corner(), join.point())
   area = Bounds.of_point(point).padded(reach_of(atlas))
   others.any(other => {
     if other == contact.neighbor or not atlas.borders[other].bounds().overlaps(area) {
@@ -67,9 +60,9 @@ fn should_wait(
       (rival, heading) = (edge.from, headings.get(edge.from) else return false)
       is_in_way = could_take_edge(atlas, join, heading)
       reach = if is_in_way { reach_of(atlas) } else { atlas.tolerance }
-      (rival.is_within(reach, point) or corner.is_within(reach, heading.point))
+      (rival.is_within(reach, point) or corner.is_within(reach, heading.point()))
         and atlas.standing_of(rival) > atlas.standing_of(corner)
-        and (lands or is_in_way or atlas.is_refused_without_locks(join))
+        and (join is :land(_, _, _) or is_in_way or atlas.is_refused_without_locks(join))
         and not atlas.owners_of(corner).any(owner => is_on_seam(atlas, other, rival, owner))
     })
   })
@@ -85,15 +78,15 @@ pub fn best_landings_first(
 ) -> List<Contact> {
   waiting_corners = Set.of(plans.filter_map(((contact, join)) => {
     waits = should_wait(atlas, neighbors[contact.border], contact, join, headings)
-    if waits { join.moved else contact.corner } else { none }
+    if waits { join.corner() } else { none }
   }))
 
   var first = List<Contact>(), waiting = List<(Contact, Point)>()
   for (contact, join) in plans {
-    corner = join.moved else contact.corner
+    corner = join.corner()
     waits = waiting_corners.has(corner)
-      and (is_landing(atlas, contact, join)
-        or (join.moved is not none and not headings.has(join.point))
+      and (join is :land(_, _, _)
+        or (join is :snap(_, _) and not headings.has(join.point()))
         or atlas.is_refused_without_locks(join))
     if waits { waiting.push((contact, corner)) } else { first.push(contact) }
   }
@@ -104,7 +97,7 @@ pub fn best_landings_first(
 
 fn landing_place(headings: Headings, corner: Point) -> Point? {
   join = try headings.get(corner)
-  if join.split is none { none } else { join.point }
+  if join.split() is none { none } else { join.point() }
 }
 
 // Whether the join would make a better corner that's due to settle go somewhere else. The working
@@ -113,16 +106,16 @@ pub fn would_divert(atlas: Atlas, join: Join, headings: Headings) -> Bool {
   tolerance = atlas.tolerance
 
   // A point that's added close to that corner may be in its way.
-  if join.split is some(edge) {
+  if join.split() is some(edge) {
     return [edge.from, edge.to].any(end => {
-      place = headings.get(end)?.point else return false
-      join.point.is_within(tolerance, end) or join.point.is_within(tolerance, place)
+      place = headings.get(end)?.point() else return false
+      join.point().is_within(tolerance, end) or join.point().is_within(tolerance, place)
     })
   }
 
   // A corner that's tied to it has to be able to follow, and needn't leave only to come back.
   (from, place) =
-    (join.moved else return false, landing_place(headings, join.point) else return false)
+    (join.moved() else return false, landing_place(headings, join.point()) else return false)
   place == from or atlas.owners_of(from).any(owner => {
     atlas.borders[owner].drawn_at(from) is some(drawn) and not drawn.is_within(tolerance, place)
   })

@@ -27,7 +27,7 @@ pub fn would_shut_in(atlas: Atlas, contact: Contact) -> Bool {
 // Returns the ways for the neighbor to take in the contact's corner, best first. The best leaves no
 // piece of its edge open, since it's between the points that the corner's own edges lead to.
 pub fn joins_for(atlas: Atlas, contact: Contact) -> List<Join> {
-  claim every join in result { join.moved is none }
+  claim every join in result { join is :insert(_, _) }
 
   Contact { corner, neighbor, .. } = contact
   if not is_verified_by_worse(atlas, corner, neighbor) or contact.is_held_apart(atlas) { return [] }
@@ -37,7 +37,7 @@ pub fn joins_for(atlas: Atlas, contact: Contact) -> List<Join> {
     .sorted_by(
       each => (each.pieces_left_open(atlas), not each.is_across_seam(atlas), each.distance())
     )
-    .map(each => Join { point: corner, moved: none, split: each.edge })
+    .map(each => Join.insert(corner, each.edge))
 }
 
 // Returns the gap that a verified corner would be listed for, if the neighbor is a better outline.
@@ -118,7 +118,7 @@ fn try_give_back_all(edit atlas: Atlas, closed: [Contact]) -> Bool {
       if atlas.is_open(edge)
           and edge.is_within(atlas.tolerance, point)
           and atlas.standing_of(point) > atlas.standing_of_edge(edge)
-          and atlas.try_insert(Join { point, moved: none, split: edge }, may_stack: false) {
+          and atlas.try_insert(:insert(point, edge), may_stack: false) {
         has_joined = true
       }
     }
