@@ -191,6 +191,14 @@ pub fn Atlas.has_common_owner(self, first: Point, second: Point) -> Bool {
   @owners_of(first).any(owner => @borders[owner].has(second))
 }
 
+// Whether the point is a verified corner of an outline that's trusted less than `better`.
+pub fn Atlas.is_verified_by_worse(self, point: Point, better: Size) -> Bool {
+  @owners_of(point).any(owner => {
+    @borders[owner].outline.trust < @borders[better].outline.trust
+      and @borders[owner].is_verified(point)
+  })
+}
+
 fn Atlas.standing(self, border: Size, is_verified: Bool) -> Standing {
   Standing { trust: @borders[border].outline.trust, is_verified, earliness: -border }
 }
@@ -407,11 +415,12 @@ pub spec fn has_same_corners(after: Atlas, before: Atlas) -> Bool {
   }
 }
 
-pub fn Atlas.try_insert(edit self, join: Join, may_stack: Bool) -> Bool {
+// `try_join` for an insertion, which can promise that no corner moves.
+pub fn Atlas.try_insert(edit self, join: Join) -> Bool {
   proved require join is :insert(_, _)
   claim has_same_corners(self, old self)
 
-  (may_stack or not @would_stack(join)) and @try_join(join)
+  @try_join(join)
 }
 
 fn Atlas.make(edit self, join: Join) {

@@ -1,10 +1,10 @@
 // A worse edge is owed each better corner that's within the tolerance of it as it was drawn. Adding
 // one bends the edge, so the next may be beyond the tolerance, or nearest to the wrong piece.
-import ./atlas { Atlas, has_same_corners }
+import ./atlas { Atlas, Join, has_same_corners }
 import ./bounds { Bounds }
 import ./contacts { Contact, find_contact, forks_at, open_edges_within, reach_of }
 import ./geometry { Point, Segment }
-import ./seams
+import ./turns { Pass, waits_for_seam, waits_to_stack }
 
 // Measured along the drawn edge, this is 1 if the corner is between the ends of the contact's
 // piece, 0 if it's level with one of them, and -1 if it's beyond them.
@@ -122,18 +122,17 @@ pub fn try_add_all(
   edit atlas: Atlas,
   neighbors: [List<Size>],
   stranded: [Contact],
-  may_stack: Bool,
+  pass: Pass,
 ) -> Bool {
   claim has_same_corners(atlas, old atlas)
 
   var has_joined = false
   for Contact { border, corner, neighbor, .. } in stranded {
-    if not seams.may_join(atlas, neighbors, corner, neighbor, is_last_resort: may_stack) {
-      continue
-    }
+    if waits_for_seam(atlas, neighbors, corner, neighbor, pass) { continue }
 
     for contact in stranded_at(atlas, border, corner, neighbor, neighbors[border]) {
-      if atlas.try_insert(:insert(corner, contact.edge), may_stack) {
+      join = Join.insert(corner, contact.edge)
+      if not waits_to_stack(atlas, join, pass) and atlas.try_insert(join) {
         has_joined = true
         break
       }

@@ -78,26 +78,17 @@ fn has_other_seam(atlas: Atlas, border: Size, point: Point, others: [Size], thir
 
 // Whether joining this point to `third` would take it off its seam. A point that has met a
 // junction's corner is part of that junction.
-fn would_stray(atlas: Atlas, neighbors: [List<Size>], point: Point, third: Size) -> Bool {
+pub fn would_stray(atlas: Atlas, neighbors: [List<Size>], point: Point, third: Size) -> Bool {
   atlas.owners_of(point).all(owner => {
     atlas.borders[owner].drawn_at(point) is none
       or has_other_seam(atlas, owner, point, neighbors[owner], third)
   })
 }
 
-// A corner on a seam is only joined to a third district as a last resort, and only once it has been
-// stitched to that seam.
-pub fn may_join(
-  atlas: Atlas,
-  neighbors: [List<Size>],
-  point: Point,
-  other: Size,
-  is_last_resort: Bool,
-) -> Bool {
-  if not would_stray(atlas, neighbors, point, other) { return true }
-
+// Whether a corner at this point lies along a seam with another outline that has the point.
+pub fn is_stitched_to_seam(atlas: Atlas, point: Point) -> Bool {
   owners = atlas.owners_of(point)
-  is_last_resort and owners.any(owner => {
+  owners.any(owner => {
     owners.any(neighbor => neighbor != owner and is_on_seam(atlas, owner, point, neighbor))
   })
 }

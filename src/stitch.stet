@@ -9,8 +9,7 @@ import ./landing { landing_points }
 import ./outline { Outline, follows_edges, keeps_corners, keeps_shape }
 import ./owed
 import ./rings { is_simple }
-import ./seams
-import ./turns { Headings, best_landings_first, find_headings, would_divert }
+import ./turns { Headings, Pass, best_landings_first, find_headings }
 import ./verified
 
 // For each edge that was made by landing a corner on a longer one, the edge that it began as.
@@ -121,16 +120,6 @@ fn is_premature(join: Join, destinations: Map<Point, Point>, tolerance: Distance
   join.split() is some(edge) and not edge.is_within(tolerance, destination)
 }
 
-// Whether the contact's corner, and any that the join pairs it with, are free of other seams.
-fn Stitched.respects_seams(self, contact: Contact, join: Join, is_last_resort: Bool) -> Bool {
-  Contact { border, corner, neighbor, .. } = contact
-  if not seams.may_join(@atlas, @neighbors, corner, neighbor, is_last_resort) { return false }
-
-  :snap(from, to) = join else return true
-  end = if from == corner { to } else { from }
-  seams.may_join(@atlas, @neighbors, end, border, is_last_resort)
-}
-
 // The narrowest gaps go first, so that a border joins its real neighbor and not one beyond that.
 // Those that would take a corner off its seam go last, and nothing waits for them.
 fn Stitched.in_working_order(self, contacts: [Contact]) -> (List<Contact>, Headings) {
@@ -138,7 +127,7 @@ fn Stitched.in_working_order(self, contacts: [Contact]) -> (List<Contact>, Headi
   for nearest in contacts {
     contact = nearest.preferring_seam(@atlas)
     join = @joins_for(contact).first() else continue
-    if @respects_seams(contact, join, is_last_resort: false) {
+    if not turns.either_waits_for_seam(@atlas, @neighbors, contact, join, :moves) {
       plans.push((contact, join))
     } else {
       off_seam.push(contact)
@@ -166,20 +155,6 @@ fn Stitched.in_working_order(self, contacts: [Contact]) -> (List<Contact>, Headi
   (best_landings_first(@atlas, @neighbors, ordered, headings) + off_seam, headings)
 }
 
-// A join can't be undone, so the kinds that could block a better one wait for a later pass. Corners
-// move before better ones are inserted, since an edge with only one end moved slants across the
-// place where its other end belongs. Stacking districts is the last resort.
-type Pass = moves | insertions | last_resort
-
-// A worse corner that has landed on the best edge only bends a better one if nothing else closes
-// the seam. Nor should an insertion shut in a verified corner.
-fn is_last_choice(atlas: Atlas, contact: Contact) -> Bool {
-  Contact { corner, edge, .. } = contact
-  (atlas.standing_of_corner(corner) < atlas.standing_of_edge(edge)
-      and not edge.is_within(0, corner))
-    or verified.would_shut_in(atlas, contact)
-}
-
 // A locked corner that should have moved is left for review. Its next choice would bring the
 // neighbor to it, and only a less trusted one has to come.
 fn is_left_for_review(atlas: Atlas, contact: Contact, refused: Join) -> Bool {
@@ -198,13 +173,7 @@ fn Stitched.try_close(edit self, found: Contact, pass: Pass, headings: Headings)
   nearest = find_contact(@atlas, border, corner, neighbor, @atlas.tolerance, []) else return false
   contact = if pass is :last_resort { nearest } else { nearest.preferring_seam(@atlas) }
   for join in @joins_for(contact) {
-    if not @respects_seams(contact, join, is_last_resort: pass is :last_resort) { return false }
-
-    is_insertion = join is :insert(_, _)
-    if pass is :moves and (is_insertion or would_divert(@atlas, join, headings)) { return false }
-    if pass is :insertions and is_insertion and is_last_choice(@atlas, contact) { return false }
-
-    if pass is not :last_resort and @atlas.would_stack(join) { return false }
+    if turns.must_wait(@atlas, @neighbors, contact, join, pass, headings) { return false }
     if not @atlas.try_join(join) {
       if is_left_for_review(@atlas, contact, join) { return false }
       continue
@@ -281,9 +250,9 @@ pub fn stitch(outlines: [Outline], tolerance: Distance, keeps: Keeps = Keeps([])
     if has_moved or has_inserted { continue }
 
     stranded = owed.find_stranded(stitched.atlas, neighbors)
-    has_joined = owed.try_add_all(edit stitched.atlas, neighbors, stranded, may_stack: false)
+    has_joined = owed.try_add_all(edit stitched.atlas, neighbors, stranded, :insertions)
       or stitched.try_close_all(contacts, :last_resort)
-      or owed.try_add_all(edit stitched.atlas, neighbors, stranded, may_stack: true)
+      or owed.try_add_all(edit stitched.atlas, neighbors, stranded, :last_resort)
     if not has_joined { break }
   }
 

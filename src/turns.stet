@@ -1,10 +1,14 @@
-// Where corners of several outlines meet a better edge, the best of them lands first. So it lands
-// where it would without the others, and they can then come to it.
+// Why a join waits. A join can't be undone, so one that could block a better one lets that go
+// first.
 import ./atlas { Atlas, Join }
 import ./bounds { Bounds }
 import ./contacts { Contact, reach_of }
 import ./geometry { Point, Segment }
-import ./seams { is_on_seam }
+import ./seams { is_on_seam, is_stitched_to_seam, would_stray }
+
+// Each round tries its contacts in these passes. It only comes to the last resort if the other two
+// have made no join.
+pub type Pass = moves | insertions | last_resort
 
 // For each corner that's due to move or to land in this round, the join that's planned for it.
 pub type Headings = Map<Point, Join>
@@ -95,6 +99,62 @@ pub fn best_landings_first(
   first + waiting.map(((contact, _)) => contact)
 }
 
+// Whether the join has to wait for a later pass or round.
+pub fn must_wait(
+  atlas: Atlas,
+  neighbors: [List<Size>],
+  contact: Contact,
+  join: Join,
+  pass: Pass,
+  headings: Headings,
+) -> Bool {
+  if either_waits_for_seam(atlas, neighbors, contact, join, pass) { return true }
+
+  is_too_soon = match pass {
+    // Corners move before better ones are inserted, since an edge with only one end moved slants
+    // across the place where its other end belongs.
+    :moves => join is :insert(_, _) or would_divert(atlas, join, headings)
+    :insertions => join is :insert(_, _)
+      and (would_bend_better_edge(atlas, contact) or would_shut_in(atlas, contact))
+    :last_resort => false
+  }
+
+  is_too_soon or waits_to_stack(atlas, join, pass)
+}
+
+// A corner on a seam is only joined to a third district as a last resort, and only once it has been
+// stitched to that seam.
+pub fn waits_for_seam(
+  atlas: Atlas,
+  neighbors: [List<Size>],
+  corner: Point,
+  third: Size,
+  pass: Pass,
+) -> Bool {
+  would_stray(atlas, neighbors, corner, third)
+    and not (pass is :last_resort and is_stitched_to_seam(atlas, corner))
+}
+
+// Asks that of the contact's corner, and of the neighbor's corner that a snap pairs it with.
+pub fn either_waits_for_seam(
+  atlas: Atlas,
+  neighbors: [List<Size>],
+  contact: Contact,
+  join: Join,
+  pass: Pass,
+) -> Bool {
+  Contact { border, corner, neighbor, .. } = contact
+  if waits_for_seam(atlas, neighbors, corner, neighbor, pass) { return true }
+
+  :snap(from, to) = join else return false
+  waits_for_seam(atlas, neighbors, if from == corner { to } else { from }, border, pass)
+}
+
+// Districts are only stacked as a last resort, since they then overlap for good.
+pub fn waits_to_stack(atlas: Atlas, join: Join, pass: Pass) -> Bool {
+  pass is not :last_resort and atlas.would_stack(join)
+}
+
 fn landing_place(headings: Headings, corner: Point) -> Point? {
   join = try headings.get(corner)
   if join.split() is none { none } else { join.point() }
@@ -102,7 +162,7 @@ fn landing_place(headings: Headings, corner: Point) -> Point? {
 
 // Whether the join would make a better corner that's due to settle go somewhere else. The working
 // order can't tell, since it only has each contact's first choice.
-pub fn would_divert(atlas: Atlas, join: Join, headings: Headings) -> Bool {
+fn would_divert(atlas: Atlas, join: Join, headings: Headings) -> Bool {
   tolerance = atlas.tolerance
 
   // A point that's added close to that corner may be in its way.
@@ -119,4 +179,22 @@ pub fn would_divert(atlas: Atlas, join: Join, headings: Headings) -> Bool {
   place == from or atlas.owners_of(from).any(owner => {
     atlas.borders[owner].drawn_at(from) is some(drawn) and not drawn.is_within(tolerance, place)
   })
+}
+
+// Whether the contact's corner is worse than the edge that it would bend, and only outranks that by
+// having landed on the best edge.
+fn would_bend_better_edge(atlas: Atlas, contact: Contact) -> Bool {
+  Contact { corner, edge, .. } = contact
+  atlas.standing_of_corner(corner) < atlas.standing_of_edge(edge) and not edge.is_within(0, corner)
+}
+
+// Whether inserting the contact's corner would stitch up the edge that has to take in a verified
+// corner beside it, which is inside the contact's own district. At a junction, another district can
+// insert the point on that corner's other side instead.
+fn would_shut_in(atlas: Atlas, contact: Contact) -> Bool {
+  end = contact.edge.nearer_end(contact.corner)
+  end.is_within(atlas.tolerance, contact.corner)
+    and atlas.owners_of(contact.corner).size > 1
+    and atlas.is_verified_by_worse(end, contact.border)
+    and atlas.borders[contact.border].surrounds(end)
 }

@@ -4,25 +4,7 @@ import ./atlas { Atlas, Join, has_same_corners }
 import ./contacts { Contact, find_contact, forks_at, reach_of }
 import ./geometry { Point, Segment }
 import ./owed
-import ./seams
-
-fn is_verified_by_worse(atlas: Atlas, corner: Point, better: Size) -> Bool {
-  atlas.owners_of(corner).any(owner => {
-    atlas.borders[owner].outline.trust < atlas.borders[better].outline.trust
-      and atlas.borders[owner].is_verified(corner)
-  })
-}
-
-// Whether inserting the contact's corner would stitch up the edge that has to take in a verified
-// corner beside it, which is inside the contact's own district. At a junction, another district can
-// insert the point on that corner's other side instead.
-pub fn would_shut_in(atlas: Atlas, contact: Contact) -> Bool {
-  end = contact.edge.nearer_end(contact.corner)
-  end.is_within(atlas.tolerance, contact.corner)
-    and atlas.owners_of(contact.corner).size > 1
-    and is_verified_by_worse(atlas, end, contact.border)
-    and atlas.borders[contact.border].surrounds(end)
-}
+import ./turns { Pass, waits_for_seam, waits_to_stack }
 
 // Returns the ways for the neighbor to take in the contact's corner, best first. The best leaves no
 // piece of its edge open, since it's between the points that the corner's own edges lead to.
@@ -30,7 +12,7 @@ pub fn joins_for(atlas: Atlas, contact: Contact) -> List<Join> {
   claim every join in result { join is :insert(_, _) }
 
   Contact { corner, neighbor, .. } = contact
-  if not is_verified_by_worse(atlas, corner, neighbor) or contact.is_held_apart(atlas) { return [] }
+  if not atlas.is_verified_by_worse(corner, neighbor) or contact.is_held_apart(atlas) { return [] }
 
   contact.alternatives(atlas, reach_of(atlas))
     .filter(each => each.is_near_drawn_edge(atlas))
@@ -49,7 +31,7 @@ fn find_gap(
   neighbor: Size,
 ) -> Contact? {
   better = atlas.borders[neighbor]
-  if better.has(corner) or not is_verified_by_worse(atlas, corner, neighbor) { return none }
+  if better.has(corner) or not atlas.is_verified_by_worse(corner, neighbor) { return none }
 
   forks = atlas.borders[border].edges_at(corner)
     .map(own => own.other_end(corner))
@@ -81,7 +63,7 @@ fn try_take_in_all(
   edit atlas: Atlas,
   neighbors: [List<Size>],
   edit closed: List<Contact>,
-  may_stack: Bool,
+  pass: Pass,
 ) -> Bool {
   claim has_same_corners(atlas, old atlas)
 
@@ -89,12 +71,10 @@ fn try_take_in_all(
   for found in find_gaps(atlas, neighbors) {
     // Taking in another corner may have closed the seam without this one, so this looks again.
     gap = find_gap(atlas, neighbors, found.border, found.corner, found.neighbor) else continue
-    if not seams.may_join(atlas, neighbors, gap.corner, gap.neighbor, is_last_resort: may_stack) {
-      continue
-    }
+    if waits_for_seam(atlas, neighbors, gap.corner, gap.neighbor, pass) { continue }
 
     for join in joins_for(atlas, gap) {
-      if atlas.try_insert(join, may_stack) {
+      if not waits_to_stack(atlas, join, pass) and atlas.try_insert(join) {
         closed.push(gap)
         has_joined = true
         break
@@ -115,10 +95,12 @@ fn try_give_back_all(edit atlas: Atlas, closed: [Contact]) -> Bool {
     [arriving, leaving] = atlas.borders[border].edges_at(corner)
     for bent in atlas.open_edges_at(neighbor, corner) {
       (point, edge) = (bent.other_end(corner), if bent.to == corner { leaving } else { arriving })
+      join = Join.insert(point, edge)
       if atlas.is_open(edge)
           and edge.is_within(atlas.tolerance, point)
           and atlas.standing_of(point) > atlas.standing_of_edge(edge)
-          and atlas.try_insert(:insert(point, edge), may_stack: false) {
+          and not atlas.would_stack(join)
+          and atlas.try_insert(join) {
         has_joined = true
       }
     }
@@ -129,18 +111,18 @@ fn try_give_back_all(edit atlas: Atlas, closed: [Contact]) -> Bool {
 
 // This comes after all snapping, and only adds points. So no corner snaps to a bent edge, or to a
 // worse outline's corner that a better one has taken in. Taking one in may strand a better corner,
-// which is then added too. Stacking districts is the last resort.
+// which is then added too.
 pub fn take_in(edit atlas: Atlas, neighbors: [List<Size>]) {
   claim has_same_corners(atlas, old atlas)
 
   var closed = List<Contact>()
   loop {
     stranded = if closed.is_empty() { [] } else { owed.find_stranded(atlas, neighbors) }
-    has_joined = owed.try_add_all(edit atlas, neighbors, stranded, may_stack: false)
-      or try_take_in_all(edit atlas, neighbors, edit closed, may_stack: false)
+    has_joined = owed.try_add_all(edit atlas, neighbors, stranded, :insertions)
+      or try_take_in_all(edit atlas, neighbors, edit closed, :insertions)
       or try_give_back_all(edit atlas, closed)
-      or try_take_in_all(edit atlas, neighbors, edit closed, may_stack: true)
-      or owed.try_add_all(edit atlas, neighbors, stranded, may_stack: true)
+      or try_take_in_all(edit atlas, neighbors, edit closed, :last_resort)
+      or owed.try_add_all(edit atlas, neighbors, stranded, :last_resort)
     if not has_joined { return }
   }
 }
