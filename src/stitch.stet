@@ -1,5 +1,5 @@
-// Decides how each contact is closed, and in what order. It only proposes joins. The borders
-// themselves refuse any that would break a rule.
+// Proposes the joins that could close each contact, and tries them in rounds. turns.stet says when
+// a join has to wait, and the borders themselves refuse any that would break a rule.
 import ./atlas { Atlas, Join, respects_trust }
 import ./bounds { Bounds }
 import ./contacts { Contact, find_contact, find_contacts, find_neighbors }
@@ -9,7 +9,7 @@ import ./landing { landing_points }
 import ./outline { Outline, follows_edges, keeps_corners, keeps_shape }
 import ./owed
 import ./rings { is_simple }
-import ./turns { Headings, Pass, best_landings_first, find_headings }
+import ./turns { Headings, Pass, Plan }
 import ./verified
 
 // For each edge that was made by landing a corner on a longer one, the edge that it began as.
@@ -112,47 +112,12 @@ pub fn Stitched.joins_for(self, contact: Contact) -> List<Join> {
   joins
 }
 
-// Whether the join's point is itself about to move, to somewhere that the joining side can't
-// follow. Such a join would hold a better outline back for the sake of a worse one.
-fn is_premature(join: Join, destinations: Map<Point, Point>, tolerance: Distance) -> Bool {
-  destination = destinations.get(join.point()) else return false
-  if join.moved() is some(from) { return not from.is_within(tolerance, destination) }
-  join.split() is some(edge) and not edge.is_within(tolerance, destination)
-}
-
-// The narrowest gaps go first, so that a border joins its real neighbor and not one beyond that.
-// Those that would take a corner off its seam go last, and nothing waits for them.
-fn Stitched.in_working_order(self, contacts: [Contact]) -> (List<Contact>, Headings) {
-  var plans = List<(Contact, Join)>(), off_seam = List<Contact>()
-  for nearest in contacts {
+// Returns the first choice of each contact that has one.
+fn Stitched.find_plans(self) -> List<Plan> {
+  find_contacts(@atlas, @neighbors, @atlas.tolerance).filter_map(nearest => {
     contact = nearest.preferring_seam(@atlas)
-    join = @joins_for(contact).first() else continue
-    if not turns.either_waits_for_seam(@atlas, @neighbors, contact, join, :moves) {
-      plans.push((contact, join))
-    } else {
-      off_seam.push(contact)
-    }
-  }
-
-  var destinations = Map<Point, Point>()
-  for (_, join) in plans.sorted_by(((contact, _)) => -contact.distance()) {
-    if join.moved() is some(from) { destinations[from] = join.point() }
-  }
-
-  // A corner that could follow a better one onto an edge lets that one choose the place.
-  followers = Set.of(plans.filter_map(((_, join)) => if destinations.has(join.point()) {
-    join.moved()
-  } else {
-    none
-  }))
-
-  ordered = plans.sorted_by(((contact, join)) => {
-    can_follow = join.split() is not none and join.moved() is some(from) and followers.has(from)
-    (can_follow or is_premature(join, destinations, @atlas.tolerance), contact.distance())
+    Plan { contact, join: try @joins_for(contact).first() }
   })
-
-  headings = find_headings(ordered)
-  (best_landings_first(@atlas, @neighbors, ordered, headings) + off_seam, headings)
 }
 
 // A locked corner that should have moved is left for review. Its next choice would bring the
@@ -173,7 +138,7 @@ fn Stitched.try_close(edit self, found: Contact, pass: Pass, headings: Headings)
   nearest = find_contact(@atlas, border, corner, neighbor, @atlas.tolerance, []) else return false
   contact = if pass is :last_resort { nearest } else { nearest.preferring_seam(@atlas) }
   for join in @joins_for(contact) {
-    if turns.must_wait(@atlas, @neighbors, contact, join, pass, headings) { return false }
+    if turns.must_wait(@atlas, @neighbors, Plan { contact, join }, pass, headings) { return false }
     if not @atlas.try_join(join) {
       if is_left_for_review(@atlas, contact, join) { return false }
       continue
@@ -243,8 +208,7 @@ pub fn stitch(outlines: [Outline], tolerance: Distance, keeps: Keeps = Keeps([])
   // One join can clear the way for another, so this goes on until a round makes none. That has to
   // happen, since a join either merges two points or gives a border one more of the points.
   loop {
-    (contacts, headings) =
-      stitched.in_working_order(find_contacts(stitched.atlas, neighbors, tolerance))
+    (contacts, headings) = turns.in_working_order(stitched.atlas, neighbors, stitched.find_plans())
     has_moved = stitched.try_close_all(contacts, :moves, headings)
     has_inserted = stitched.try_close_all(contacts, :insertions)
     if has_moved or has_inserted { continue }

@@ -1,56 +1,132 @@
 // Why a join waits. A join can't be undone, so one that could block a better one lets that go
-// first.
+// first. It can wait in two ways: `in_working_order` puts its contact later in the round, and
+// `must_wait` holds it over for a later pass. The points that owed.stet and verified.stet add once
+// the rest is done only ask `waits_for_seam` and `waits_to_stack`.
 import ./atlas { Atlas, Join }
 import ./bounds { Bounds }
 import ./contacts { Contact, reach_of }
-import ./geometry { Point, Segment }
+import ./geometry { Distance, Point }
 import ./seams { is_on_seam, is_stitched_to_seam, would_stray }
 
 // Each round tries its contacts in these passes. It only comes to the last resort if the other two
 // have made no join.
 pub type Pass = moves | insertions | last_resort
 
-// For each corner that's due to move or to land in this round, the join that's planned for it.
+// One way to close a contact.
+pub data Plan { contact: Contact, join: Join }
+
+// Where corners are going: for each that's due to snap or to land, the join that's planned for it.
 pub type Headings = Map<Point, Join>
 
-// `plans` are in the order that they'll be tried.
-pub fn find_headings(plans: [(Contact, Join)]) -> Headings {
+// A corner that has several plans heads for the last of them.
+fn find_headings(plans: [Plan]) -> Headings {
   var headings = Headings()
-  for (_, join) in reverse plans {
+  for Plan { join, .. } in plans {
     if join is not :insert(_, _) { headings[join.corner()] = join }
   }
 
   headings
 }
 
-// Whether the join could stitch up the edge that another corner is heading for. It could by landing
-// on it, or by snapping to its end and bringing one of its own edges along it.
-fn could_take_edge(atlas: Atlas, join: Join, heading: Join) -> Bool {
-  if join.split() is some(landed) {
-    return heading.split() == landed or [landed.from, landed.to].has(heading.point())
+// Given each contact's first choice, returns the order in which a round tries the contacts, and
+// where their corners are heading. The order is:
+// 1. those that wait for nothing, narrowest first
+// 2. those that wait for another corner to move, narrowest first
+// 3. those that wait for a better corner at their junction, best first
+// 4. those that would take a corner off its seam. Nothing waits for these.
+pub fn in_working_order(
+  atlas: Atlas,
+  neighbors: [List<Size>],
+  take plans: List<Plan>,
+) -> (List<Contact>, Headings) {
+  strays = remove_where(edit plans, plan => either_waits_for_seam(atlas, neighbors, plan, :moves))
+  sort_narrowest_first(edit plans, atlas.tolerance)
+  headings = find_headings(plans.reversed())
+  outranked = remove_outranked(atlas, neighbors, edit plans, headings)
+  ((plans + outranked + strays).map(plan => plan.contact), headings)
+}
+
+// Returns the plans that it removed. Both lists keep their order.
+fn remove_where(edit plans: List<Plan>, should_remove: fn(Plan) -> Bool) -> List<Plan> {
+  var removed = List<Plan>()
+  plans.retain(plan => {
+    is_removed = should_remove(plan)
+    if is_removed { removed.push(plan) }
+    not is_removed
+  })
+
+  removed
+}
+
+// The narrowest gaps go first, so that a border joins its real neighbor and not one beyond that.
+// But the plans that wait for another corner to move come after all the rest.
+fn sort_narrowest_first(edit plans: [Plan], tolerance: Distance) {
+  // The round's own headings follow from this order, so it has to go by a guess at them: that each
+  // corner moves across its narrowest gap. Unlike them, it leaves out a landing on the spot.
+  likely_moves = find_headings(
+    plans.filter(plan => plan.join.moved() is not none).sorted_by(plan => -plan.contact.distance())
+  )
+
+  // A corner that could follow a better one onto an edge lets that one choose the place.
+  followers = Set.of(plans.filter_map(plan => {
+    if likely_moves.has(plan.join.point()) { plan.join.moved() } else { none }
+  }))
+
+  plans.sort_by(plan => {
+    can_follow = plan.join is :land(corner, to, _) and corner != to and followers.has(corner)
+    (can_follow or is_premature(plan.join, likely_moves, tolerance), plan.contact.distance())
+  })
+}
+
+// Whether the join's point is itself about to move, to somewhere that the joining side can't
+// follow. Such a join would hold a better outline back for the sake of a worse one.
+fn is_premature(join: Join, moves: Headings, tolerance: Distance) -> Bool {
+  destination = moves.get(join.point())?.point() else return false
+  if join.moved() is some(from) { return not from.is_within(tolerance, destination) }
+  join.split() is some(edge) and not edge.is_within(tolerance, destination)
+}
+
+// Where corners of several outlines meet a better edge, the best of them lands first. So it lands
+// where it would without the others, and they can then come to it. This removes the others' plans,
+// and returns them best first.
+fn remove_outranked(
+  atlas: Atlas,
+  neighbors: [List<Size>],
+  edit plans: List<Plan>,
+  headings: Headings,
+) -> List<Plan> {
+  waiting_corners = Set.of(plans.filter_map(plan => {
+    waits = has_better_rival(atlas, neighbors[plan.contact.border], plan, headings)
+    if waits { plan.join.corner() } else { none }
+  }))
+
+  var outranked = remove_where(edit plans, plan => {
+    waiting_corners.has(plan.join.corner()) and not may_go_early(atlas, plan.join, headings)
+  })
+
+  outranked.sort_with(
+    (a, b) => atlas.standing_of(a.join.corner()) > atlas.standing_of(b.join.corner())
+  )
+  outranked
+}
+
+// A corner that has a better rival may still be inserted, or snap to one that's due to move and go
+// with it. But if that's refused, its next choice would be to land.
+fn may_go_early(atlas: Atlas, join: Join, headings: Headings) -> Bool {
+  leaves_place_open = match join {
+    :snap(_, to) => headings.has(to)
+    :land(_, _, _) => false
+    :insert(_, _) => true
   }
 
-  edge = heading.split() else return false
-  if join.point() != edge.from and join.point() != edge.to { return false }
-
-  corner = join.moved() else return false
-  atlas.owners_of(corner).any(owner => {
-    [arriving, leaving] = atlas.borders[owner].edges_at(corner)
-    own = if join.point() == edge.to { leaving } else { arriving }
-    atlas.is_open(own) and own.direction().runs_with(edge.reversed().direction())
-  })
+  leaves_place_open and not atlas.is_refused_without_locks(join)
 }
 
 // Whether a better corner is about to settle near where this one would land, or on an edge
 // that this join could take from it. A join that's refused counts as a landing, since that's its
 // corner's next choice. A better corner that's only on a seam with this one isn't waited for.
-fn should_wait(
-  atlas: Atlas,
-  others: [Size],
-  contact: Contact,
-  join: Join,
-  headings: Headings,
-) -> Bool {
+fn has_better_rival(atlas: Atlas, others: [Size], plan: Plan, headings: Headings) -> Bool {
+  Plan { contact, join } = plan
   if join is :insert(_, _) { return false }
 
   (corner, point) = (join.corner(), join.point())
@@ -72,44 +148,35 @@ fn should_wait(
   })
 }
 
-// Returns the plans' contacts, with those of the corners that have to wait put last. Such a corner
-// may still join one that's due to move, and go with it, unless that's refused.
-pub fn best_landings_first(
-  atlas: Atlas,
-  neighbors: [List<Size>],
-  plans: [(Contact, Join)],
-  headings: Headings,
-) -> List<Contact> {
-  waiting_corners = Set.of(plans.filter_map(((contact, join)) => {
-    waits = should_wait(atlas, neighbors[contact.border], contact, join, headings)
-    if waits { join.corner() } else { none }
-  }))
-
-  var first = List<Contact>(), waiting = List<(Contact, Point)>()
-  for (contact, join) in plans {
-    corner = join.corner()
-    waits = waiting_corners.has(corner)
-      and (join is :land(_, _, _)
-        or (join is :snap(_, _) and not headings.has(join.point()))
-        or atlas.is_refused_without_locks(join))
-    if waits { waiting.push((contact, corner)) } else { first.push(contact) }
+// Whether the join could stitch up the edge that another corner is heading for. It could by landing
+// on it, or by snapping to its end and bringing one of its own edges along it.
+fn could_take_edge(atlas: Atlas, join: Join, heading: Join) -> Bool {
+  if join.split() is some(landed) {
+    return heading.split() == landed or [landed.from, landed.to].has(heading.point())
   }
 
-  waiting.sort_with((a, b) => atlas.standing_of(a.1) > atlas.standing_of(b.1))
-  first + waiting.map(((contact, _)) => contact)
+  edge = heading.split() else return false
+  if join.point() != edge.from and join.point() != edge.to { return false }
+
+  corner = join.moved() else return false
+  atlas.owners_of(corner).any(owner => {
+    [arriving, leaving] = atlas.borders[owner].edges_at(corner)
+    own = if join.point() == edge.to { leaving } else { arriving }
+    atlas.is_open(own) and own.direction().runs_with(edge.reversed().direction())
+  })
 }
 
 // Whether the join has to wait for a later pass or round.
 pub fn must_wait(
   atlas: Atlas,
   neighbors: [List<Size>],
-  contact: Contact,
-  join: Join,
+  plan: Plan,
   pass: Pass,
   headings: Headings,
 ) -> Bool {
-  if either_waits_for_seam(atlas, neighbors, contact, join, pass) { return true }
+  if either_waits_for_seam(atlas, neighbors, plan, pass) { return true }
 
+  Plan { contact, join } = plan
   is_too_soon = match pass {
     // Corners move before better ones are inserted, since an edge with only one end moved slants
     // across the place where its other end belongs.
@@ -135,29 +202,18 @@ pub fn waits_for_seam(
     and not (pass is :last_resort and is_stitched_to_seam(atlas, corner))
 }
 
-// Asks that of the contact's corner, and of the neighbor's corner that a snap pairs it with.
-pub fn either_waits_for_seam(
-  atlas: Atlas,
-  neighbors: [List<Size>],
-  contact: Contact,
-  join: Join,
-  pass: Pass,
-) -> Bool {
-  Contact { border, corner, neighbor, .. } = contact
+// Whether the contact's corner waits for its seam, or the one that a snap pairs it with does.
+fn either_waits_for_seam(atlas: Atlas, neighbors: [List<Size>], plan: Plan, pass: Pass) -> Bool {
+  Contact { border, corner, neighbor, .. } = plan.contact
   if waits_for_seam(atlas, neighbors, corner, neighbor, pass) { return true }
 
-  :snap(from, to) = join else return false
+  :snap(from, to) = plan.join else return false
   waits_for_seam(atlas, neighbors, if from == corner { to } else { from }, border, pass)
 }
 
 // Districts are only stacked as a last resort, since they then overlap for good.
 pub fn waits_to_stack(atlas: Atlas, join: Join, pass: Pass) -> Bool {
   pass is not :last_resort and atlas.would_stack(join)
-}
-
-fn landing_place(headings: Headings, corner: Point) -> Point? {
-  join = try headings.get(corner)
-  if join.split() is none { none } else { join.point() }
 }
 
 // Whether the join would make a better corner that's due to settle go somewhere else. The working
@@ -174,8 +230,8 @@ fn would_divert(atlas: Atlas, join: Join, headings: Headings) -> Bool {
   }
 
   // A corner that's tied to it has to be able to follow, and needn't leave only to come back.
-  (from, place) =
-    (join.moved() else return false, landing_place(headings, join.point()) else return false)
+  :snap(from, to) = join else return false
+  some(:land(_, place, _)) = headings.get(to) else return false
   place == from or atlas.owners_of(from).any(owner => {
     atlas.borders[owner].drawn_at(from) is some(drawn) and not drawn.is_within(tolerance, place)
   })
