@@ -6,7 +6,7 @@ import ./enclave { lies_within }
 import ./geometry { Point }
 import ./holes { Hole }
 import ./keep { Keep }
-import ./review { Overlap }
+import ./overlaps { Overlap }
 
 // `corners` are those that measure wider gaps.
 pub data Places {

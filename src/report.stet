@@ -3,7 +3,8 @@ import ./atlas { Atlas }
 import ./border { Border }
 import ./contacts { Contact }
 import ./holes { Hole }
-import ./review { Kept, Overlap, Review, Unclosed, WideGap }
+import ./overlaps { Overlap }
+import ./review { Kept, Review, Unclosed, WideGap }
 
 fn describe_changes(name: Str, border: Border) -> List<Text> {
   var lines = List<Text>()

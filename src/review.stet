@@ -1,28 +1,23 @@
 // Looks over the stitched borders, for the stretches that they share and for what's left to mend.
 import graph { UnionFind }
-import ./atlas { Atlas, Refused, has_edge }
-import ./border { Border, points_are_in_bounds }
-import ./bounds { Bounds }
-import ./contacts { Contact, find_contacts, find_neighbors, finds_neighbors, forks_at, reach_of }
+import ./atlas { Atlas, Refused }
+import ./contacts { Contact, find_contacts, find_neighbors, forks_at, reach_of }
 import ./enclave { Nesting }
-import ./geometry { Distance, Point, Segment, comes_within }
+import ./geometry { Distance, Point, Segment }
 import ./holes { Hole, find_holes }
 import ./keeping { Places, without_mouths }
+import ./overlaps { Overlap, find_overlaps }
 import ./owed
 import ./stitch { Stitched }
+import ./stretches { Stretch, find_stretches }
+import ./touches { find_touches, is_unmatched }
 import ./verified
-
-// A run of points that two borders both pass through, one after the other.
-pub data Stretch { border: Size, neighbor: Size, points: List<Point> }
 
 // A gap within the tolerance that wasn't closed. If nothing refused, there was no join to try.
 pub data Unclosed { contact: Contact, refused: Refused? }
 
 // A gap beyond the tolerance. It's measured at its corners, which lie along one piece of border.
 pub data WideGap { widest: Contact, corner_count: Size }
-
-// Two districts cover the same ground along this edge of `border`, and perhaps elsewhere.
-pub data Overlap { border: Size, neighbor: Size, edge: Segment }
 
 // The places that one line of the keep file takes out of the review.
 pub data Kept {
@@ -43,141 +38,6 @@ pub data Review {
 
 pub fn Review.finding_count(self) -> Int {
   @unclosed.size + @wide_gaps.size + @holes.size + @overlaps.size
-}
-
-// Each step of the stretch is a whole edge of both borders, with one district on either side.
-pub spec fn Stretch.is_shared_in(self, borders: [Border]) -> Bool {
-  @points.size >= 2 and every step in 1..@points.size {
-    edge = Segment { from: @points[step - 1], to: @points[step] }
-    has_edge(borders, @border, edge) and has_edge(borders, @neighbor, edge.reversed())
-  }
-}
-
-// The point lies on the border, but isn't one of its points.
-pub spec fn is_unmatched(border: Border, point: Point) -> Bool {
-  border.passes(point) and not border.ring().has(point)
-}
-
-// Follows an edge that two borders share, for as long as they stay together.
-fn stretch_from(atlas: Atlas, border: Size, neighbor: Size, first: Segment) -> Stretch {
-  proved require has_edge(atlas.borders, border, first)
-  proved require has_edge(atlas.borders, neighbor, first.reversed())
-  claim result.is_shared_in(atlas.borders)
-
-  var points: List<Point> = [first.from, first.to]
-  loop {
-    edge = atlas.borders[border].edges_at(points[points.size - 1])[1]
-    if not atlas.borders[neighbor].has_edge(edge.reversed()) {
-      return Stretch { border, neighbor, points }
-    }
-
-    points.push(edge.to)
-  }
-}
-
-fn find_stretches(atlas: Atlas) -> List<Stretch> {
-  claim every stretch in result { stretch.is_shared_in(atlas.borders) }
-
-  var stretches = List<Stretch>()
-  for index, border in atlas.borders {
-    for start in border.points() {
-      [arriving, leaving] = border.edges_at(start)
-      for neighbor in atlas.owners_of_edge(leaving.reversed()) {
-        if neighbor < index or atlas.borders[neighbor].has_edge(arriving.reversed()) { continue }
-
-        stretches.push(stretch_from(atlas, index, neighbor, leaving))
-      }
-    }
-  }
-
-  stretches
-}
-
-// A corner that's right on an edge should be a point of it. That's so even if the edge isn't open,
-// as where districts lie on top of each other.
-fn touches_at(atlas: Atlas, border: Size, neighbors: [Size], corner: Point) -> List<Contact> {
-  claim every neighbor in neighbors {
-    if neighbor < atlas.borders.size and is_unmatched(atlas.borders[neighbor], corner) {
-      lists_touch(result, border, corner, neighbor)
-    }
-  }
-
-  var touches = List<Contact>()
-  for done, neighbor in neighbors {
-    invariant every earlier in neighbors[..done] {
-      if earlier < atlas.borders.size and is_unmatched(atlas.borders[earlier], corner) {
-        lists_touch(touches, border, corner, earlier)
-      }
-    }
-
-    if atlas.owners_of(corner).has(neighbor) { continue }
-    if atlas.borders[neighbor].edge_through(corner) is some(edge) {
-      touches.push(Contact { border, corner, neighbor, edge })
-    }
-  }
-
-  touches
-}
-
-spec fn lists_touch(contacts: [Contact], border: Int, corner: Point, neighbor: Int) -> Bool {
-  any contact in contacts {
-    contact.is_between(border, corner, neighbor) and comes_within(contact.edge, 0, corner)
-  }
-}
-
-fn find_touches(atlas: Atlas, neighbors: [List<Size>]) -> List<Contact> {
-  proved require finds_neighbors(atlas, neighbors)
-  claim every border in 0..atlas.borders.size {
-    every corner in atlas.borders[border].ring() {
-      every neighbor in 0..atlas.borders.size {
-        if is_unmatched(atlas.borders[neighbor], corner) {
-          lists_touch(result, border, corner, neighbor)
-        }
-      }
-    }
-  }
-
-  var touches = List<Contact>()
-  for index, border in atlas.borders {
-    invariant every earlier in 0..index {
-      every corner in atlas.borders[earlier].ring() {
-        every neighbor in 0..atlas.borders.size {
-          if is_unmatched(atlas.borders[neighbor], corner) {
-            lists_touch(touches, earlier, corner, neighbor)
-          }
-        }
-      }
-    }
-
-    prove every corner in border.ring() {
-      every neighbor in 0..atlas.borders.size {
-        if is_unmatched(atlas.borders[neighbor], corner) { neighbors[index].has(neighbor) }
-      }
-    } by {
-      points_are_in_bounds(border, corner)
-    }
-
-    touches.append(touches_of(atlas, index, neighbors[index]))
-  }
-
-  touches
-}
-
-fn touches_of(atlas: Atlas, border: Size, neighbors: [Size]) -> List<Contact> {
-  claim border < atlas.borders.size and every corner in atlas.borders[border].ring() {
-    every neighbor in neighbors {
-      if neighbor < atlas.borders.size and is_unmatched(atlas.borders[neighbor], corner) {
-        lists_touch(result, border, corner, neighbor)
-      }
-    }
-  }
-
-  var touches = List<Contact>()
-  for point in atlas.borders[border].points() {
-    touches.append(touches_at(atlas, border, neighbors, point))
-  }
-
-  touches
 }
 
 fn find_forks(atlas: Atlas) -> List<Contact> {
@@ -285,49 +145,6 @@ fn find_unmeasured_holes(atlas: Atlas, nesting: Nesting, listed: [Contact]) -> L
       measured.has(edge.from) or hole.borders.all(border => atlas.borders[border].has(edge.from))
     })
   })
-}
-
-// Whether `own`, which is an edge of `border`, starts on another district's edge, at a place where
-// the two districts cover the same ground.
-fn starts_in_overlap(border: Border, own: Segment, edge: Segment) -> Bool {
-  if own.from == edge.from { return border.leads_into(own.from, edge.direction()) }
-
-  edge.passes_through(own.from)
-    and (border.leads_into(own.from, edge.direction())
-      or edge.direction().cross(own.direction()) > 0)
-}
-
-// Finds a district that's inside another. If their borders never touch, any one point will tell.
-fn find_nested(atlas: Atlas, inner: Size, outer: Size) -> Overlap? {
-  point = atlas.borders[inner].sides[0].start
-  if not atlas.borders[outer].surrounds(point) { return none }
-
-  Overlap { border: inner, neighbor: outer, edge: atlas.borders[inner].edges_at(point)[1] }
-}
-
-fn find_overlaps(atlas: Atlas, neighbors: [List<Size>]) -> List<Overlap> {
-  var overlaps = List<Overlap>()
-  for index, border in atlas.borders {
-    edges = border.points().map(point => border.edges_at(point)[1])
-    for neighbor in neighbors[index] {
-      if neighbor < index { continue }
-
-      other = atlas.borders[neighbor]
-      found = edges.first_where(edge => other.edges_near(Bounds.of_segment(edge)).any(near => {
-        near.crosses(edge)
-          or starts_in_overlap(border, edge, near)
-          or starts_in_overlap(other, near, edge)
-      }))
-
-      overlap = found.map(edge => Overlap { border: index, neighbor, edge })
-        else find_nested(atlas, index, neighbor)
-        else find_nested(atlas, neighbor, index)
-        else continue
-      overlaps.push(overlap)
-    }
-  }
-
-  overlaps
 }
 
 fn find_refusal(stitched: Stitched, contact: Contact) -> Refused? {
