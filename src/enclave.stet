@@ -2,6 +2,7 @@
 // it.
 import ./border { Border }
 import ./bounds { Bounds }
+import ./contacts { Contact }
 import ./geometry { Segment }
 
 // Whether an edge heads out of the district, at a place where it meets that one's edge `rim`.
@@ -44,3 +45,8 @@ pub fn Nesting.new(borders: [Border], pairs: [(Size, Size)]) -> Nesting {
 pub fn Nesting.hosts_of(self, border: Size) -> [Size] { @hosts[border] }
 
 pub fn Nesting.is_enclave_of(self, border: Size, host: Size) -> Bool { @hosts[border].has(host) }
+
+// Returns the districts that either side of a contact is an enclave of.
+pub fn Nesting.hosts_in(self, contact: Contact) -> List<Size> {
+  @hosts_of(contact.border) + @hosts_of(contact.neighbor)
+}

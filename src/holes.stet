@@ -1,6 +1,7 @@
 // Finds the ground that districts enclose and none of them covers. An enclave is no part of the rim
 // of a hole that's outside its host, even if it touches that rim or runs along it.
 import ./atlas { Atlas, has_edge }
+import ./contacts { Contact }
 import ./enclave { Nesting }
 import ./geometry { Point, Segment }
 
@@ -93,7 +94,7 @@ fn find_loop(
 }
 
 // The holes, and the edges of each, start in the order of the borders and their points.
-pub fn find_holes(atlas: Atlas, nesting: Nesting) -> List<Hole> {
+fn find_holes(atlas: Atlas, nesting: Nesting) -> List<Hole> {
   var order = Map<Segment, Int>()
   for index, border in atlas.borders {
     for point in border.points() {
@@ -114,4 +115,27 @@ pub fn find_holes(atlas: Atlas, nesting: Nesting) -> List<Hole> {
   }
 
   holes.sorted_by(hole => order[hole.edges[0]])
+}
+
+// A hole says nothing new if the listed contacts measure across it from each of its points, apart
+// from the ends where its sides meet. Those of an enclave behind its rim don't count.
+pub fn find_unmeasured_holes(atlas: Atlas, nesting: Nesting, listed: [Contact]) -> List<Hole> {
+  var facing = Map<Segment, List<Contact>>()
+  for contact in listed { facing.get_or_insert(contact.edge, []).push(contact) }
+
+  find_holes(atlas, nesting).filter(hole => {
+    var measured = Set<Point>()
+    for edge in hole.edges {
+      contacts = facing.get(edge) else continue
+      for contact in contacts {
+        if not nesting.hosts_in(contact).any(host => hole.borders.has(host)) {
+          measured.add(contact.corner)
+        }
+      }
+    }
+
+    not hole.edges.all(edge => {
+      measured.has(edge.from) or hole.borders.all(border => atlas.borders[border].has(edge.from))
+    })
+  })
 }

@@ -1,6 +1,7 @@
+import ./gaps { WideGap }
 import ./helpers { drawn, gap_line, inside_line, point }
 import ./keep { Keeps }
-import ./review { Review, WideGap }
+import ./review { Review }
 import ./stitch
 
 const square = "0 0, 100 0, 100 100, 0 100"

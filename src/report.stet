@@ -2,9 +2,10 @@
 import ./atlas { Atlas }
 import ./border { Border }
 import ./contacts { Contact }
+import ./gaps { WideGap }
 import ./holes { Hole }
 import ./overlaps { Overlap }
-import ./review { Kept, Review, Unclosed, WideGap }
+import ./review { Kept, Review, Unclosed }
 
 fn describe_changes(name: Str, border: Border) -> List<Text> {
   var lines = List<Text>()

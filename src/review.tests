@@ -1,3 +1,4 @@
+import ./geometry { Point }
 import ./helpers { drawn, locked, point, ring, segment }
 
 const square = "0 0, 100 0, 100 100, 0 100"
