@@ -3,12 +3,15 @@ import cli
 import io
 import system
 import ./atlas { respects_trust }
-import ./districts { Failure }
+import ./disk/districts
+import ./disk/saving
+import ./failure { Failure }
 import ./geometry { Distance, max_distance }
 import ./keep { Keeps }
 import ./outline { follows_edges, keeps_corners, keeps_shape }
 import ./report
 import ./review
+import ./revision
 import ./stitch
 
 // Closes the slivers between neighboring outlines, and lists the wider gaps.
@@ -41,11 +44,11 @@ fn Options.reach(self) -> Distance { @review else min(5 * @tolerance, max_distan
 // Returns true if there's something to review.
 fn run(options: Options) -> Bool {
   // No file changes without --write.
-  claim if not options.write { districts.save never called }
-  claim never uses files except [files.read, districts.save]
+  claim if not options.write { saving.save never called }
+  claim never uses files except [files.read, saving.save]
 
   // The files are revised from outlines that keep the rules, at the tolerance that was asked for.
-  claim before districts.revise(originals, borders) {
+  claim before revision.revise(originals, borders) {
     borders.size == originals.size and respects_trust(borders) and every index, border in borders {
       drawn = originals[index].file.outline
       keeps_corners(drawn, border.sides, options.tolerance)
@@ -58,8 +61,8 @@ fn run(options: Options) -> Bool {
   keeps = if options.keep[..] is [file] { districts.read_keeps(file, inputs) } else { Keeps([]) }
   stitched = stitch.stitch(inputs.map(district => district.file.outline), options.tolerance, keeps)
   findings = review.review(stitched, options.reach())
-  revisions = districts.revise(inputs, stitched.atlas.borders)
-  if options.write { districts.save(inputs, revisions) }
+  revisions = revision.revise(inputs, stitched.atlas.borders)
+  if options.write { saving.save(inputs, revisions) }
 
   names = inputs.map(district => district.name)
   text = report.describe(names, stitched.atlas, findings, counts_kept: not options.keep.is_empty())

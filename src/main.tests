@@ -1188,7 +1188,7 @@ test "a run that starts during another's save doesn't make that one undo its par
   })
 }
 
-test "a disk that has no locks is still saved to" with scenarios {
+test "a disk that has no flock is still saved to" with scenarios {
   with_tool(() => {
     main_host().edit_disk(disk => { disk.has_flock = false })
     expect run_command("-t 5 -w west east").exit_code == 0 and is_stitched()
