@@ -4,6 +4,7 @@ import io
 import system
 import ./atlas { respects_trust }
 import ./disk/districts
+import ./disk/keep_reader { read_keeps }
 import ./disk/saving
 import ./failure { Failure }
 import ./geometry { Distance, max_distance }
@@ -58,7 +59,7 @@ fn run(options: Options) -> Bool {
   }
 
   inputs = districts.read_all(options.files, options.locks)
-  keeps = if options.keep[..] is [file] { districts.read_keeps(file, inputs) } else { Keeps([]) }
+  keeps = if options.keep[..] is [file] { read_keeps(file, inputs) } else { Keeps([]) }
   stitched = stitch.stitch(inputs.map(district => district.file.outline), options.tolerance, keeps)
   findings = review.review(stitched, options.reach())
   revisions = revision.revise(inputs, stitched.atlas.borders)
