@@ -2,7 +2,7 @@
 // stitched never comes apart. Borders are known by their positions in the list.
 import ./banks
 import ./border { Border, Edit, Refusal, corner_is_in_ring, is_applied, moves_only }
-import ./geometry { Distance, Point, Segment }
+import ./geometry { Distance, Point, Segment, max_distance }
 import ./keep { Keeps }
 import ./outline { Outline }
 import ./rings { is_simple }
@@ -163,6 +163,10 @@ pub fn Atlas.new(outlines: [Outline], tolerance: Distance, keeps: Keeps = Keeps(
 
   Atlas { tolerance, borders: outlines.map(outline => Border(outline, tolerance)), keeps, owners }
 }
+
+// The tolerance counts from where a corner or an edge was drawn, and edits may have taken that as
+// far again. Likewise, two corners that are this far apart may still meet at one junction.
+pub fn Atlas.twice_tolerance(self) -> Distance { min(2 * @tolerance, max_distance) }
 
 // The borders that have this point, of which there has to be one.
 pub fn Atlas.owners_of(self, point: Point) -> [Size] {

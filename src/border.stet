@@ -271,7 +271,8 @@ pub fn Border.drawn_edge(self, edge: Segment) -> Segment {
   @oriented(@outline.edge(@spot_of(@oriented(edge).from).side))
 }
 
-// Whether the outline, as it was drawn, comes within the limit of this point.
+// Whether the outline, as it was drawn, comes within the limit of this point. Nearly every corner
+// asks this, so unlike `drawn_edges_within` it stops at the first such edge, and collects none.
 pub fn Border.was_within(self, limit: Distance, point: Point) -> Bool {
   nearby = @tree.search(Bounds.of_point(point).padded(limit))
   nearby.any(side => @outline.edge(side).is_within(limit, point))

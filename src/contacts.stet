@@ -1,10 +1,12 @@
 // Finds the places where a corner of one border comes close to another border without being on it.
 import ./atlas { Atlas }
 import ./bounds { Bounds }
-import ./geometry { Distance, Point, Segment, max_distance }
+import ./geometry { Distance, Point, Segment }
 import ./ground { Line }
 
-// `corner` is a point of `border`, and `edge` is the nearest open edge of `neighbor`.
+// `corner` is a point of `border`, and `edge` is the edge of `neighbor` that it's measured to.
+// `find_contact` takes the nearest open edge. But a fork has the one that leaves the shared point,
+// a touch the one that the corner is on, and an owed corner the one that should get it.
 pub data Contact { border: Size, corner: Point, neighbor: Size, edge: Segment }
 
 pub fn Contact.distance(self) -> F64 { @edge.distance(@corner) }
@@ -37,14 +39,14 @@ spec fn are_paired(boxes: [Bounds], neighbors: [List<Size>], index: Int, other: 
   }
 }
 
-// Returns, for each border, the others that may come within `reach` of it.
-pub fn find_neighbors(atlas: Atlas, reach: Distance) -> List<List<Size>> {
+// Returns, for each border, the others that may come within `limit` of it.
+pub fn find_neighbors(atlas: Atlas, limit: Distance) -> List<List<Size>> {
   claim finds_neighbors(atlas, result)
 
   boxes = atlas.borders.map(border => border.bounds())
   var neighbors = List.filled(boxes.size, List<Size>())
   for index, box in boxes {
-    area = box.padded(reach)
+    area = box.padded(limit)
     for other in 0..index {
       invariant neighbors.size == boxes.size, are_paired(boxes, neighbors, index, other)
 
@@ -81,11 +83,11 @@ pub fn Contact.is_gap(self, atlas: Atlas) -> Bool {
 pub fn open_edges_within(
   atlas: Atlas,
   border: Size,
-  reach: Distance,
+  limit: Distance,
   point: Point,
 ) -> List<Segment> {
-  nearby = atlas.borders[border].edges_near(Bounds.of_point(point).padded(reach))
-  nearby.filter(edge => edge.is_within(reach, point) and atlas.is_open(edge))
+  nearby = atlas.borders[border].edges_near(Bounds.of_point(point).padded(limit))
+  nearby.filter(edge => edge.is_within(limit, point) and atlas.is_open(edge))
 }
 
 // Whether one of the corner's own open edges runs against the edge, as the two sides of a seam do.
@@ -97,10 +99,10 @@ pub fn Contact.is_across_seam(self, atlas: Atlas) -> Bool {
   })
 }
 
-// Returns the corner's gap to each of the neighbor's open edges within reach, and not just the
+// Returns the corner's gap to each of the neighbor's open edges within the limit, and not just the
 // nearest.
-pub fn Contact.alternatives(self, atlas: Atlas, reach: Distance) -> List<Contact> {
-  open_edges_within(atlas, @neighbor, reach, @corner)
+pub fn Contact.alternatives(self, atlas: Atlas, limit: Distance) -> List<Contact> {
+  open_edges_within(atlas, @neighbor, limit, @corner)
     .map(edge => Contact { ..self, edge })
     .filter(contact => contact.is_gap(atlas))
 }
@@ -113,9 +115,6 @@ pub fn Contact.preferring_seam(self, atlas: Atlas) -> Contact {
   across = @alternatives(atlas, atlas.tolerance).filter(contact => contact.is_across_seam(atlas))
   across.min_by(contact => contact.distance()) else self
 }
-
-// The tolerance counts from an edge as it was drawn, and edits may have taken it as far again.
-pub fn reach_of(atlas: Atlas) -> Distance { min(2 * atlas.tolerance, max_distance) }
 
 pub fn Contact.drawn_edge(self, atlas: Atlas) -> Segment {
   atlas.borders[@neighbor].drawn_edge(@edge)
@@ -158,13 +157,13 @@ pub fn find_contact(
   border: Size,
   corner: Point,
   neighbor: Size,
-  reach: Distance,
+  limit: Distance,
   others: [Size],
 ) -> Contact? {
   if atlas.borders[neighbor].has(corner) { return none }
   if atlas.open_edges_at(border, corner).is_empty() { return none }
 
-  open = open_edges_within(atlas, neighbor, reach, corner)
+  open = open_edges_within(atlas, neighbor, limit, corner)
   least = try open.map(edge => edge.distance(corner)).min_by(distance => distance)
 
   // Two edges may be equally near, as when the nearest point is the corner between them.
@@ -175,8 +174,8 @@ pub fn find_contact(
     .min_by(contact => (contact.distance(), not contact.is_beside_edge(atlas)))
 }
 
-pub fn find_contacts(atlas: Atlas, neighbors: [List<Size>], reach: Distance) -> List<Contact> {
-  boxes = atlas.borders.map(border => border.bounds().padded(reach))
+pub fn find_contacts(atlas: Atlas, neighbors: [List<Size>], limit: Distance) -> List<Contact> {
+  boxes = atlas.borders.map(border => border.bounds().padded(limit))
   var contacts = List<Contact>()
   for index, border in atlas.borders {
     // If any district is in the way of a long line, it's likely that a nearby one is.
@@ -186,7 +185,7 @@ pub fn find_contacts(atlas: Atlas, neighbors: [List<Size>], reach: Distance) -> 
     for corner in border.points() {
       for neighbor in neighbors[index] {
         if not boxes[neighbor].overlaps(Bounds.of_point(corner)) { continue }
-        if find_contact(atlas, index, corner, neighbor, reach, others) is some(contact) {
+        if find_contact(atlas, index, corner, neighbor, limit, others) is some(contact) {
           contacts.push(contact)
         }
       }

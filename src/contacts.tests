@@ -8,7 +8,7 @@ fn close_corners(shapes: [Str]) -> List<Point> {
   find_contacts(atlas, find_neighbors(atlas, 5), 5).map(contact => contact.corner)
 }
 
-test "a corner is found near an edge, from outside or inside, up to the reach" {
+test "a corner is found near an edge, from outside or inside, up to the limit" {
   x = each(95, 100, 105)
   expect close_corners([square, "{x} 50, 200 0, 200 100"]) == ring("{x} 50")
   expect close_corners([square, "106 50, 200 0, 200 100"]).is_empty()

@@ -1,7 +1,7 @@
 // Finds the corners that still miss a neighbor after stitching, and groups those along wider gaps.
 import graph { UnionFind }
 import ./atlas { Atlas }
-import ./contacts { Contact, find_contacts, forks_at, reach_of }
+import ./contacts { Contact, find_contacts, forks_at }
 import ./enclave { Nesting }
 import ./geometry { Distance, Point, Segment }
 import ./owed
@@ -31,9 +31,9 @@ pub fn should_close(atlas: Atlas, contact: Contact) -> Bool {
     or not verified.joins_for(atlas, contact).is_empty()
 }
 
-// Returns the contacts within reach, the corners that weren't taken in, and the forks,
-// with at most one for a corner and a neighbor. There's none where they touch, since the nearest
-// open edge may be a different one, far away.
+// Returns the contacts within `reach`, which is that of `--review`. At any width, it adds the
+// corners that a neighbor should have got, and the forks. There's at most one for a corner and a
+// neighbor, and none where they touch, since the nearest open edge may be another, far away.
 pub fn find_misses(
   atlas: Atlas,
   neighbors: [List<Size>],
@@ -42,8 +42,8 @@ pub fn find_misses(
 ) -> List<Contact> {
   var seen = Set.of(touches.map(touch => (touch.border, touch.corner, touch.neighbor)))
 
-  // A longer reach finds these anyway.
-  stranded = if reach < reach_of(atlas) { owed.find_stranded(atlas, neighbors) } else { [] }
+  // A stranded corner is at most twice the tolerance from its edge, so that reach finds it anyway.
+  stranded = if reach < atlas.twice_tolerance() { owed.find_stranded(atlas, neighbors) } else { [] }
   misses = find_contacts(atlas, neighbors, reach)
     + verified.find_gaps(atlas, neighbors).filter(gap => should_close(atlas, gap))
     + stranded

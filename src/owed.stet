@@ -2,7 +2,7 @@
 // one bends the edge, so the next may be beyond the tolerance, or nearest to the wrong piece.
 import ./atlas { Atlas, Join, has_same_corners }
 import ./bounds { Bounds }
-import ./contacts { Contact, find_contact, forks_at, open_edges_within, reach_of }
+import ./contacts { Contact, find_contact, forks_at, open_edges_within }
 import ./geometry { Point, Segment }
 import ./turns { Pass, waits_for_seam, waits_to_stack }
 
@@ -53,7 +53,7 @@ fn find_all(atlas: Atlas, border: Size, corner: Point, neighbor: Size) -> List<C
   if atlas.borders[neighbor].has(corner) { return [] }
   if atlas.open_edges_at(border, corner).is_empty() { return [] }
 
-  open_edges_within(atlas, neighbor, reach_of(atlas), corner)
+  open_edges_within(atlas, neighbor, atlas.twice_tolerance(), corner)
     .map(edge => Contact { border, corner, neighbor, edge })
     .filter(each => is_owed(atlas, each))
     .sorted_by(each => (each.pieces_left_open(atlas), -fit_of(atlas, each), each.distance()))

@@ -2,7 +2,6 @@
 // Seams are judged as they were drawn, since a snap can turn a short edge any way.
 import ./atlas { Atlas }
 import ./bounds { Bounds }
-import ./contacts { reach_of }
 import ./geometry { Point, Segment }
 
 // Whether `other` goes the same way as `own`, within the tolerance of it. It has to keep that up
@@ -12,7 +11,7 @@ fn keeps_pace(atlas: Atlas, own: Segment, other: Segment) -> Bool {
   if not along.runs_with(other.direction()) { return false }
 
   passes_middle = along.dot(own.from.toward(other.to)) >= along.dot(other.to.toward(own.to))
-  gets_clear = not own.from.is_within(reach_of(atlas), other.to)
+  gets_clear = not own.from.is_within(atlas.twice_tolerance(), other.to)
   (passes_middle and other.is_within(atlas.tolerance, own.to))
     or (gets_clear and own.is_within(atlas.tolerance, other.to))
 }
@@ -26,7 +25,7 @@ fn edges_along(atlas: Atlas, border: Size, point: Point, neighbor: Size) -> List
 
   [arriving, leaving] = own.edges_at(point)
   (back, onward) = (own.drawn_edge(arriving).reversed(), own.drawn_edge(leaving))
-  nearby = other.drawn_edges_within(reach_of(atlas), corner)
+  nearby = other.drawn_edges_within(atlas.twice_tolerance(), corner)
   var edges = List<Segment>()
   if nearby.any(edge => keeps_pace(atlas, back, edge)) { edges.push(back) }
   if nearby.any(edge => keeps_pace(atlas, onward, edge.reversed())) { edges.push(onward) }
@@ -72,7 +71,7 @@ fn has_other_seam(atlas: Atlas, border: Size, point: Point, others: [Size], thir
 
   shared = edges_along(atlas, border, point, third)
   shared.size < 2
-    and shared.all(edge => edge.from.is_within(reach_of(atlas), edge.to))
+    and shared.all(edge => edge.from.is_within(atlas.twice_tolerance(), edge.to))
     and along.any(other => not is_screened(atlas, border, point, other, third))
 }
 

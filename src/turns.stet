@@ -4,7 +4,7 @@
 // the rest is done only ask `waits_for_seam` and `waits_to_stack`.
 import ./atlas { Atlas, Join }
 import ./bounds { Bounds }
-import ./contacts { Contact, reach_of }
+import ./contacts { Contact }
 import ./geometry { Distance, Point }
 import ./seams { is_on_seam, is_stitched_to_seam, would_stray }
 
@@ -130,7 +130,7 @@ fn has_better_rival(atlas: Atlas, others: [Size], plan: Plan, headings: Headings
   if join is :insert(_, _) { return false }
 
   (corner, point) = (join.corner(), join.point())
-  area = Bounds.of_point(point).padded(reach_of(atlas))
+  area = Bounds.of_point(point).padded(atlas.twice_tolerance())
   others.any(other => {
     if other == contact.neighbor or not atlas.borders[other].bounds().overlaps(area) {
       return false
@@ -139,8 +139,8 @@ fn has_better_rival(atlas: Atlas, others: [Size], plan: Plan, headings: Headings
     atlas.borders[other].edges_near(area).any(edge => {
       (rival, heading) = (edge.from, headings.get(edge.from) else return false)
       is_in_way = could_take_edge(atlas, join, heading)
-      reach = if is_in_way { reach_of(atlas) } else { atlas.tolerance }
-      (rival.is_within(reach, point) or corner.is_within(reach, heading.point()))
+      limit = if is_in_way { atlas.twice_tolerance() } else { atlas.tolerance }
+      (rival.is_within(limit, point) or corner.is_within(limit, heading.point()))
         and atlas.standing_of(rival) > atlas.standing_of(corner)
         and (join is :land(_, _, _) or is_in_way or atlas.is_refused_without_locks(join))
         and not atlas.owners_of(corner).any(owner => is_on_seam(atlas, other, rival, owner))

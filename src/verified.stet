@@ -1,7 +1,7 @@
 // The one exception to "the less trusted outline gives way". A verified corner can't move, so if
 // snapping leaves it short of a better outline, that one takes it in as an added point.
 import ./atlas { Atlas, Join, has_same_corners }
-import ./contacts { Contact, find_contact, forks_at, reach_of }
+import ./contacts { Contact, find_contact, forks_at }
 import ./geometry { Point, Segment }
 import ./owed
 import ./turns { Pass, waits_for_seam, waits_to_stack }
@@ -14,7 +14,7 @@ pub fn joins_for(atlas: Atlas, contact: Contact) -> List<Join> {
   Contact { corner, neighbor, .. } = contact
   if not atlas.is_verified_by_worse(corner, neighbor) or contact.is_held_apart(atlas) { return [] }
 
-  contact.alternatives(atlas, reach_of(atlas))
+  contact.alternatives(atlas, atlas.twice_tolerance())
     .filter(each => each.is_near_drawn_edge(atlas))
     .sorted_by(
       each => (each.pieces_left_open(atlas), not each.is_across_seam(atlas), each.distance())
@@ -38,7 +38,7 @@ fn find_gap(
     .filter(point => better.has(point))
     .flat_map(point => forks_at(atlas, border, neighbor, point))
   better.edge_through(corner).map(edge => Contact { border, corner, neighbor, edge })
-    else find_contact(atlas, border, corner, neighbor, reach_of(atlas), neighbors[border])
+    else find_contact(atlas, border, corner, neighbor, atlas.twice_tolerance(), neighbors[border])
     else forks.filter(fork => fork.corner == corner).first()
 }
 
