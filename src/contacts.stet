@@ -2,7 +2,7 @@
 import ./atlas { Atlas }
 import ./bounds { Bounds }
 import ./geometry { Distance, Point, Segment }
-import ./ground { Line }
+import ./ground { Sightline }
 
 // `corner` is a point of `border`, and `edge` is the edge of `neighbor` that it's measured to.
 // `find_contact` takes the nearest open edge. But a fork has the one that leaves the shared point,
@@ -143,7 +143,7 @@ pub fn Contact.counts(self, atlas: Atlas, others: [Size]) -> Bool {
   if @edge.is_within(atlas.tolerance, @corner) and not @is_held_apart(atlas) { return true }
   if atlas.borders[@neighbor].surrounds(@corner) { return true }
 
-  line = Line(@corner, @edge)
+  line = Sightline(@corner, @edge)
   not line.runs_over(atlas.borders[@border])
     and not others.any(other => line.runs_over(atlas.borders[other]))
 }

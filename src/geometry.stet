@@ -192,10 +192,10 @@ pub spec fn comes_within(segment: Segment, limit: Int, point: Point) -> Bool {
 }
 
 // A place on each of two segments, as fractions of the same whole.
-pub spec data Places { first: Fraction, second: Fraction }
+pub spec data FractionPair { first: Fraction, second: Fraction }
 
-spec fn meet_at(a: Segment, b: Segment, places: Places) -> Bool {
-  Places { first, second } = places
+spec fn meet_at(a: Segment, b: Segment, pair: FractionPair) -> Bool {
+  FractionPair { first, second } = pair
   first.is_proper()
     and second.is_proper()
     and first.whole == second.whole
@@ -205,14 +205,14 @@ spec fn meet_at(a: Segment, b: Segment, places: Places) -> Bool {
 
 pub spec fn have_common_point(a: Segment, b: Segment) -> Bool {
   opaque
-  any places: Places { meet_at(a, b, places) }
+  any pair: FractionPair { meet_at(a, b, pair) }
 }
 
 // An edge and the one that follows it have a common point besides the corner between them.
 pub spec fn meet_again(edge: Segment, next: Segment) -> Bool {
   opaque
   next.from != next.to
-    and any places: Places { meet_at(edge, next, places) and places.second.part > 0 }
+    and any pair: FractionPair { meet_at(edge, next, pair) and pair.second.part > 0 }
 }
 
 // The range from a to b has a number in common with the range from c to d.

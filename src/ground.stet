@@ -5,13 +5,18 @@ import ./bounds { Bounds }
 import ./geometry { Point, Segment, Vector }
 
 // It ends where `progress` reaches `length`.
-pub type Line { start: Point, direction: Vector, length: Int, bounds: Bounds }
+pub type Sightline { start: Point, direction: Vector, length: Int, bounds: Bounds }
 
 // The shortest line from a corner to an edge, which mustn't pass through the corner.
-pub fn Line.new(start: Point, edge: Segment) -> Line {
+pub fn Sightline.new(start: Point, edge: Segment) -> Sightline {
   if edge.end_facing(start) is some(end) {
     bounds = Bounds.of_segment(Segment { from: start, to: end })
-    return Line { start, direction: start.toward(end), length: start.squared_distance(end), bounds }
+    return Sightline {
+      start,
+      direction: start.toward(end),
+      length: start.squared_distance(end),
+      bounds,
+    }
   }
 
   along = edge.direction()
@@ -22,16 +27,16 @@ pub fn Line.new(start: Point, edge: Segment) -> Line {
   x = direction.x.mul_div(side.abs(), along.dot(along), :up) else panic("it's on the grid's scale")
   y = direction.y.mul_div(side.abs(), along.dot(along), :up) else panic("it's on the grid's scale")
   bounds = Bounds.of_segment(Segment { from: start, to: Point { x: start.x + x, y: start.y + y } })
-  Line { start, direction, length: side.abs(), bounds }
+  Sightline { start, direction, length: side.abs(), bounds }
 }
 
 // How far along the line a point is, multiplied by the size of its direction.
-fn Line.progress(self, point: Point) -> Int { @direction.dot(@start.toward(point)) }
+fn Sightline.progress(self, point: Point) -> Int { @direction.dot(@start.toward(point)) }
 
 // This is positive to the left of the line, and negative to its right.
-fn Line.offset(self, point: Point) -> Int { @direction.cross(@start.toward(point)) }
+fn Sightline.offset(self, point: Point) -> Int { @direction.cross(@start.toward(point)) }
 
-fn Line.runs_along(self, edge: Segment) -> Bool {
+fn Sightline.runs_along(self, edge: Segment) -> Bool {
   (from, to) = (@progress(edge.from), @progress(edge.to))
   @offset(edge.from) == 0
     and @offset(edge.to) == 0
@@ -39,7 +44,7 @@ fn Line.runs_along(self, edge: Segment) -> Bool {
 }
 
 // Whether it crosses to the edge's left, between the edge's ends and before its own.
-fn Line.enters_through(self, edge: Segment) -> Bool {
+fn Sightline.enters_through(self, edge: Segment) -> Bool {
   if @offset(edge.from) <= 0 or @offset(edge.to) >= 0 { return false }
 
   // The crossing is `part / whole` of the direction from the start.
@@ -48,12 +53,12 @@ fn Line.enters_through(self, edge: Segment) -> Bool {
   part >= 0 and i128(part) * @direction.dot(@direction) < i128(whole) * @length
 }
 
-fn Line.enters_at(self, border: Border, point: Point) -> Bool {
+fn Sightline.enters_at(self, border: Border, point: Point) -> Bool {
   @offset(point) == 0 and 0 <= @progress(point) < @length and border.leads_into(point, @direction)
 }
 
 // Whether some length of the line lies inside the district or along its border.
-pub fn Line.runs_over(self, border: Border) -> Bool {
+pub fn Sightline.runs_over(self, border: Border) -> Bool {
   if not border.bounds().overlaps(@bounds) { return false }
 
   // A line from a district's far side needs no search.

@@ -3,7 +3,7 @@ import ./helpers { drawn, point, segment }
 
 // Whether a district is in the way of the line from (0, 0) to (10, 0).
 fn is_in_way(shape: Str) -> Bool {
-  Line(point(0, 0), segment(10, -5, 10, 5)).runs_over(Border(drawn(1, shape), 0))
+  Sightline(point(0, 0), segment(10, -5, 10, 5)).runs_over(Border(drawn(1, shape), 0))
 }
 
 test "a line runs over a district that it crosses, starts in or runs along" {
@@ -24,7 +24,7 @@ test "a line doesn't run over a district that it only touches, or that's past it
 
 test "the answer is exact across the whole grid, for a line that ends between grid points" {
   far = max_coordinate
-  line = Line(point(far, 1 - far), segment(-far, -far, far, far))
+  line = Sightline(point(far, 1 - far), segment(-far, -far, far, far))
 
   // The line ends at (0.5, 0.5), on the first district's edge and just inside the second.
   expect not line.runs_over(Border(drawn(1, "-{far} -{far}, {far} {far}, -{far} {far}"), 0))

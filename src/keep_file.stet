@@ -6,7 +6,7 @@ import ./geometry { max_coordinate }
 pub type Kind = gap | inside
 
 // A line as it was written, before its names have been looked up.
-pub data Entry { kind: Kind, names: List<Text>, box: Bounds }
+pub data WrittenKeep { kind: Kind, names: List<Text>, box: Bounds }
 
 pub const whole_map = Bounds {
   left: -max_coordinate,
@@ -72,7 +72,7 @@ fn parse_box(words: [Word]) -> Bounds {
 }
 
 // Returns none for a blank line or a note.
-pub fn parse_line(line: [u8]) -> Entry? {
+pub fn parse_line(line: [u8]) -> WrittenKeep? {
   words = words_before_note(line)
   first = try words.first()
   box_start = words.find_where(word => word.is_keyword("in"))
@@ -81,10 +81,10 @@ pub fn parse_line(line: [u8]) -> Entry? {
   names = words[1..(box_start else words.size)].map(word => word.text)
   if first.is_keyword("inside") {
     if names.size != 2 or box_start is not none { fail Problem.bad_inside }
-    return Entry { kind: :inside, names, box: whole_map }
+    return WrittenKeep { kind: :inside, names, box: whole_map }
   }
 
   if names.size < 2 { fail Problem.bad_gap }
   box = if box_start is some(start) { parse_box(words[start + 1..]) } else { whole_map }
-  Entry { kind: :gap, names, box }
+  WrittenKeep { kind: :gap, names, box }
 }

@@ -5,9 +5,10 @@ test "a blank line or a note is skipped" {
 }
 
 test "a gap line has any number of names, and is for the whole map unless it has a box" {
-  expect parse_line("gap a b c\r") == Entry { kind: :gap, names: ["a", "b", "c"], box: whole_map }
+  expect parse_line("gap a b c\r")
+    == WrittenKeep { kind: :gap, names: ["a", "b", "c"], box: whole_map }
   expect parse_line(" inside\ta  b # camp")
-    == Entry { kind: :inside, names: ["a", "b"], box: whole_map }
+    == WrittenKeep { kind: :inside, names: ["a", "b"], box: whole_map }
 }
 
 test "a box is given by either pair of opposite corners, in either order" {

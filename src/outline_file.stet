@@ -13,13 +13,13 @@ const number_bytes = ascii_set("+-0123456789")
 type CornerText { indent: List<u8>, x: List<u8>, separator: List<u8>, y: List<u8>, rest: List<u8> }
 
 // `following` is all that lies between this line's text and the next corner's line.
-type Entry { text: CornerText, following: List<u8>, line_number: Int }
+type CornerEntry { text: CornerText, following: List<u8>, line_number: Int }
 
 // There's an entry for each of the outline's corners, and `head` is all that comes before them.
 pub type OutlineFile {
   pub readonly outline: Outline,
   head: List<u8>,
-  entries: List<Entry>,
+  entries: List<CornerEntry>,
   newline: Text,
 }
   claim rings.is_simple(@outline.ring())
@@ -39,7 +39,7 @@ spec fn CornerText.with_numbers(self, x: [u8], y: [u8]) -> [u8] {
   @indent + x + @separator + y + @rest
 }
 
-spec fn source_of(entries: [Entry]) -> [u8] {
+spec fn source_of(entries: [CornerEntry]) -> [u8] {
   entries.flat_map(entry => entry.text.with_numbers(entry.text.x, entry.text.y) + entry.following)
 }
 
@@ -63,7 +63,7 @@ spec fn OutlineFile.entry_with(self, sides: [Side], index: Int) -> [u8] {
   entry.text.with_numbers(x, y) + entry.lines_for(side.added, @newline) + entry.following
 }
 
-spec fn Entry.lines_for(self, points: [Point], usual: Str) -> [u8] {
+spec fn CornerEntry.lines_for(self, points: [Point], usual: Str) -> [u8] {
   points.flat_map(
     point => @newline(usual).bytes
       + @text.indent
@@ -106,7 +106,7 @@ pub Invalid is Shown {
   }
 }
 
-type Line = corner(Corner, CornerText) | trust(Int) | remark
+type ParsedLine = corner(Corner, CornerText) | trust(Int) | remark
 
 fn without_note(text: [u8]) -> [u8] { text.cut('#').0.trim() }
 
@@ -120,7 +120,7 @@ fn parse_coordinate(text: [u8]) -> Coordinate {
   Coordinate.of(number) else fail LineProblem.off_grid
 }
 
-fn parse_corner(line: [u8]) -> Line {
+fn parse_corner(line: [u8]) -> ParsedLine {
   x_start = line.skip(0, blanks)
   x_end = line.skip(x_start, number_bytes)
   y_start = line.skip(x_end, separators)
@@ -142,7 +142,7 @@ fn parse_corner(line: [u8]) -> Line {
 }
 
 // Any other line is refused, so that a slip of the hand can't hide a corner or its mark.
-fn parse_line(line: [u8]) -> Line {
+fn parse_line(line: [u8]) -> ParsedLine {
   claim if succeeds and result is :corner(corner, text) {
     text.spells(corner.at) and text.with_numbers(text.x, text.y) == line
   }
@@ -162,7 +162,7 @@ fn parse_line(line: [u8]) -> Line {
   parse_corner(line)
 }
 
-fn describe_fault(fault: Fault, entries: [Entry]) -> Invalid {
+fn describe_fault(fault: Fault, entries: [CornerEntry]) -> Invalid {
   match fault {
     :too_few_points => :too_few_corners
     :repeated_point(index) =>
@@ -176,7 +176,7 @@ pub fn parse(bytes: [u8]) -> OutlineFile {
   claim if succeeds { result.source() == bytes }
 
   var at = if bytes.starts_with(byte_order_mark) { byte_order_mark.size } else { 0 }
-  var head = copy bytes[..at], entries = List<Entry>(), corners = List<Corner>()
+  var head = copy bytes[..at], entries = List<CornerEntry>(), corners = List<Corner>()
   var trust: Int? = none
   var line_number = 0
   while at < bytes.size {
@@ -194,7 +194,7 @@ pub fn parse(bytes: [u8]) -> OutlineFile {
     match parsed {
       :corner(corner, text) => {
         corners.push(corner)
-        entries.push(Entry { text, following: whole[line.size..], line_number })
+        entries.push(CornerEntry { text, following: whole[line.size..], line_number })
         continue
       }
       :trust(_) if trust is not none => fail Invalid.line(line_number, :second_trust)
@@ -224,7 +224,7 @@ fn spell(now: Int, drawn: Int, drawn_text: [u8]) -> List<u8> {
 }
 
 // Returns the line's own ending, or the file's usual one if it's the last line and has none.
-fn Entry.newline(self, usual: Str) -> Str {
+fn CornerEntry.newline(self, usual: Str) -> Str {
   claim result == usual or result == "\n" or result == "\r\n"
 
   if @following.starts_with("\r\n") { return "\r\n" }

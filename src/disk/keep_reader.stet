@@ -22,9 +22,9 @@ pub fn read_keeps(file: cli.File, districts: [District]) -> Keeps {
       fail Failure.bad_input("{place}: {problem.message}")
     }
 
-    entry = parsed else continue
-    borders = find_named(entry.names, file.setting().parent_folder(), by_path, place)
-    keeps.push(Keep { line_number: index + 1, kind: entry.kind, borders, box: entry.box })
+    written = parsed else continue
+    borders = find_named(written.names, file.setting().parent_folder(), by_path, place)
+    keeps.push(Keep { line_number: index + 1, kind: written.kind, borders, box: written.box })
   }
 
   Keeps(keeps)

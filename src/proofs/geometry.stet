@@ -219,8 +219,8 @@ proof fn end_is_common(a: Segment, b: Segment, end: Point) {
   has_a_place(a, end)
   along = place_of(a, end)
   at_end = Fraction { part: if end == b.from { 0 } else { along.whole }, whole: along.whole }
-  prove meet_at(a, b, Places { first: along, second: at_end })
-  prove meet_at(b, a, Places { first: at_end, second: along })
+  prove meet_at(a, b, FractionPair { first: along, second: at_end })
+  prove meet_at(b, a, FractionPair { first: at_end, second: along })
 }
 
 proof fn crossing_is_common(a: Segment, b: Segment) {
@@ -229,12 +229,12 @@ proof fn crossing_is_common(a: Segment, b: Segment) {
 
   (s, t, w) = (offset(b, a.from), -offset(a, b.from), turn(a, b))
   if w > 0 {
-    prove meet_at(a, b, Places {
+    prove meet_at(a, b, FractionPair {
       first: Fraction { part: s, whole: w },
       second: Fraction { part: t, whole: w },
     })
   } else {
-    prove meet_at(a, b, Places {
+    prove meet_at(a, b, FractionPair {
       first: Fraction { part: -s, whole: -w },
       second: Fraction { part: -t, whole: -w },
     })
@@ -242,10 +242,10 @@ proof fn crossing_is_common(a: Segment, b: Segment) {
 }
 
 // A place where `b` meets `a` is a weighted mean of b's ends, in offset and in progress.
-proof fn meeting_is_mean(a: Segment, b: Segment, places: Places) {
-  require meet_at(a, b, places)
+proof fn meeting_is_mean(a: Segment, b: Segment, pair: FractionPair) {
+  require meet_at(a, b, pair)
 
-  (s, t, w) = (places.first.part, places.second.part, places.first.whole)
+  (s, t, w) = (pair.first.part, pair.second.part, pair.first.whole)
   claim (w - t) * offset(a, b.from) + t * offset(a, b.to) == 0
   claim (w - t) * progress(a, b.from) + t * progress(a, b.to) == s * squared_length(a)
 }
@@ -257,20 +257,20 @@ proof fn mean_is_between(t: Int, w: Int, p: Int, q: Int, limit: Int) {
 }
 
 // Unless `b` passes from one side of `a` to the other, it ends on `a`, or lies along its line.
-proof fn meeting_without_straddling(a: Segment, b: Segment, places: Places) {
-  require meet_at(a, b, places), not straddles(a, b)
+proof fn meeting_without_straddling(a: Segment, b: Segment, pair: FractionPair) {
+  require meet_at(a, b, pair), not straddles(a, b)
   claim formula_meets(a, b)
 
-  (s, t, w) = (places.first.part, places.second.part, places.first.whole)
-  meeting_is_mean(a, b, places)
+  (s, t, w) = (pair.first.part, pair.second.part, pair.first.whole)
+  meeting_is_mean(a, b, pair)
   product_sign(w - t, offset(a, b.from))
   product_sign(t, offset(a, b.to))
   if t == 0 {
-    place_is_on(a, places.first, b.from)
+    place_is_on(a, pair.first, b.from)
   } else if t == w {
-    place_is_on(a, places.first, b.to)
+    place_is_on(a, pair.first, b.to)
   } else if a.from == a.to {
-    place_is_on(b, places.second, a.from)
+    place_is_on(b, pair.second, a.from)
   } else {
     (length, from, to) = (squared_length(a), progress(a, b.from), progress(a, b.to))
     pythagoras(a, b.from)
@@ -306,13 +306,13 @@ proof fn meeting_is_found(a: Segment, b: Segment) {
   if is_on(b, a.from) { end_is_common(b, a, a.from) }
   if is_on(b, a.to) { end_is_common(b, a, a.to) }
 
-  prove every places: Places {
-    if meet_at(a, b, places) { formula_meets(a, b) }
+  prove every pair: FractionPair {
+    if meet_at(a, b, pair) { formula_meets(a, b) }
   } by {
     // If they don't cross, one of them fails to straddle the other.
-    if not straddles(a, b) { meeting_without_straddling(a, b, places) }
+    if not straddles(a, b) { meeting_without_straddling(a, b, pair) }
     if not straddles(b, a) {
-      meeting_without_straddling(b, a, Places { first: places.second, second: places.first })
+      meeting_without_straddling(b, a, FractionPair { first: pair.second, second: pair.first })
     }
   }
 }
@@ -328,16 +328,16 @@ proof fn doubling_back_meets_again(edge: Segment, next: Segment) {
   pythagoras(edge, next.to)
   (length, whole) = (squared_length(edge), 2 * squared_length(edge) - progress(edge, next.to))
   along = Fraction { part: length, whole }
-  prove meet_at(edge, next, Places { first: along, second: along })
+  prove meet_at(edge, next, FractionPair { first: along, second: along })
 }
 
-proof fn meeting_again_doubles_back(edge: Segment, next: Segment, places: Places) {
+proof fn meeting_again_doubles_back(edge: Segment, next: Segment, pair: FractionPair) {
   require edge.to == next.from, next.from != next.to
-  require meet_at(edge, next, places), places.second.part > 0
+  require meet_at(edge, next, pair), pair.second.part > 0
   claim formula_doubles_back(edge, next)
 
-  (s, t, w) = (places.first.part, places.second.part, places.first.whole)
-  meeting_is_mean(edge, next, places)
+  (s, t, w) = (pair.first.part, pair.second.part, pair.first.whole)
+  meeting_is_mean(edge, next, pair)
   product_sign(t, offset(edge, next.to))
   product_sign(t, next.to.x - next.from.x)
   product_sign(t, next.to.y - next.from.y)
@@ -352,20 +352,20 @@ proof fn doubling_back_is_found(edge: Segment, next: Segment) {
     doubling_back_meets_again(edge, next)
   }
 
-  prove every places: Places {
+  prove every pair: FractionPair {
     if edge.to == next.from
         and next.from != next.to
-        and meet_at(edge, next, places)
-        and places.second.part > 0 {
+        and meet_at(edge, next, pair)
+        and pair.second.part > 0 {
       formula_doubles_back(edge, next)
     }
   } by {
-    meeting_again_doubles_back(edge, next, places)
+    meeting_again_doubles_back(edge, next, pair)
   }
 }
 
-proof fn equal_places_overlap(a: Int, b: Int, c: Int, d: Int, places: Places) {
-  (first, second) = (places.first, places.second)
+proof fn equal_places_overlap(a: Int, b: Int, c: Int, d: Int, pair: FractionPair) {
+  (first, second) = (pair.first, pair.second)
 
   require first.is_proper(), second.is_proper(), first.whole == second.whole
   require scaled(a, b, first) == scaled(c, d, second)
@@ -379,13 +379,13 @@ pub proof fn meeting_spans_overlap(a: Segment, b: Segment) {
     and spans_overlap(a.from.y, a.to.y, b.from.y, b.to.y)
   claim if have_common_point(a, b) { overlap }
 
-  prove every places: Places {
-    if meet_at(a, b, places) { overlap }
+  prove every pair: FractionPair {
+    if meet_at(a, b, pair) { overlap }
   } by {
-    equal_places_overlap(a.from.x, a.to.x, b.from.x, b.to.x, places)
+    equal_places_overlap(a.from.x, a.to.x, b.from.x, b.to.x, pair)
 
     // The same places serve for the other axis.
-    equal_places_overlap(a.from.y, a.to.y, b.from.y, b.to.y, places)
+    equal_places_overlap(a.from.y, a.to.y, b.from.y, b.to.y, pair)
   }
 }
 
