@@ -1,19 +1,16 @@
 import ./atlas { Refused }
-import ./helpers { drawn, gap_line, point }
+import ./helpers { gap_line, point, ranked, ring_text, square }
 import ./review
 import ./stitch { Stitched }
 
-const square = "0 0, 100 0, 100 100, 0 100"
-
 // The shapes are in order of trust, and a gap is kept between the last two.
 fn stitched(shapes: [Str], box: Str = "", tolerance: u8 = 5) -> Stitched {
-  outlines = List.filled_by(shapes.size, index => drawn(-index, shapes[index]))
-  stitch.stitch(outlines, tolerance, Keeps([gap_line([shapes.size - 2, shapes.size - 1], box)]))
+  stitch.stitch(ranked(shapes), tolerance, Keeps([
+    gap_line([shapes.size - 2, shapes.size - 1], box),
+  ]))
 }
 
-fn Stitched.shapes(self) -> List<Text> {
-  @atlas.borders.map(border => border.points().map(at => "{at.x} {at.y}").join(", "))
-}
+fn Stitched.shapes(self) -> List<Text> { @atlas.borders.map(border => ring_text(border.points())) }
 
 // The corners that are listed because a kept gap would close.
 fn Stitched.held_back(self) -> List<Point> {
@@ -91,8 +88,7 @@ test "a corner that was drawn on the other's edge doesn't slide on to a corner t
 test "a stretch that was drawn touching is stitched, even if a third outline pulls an edge off it" {
   box = each("", "90 40, 110 60")
   shapes = ["{each(97, 103)} 202, 0 300, 200 300", "100 20, 200 50, 100 80", "0 0, 100 0, 100 200"]
-  outlines = List.filled_by(3, index => drawn(-index, shapes[index]))
-  expect stitched(shapes, box).shapes() == stitch.stitch(outlines, 5).shapes()
+  expect stitched(shapes, box).shapes() == stitch.stitch(ranked(shapes), 5).shapes()
 }
 
 test "a shared corner moves sideways, though one bank's edge then runs where the other's has swept" {

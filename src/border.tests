@@ -1,4 +1,4 @@
-import ./helpers { drawn, is_plainly_simple, locked, point, ring, segment }
+import ./helpers { drawn, is_plainly_simple, locked, point, ring, segment, signed_area }
 
 fn square() -> Border { Border(drawn(1, "0 0 !, 20 0, 20 20, 0 20"), 5) }
 
@@ -43,16 +43,6 @@ test "an edit can't make an outline cross or touch itself" {
 type Small = Int where 0 <= it <= 6
 type Step { place: u8, is_move: Bool, x: Small, y: Small }
 
-fn plain_area_sign(points: [Point]) -> Int {
-  List
-    .filled_by(points.size, index => {
-      next = points[(index + 1) % points.size]
-      (points[index].x - next.x) * (points[index].y + next.y)
-    })
-    .sum()
-    .sign()
-}
-
 test "an edit is made just when the whole outline stays sound" (
   is_clockwise: Bool,
   steps: List<Step>,
@@ -73,7 +63,7 @@ test "an edit is made just when the whole outline stays sound" (
       :insert(if is_clockwise { edge.reversed() } else { edge }, target)
     }
 
-    is_sound = is_plainly_simple(next) and plain_area_sign(next) == plain_area_sign(model)
+    is_sound = is_plainly_simple(next) and signed_area(next).sign() == signed_area(model).sign()
     expect (border.refusal(change) is none) == is_sound
     if is_sound {
       border.apply(change)

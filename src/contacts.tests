@@ -1,10 +1,8 @@
-import ./helpers { drawn, ring }
-
-const square = "0 0, 100 0, 100 100, 0 100"
+import ./helpers { equally_trusted, ring, square }
 
 // The corners that have a contact within 5 units.
 fn close_corners(shapes: [Str]) -> List<Point> {
-  atlas = Atlas(shapes.map(shape => drawn(1, shape)), 5)
+  atlas = Atlas(equally_trusted(shapes), 5)
   find_contacts(atlas, find_neighbors(atlas, 5), 5).map(contact => contact.corner)
 }
 

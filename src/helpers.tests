@@ -5,6 +5,8 @@ import ./keep { Keep }
 import ./keep_file { whole_map }
 import ./outline { Corner, Outline }
 
+pub const square = "0 0, 100 0, 100 100, 0 100"
+
 pub fn point(x: Coordinate, y: Coordinate) -> Point { Point { x, y } }
 
 pub fn segment(x1: Coordinate, y1: Coordinate, x2: Coordinate, y2: Coordinate) -> Segment {
@@ -19,11 +21,26 @@ pub fn ring(text: Str) -> List<Point> {
   })
 }
 
+// Writes points as `ring` reads them.
+pub fn ring_text(points: [Point]) -> Text { points.map(at => "{at.x} {at.y}").join(", ") }
+
+// An outline with no verified corner.
+pub fn plain_outline(trust: Int, points: [Point]) -> Outline {
+  Outline { trust, corners: points.map(at => Corner { at, is_verified: false }) }
+}
+
 // Reads corners as `ring` does. Those that are followed by " !" are verified.
 pub fn drawn(trust: Int, text: Str) -> Outline {
   corners = text.split(',').map(pair => Corner { at: ring(pair)[0], is_verified: pair.has('!') })
   Outline { trust, corners }
 }
+
+// Each shape is trusted less than the one before it.
+pub fn ranked(shapes: [Str]) -> List<Outline> {
+  List.filled_by(shapes.size, index => drawn(-index, shapes[index]))
+}
+
+pub fn equally_trusted(shapes: [Str]) -> List<Outline> { shapes.map(shape => drawn(1, shape)) }
 
 pub fn locked(trust: Int, text: Str) -> Outline {
   Outline { ..drawn(trust, text), is_locked: true }
@@ -43,6 +60,15 @@ pub fn gap_line(borders: [Size], box: Str = "") -> Keep {
 
 pub fn inside_line(inner: Size, outer: Size) -> Keep {
   Keep { ..gap_line([inner, outer]), kind: :inside }
+}
+
+pub fn edges_of(points: [Point]) -> List<(Point, Point)> {
+  List.filled_by(points.size, index => (points[index], points[(index + 1) % points.size]))
+}
+
+// Twice the area, which is negative if the ring runs clockwise.
+pub fn signed_area(points: [Point]) -> Int {
+  edges_of(points).sum(((a, b)) => (a.x - b.x) * (a.y + b.y))
 }
 
 // A slow test that a ring doesn't touch itself: its points differ, none of them is on an edge that

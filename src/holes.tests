@@ -1,9 +1,7 @@
-import ./helpers { drawn }
-
-const square = "0 0, 100 0, 100 100, 0 100"
+import ./helpers { equally_trusted, square }
 
 fn hole_areas(shapes: [Str]) -> List<i128> {
-  atlas = Atlas(shapes.map(shape => drawn(1, shape)), 0)
+  atlas = Atlas(equally_trusted(shapes), 0)
   find_holes(atlas, Nesting(atlas.borders, [])).map(hole => hole.twice_area() / 2)
 }
 

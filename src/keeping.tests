@@ -1,15 +1,12 @@
 import ./gaps { WideGap }
-import ./helpers { drawn, gap_line, inside_line, point }
+import ./helpers { drawn, gap_line, inside_line, point, ranked, square }
 import ./keep { Keeps }
 import ./review { Review }
 import ./stitch
 
-const square = "0 0, 100 0, 100 100, 0 100"
-
 // The shapes are in order of trust. The tolerance is 5, and the reach is 25.
 fn reviewed(shapes: [Str], lines: [Keep]) -> Review {
-  outlines = List.filled_by(shapes.size, index => drawn(-index, shapes[index]))
-  review.review(stitch.stitch(outlines, 5, Keeps(lines)), 25)
+  review.review(stitch.stitch(ranked(shapes), 5, Keeps(lines)), 25)
 }
 
 // Writes each gap as its width and its count of corners.

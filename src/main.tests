@@ -4,6 +4,7 @@ import sim
 import server/scenarios {
   CommandResult, main_host, read_file, run_command, start_command, write_file,
 }
+import ./helpers { square }
 
 const west = """
   name: West Bank
@@ -362,8 +363,6 @@ test "a refusal, a gap or an overlap alone makes the exit code 1" with scenarios
 fn write_outline(path: Str, trust: Int, corners: Str) {
   write_file(path, "trust: {trust}\n{corners.replace(", ", "\n")}\n")
 }
-
-const square = "0 0, 100 0, 100 100, 0 100"
 
 test "a gap isn't measured from a district's far side" with scenarios {
   with_tool(() => {

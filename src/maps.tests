@@ -6,7 +6,8 @@ import ./bounds { Bounds }
 import ./contacts { Contact }
 import ./geometry { Point }
 import ./helpers {
-  drawn, gap_line, inside_line, is_between, is_plainly_simple, plainly_cross, point,
+  drawn, edges_of, gap_line, inside_line, is_between, is_plainly_simple, plain_outline,
+  plainly_cross, point, signed_area,
 }
 import ./keep { Keep, Keeps }
 import ./outline { Corner, Outline }
@@ -24,19 +25,19 @@ fn patchwork(edit rng: random.Rng, error: Int, extra_points: Int) -> List<Outlin
   List.filled_by(9, cell => {
     first = cell / 3 * 14 + cell % 3 * 2
     bends = [0, 1, 2, 9, 16, 15, 14, 7].map(offset => nodes[first + offset])
-    var corners = List<Corner>()
+    var points = List<Point>()
     for index, from in bends {
       to = bends[(index + 1) % 8]
       steps = 1 + rng.below(extra_points + 1)
       for step in 0..steps {
         x = from.x + (to.x - from.x) * step / steps + rng.between(-error, error)
         y = from.y + (to.y - from.y) * step / steps + rng.between(-error, error)
-        corners.push(Corner { at: point(x, y), is_verified: false })
+        points.push(point(x, y))
       }
     }
 
-    if rng.chance(0.5) { corners.reverse() }
-    Outline { trust: rng.below(4), corners }
+    if rng.chance(0.5) { points.reverse() }
+    plain_outline(rng.below(4), points)
   })
 }
 
@@ -78,12 +79,8 @@ fn crowd(edit rng: random.Rng) -> List<Outline> {
   outlines
 }
 
-fn edges_of(points: [Point]) -> List<(Point, Point)> {
-  List.filled_by(points.size, index => (points[index], points[(index + 1) % points.size]))
-}
-
-fn signed_area(points: [Point]) -> Int {
-  edges_of(points).sum(((a, b)) => (a.x - b.x) * (a.y + b.y))
+fn jumble_or_crowd(edit rng: random.Rng) -> List<Outline> {
+  if rng.chance(0.6) { jumble(edit rng) } else { crowd(edit rng) }
 }
 
 fn counterclockwise_edges(points: [Point]) -> List<(Point, Point)> {
@@ -699,11 +696,8 @@ test "a map whose errors are within the tolerance closes up, and then stays as i
       expect edges.has((b, a)) or is_on_rim
     }
 
-    again = stitched.atlas.borders.map(border => Outline {
-      trust: border.outline.trust,
-      corners: border.points().map(at => Corner { at, is_verified: false }),
-    })
-
+    again =
+      stitched.atlas.borders.map(border => plain_outline(border.outline.trust, border.points()))
     expect stitch.stitch(again, 9).atlas.borders
       .all(border => border.points() == border.outline.points())
   }
@@ -888,7 +882,7 @@ test "kept gaps stay open and hide nothing else, among shapes that are thrown to
 ) {
   var rng = random.new(seed)
   for _ in 0..50 {
-    outlines = if rng.chance(0.6) { jumble(edit rng) } else { crowd(edit rng) }
+    outlines = jumble_or_crowd(edit rng)
     tolerance = rng.below(if rng.chance(0.8) { 7 } else { 30 })
     _ = stitch_and_check(outlines, tolerance, some_lines(edit rng, outlines.size, 20))
   }
@@ -905,7 +899,7 @@ test "kept gaps stay open and hide nothing else, in a map of nine districts" {
 test "an inside line changes no edit, and nor does a gap line whose box is far off" (seed: u64) {
   var rng = random.new(seed)
   for _ in 0..20 {
-    outlines = if rng.chance(0.6) { jumble(edit rng) } else { crowd(edit rng) }
+    outlines = jumble_or_crowd(edit rng)
     keeps = Keeps([inside_line(0, 1), inside_line(1, 0), gap_line([0, 1], "50 50, 60 60")])
     expect stitch.stitch(outlines, 4, keeps).atlas.borders.map(border => border.sides)
       == stitch.stitch(outlines, 4).atlas.borders.map(border => border.sides)
@@ -933,7 +927,7 @@ fn lock_some(edit outlines: [Outline], edit rng: random.Rng) {
 test "the rules hold with locks, among shapes that are thrown together" (seed: u64) {
   var rng = random.new(seed)
   for _ in 0..50 {
-    var outlines = if rng.chance(0.6) { jumble(edit rng) } else { crowd(edit rng) }
+    var outlines = jumble_or_crowd(edit rng)
     lock_some(edit outlines, edit rng)
     lines = if rng.chance(0.5) { some_lines(edit rng, outlines.size, 20) } else { [] }
     _ = stitch_and_check(outlines, rng.below(if rng.chance(0.8) { 7 } else { 30 }), lines)
@@ -952,7 +946,7 @@ test "the rules hold with locks, in a map of nine districts" {
 fn expect_idle_locks_harmless(seed: u64) {
   var rng = random.new(seed)
   for _ in 0..50 {
-    var outlines = if rng.chance(0.6) { jumble(edit rng) } else { crowd(edit rng) }
+    var outlines = jumble_or_crowd(edit rng)
     keeps = Keeps(if rng.chance(0.5) { some_lines(edit rng, outlines.size, 20) } else { [] })
     tolerance = rng.below(7)
     rings = stitch.stitch(outlines, tolerance, keeps).atlas.borders.map(border => border.points())
@@ -982,12 +976,15 @@ fn mosaic(edit rng: random.Rng) -> List<Outline> {
   var outlines = List<Outline>()
   for cell in 0..16 {
     (x, y) = (cell % 4 * 60, cell / 4 * 60)
-    var corners = [point(x, y), point(x + 60, y), point(x + 60, y + 60), point(x, y + 60)][..].map(
-      at => Corner { at, is_verified: false }
-    )
-    if rng.chance(0.3) { _ = corners.remove(rng.below(4)) }
-    if rng.chance(0.5) { corners.reverse() }
-    if rng.chance(0.75) { outlines.push(Outline { trust: rng.below(3), corners }) }
+    var points: List<Point> = [
+      point(x, y),
+      point(x + 60, y),
+      point(x + 60, y + 60),
+      point(x, y + 60),
+    ]
+    if rng.chance(0.3) { _ = points.remove(rng.below(4)) }
+    if rng.chance(0.5) { points.reverse() }
+    if rng.chance(0.75) { outlines.push(plain_outline(rng.below(3), points)) }
   }
 
   outlines
@@ -1007,10 +1004,7 @@ fn enclave_of(edit rng: random.Rng, host: [Point]) -> Outline {
     })
 
     if is_plainly_simple(ring) and covers(host, ring) and not covers(ring, host) {
-      return Outline {
-        trust: rng.below(3),
-        corners: ring.map(at => Corner { at, is_verified: false }),
-      }
+      return plain_outline(rng.below(3), ring)
     }
   }
 }
@@ -1072,10 +1066,7 @@ test "a worse edge gets each better corner that was within the tolerance of it, 
     ends = [point(rng.between(-5, 5), 0), point(rng.between(-5, 5), top)]
     west = [ends[0]] + seam + [ends[1], point(-500, top), point(-500, 0)]
     var outlines = [
-      Outline {
-        trust: rng.between(1, 2),
-        corners: west.map(at => Corner { at, is_verified: false }),
-      },
+      plain_outline(rng.between(1, 2), west),
       drawn(1, "0 0, 500 0, 500 {top}, 0 {top}"),
     ]
 
@@ -1159,10 +1150,6 @@ fn out_at(edit rng: random.Rng, degrees: Int, distance: Int, error: Int) -> Poin
   x = (angle.cos() * F64(distance)).round().to_int() else panic("it's on the map")
   y = (angle.sin() * F64(distance)).round().to_int() else panic("it's on the map")
   point(x + rng.between(-error, error), y + rng.between(-error, error))
-}
-
-fn plain_outline(trust: Int, points: [Point]) -> Outline {
-  Outline { trust, corners: points.map(at => Corner { at, is_verified: false }) }
 }
 
 // Three or four districts meet near (0, 0), at any trusts, and one of three may have a straight

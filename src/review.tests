@@ -1,7 +1,5 @@
 import ./geometry { Point }
-import ./helpers { drawn, locked, point, ring, segment }
-
-const square = "0 0, 100 0, 100 100, 0 100"
+import ./helpers { drawn, equally_trusted, locked, point, ring, segment, square }
 
 // Stitches a shape to a better surveyed one, with a tolerance of 5 and a reach of 25.
 fn reviewed(shape: Str, better: Str = square) -> Review {
@@ -87,14 +85,14 @@ test "an overlap between two shared points is listed, however deep it is" {
 
 test "a corner on a stitched edge of another district is listed" {
   outlines = [square, "100 0, 200 0, 200 100, 100 100", "100 50, 150 40, 150 60"]
-  result = review(stitch.stitch(outlines.map(shape => drawn(1, shape)), 5), 25)
+  result = review(stitch.stitch(equally_trusted(outlines), 5), 25)
   expect result.unclosed.map(each => (each.contact.corner, each.contact.neighbor))
     == [(point(100, 50), 0), (point(100, 50), 1)]
 }
 
 test "an overlap is listed if the borders only touch at a point that couldn't be shared" {
   outlines = [square, "100 0, 200 0, 200 100, 100 100", "100 50, 150 40, 150 60"]
-  result = review(stitch.stitch(outlines.map(shape => drawn(1, shape)), 5), 25)
+  result = review(stitch.stitch(equally_trusted(outlines), 5), 25)
   expect result.overlaps.map(each => (each.border, each.neighbor)) == [(1, 2)]
 }
 
@@ -107,14 +105,14 @@ test "a district that's wholly inside another is an overlap, and a gap too near 
 
 test "a corner on a stitched edge is listed there, and not against an open edge farther off" {
   outlines = [square, "100 0, 200 0, 200 100, 100 100", "100 10, 150 40, 150 60"]
-  result = review(stitch.stitch(outlines.map(shape => drawn(1, shape)), 5), 25)
+  result = review(stitch.stitch(equally_trusted(outlines), 5), 25)
   expect result.unclosed.map(each => (each.contact.corner, each.contact.distance()))
     == [(point(100, 10), 0.0), (point(100, 10), 0.0)]
 }
 
 test "a gap is measured straight across, and isn't listed again for the district beside it" {
   outlines = [square, "100 0, 200 0, 200 100, 100 100", "20 112, 80 110, 50 200"]
-  expect review(stitch.stitch(outlines.map(shape => drawn(1, shape)), 5), 25).widths() == [12.0]
+  expect review(stitch.stitch(equally_trusted(outlines), 5), 25).widths() == [12.0]
 }
 
 test "corners that are only diagonally apart are listed" {
@@ -129,33 +127,33 @@ test "a large enclosed gap isn't hidden by one corner that's near its side" {
 
 test "a district inside another is listed even if the border near it is already stitched" {
   outlines = [square, "100 0, 200 0, 200 100, 100 100", "97 50, 50 40, 50 60"]
-  result = review(stitch.stitch(outlines.map(shape => drawn(1, shape)), 5), 25)
+  result = review(stitch.stitch(equally_trusted(outlines), 5), 25)
   expect result.overlaps.map(each => (each.border, each.neighbor)) == [(2, 0)]
 }
 
 test "a bay in the map's rim is listed" {
   outlines = [square, "100 0, 115 0, 115 50, 100 50", "115 0, 200 0, 200 100, 115 100"]
-  expect review(stitch.stitch(outlines.map(shape => drawn(1, shape)), 5), 25).widths() == [15.0]
+  expect review(stitch.stitch(equally_trusted(outlines), 5), 25).widths() == [15.0]
 }
 
 test "a corner counts if either of its two shortest lines is over open ground" {
   // The tip at (110, 110) is 10 from both arms of the L, and an island hides one of them.
   (arms, tip) = ("0 0, 300 0, 300 100, 100 100, 100 300, 0 300", "110 110, 200 150, 150 200")
   island = each("103 108, 107 108, 105 112", "108 103, 108 107, 112 105")
-  gaps = review(stitch.stitch([arms, tip, island].map(shape => drawn(1, shape)), 1), 25).wide_gaps
+  gaps = review(stitch.stitch(equally_trusted([arms, tip, island]), 1), 25).wide_gaps
   expect gaps.any(gap => gap.widest.corner == point(110, 110) and gap.widest.neighbor == 0)
 }
 
 test "two lines are equally short even if their lengths round differently" {
   (notch, tip) = ("0 0, 30 30, 0 -100, -31 31", "0 20, 5 100, -5 100")
   island = each("3 14, 7 14, 5 17", "-3 14, -7 14, -5 17")
-  gaps = review(stitch.stitch([notch, tip, island].map(shape => drawn(1, shape)), 1), 25).wide_gaps
+  gaps = review(stitch.stitch(equally_trusted([notch, tip, island]), 1), 25).wide_gaps
   expect gaps.any(gap => gap.widest.corner == point(0, 20) and gap.widest.neighbor == 0)
 }
 
 test "borders that part at a narrow angle are listed even if a district lies between them" {
   outlines = [square, "100 0, 200 0, 120 80", "107 75, 113 75, 110 85"]
-  gaps = review(stitch.stitch(outlines.map(shape => drawn(1, shape)), 1), 25).wide_gaps
+  gaps = review(stitch.stitch(equally_trusted(outlines), 1), 25).wide_gaps
   expect gaps.any(gap => gap.widest.corner == point(120, 80) and gap.widest.neighbor == 0)
 }
 

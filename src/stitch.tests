@@ -1,11 +1,8 @@
-import ./helpers { drawn, locked, point, ring }
-
-const square = "0 0, 100 0, 100 100, 0 100"
+import ./helpers { drawn, locked, point, ring, ring_text, square }
 
 // Stitches with a tolerance of 5, and writes each result as `ring` reads it.
 fn stitched(outlines: [Outline]) -> List<Text> {
-  stitch(outlines, 5).atlas.borders
-    .map(border => { border.points().map(at => "{at.x} {at.y}").join(", ") })
+  stitch(outlines, 5).atlas.borders.map(border => ring_text(border.points()))
 }
 
 test "the less trusted corners snap to the better ones, across a gap or an overlap" {
