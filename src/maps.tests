@@ -6,8 +6,8 @@ import ./bounds { Bounds }
 import ./contacts { Contact }
 import ./geometry { Point }
 import ./helpers {
-  drawn, edges_of, gap_line, inside_line, is_between, is_plainly_simple, plain_outline,
-  plainly_cross, point, signed_area,
+  drawn, edges_of, equally_trusted, gap_line, inside_line, is_between, is_plainly_simple,
+  plain_outline, plainly_cross, point, ring_text, signed_area,
 }
 import ./keep { Keep, Keeps }
 import ./outline { Corner, Outline }
@@ -943,7 +943,7 @@ test "the rules hold with locks, in a map of nine districts" {
   }
 }
 
-fn expect_idle_locks_harmless(seed: u64) {
+test "locking the outlines that need no change makes no difference to the others" (seed: u64) {
   var rng = random.new(seed)
   for _ in 0..50 {
     var outlines = jumble_or_crowd(edit rng)
@@ -963,12 +963,17 @@ fn expect_idle_locks_harmless(seed: u64) {
   }
 }
 
-test "locking the outlines that need no change makes no difference to the others" (seed: u64) {
-  expect_idle_locks_harmless(seed)
-}
+test "a corner that should give way isn't owed to an edge, whether or not it's locked" {
+  // The first outline needs no change. The last gives way to both others, except at its verified
+  // corner. So (11, 5) has to come to that, or else stay for review.
+  var outlines =
+    equally_trusted(["16 19, 17 12, 20 11", "14 2 !, 11 5, 13 5", "4 7, 10 11, 8 5 !, 12 15"])
+  outlines[0].is_locked = each(false, true)
+  outlines[1].is_locked = each(false, true)
 
-test "a corner that's owed to an edge is added whether or not it's locked" {
-  expect_idle_locks_harmless(3)
+  corner = if outlines[1].is_locked { "11 5" } else { "8 5" }
+  expect stitch.stitch(outlines, 6).atlas.borders.map(border => ring_text(border.points()))
+    == ["16 19, 17 12, 20 11", "14 2, {corner}, 13 5", "4 7, 10 11, 8 5, 13 5, 17 12, 16 19"]
 }
 
 // Squares and triangles that meet exactly, with open ground where some are missing.
