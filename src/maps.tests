@@ -4,6 +4,7 @@ import random
 import ./border { Border }
 import ./bounds { Bounds }
 import ./contacts { Contact }
+import ./gaps { WideGap }
 import ./geometry { Point }
 import ./helpers {
   drawn, edges_of, equally_trusted, gap_line, inside_line, is_between, is_plainly_simple,
@@ -345,108 +346,169 @@ fn is_kept_enclave(stitched: Stitched, first: Size, second: Size) -> Bool {
   })
 }
 
-// Whether a gap line keeps some outline's corner at this point, against the far bank. `open` has
-// each outline's open edges.
-fn is_kept_corner(
-  stitched: Stitched,
-  open: [List<(Point, Point)>],
-  at: Point,
-  far: Size,
-  reach: Int,
-) -> Bool {
-  for bank, own in open {
+// Each stitched outline's points, its edges, and those of them that have no district beyond.
+type PlainMap {
+  rings: List<List<Point>>,
+  edges: List<List<(Point, Point)>>,
+  open: List<List<(Point, Point)>>,
+}
+
+fn PlainMap.new(stitched: Stitched) -> PlainMap {
+  rings = stitched.atlas.borders.map(border => border.points())
+  edges = rings.map(points => counterclockwise_edges(points))
+  all_edges = Set.of(edges.flat_map(ring => ring))
+  open = edges.map(ring => ring.filter(((a, b)) => not all_edges.has((b, a))))
+  PlainMap { rings, edges, open }
+}
+
+// Whether a gap line keeps some outline's corner at this point, against the far bank.
+fn is_kept_corner(stitched: Stitched, map: PlainMap, at: Point, far: Size, reach: Int) -> Bool {
+  for bank, own in map.open {
     if not is_in_kept_gap(stitched, bank, far, at) { continue }
     if bank == far or not own.any(((a, b)) => a == at or b == at) { continue }
 
-    rings = stitched.atlas.borders.map(border => border.points())
-    nearest = nearest_edges(at, open[far])
+    nearest = nearest_edges(at, map.open[far])
       .filter(((a, b)) => distance_to_edge(at, a, b) <= F64(reach) + 1e-9)
-    is_measured = nearest.any(edge => is_open_ground(rings, at, edge))
-      or open[far].any(edge => is_fork(own, at, edge))
-    if is_measured and not place_of(at).is_inside(rings[far]) { return true }
+    is_measured = nearest.any(edge => is_open_ground(map.rings, at, edge))
+      or map.open[far].any(edge => is_fork(own, at, edge))
+    if is_measured and not place_of(at).is_inside(map.rings[far]) { return true }
   }
 
   false
 }
 
-// Every corner that faces a neighbor within the reach is listed: by itself if it should have been
-// joined, and otherwise, if the ground between them is open, as part of a gap between those two
-// that's at least as wide. A kept corner isn't listed again for a third outline. No gap is measured
-// or counted across a district. This checks either the kept gaps, or those that are for review.
-fn expect_gaps_listed(
-  tolerance: Int,
-  reach: Int,
+// How a corner of `border` lies toward one neighbor.
+type Measure {
+  border: Size,
+  at: Point,
+  neighbor: Size,
+  width: F64?,      // only if the neighbor is straight across
+  is_narrow: Bool,  // that width should have been closed
+  is_wide: Bool,    // it's across a wider gap that's within the reach
+  is_fork: Bool,
+  is_held: Bool,  // a gap line has the pair, and has the corner in its box
+  is_kept: Bool,
+  is_mouth: Bool,  // a gap line keeps some outline's corner at this point
+}
+
+fn Measure.new(
   stitched: Stitched,
-  findings: Review,
-  kept: Bool,
-) {
-  listed = if kept { findings.kept.flat_map(each => each.wide_gaps) } else { findings.wide_gaps }
-  rings = stitched.atlas.borders.map(border => border.points())
-  edges = rings.map(points => counterclockwise_edges(points))
-  all_edges = Set.of(edges.flat_map(ring => ring))
-  open = edges.map(ring => ring.filter(((a, b)) => not all_edges.has((b, a))))
-  for first in 0..edges.size {
-    for second in first + 1..edges.size {
-      var widths = List<F64>(), most_corners = 0
-      is_enclave = is_kept_enclave(stitched, first, second)
-      for (border, neighbor) in [(first, second), (second, first)] {
-        for at in Set.of(open[border].flat_map(((a, b)) => [a, b])) {
-          // There's no gap at a point that's on the neighbor's border. That's listed as unmatched.
-          if edges[neighbor].any(((a, b)) => is_between(a, at, b)) { continue }
+  map: PlainMap,
+  reach: Int,
+  border: Size,
+  at: Point,
+  neighbor: Size,
+) -> Measure {
+  is_held = is_in_kept_gap(stitched, border, neighbor, at)
+  narrow = if is_held { 0.0 } else { F64(stitched.atlas.tolerance) }
+  nearest = nearest_edges(at, map.open[neighbor])
+  width = gap_across(map.edges, at, nearest)
+  Measure {
+    border,
+    at,
+    neighbor,
+    width,
+    is_narrow: width is some(across) and across <= narrow + 1e-9,
+    is_wide: nearest.any(((a, b)) => {
+      narrow + 1e-9 < distance_to_edge(at, a, b) <= F64(reach) + 1e-9
+        and is_measurable(map.rings, at, neighbor, (a, b))
+    }),
+    is_fork: map.open[neighbor].any(edge => is_fork(map.open[border], at, edge)),
+    is_held,
+    is_kept: is_kept_enclave(stitched, border, neighbor)
+      or (is_held and not place_of(at).is_inside(map.rings[neighbor])),
+    is_mouth: width is not none and is_kept_corner(stitched, map, at, neighbor, reach),
+  }
+}
 
-          is_held = is_in_kept_gap(stitched, first, second, at)
-          if kept != (is_enclave or (is_held and not place_of(at).is_inside(rings[neighbor]))) {
-            continue
-          }
+fn Measure.is_refused_in(self, findings: Review) -> Bool {
+  findings.unclosed.any(each => {
+    Contact { border, corner, neighbor, .. } = each.contact
+    border == @border and corner == @at and neighbor == @neighbor
+  })
+}
 
-          narrow = if is_held { 0.0 } else { F64(tolerance) }
-          nearest = nearest_edges(at, open[neighbor])
-          across = gap_across(edges, at, nearest)
-          is_refused = findings.unclosed
-            .map(each => each.contact)
-            .any(each => each.border == border and each.corner == at and each.neighbor == neighbor)
-          is_mouth = across is not none and is_kept_corner(stitched, open, at, neighbor, reach)
-          if is_mouth and not kept {
-            expect not is_refused
-            continue
-          }
+// Measures each corner of an open edge against each other outline.
+fn measure_corners(stitched: Stitched, map: PlainMap, reach: Int) -> List<Measure> {
+  var measures = List<Measure>()
+  for border, own in map.open {
+    for at in Set.of(own.flat_map(((a, b)) => [a, b])) {
+      for neighbor, edges in map.edges {
+        // There's no gap at a point that's on the neighbor's border. That's listed as unmatched.
+        if neighbor == border or edges.any(((a, b)) => is_between(a, at, b)) { continue }
 
-          is_real = nearest.any(((a, b)) => {
-            narrow + 1e-9 < distance_to_edge(at, a, b) <= F64(reach) + 1e-9
-              and is_measurable(rings, at, neighbor, (a, b))
-          })
-
-          if is_real or open[neighbor].any(edge => is_fork(open[border], at, edge)) {
-            most_corners += 1
-          }
-
-          width = across else continue
-          if width <= narrow + 1e-9 {
-            expect is_refused == not is_mouth
-          } else if is_refused {
-            expect not is_held and is_due_to(stitched, at, neighbor, tolerance)
-          } else if is_real {
-            widths.push(width)
-          }
-        }
+        measures.push(Measure(stitched, map, reach, border, at, neighbor))
       }
+    }
+  }
 
+  measures
+}
+
+// A corner that should have been joined is listed by itself. One that's farther off only is if the
+// neighbor was due to get it.
+fn expect_narrow_gaps_refused(measures: [Measure], stitched: Stitched, findings: Review) {
+  for measure in measures {
+    if measure.is_narrow {
+      expect measure.is_refused_in(findings) != measure.is_mouth
+    } else if measure.width is not none and measure.is_refused_in(findings) {
+      expect not measure.is_held
+        and is_due_to(stitched, measure.at, measure.neighbor, stitched.atlas.tolerance)
+    }
+  }
+}
+
+// Any other corner that faces a neighbor over open ground is part of a gap between those two that's
+// at least as wide. No gap counts a corner across a district.
+fn expect_wide_gaps_counted(
+  measures: [Measure],
+  listed: [WideGap],
+  map: PlainMap,
+  findings: Review,
+) {
+  for first in 0..map.rings.size {
+    for second in first + 1..map.rings.size {
       gaps =
         listed.filter(gap => [gap.widest.border, gap.widest.neighbor].sorted() == [first, second])
+      corners = measures.filter(
+        each => [each.border, each.neighbor].all(index => index == first or index == second)
+      )
+      widths = corners
+        .filter(each => each.is_wide and not each.is_narrow and not each.is_refused_in(findings))
+        .filter_map(each => each.width)
+      most_corners = corners.count(each => each.is_wide or each.is_fork)
       expect widths.size <= gaps.sum(gap => gap.corner_count) <= most_corners
       expect widths.all(width => gaps.any(gap => gap.widest.distance() >= width - 1e-9))
     }
   }
+}
 
-  // What's listed as a wide gap is one.
-  for gap in listed {
-    Contact { border, corner, neighbor, edge } = gap.widest
-    expect edges[border].any(own => own.0 == corner) and open[neighbor].has((edge.from, edge.to))
-    expect distance_to_edge(corner, edge.from, edge.to) > F64(tolerance)
-      or is_in_kept_gap(stitched, border, neighbor, corner)
-    expect is_measurable(rings, corner, neighbor, (edge.from, edge.to))
-      or is_fork(open[border], corner, (edge.from, edge.to))
-  }
+// What's listed as a wide gap is one, and isn't measured across a district.
+fn expect_real_gap(gap: WideGap, stitched: Stitched, map: PlainMap) {
+  Contact { border, corner, neighbor, edge } = gap.widest
+  PlainMap { rings, edges, open } = map
+  expect edges[border].any(own => own.0 == corner) and open[neighbor].has((edge.from, edge.to))
+  expect distance_to_edge(corner, edge.from, edge.to) > F64(stitched.atlas.tolerance)
+    or is_in_kept_gap(stitched, border, neighbor, corner)
+  expect is_measurable(rings, corner, neighbor, (edge.from, edge.to))
+    or is_fork(open[border], corner, (edge.from, edge.to))
+}
+
+// Every corner that faces a neighbor within the reach is listed, either as kept or for review. But
+// a kept corner isn't listed again for a third outline.
+fn expect_gaps_listed(reach: Int, stitched: Stitched, findings: Review) {
+  map = PlainMap(stitched)
+  measures = measure_corners(stitched, map, reach)
+  kept = measures.filter(each => each.is_kept)
+  mouths = measures.filter(each => not each.is_kept and each.is_mouth)
+  for_review = measures.filter(each => not each.is_kept and not each.is_mouth)
+  expect not mouths.any(each => each.is_refused_in(findings))
+  expect_narrow_gaps_refused(for_review + kept, stitched, findings)
+
+  kept_gaps = findings.kept.flat_map(each => each.wide_gaps)
+  expect_wide_gaps_counted(for_review, findings.wide_gaps, map, findings)
+  expect_wide_gaps_counted(kept, kept_gaps, map, findings)
+  for gap in findings.wide_gaps + kept_gaps { expect_real_gap(gap, stitched, map) }
 }
 
 // Whether a corner that's now at this point was drawn within the tolerance of an outline that
@@ -643,11 +705,10 @@ fn stitch_and_check(outlines: [Outline], tolerance: Int, lines: [Keep] = []) -> 
   expect_wide_gaps_open(tolerance, stitched)
   expect_matching_seams(stitched, findings)
   expect_unmatched_points_listed(stitched, findings)
-  expect_gaps_listed(tolerance, 5 * tolerance, stitched, findings, kept: false)
+  expect_gaps_listed(5 * tolerance, stitched, findings)
   if lines.is_empty() {
     expect_corners_taken_in(outlines, tolerance, stitched, findings)
   } else {
-    expect_gaps_listed(tolerance, 5 * tolerance, stitched, findings, kept: true)
     expect_kept_gaps_open(stitched)
   }
 
