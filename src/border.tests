@@ -1,4 +1,5 @@
-import ./helpers { drawn, is_plainly_simple, locked, point, ring, segment, signed_area }
+import ./helpers { drawn, locked, point, ring, segment }
+import ./testing/plain_geometry { is_plainly_simple, signed_area }
 
 fn square() -> Border { Border(drawn(1, "0 0 !, 20 0, 20 20, 0 20"), 5) }
 

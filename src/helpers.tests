@@ -61,44 +61,3 @@ pub fn gap_line(borders: [Size], box: Str = "") -> Keep {
 pub fn inside_line(inner: Size, outer: Size) -> Keep {
   Keep { ..gap_line([inner, outer]), kind: :inside }
 }
-
-pub fn edges_of(points: [Point]) -> List<(Point, Point)> {
-  List.filled_by(points.size, index => (points[index], points[(index + 1) % points.size]))
-}
-
-// Twice the area, which is negative if the ring runs clockwise.
-pub fn signed_area(points: [Point]) -> Int {
-  edges_of(points).sum(((a, b)) => (a.x - b.x) * (a.y + b.y))
-}
-
-// A slow test that a ring doesn't touch itself: its points differ, none of them is on an edge that
-// it doesn't end, and no two edges cross. It calls nothing of the program's.
-pub fn is_plainly_simple(points: [Point]) -> Bool {
-  count = points.size
-  if count < 3 or Set.of(points).size < count { return false }
-
-  for i, a in points {
-    b = points[(i + 1) % count]
-    for j, c in points {
-      d = points[(j + 1) % count]
-      if is_between(a, c, b) { return false }
-      if plainly_cross(a, b, c, d) { return false }
-    }
-  }
-
-  true
-}
-
-fn turn(a: Point, b: Point, c: Point) -> Int {
-  ((b.x - a.x) * (c.y - a.y) - (b.y - a.y) * (c.x - a.x)).sign()
-}
-
-// Whether the lines from a to b and from c to d each pass from one side of the other to its other.
-pub fn plainly_cross(a: Point, b: Point, c: Point, d: Point) -> Bool {
-  turn(a, b, c) * turn(a, b, d) < 0 and turn(c, d, a) * turn(c, d, b) < 0
-}
-
-// Whether `middle` is on the line from a to b, and isn't one of its ends.
-pub fn is_between(a: Point, middle: Point, b: Point) -> Bool {
-  turn(a, b, middle) == 0 and (a < middle < b or b < middle < a)
-}

@@ -1082,6 +1082,7 @@ test "a save that fails partway is undone, so another run leaves a kept gap open
 }
 
 const save_three = "-t 5 -w west east south"
+
 const south = "trust: 0\n0 -3\n-90 -50\n-50 -90\n"
 
 // Returns the files of `save_three` that aren't as they were drawn.

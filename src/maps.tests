@@ -6,108 +6,20 @@ import ./bounds { Bounds }
 import ./contacts { Contact }
 import ./gaps { WideGap }
 import ./geometry { Point }
-import ./helpers {
-  drawn, edges_of, equally_trusted, gap_line, inside_line, is_between, is_plainly_simple,
-  plain_outline, plainly_cross, point, ring_text, signed_area,
-}
+import ./helpers { drawn, equally_trusted, gap_line, inside_line, plain_outline, point, ring_text }
 import ./keep { Keep, Keeps }
 import ./outline { Corner, Outline }
 import ./review { Review }
 import ./stitch { Stitched }
-
-// Each volunteer draws one cell of a warped grid, and misplaces its points by up to `error` each
-// way. They agree on where the border bends, but each adds points of their own between the bends.
-fn patchwork(edit rng: random.Rng, error: Int, extra_points: Int) -> List<Outline> {
-  // Every other node of this 7 by 7 grid is a junction, and those between them are bends.
-  nodes = List.filled_by(
-    49,
-    n => point(n % 7 * 200 + rng.between(-20, 20), n / 7 * 200 + rng.between(-20, 20)),
-  )
-  List.filled_by(9, cell => {
-    first = cell / 3 * 14 + cell % 3 * 2
-    bends = [0, 1, 2, 9, 16, 15, 14, 7].map(offset => nodes[first + offset])
-    var points = List<Point>()
-    for index, from in bends {
-      to = bends[(index + 1) % 8]
-      steps = 1 + rng.below(extra_points + 1)
-      for step in 0..steps {
-        x = from.x + (to.x - from.x) * step / steps + rng.between(-error, error)
-        y = from.y + (to.y - from.y) * step / steps + rng.between(-error, error)
-        points.push(point(x, y))
-      }
-    }
-
-    if rng.chance(0.5) { points.reverse() }
-    plain_outline(rng.below(4), points)
-  })
+import ./testing/generators {
+  crowd, jumble, jumble_or_crowd, lock_some, patchwork, some_heights, some_lines, tiles,
+  verify_some,
 }
-
-// A few small shapes, thrown on top of each other, so that many edits have to be refused.
-fn jumble(edit rng: random.Rng) -> List<Outline> {
-  var outlines = List<Outline>()
-  count = rng.between(2, 4)
-  while outlines.size < count {
-    (left, bottom) = (rng.below(12), rng.below(12))
-    corners = List.filled_by(rng.between(3, 7), _ => Corner {
-      at: point(left + rng.below(12), bottom + rng.below(12)),
-      is_verified: rng.chance(0.15),
-    })
-
-    if is_plainly_simple(corners.map(corner => corner.at)) {
-      outlines.push(Outline { trust: rng.below(3), corners })
-    }
-  }
-
-  outlines
+import ./testing/plain_geometry {
+  common_places, counterclockwise_edges, covers, distance_to_edge, edges_of, is_between, is_fork,
+  is_level_with, is_open_ground, is_plainly_simple, nearest_edges, place_of, share_ground,
+  signed_area,
 }
-
-// Shapes on a coarse lattice, so that they often have edges in common and corners on those edges.
-fn crowd(edit rng: random.Rng) -> List<Outline> {
-  var outlines = List<Outline>()
-  count = rng.between(3, 5)
-  while outlines.size < count {
-    (step, steps) = if rng.chance(0.6) { (12, 2) } else { (3, 5) }
-    corners = List.filled_by(rng.between(3, 4), _ => Corner {
-      at: point(step * rng.below(steps), step * rng.below(steps)),
-      is_verified: rng.chance(0.15),
-    })
-
-    if is_plainly_simple(corners.map(corner => corner.at)) {
-      outlines.push(Outline { trust: rng.below(3), corners })
-    }
-  }
-
-  outlines
-}
-
-fn jumble_or_crowd(edit rng: random.Rng) -> List<Outline> {
-  if rng.chance(0.6) { jumble(edit rng) } else { crowd(edit rng) }
-}
-
-fn counterclockwise_edges(points: [Point]) -> List<(Point, Point)> {
-  if signed_area(points) > 0 { edges_of(points) } else { edges_of(points.reversed()) }
-}
-
-// Anywhere on the ground, and not just on the grid.
-type Place { x: F64, y: F64 }
-
-fn place_of(at: Point) -> Place { Place { x: F64(at.x), y: F64(at.y) } }
-
-fn Place.part_way_to(self, end: Place, along: F64) -> Place {
-  Place { x: @x + along * (end.x - @x), y: @y + along * (end.y - @y) }
-}
-
-fn Place.nearest_on(self, a: Point, b: Point) -> Place {
-  (dx, dy, x, y) = (F64(b.x - a.x), F64(b.y - a.y), @x - F64(a.x), @y - F64(a.y))
-  place_of(a).part_way_to(place_of(b), ((x * dx + y * dy) / (dx * dx + dy * dy)).clamp(0.0, 1.0))
-}
-
-fn Place.distance_to_edge(self, a: Point, b: Point) -> F64 {
-  nearest = @nearest_on(a, b)
-  ((@x - nearest.x).powi(2) + (@y - nearest.y).powi(2)).sqrt()
-}
-
-fn distance_to_edge(at: Point, a: Point, b: Point) -> F64 { place_of(at).distance_to_edge(a, b) }
 
 fn is_verified_in(outlines: [Outline], at: Point) -> Bool {
   outlines.any(outline => outline.corners.has(Corner { at, is_verified: true }))
@@ -240,66 +152,9 @@ fn expect_unmatched_points_listed(stitched: Stitched, findings: Review) {
     == unmatched.sorted()
 }
 
-fn is_level_with(at: Point, a: Point, b: Point) -> Bool {
-  along = (at.x - a.x) * (b.x - a.x) + (at.y - a.y) * (b.y - a.y)
-  0 < along < (b.x - a.x).pow(2) + (b.y - a.y).pow(2)
-}
-
-fn Place.is_on(self, ring: [Point]) -> Bool {
-  edges_of(ring).any(((a, b)) => @distance_to_edge(a, b) < 1e-9)
-}
-
-fn Place.is_inside(self, ring: [Point]) -> Bool {
-  covered_at(ring, @x).any(((low, high)) => low < @y < high) and not @is_on(ring)
-}
-
-// Cuts a line at its ends, and wherever an edge, drawn on for ever, would cross it.
-fn cuts_along(start: Place, end: Place, edges: [(Point, Point)]) -> List<F64> {
-  var cuts: List<F64> = [0.0, 1.0]
-  for (a, b) in edges {
-    (dx, dy) = (F64(b.x - a.x), F64(b.y - a.y))
-    along = ((F64(a.x) - start.x) * dy - (F64(a.y) - start.y) * dx)
-      / ((end.x - start.x) * dy - (end.y - start.y) * dx)
-    if 0.0 < along < 1.0 { cuts.push(along) }
-  }
-
-  cuts.sorted_by(along => along)
-}
-
-// Each piece of the line from a point to an edge is open or covered throughout, so its middle tells
-// which.
-fn is_open_ground(rings: [List<Point>], at: Point, edge: (Point, Point)) -> Bool {
-  (start, end) = (place_of(at), place_of(at).nearest_on(edge.0, edge.1))
-  cuts = cuts_along(start, end, rings.flat_map(ring => edges_of(ring)))
-  for piece in 1..cuts.size {
-    if cuts[piece] - cuts[piece - 1] < 1e-9 { continue }
-
-    middle = start.part_way_to(end, (cuts[piece - 1] + cuts[piece]) / 2.0)
-    if rings.any(ring => middle.is_on(ring) or middle.is_inside(ring)) { return false }
-  }
-
-  true
-}
-
 // Whether a point's gap to one of a neighbor's edges is a real one, or else is an overlap's depth.
 fn is_measurable(rings: [List<Point>], at: Point, neighbor: Int, edge: (Point, Point)) -> Bool {
   place_of(at).is_inside(rings[neighbor]) or is_open_ground(rings, at, edge)
-}
-
-// Whether one of the `own` edges leads to this point from an end of `edge`, which is no shorter,
-// and the two are less than 45 degrees apart.
-fn is_fork(own: [(Point, Point)], at: Point, edge: (Point, Point)) -> Bool {
-  [edge, (edge.1, edge.0)].any(((from, to)) => {
-    (x, y, dx, dy) = (at.x - from.x, at.y - from.y, to.x - from.x, to.y - from.y)
-    (own.has((from, at)) or own.has((at, from)))
-      and x * x + y * y <= dx * dx + dy * dy
-      and x * dx + y * dy > (x * dy - y * dx).abs()
-  })
-}
-
-fn nearest_edges(at: Point, edges: [(Point, Point)]) -> List<(Point, Point)> {
-  least = edges.map(((a, b)) => distance_to_edge(at, a, b)).min_by(width => width) else return []
-  edges.filter(((a, b)) => distance_to_edge(at, a, b) <= least + 1e-9)
 }
 
 // Measures the gap from a point to a neighbor's nearest open edges. Returns none unless each of
@@ -322,11 +177,6 @@ fn is_due_to(stitched: Stitched, at: Point, neighbor: Int, tolerance: Int) -> Bo
       or is_verified_in(outlines.filter(each => each.trust < outlines[neighbor].trust), at))
     and edges_of(outlines[neighbor].corners.map(corner => corner.at))
       .any(((a, b)) => distance_to_edge(at, a, b) <= F64(tolerance) + 1e-9)
-}
-
-fn Place.is_in(self, box: Bounds) -> Bool {
-  F64(box.left) - 1e-9 <= @x <= F64(box.right) + 1e-9
-    and F64(box.bottom) - 1e-9 <= @y <= F64(box.top) + 1e-9
 }
 
 // Whether a gap line names both outlines, and has the point in its box.
@@ -578,42 +428,6 @@ fn expect_corners_taken_in(
   }
 }
 
-// The ranges of y that a ring covers on an upright line, which passes through none of its points.
-fn covered_at(points: [Point], x: F64) -> List<(F64, F64)> {
-  heights = edges_of(points)
-    .filter(((a, b)) => (F64(a.x) < x) != (F64(b.x) < x))
-    .map(((a, b)) => F64(a.y) + (x - F64(a.x)) * F64(b.y - a.y) / F64(b.x - a.x))
-    .sorted_by(y => y)
-  List.filled_by(heights.size / 2, index => (heights[2 * index], heights[2 * index + 1]))
-}
-
-// If no edges cross, common ground has to reach from one corner's x to the next.
-fn share_ground(first: [Point], second: [Point]) -> Bool {
-  others = edges_of(second)
-  if edges_of(first).any(((a, b)) => others.any(((c, d)) => plainly_cross(a, b, c, d))) {
-    return true
-  }
-
-  (first + second).any(at => {
-    x = F64(at.x) + 0.5
-    covered_at(first, x).any(((low, high)) => {
-      covered_at(second, x).any(((from, to)) => low + 1e-9 < to and from + 1e-9 < high)
-    })
-  })
-}
-
-// If no edges cross, ground that isn't covered has to reach from one corner's x to the next too.
-fn covers(outer: [Point], inner: [Point]) -> Bool {
-  others = edges_of(outer)
-  not edges_of(inner).any(((a, b)) => others.any(((c, d)) => plainly_cross(a, b, c, d)))
-    and (inner + outer).all(at => {
-      x = F64(at.x) + 0.5
-      covered_at(inner, x).all(((low, high)) => {
-        covered_at(outer, x).any(((from, to)) => from - 1e-9 <= low and high <= to + 1e-9)
-      })
-    })
-}
-
 // Two districts that cover the same ground are listed once, and for review unless one is an
 // enclave.
 fn expect_overlaps_listed(stitched: Stitched, findings: Review) {
@@ -629,31 +443,6 @@ fn expect_overlaps_listed(stitched: Stitched, findings: Review) {
   expect listed.map(((a, b)) => (min(a, b), max(a, b)))
     == overlapping.filter(((a, b)) => not is_kept_enclave(stitched, a, b))
   expect findings.kept.sum(each => each.overlaps.size) == overlapping.size - listed.size
-}
-
-// Steps along one ring, through every place where it meets the other or enters the box, and the
-// middles between those. Returns the places that are on both rings and in the box.
-fn common_places(ring: [Point], other: [Point], box: Bounds) -> List<Place> {
-  frame = [(box.left, box.bottom), (box.right, box.top)].flat_map(((x, y)) => {
-    [(point(x, 0), point(x, 1)), (point(0, y), point(1, y))]
-  })
-
-  edges_of(ring).flat_map(((from, to)) => {
-    (start, end) = (place_of(from), place_of(to))
-    cuts = cuts_along(start, end, edges_of(other) + frame)
-    middles = List.filled_by(cuts.size - 1, index => (cuts[index] + cuts[index + 1]) / 2.0)
-    (cuts + middles)
-      .map(along => start.part_way_to(end, along))
-      .filter(place => place.is_in(box) and place.is_on(other))
-  })
-}
-
-// Whether a place is on an edge of each ring, and those two edges cross.
-fn Place.is_crossing(self, ring: [Point], other: [Point]) -> Bool {
-  edges_of(ring).any(
-    ((a, b)) => @distance_to_edge(a, b) < 1e-9 and edges_of(other)
-      .any(((c, d)) => { @distance_to_edge(c, d) < 1e-9 and plainly_cross(a, b, c, d) })
-  )
 }
 
 // In a kept gap's box, one bank neither meets the other nor covers it, except where it was drawn
@@ -773,13 +562,6 @@ test "a map whose errors are only just within the tolerance closes up too" {
   }
 }
 
-// Marks each corner as verified by chance.
-fn verify_some(edit outlines: [Outline], edit rng: random.Rng, chance: F64) {
-  for edit outline in outlines {
-    for edit corner in outline.corners { corner.is_verified = rng.chance(chance) }
-  }
-}
-
 test "the rules hold for a map with many verified corners" {
   for seed in 0..20 {
     var rng = random.new(seed), outlines = patchwork(edit rng, error: 2, extra_points: 12)
@@ -858,12 +640,6 @@ test "an enclosed gap is listed at any width" {
   }
 }
 
-// From 0 up to `top`, with anything from none to all of the numbers in between.
-fn some_heights(edit rng: random.Rng, top: Int) -> List<Int> {
-  density = rng.float()
-  List.filled_by(top + 1, y => y).filter(y => y == 0 or y == top or rng.chance(density))
-}
-
 test "a straight seam closes completely, however close together its corners are" (seed: u64) {
   var rng = random.new(seed)
   for offset in -4..=4 {
@@ -887,23 +663,6 @@ test "an enclosed gap is listed with its area, or else at its full width" (seed:
     or findings.wide_gaps.any(gap => inner.max() == Int(gap.widest.corner.x))
 }
 
-// Cuts a box in two, and each part again, to make districts that meet exactly.
-fn tiles(edit rng: random.Rng, low: Point, high: Point, cuts: Int) -> List<Outline> {
-  if cuts == 0 or high.x - low.x < 20 or high.y - low.y < 20 {
-    corners = "{low.x} {low.y}, {high.x} {low.y}, {high.x} {high.y}, {low.x} {high.y}"
-    return [drawn(rng.below(3), corners)]
-  }
-
-  (x, y) = (rng.between(low.x + 10, high.x - 10), rng.between(low.y + 10, high.y - 10))
-  (end, start) = if rng.chance(0.5) {
-    (point(x, high.y), point(x, low.y))
-  } else {
-    (point(high.x, y), point(low.x, y))
-  }
-
-  tiles(edit rng, low, end, cuts - 1) + tiles(edit rng, start, high, cuts - 1)
-}
-
 test "a sound map with no bay in its rim has nothing to review at any reach" (seed: u64) {
   var rng = random.new(seed)
   stitched = stitch.stitch(tiles(edit rng, point(0, 0), point(200, 200), 4), 0)
@@ -924,18 +683,6 @@ test "three districts close up at a junction, wherever a verified corner leaves 
   } else {
     expect findings.finding_count() == 0
   }
-}
-
-// A few lines for a map that has `count` outlines, and is about `size` across.
-fn some_lines(edit rng: random.Rng, count: Size, size: Int) -> List<Keep> {
-  List.filled_by(rng.between(1, 3), _ => {
-    var named = List.filled_by(count, index => Size.of(index) else panic("it's a position"))
-    rng.shuffle(edit named)
-    if rng.chance(0.2) { return inside_line(named[0], named[1]) }
-
-    box = "{rng.below(size)} {rng.below(size)}, {rng.below(size)} {rng.below(size)}"
-    gap_line(named[..rng.between(2, count)], if rng.chance(0.7) { box } else { "" })
-  })
 }
 
 test "kept gaps stay open and hide nothing else, among shapes that are thrown together" (
@@ -979,10 +726,6 @@ test "a map whose districts were drawn to meet exactly is stitched as before, wi
   expect findings.stretches == review.review(stitch.stitch(outlines, 0), 0).stretches
   expect review.review(stitch.stitch(outlines, rng.below(10), Keeps([line])), 10).finding_count()
     == 0
-}
-
-fn lock_some(edit outlines: [Outline], edit rng: random.Rng) {
-  for edit outline in outlines { outline.is_locked = rng.chance(0.4) }
 }
 
 test "the rules hold with locks, among shapes that are thrown together" (seed: u64) {

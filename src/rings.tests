@@ -1,5 +1,6 @@
 import ./geometry { twice_area }
-import ./helpers { is_plainly_simple, point, ring }
+import ./helpers { point, ring }
+import ./testing/plain_geometry { is_plainly_simple }
 
 expect find_fault(ring("0 0, 5 0, 10 0, 10 10")) is none
 expect find_fault(ring("0 0, 10 0")) == :too_few_points
