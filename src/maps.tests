@@ -1,509 +1,20 @@
 // Tries the rules of NOTES.md on generated maps. The checks are written plainly from those rules,
 // and call none of the program's geometry.
 import random
-import ./border { Border }
-import ./bounds { Bounds }
 import ./contacts { Contact }
-import ./gaps { WideGap }
 import ./geometry { Point }
 import ./helpers { drawn, equally_trusted, gap_line, inside_line, plain_outline, point, ring_text }
 import ./keep { Keep, Keeps }
 import ./outline { Corner, Outline }
-import ./review { Review }
-import ./stitch { Stitched }
+import ./review
+import ./stitch
+import ./testing/border_checks { is_verified_in }
+import ./testing/checks { stitch_and_check }
 import ./testing/generators {
   crowd, jumble, jumble_or_crowd, lock_some, patchwork, some_heights, some_lines, tiles,
   verify_some,
 }
-import ./testing/plain_geometry {
-  common_places, counterclockwise_edges, covers, distance_to_edge, edges_of, is_between, is_fork,
-  is_level_with, is_open_ground, is_plainly_simple, nearest_edges, place_of, share_ground,
-  signed_area,
-}
-
-fn is_verified_in(outlines: [Outline], at: Point) -> Bool {
-  outlines.any(outline => outline.corners.has(Corner { at, is_verified: true }))
-}
-
-fn expect_sound_outlines(outlines: [Outline], tolerance: Int, stitched: Stitched) {
-  for index, outline in outlines {
-    border = stitched.atlas.borders[index]
-    drawn = outline.corners.map(corner => corner.at)
-    is_best = outlines.count(other => other.trust >= outline.trust) == 1
-    expect border.sides.size == drawn.size
-    if outline.is_locked { expect border.points() == drawn }
-
-    for at, (from, to) in edges_of(drawn) {
-      side = border.sides[at]
-      expect (side.start.x - from.x).pow(2) + (side.start.y - from.y).pow(2) <= tolerance.pow(2)
-      if is_best or outline.corners[at].is_verified { expect side.start == from }
-
-      for added in side.added {
-        leeway = if is_best and not is_verified_in(outlines, added) { 1 } else { tolerance }
-        expect distance_to_edge(added, from, to) <= F64(leeway) + 1e-9
-      }
-    }
-
-    expect is_plainly_simple(border.points())
-    expect signed_area(border.points()).sign() == signed_area(drawn).sign()
-  }
-}
-
-// Whether a point of one stitched outline also belongs to another that it has to give way to.
-fn is_held_by_better(outlines: [Outline], rings: [List<Point>], index: Int, at: Point) -> Bool {
-  trust = outlines[index].trust
-  for other, outline in outlines {
-    if other == index or not rings[other].has(at) { continue }
-
-    wins_tie = other < index or outline.corners.has(Corner { at, is_verified: true })
-    if outline.trust > trust or (outline.trust == trust and wins_tie) { return true }
-  }
-
-  false
-}
-
-// A corner only moves to meet a better outline. An edge that no better outline has pulled on stays
-// less than one unit from where it was drawn, however many worse ones have landed on it, except at
-// a verified corner.
-fn expect_trust_kept(outlines: [Outline], stitched: Stitched) {
-  rings = stitched.atlas.borders.map(border => border.points())
-  for index, outline in outlines {
-    sides = stitched.atlas.borders[index].sides
-    for at, (from, to) in edges_of(outline.corners.map(corner => corner.at)) {
-      (side, end) = (sides[at], sides[(at + 1) % sides.size].start)
-      expect side.start == from or is_held_by_better(outlines, rings, index, side.start)
-
-      is_pulled = side.added.any(added => is_held_by_better(outlines, rings, index, added))
-      if side.start == from and end == to and not is_pulled {
-        expect side.added.all(
-          added => distance_to_edge(added, from, to) < 1.0 or is_verified_in(outlines, added)
-        )
-      }
-    }
-  }
-}
-
-// Whether the corner of one outline that's now at this point was drawn within the tolerance of
-// where another outline was drawn.
-fn was_drawn_near(border: Border, at: Point, other: Outline, tolerance: Int) -> Bool {
-  index = border.sides.find_where(side => side.start == at) else return false
-  drawn = border.outline.corners[index].at
-  edges_of(other.corners.map(corner => corner.at))
-    .any(((a, b)) => distance_to_edge(drawn, a, b) <= F64(tolerance) + 1e-9)
-}
-
-// The outlines that meet at a point can't be split in two groups that were drawn farther apart
-// than the tolerance.
-fn expect_wide_gaps_open(tolerance: Int, stitched: Stitched) {
-  borders = stitched.atlas.borders
-  var owners = Map<Point, List<Int>>()
-  for index, border in borders {
-    for at in border.points() { owners.get_or_insert(at, []).push(index) }
-  }
-
-  for at, meeting in owners {
-    var group: List<Int> = [meeting[0]]
-    for _ in 1..meeting.size {
-      group = meeting.filter(
-        a => group.any(
-          b => a == b
-            or was_drawn_near(borders[a], at, borders[b].outline, tolerance)
-            or was_drawn_near(borders[b], at, borders[a].outline, tolerance)
-        )
-      )
-    }
-
-    expect group == meeting
-  }
-}
-
-fn expect_matching_seams(stitched: Stitched, findings: Review) {
-  rings = stitched.atlas.borders.map(border => border.points())
-  edges = rings.map(points => counterclockwise_edges(points))
-  for first in 0..rings.size {
-    for second in first + 1..rings.size {
-      // The stretches that are reported are just the edges that both have.
-      stretches =
-        findings.stretches.filter(each => each.border == first and each.neighbor == second)
-      reported = stretches.flat_map(each => edges_of(each.points)[..each.points.size - 1])
-      expect reported.sorted()
-        == edges[first].filter(((a, b)) => edges[second].has((b, a))).sorted()
-    }
-  }
-}
-
-// A point that lies on a neighbor's edge is one of the neighbor's points too, or else that very
-// point is listed against that neighbor, at a distance of zero.
-fn expect_unmatched_points_listed(stitched: Stitched, findings: Review) {
-  rings = stitched.atlas.borders.map(border => border.points())
-  var unmatched = List<(Int, Point, Int)>()
-  for neighbor, others in rings {
-    for (a, b) in edges_of(others) {
-      for border, points in rings {
-        for at in points {
-          if is_between(a, at, b) { unmatched.push((border, at, neighbor)) }
-        }
-      }
-    }
-  }
-
-  touches = findings.unclosed.map(each => each.contact).filter(each => each.distance() == 0.0)
-  expect touches.map(each => (Int(each.border), each.corner, Int(each.neighbor))).sorted()
-    == unmatched.sorted()
-}
-
-// Whether a point's gap to one of a neighbor's edges is a real one, or else is an overlap's depth.
-fn is_measurable(rings: [List<Point>], at: Point, neighbor: Int, edge: (Point, Point)) -> Bool {
-  place_of(at).is_inside(rings[neighbor]) or is_open_ground(rings, at, edge)
-}
-
-// Measures the gap from a point to a neighbor's nearest open edges. Returns none unless each of
-// them is straight across, and isn't also an edge of an outline that has the point.
-fn gap_across(edges: [List<(Point, Point)>], at: Point, nearest: [(Point, Point)]) -> F64? {
-  for (a, b) in nearest {
-    is_own = edges.any(ring => ring.has((a, b)) and ring.any(edge => edge.0 == at))
-    if is_own or not is_level_with(at, a, b) { return none }
-  }
-
-  nearest.first().map(((a, b)) => distance_to_edge(at, a, b))
-}
-
-// Whether a point belongs to a better outline than the neighbor, or is a verified corner of a worse
-// one, and is within the tolerance of the neighbor as that was drawn.
-fn is_due_to(stitched: Stitched, at: Point, neighbor: Int, tolerance: Int) -> Bool {
-  outlines = stitched.atlas.borders.map(border => border.outline)
-  rings = stitched.atlas.borders.map(border => border.points())
-  (is_held_by_better(outlines, rings, neighbor, at)
-      or is_verified_in(outlines.filter(each => each.trust < outlines[neighbor].trust), at))
-    and edges_of(outlines[neighbor].corners.map(corner => corner.at))
-      .any(((a, b)) => distance_to_edge(at, a, b) <= F64(tolerance) + 1e-9)
-}
-
-// Whether a gap line names both outlines, and has the point in its box.
-fn is_in_kept_gap(stitched: Stitched, first: Size, second: Size, at: Point) -> Bool {
-  stitched.atlas.keeps.lines.any(line => {
-    line.kind is :gap
-      and line.borders.has_all(Set.of([first, second]))
-      and place_of(at).is_in(line.box)
-  })
-}
-
-// Whether an inside line names both outlines, and no ground of its first is outside its second.
-fn is_kept_enclave(stitched: Stitched, first: Size, second: Size) -> Bool {
-  stitched.atlas.keeps.lines.any(line => {
-    rings = line.borders.keys().map(index => stitched.atlas.borders[index].points())
-    line.kind is :inside and line.borders == Set.of([first, second]) and covers(rings[1], rings[0])
-  })
-}
-
-// Each stitched outline's points, its edges, and those of them that have no district beyond.
-type PlainMap {
-  rings: List<List<Point>>,
-  edges: List<List<(Point, Point)>>,
-  open: List<List<(Point, Point)>>,
-}
-
-fn PlainMap.new(stitched: Stitched) -> PlainMap {
-  rings = stitched.atlas.borders.map(border => border.points())
-  edges = rings.map(points => counterclockwise_edges(points))
-  all_edges = Set.of(edges.flat_map(ring => ring))
-  open = edges.map(ring => ring.filter(((a, b)) => not all_edges.has((b, a))))
-  PlainMap { rings, edges, open }
-}
-
-// Whether a gap line keeps some outline's corner at this point, against the far bank.
-fn is_kept_corner(stitched: Stitched, map: PlainMap, at: Point, far: Size, reach: Int) -> Bool {
-  for bank, own in map.open {
-    if not is_in_kept_gap(stitched, bank, far, at) { continue }
-    if bank == far or not own.any(((a, b)) => a == at or b == at) { continue }
-
-    nearest = nearest_edges(at, map.open[far])
-      .filter(((a, b)) => distance_to_edge(at, a, b) <= F64(reach) + 1e-9)
-    is_measured = nearest.any(edge => is_open_ground(map.rings, at, edge))
-      or map.open[far].any(edge => is_fork(own, at, edge))
-    if is_measured and not place_of(at).is_inside(map.rings[far]) { return true }
-  }
-
-  false
-}
-
-// How a corner of `border` lies toward one neighbor.
-type Measure {
-  border: Size,
-  at: Point,
-  neighbor: Size,
-  width: F64?,      // only if the neighbor is straight across
-  is_narrow: Bool,  // that width should have been closed
-  is_wide: Bool,    // it's across a wider gap that's within the reach
-  is_fork: Bool,
-  is_held: Bool,  // a gap line has the pair, and has the corner in its box
-  is_kept: Bool,
-  is_mouth: Bool,  // a gap line keeps some outline's corner at this point
-}
-
-fn Measure.new(
-  stitched: Stitched,
-  map: PlainMap,
-  reach: Int,
-  border: Size,
-  at: Point,
-  neighbor: Size,
-) -> Measure {
-  is_held = is_in_kept_gap(stitched, border, neighbor, at)
-  narrow = if is_held { 0.0 } else { F64(stitched.atlas.tolerance) }
-  nearest = nearest_edges(at, map.open[neighbor])
-  width = gap_across(map.edges, at, nearest)
-  Measure {
-    border,
-    at,
-    neighbor,
-    width,
-    is_narrow: width is some(across) and across <= narrow + 1e-9,
-    is_wide: nearest.any(((a, b)) => {
-      narrow + 1e-9 < distance_to_edge(at, a, b) <= F64(reach) + 1e-9
-        and is_measurable(map.rings, at, neighbor, (a, b))
-    }),
-    is_fork: map.open[neighbor].any(edge => is_fork(map.open[border], at, edge)),
-    is_held,
-    is_kept: is_kept_enclave(stitched, border, neighbor)
-      or (is_held and not place_of(at).is_inside(map.rings[neighbor])),
-    is_mouth: width is not none and is_kept_corner(stitched, map, at, neighbor, reach),
-  }
-}
-
-fn Measure.is_refused_in(self, findings: Review) -> Bool {
-  findings.unclosed.any(each => {
-    Contact { border, corner, neighbor, .. } = each.contact
-    border == @border and corner == @at and neighbor == @neighbor
-  })
-}
-
-// Measures each corner of an open edge against each other outline.
-fn measure_corners(stitched: Stitched, map: PlainMap, reach: Int) -> List<Measure> {
-  var measures = List<Measure>()
-  for border, own in map.open {
-    for at in Set.of(own.flat_map(((a, b)) => [a, b])) {
-      for neighbor, edges in map.edges {
-        // There's no gap at a point that's on the neighbor's border. That's listed as unmatched.
-        if neighbor == border or edges.any(((a, b)) => is_between(a, at, b)) { continue }
-
-        measures.push(Measure(stitched, map, reach, border, at, neighbor))
-      }
-    }
-  }
-
-  measures
-}
-
-// A corner that should have been joined is listed by itself. One that's farther off only is if the
-// neighbor was due to get it.
-fn expect_narrow_gaps_refused(measures: [Measure], stitched: Stitched, findings: Review) {
-  for measure in measures {
-    if measure.is_narrow {
-      expect measure.is_refused_in(findings) != measure.is_mouth
-    } else if measure.width is not none and measure.is_refused_in(findings) {
-      expect not measure.is_held
-        and is_due_to(stitched, measure.at, measure.neighbor, stitched.atlas.tolerance)
-    }
-  }
-}
-
-// Any other corner that faces a neighbor over open ground is part of a gap between those two that's
-// at least as wide. No gap counts a corner across a district.
-fn expect_wide_gaps_counted(
-  measures: [Measure],
-  listed: [WideGap],
-  map: PlainMap,
-  findings: Review,
-) {
-  for first in 0..map.rings.size {
-    for second in first + 1..map.rings.size {
-      gaps =
-        listed.filter(gap => [gap.widest.border, gap.widest.neighbor].sorted() == [first, second])
-      corners = measures.filter(
-        each => [each.border, each.neighbor].all(index => index == first or index == second)
-      )
-      widths = corners
-        .filter(each => each.is_wide and not each.is_narrow and not each.is_refused_in(findings))
-        .filter_map(each => each.width)
-      most_corners = corners.count(each => each.is_wide or each.is_fork)
-      expect widths.size <= gaps.sum(gap => gap.corner_count) <= most_corners
-      expect widths.all(width => gaps.any(gap => gap.widest.distance() >= width - 1e-9))
-    }
-  }
-}
-
-// What's listed as a wide gap is one, and isn't measured across a district.
-fn expect_real_gap(gap: WideGap, stitched: Stitched, map: PlainMap) {
-  Contact { border, corner, neighbor, edge } = gap.widest
-  PlainMap { rings, edges, open } = map
-  expect edges[border].any(own => own.0 == corner) and open[neighbor].has((edge.from, edge.to))
-  expect distance_to_edge(corner, edge.from, edge.to) > F64(stitched.atlas.tolerance)
-    or is_in_kept_gap(stitched, border, neighbor, corner)
-  expect is_measurable(rings, corner, neighbor, (edge.from, edge.to))
-    or is_fork(open[border], corner, (edge.from, edge.to))
-}
-
-// Every corner that faces a neighbor within the reach is listed, either as kept or for review. But
-// a kept corner isn't listed again for a third outline.
-fn expect_gaps_listed(reach: Int, stitched: Stitched, findings: Review) {
-  map = PlainMap(stitched)
-  measures = measure_corners(stitched, map, reach)
-  kept = measures.filter(each => each.is_kept)
-  mouths = measures.filter(each => not each.is_kept and each.is_mouth)
-  for_review = measures.filter(each => not each.is_kept and not each.is_mouth)
-  expect not mouths.any(each => each.is_refused_in(findings))
-  expect_narrow_gaps_refused(for_review + kept, stitched, findings)
-
-  kept_gaps = findings.kept.flat_map(each => each.wide_gaps)
-  expect_wide_gaps_counted(for_review, findings.wide_gaps, map, findings)
-  expect_wide_gaps_counted(kept, kept_gaps, map, findings)
-  for gap in findings.wide_gaps + kept_gaps { expect_real_gap(gap, stitched, map) }
-}
-
-// Whether a corner that's now at this point was drawn within the tolerance of an outline that
-// hasn't got it, and each of its edges is less than 45 degrees from facing one of that outline's.
-fn waits_for_seam(borders: [Border], at: Point, third: Int, tolerance: Int) -> Bool {
-  for border in borders {
-    index = border.sides.find_where(side => side.start == at) else continue
-    drawn = border.outline.corners[index].at
-    own = counterclockwise_edges(border.outline.points())
-      .filter(((a, b)) => a == drawn or b == drawn)
-    for position, other in borders {
-      if position == third or other.points().has(at) { continue }
-
-      near = counterclockwise_edges(other.outline.points())
-        .filter(((c, d)) => distance_to_edge(drawn, c, d) <= F64(2 * tolerance) + 1e-9)
-      runs_along = own.all(((a, b)) => near.any(((c, d)) => {
-        (x, y, dx, dy) = (b.x - a.x, b.y - a.y, c.x - d.x, c.y - d.y)
-        x * dx + y * dy > (x * dy - y * dx).abs()
-      }))
-
-      if runs_along and was_drawn_near(border, at, other.outline, tolerance) { return true }
-    }
-  }
-
-  false
-}
-
-// A verified corner is only left for review beside a better outline's own open edge if that was
-// drawn too far away, if the outline is locked or wouldn't stay sound with the corner in it, or if
-// the corner's own seam hasn't got it. The same goes for a better corner on an open edge, that's
-// straight across from a worse outline's.
-fn expect_corners_taken_in(
-  outlines: [Outline],
-  tolerance: Int,
-  stitched: Stitched,
-  findings: Review,
-) {
-  borders = stitched.atlas.borders
-  edges = borders.flat_map(border => counterclockwise_edges(border.points()))
-  listed = findings.unclosed.map(each => each.contact) + findings.wide_gaps.map(gap => gap.widest)
-  for Contact { border, corner, neighbor, edge } in listed {
-    worse = outlines.filter(each => each.trust < outlines[neighbor].trust)
-    owners = edges.count(((a, b)) => [a, b].sorted() == [edge.from, edge.to].sorted())
-    is_better = outlines[border].trust > outlines[neighbor].trust
-      and is_level_with(corner, edge.from, edge.to)
-      and counterclockwise_edges(borders[border].points())
-        .any(((a, b)) => (a == corner or b == corner) and not edges.has((b, a)))
-      and was_drawn_near(borders[border], corner, outlines[neighbor], tolerance)
-    if not (is_better or is_verified_in(worse, corner)) or owners > 1 { continue }
-
-    // A piece this far off isn't the part of its edge that the corner was drawn beside.
-    if distance_to_edge(corner, edge.from, edge.to) > F64(2 * tolerance) { continue }
-
-    ring = borders[neighbor].points()
-    at = edges_of(ring).find_where(((a, b)) => [a, b].sorted() == [edge.from, edge.to].sorted())
-      else panic("it's the neighbor's edge")
-    drawn = edges_of(outlines[neighbor].corners.map(each => each.at))
-    side = borders[neighbor].sides.find_where(
-      each => each.start == ring[at] or each.added.has(ring[at])
-    ) else panic("each point is on a side")
-    bent = ring[..at + 1] + [corner] + ring[at + 1..]
-    expect distance_to_edge(corner, drawn[side].0, drawn[side].1) > F64(tolerance)
-      or outlines[neighbor].is_locked
-      or not is_plainly_simple(bent)
-      or signed_area(bent).sign() != signed_area(ring).sign()
-      or waits_for_seam(borders, corner, neighbor, tolerance)
-  }
-}
-
-// Two districts that cover the same ground are listed once, and for review unless one is an
-// enclave.
-fn expect_overlaps_listed(stitched: Stitched, findings: Review) {
-  rings = stitched.atlas.borders.map(border => border.points())
-  var overlapping = List<(Int, Int)>()
-  for first in 0..rings.size {
-    for second in first + 1..rings.size {
-      if share_ground(rings[first], rings[second]) { overlapping.push((first, second)) }
-    }
-  }
-
-  listed = findings.overlaps.map(each => (Int(each.border), Int(each.neighbor)))
-  expect listed.map(((a, b)) => (min(a, b), max(a, b)))
-    == overlapping.filter(((a, b)) => not is_kept_enclave(stitched, a, b))
-  expect findings.kept.sum(each => each.overlaps.size) == overlapping.size - listed.size
-}
-
-// In a kept gap's box, one bank neither meets the other nor covers it, except where it was drawn
-// to.
-fn expect_banks_apart(near: Border, far: Border, box: Bounds, leeway: Int) {
-  (near_drawn, far_drawn) = (near.outline.points(), far.outline.points())
-  were_together = not common_places(near_drawn, far_drawn, box).is_empty()
-  for place in common_places(near.points(), far.points(), box) {
-    expect were_together
-    expect [near_drawn, far_drawn].all(ring => {
-      edges_of(ring).any(((a, b)) => place.distance_to_edge(a, b) <= F64(leeway) + 1e-9)
-        or (place.is_inside(ring) and place.is_crossing(near.points(), far.points()))
-    })
-  }
-
-  for index, at in near_drawn {
-    now = near.sides[index].start
-    if not place_of(at).is_in(box) or place_of(at).is_on(far_drawn) { continue }
-
-    expect not far.points().has(now)
-    if now == at and not place_of(at).is_inside(far_drawn) {
-      expect not place_of(at).is_inside(far.points())
-    }
-  }
-}
-
-// What two banks were drawn sharing may follow a third outline, or a snap outside the box. If
-// there's neither, they have just the places in common that they were drawn with.
-fn expect_kept_gaps_open(stitched: Stitched) {
-  borders = stitched.atlas.borders
-  for line in stitched.atlas.keeps.lines.filter(each => each.kind is :gap) {
-    is_alone = borders.size == 2 and line.box == gap_line([]).box
-    for near in line.borders {
-      for far in line.borders {
-        leeway = if is_alone { 0 } else { stitched.atlas.tolerance }
-        if near != far {
-          expect_banks_apart(borders[near], borders[far], line.box, leeway)
-        }
-      }
-    }
-  }
-}
-
-fn stitch_and_check(outlines: [Outline], tolerance: Int, lines: [Keep] = []) -> (Stitched, Review) {
-  stitched = stitch.stitch(outlines, tolerance, Keeps(lines))
-  findings = review.review(stitched, 5 * tolerance)
-  expect_sound_outlines(outlines, tolerance, stitched)
-  expect_trust_kept(outlines, stitched)
-  expect_wide_gaps_open(tolerance, stitched)
-  expect_matching_seams(stitched, findings)
-  expect_unmatched_points_listed(stitched, findings)
-  expect_gaps_listed(5 * tolerance, stitched, findings)
-  if lines.is_empty() {
-    expect_corners_taken_in(outlines, tolerance, stitched, findings)
-  } else {
-    expect_kept_gaps_open(stitched)
-  }
-
-  expect_overlaps_listed(stitched, findings)
-  (stitched, findings)
-}
+import ./testing/plain_geometry { counterclockwise_edges, covers, edges_of, is_plainly_simple }
 
 test "the rules hold for shapes that are thrown together" {
   for seed in 0..3000 {
