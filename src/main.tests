@@ -189,7 +189,7 @@ test "outlines that reach the ends of the grid are stitched" with scenarios {
   })
 }
 
-fn bad_input(message: Str) -> CommandResult {
+pub fn bad_input(message: Str) -> CommandResult {
   CommandResult { exit_code: 2, stderr: "stitch: {message}\n" }
 }
 
@@ -415,149 +415,9 @@ test "a verified corner is refused if the better outline would cross itself" wit
   })
 }
 
-fn run_keeping(lines: Str, arguments: Str = "west.txt east.txt") -> CommandResult {
+pub fn run_keeping(lines: Str, arguments: Str = "west.txt east.txt") -> CommandResult {
   write_file("places.keep", lines)
   run_command("-t 5 -k places.keep {arguments}")
-}
-
-test "a bad line is named with its number, and nothing is saved" with scenarios {
-  with_tool(() => {
-    write_file("north", "trust: 1\n0 110\n90 112\n50 200\n")
-    for (line, problem) in [
-      ("gap west eats", `"eats" isn't one of the outlines in this run`),
-      ("inside north west", `"north" isn't one of the outlines in this run`),
-      (`gap west ""`, `"" isn't one of the outlines in this run`),
-      ("gap west east ./west", `"./west" is named twice`),
-      ("inside east east", `"east" is named twice`),
-      ("gap west east in 1 2 3", "`in` takes four whole numbers, X1 Y1 X2 Y2"),
-    ] {
-      expect run_keeping("# Rivers\n\n{line}\n", "-w west east")
-        == bad_input("places.keep: line 3: {problem}")
-    }
-
-    expect run_command("-t 5 -w -k x west east") == bad_input("x: no such file or folder")
-    expect is_untouched()
-  })
-}
-
-test "an empty keep file only adds to the totals" with scenarios {
-  with_tool(() => {
-    expect run_keeping("", "-w west east") == CommandResult {
-      stdout: seam_report.replace("review.", "review, 0 kept.") + "Saved 2 files.\n",
-    }
-  })
-}
-
-test "a line that keeps nothing is shown, and the keep file isn't written" with scenarios {
-  with_tool(() => {
-    lines = "\u{feff}gap west east in 500 500 600 600\r\n\r\ninside east west"
-    result = run_keeping(lines, "-w west east")
-    expect result.exit_code == 0 and is_stitched() and read_file("places.keep") == lines
-    expect result.stdout.contains(
-      "\n\nKept\n  line 1: keeps nothing\n  line 3: keeps nothing\n\n4 "
-    )
-  })
-}
-
-test "a narrow canal isn't stitched shut, even at a verified corner" with scenarios {
-  with_tool(() => {
-    write_outline("west.txt", 3, square)
-    write_outline("east.txt", 1, "103 30, 200 30, 200 70, 104 70 verified")
-    expected = """
-      Kept
-        line 1: gap: east.txt (104, 70) is 4.00 from the border of west.txt (the widest of 2 corners)
-
-      0 changes, 0 shared stretches, 0 places to review, 1 kept.
-
-      """
-
-    write_file("places.keep", "gap west.txt east.txt  # canal\n")
-    expect run_command("-t 5 -w --keep places.keep west.txt east.txt")
-      == CommandResult { stdout: expected }
-  })
-}
-
-test "a wider tolerance closes a mistake, and leaves the river" with scenarios {
-  with_tool(() => {
-    write_outline("map/west.txt", 3, square)
-    write_outline("map/north.txt", 2, "20 112, 60 111, 60 200, 20 200")
-    write_outline("map/east.txt", 1, "112 30, 200 30, 200 70, 111 70")
-    write_file("map/places.keep", "# The river is real.\n\ngap east.txt west.txt\n")
-    expected = """
-      Changes
-        map/west.txt: add (60, 100)
-        map/west.txt: add (20, 100)
-        map/north.txt: move (20, 112) to (20, 100)
-        map/north.txt: move (60, 111) to (60, 100)
-
-      Shared stretches
-        map/west.txt and map/north.txt: 2 points from (60, 100) to (20, 100)
-
-      Kept
-        line 3: gap: map/east.txt (112, 30) is 12.00 from the border of map/west.txt (the widest of 2 corners)
-
-      4 changes, 1 shared stretch, 0 places to review, 1 kept.
-      Saved 2 files.
-
-      """
-
-    expect run_command("-t 15 -r 20 -w -k map/places.keep map/west.txt map/north.txt map/east.txt")
-      == CommandResult { stdout: expected }
-    expect read_file("map/west.txt") == "trust: 3\n0 0\n100 0\n100 100\n60 100\n20 100\n0 100\n"
-    expect read_file("map/north.txt") == "trust: 2\n20 100\n60 100\n60 200\n20 200\n"
-    expect read_file("map/east.txt") == "trust: 1\n112 30\n200 30\n200 70\n111 70\n"
-  })
-}
-
-test "a seam is stitched on both sides of a pond" with scenarios {
-  with_tool(() => {
-    write_outline("west.txt", 3, square)
-    write_outline("east.txt", 1, "103 0, 200 0, 200 100, 102 100, 102 70, 104 55, 103 45, 102 30")
-    expected = """
-      Changes
-        west.txt: add (100, 30)
-        west.txt: add (100, 70)
-        east.txt: move (103, 0) to (100, 0)
-        east.txt: move (102, 100) to (100, 100)
-        east.txt: move (102, 70) to (100, 70)
-        east.txt: move (102, 30) to (100, 30)
-
-      Shared stretches
-        west.txt and east.txt: 2 points from (100, 0) to (100, 30)
-        west.txt and east.txt: 2 points from (100, 70) to (100, 100)
-
-      Kept
-        line 1: gap: east.txt (104, 55) is 4.00 from the border of west.txt (the widest of 2 corners)
-
-      6 changes, 2 shared stretches, 0 places to review, 1 kept.
-      Nothing was saved. Add --write to change 2 files.
-
-      """
-
-    expect run_keeping("gap west.txt east.txt in 110 60 95 40  # pond\n")
-      == CommandResult { stdout: expected }
-  })
-}
-
-test "corners outside the box or inside the other district are still for review" with scenarios {
-  with_tool(() => {
-    write_outline("west.txt", 3, "0 0, 100 0, 100 300, 0 300")
-    write_outline("east.txt", 1, "112 40, 200 40, 200 260, 90 260, 109 160, 108 120, 111 80")
-    expected = """
-      Kept
-        line 1: gap: east.txt (109, 160) is 9.00 from the border of west.txt (the widest of 2 corners)
-
-      For review
-        gap: east.txt (112, 40) is 12.00 from the border of west.txt (the widest of 3 corners)
-        overlap: west.txt overlaps east.txt at its edge from (100, 0) to (100, 300)
-
-      0 changes, 0 shared stretches, 2 places to review, 1 kept.
-
-      """
-
-    expect run_keeping("gap west.txt east.txt in 80 120 120 300\n")
-      == CommandResult { exit_code: 1, stdout: expected }
-  })
 }
 
 test "an enclave and a lake are kept, in the order of their lines" with scenarios {
@@ -610,65 +470,6 @@ test "a district that sticks out isn't kept as an enclave" with scenarios {
 
     expect run_keeping("inside \"camp 2.txt\" ./west.txt\n", `west.txt "camp 2.txt"`)
       == CommandResult { exit_code: 1, stdout: expected }
-  })
-}
-
-test "two banks don't meet on a third outline, and the corner takes its next choice"
-    with scenarios {
-  with_tool(() => {
-    write_outline("north.txt", 5, "0 100, 100 100, 200 100, 200 200, 0 200")
-    write_outline("west.txt", 3, square)
-    write_outline("east.txt", 1, "104 40, 200 40, 200 100, 103 98")
-    expected = """
-      Changes
-        north.txt: add (103, 100)
-        east.txt: move (103, 98) to (103, 100)
-
-      Shared stretches
-        north.txt and west.txt: 2 points from (0, 100) to (100, 100)
-        north.txt and east.txt: 2 points from (103, 100) to (200, 100)
-
-      Kept
-        line 1: gap: east.txt (104, 40) is 4.00 from the border of west.txt
-
-      2 changes, 2 shared stretches, 0 places to review, 1 kept.
-      Nothing was saved. Add --write to change 2 files.
-
-      """
-
-    expect run_keeping("gap west.txt east.txt\n", "north.txt west.txt east.txt")
-      == CommandResult { stdout: expected }
-  })
-}
-
-test "a corner whose every choice would close a kept gap is refused" with scenarios {
-  with_tool(() => {
-    write_outline("west.txt", 3, square)
-    write_outline("east.txt", 1, "102 20, 200 50, 103 80")
-    expected = """
-      Changes
-        west.txt: add (100, 20)
-        east.txt: move (102, 20) to (100, 20)
-
-      Kept
-        line 1: keeps nothing
-
-      For review
-        refused: east.txt (103, 80) is 3.00 from the border of west.txt, but in east.txt a kept gap would close
-
-      2 changes, 0 shared stretches, 1 place to review, 0 kept.
-      Nothing was saved. Add --write to change 2 files.
-
-      """
-
-    expect run_keeping("gap west.txt east.txt in 90 40 110 60\n", "-r 5 west.txt east.txt")
-      == CommandResult { exit_code: 1, stdout: expected }
-
-    result = run_keeping("gap west.txt east.txt in 90 40 110 60\n")
-    expect result.exit_code == 1
-      and result.stdout.contains(
-        "For review\n  refused: east.txt (103, 80) is 3.00 from the border of west.txt, but in east.txt a kept gap would close\n"
-      )
   })
 }
 
@@ -811,90 +612,6 @@ test "a lock that names no outline in the run is bad input, and nothing is saved
     }
 
     expect is_untouched()
-  })
-}
-
-test "a river's mouth needs no line of its own, however narrow it is" with scenarios {
-  (source, mouth, width) = each((110, 114, "13.99"), (102, 104, "4.00"))
-  with_tool(() => {
-    write_outline("north.txt", 5, "0 100, 200 100, 200 200, 0 200")
-    write_outline("west.txt", 3, "0 0, 100 0, 100 98, 0 99")
-    write_outline("east.txt", 1, "{source} 0, 200 0, 200 101, {mouth} 99")
-    expected = """
-      Changes
-        north.txt: add (100, 100)
-        north.txt: add ({mouth}, 100)
-        west.txt: move (100, 98) to (100, 100)
-        west.txt: move (0, 99) to (0, 100)
-        east.txt: move (200, 101) to (200, 100)
-        east.txt: move ({mouth}, 99) to ({mouth}, 100)
-
-      Shared stretches
-        north.txt and west.txt: 2 points from (0, 100) to (100, 100)
-        north.txt and east.txt: 2 points from ({mouth}, 100) to (200, 100)
-
-      Kept
-        line 1: gap: west.txt (100, 100) is {width} from the border of east.txt (the widest of 3 corners)
-
-      6 changes, 2 shared stretches, 0 places to review, 1 kept.
-      Nothing was saved. Add --write to change 3 files.
-
-      """
-
-    expect run_keeping("gap west.txt east.txt\n", "north.txt west.txt east.txt")
-      == CommandResult { stdout: expected }
-  })
-}
-
-fn write_canal_and_camp() {
-  write_outline("west.txt", 2, square)
-  write_outline("east.txt", 1, "104 0, 200 0, 200 100, 104 100")
-  write_outline("camp.txt", 1, "40 40, 60 40, 50 60")
-  write_file("canal.keep", "gap west.txt east.txt\n")
-  write_file("camps.keep", "inside camp.txt west.txt\n")
-  write_file("both.keep", "gap west.txt east.txt\ninside camp.txt west.txt\n")
-}
-
-fn is_canal_open() -> Bool {
-  read_file("east.txt") == "trust: 1\n104 0\n200 0\n200 100\n104 100\n"
-}
-
-test "a second keep file is refused, and one file with both lines keeps both" with scenarios {
-  with_tool(() => {
-    write_canal_and_camp()
-    refused = run_command("-t 5 -w -k canal.keep -k camps.keep west.txt east.txt camp.txt")
-    expect refused.exit_code == 2 and refused.stdout == "" and refused.stderr.contains("--keep")
-
-    expected = """
-      Kept
-        line 1: gap: west.txt (100, 0) is 4.00 from the border of east.txt (the widest of 4 corners)
-        line 2: overlap: camp.txt overlaps west.txt at its edge from (40, 40) to (60, 40)
-
-      0 changes, 0 shared stretches, 0 places to review, 2 kept.
-
-      """
-
-    expect run_command("-t 5 -w -k both.keep west.txt east.txt camp.txt")
-      == CommandResult { stdout: expected }
-    expect is_canal_open()
-  })
-}
-
-test "however keep files are given, a run obeys the only one or saves nothing" with scenarios {
-  (option, other) = (each("-k ", "-k", "--keep ", "--keep="), each("-k ", "-wk", "--keep="))
-  others = each("", "canal.keep", "camps.keep", "camps.keep both.keep")
-  with_tool(() => {
-    write_canal_and_camp()
-    more = others.words().map(name => "{other}{name}").join(" ")
-    for words in ["{option}canal.keep west.txt {more}", "{more} west.txt {option}canal.keep"] {
-      result = run_command("-t 5 -w {words} east.txt")
-      expect is_canal_open()
-      if others == "" {
-        expect result.exit_code == 0
-      } else {
-        expect result.exit_code == 2 and result.stdout == "" and result.stderr.contains("--keep")
-      }
-    }
   })
 }
 

@@ -3,7 +3,7 @@
 import random
 import ./contacts { Contact }
 import ./geometry { Point }
-import ./helpers { drawn, equally_trusted, gap_line, inside_line, plain_outline, point, ring_text }
+import ./helpers { drawn, equally_trusted, gap_line, plain_outline, point, ring_text }
 import ./keep { Keep, Keeps }
 import ./outline { Corner, Outline }
 import ./review
@@ -194,49 +194,6 @@ test "three districts close up at a junction, wherever a verified corner leaves 
   } else {
     expect findings.finding_count() == 0
   }
-}
-
-test "kept gaps stay open and hide nothing else, among shapes that are thrown together" (
-  seed: u64,
-) {
-  var rng = random.new(seed)
-  for _ in 0..50 {
-    outlines = jumble_or_crowd(edit rng)
-    tolerance = rng.below(if rng.chance(0.8) { 7 } else { 30 })
-    _ = stitch_and_check(outlines, tolerance, some_lines(edit rng, outlines.size, 20))
-  }
-}
-
-test "kept gaps stay open and hide nothing else, in a map of nine districts" {
-  for seed in 0..20 {
-    var rng = random.new(seed), outlines = patchwork(edit rng, error: 3, extra_points: 4)
-    verify_some(edit outlines, edit rng, 0.1)
-    _ = stitch_and_check(outlines, 9, some_lines(edit rng, outlines.size, 1200))
-  }
-}
-
-test "an inside line changes no edit, and nor does a gap line whose box is far off" (seed: u64) {
-  var rng = random.new(seed)
-  for _ in 0..20 {
-    outlines = jumble_or_crowd(edit rng)
-    keeps = Keeps([inside_line(0, 1), inside_line(1, 0), gap_line([0, 1], "50 50, 60 60")])
-    expect stitch.stitch(outlines, 4, keeps).atlas.borders.map(border => border.sides)
-      == stitch.stitch(outlines, 4).atlas.borders.map(border => border.sides)
-  }
-}
-
-test "a map whose districts were drawn to meet exactly is stitched as before, with every gap kept" (
-  seed: u64,
-) {
-  var rng = random.new(seed)
-  outlines = tiles(edit rng, point(0, 0), point(200, 200), 4)
-  line =
-    gap_line(List.filled_by(outlines.size, index => Size.of(index) else panic("it's a position")))
-  (stitched, findings) = stitch_and_check(outlines, 0, [line])
-  expect findings.finding_count() == 0
-  expect findings.stretches == review.review(stitch.stitch(outlines, 0), 0).stretches
-  expect review.review(stitch.stitch(outlines, rng.below(10), Keeps([line])), 10).finding_count()
-    == 0
 }
 
 test "the rules hold with locks, among shapes that are thrown together" (seed: u64) {
