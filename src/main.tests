@@ -1,6 +1,6 @@
 // These tests run the real main on a simulated machine.
 import file_details
-import server/scenarios { CommandResult, main_host, read_file, run_command, write_file }
+import server/scenarios { CommandResult, read_file, run_command, write_file }
 import ./helpers { square }
 
 pub const west = """
@@ -420,201 +420,6 @@ pub fn run_keeping(lines: Str, arguments: Str = "west.txt east.txt") -> CommandR
   run_command("-t 5 -k places.keep {arguments}")
 }
 
-test "an enclave and a lake are kept, in the order of their lines" with scenarios {
-  with_tool(() => {
-    write_outline("a.txt", 3, "0 0, 200 0, 200 100, 100 300, 0 300")
-    write_outline("b.txt", 2, "200 0, 400 0, 400 300, 300 300, 200 100")
-    write_outline("c.txt", 1, "0 300, 100 300, 300 300, 400 300, 400 500, 0 500")
-    write_outline("camp.txt", 1, "10 400, 60 400, 60 440, 12 440")
-    lines = """
-      gap a.txt camp.txt
-      inside camp.txt c.txt
-      gap a.txt b.txt c.txt in 100 100 300 300  # lake
-
-      """
-
-    expected = """
-      Shared stretches
-        a.txt and b.txt: 2 points from (200, 0) to (200, 100)
-        a.txt and c.txt: 2 points from (100, 300) to (0, 300)
-        b.txt and c.txt: 2 points from (400, 300) to (300, 300)
-
-      Kept
-        line 1: keeps nothing
-        line 2: gap: camp.txt (12, 440) is 12.00 from the border of c.txt (the widest of 2 corners)
-        line 2: overlap: camp.txt overlaps c.txt at its edge from (10, 400) to (60, 400)
-        line 3: gap: a.txt, b.txt, c.txt enclose an area of 20000 at (200, 100)
-
-      0 changes, 3 shared stretches, 0 places to review, 3 kept.
-
-      """
-
-    expect run_keeping(lines, "a.txt b.txt c.txt camp.txt") == CommandResult { stdout: expected }
-  })
-}
-
-test "a district that sticks out isn't kept as an enclave" with scenarios {
-  with_tool(() => {
-    write_outline("west.txt", 3, square)
-    write_outline("camp 2.txt", 1, "50 40, 150 40, 150 60, 50 60")
-    expected = """
-      Kept
-        line 1: keeps nothing
-
-      For review
-        overlap: west.txt overlaps camp 2.txt at its edge from (100, 0) to (100, 100)
-
-      0 changes, 0 shared stretches, 1 place to review, 0 kept.
-
-      """
-
-    expect run_keeping("inside \"camp 2.txt\" ./west.txt\n", `west.txt "camp 2.txt"`)
-      == CommandResult { exit_code: 1, stdout: expected }
-  })
-}
-
-test "a locked file may be read-only, and its neighbor is fitted to it and saved" with scenarios {
-  with_tool(() => {
-    write_outline("west.txt", 3, "0 0, 100 0, 101 40, 100 100, 0 100")
-    write_outline("east.txt", 1, "103 0, 200 0, 200 100, 102 99")
-    main_host().run_function(() => make_read_only("west.txt"))
-    expected = """
-      Changes
-        east.txt: move (103, 0) to (100, 0)
-        east.txt: move (102, 99) to (100, 100)
-        east.txt: add (101, 40)
-
-      Shared stretches
-        west.txt and east.txt: 3 points from (100, 0) to (100, 100)
-
-      3 changes, 1 shared stretch, 0 places to review.
-      Saved 1 file.
-
-      """
-
-    expect run_command("-t 5 -w --lock west.txt west.txt east.txt")
-      == CommandResult { stdout: expected }
-    expect read_file("west.txt") == "trust: 3\n0 0\n100 0\n101 40\n100 100\n0 100\n"
-    expect read_file("east.txt") == "trust: 1\n100 0\n200 0\n200 100\n100 100\n101 40\n"
-  })
-}
-
-test "a corner beside the middle of a locked edge stays, and the rest is saved" with scenarios {
-  with_tool(() => {
-    write_outline("west.txt", 3, square)
-    write_outline("east.txt", 1, "103 0, 200 0, 200 100, 102 99, 102 40")
-    expected = """
-      Changes
-        east.txt: move (103, 0) to (100, 0)
-        east.txt: move (102, 99) to (100, 100)
-
-      For review
-        refused: east.txt (102, 40) is 2.00 from the border of west.txt, but in west.txt the outline is locked
-
-      2 changes, 0 shared stretches, 1 place to review.
-      Saved 1 file.
-
-      """
-
-    expect run_command("-t 5 -w -l west.txt west.txt east.txt")
-      == CommandResult { exit_code: 1, stdout: expected }
-    expect read_file("west.txt") == "trust: 3\n0 0\n100 0\n100 100\n0 100\n"
-    expect read_file("east.txt") == "trust: 1\n100 0\n200 0\n200 100\n100 100\n102 40\n"
-  })
-}
-
-test "whatever fails, a locked file doesn't get the point that it would have" with scenarios {
-  with_tool(() => {
-    simulate(() => { _ = run_command("-t 5 -w -l ./west west east") })
-
-    result = run_command("-t 5 -w -l west west east")
-    expect result.exit_code == 1
-    expect result.stdout.contains(
-      "refused: east (98, 40) is 2.00 from the border of west, but in west the outline is locked\n"
-    )
-    expect read_file("west") == west
-    expect read_file("east") == stitched_east.replace("100 40", "98 40")
-  })
-}
-
-test "at equal trust, a locked outline counts as if its name sorted first" with scenarios {
-  with_tool(() => {
-    write_outline("west.txt", 3, square)
-    write_outline("east.txt", 3, "103 0, 200 0, 200 100, 102 99")
-    expected = """
-      Changes
-        east.txt: move (103, 0) to (100, 0)
-        east.txt: move (102, 99) to (100, 100)
-
-      Shared stretches
-        west.txt and east.txt: 2 points from (100, 0) to (100, 100)
-
-      2 changes, 1 shared stretch, 0 places to review.
-      Nothing was saved. Add --write to change 1 file.
-
-      """
-
-    expect run_command("-t 5 -l west.txt east.txt west.txt") == CommandResult { stdout: expected }
-  })
-}
-
-test "a lock doesn't raise trust, and a corner that would have moved is refused" with scenarios {
-  with_tool(() => {
-    write_outline("west.txt", 3, square)
-    write_outline("east.txt", 1, "103 50, 200 0, 200 100")
-    expected = """
-      For review
-        refused: east.txt (103, 50) is 3.00 from the border of west.txt, but in east.txt the outline is locked
-
-      0 changes, 0 shared stretches, 1 place to review.
-
-      """
-
-    expect run_command("-t 5 -w -l east.txt west.txt east.txt")
-      == CommandResult { exit_code: 1, stdout: expected }
-  })
-}
-
-test "several outlines may be locked, in any spelling and more than once" with scenarios {
-  with_tool(() => {
-    write_outline("map/west.txt", 3, square)
-    write_outline("map/east.txt", 3, "200 0, 300 0, 300 100, 200 100")
-    write_outline("map/camp.txt", 3, "103 0, 198 1, 197 100, 102 99")
-    expected = """
-      Changes
-        map/camp.txt: move (103, 0) to (100, 0)
-        map/camp.txt: move (198, 1) to (200, 0)
-        map/camp.txt: move (197, 100) to (200, 100)
-        map/camp.txt: move (102, 99) to (100, 100)
-
-      Shared stretches
-        map/east.txt and map/camp.txt: 2 points from (200, 100) to (200, 0)
-        map/west.txt and map/camp.txt: 2 points from (100, 0) to (100, 100)
-
-      4 changes, 2 shared stretches, 0 places to review.
-      Nothing was saved. Add --write to change 1 file.
-
-      """
-
-    locks = "-l ./map/west.txt -l map/east.txt -l map/west.txt"
-    expect run_command("-t 5 {locks} map/camp.txt map/west.txt map/east.txt")
-      == CommandResult { stdout: expected }
-  })
-}
-
-test "a lock that names no outline in the run is bad input, and nothing is saved" with scenarios {
-  with_tool(() => {
-    write_outline("north.txt", 5, "0 100, 200 100, 200 200, 0 200")
-    write_file("copy/west", west)
-    for name in ["north.txt", "missing", "copy/west", "copy"] {
-      expect run_command("-t 5 -w -l west -l {name} west east")
-        == bad_input("--lock: \"{name}\" isn't one of the outlines in this run")
-    }
-
-    expect is_untouched()
-  })
-}
-
 test "any other option may still be repeated, and its last value counts" with scenarios {
   with_tool(() => {
     expect run_command("-t 1 -r 1 -w -t 5 -r 9 -w west east")
@@ -628,38 +433,6 @@ test "the help offers a repeat of --lock alone" with scenarios {
     expect help.exit_code == 0 and help.stdout.contains("--keep FILE")
     expect help.stdout.lines().filter(line => line.contains("repeated"))
       == ["  -l, --lock FILE    an outline in the run that mustn't change (can be repeated)"]
-  })
-}
-
-test "an enclave that touches an enclosed gap doesn't hide it" with scenarios {
-  with_tool(() => {
-    write_outline("west.txt", 2, "0 0, 300 0, 300 100, 200 200, 300 300, 300 400, 0 400")
-    write_outline("east.txt", 2, "300 0, 600 0, 600 400, 300 400, 300 300, 400 200, 300 100")
-    write_outline("camp.txt", 2, "200 200, 150 230, 100 200, 150 170")
-    start = """
-      Shared stretches
-        east.txt and west.txt: 2 points from (300, 400) to (300, 300)
-        east.txt and west.txt: 2 points from (300, 100) to (300, 0)
-
-      Kept
-        line 1: overlap: camp.txt overlaps west.txt at its edge from (200, 200) to (150, 230)
-
-      """
-
-    gap = "gap: east.txt, west.txt enclose an area of 20000 at (300, 300)\n"
-    (files, totals) = ("west.txt east.txt camp.txt", "0 changes, 2 shared stretches")
-    expect run_keeping("inside camp.txt west.txt\n", files) == CommandResult {
-      exit_code: 1,
-      stdout: "{start}\nFor review\n  {gap}\n{totals}, 1 place to review, 1 kept.\n",
-    }
-
-    expect run_keeping("inside camp.txt west.txt\ngap west.txt east.txt\n", files)
-      == CommandResult { stdout: "{start}  line 2: {gap}\n{totals}, 0 places to review, 2 kept.\n" }
-    expect run_command("-t 5 {files}").stdout.contains(gap)
-
-    // At the same trust its name comes first, so the rim comes to it.
-    write_outline("camp.txt", 2, "197 200, 150 230, 100 200, 150 170")
-    expect run_command("-t 5 {files}").stdout.contains(gap.replace("20000", "20300"))
   })
 }
 

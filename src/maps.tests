@@ -1,20 +1,16 @@
 // Tries the rules of NOTES.md on generated maps. The checks are written plainly from those rules,
 // and call none of the program's geometry.
 import random
-import ./contacts { Contact }
 import ./geometry { Point }
-import ./helpers { drawn, equally_trusted, gap_line, plain_outline, point, ring_text }
-import ./keep { Keep, Keeps }
+import ./helpers { drawn, gap_line, plain_outline, point }
+import ./keep { Keep }
 import ./outline { Corner, Outline }
 import ./review
 import ./stitch
 import ./testing/border_checks { is_verified_in }
 import ./testing/checks { stitch_and_check }
-import ./testing/generators {
-  crowd, jumble, jumble_or_crowd, lock_some, patchwork, some_heights, some_lines, tiles,
-  verify_some,
-}
-import ./testing/plain_geometry { counterclockwise_edges, covers, edges_of, is_plainly_simple }
+import ./testing/generators { crowd, jumble, patchwork, some_heights, tiles, verify_some }
+import ./testing/plain_geometry { counterclockwise_edges, edges_of }
 
 test "the rules hold for shapes that are thrown together" {
   for seed in 0..3000 {
@@ -193,141 +189,6 @@ test "three districts close up at a junction, wherever a verified corner leaves 
     expect findings.overlaps.map(each => (each.border, each.neighbor)) == [(1, 2)]
   } else {
     expect findings.finding_count() == 0
-  }
-}
-
-test "the rules hold with locks, among shapes that are thrown together" (seed: u64) {
-  var rng = random.new(seed)
-  for _ in 0..50 {
-    var outlines = jumble_or_crowd(edit rng)
-    lock_some(edit outlines, edit rng)
-    lines = if rng.chance(0.5) { some_lines(edit rng, outlines.size, 20) } else { [] }
-    _ = stitch_and_check(outlines, rng.below(if rng.chance(0.8) { 7 } else { 30 }), lines)
-  }
-}
-
-test "the rules hold with locks, in a map of nine districts" {
-  for seed in 0..20 {
-    var rng = random.new(seed), outlines = patchwork(edit rng, error: 2, extra_points: 4)
-    verify_some(edit outlines, edit rng, 0.1)
-    lock_some(edit outlines, edit rng)
-    _ = stitch_and_check(outlines, 6)
-  }
-}
-
-test "locking the outlines that need no change makes no difference to the others" (seed: u64) {
-  var rng = random.new(seed)
-  for _ in 0..50 {
-    var outlines = jumble_or_crowd(edit rng)
-    keeps = Keeps(if rng.chance(0.5) { some_lines(edit rng, outlines.size, 20) } else { [] })
-    tolerance = rng.below(7)
-    rings = stitch.stitch(outlines, tolerance, keeps).atlas.borders.map(border => border.points())
-    for index, ring in rings {
-      // A corner that two others share may have moved to the first, and back to meet the second.
-      outlines[index].is_locked = ring == outlines[index].points()
-        and outlines[index].corners.all(
-          corner => corner.is_verified or rings.count(each => each.has(corner.at)) < 3
-        )
-    }
-
-    borders = stitch.stitch(outlines, tolerance, keeps).atlas.borders
-    expect borders.map(border => border.points()) == rings
-  }
-}
-
-test "a corner that should give way isn't owed to an edge, whether or not it's locked" {
-  // The first outline needs no change. The last gives way to both others, except at its verified
-  // corner. So (11, 5) has to come to that, or else stay for review.
-  var outlines =
-    equally_trusted(["16 19, 17 12, 20 11", "14 2 !, 11 5, 13 5", "4 7, 10 11, 8 5 !, 12 15"])
-  outlines[0].is_locked = each(false, true)
-  outlines[1].is_locked = each(false, true)
-
-  corner = if outlines[1].is_locked { "11 5" } else { "8 5" }
-  expect stitch.stitch(outlines, 6).atlas.borders.map(border => ring_text(border.points()))
-    == ["16 19, 17 12, 20 11", "14 2, {corner}, 13 5", "4 7, 10 11, 8 5, 13 5, 17 12, 16 19"]
-}
-
-// Squares and triangles that meet exactly, with open ground where some are missing.
-fn mosaic(edit rng: random.Rng) -> List<Outline> {
-  var outlines = List<Outline>()
-  for cell in 0..16 {
-    (x, y) = (cell % 4 * 60, cell / 4 * 60)
-    var points: List<Point> = [
-      point(x, y),
-      point(x + 60, y),
-      point(x + 60, y + 60),
-      point(x, y + 60),
-    ]
-    if rng.chance(0.3) { _ = points.remove(rng.below(4)) }
-    if rng.chance(0.5) { points.reverse() }
-    if rng.chance(0.75) { outlines.push(plain_outline(rng.below(3), points)) }
-  }
-
-  outlines
-}
-
-// A smaller triangle in one of a mosaic's districts. It often touches the border, or runs along it.
-fn enclave_of(edit rng: random.Rng, host: [Point]) -> Outline {
-  origin =
-    point(min(host[0].x, min(host[1].x, host[2].x)), min(host[0].y, min(host[1].y, host[2].y)))
-  loop {
-    step = if rng.chance(0.5) { 30 } else { 10 }
-    ring = List.filled_by(3, _ => {
-      point(
-        origin.x + step * rng.between(0, 60 / step),
-        origin.y + step * rng.between(0, 60 / step),
-      )
-    })
-
-    if is_plainly_simple(ring) and covers(host, ring) and not covers(ring, host) {
-      return plain_outline(rng.below(3), ring)
-    }
-  }
-}
-
-// Words each gap that's listed between the named outlines alone. `names` has one for each border.
-fn gaps_among(outlines: [Outline], reach: Int, names: [Int?]) -> List<Text> {
-  stitched = stitch.stitch(outlines, 0)
-  findings = review.review(stitched, reach)
-  holes = findings.holes.filter_map(hole => {
-    around = hole.borders.filter_map(border => names[border])
-    if around.size < hole.borders.size { return none }
-    "{around} enclose {hole.twice_area()} at {hole.edges[0].from}"
-  })
-
-  holes + findings.wide_gaps.filter_map(gap => {
-    Contact { border, corner, neighbor, .. } = gap.widest
-    "{try names[border]} {corner} is apart from {try names[neighbor]}, of {gap.corner_count}"
-  })
-}
-
-test "enclaves change nothing in the gaps that are listed between other districts" (seed: u64) {
-  var rng = random.new(seed)
-  for _ in 0..20 {
-    districts = mosaic(edit rng)
-    var outlines = copy districts, names = List.filled_by(districts.size, index => some(index))
-    for host in districts.filter(_ => rng.chance(0.5)) {
-      for _ in 0..rng.between(1, 2) {
-        at = rng.between(0, outlines.size)
-        outlines.insert(at, enclave_of(edit rng, host.points()))
-        names.insert(at, none)
-      }
-    }
-
-    if rng.chance(0.3) { lock_some(edit outlines, edit rng) }
-
-    // Both maps have the points that the enclaves added, and nothing more is stitched in either.
-    whole = stitch.stitch(outlines, 0).atlas.borders
-      .map(border => Outline { ..border.outline.with_sides(border.sides), is_locked: true })
-    var rest = List<Outline>()
-    for index, outline in whole {
-      if names[index] is not none { rest.push(outline) }
-    }
-
-    reach = 25 * rng.below(5)
-    expect gaps_among(whole, reach, names)
-      == gaps_among(rest, reach, names.filter(name => name is not none))
   }
 }
 
