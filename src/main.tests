@@ -303,116 +303,10 @@ test "the gaps on either side of a road are listed, and none across it" with sce
 }
 
 // Runs the command on a better west.txt and a worse east.txt.
-fn run_pair(better: Str, worse: Str) -> CommandResult {
+pub fn run_pair(better: Str, worse: Str) -> CommandResult {
   write_outline("west.txt", 3, better)
   write_outline("east.txt", 1, worse)
   run_command("-t 5 west.txt east.txt")
-}
-
-test "the better outline takes in a verified corner, and the others snap to it as it was drawn"
-    with scenarios {
-  with_tool(() => {
-    expected = """
-      Changes
-        west.txt: add (100, 20)
-        west.txt: add (103, 50)
-        east.txt: move (103, 0) to (100, 0)
-        east.txt: move (102, 100) to (100, 100)
-        east.txt: move (102, 20) to (100, 20)
-
-      Shared stretches
-        west.txt and east.txt: 4 points from (100, 0) to (100, 100)
-
-      5 changes, 1 shared stretch, 0 places to review.
-      Nothing was saved. Add --write to change 2 files.
-
-      """
-
-    expect run_pair(square, "103 0, 200 0, 200 100, 102 100, 103 50 verified, 102 20")
-      == CommandResult { stdout: expected }
-
-    // The mark stays in the file of the volunteer who surveyed the corner.
-    expect run_command("-t 5 -w west.txt east.txt").exit_code == 0
-    expect read_file("west.txt") == "trust: 3\n0 0\n100 0\n100 20\n103 50\n100 100\n0 100\n"
-    expect run_command("-t 5 west.txt east.txt").stdout
-      .ends_with("0 changes, 1 shared stretch, 0 places to review.\n")
-  })
-}
-
-test "a better corner that's close to a verified one stays, and both are shared" with scenarios {
-  with_tool(() => {
-    expected = """
-      Changes
-        west.txt: add (97, 50)
-        east.txt: move (103, 0) to (100, 0)
-        east.txt: move (102, 100) to (100, 100)
-        east.txt: add (100, 47)
-
-      Shared stretches
-        west.txt and east.txt: 4 points from (100, 0) to (100, 100)
-
-      4 changes, 1 shared stretch, 0 places to review.
-      Nothing was saved. Add --write to change 2 files.
-
-      """
-
-    expect run_pair(
-      "0 0, 100 0, 100 47, 100 100, 0 100",
-      "103 0, 200 0, 200 100, 102 100, 97 50 verified",
-    ) == CommandResult { stdout: expected }
-  })
-}
-
-test "the better edge isn't bent if the seam closes without the verified corner" with scenarios {
-  with_tool(() => {
-    expected = """
-      Changes
-        east.txt: move (102, 100) to (100, 100)
-        east.txt: add (100, 0)
-
-      Shared stretches
-        west.txt and east.txt: 2 points from (100, 0) to (100, 100)
-
-      2 changes, 1 shared stretch, 0 places to review.
-      Nothing was saved. Add --write to change 1 file.
-
-      """
-
-    expect run_pair(square, "103 0 verified, 200 0, 200 100, 102 100")
-      == CommandResult { stdout: expected }
-  })
-}
-
-test "a verified corner beyond the tolerance is listed as a gap" with scenarios {
-  with_tool(() => {
-    expected = """
-      Changes
-        east.txt: move (103, 0) to (100, 0)
-        east.txt: move (102, 100) to (100, 100)
-
-      For review
-        gap: east.txt (106, 50) is 6.00 from the border of west.txt
-
-      2 changes, 0 shared stretches, 1 place to review.
-      Nothing was saved. Add --write to change 1 file.
-
-      """
-
-    expect run_pair(square, "103 0, 200 0, 200 100, 102 100, 106 50 verified")
-      == CommandResult { exit_code: 1, stdout: expected }
-  })
-}
-
-test "a verified corner is refused if the better outline would cross itself" with scenarios {
-  with_tool(() => {
-    // A notch in the far side comes almost to the edge that would bend.
-    notched = "0 0, 100 0, 100 100, 0 100, 0 30, 99 20, 0 10"
-    result = run_pair(notched, "97 50 verified, 200 0, 200 100")
-    expect result.exit_code == 1
-      and result.stdout.starts_with(
-        "For review\n  refused: east.txt (97, 50) is 3.00 from the border of west.txt, but in west.txt the outline would cross or touch itself\n"
-      )
-  })
 }
 
 pub fn run_keeping(lines: Str, arguments: Str = "west.txt east.txt") -> CommandResult {
@@ -472,174 +366,5 @@ test "better corners on both sides of a worse edge are all added to it" with sce
 
     write_outline("west.txt", 3, "0 0, 100 0, 105 200, 95 400, 104 600, 96 800, 100 1000, 0 1000")
     expect run_command("-t 5 -w west.txt east.txt") == CommandResult { stdout: saved }
-  })
-}
-
-// The least trusted outline has a corner on the best one's edge, near the middle one's corner.
-fn run_junction(tolerance: Int, worst_corner: Str) -> CommandResult {
-  write_outline("north.txt", 3, "0 100, 200 100, 200 200, 0 200")
-  write_outline("west.txt", 2, "0 0, 100 0, 100 99, 0 100")
-  write_outline("east.txt", 1, "100 0, 200 0, 200 100, {worst_corner}")
-  run_command("-t {tolerance} north.txt west.txt east.txt")
-}
-
-test "a worse corner on the best edge comes to a better one, and doesn't pull it" with scenarios {
-  (tolerance, x) = each((5, 104), (5, 96), (20, 119))
-  with_tool(() => {
-    expected = """
-      Changes
-        north.txt: add (100, 100)
-        west.txt: move (100, 99) to (100, 100)
-        east.txt: move ({x}, 100) to (100, 100)
-
-      Shared stretches
-        north.txt and west.txt: 2 points from (0, 100) to (100, 100)
-        north.txt and east.txt: 2 points from (100, 100) to (200, 100)
-        west.txt and east.txt: 2 points from (100, 0) to (100, 100)
-
-      3 changes, 3 shared stretches, 0 places to review.
-      Nothing was saved. Add --write to change 3 files.
-
-      """
-
-    expect run_junction(tolerance, "{x} 100") == CommandResult { stdout: expected }
-  })
-}
-
-test "a worse corner that's verified stays, and doesn't pull a better one either" with scenarios {
-  with_tool(() => {
-    changes = """
-      Changes
-        north.txt: add (100, 100)
-        north.txt: add (104, 100)
-        west.txt: move (100, 99) to (100, 100)
-        east.txt: add (100, 100)
-
-      Shared
-
-      """
-
-    result = run_junction(5, "104 100 verified")
-    expect result.exit_code == 0 and result.stdout.starts_with(changes.trim_end())
-  })
-}
-
-// West has a corner on its seam with east, which is also within the tolerance of north's edge.
-fn write_seam_corner(y: Int) {
-  write_outline("north.txt", 3, "0 100, 200 100, 200 200, 0 200")
-  write_outline("west.txt", 2, "0 0, 100 0, 101 {y}, 100 101, 0 100")
-  write_outline("east.txt", 1, "100 0, 200 0, 200 100, 100 100")
-}
-
-test "a corner stays on its seam, though a better edge is within the tolerance" with scenarios {
-  (tolerance, y) = each((5, 96), (20, 82))
-  with_tool(() => {
-    stretches = """
-      Shared stretches
-        north.txt and west.txt: 2 points from (0, 100) to (100, 100)
-        north.txt and east.txt: 2 points from (100, 100) to (200, 100)
-        west.txt and east.txt: 3 points from (100, 0) to (100, 100)
-
-      """
-
-    report = """
-      Changes
-        north.txt: add (100, 100)
-        west.txt: move (100, 101) to (100, 100)
-        east.txt: add (101, {y})
-
-      {stretches}
-      3 changes, 3 shared stretches, 0 places to review.
-
-      """
-
-    write_seam_corner(y)
-    command = "-t {tolerance} north.txt west.txt east.txt"
-    expect run_command(command)
-      == CommandResult { stdout: report + "Nothing was saved. Add --write to change 3 files.\n" }
-    expect run_command("-w {command}") == CommandResult { stdout: report + "Saved 3 files.\n" }
-    expect run_command("-w {command}") == CommandResult {
-      stdout: "{stretches}\n0 changes, 3 shared stretches, 0 places to review.\n",
-    }
-  })
-}
-
-test "a corner on a seam isn't taken to the edge that's diagonally across" with scenarios {
-  with_tool(() => {
-    write_outline("nw.txt", 4, "0 100, 100 100, 100 200, 0 200")
-    write_outline("sw.txt", 3, square)
-    write_outline("se.txt", 2, "100 0, 200 0, 200 100, 104 101, 100 100")
-    write_outline("ne.txt", 1, "100 100, 200 100, 200 200, 100 200, 100 104")
-    expected = """
-      Changes
-        nw.txt: add (100, 104)
-        ne.txt: add (104, 101)
-
-      Shared stretches
-        nw.txt and sw.txt: 2 points from (0, 100) to (100, 100)
-        nw.txt and ne.txt: 3 points from (100, 100) to (100, 200)
-        sw.txt and se.txt: 2 points from (100, 0) to (100, 100)
-        se.txt and ne.txt: 3 points from (200, 100) to (100, 100)
-
-      2 changes, 4 shared stretches, 0 places to review.
-      Nothing was saved. Add --write to change 2 files.
-
-      """
-
-    expect run_command("-t 5 nw.txt ne.txt sw.txt se.txt") == CommandResult { stdout: expected }
-  })
-}
-
-test "a corner on a seam isn't taken to the corner that's diagonally across" with scenarios {
-  with_tool(() => {
-    write_outline("nw.txt", 2, "0 100, 101 100, 100 200, 0 200")
-    write_outline("ne.txt", 1, "99 99, 200 100, 200 200, 100 200, 100 103")
-    write_outline("se.txt", 3, "100 0, 200 0, 200 100, 99 99")
-    write_outline("sw.txt", 4, "0 0, 100 0, 101 100, 97 100, 0 100")
-    expected = """
-      Changes
-        se.txt: move (99, 99) to (101, 100)
-        nw.txt: add (97, 100)
-        nw.txt: add (101, 103)
-        ne.txt: move (99, 99) to (101, 100)
-        ne.txt: move (100, 103) to (101, 103)
-
-      Shared stretches
-        sw.txt and se.txt: 2 points from (100, 0) to (101, 100)
-        sw.txt and nw.txt: 3 points from (101, 100) to (0, 100)
-        se.txt and ne.txt: 2 points from (200, 100) to (101, 100)
-        nw.txt and ne.txt: 3 points from (101, 100) to (100, 200)
-
-      5 changes, 4 shared stretches, 0 places to review.
-      Nothing was saved. Add --write to change 3 files.
-
-      """
-
-    expect run_command("-t 5 nw.txt ne.txt sw.txt se.txt") == CommandResult { stdout: expected }
-  })
-}
-
-test "a better corner lands, though a worse one there is near a best corner" with scenarios {
-  with_tool(() => {
-    write_outline("north.txt", 3, "0 100, 95 99, 200 100, 200 200, 0 200")
-    write_outline("west.txt", 2, "0 0, 100 0, 100 101, 0 100")
-    write_outline("east.txt", 1, "100 0, 200 0, 200 100, 100 99")
-    expected = """
-      Changes
-        north.txt: add (100, 99)
-        west.txt: move (100, 101) to (100, 99)
-        west.txt: add (95, 99)
-
-      Shared stretches
-        north.txt and west.txt: 3 points from (0, 100) to (100, 99)
-        north.txt and east.txt: 2 points from (100, 99) to (200, 100)
-        west.txt and east.txt: 2 points from (100, 0) to (100, 99)
-
-      3 changes, 3 shared stretches, 0 places to review.
-      Nothing was saved. Add --write to change 2 files.
-
-      """
-
-    expect run_command("-t 5 north.txt west.txt east.txt") == CommandResult { stdout: expected }
   })
 }
