@@ -112,12 +112,9 @@ pub fn Stitched.joins_for(self, contact: Contact) -> List<Join> {
   joins
 }
 
-// Returns the first choice of each contact that has one.
-fn Stitched.find_plans(self) -> List<Plan> {
-  find_contacts(@atlas, @neighbors, @atlas.tolerance).filter_map(nearest => {
-    contact = nearest.preferring_seam(@atlas)
-    Plan { contact, join: try @joins_for(contact).first() }
-  })
+fn Stitched.first_choice(self, nearest: Contact) -> Plan? {
+  contact = nearest.preferring_seam(@atlas)
+  Plan { contact, join: try @joins_for(contact).first() }
 }
 
 // A locked corner that should have moved is left for review. Its next choice would bring the
@@ -208,7 +205,12 @@ pub fn stitch(outlines: [Outline], tolerance: Distance, keeps: Keeps = Keeps([])
   // One join can clear the way for another, so this goes on until a round makes none. That has to
   // happen, since a join either merges two points or gives a border one more of the points.
   loop {
-    (contacts, headings) = turns.in_working_order(stitched.atlas, neighbors, stitched.find_plans())
+    (contacts, headings) = turns.in_working_order(
+      stitched.atlas,
+      neighbors,
+      find_contacts(stitched.atlas, neighbors, tolerance),
+      contact => stitched.first_choice(contact),
+    )
     has_moved = stitched.try_close_all(contacts, :moves, headings)
     has_inserted = stitched.try_close_all(contacts, :insertions)
     if has_moved or has_inserted { continue }

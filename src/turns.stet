@@ -18,18 +18,19 @@ pub data Plan { contact: Contact, join: Join }
 // Where corners are going: for each that's due to snap or to land, the join that's planned for it.
 pub type Headings = Map<Point, Join>
 
-// A corner that has several plans heads for the last of them.
+// A corner that has several plans heads for the first of them.
 fn find_headings(plans: [Plan]) -> Headings {
   var headings = Headings()
-  for Plan { join, .. } in plans {
+  headings.reserve(plans.count(plan => plan.join is not :insert(_, _)))
+  for Plan { join, .. } in reverse plans {
     if join is not :insert(_, _) { headings[join.corner()] = join }
   }
 
   headings
 }
 
-// Given each contact's first choice, returns the order in which a round tries the contacts, and
-// where their corners are heading. The order is:
+// Returns the order in which a round tries the contacts, and where their corners are heading. Going
+// by each one's first choice, the order is:
 // 1. those that wait for nothing, narrowest first
 // 2. those that wait for another corner to move, narrowest first
 // 3. those that wait for a better corner at their junction, best first
@@ -37,25 +38,22 @@ fn find_headings(plans: [Plan]) -> Headings {
 pub fn in_working_order(
   atlas: Atlas,
   neighbors: [List<Size>],
-  take plans: List<Plan>,
+  contacts: [Contact],
+  first_choice: fn(Contact) -> Plan?,
 ) -> (List<Contact>, Headings) {
-  strays = remove_where(edit plans, plan => either_waits_for_seam(atlas, neighbors, plan, :moves))
+  // Planning a contact and judging its seam look up the same points, so one loop is faster.
+  var plans = List<Plan>(), strays = List<Plan>()
+  for contact in contacts {
+    plan = first_choice(contact) else continue
+    is_stray = either_waits_for_seam(atlas, neighbors, plan, :moves)
+    if is_stray { strays.push(plan) } else { plans.push(plan) }
+  }
+
   sort_narrowest_first(edit plans, atlas.tolerance)
-  headings = find_headings(plans.reversed())
+  headings = find_headings(plans)
   outranked = remove_outranked(atlas, neighbors, edit plans, headings)
-  ((plans + outranked + strays).map(plan => plan.contact), headings)
-}
-
-// Returns the plans that it removed. Both lists keep their order.
-fn remove_where(edit plans: List<Plan>, should_remove: fn(Plan) -> Bool) -> List<Plan> {
-  var removed = List<Plan>()
-  plans.retain(plan => {
-    is_removed = should_remove(plan)
-    if is_removed { removed.push(plan) }
-    not is_removed
-  })
-
-  removed
+  plans.append(outranked + strays)
+  (plans.map(plan => plan.contact), headings)
 }
 
 // The narrowest gaps go first, so that a border joins its real neighbor and not one beyond that.
@@ -63,9 +61,10 @@ fn remove_where(edit plans: List<Plan>, should_remove: fn(Plan) -> Bool) -> List
 fn sort_narrowest_first(edit plans: [Plan], tolerance: Distance) {
   // The round's own headings follow from this order, so it has to go by a guess at them: that each
   // corner moves across its narrowest gap. Unlike them, it leaves out a landing on the spot.
-  likely_moves = find_headings(
-    plans.filter(plan => plan.join.moved() is not none).sorted_by(plan => -plan.contact.distance())
-  )
+  var moves = plans.filter(plan => plan.join.moved() is not none)
+  moves.reverse()  // Of two gaps that are equally narrow, the later one counts.
+  moves.sort_by(plan => plan.contact.distance())
+  likely_moves = find_headings(moves)
 
   // A corner that could follow a better one onto an edge lets that one choose the place.
   followers = Set.of(plans.filter_map(plan => {
@@ -100,8 +99,11 @@ fn remove_outranked(
     if waits { plan.join.corner() } else { none }
   }))
 
-  var outranked = remove_where(edit plans, plan => {
-    waiting_corners.has(plan.join.corner()) and not may_go_early(atlas, plan.join, headings)
+  var outranked = List<Plan>()
+  plans.retain(plan => {
+    waits = waiting_corners.has(plan.join.corner()) and not may_go_early(atlas, plan.join, headings)
+    if waits { outranked.push(plan) }
+    not waits
   })
 
   outranked.sort_with(
